@@ -1,0 +1,14 @@
+// The shop's pricing policy: how prices may end, and how far one may be nudged.
+import json { Json }
+
+// The last two digits of a price in cents.
+pub type Ending = Int where 0 <= it <= 99
+
+pub type Endings = List<Ending> where 1 <= it.size <= 100, "must list 1 to 100 endings"
+
+// A percentage of a rounded price.
+pub type Nudge = Decimal(2) where 0 <= it <= 100
+
+pub data Policy is Json { endings: Endings, max_nudge: Nudge }
+
+pub const first_policy = Policy { endings: [49, 99], max_nudge: 5 }
