@@ -1,0 +1,182 @@
+// A product family: the items whose prices have to stay in order with each other. Only this module
+// can make a Family, so its claims hold for every one that's saved.
+import json { Json }
+import server/store
+import ./money { Cost, Margin, Price }
+
+// What the shop calls an item, a product, a family or a category.
+pub type Name = Text where 1 <= it.size <= 64
+
+// A pack's size in its product's own unit, such as grams, or how many of a pack are in a bundle.
+pub type Quantity = Int where 1 <= it <= 1_000_000_000
+pub type Count = Int where 1 <= it <= 10_000
+
+pub const max_items = 100
+
+// A higher grade is a better one. A family that has just one product needn't name it.
+pub data Pack is Json { size: Quantity, grade: Int = 0, product: Name? = none }
+
+// How many of each pack a bundle has, by SKU.
+pub type Parts = Map<Name, Count> where 1 <= it.size <= max_items, "must have 1 to 100 parts"
+
+pub type Kind = pack(Pack) | bundle(Parts)
+
+pub data Item { sku: Name, price: Price, cost: Cost, min_margin: Margin, kind: Kind }
+
+pub type Items = List<Item> where 1 <= it.size <= max_items, "must have 1 to 100 items"
+
+pub type Family { pub readonly items: Items }
+  claim is_well_formed(@items)
+  claim every item in @items { has_its_margin(item) }
+  claim every a in @items {
+    every b in @items { sizes_in_order(a, b) }
+  }
+  claim every a in @items {
+    every b in @items { grades_in_order(a, b) }
+  }
+  claim every item in @items { bundle_in_order(item, @items) }
+
+pub Family is store.Row
+
+// No SKU comes twice, and each part of a bundle is one of the family's packs.
+pub spec fn is_well_formed(items: [Item]) -> Bool {
+  (every i in 0..items.size {
+    every j in 0..i { items[i].sku != items[j].sku }
+  })
+    and every item in items {
+      if item.kind is :bundle(parts) {
+        every sku, _ in parts {
+          any part in items { part.sku == sku and part.kind is :pack(_) }
+        }
+      }
+    }
+}
+
+pub spec fn has_its_margin(item: Item) -> Bool {
+  (item.price - item.cost) * 10_000 >= item.min_margin.units * item.price
+}
+
+// Of two packs of one product and grade, the larger costs no more per unit, and no less in all.
+// The unit prices are cross-multiplied, so nothing is rounded.
+pub spec fn sizes_in_order(a: Item, b: Item) -> Bool {
+  if a.kind is :pack(small) and b.kind is :pack(large) {
+    if small.product == large.product and small.grade == large.grade and small.size < large.size {
+      b.price * small.size <= a.price * large.size and a.price <= b.price
+    }
+  }
+}
+
+// A better grade of a product costs more, unless its pack is smaller.
+pub spec fn grades_in_order(a: Item, b: Item) -> Bool {
+  if a.kind is :pack(plain) and b.kind is :pack(better) {
+    if plain.product == better.product
+        and plain.grade < better.grade
+        and plain.size <= better.size {
+      a.price < b.price
+    }
+  }
+}
+
+// A bundle costs no more than its parts would, and no less than any one of them.
+pub spec fn bundle_in_order(bundle: Item, items: [Item]) -> Bool {
+  if bundle.kind is :bundle(parts) {
+    bundle.price <= items.sum(item => (parts.get(item.sku) else 0) * item.price)
+      and every item in items {
+        if parts.has(item.sku) { item.price <= bundle.price }
+      }
+  }
+}
+
+spec fn is_sound(items: [Item]) -> Bool {
+  is_well_formed(items) and every a in items {
+    has_its_margin(a)
+      and bundle_in_order(a, items)
+      and every b in items { sizes_in_order(a, b) and grades_in_order(a, b) }
+  }
+}
+
+pub table Rule  | sentence: Str {
+  duplicate_sku | "Two items have the same SKU."
+  unknown_part  | "Each part of a bundle has to be a pack in the same family."
+  margin_floor  | "A price can't be below its margin floor."
+  unit_price    | "A larger pack can't cost more per unit than a smaller one."
+  pack_price    | "A smaller pack can't cost more than a larger one."
+  grade         | "A lower grade has to cost less than a better one."
+  bundle_saving | "A bundle can't cost more than its parts."
+  bundle_part   | "A part can't cost more than its bundle."
+}
+
+pub Rule is Json
+
+// The item `sku` breaks a rule. If it's compared with other items, they're in `related`.
+pub data Fault { rule: Rule, sku: Name, related: List<Name> = [] }
+
+// Fails with the first Fault that it finds.
+pub fn Family.new(take items: Items) -> Family {
+  claim succeeds == is_sound(items)
+  claim if succeeds { identical(result.items, items) }
+
+  check_shape(items)
+  for item in items {
+    check_margin(item)
+    check_bundle(item, items)
+    for other in items { check_packs(item, other) }
+  }
+
+  Family { items }
+}
+
+fn check_shape(items: Items) {
+  claim succeeds == is_well_formed(items)
+
+  for at, item in items {
+    if items[..at].any(earlier => earlier.sku == item.sku) {
+      fail Fault { rule: :duplicate_sku, sku: item.sku }
+    }
+
+    :bundle(parts) = item.kind else continue
+    for sku, _ in parts {
+      if not items.any(part => part.sku == sku and part.kind is :pack(_)) {
+        fail Fault { rule: :unknown_part, sku: item.sku, related: [sku] }
+      }
+    }
+  }
+}
+
+fn check_margin(item: Item) {
+  claim succeeds == has_its_margin(item)
+
+  if item.price < money.lowest_price_with_margin(item.cost, item.min_margin) {
+    fail Fault { rule: :margin_floor, sku: item.sku }
+  }
+}
+
+fn check_packs(a: Item, b: Item) {
+  claim succeeds == (sizes_in_order(a, b) and grades_in_order(a, b))
+
+  (:pack(first), :pack(second)) = (a.kind, b.kind) else return
+  if first.product != second.product or first.size > second.size { return }
+  if first.grade < second.grade and a.price >= b.price { fail between(:grade, a, b) }
+  if first.grade != second.grade or first.size == second.size { return }
+  if b.price * first.size > a.price * second.size { fail between(:unit_price, b, a) }
+  if a.price > b.price { fail between(:pack_price, a, b) }
+}
+
+fn check_bundle(bundle: Item, items: Items) {
+  claim succeeds == bundle_in_order(bundle, items)
+
+  :bundle(parts) = bundle.kind else return
+  if bundle.price > items.sum(item => (parts.get(item.sku) else 0) * item.price) {
+    fail Fault { rule: :bundle_saving, sku: bundle.sku, related: parts.keys() }
+  }
+
+  for item in items {
+    if parts.has(item.sku) and item.price > bundle.price {
+      fail between(:bundle_part, item, bundle)
+    }
+  }
+}
+
+fn between(rule: Rule, too_dear: Item, other: Item) -> Fault {
+  Fault { rule, sku: too_dear.sku, related: [other.sku] }
+}
