@@ -9,12 +9,14 @@ import server/members
 import server/saved_state
 import ./access { Role }
 import ./accounts
+import ./catalog_routes
 import ./policy_routes
 import ./state { database }
 
 fn add_routes(edit router: http.Router<Text>) {
   accounts.add_routes(edit router)
   policy_routes.add_routes(edit router)
+  catalog_routes.add_routes(edit router)
   router.health("/healthz", () => true)
 }
 
@@ -26,7 +28,7 @@ fn main() {
   system.private_file_modes()  // so that this machine's other users can't read what it saves
   host = settings.host("HOST") else "127.0.0.1"
   port = settings.port("PORT") else 8080
-  http_config = http.Config { max_body: 65_536, staff_role: Role.admin.rank }
+  http_config = http.Config { max_body: 1 << 20, staff_role: Role.admin.rank }
 
   // Check the settings first, since opening the data may upgrade it, and that can't be undone.
   http_config.validate(host)

@@ -59,3 +59,55 @@ test "a new password replaces the one that the admin chose" {
     expect anonymous().post("/login", "name=ned&password=ned+password", :form).status() == 401
   })
 }
+
+// A family of a small box and one twice its size, whose SKUs are ID-s and ID-l.
+fn boxes(id: Str, small: Int, large: Int, category: Str = "drinks", revision: Str? = none) -> Text {
+  """
+    \{"category":"{category}","revision":{json.encode(revision.map(text => Text(text)))},"items":[
+      \{"sku":"{id}-s","price":{small},"cost":200,"min_margin":20,"pack":\{"size":250}},
+      \{"sku":"{id}-l","price":{large},"cost":400,"min_margin":20,"pack":\{"size":500}}]}
+    """
+}
+
+fn prices(client: TestClient, id: Str) -> (Int, Int) {
+  family = client.get("/families/{id}")
+  (family.int_at("items.0.price"), family.int_at("items.1.price"))
+}
+
+test "a manager adds, replaces and deletes a family" {
+  with_server(() => {
+    (mia, ned) = (hire("mia", "manager"), hire("ned", "merchandiser"))
+    expect ned.put("/families/tea", boxes("tea", 399, 749)).status() == 403
+    first = mia.put("/families/tea", boxes("tea", 399, 749))
+    expect first.status() == 201
+
+    revised = boxes("tea", 449, 849, revision: first.text_at("revision"))
+    expect mia.put("/families/tea", boxes("tea", 449, 849)).text_at("error") == "stale"
+    expect mia.put("/families/tea", revised).status() == 200
+    expect mia.put("/families/tea", revised).text_at("error") == "stale"
+
+    kill()
+    start([])
+    expect prices(ned, "tea") == (449, 849)
+    expect ned.delete("/families/tea").status() == 403
+    expect mia.delete("/families/tea").status() == 204
+    expect ned.get("/families/tea").status() == 404
+  })
+}
+
+test "a family that breaks a rule is refused, with the items at fault" {
+  with_server(() => {
+    root = log_in("root")
+    refused = root.put("/families/tea", boxes("tea", 399, 799))
+    expect refused.status() == 422 and refused.text_at("error") == "unit_price"
+    expect refused.text_at("sku") == "tea-l" and refused.text_at("related.0") == "tea-s"
+    expect root.put("/families/tea", boxes("tea", 249, 449)).text_at("error") == "margin_floor"
+    expect root.put("/families/tea", `{"category":"a","items":[]}`).status() == 400
+    shapeless = `{"category":"a","items":[{"sku":"a","price":99,"cost":0,"min_margin":0}]}`
+    expect root.put("/families/tea", shapeless).status() == 400
+
+    expect root.put("/families/tea", boxes("tea", 399, 749)).status() == 201
+    expect root.put("/families/jam", boxes("tea", 399, 749)).text_at("error") == "duplicate_sku"
+    expect root.get("/families").int_at("families.size") == 1
+  })
+}

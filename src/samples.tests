@@ -2,7 +2,13 @@
 import ./family { Count, Item, Name, Pack, Quantity }
 import ./money { Cost, Margin, Price }
 
-pub fn pack(sku: Name, size: Quantity, price: Price, grade: Int = 0, product: Name? = none) -> Item {
+pub fn pack(
+  sku: Name,
+  size: Quantity,
+  price: Price,
+  grade: Int = 0,
+  product: Name? = none,
+) -> Item {
   Item { sku, price, cost: 0, min_margin: 0, kind: :pack(Pack { size, grade, product }) }
 }
 

@@ -2,9 +2,26 @@
 import server/saved_state { Tx }
 import server/store
 import ./access { Role }
+import ./family { Family, Name }
 import ./policy { first_policy, Policy }
 
-pub type State { pub policy: Policy = first_policy }
+// A family in the catalog, with its committed prices. Each change gives it a new `revision`, so
+// that whoever worked from the old one can be told.
+pub data Listing { category: Name, revision: Text, family: Family }
+
+pub data ListingIndexes { sku: store.Index<Text> }
+
+pub ListingIndexes is store.Indexes<Text, Listing> {
+  fn add_keys(edit self, _id: Text, listing: Listing) {
+    for item in listing.family.items { @sku.add_unique(item.sku) }
+  }
+}
+
+pub type State {
+  pub policy: Policy = first_policy,
+  pub catalog: store.Table<Text, Listing, store.InMemory, ListingIndexes> = store.Table(),
+}
+
 pub State is store.Tables
 
 pub const database = saved_state.Database<State>.new()
@@ -15,9 +32,23 @@ pub State is saved_state.Stored {
   // This runs after every change, whichever route made it. If a rule is broken, nothing is saved.
   fn rules(before: State, after: State, edit tx: Tx) {
     // A new table won't compile until it's listed here.
-    State { policy } = after
+    State { policy, catalog } = after
 
     is_manager = tx.role >= Role.manager.rank
     tx.guard_rule("only a manager changes the policy", is_manager or policy == before.policy)
+
+    by_manager = catalog.all_changes(before.catalog, (_, _, _) => is_manager)
+    tx.guard_rule("only a manager changes the catalog", by_manager)
+
+    is_revised =
+      catalog.all_changes(before.catalog, (_, was, now) => was?.revision != now?.revision)
+    tx.guard_rule("a changed family has a new revision", is_revised)
+
+    // One repricing may cover the whole catalog, and has to be saved in one change.
+    tx.guard_rule(
+      "the catalog is within its quota",
+      catalog.size() <= 10_000 and catalog.all_by(it => it.sku).count() <= 100_000,
+      message: "The catalog can have at most 10,000 families and 100,000 items.",
+    )
   }
 }

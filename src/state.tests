@@ -1,5 +1,7 @@
 // These tests break each rule in `State.rules` on purpose. The routes never do, so nothing else
 // would notice if a rule were weakened or removed.
+import ./money { Price }
+import ./samples { pack }
 
 fn is_allowed(role: Role, before: State, make_edit: fn(edit State)) -> Bool {
   var after = copy before, tx = saved_state.fake_tx("ann", Moment.epoch(), role.rank)
@@ -8,7 +10,39 @@ fn is_allowed(role: Role, before: State, make_edit: fn(edit State)) -> Bool {
   tx.broken_rule is none
 }
 
+// A family of one item, whose SKU is the family's id.
+fn stock(edit state: State, id: Name, price: Price, revision: Str = "first") {
+  family = Family([pack(id, 1, price)]) catch _ { panic("one item is in order") }
+  state.catalog.put(id, Listing { category: "drinks", revision, family })
+}
+
+fn shop_with_tea() -> State {
+  var state = State {}
+  stock(edit state, "tea", 199)
+  state
+}
+
 test "only a manager changes the policy" {
   expect is_allowed(:manager, State {}, state => state.policy.max_nudge = 9)
   expect not is_allowed(:merchandiser, State {}, state => state.policy.max_nudge = 9)
+}
+
+test "only a manager changes the catalog" {
+  role = each(Role.all)
+  may = role is not :merchandiser
+  expect is_allowed(role, shop_with_tea(), state => stock(edit state, "jam", 99)) == may
+  expect is_allowed(role, shop_with_tea(), state => stock(edit state, "tea", 99, "next")) == may
+  expect is_allowed(role, shop_with_tea(), state => state.catalog.remove("tea")) == may
+}
+
+test "a changed family has a new revision" {
+  expect not is_allowed(:manager, shop_with_tea(), state => stock(edit state, "tea", 99))
+}
+
+test "the catalog has at most 10,000 families" {
+  var full = State {}
+  for i in 0..9_999 { stock(edit full, "{i}", 99) }
+  expect is_allowed(:manager, full, state => stock(edit state, "tea", 99))
+  stock(edit full, "tea", 99)
+  expect not is_allowed(:manager, full, state => stock(edit state, "jam", 99))
 }

@@ -1,0 +1,114 @@
+// The routes for the catalog, where a manager enters families and their prices by hand.
+import error
+import json { Json }
+import server/http { Request, Response }
+import server/verbs { Verbs }
+import ./access { Manager, Merchandiser }
+import ./family { Family, Fault, Item, Items, Kind, Name, Pack, Parts, Rule }
+import ./money { Cost, Margin, Price }
+import ./paging { Paging }
+import ./state { database, Listing, State }
+
+pub fn add_routes(edit router: http.Router<Text>) {
+  router.read("GET /families", list)
+  router.read("GET /families/:id", show)
+  router.write("PUT /families/:id", save)
+  router.write("DELETE /families/:id", delete)
+}
+
+// An item as it's sent, in either direction.
+data ItemBody is Json {
+  sku: Name,
+  price: Price,
+  cost: Cost,
+  min_margin: Margin,
+  pack: Pack? = none,
+  bundle: Parts? = none,
+}
+
+fn ItemBody.of(item: Item) -> ItemBody {
+  Item { sku, price, cost, min_margin, kind } = item
+  match kind {
+    :pack(pack) => ItemBody { sku, price, cost, min_margin, pack }
+    :bundle(bundle) => ItemBody { sku, price, cost, min_margin, bundle }
+  }
+}
+
+fn ItemBody.to_item(self) -> Item {
+  kind: Kind = match (@pack, @bundle) {
+    (some(pack), none) => :pack(pack)
+    (none, some(parts)) => :bundle(parts)
+    else => fail error.bad_request("Give each item either a pack or a bundle.")
+  }
+
+  Item { sku: @sku, price: @price, cost: @cost, min_margin: @min_margin, kind }
+}
+
+data FamilyView is Json { id: Text, category: Name, revision: Text, items: List<ItemBody> }
+data FamilyPage is Json { families: List<FamilyView>, next: Text? }
+
+fn view(id: Str, listing: Listing) -> FamilyView {
+  items = listing.family.items.map(ItemBody.of)
+  FamilyView { id, category: listing.category, revision: listing.revision, items }
+}
+
+fn list(_: Merchandiser, request: Request, paging: Paging) -> FamilyPage {
+  database.read(request, state => {
+    page = state.catalog.all().page(paging.from, paging.limit, (id, listing) => view(id, listing))
+    FamilyPage { families: page.items, next: page.next }
+  })
+}
+
+fn show(_: Merchandiser, request: Request, id: Name) -> FamilyView {
+  database.read(request, state => view(id, error.found(state.catalog.get(id))))
+}
+
+// `revision` is the one that this replaces, and is left out for a new family.
+data FamilyBody is Json { category: Name, revision: Text? = none, items: List<ItemBody> }
+
+fn save(manager: Manager, request: Request, id: Name, sent: FamilyBody) -> Response {
+  items = Items.of(sent.items.map(item => item.to_item()))
+  family = Family(
+    error.check_field("items", items, "must have 1 to 100 items")
+  ) catch Fault(fault) {
+    return refusal(fault)
+  }
+
+  database.write(request, manager.caller, (state, tx) => {
+    if state.catalog.get(id)?.revision != sent.revision {
+      fail error.conflict(
+        "Send the family's current revision, or none for a new one.",
+        code: "stale",
+      )
+    }
+
+    if sku_of_another_family(state, id, family) is some(sku) {
+      return refusal(Fault { rule: :duplicate_sku, sku })
+    }
+
+    listing = Listing { category: sent.category, revision: tx.new_id(), family }
+    state.catalog.put(id, listing)
+    http.json_of(if sent.revision is none { 201 } else { 200 }, view(id, listing))
+  })
+}
+
+fn sku_of_another_family(state: State, id: Str, family: Family) -> Name? {
+  family.items.first_where(
+    item => state.catalog.find(it => it.sku, item.sku) is some((other, _)) and other != id
+  )?.sku
+}
+
+data Refusal is Json { error: Rule, message: Text, sku: Name, related: List<Name> }
+
+fn refusal(fault: Fault) -> Response {
+  Fault { rule, sku, related } = fault
+  http.json(422, json.encode(Refusal { error: rule, message: rule.sentence, sku, related }))
+}
+
+fn delete(manager: Manager, request: Request, id: Name) -> Response {
+  database.write(request, manager.caller, (state, _) => {
+    if not state.catalog.has(id) { fail error.not_found() }
+    state.catalog.remove(id)
+    http.empty(204)
+  })
+}
