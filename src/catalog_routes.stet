@@ -7,6 +7,7 @@ import ./access { Manager, Merchandiser }
 import ./family { Family, Fault, Item, Items, Kind, Name, Pack, Parts, Rule }
 import ./money { Cost, Margin, Price }
 import ./paging { Paging }
+import ./refusals { refusal }
 import ./state { database, Listing, State }
 
 pub fn add_routes(edit router: http.Router<Text>) {
@@ -82,6 +83,7 @@ fn save(manager: Manager, request: Request, id: Name, sent: FamilyBody) -> Respo
       )
     }
 
+    if state.policy.fault_in(family) is some(fault) { return refusal(fault) }
     if sku_of_another_family(state, id, family) is some(sku) {
       return refusal(Fault { rule: :duplicate_sku, sku })
     }
@@ -96,13 +98,6 @@ fn sku_of_another_family(state: State, id: Str, family: Family) -> Name? {
   family.items.first_where(
     item => state.catalog.find(it => it.sku, item.sku) is some((other, _)) and other != id
   )?.sku
-}
-
-data Refusal is Json { error: Rule, message: Text, sku: Name, related: List<Name> }
-
-fn refusal(fault: Fault) -> Response {
-  Fault { rule, sku, related } = fault
-  http.json(422, json.encode(Refusal { error: rule, message: rule.sentence, sku, related }))
 }
 
 fn delete(manager: Manager, request: Request, id: Name) -> Response {

@@ -111,3 +111,15 @@ test "a family that breaks a rule is refused, with the items at fault" {
     expect root.get("/families").int_at("families.size") == 1
   })
 }
+
+test "an ending can't be used until it's permitted, or forbidden while it's used" {
+  with_server(() => {
+    root = log_in("root")
+    expect root.put("/families/tea", boxes("tea", 399, 795)).text_at("error") == "ending"
+    expect root.put("/policy", `{"endings":[95,99],"max_nudge":5}`).status() == 200
+    expect root.put("/families/tea", boxes("tea", 399, 795)).status() == 201
+
+    refused = root.put("/policy", `{"endings":[99],"max_nudge":5}`)
+    expect refused.status() == 422 and refused.text_at("sku") == "tea-l"
+  })
+}

@@ -1,5 +1,6 @@
 // The shop's pricing policy: how prices may end, and how far one may be nudged.
 import json { Json }
+import ./family { Family, Fault }
 
 // The last two digits of a price in cents.
 pub type Ending = Int where 0 <= it <= 99
@@ -12,3 +13,11 @@ pub type Nudge = Decimal(2) where 0 <= it <= 100
 pub data Policy is Json { endings: Endings, max_nudge: Nudge }
 
 pub const first_policy = Policy { endings: [49, 99], max_nudge: 5 }
+
+// Names the first item whose price has an ending that the policy forbids.
+pub fn Policy.fault_in(self, family: Family) -> Fault? {
+  claim (result is none) == every item in family.items { @endings.has(item.price % 100) }
+
+  item = try family.items.first_where(item => not @endings.has(item.price % 100))
+  Fault { rule: :ending, sku: item.sku }
+}

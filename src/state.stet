@@ -2,8 +2,8 @@
 import server/saved_state { Tx }
 import server/store
 import ./access { Role }
-import ./family { Family, Name }
-import ./policy { first_policy, Policy }
+import ./family { Family, Fault, Name }
+import ./policy { Ending, first_policy, Policy }
 
 // A family in the catalog, with its committed prices. Each change gives it a new `revision`, so
 // that whoever worked from the old one can be told.
@@ -26,6 +26,30 @@ pub State is store.Tables
 
 pub const database = saved_state.Database<State>.new()
 
+// Names a committed price whose ending `policy` would forbid.
+pub fn State.first_fault_under(self, policy: Policy) -> Fault? {
+  claim (result is none) == @has_only_endings(policy.endings)
+
+  for row in @catalog.all() {
+    if policy.fault_in(row.value().family) is some(fault) { return fault }
+  }
+
+  none
+}
+
+spec fn State.has_only_endings(self, endings: [Ending]) -> Bool {
+  every id: Text {
+    if @catalog.row(id) is some(listing) {
+      every item in listing.family.items { endings.has(item.price % 100) }
+    }
+  }
+}
+
+// `State.rules` proves that every change then keeps this true.
+pub proof fn new_shop_has_no_forbidden_ending() {
+  claim State {}.has_only_endings(State {}.policy.endings)
+}
+
 pub State is saved_state.Stored {
   keeps_members = true
 
@@ -43,6 +67,22 @@ pub State is saved_state.Stored {
     is_revised =
       catalog.all_changes(before.catalog, (_, was, now) => was?.revision != now?.revision)
     tx.guard_rule("a changed family has a new revision", is_revised)
+
+    new_prices_fit = catalog.all_changes(before.catalog, (_, _, now) => {
+      now is not some(listing) or policy.fault_in(listing.family) is none
+    })
+
+    tx.guard_rule("a new price has a permitted ending", new_prices_fit)
+
+    old_prices_fit = policy == before.policy or after.first_fault_under(policy) is none
+    tx.guard_rule("an ending that's in use stays permitted", old_prices_fit)
+
+    // No route even tries to leave a forbidden ending in the catalog.
+    if not tx.skips_proof {
+      proved require if before.has_only_endings(before.policy.endings) {
+        after.has_only_endings(policy.endings)
+      }
+    }
 
     // One repricing may cover the whole catalog, and has to be saved in one change.
     tx.guard_rule(

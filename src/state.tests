@@ -46,3 +46,9 @@ test "the catalog has at most 10,000 families" {
   stock(edit full, "tea", 99)
   expect not is_allowed(:manager, full, state => stock(edit state, "jam", 99))
 }
+
+test "no price has a forbidden ending, whether the price changes or the policy does" {
+  expect not is_allowed(:manager, State {}, state => stock(edit state, "tea", 195))
+  expect not is_allowed(:manager, shop_with_tea(), state => state.policy.endings = [49])
+  expect is_allowed(:manager, shop_with_tea(), state => state.policy.endings = [99])
+}
