@@ -1,0 +1,49 @@
+// What a merchandiser asks of a price, and how that's rounded.
+import ./family { Item }
+import ./money { Cents, Margin, whole }
+import ./policy { Endings }
+import ./rounding
+
+pub type Percent = Decimal(2) where -100 < it <= 10_000
+
+pub type Target = percent(Percent) | margin(Margin) | same
+
+// `asked` is the target to the cent, and `rounded` has a permitted ending.
+pub data Aim { asked: Cents, rounded: Cents }
+
+pub fn Target.aim(self, item: Item, endings: Endings) -> Aim {
+  claim result.rounded >= 1 and rounding.ends_well(result.rounded, endings)
+  claim if self is :percent(percent) {
+    -5_000 < result.asked * 10_000 - item.price * (10_000 + percent.units) <= 5_000
+  }
+
+  // Rounding never takes a target margin away.
+  claim if self is :margin(margin) {
+    (result.rounded - item.cost) * 10_000 >= margin.units * result.rounded
+  }
+
+  // Nor does it turn a rise into a cut, or a cut into a rise.
+  claim if rounding.ends_well(item.price, endings) {
+    match self {
+      :percent(percent) => if percent >= 0 {
+        result.rounded >= item.price
+      } else {
+        result.rounded <= item.price
+      }
+      :margin(_) => true
+      :same => result.rounded == item.price
+    }
+  }
+
+  match self {
+    :percent(percent) => {
+      asked = (item.price * (whole + percent.units) + whole / 2) / whole
+      Aim { asked, rounded: rounding.nearest(asked, endings) }
+    }
+    :margin(margin) => {
+      asked = money.lowest_price_with_margin(item.cost, margin)
+      Aim { asked, rounded: rounding.up(max(asked, 1), endings) }
+    }
+    :same => Aim { asked: item.price, rounded: rounding.nearest(item.price, endings) }
+  }
+}
