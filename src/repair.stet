@@ -1,0 +1,109 @@
+// Nudges a family's prices until its links hold.
+//
+// Every link is a ceiling that rises with other prices. So if any repair exists, there's a highest
+// one, and it's reached by starting each price at the top of its window and lowering whatever is
+// over a ceiling. That decides whether the family can be repaired. Each price is then brought back
+// down toward its preferred value, as far as the others can follow. The result raises a price only
+// where lowering the others wouldn't do, and lowers none further than it has to.
+import ./links { Link }
+import ./money { Price }
+import ./policy { Endings }
+import ./rounding
+
+// The prices that an item may be given. `preferred` and `highest` have permitted endings.
+pub data Window { lowest: Price, preferred: Price, highest: Price }
+  where lowest <= preferred <= highest
+
+// There's no repair, since `link` needs its item to cost `needed` or less, which is below its
+// window.
+pub data Conflict { link: Link, needed: Int }
+
+// If `price` isn't the preferred one, `cause` is a link that a step back toward that would break.
+pub data Repaired { price: Price, cause: Link? }
+
+pub fn repair(
+  take links: List<Link>,
+  take windows: List<Window>,
+  endings: Endings,
+) -> List<Repaired> {
+  var resting_on = List.filled(windows.size, List<Size>())
+  for at, link in links {
+    for support in link.supports { resting_on[support.item].push(at) }
+  }
+
+  var prices: List<Price> = windows.map(window => window.highest)
+  problem = Problem { links, windows, endings, resting_on }
+  problem.settle(edit prices, List.filled_by(prices.size, item => item))
+  for item in 0..prices.size { problem.bring_down(edit prices, item) }
+  List.filled_by(prices.size, item => Repaired {
+    price: prices[item],
+    cause: problem.cause(prices, item),
+  })
+}
+
+type Problem {
+  links: List<Link>,
+  windows: List<Window>,
+  endings: Endings,
+  resting_on: List<List<Size>>,  // For each item, the positions of the links that it supports.
+}
+
+// Lowers whatever is over a ceiling that rests on the `changed` items, and so on from there.
+fn Problem.settle(self, edit prices: List<Price>, changed: [Size]) {
+  var queue = Deque<Size>(), is_queued = List.filled(prices.size, false)
+  for item in changed {
+    queue.push_back(item)
+    is_queued[item] = true
+  }
+
+  while queue.pop_front() is some(item) {
+    is_queued[item] = false
+    for at in @resting_on[item] {
+      link = @links[at]
+      if link.holds(prices) { continue }
+      ceiling = link.ceiling(prices)
+      lowered = rounding.down(ceiling, @endings)
+      if lowered < @windows[link.capped].lowest { fail Conflict { link, needed: ceiling } }
+      prices[link.capped] = lowered
+      if not replace(edit is_queued[link.capped], true) { queue.push_back(link.capped) }
+    }
+  }
+}
+
+// If the item is above its preferred price, gives it the lowest that still leaves a repair.
+fn Problem.bring_down(self, edit prices: List<Price>, item: Size) {
+  // This is a binary search, whose first try is the one that nearly always works.
+  var untried: Int = @windows[item].preferred
+  var attempt = untried
+  while untried < prices[item] {
+    var trial = copy prices
+    trial[item] = attempt
+    if @can_settle(edit trial, item) {
+      prices = trial
+    } else {
+      untried = rounding.up(attempt + 1, @endings)
+    }
+
+    attempt = rounding.down((untried + prices[item]) / 2, @endings)
+  }
+}
+
+fn Problem.can_settle(self, edit prices: List<Price>, changed: Size) -> Bool {
+  @settle(edit prices, [changed]) catch Conflict(_) { return false }
+  true
+}
+
+fn Problem.cause(self, prices: [Price], item: Size) -> Link? {
+  (price, preferred) = (prices[item], @windows[item].preferred)
+  if price == preferred { return none }
+  if price < preferred {
+    ceilings = @links.filter(link => link.capped == item)
+    return ceilings.min_by(link => link.ceiling(prices)) else panic("only a ceiling lowers a price")
+  }
+
+  var stepped_back = copy prices
+  stepped_back[item] = rounding.down(price - 1, @endings)
+  at = @resting_on[item].first_where(at => not @links[at].holds(stepped_back))
+    else panic("a price stays raised only to hold up a ceiling")
+  @links[at]
+}
