@@ -105,6 +105,8 @@ pub table Rule  | sentence: Str {
   grade         | "A lower grade has to cost less than a better one."
   bundle_saving | "A bundle can't cost more than its parts."
   bundle_part   | "A part can't cost more than its bundle."
+  nudge_limit   | "A price can't be nudged further than the shop allows."
+  price_limit   | "A price can't be over 1,000,000,000 cents."
 }
 
 pub Rule is Json

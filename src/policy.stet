@@ -1,6 +1,7 @@
 // The shop's pricing policy: how prices may end, and how far one may be nudged.
 import json { Json }
 import ./family { Family, Fault }
+import ./money { Price, whole }
 
 // The last two digits of a price in cents.
 pub type Ending = Int where 0 <= it <= 99
@@ -8,9 +9,9 @@ pub type Ending = Int where 0 <= it <= 99
 pub type Endings = List<Ending> where 1 <= it.size <= 100, "must list 1 to 100 endings"
 
 // A percentage of a rounded price.
-pub type Nudge = Decimal(2) where 0 <= it <= 100
+pub type MaxNudge = Decimal(2) where 0 <= it <= 100
 
-pub data Policy is Json { endings: Endings, max_nudge: Nudge }
+pub data Policy is Json { endings: Endings, max_nudge: MaxNudge }
 
 pub const first_policy = Policy { endings: [49, 99], max_nudge: 5 }
 
@@ -20,4 +21,11 @@ pub fn Policy.fault_in(self, family: Family) -> Fault? {
 
   item = try family.items.first_where(item => not @endings.has(item.price % 100))
   Fault { rule: :ending, sku: item.sku }
+}
+
+// How many cents a rounded price may be nudged by, in either direction.
+pub fn Policy.allowance(self, rounded: Price) -> Int {
+  claim result * 10_000 <= rounded * @max_nudge.units < (result + 1) * 10_000
+
+  rounded * @max_nudge.units / whole
 }

@@ -1,0 +1,138 @@
+// Works out new prices for one family: each is rounded, lifted to its floor, and then nudged.
+import ./family { Family, Fault, Item, Items, Name, Rule }
+import ./links { Link, links_of }
+import ./money { Cents, max_price, Price }
+import ./policy { Policy }
+import ./repair { Conflict, Window }
+import ./rounding
+import ./target { Target }
+
+// One item's way from its old price to its proposed one.
+pub data Line {
+  sku: Name,
+  target: Target,
+  old_price: Price,
+  asked: Cents,
+  rounded: Price,
+  lifted: Price,  // It's `rounded`, unless that's below the margin floor.
+  price: Price,
+  nudge: Nudge?,  // Why `price` isn't `lifted`.
+}
+
+pub data Nudge { rule: Rule, related: List<Name> }
+
+// Why a family can't be repriced. The rule needs the item to reach `needed`, and it can't go past
+// `limit`.
+pub data Obstacle { fault: Fault, needed: Int, limit: Int }
+
+// Takes a target for each item, and returns a line for each. Fails with an Obstacle.
+pub fn propose(family: Family, targets: [Target], policy: Policy) -> List<Line> {
+  require targets.size == family.items.size
+
+  items = family.items
+  var lines = List<Line>(), windows = List<Window>()
+  for at, item in items {
+    line = rounded_line(item, targets[at], policy)
+    windows.push(window(item, line.rounded, policy))
+    lines.push(line)
+  }
+
+  repaired = repair.repair(links_of(items), copy windows, policy.endings) catch Conflict(conflict) {
+    Conflict { link, needed } = conflict
+    fault = Fault {
+      rule: link.rule,
+      sku: items[link.capped].sku,
+      related: others(link, link.capped, items),
+    }
+
+    fail Obstacle { fault, needed, limit: windows[link.capped].lowest }
+  }
+
+  for at, edit line in lines {
+    line.lifted = windows[at].preferred
+    line.price = repaired[at].price
+    line.nudge =
+      repaired[at].cause.map(link => Nudge { rule: link.rule, related: others(link, at, items) })
+  }
+
+  _ = apply(family, lines, policy) catch _ { panic("the repair broke a rule") }
+  lines
+}
+
+fn rounded_line(item: Item, target: Target, policy: Policy) -> Line {
+  aim = target.aim(item, policy.endings)
+  rounded = Price.of(aim.rounded) else fail Obstacle {
+    fault: Fault { rule: :price_limit, sku: item.sku },
+    needed: aim.rounded,
+    limit: max_price,
+  }
+
+  Line {
+    sku: item.sku,
+    target,
+    old_price: item.price,
+    asked: aim.asked,
+    rounded,
+    lifted: rounded,
+    price: rounded,
+    nudge: none,
+  }
+}
+
+fn window(item: Item, rounded: Price, policy: Policy) -> Window {
+  allowance = policy.allowance(rounded)
+  floor =
+    rounding.up(max(money.lowest_price_with_margin(item.cost, item.min_margin), 1), policy.endings)
+  limit = min(rounded + allowance, max_price)
+  if floor > limit {
+    fail Obstacle { fault: Fault { rule: :margin_floor, sku: item.sku }, needed: floor, limit }
+  }
+
+  Window {
+    lowest: max(rounded - allowance, floor),
+    preferred: max(rounded, floor),
+    highest: rounding.down(limit, policy.endings),
+  }
+}
+
+// The items at the other end of a link from `item`.
+fn others(link: Link, item: Size, items: [Item]) -> List<Name> {
+  if item != link.capped { return [items[link.capped].sku] }
+  link.supports.map(support => items[support.item].sku)
+}
+
+// Returns the family with the lines' prices, or fails with a Fault if the policy or the family's
+// own rules forbid them. This doesn't trust the repair, and the policy may have changed since.
+pub fn apply(family: Family, lines: [Line], policy: Policy) -> Family {
+  require lines.size == family.items.size
+  claim if succeeds { has_prices_of(result, family, lines) }
+  claim if succeeds {
+    every item in result.items { policy.endings.has(item.price % 100) }
+  }
+
+  claim if succeeds {
+    every line in lines { is_within_nudge(line, policy) }
+  }
+
+  for line in lines {
+    if (line.price - line.rounded).abs() > policy.allowance(line.rounded) {
+      fail Fault { rule: :nudge_limit, sku: line.sku }
+    }
+  }
+
+  repriced =
+    Family(List.filled_by(lines.size, at => Item { ..family.items[at], price: lines[at].price }))
+  if policy.fault_in(repriced) is some(fault) { fail fault }
+  repriced
+}
+
+// Every item has its line's price, and nothing else about the family has changed.
+pub spec fn has_prices_of(repriced: Family, family: Family, lines: [Line]) -> Bool {
+  repriced.items.size == family.items.size == lines.size and every at in 0..lines.size {
+    identical(repriced.items[at], Item { ..family.items[at], price: lines[at].price })
+  }
+}
+
+pub spec fn is_within_nudge(line: Line, policy: Policy) -> Bool {
+  (line.price - line.rounded).abs() * 10_000 <= line.rounded * policy.max_nudge.units
+}
