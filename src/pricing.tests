@@ -1,5 +1,6 @@
-import ./policy { MaxNudge }
-import ./samples { costing, pack }
+import random
+import ./policy { Endings, MaxNudge }
+import ./samples { bundle, costing, pack }
 import ./target { Percent }
 
 fn policy_with(max_nudge: MaxNudge) -> Policy { Policy { endings: [49, 99], max_nudge } }
@@ -50,4 +51,160 @@ test "lines are refused under a policy that has become stricter" {
     rule: :ending,
     ..,
   }
+}
+
+// The rest of this file compares `propose` with a search of every combination of prices. The search
+// uses none of the rounding, the links or the repair, and leaves it to Family to say what's in
+// order.
+
+data Trial { family: Family, targets: List<Target>, policy: Policy }
+
+fn is_in_order(items: [Item], prices: [Price]) -> Bool {
+  _ = Family(List.filled_by(items.size, at => Item { ..items[at], price: prices[at] })) catch _ {
+    return false
+  }
+
+  true
+}
+
+fn permitted_prices(policy: Policy) -> List<Price> {
+  List.filled_by(3_000, at => Price(at + 1)).filter(price => policy.endings.has(price % 100))
+}
+
+fn has_margin(price: Int, cost: Int, margin: money.Margin) -> Bool {
+  (price - cost) * 10_000 >= price * margin.units
+}
+
+fn slowly_rounded(item: Item, target: Target, permitted: [Price]) -> Price {
+  asked: Int = match target {
+    :percent(percent) =>
+      item.price.mul_div(10_000 + percent.units, 10_000, :half_up) else panic("small")
+    :margin(margin) => return permitted.first_where(price => has_margin(price, item.cost, margin))
+      else panic("small")
+    :same => item.price
+  }
+
+  permitted.min_by(price => ((price - asked).abs(), -price)) else panic("there are prices")
+}
+
+fn combinations(choices: [List<Price>]) -> List<List<Price>> {
+  var all: List<List<Price>> = [[]]
+  for prices in choices {
+    all = all.flat_map(start => prices.map(price => start + [price]))
+  }
+
+  all
+}
+
+type Verdict = blocked | only_rounded | lowered | raised
+
+fn compare_with_search(trial: Trial) -> Verdict {
+  (items, policy) = (trial.family.items, trial.policy)
+  permitted = permitted_prices(policy)
+  rounded =
+    List.filled_by(items.size, at => slowly_rounded(items[at], trial.targets[at], permitted))
+  choices = List.filled_by(items.size, at => permitted.filter(price => {
+    (price - rounded[at]).abs() * 10_000 <= rounded[at] * policy.max_nudge.units
+  }))
+
+  repairs = combinations(choices).filter(prices => is_in_order(items, prices))
+
+  lines = propose(trial.family, trial.targets, policy) catch _ {
+    expect repairs.is_empty()
+    return :blocked
+  }
+
+  prices: List<Price> = lines.map(line => line.price)
+  expect lines.map(line => line.rounded) == rounded
+  expect repairs.has(prices)
+
+  // No other repair is as near to the rounded prices for every item.
+  for other in repairs {
+    is_as_near = every at in 0..items.size {
+      min(rounded[at], prices[at]) <= other[at] <= max(rounded[at], prices[at])
+    }
+
+    expect other == prices or not is_as_near
+  }
+
+  for at, line in lines { expect_true_cause(items, prices, at, line, permitted) }
+
+  // Raising a whole family never makes any of it cheaper.
+  if trial.targets.all(target => target is :percent(percent) and percent >= 0) {
+    expect lines.all(line => line.price >= line.old_price)
+  }
+
+  if lines.any(line => line.price > line.lifted) { return :raised }
+  if lines.any(line => line.price < line.lifted) { :lowered } else { :only_rounded }
+}
+
+// One step back would break the rule that the line names, with just the items that it names.
+fn expect_true_cause(items: [Item], prices: [Price], at: Size, line: Line, permitted: [Price]) {
+  item = items[at]
+  expect permitted.first_where(
+    price => price >= line.rounded and has_margin(price, item.cost, item.min_margin)
+  ) == line.lifted
+  expect (line.nudge is none) == (line.price == line.lifted)
+  nudge = line.nudge else return
+
+  step = permitted.find(line.price) else panic("it's permitted")
+  var moved = List.filled_by(items.size, each => Item { ..items[each], price: prices[each] })
+  moved[at].price = permitted[if line.price < line.lifted { step + 1 } else { step - 1 }]
+  named = moved.filter(each => each.sku == line.sku or nudge.related.has(each.sku))
+  if nudge.rule is :bundle_saving or nudge.rule is :bundle_part {
+    // A bundle can't be checked without all of its parts.
+    expect named.any(each => each.kind is :bundle(_))
+    expect Family(moved) fails Fault { .. }
+  } else {
+    expect Family(named) fails Fault { rule, .. } and rule == nudge.rule
+  }
+}
+
+// Generated families are seldom in order, and seldom near enough to their limits to need a nudge.
+// So this one starts from prices that are almost proportional to size.
+fn random_trial(edit rng: random.Rng) -> Trial {
+  endings: Endings = match rng.below(3) {
+    0 => [49, 99]
+    1 => [99]
+    else => [0, 25, 95]
+  }
+
+  policy = Policy { endings, max_nudge: MaxNudge(rng.below(20)) }
+  loop {
+    var items = List<Item>()
+    for at in 0..2 + rng.below(3) {
+      (size, grade) = (2 + rng.below(3), rng.below(3) / 2)
+      price = rounding.up(size * (100 + rng.below(20)) + grade * rng.below(80), endings)
+      items.push(pack("{at}", size, price, grade, if rng.below(6) == 0 { "pot" } else { none }))
+    }
+
+    if rng.below(2) == 0 {
+      price =
+        rounding.down(items[0].price + items[1].price - rng.below(2) * rng.below(200), endings)
+      items.insert(rng.below(3), bundle("set", [("0", 1), ("1", 1)], price))
+    }
+
+    for edit item in items {
+      item = costing(item, item.price * (50 + rng.below(41)) / 100, 10)
+    }
+
+    family = Family(items) catch _ { continue }
+    shared = random_target(edit rng)
+    targets = items.map(_ => if rng.below(4) == 0 { random_target(edit rng) } else { shared })
+    return Trial { family, targets, policy }
+  }
+}
+
+fn random_target(edit rng: random.Rng) -> Target {
+  match rng.below(6) {
+    0 => :same
+    1 => :margin(money.Margin(10 + rng.below(25)))
+    else => :percent(Percent.units(rng.below(4_000) - 2_000))
+  }
+}
+
+test "a family is blocked only if nothing repairs it, and no nudge is needless or misexplained" {
+  var rng = random.new(1)
+  verdicts = List.filled_by(20_000, _ => compare_with_search(random_trial(edit rng)))
+  for verdict in Verdict.all { expect verdicts.count(each => each == verdict) >= 200 }
 }
