@@ -17,7 +17,7 @@ pub data Line {
   lifted: Price,  // It's `rounded`, unless that's below the margin floor.
   price: Price,
   nudge: Nudge?,  // Why `price` isn't `lifted`.
-}
+} where (nudge is none) == (price == lifted)
 
 pub data Nudge { rule: Rule, related: List<Name> }
 
@@ -28,58 +28,51 @@ pub data Obstacle { fault: Fault, needed: Int, limit: Int }
 // Takes a target for each item, and returns a line for each. Fails with an Obstacle.
 pub fn propose(family: Family, targets: [Target], policy: Policy) -> List<Line> {
   require targets.size == family.items.size
-
-  items = family.items
-  var lines = List<Line>(), windows = List<Window>()
-  for at, item in items {
-    line = rounded_line(item, targets[at], policy)
-    windows.push(window(item, line.rounded, policy))
-    lines.push(line)
+  claim if succeeds {
+    result.size == family.items.size and every at, item in family.items {
+      result[at].sku == item.sku
+        and result[at].old_price == item.price
+        and result[at].rounded == targets[at].aim(item, policy.endings).rounded
+    }
   }
 
-  repaired = repair.repair(links_of(items), copy windows, policy.endings) catch Conflict(conflict) {
+  items = family.items
+  aims = List.filled_by(items.size, at => targets[at].aim(items[at], policy.endings))
+  windows = List.filled_by(items.size, at => window(items[at], aims[at].rounded, policy))
+  repaired = repair.repair(links_of(items), windows, policy.endings) catch Conflict(conflict) {
     Conflict { link, needed } = conflict
-    fault = Fault {
-      rule: link.rule,
-      sku: items[link.capped].sku,
-      related: others(link, link.capped, items),
-    }
-
+    related = others(link, link.capped, items)
+    fault = Fault { rule: link.rule, sku: items[link.capped].sku, related }
     fail Obstacle { fault, needed, limit: windows[link.capped].lowest }
   }
 
-  for at, edit line in lines {
-    line.lifted = windows[at].preferred
-    line.price = repaired[at].price
-    line.nudge =
-      repaired[at].cause.map(link => Nudge { rule: link.rule, related: others(link, at, items) })
-  }
+  lines = List.filled_by(items.size, at => Line {
+    sku: items[at].sku,
+    target: targets[at],
+    old_price: items[at].price,
+    asked: aims[at].asked,
+    rounded: aims[at].rounded,
+    lifted: windows[at].preferred,
+    price: repaired[at].price,
+    nudge: repaired[at].cause.map(link => Nudge {
+      rule: link.rule,
+      related: others(link, at, items),
+    }),
+  })
 
   _ = apply(family, lines, policy) catch _ { panic("the repair broke a rule") }
   lines
 }
 
-fn rounded_line(item: Item, target: Target, policy: Policy) -> Line {
-  aim = target.aim(item, policy.endings)
-  rounded = Price.of(aim.rounded) else fail Obstacle {
-    fault: Fault { rule: :price_limit, sku: item.sku },
-    needed: aim.rounded,
-    limit: max_price,
+fn window(item: Item, rounded: Cents, policy: Policy) -> Window {
+  if rounded > max_price {
+    fail Obstacle {
+      fault: Fault { rule: :price_limit, sku: item.sku },
+      needed: rounded,
+      limit: max_price,
+    }
   }
 
-  Line {
-    sku: item.sku,
-    target,
-    old_price: item.price,
-    asked: aim.asked,
-    rounded,
-    lifted: rounded,
-    price: rounded,
-    nudge: none,
-  }
-}
-
-fn window(item: Item, rounded: Price, policy: Policy) -> Window {
   allowance = policy.allowance(rounded)
   floor =
     rounding.up(max(money.lowest_price_with_margin(item.cost, item.min_margin), 1), policy.endings)

@@ -1,0 +1,52 @@
+// Tells a manager how a price got from its old value to its proposed one.
+import ./family { Name, Rule }
+import ./pricing { Line }
+
+// A price moves because the merchandiser asked it to, or to keep a rule.
+pub type Cause = request | rule(Rule)
+
+pub data Adjustment { cause: Cause, from: Int, to: Int, related: List<Name> = [] }
+
+pub fn Cause.name(self) -> Str {
+  match self {
+    :request => "request"
+    :rule(rule) => rule.name
+  }
+}
+
+pub fn Cause.sentence(self) -> Str {
+  match self {
+    :request => "The merchandiser asked for this."
+    :rule(rule) => rule.sentence
+  }
+}
+
+pub fn adjustments_of(line: Line) -> List<Adjustment> {
+  // Each one moves the price, and starts where the one before ended.
+  claim every step in result { step.from != step.to }
+  claim every at in 1..result.size { result[at].from == result[at - 1].to }
+  claim if result.is_empty() {
+    line.price == line.old_price
+  } else {
+    result[0].from == line.old_price and result[result.size - 1].to == line.price
+  }
+
+  var steps = List<Adjustment>()
+  add(edit steps, Adjustment { cause: :request, from: line.old_price, to: line.asked })
+  add(edit steps, Adjustment { cause: :rule(:ending), from: line.asked, to: line.rounded })
+  add(edit steps, Adjustment { cause: :rule(:margin_floor), from: line.rounded, to: line.lifted })
+  if line.nudge is some(nudge) {
+    add(edit steps, Adjustment {
+      cause: :rule(nudge.rule),
+      from: line.lifted,
+      to: line.price,
+      related: nudge.related,
+    })
+  }
+
+  steps
+}
+
+fn add(edit steps: List<Adjustment>, take step: Adjustment) {
+  if step.from != step.to { steps.push(step) }
+}
