@@ -9,17 +9,18 @@ import ./policy { Ending, first_policy, Policy }
 // that whoever worked from the old one can be told.
 pub data Listing { category: Name, revision: Text, family: Family }
 
-pub data ListingIndexes { sku: store.Index<Text> }
+pub data ListingIndexes { sku: store.Index<Text>, category: store.Index<Text> }
 
-pub ListingIndexes is store.Indexes<Text, Listing> {
-  fn add_keys(edit self, _id: Text, listing: Listing) {
+pub ListingIndexes is store.Indexes<Name, Listing> {
+  fn add_keys(edit self, _id: Name, listing: Listing) {
+    @category.add(listing.category)
     for item in listing.family.items { @sku.add_unique(item.sku) }
   }
 }
 
 pub type State {
   pub policy: Policy = first_policy,
-  pub catalog: store.Table<Text, Listing, store.InMemory, ListingIndexes> = store.Table(),
+  pub catalog: store.Table<Name, Listing, store.InMemory, ListingIndexes> = store.Table(),
 }
 
 pub State is store.Tables
@@ -38,7 +39,7 @@ pub fn State.first_fault_under(self, policy: Policy) -> Fault? {
 }
 
 spec fn State.has_only_endings(self, endings: [Ending]) -> Bool {
-  every id: Text {
+  every id: Name {
     if @catalog.row(id) is some(listing) {
       every item in listing.family.items { endings.has(item.price % 100) }
     }

@@ -1,0 +1,60 @@
+// The changes that a merchandiser submits, and the proposals that they lead to across the catalog.
+import ./family { Name }
+import ./pricing { Obstacle }
+import ./proposal { Plan, Proposal }
+import ./state { State }
+import ./target { Target }
+
+pub type Scope = catalog | category(Name) | family(Name) | sku(Name)
+
+pub data Changes { targets: Map<Scope, Target> }
+
+// The narrowest scope that covers an item decides its target.
+fn Changes.target_for(self, category: Name, family: Name, sku: Name) -> Target? {
+  @targets.get(:sku(sku))
+    else @targets.get(:family(family))
+    else @targets.get(:category(category))
+    else @targets.get(:catalog)
+}
+
+// A scope that covers nothing is probably misspelled.
+pub data EmptyScope { scope: Scope }
+
+// The proposals for a repricing, by family, and how many items those families have.
+pub data Draft { proposals: List<(Name, Proposal)> = [], item_count: Int = 0 }
+
+// Proposes prices for each family that has an item with a target. Its other items aim to stay
+// the same, but may be nudged. Fails with EmptyScope.
+pub fn Changes.draft(self, state: State) -> Draft {
+  for scope, _ in @targets {
+    if not covers_anything(scope, state) { fail EmptyScope { scope } }
+  }
+
+  var draft = Draft {}
+  for row in state.catalog.all() {
+    (id, listing) = (row.key(), row.value())
+    wanted = listing.family.items.map(item => @target_for(listing.category, id, item.sku))
+    if wanted.all(target => target is none) { continue }
+
+    targets = wanted.map(target => target else Target.same)
+    plan = Plan.priced(
+      pricing.propose(listing.family, targets, state.policy)
+    ) catch Obstacle(obstacle) {
+      Plan.blocked(obstacle)
+    }
+
+    draft.proposals.push((id, Proposal { revision: listing.revision, plan }))
+    draft.item_count += targets.size
+  }
+
+  draft
+}
+
+fn covers_anything(scope: Scope, state: State) -> Bool {
+  match scope {
+    :catalog => state.catalog.size() > 0
+    :category(name) => state.catalog.count_by(it => it.category, name) > 0
+    :family(id) => state.catalog.has(id)
+    :sku(sku) => state.catalog.count_by(it => it.sku, sku) > 0
+  }
+}
