@@ -11,12 +11,14 @@ import ./access { Role }
 import ./accounts
 import ./catalog_routes
 import ./policy_routes
+import ./repricing_routes
 import ./state { database }
 
 fn add_routes(edit router: http.Router<Text>) {
   accounts.add_routes(edit router)
   policy_routes.add_routes(edit router)
   catalog_routes.add_routes(edit router)
+  repricing_routes.add_routes(edit router)
   router.health("/healthz", () => true)
 }
 

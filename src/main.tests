@@ -123,3 +123,79 @@ test "an ending can't be used until it's permitted, or forbidden while it's used
     expect refused.status() == 422 and refused.text_at("sku") == "tea-l"
   })
 }
+
+// At 6% more, tea needs a nudge, and jam doesn't. Coffee needs more of one than is allowed.
+fn open_shop() -> (TestClient, TestClient) {
+  (mia, ned) = (hire("mia", "manager"), hire("ned", "merchandiser"))
+  expect mia.put("/policy", `{"endings":[49,99],"max_nudge":7}`).status() == 200
+  expect mia.put("/families/coffee", boxes("coffee", 349, 649)).status() == 201
+  expect mia.put("/families/jam", boxes("jam", 999, 1499, "food")).status() == 201
+  expect mia.put("/families/tea", boxes("tea", 399, 749)).status() == 201
+  (mia, ned)
+}
+
+fn submit(client: TestClient, changes: Str) -> Reply {
+  client.post("/repricings", "\{\"title\":\"Spring\",\"changes\":[{changes}]}")
+}
+
+// Returns the path of a new repricing.
+fn submitted(client: TestClient, changes: Str) -> Text {
+  "/repricings/{submit(client, changes).text_at("id")}"
+}
+
+test "a repricing shows each adjustment with its cause, and changes no price by itself" {
+  with_server(() => {
+    (mia, ned) = open_shop()
+    path = submitted(ned, `{"percent":6}`)
+    expect mia.get(path).text_at("submitted.by") == "ned"
+    expect mia.get(path).int_at("families.pending") == 1
+
+    large = mia.get("{path}/families/tea").json_at("items.1")
+    expect large.starts_with(`{"sku":"tea-l","percent":6.00,"old_price":749,"new_price":749,`)
+    expect large.contains(`{"cause":"request","from":749,"to":794,`)
+    expect large.contains(`{"cause":"ending","from":794,"to":799,`)
+    expect large.contains(`{"cause":"unit_price","from":799,"to":749,"related":["tea-s"],`)
+
+    blocked = mia.get("{path}/families?status=blocked")
+    expect blocked.int_at("families.size") == 1 and blocked.text_at("families.0.family") == "coffee"
+    expect blocked.json_at("families.0.blocked_by").starts_with(
+      `{"cause":"unit_price","sku":"coffee-l","related":["coffee-s"],"needed":698,"limit":651,`
+    )
+    expect prices(ned, "jam") == (999, 1499)
+  })
+}
+
+test "repricings are listed from the newest, and lists come in pages" {
+  with_server(() => {
+    (_, ned) = open_shop()
+    _ = submit(ned, `{"family":"jam","margin":80}`)
+    path = submitted(ned, `{"percent":20}`)
+    expect path.ends_with(ned.get("/repricings").text_at("repricings.0.id"))
+    next = ned.get("{path}/families?limit=2").text_at("next")
+    expect ned.get("{path}/families?from={next}").text_at("families.0.family") == "tea"
+    expect ned.get("/repricings/other/families").status() == 404
+  })
+}
+
+test "a change that's unclear or covers nothing is refused" {
+  with_server(() => {
+    (_, ned) = open_shop()
+    for changes in [
+      "",
+      `{"family":"tea"}`,
+      `{"percent":6,"margin":40}`,
+      `{"percent":-100}`,
+      `{"percent":6.001}`,
+      `{"margin":100}`,
+      `{"family":"tea","sku":"tea-s","percent":6}`,
+      `{"category":null,"percent":6}`,
+      `{"categroy":"food","percent":6}`,
+      `{"sku":"tea-s","percent":6},{"sku":"tea-s","percent":7}`,
+    ] {
+      expect submit(ned, changes).status() == 400
+    }
+
+    expect submit(ned, `{"category":"fod","percent":6}`).text_at("error") == "no_match"
+    expect ned.get("/repricings").int_at("repricings.size") == 0
+  })
+}

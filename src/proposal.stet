@@ -1,6 +1,21 @@
-// What a repricing proposes for one family, and what a manager made of it.
+// A repricing, and what it proposes for each family.
 import json { Json }
+import server/saved_state { Tx }
+import ./policy { Policy }
 import ./pricing { Line, Obstacle }
+
+// Who did something, and when. It has their name, which outlasts their account.
+pub data Signature is Json { by: Text, at: Moment }
+
+pub fn Signature.of(tx: Tx) -> Signature {
+  member = tx.members.get(tx.user_id) else panic("the store refuses a removed member's write")
+  Signature { by: member.name, at: tx.now }
+}
+
+pub type Title = Text where 1 <= it.size <= 500
+
+// `policy` is the one that its prices were worked out under.
+pub data Repricing { title: Title, submitted: Signature, policy: Policy, item_count: Int }
 
 // A priced plan has a line for each of the family's items, in their order.
 pub type Plan = priced(List<Line>) | blocked(Obstacle)

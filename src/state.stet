@@ -4,6 +4,7 @@ import server/store
 import ./access { Role }
 import ./family { Family, Fault, Name }
 import ./policy { Ending, first_policy, Policy }
+import ./proposal { Proposal, Repricing, Status }
 
 // A family in the catalog, with its committed prices. Each change gives it a new `revision`, so
 // that whoever worked from the old one can be told.
@@ -21,11 +22,21 @@ pub ListingIndexes is store.Indexes<Name, Listing> {
 pub type State {
   pub policy: Policy = first_policy,
   pub catalog: store.Table<Name, Listing, store.InMemory, ListingIndexes> = store.Table(),
+  pub repricings: store.Table<Text, Repricing> = store.Table(),
+  pub proposals: store.Table<(Text, Name), Proposal> = store.Table(),  // by repricing and family
 }
 
 pub State is store.Tables
 
 pub const database = saved_state.Database<State>.new()
+
+pub fn State.status(self, family: Name, proposal: Proposal) -> Status {
+  proposal.status(@catalog.read(family, listing => listing.revision))
+}
+
+fn State.repriced_item_count(self) -> Int {
+  @repricings.all().map(row => row.value().item_count).sum()
+}
 
 // Names a committed price whose ending `policy` would forbid.
 pub fn State.first_fault_under(self, policy: Policy) -> Fault? {
@@ -57,7 +68,7 @@ pub State is saved_state.Stored {
   // This runs after every change, whichever route made it. If a rule is broken, nothing is saved.
   fn rules(before: State, after: State, edit tx: Tx) {
     // A new table won't compile until it's listed here.
-    State { policy, catalog } = after
+    State { policy, catalog, repricings, proposals: _ } = after
 
     is_manager = tx.role >= Role.manager.rank
     tx.guard_rule("only a manager changes the policy", is_manager or policy == before.policy)
@@ -90,6 +101,13 @@ pub State is saved_state.Stored {
       "the catalog is within its quota",
       catalog.size() <= 10_000 and catalog.all_by(it => it.sku).count() <= 100_000,
       message: "The catalog can have at most 10,000 families and 100,000 items.",
+    )
+
+    tx.guard_rule(
+      "the repricings are within their quota",
+      repricings.size() <= before.repricings.size()
+        or (repricings.size() <= 10_000 and after.repriced_item_count() <= 2_000_000),
+      message: "Too many repricings are kept. Have a manager delete some old ones.",
     )
   }
 }

@@ -1,6 +1,7 @@
 // These tests break each rule in `State.rules` on purpose. The routes never do, so nothing else
 // would notice if a rule were weakened or removed.
 import ./money { Price }
+import ./proposal { Signature }
 import ./samples { pack }
 
 fn is_allowed(role: Role, before: State, make_edit: fn(edit State)) -> Bool {
@@ -51,4 +52,24 @@ test "no price has a forbidden ending, whether the price changes or the policy d
   expect not is_allowed(:manager, State {}, state => stock(edit state, "tea", 195))
   expect not is_allowed(:manager, shop_with_tea(), state => state.policy.endings = [49])
   expect is_allowed(:manager, shop_with_tea(), state => state.policy.endings = [99])
+}
+
+const signature = Signature { by: "ann", at: Moment.epoch() }
+
+fn add_repricing(edit state: State, id: Str, item_count: Int) {
+  state.repricings.insert(id, Repricing {
+    title: "Spring",
+    submitted: signature,
+    policy: first_policy,
+    item_count,
+  })
+}
+
+test "at most 10,000 repricings are kept, with 2,000,000 items in all" {
+  (count, items) = each((10_000, 1), (20, 100_000))
+  var full = State {}
+  for i in 1..count { add_repricing(edit full, "{i}", items) }
+  expect is_allowed(:merchandiser, full, state => add_repricing(edit state, "last", items))
+  add_repricing(edit full, "last", items)
+  expect not is_allowed(:merchandiser, full, state => add_repricing(edit state, "extra", 1))
 }

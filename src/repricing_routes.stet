@@ -1,0 +1,144 @@
+// The routes by which a merchandiser submits a repricing, and anyone reads its proposals.
+import error
+import json { Json }
+import server/http { Request, Response }
+import server/verbs { Verbs }
+import ./access { Merchandiser }
+import ./changes { Changes, EmptyScope, Scope }
+import ./family { Name }
+import ./money { Margin }
+import ./paging { Paging }
+import ./proposal { Repricing, Signature, Status, Title }
+import ./state { database }
+import ./target { Percent, Target }
+import ./views { ProposalView, RepricingView }
+
+pub fn add_routes(edit router: http.Router<Text>) {
+  router.read("GET /repricings", list)
+  router.read("GET /repricings/:id", show)
+  router.read("GET /repricings/:id/families", list_proposals)
+  router.read("GET /repricings/:id/families/:family", show_proposal)
+
+  // This has room to name every item in a full catalog.
+  large = http.Options { max_body: 24 << 20, memory: 1 << 30, cpu: 5s, time_limit: 120s }
+  router.with(large, group => group.write("POST /repricings", submit))
+}
+
+data NewRepricing is Json { title: Title, changes: List<Change> }
+
+// A change that names no scope is for the whole catalog, so a null is refused as a likely slip.
+data Change {
+  category: Name? = none,
+  family: Name? = none,
+  sku: Name? = none,
+  percent: Percent? = none,
+  margin: Margin? = none,
+}
+
+Change is Json { null_is_none = false }
+
+fn Change.scope(self) -> Scope {
+  match (@category, @family, @sku) {
+    (none, none, none) => :catalog
+    (some(name), none, none) => :category(name)
+    (none, some(id), none) => :family(id)
+    (none, none, some(sku)) => :sku(sku)
+    else => fail error.bad_request("Give each change at most one of category, family and sku.")
+  }
+}
+
+fn Change.target(self) -> Target {
+  match (@percent, @margin) {
+    (some(percent), none) => :percent(percent)
+    (none, some(margin)) => :margin(margin)
+    else => fail error.bad_request("Give each change either a percent or a margin.")
+  }
+}
+
+fn NewRepricing.to_changes(self) -> Changes {
+  targets = Map.of_pairs(@changes.map(change => (change.scope(), change.target())))
+  error.check(not targets.is_empty(), "Give at least one change.")
+  error.check(targets.size == @changes.size, "Two changes have the same scope.")
+  Changes { targets }
+}
+
+// The prices are worked out before the change begins, so that other writers don't wait. If a family
+// is edited meanwhile, its proposal is just stale from the start.
+fn submit(caller: Merchandiser, request: Request, new: NewRepricing) -> Response {
+  changes = new.to_changes()
+  (draft, policy) = database.read(
+    request,
+    state => (changes.draft(state), state.policy),
+  ) catch EmptyScope(empty) {
+    return empty_scope(empty.scope)
+  }
+
+  database.write(request, caller, (state, tx) => {
+    id = tx.new_id()
+    repricing = Repricing {
+      title: new.title,
+      submitted: Signature.of(tx),
+      policy,
+      item_count: draft.item_count,
+    }
+
+    state.repricings.insert(id, repricing)
+    for (family, proposal) in draft.proposals { state.proposals.insert((id, family), proposal) }
+    http.json_of(201, views.summary(state, id, repricing))
+  })
+}
+
+fn empty_scope(scope: Scope) -> Response {
+  message = match scope {
+    :catalog => "The catalog is empty."
+    :category(name) => "No family is in the category {name}."
+    :family(id) => "There's no family {id}."
+    :sku(sku) => "No item has the SKU {sku}."
+  }
+
+  http.json(422, json.object().put("error", "no_match").put("message", message).finish())
+}
+
+data RepricingPage is Json { repricings: List<RepricingView>, next: Text? }
+
+fn list(_: Merchandiser, request: Request, paging: Paging) -> RepricingPage {
+  database.read(request, state => {
+    page = state.repricings.all()
+      .reversed()
+      .page(paging.from, paging.limit, (id, row) => views.brief(id, row))
+    RepricingPage { repricings: page.items, next: page.next }
+  })
+}
+
+fn show(_: Merchandiser, request: Request, id: Str) -> RepricingView {
+  database.read(request, state => views.summary(state, id, error.found(state.repricings.get(id))))
+}
+
+data Filter is http.Query { status: Status? }
+data ProposalPage is Json { families: List<ProposalView>, next: Text? }
+
+fn list_proposals(
+  _: Merchandiser,
+  request: Request,
+  id: Str,
+  filter: Filter,
+  paging: Paging,
+) -> ProposalPage {
+  database.read(request, state => {
+    if not state.repricings.has(id) { fail error.not_found() }
+    page = state.proposals.all()
+      .under(id)
+      .page(paging.from, paging.limit, ((_, family), stored) => {
+        if filter.status is some(wanted) and state.status(family, stored) != wanted { return none }
+        views.proposal(state, family, stored)
+      })
+
+    ProposalPage { families: page.items, next: page.next }
+  })
+}
+
+fn show_proposal(_: Merchandiser, request: Request, id: Str, family: Name) -> ProposalView {
+  database.read(request, state => {
+    views.proposal(state, family, error.found(state.proposals.get((id, family))))
+  })
+}
