@@ -12,6 +12,7 @@ import ./accounts
 import ./catalog_routes
 import ./policy_routes
 import ./repricing_routes
+import ./review_routes
 import ./state { database }
 
 fn add_routes(edit router: http.Router<Text>) {
@@ -19,6 +20,7 @@ fn add_routes(edit router: http.Router<Text>) {
   policy_routes.add_routes(edit router)
   catalog_routes.add_routes(edit router)
   repricing_routes.add_routes(edit router)
+  review_routes.add_routes(edit router)
   router.health("/healthz", () => true)
 }
 

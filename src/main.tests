@@ -199,3 +199,65 @@ test "a change that's unclear or covers nothing is refused" {
     expect ned.get("/repricings").int_at("repricings.size") == 0
   })
 }
+
+fn accept(client: TestClient, path: Str, family: Str) -> Reply {
+  client.post("{path}/families/{family}/accept", "")
+}
+
+test "a manager accepts one family at a time, and a blocked one keeps its prices" {
+  with_server(() => {
+    (mia, ned) = open_shop()
+    path = submitted(ned, `{"percent":6},{"family":"tea","percent":25}`)
+    expect accept(ned, path, "jam").status() == 403
+    expect accept(mia, path, "jam").text_at("reviewed.by") == "mia"
+    expect prices(ned, "jam") == (1049, 1599) and prices(ned, "tea") == (399, 749)
+    expect accept(mia, path, "jam").text_at("error") == "accepted"
+    expect accept(mia, path, "coffee").text_at("error") == "blocked"
+    expect accept(mia, path, "cocoa").status() == 404
+
+    expect ned.post("{path}/families/tea/reject", "").status() == 403
+    expect mia.post("{path}/families/tea/reject", "").text_at("status") == "rejected"
+    expect mia.post("{path}/families/jam/reject", "").text_at("error") == "accepted"
+    expect accept(mia, path, "tea").text_at("error") == "rejected"
+    expect prices(ned, "coffee") == (349, 649) and prices(ned, "tea") == (399, 749)
+  })
+}
+
+test "a proposal is stale once its family is repriced, edited or deleted" {
+  with_server(() => {
+    (mia, ned) = open_shop()
+    (first, second) = (submitted(ned, `{"percent":25}`), submitted(ned, `{"percent":30}`))
+    expect accept(mia, second, "jam").status() == 200
+    revision = mia.get("/families/tea").text_at("revision")
+    expect mia.put("/families/tea", boxes("tea", 449, 749, revision: revision)).status() == 200
+    expect mia.delete("/families/coffee").status() == 204
+    expect mia.get(first).int_at("families.stale") == 3
+
+    expect mia.put("/families/coffee", boxes("coffee", 349, 649)).status() == 201
+    for id in ["coffee", "jam", "tea"] { expect accept(mia, first, id).text_at("error") == "stale" }
+  })
+}
+
+test "a proposal is refused while the policy has become too strict for it" {
+  with_server(() => {
+    (mia, ned) = open_shop()
+    path = submitted(ned, `{"sku":"jam-l","percent":36}`)
+    expect mia.put("/policy", `{"endings":[49,99],"max_nudge":1}`).status() == 200
+    expect accept(mia, path, "jam").text_at("error") == "nudge_limit"
+    expect mia.put("/policy", `{"endings":[49,99],"max_nudge":5}`).status() == 200
+    expect accept(mia, path, "jam").status() == 200
+    expect prices(ned, "jam") == (999, 1949)
+  })
+}
+
+test "deleting a repricing withdraws what's pending, and keeps what was accepted" {
+  with_server(() => {
+    (mia, ned) = open_shop()
+    path = submitted(ned, `{"percent":25}`)
+    expect accept(mia, path, "jam").status() == 200
+    expect ned.delete(path).status() == 403
+    expect mia.delete(path).status() == 204
+    expect accept(mia, path, "tea").status() == 404
+    expect prices(ned, "jam") == (1249, 1899)
+  })
+}

@@ -21,13 +21,19 @@ pub data Repricing { title: Title, submitted: Signature, policy: Policy, item_co
 pub type Plan = priced(List<Line>) | blocked(Obstacle)
 
 // `revision` is the family's revision that the plan was made from.
-pub data Proposal { revision: Text, plan: Plan }
+pub data Proposal { revision: Text, plan: Plan, review: Review? = none }
 
-pub type Status = pending | blocked | unchanged | stale
+pub data Review { is_accepted: Bool, signed: Signature }
+
+pub type Status = pending | accepted | rejected | blocked | unchanged | stale
 pub Status is Json
 
 // `current` is the family's revision now, or none if it has been deleted.
 pub fn Proposal.status(self, current: Text?) -> Status {
+  if @review is some(review) {
+    return if review.is_accepted { :accepted } else { :rejected }
+  }
+
   match @plan {
     :blocked(_) => :blocked
     :priced(lines) if lines.all(line => line.price == line.old_price) => :unchanged

@@ -68,7 +68,7 @@ pub State is saved_state.Stored {
   // This runs after every change, whichever route made it. If a rule is broken, nothing is saved.
   fn rules(before: State, after: State, edit tx: Tx) {
     // A new table won't compile until it's listed here.
-    State { policy, catalog, repricings, proposals: _ } = after
+    State { policy, catalog, repricings, proposals } = after
 
     is_manager = tx.role >= Role.manager.rank
     tx.guard_rule("only a manager changes the policy", is_manager or policy == before.policy)
@@ -95,6 +95,18 @@ pub State is saved_state.Stored {
         after.has_only_endings(policy.endings)
       }
     }
+
+    plans_are_fixed = proposals.all_changes(before.proposals, (_, was, now) => match (was, now) {
+      (some(earlier), some(later)) => earlier.review is none
+        and later == Proposal { ..earlier, review: later.review }
+      else => true
+    })
+
+    tx.guard_rule("a proposal is never edited, and is decided once", plans_are_fixed)
+
+    only_submits =
+      proposals.all_changes(before.proposals, (_, was, now) => was is none and now?.review is none)
+    tx.guard_rule("only a manager decides or deletes a proposal", is_manager or only_submits)
 
     // One repricing may cover the whole catalog, and has to be saved in one change.
     tx.guard_rule(

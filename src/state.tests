@@ -1,7 +1,7 @@
 // These tests break each rule in `State.rules` on purpose. The routes never do, so nothing else
 // would notice if a rule were weakened or removed.
 import ./money { Price }
-import ./proposal { Signature }
+import ./proposal { Review, Signature }
 import ./samples { pack }
 
 fn is_allowed(role: Role, before: State, make_edit: fn(edit State)) -> Bool {
@@ -72,4 +72,24 @@ test "at most 10,000 repricings are kept, with 2,000,000 items in all" {
   expect is_allowed(:merchandiser, full, state => add_repricing(edit state, "last", items))
   add_repricing(edit full, "last", items)
   expect not is_allowed(:merchandiser, full, state => add_repricing(edit state, "extra", 1))
+}
+
+fn propose(edit state: State, revision: Str, is_accepted: Bool? = none) {
+  review = is_accepted.map(it => Review { is_accepted: it, signed: signature })
+  state.proposals.put(("spring", "tea"), Proposal { revision, plan: :priced([]), review })
+}
+
+test "a proposal is never edited, and is decided once, by a manager" {
+  var shop = State {}
+  expect is_allowed(:merchandiser, shop, state => propose(edit state, "first"))
+  expect not is_allowed(:merchandiser, shop, state => propose(edit state, "first", true))
+
+  propose(edit shop, "first")
+  expect is_allowed(:manager, shop, state => propose(edit state, "first", true))
+  expect not is_allowed(:manager, shop, state => propose(edit state, "other"))
+  expect not is_allowed(:merchandiser, shop, state => propose(edit state, "first", false))
+  expect not is_allowed(:merchandiser, shop, state => state.proposals.clear())
+
+  propose(edit shop, "first", false)
+  expect not is_allowed(:manager, shop, state => propose(edit state, "first", true))
 }

@@ -39,12 +39,18 @@ pub fn summary(state: State, id: Str, repricing: Repricing) -> RepricingView {
 pub data ProposalView is Json {
   family: Name,
   status: Status,
+  reviewed: Signature?,
   items: List<LineView>? = none,
   blocked_by: ObstacleView? = none,
 }
 
 pub fn proposal(state: State, family: Name, stored: Proposal) -> ProposalView {
-  view = ProposalView { family, status: state.status(family, stored) }
+  view = ProposalView {
+    family,
+    status: state.status(family, stored),
+    reviewed: stored.review?.signed,
+  }
+
   match stored.plan {
     :priced(lines) => ProposalView { ..view, items: lines.map(line_view) }
     :blocked(obstacle) => ProposalView { ..view, blocked_by: obstacle_view(obstacle) }

@@ -1,0 +1,48 @@
+// A manager's decision on one family's proposal.
+import ./family { Name }
+import ./pricing { has_prices_of, is_within_nudge }
+import ./proposal { Review, Signature, Status }
+import ./state { Listing, State }
+
+pub data NoSuchProposal {}
+pub data NotPending { status: Status }
+
+// Commits the proposal's prices. It also fails with a Fault if the policy no longer allows them.
+pub fn accept(edit state: State, repricing: Str, id: Name, signed: Signature, revision: Str) {
+  claim if fails { identical(state, old state) }
+  claim state.catalog.differs_only_at(old state.catalog, id)
+
+  // The proposal was undecided, wasn't blocked, and was made from the family as it stood. The
+  // family now has all of its prices.
+  claim if succeeds {
+    (old state).proposals.row((repricing, id)) is some(proposal)
+      and proposal.review is none
+      and proposal.plan is :priced(lines)
+      and (old state).catalog.row(id) is some(was)
+      and was.revision == proposal.revision
+      and state.catalog.row(id) is some(now)
+      and has_prices_of(now.family, was.family, lines)
+      and every line in lines { is_within_nudge(line, state.policy) }
+  }
+
+  var proposal = state.proposals.get((repricing, id)) else fail NoSuchProposal {}
+  listing = state.catalog.get(id)
+  status = proposal.status(listing?.revision)
+  (:pending, :priced(lines), some(current)) = (status, proposal.plan, listing)
+    else fail NotPending { status }
+
+  family = pricing.apply(current.family, lines, state.policy)
+  state.catalog.put(id, Listing { ..current, revision, family })
+  proposal.review = Review { is_accepted: true, signed }
+  state.proposals.put((repricing, id), proposal)
+}
+
+pub fn reject(edit state: State, repricing: Str, id: Name, signed: Signature) {
+  claim identical(state.catalog, old state.catalog)
+
+  var proposal = state.proposals.get((repricing, id)) else fail NoSuchProposal {}
+  status = state.status(id, proposal)
+  if status is not :pending { fail NotPending { status } }
+  proposal.review = Review { is_accepted: false, signed }
+  state.proposals.put((repricing, id), proposal)
+}

@@ -1,0 +1,63 @@
+// The routes by which a manager decides on a repricing, one family at a time.
+import error
+import server/http { Request, Response }
+import server/verbs { Verbs }
+import ./access { Manager }
+import ./family { Fault, Name }
+import ./proposal { Signature }
+import ./refusals { refusal }
+import ./review { NoSuchProposal, NotPending }
+import ./state { database, State }
+import ./views
+
+pub fn add_routes(edit router: http.Router<Text>) {
+  router.write("POST /repricings/:id/families/:family/accept", accept)
+  router.write("POST /repricings/:id/families/:family/reject", reject)
+  router.write("DELETE /repricings/:id", delete)
+}
+
+fn accept(manager: Manager, request: Request, id: Str, family: Name) -> Response {
+  database.write(request, manager.caller, (state, tx) => {
+    review.accept(edit state, id, family, Signature.of(tx), revision: tx.new_id()) catch e {
+      match e {
+        NoSuchProposal(_) => fail error.not_found()
+        NotPending(refused) => fail conflict(refused)
+        Fault(fault) => return refusal(fault)
+      }
+    }
+
+    decided(state, id, family)
+  })
+}
+
+fn reject(manager: Manager, request: Request, id: Str, family: Name) -> Response {
+  database.write(request, manager.caller, (state, tx) => {
+    review.reject(edit state, id, family, Signature.of(tx)) catch e {
+      match e {
+        NoSuchProposal(_) => fail error.not_found()
+        NotPending(refused) => fail conflict(refused)
+      }
+    }
+
+    decided(state, id, family)
+  })
+}
+
+fn conflict(refused: NotPending) -> error.Error {
+  error.conflict("This proposal is {refused.status}, and not pending.", code: "{refused.status}")
+}
+
+fn decided(state: State, id: Str, family: Name) -> Response {
+  stored = state.proposals.get((id, family)) else panic("it has just been saved")
+  http.json_of(200, views.proposal(state, family, stored))
+}
+
+// This withdraws the proposals that are pending. Prices that were accepted stay.
+fn delete(manager: Manager, request: Request, id: Str) -> Response {
+  database.write(request, manager.caller, (state, _) => {
+    if not state.repricings.has(id) { fail error.not_found() }
+    state.repricings.remove(id)
+    _ = state.proposals.remove_range(:under(id))
+    http.empty(204)
+  })
+}
