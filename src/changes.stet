@@ -1,5 +1,6 @@
 // The changes that a merchandiser submits, and the proposals that they lead to across the catalog.
 import ./family { Name }
+import ./policy { Ending, Endings, Policy }
 import ./pricing { Obstacle }
 import ./proposal { Plan, Proposal }
 import ./state { State }
@@ -7,7 +8,9 @@ import ./target { Target }
 
 pub type Scope = catalog | category(Name) | family(Name) | sku(Name)
 
-pub data Changes { targets: Map<Scope, Target> }
+// `endings` are the ones to round to, if not all of the shop's. That's how a shop moves its prices
+// off an ending before it forbids it.
+pub data Changes { targets: Map<Scope, Target>, endings: Endings? = none }
 
 // The narrowest scope that covers an item decides its target.
 fn Changes.target_for(self, category: Name, family: Name, sku: Name) -> Target? {
@@ -18,19 +21,24 @@ fn Changes.target_for(self, category: Name, family: Name, sku: Name) -> Target? 
 }
 
 // A scope that covers nothing is probably misspelled.
-pub data EmptyScope { scope: Scope }
+pub type Unusable = empty_scope(Scope) | forbidden_ending(Ending)
 
 // The proposals for a repricing, by family, and how many items those families have.
-pub data Draft { proposals: List<(Name, Proposal)> = [], item_count: Int = 0 }
+pub data Draft { policy: Policy, proposals: List<(Name, Proposal)> = [], item_count: Int = 0 }
 
 // Proposes prices for each family that has an item with a target. Its other items aim to stay
-// the same, but may be nudged. Fails with EmptyScope.
+// the same, but may be nudged. Fails with Unusable.
 pub fn Changes.draft(self, state: State) -> Draft {
   for scope, _ in @targets {
-    if not covers_anything(scope, state) { fail EmptyScope { scope } }
+    if not covers_anything(scope, state) { fail Unusable.empty_scope(scope) }
   }
 
-  var draft = Draft {}
+  endings = @endings else state.policy.endings
+  for ending in endings {
+    if not state.policy.endings.has(ending) { fail Unusable.forbidden_ending(ending) }
+  }
+
+  var draft = Draft { policy: Policy { ..state.policy, endings } }
   for row in state.catalog.all() {
     (id, listing) = (row.key(), row.value())
     wanted = listing.family.items.map(item => @target_for(listing.category, id, item.sku))
@@ -38,7 +46,7 @@ pub fn Changes.draft(self, state: State) -> Draft {
 
     targets = wanted.map(target => target else Target.same)
     plan = Plan.priced(
-      pricing.propose(listing.family, targets, state.policy)
+      pricing.propose(listing.family, targets, draft.policy)
     ) catch Obstacle(obstacle) {
       Plan.blocked(obstacle)
     }

@@ -47,5 +47,5 @@ test "a blocked family doesn't hold up the others" {
 
 test "a scope has to cover something" {
   scope = each(Scope.category("tea"), Scope.family("drinks"), Scope.sku("tea"))
-  expect proposed(by_percent([(scope, 10)])) fails EmptyScope { scope }
+  expect proposed(by_percent([(scope, 10)])) fails Unusable.empty_scope(scope)
 }

@@ -261,3 +261,23 @@ test "deleting a repricing withdraws what's pending, and keeps what was accepted
     expect prices(ned, "jam") == (1249, 1899)
   })
 }
+
+test "a shop moves its prices to a new ending, and then forbids the old ones" {
+  with_server(() => {
+    (mia, ned) = open_shop()
+    move = `{"title":"Move","changes":[{"percent":0}],"endings":[95]}`
+    expect ned.post("/repricings", move).text_at("error") == "ending"
+    expect mia.put("/policy", `{"endings":[49,95,99],"max_nudge":30}`).status() == 200
+    earlier = submitted(ned, `{"family":"jam","percent":10}`)
+
+    path = "/repricings/{ned.post("/repricings", move).text_at("id")}"
+    for id in ["coffee", "jam", "tea"] {
+      expect mia.put("/policy", `{"endings":[95],"max_nudge":5}`).status() == 422
+      expect accept(mia, path, id).status() == 200
+    }
+
+    expect mia.put("/policy", `{"endings":[95],"max_nudge":5}`).status() == 200
+    expect accept(mia, earlier, "jam").status() == 409
+    expect prices(ned, "tea") == (395, 695)
+  })
+}

@@ -4,10 +4,11 @@ import json { Json }
 import server/http { Request, Response }
 import server/verbs { Verbs }
 import ./access { Merchandiser }
-import ./changes { Changes, EmptyScope, Scope }
+import ./changes { Changes, Scope, Unusable }
 import ./family { Name }
 import ./money { Margin }
 import ./paging { Paging }
+import ./policy { Endings }
 import ./proposal { Repricing, Signature, Status, Title }
 import ./state { database }
 import ./target { Percent, Target }
@@ -24,7 +25,7 @@ pub fn add_routes(edit router: http.Router<Text>) {
   router.with(large, group => group.write("POST /repricings", submit))
 }
 
-data NewRepricing is Json { title: Title, changes: List<Change> }
+data NewRepricing is Json { title: Title, changes: List<Change>, endings: Endings? = none }
 
 // A change that names no scope is for the whole catalog, so a null is refused as a likely slip.
 data Change {
@@ -59,18 +60,15 @@ fn NewRepricing.to_changes(self) -> Changes {
   targets = Map.of_pairs(@changes.map(change => (change.scope(), change.target())))
   error.check(not targets.is_empty(), "Give at least one change.")
   error.check(targets.size == @changes.size, "Two changes have the same scope.")
-  Changes { targets }
+  Changes { targets, endings: @endings }
 }
 
 // The prices are worked out before the change begins, so that other writers don't wait. If a family
 // is edited meanwhile, its proposal is just stale from the start.
 fn submit(caller: Merchandiser, request: Request, new: NewRepricing) -> Response {
   changes = new.to_changes()
-  (draft, policy) = database.read(
-    request,
-    state => (changes.draft(state), state.policy),
-  ) catch EmptyScope(empty) {
-    return empty_scope(empty.scope)
+  draft = database.read(request, state => changes.draft(state)) catch Unusable(why) {
+    return unusable(why)
   }
 
   database.write(request, caller, (state, tx) => {
@@ -78,7 +76,7 @@ fn submit(caller: Merchandiser, request: Request, new: NewRepricing) -> Response
     repricing = Repricing {
       title: new.title,
       submitted: Signature.of(tx),
-      policy,
+      policy: draft.policy,
       item_count: draft.item_count,
     }
 
@@ -88,15 +86,16 @@ fn submit(caller: Merchandiser, request: Request, new: NewRepricing) -> Response
   })
 }
 
-fn empty_scope(scope: Scope) -> Response {
-  message = match scope {
-    :catalog => "The catalog is empty."
-    :category(name) => "No family is in the category {name}."
-    :family(id) => "There's no family {id}."
-    :sku(sku) => "No item has the SKU {sku}."
+fn unusable(why: Unusable) -> Response {
+  (code, message) = match why {
+    :empty_scope(:catalog) => ("no_match", "The catalog is empty.")
+    :empty_scope(:category(name)) => ("no_match", "No family is in the category {name}.")
+    :empty_scope(:family(id)) => ("no_match", "There's no family {id}.")
+    :empty_scope(:sku(sku)) => ("no_match", "No item has the SKU {sku}.")
+    :forbidden_ending(ending) => ("ending", "The shop doesn't permit the ending {ending}.")
   }
 
-  http.json(422, json.object().put("error", "no_match").put("message", message).finish())
+  http.json(422, json.object().put("error", code).put("message", message).finish())
 }
 
 data RepricingPage is Json { repricings: List<RepricingView>, next: Text? }
