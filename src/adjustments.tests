@@ -4,6 +4,8 @@ test "each stage that moved the price is listed with its cause" {
   line = Line {
     sku: "small",
     target: :percent(-10),
+    old_cost: 900,
+    cost: 900,
     old_price: 999,
     asked: 899,
     rounded: 899,

@@ -1,7 +1,8 @@
 // The changes that a merchandiser submits, and the proposals that they lead to across the catalog.
-import ./family { Name }
+import ./family { Item, Name }
+import ./money { Cost }
 import ./policy { Ending, Endings, Policy }
-import ./pricing { Obstacle }
+import ./pricing { Obstacle, Wish }
 import ./proposal { Plan, Proposal }
 import ./state { State }
 import ./target { Target }
@@ -10,14 +11,22 @@ pub type Scope = catalog | category(Name) | family(Name) | sku(Name)
 
 // `endings` are the ones to round to, if not all of the shop's. That's how a shop moves its prices
 // off an ending before it forbids it.
-pub data Changes { targets: Map<Scope, Target>, endings: Endings? = none }
+pub data Changes {
+  targets: Map<Scope, Target>,
+  costs: Map<Name, Cost> = Map(),  // New costs, by SKU.
+  endings: Endings? = none,
+}
 
-// The narrowest scope that covers an item decides its target.
-fn Changes.target_for(self, category: Name, family: Name, sku: Name) -> Target? {
-  @targets.get(:sku(sku))
+// The narrowest scope that covers an item decides its target. Returns none if nothing is asked of
+// it.
+fn Changes.wish_for(self, category: Name, family: Name, item: Item) -> Wish? {
+  target = @targets.get(:sku(item.sku))
     else @targets.get(:family(family))
     else @targets.get(:category(category))
     else @targets.get(:catalog)
+  cost = @costs.get(item.sku)
+  if target is none and cost is none { return none }
+  Wish { target: target else :same, cost: cost else item.cost }
 }
 
 // A scope that covers nothing is probably misspelled.
@@ -26,10 +35,10 @@ pub type Unusable = empty_scope(Scope) | forbidden_ending(Ending)
 // The proposals for a repricing, by family, and how many items those families have.
 pub data Draft { policy: Policy, proposals: List<(Name, Proposal)> = [], item_count: Int = 0 }
 
-// Proposes prices for each family that has an item with a target. Its other items aim to stay
-// the same, but may be nudged. Fails with Unusable.
+// Proposes prices for each family that has an item with a target or a new cost. Its other items aim
+// to stay the same, but may be nudged. Fails with Unusable.
 pub fn Changes.draft(self, state: State) -> Draft {
-  for scope, _ in @targets {
+  for scope in @targets.keys() + @costs.map((sku, _) => Scope.sku(sku)) {
     if not covers_anything(scope, state) { fail Unusable.empty_scope(scope) }
   }
 
@@ -41,18 +50,20 @@ pub fn Changes.draft(self, state: State) -> Draft {
   var draft = Draft { policy: Policy { ..state.policy, endings } }
   for row in state.catalog.all() {
     (id, listing) = (row.key(), row.value())
-    wanted = listing.family.items.map(item => @target_for(listing.category, id, item.sku))
-    if wanted.all(target => target is none) { continue }
+    items = listing.family.items
+    asked = items.map(item => @wish_for(listing.category, id, item))
+    if asked.all(wish => wish is none) { continue }
 
-    targets = wanted.map(target => target else Target.same)
+    wishes =
+      List.filled_by(items.size, at => asked[at] else Wish { target: :same, cost: items[at].cost })
     plan = Plan.priced(
-      pricing.propose(listing.family, targets, draft.policy)
+      pricing.propose(listing.family, wishes, draft.policy)
     ) catch Obstacle(obstacle) {
       Plan.blocked(obstacle)
     }
 
     draft.proposals.push((id, Proposal { revision: listing.revision, plan }))
-    draft.item_count += targets.size
+    draft.item_count += items.size
   }
 
   draft

@@ -151,7 +151,9 @@ test "a repricing shows each adjustment with its cause, and changes no price by 
     expect mia.get(path).int_at("families.pending") == 1
 
     large = mia.get("{path}/families/tea").json_at("items.1")
-    expect large.starts_with(`{"sku":"tea-l","percent":6.00,"old_price":749,"new_price":749,`)
+    expect large.starts_with(
+      `{"sku":"tea-l","percent":6.00,"old_cost":400,"new_cost":400,"old_price":749,"new_price":749,`
+    )
     expect large.contains(`{"cause":"request","from":749,"to":794,`)
     expect large.contains(`{"cause":"ending","from":794,"to":799,`)
     expect large.contains(`{"cause":"unit_price","from":799,"to":749,"related":["tea-s"],`)
@@ -279,5 +281,28 @@ test "a shop moves its prices to a new ending, and then forbids the old ones" {
     expect mia.put("/policy", `{"endings":[95],"max_nudge":5}`).status() == 200
     expect accept(mia, earlier, "jam").status() == 409
     expect prices(ned, "tea") == (395, 695)
+  })
+}
+
+test "a new cost is committed together with a price that covers it" {
+  with_server(() => {
+    (mia, ned) = open_shop()
+
+    // At this cost, the floor of tea-s is 4.38, which is too far from 3.99 for a nudge.
+    alone = ned.post("/repricings", `{"title":"Cost","costs":{"tea-s":350}}`)
+    expect alone.int_at("families.blocked") == 1
+    both =
+      `{"title":"Cost","costs":{"tea-s":350,"jam-s":210},"changes":[{"sku":"tea-s","margin":25}]}`
+    path = "/repricings/{ned.post("/repricings", both).text_at("id")}"
+    expect ned.get("/families/tea").int_at("items.0.cost") == 200
+
+    expect accept(mia, path, "tea").int_at("items.0.new_cost") == 350
+    expect prices(ned, "tea") == (499, 749)
+      and ned.get("/families/tea").int_at("items.0.cost") == 350
+    expect accept(mia, path, "jam").status() == 200
+    expect prices(ned, "jam") == (999, 1499)
+      and ned.get("/families/jam").int_at("items.0.cost") == 210
+    expect ned.post("/repricings", `{"title":"Cost","costs":{"tea":1}}`).text_at("error")
+      == "no_match"
   })
 }

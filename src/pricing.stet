@@ -1,16 +1,21 @@
 // Works out new prices for one family: each is rounded, lifted to its floor, and then nudged.
 import ./family { Family, Fault, Item, Items, Name, Rule }
 import ./links { Link, links_of }
-import ./money { Cents, max_price, Price }
+import ./money { Cents, Cost, max_price, Price }
 import ./policy { Policy }
 import ./repair { Conflict, Window }
 import ./rounding
 import ./target { Target }
 
+// What's asked for one item. Its cost may be a new one, which is committed along with its price.
+pub data Wish { target: Target, cost: Cost }
+
 // One item's way from its old price to its proposed one.
 pub data Line {
   sku: Name,
   target: Target,
+  old_cost: Cost,
+  cost: Cost,
   old_price: Price,
   asked: Cents,
   rounded: Price,
@@ -25,19 +30,21 @@ pub data Nudge { rule: Rule, related: List<Name> }
 // `limit`.
 pub data Obstacle { fault: Fault, needed: Int, limit: Int }
 
-// Takes a target for each item, and returns a line for each. Fails with an Obstacle.
-pub fn propose(family: Family, targets: [Target], policy: Policy) -> List<Line> {
-  require targets.size == family.items.size
+// Takes a wish for each item, and returns a line for each. Fails with an Obstacle.
+pub fn propose(family: Family, wishes: [Wish], policy: Policy) -> List<Line> {
+  require wishes.size == family.items.size
   claim if succeeds {
     result.size == family.items.size and every at, item in family.items {
       result[at].sku == item.sku
         and result[at].old_price == item.price
-        and result[at].rounded == targets[at].aim(item, policy.endings).rounded
+        and result[at].cost == wishes[at].cost
+        and result[at].rounded
+          == wishes[at].target.aim(Item { ..item, cost: wishes[at].cost }, policy.endings).rounded
     }
   }
 
-  items = family.items
-  aims = List.filled_by(items.size, at => targets[at].aim(items[at], policy.endings))
+  items = List.filled_by(wishes.size, at => Item { ..family.items[at], cost: wishes[at].cost })
+  aims = List.filled_by(items.size, at => wishes[at].target.aim(items[at], policy.endings))
   windows = List.filled_by(items.size, at => window(items[at], aims[at].rounded, policy))
   repaired = repair.repair(links_of(items), windows, policy.endings) catch Conflict(conflict) {
     Conflict { link, needed } = conflict
@@ -48,7 +55,9 @@ pub fn propose(family: Family, targets: [Target], policy: Policy) -> List<Line> 
 
   lines = List.filled_by(items.size, at => Line {
     sku: items[at].sku,
-    target: targets[at],
+    target: wishes[at].target,
+    old_cost: family.items[at].cost,
+    cost: items[at].cost,
     old_price: items[at].price,
     asked: aims[at].asked,
     rounded: aims[at].rounded,
@@ -94,8 +103,9 @@ fn others(link: Link, item: Size, items: [Item]) -> List<Name> {
   link.supports.map(support => items[support.item].sku)
 }
 
-// Returns the family with the lines' prices, or fails with a Fault if the policy or the family's
-// own rules forbid them. This doesn't trust the repair, and the policy may have changed since.
+// Returns the family with the lines' prices and costs, or fails with a Fault if the policy or the
+// family's own rules forbid them. This doesn't trust the repair, and the policy may have changed
+// since.
 pub fn apply(family: Family, lines: [Line], policy: Policy) -> Family {
   require lines.size == family.items.size
   claim if succeeds { has_prices_of(result, family, lines) }
@@ -113,16 +123,24 @@ pub fn apply(family: Family, lines: [Line], policy: Policy) -> Family {
     }
   }
 
-  repriced =
-    Family(List.filled_by(lines.size, at => Item { ..family.items[at], price: lines[at].price }))
+  repriced = Family(List.filled_by(lines.size, at => Item {
+    ..family.items[at],
+    price: lines[at].price,
+    cost: lines[at].cost,
+  }))
+
   if policy.fault_in(repriced) is some(fault) { fail fault }
   repriced
 }
 
-// Every item has its line's price, and nothing else about the family has changed.
+// Every item has its line's price and cost, and nothing else about the family has changed.
 pub spec fn has_prices_of(repriced: Family, family: Family, lines: [Line]) -> Bool {
   repriced.items.size == family.items.size == lines.size and every at in 0..lines.size {
-    identical(repriced.items[at], Item { ..family.items[at], price: lines[at].price })
+    identical(repriced.items[at], Item {
+      ..family.items[at],
+      price: lines[at].price,
+      cost: lines[at].cost,
+    })
   }
 }
 

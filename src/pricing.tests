@@ -7,7 +7,11 @@ fn policy_with(max_nudge: MaxNudge) -> Policy { Policy { endings: [49, 99], max_
 
 fn change_all(items: Items, percent: Percent, max_nudge: MaxNudge) -> List<Line> {
   family = Family(items) catch _ { panic("the old prices are in order") }
-  propose(family, items.map(_ => Target.percent(percent)), policy_with(max_nudge))
+  propose(
+    family,
+    items.map(item => Wish { target: :percent(percent), cost: item.cost }),
+    policy_with(max_nudge),
+  )
 }
 
 const boxes: Items = [pack("small", 250, 399), pack("large", 500, 749)]
@@ -57,7 +61,7 @@ test "lines are refused under a policy that has become stricter" {
 // uses none of the rounding, the links or the repair, and leaves it to Family to say what's in
 // order.
 
-data Trial { family: Family, targets: List<Target>, policy: Policy }
+data Trial { family: Family, targets: List<Target>, costs: List<money.Cost>, policy: Policy }
 
 fn is_in_order(items: [Item], prices: [Price]) -> Bool {
   _ = Family(List.filled_by(items.size, at => Item { ..items[at], price: prices[at] })) catch _ {
@@ -99,7 +103,11 @@ fn combinations(choices: [List<Price>]) -> List<List<Price>> {
 type Verdict = blocked | only_rounded | lowered | raised
 
 fn compare_with_search(trial: Trial) -> Verdict {
-  (items, policy) = (trial.family.items, trial.policy)
+  policy = trial.policy
+  items = List.filled_by(
+    trial.costs.size,
+    at => costing(trial.family.items[at], trial.costs[at], trial.family.items[at].min_margin),
+  )
   permitted = permitted_prices(policy)
   rounded =
     List.filled_by(items.size, at => slowly_rounded(items[at], trial.targets[at], permitted))
@@ -109,7 +117,9 @@ fn compare_with_search(trial: Trial) -> Verdict {
 
   repairs = combinations(choices).filter(prices => is_in_order(items, prices))
 
-  lines = propose(trial.family, trial.targets, policy) catch _ {
+  wishes =
+    List.filled_by(items.size, at => Wish { target: trial.targets[at], cost: items[at].cost })
+  lines = propose(trial.family, wishes, policy) catch _ {
     expect repairs.is_empty()
     return :blocked
   }
@@ -191,7 +201,9 @@ fn random_trial(edit rng: random.Rng) -> Trial {
     family = Family(items) catch _ { continue }
     shared = random_target(edit rng)
     targets = items.map(_ => if rng.below(4) == 0 { random_target(edit rng) } else { shared })
-    return Trial { family, targets, policy }
+    costs: List<money.Cost> =
+      items.map(item => item.cost + if rng.below(8) == 0 { rng.below(100) } else { 0 })
+    return Trial { family, targets, costs, policy }
   }
 }
 

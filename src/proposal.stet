@@ -36,7 +36,9 @@ pub fn Proposal.status(self, current: Text?) -> Status {
 
   match @plan {
     :blocked(_) => :blocked
-    :priced(lines) if lines.all(line => line.price == line.old_price) => :unchanged
+    :priced(lines)
+      if lines.all(line => line.price == line.old_price and line.cost == line.old_cost) =>
+        :unchanged
     :priced(_) => if current == @revision { :pending } else { :stale }
   }
 }

@@ -6,7 +6,7 @@ import server/verbs { Verbs }
 import ./access { Merchandiser }
 import ./changes { Changes, Scope, Unusable }
 import ./family { Name }
-import ./money { Margin }
+import ./money { Cost, Margin }
 import ./paging { Paging }
 import ./policy { Endings }
 import ./proposal { Repricing, Signature, Status, Title }
@@ -25,7 +25,12 @@ pub fn add_routes(edit router: http.Router<Text>) {
   router.with(large, group => group.write("POST /repricings", submit))
 }
 
-data NewRepricing is Json { title: Title, changes: List<Change>, endings: Endings? = none }
+data NewRepricing is Json {
+  title: Title,
+  changes: List<Change> = [],
+  costs: Map<Name, Cost> = Map(),
+  endings: Endings? = none,
+}
 
 // A change that names no scope is for the whole catalog, so a null is refused as a likely slip.
 data Change {
@@ -58,9 +63,9 @@ fn Change.target(self) -> Target {
 
 fn NewRepricing.to_changes(self) -> Changes {
   targets = Map.of_pairs(@changes.map(change => (change.scope(), change.target())))
-  error.check(not targets.is_empty(), "Give at least one change.")
+  error.check(targets.size + @costs.size > 0, "Give at least one change or cost.")
   error.check(targets.size == @changes.size, "Two changes have the same scope.")
-  Changes { targets, endings: @endings }
+  Changes { targets, costs: @costs, endings: @endings }
 }
 
 // The prices are worked out before the change begins, so that other writers don't wait. If a family

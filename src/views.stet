@@ -61,6 +61,8 @@ pub data LineView {
   sku: Name,
   percent: Percent?,
   margin: Margin?,
+  old_cost: Int,
+  new_cost: Int,
   old_price: Int,
   new_price: Int,
   adjustments: List<AdjustmentView>,
@@ -77,6 +79,8 @@ fn line_view(line: Line) -> LineView {
     sku: line.sku,
     percent: if line.target is :percent(percent) { percent } else { none },
     margin: if line.target is :margin(margin) { margin } else { none },
+    old_cost: line.old_cost,
+    new_cost: line.cost,
     old_price: line.old_price,
     new_price: line.price,
     adjustments: adjustments_of(line).map(step => AdjustmentView {
