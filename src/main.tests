@@ -1,5 +1,8 @@
 // These tests run the real server on a simulated network, disk and clock.
 import json
+import tasks
+import server/access_test { Customer }
+import server/request_search
 import server/scenarios { Reply, TestClient, anonymous, as_user, kill, start }
 
 with scenarios
@@ -305,4 +308,99 @@ test "a new cost is committed together with a price that covers it" {
     expect ned.post("/repricings", `{"title":"Cost","costs":{"tea":1}}`).text_at("error")
       == "no_match"
   })
+}
+
+// With `only: []` there are no faults, and just the order of the server's tasks changes.
+test "when managers race to change one family, exactly one of them does" {
+  with_server(() => {
+    (mia, ned) = open_shop()
+    (first, second) = (submitted(ned, `{"percent":25}`), submitted(ned, `{"percent":30}`))
+    edited = boxes("jam", 899, 1399, revision: mia.get("/families/jam").text_at("revision"))
+    statuses = simulate(only: [], () => tasks.map_index(3, i => match i {
+      0 => accept(mia, first, "jam").status()
+      1 => accept(mia, second, "jam").status()
+      else => mia.put("/families/jam", edited).status()
+    }))
+
+    expect statuses.sorted() == [200, 409, 409]
+    outcomes: List<(Int, Int)> = [(1249, 1899), (1299, 1949), (899, 1399)]
+    expect prices(ned, "jam") == outcomes[statuses.find(200) else panic("one won")]
+  })
+}
+
+test "an ending isn't forbidden just as a price that has it is accepted" {
+  with_server(() => {
+    (mia, ned) = open_shop()
+    expect mia.put("/policy", `{"endings":[49,95,99],"max_nudge":7}`).status() == 200
+    move = `{"title":"Move","changes":[{"family":"jam","percent":0}],"endings":[95]}`
+    path = "/repricings/{ned.post("/repricings", move).text_at("id")}"
+    statuses = simulate(only: [], () => tasks.map_index(2, i => match i {
+      0 => accept(mia, path, "jam").status()
+      else => mia.put("/policy", `{"endings":[49,99],"max_nudge":7}`).status()
+    }))
+
+    expect statuses.sorted() == [200, 422]
+    expect prices(ned, "jam") == if statuses[0] == 200 { (995, 1495) } else { (999, 1499) }
+  })
+}
+
+// This runs many times, with a crash, a power loss or a disk fault at each write in turn.
+test "whatever fails, a family changes whole or not at all, and a retry does nothing twice" {
+  with_server(() => {
+    (mia, ned) = open_shop()
+    path = submitted(ned, `{"percent":25}`)
+    keyed = ned.with_header("idempotency-key", "once")
+    replies = simulate(() => tasks.map_index(2, i => {
+      if i == 0 { accept(mia, path, "jam") } else { submit(keyed, `{"percent":10}`) }
+    }))
+
+    status = ned.get("{path}/families/jam").text_at("status")
+    if replies[0].end is :status(200) { expect status == "accepted" }
+    expect prices(ned, "jam") == if status == "accepted" { (1249, 1899) } else { (999, 1499) }
+    expect accept(mia, path, "jam").status() == if status == "accepted" { 409 } else { 200 }
+    expect prices(ned, "jam") == (1249, 1899)
+
+    retried = submitted(keyed, `{"percent":10}`)
+    expect ned.get("{retried}/families").int_at("families.size") == 3
+    expect ned.get("/repricings").int_at("repricings.size") == 2
+  })
+}
+
+// The next two tests find each route by themselves, and copy these requests. They set up two
+// "customers", which here are two teams in the same shop.
+fn set_up_team(name: Str) -> Customer {
+  (manager, merchandiser) =
+    (hire("{name}_manager", "manager"), hire("{name}_buyer", "merchandiser"))
+  _ = manager.put("/policy", `{"endings":[49,99],"max_nudge":7}`)
+  for id in ["{name}_tea", "{name}_jam", "{name}_oil"] {
+    _ = manager.put("/families/{id}", boxes(id, 399, 749))
+  }
+
+  path = submitted(merchandiser, `{"category":"drinks","percent":25}`)
+  _ = accept(manager, path, "{name}_tea")
+  _ = manager.post("{path}/families/{name}_jam/reject", "")
+  _ = hire("{name}_spare", "merchandiser").post(
+    "/password",
+    "\{\"old_password\":\"{name}_spare password\",\"new_password\":\"a new password\"}",
+  )
+  Customer {
+    people: [log_in("root"), manager, merchandiser],
+    refused: [
+      (manager, "/staff/*"),
+      (merchandiser, "/staff/*"),
+      (merchandiser, "POST PUT DELETE /policy /families/* /repricings/:id/*"),
+    ],
+  }
+}
+
+test "a stranger sees nothing, and each role keeps to its routes" {
+  set_time_limit(5m)
+  access_test.run(with_server, set_up_team, [:shared("/*")])
+}
+
+// This sends thousands of generated requests, and fails if one breaks a rule in state.stet, causes
+// a panic or gets a 500.
+test "no sequence of requests breaks a rule" (seed: request_search.Seed) {
+  set_time_limit(5m)
+  request_search.run(with_server, seed, set_up_team)
 }
