@@ -23,11 +23,15 @@ pub fn Link.holds(self, prices: [Price]) -> Bool { prices[@capped] <= @ceiling(p
 
 pub fn links_of(items: [Item]) -> List<Link> {
   var links = List<Link>()
+  next_sizes = items.map(item => next_size(item, items))
   for at, item in items {
     for other_at, other in items {
       match (item.kind, other.kind) {
         (:pack(pack), :pack(other_pack)) => {
-          if between_packs(at, pack, other_at, other_pack) is some(link) { links.push(link) }
+          are_neighbors = next_sizes[at] == other_pack.size or next_sizes[other_at] == pack.size
+          if between_packs(at, pack, other_at, other_pack, are_neighbors) is some(link) {
+            links.push(link)
+          }
         }
         (:pack(_), :bundle(parts)) => {
           if parts.has(item.sku) { links.push(at_most(:bundle_part, at, other_at)) }
@@ -49,14 +53,27 @@ pub fn links_of(items: [Item]) -> List<Link> {
   links
 }
 
-// The ceiling that `other` puts on `pack`, if any.
-fn between_packs(at: Size, pack: Pack, other_at: Size, other: Pack) -> Link? {
+// The size one rung up the item's ladder.
+fn next_size(item: Item, items: [Item]) -> Quantity? {
+  :pack(pack) = item.kind else return none
+  larger = items.filter_map(other => {
+    :pack(rung) = other.kind else return none
+    is_above = rung.size > pack.size and rung.grade == pack.grade and rung.product == pack.product
+    if is_above { rung.size } else { none }
+  })
+
+  larger.min()
+}
+
+// The ceiling that `other` puts on `pack`, if any. Only neighboring sizes are linked, since a
+// ladder is in order if each of its steps is.
+fn between_packs(at: Size, pack: Pack, other_at: Size, other: Pack, are_neighbors: Bool) -> Link? {
   if pack.product != other.product { return none }
   if pack.grade < other.grade and pack.size <= other.size {
     return Link { ..at_most(:grade, at, other_at), gap: 1 }
   }
 
-  if pack.grade != other.grade or pack.size == other.size { return none }
+  if pack.grade != other.grade or not are_neighbors { return none }
   if pack.size < other.size { return at_most(:pack_price, at, other_at) }
   supports: List<Support> = [Support { item: other_at, times: pack.size }]
   Link { rule: :unit_price, capped: at, supports, divisor: other.size }

@@ -34,7 +34,10 @@ pub fn repair(
   var prices: List<Price> = windows.map(window => window.highest)
   problem = Problem { links, windows, endings, resting_on }
   problem.settle(edit prices, List.filled_by(prices.size, item => item))
-  for item in 0..prices.size { problem.bring_down(edit prices, item) }
+  for item, bound in problem.lower_bounds() {
+    problem.bring_down(edit prices, item, max(bound, problem.windows[item].preferred))
+  }
+
   List.filled_by(prices.size, item => Repaired {
     price: prices[item],
     cause: problem.cause(prices, item),
@@ -70,10 +73,28 @@ fn Problem.settle(self, edit prices: List<Price>, changed: [Size]) {
   }
 }
 
-// If the item is above its preferred price, gives it the lowest that still leaves a repair.
-fn Problem.bring_down(self, edit prices: List<Price>, item: Size) {
-  // This is a binary search, whose first try is the one that nearly always works.
-  var untried: Int = @windows[item].preferred
+// For each item, a permitted price that no repair goes below. A repair has to exist. This leaves
+// out the links that several parts support, since any of those could be the one to rise.
+fn Problem.lower_bounds(self) -> List<Price> {
+  var bounds: List<Price> = @windows.map(window => rounding.up(window.lowest, @endings))
+  var has_risen = true
+  while replace(edit has_risen, false) {
+    for link in @links {
+      [support] = link.supports else continue
+      if link.holds(bounds) { continue }
+      needed = ((bounds[link.capped] + link.gap) * link.divisor).ceil_div(support.times)
+      bounds[support.item] = rounding.up(needed, @endings)
+      has_risen = true
+    }
+  }
+
+  bounds
+}
+
+// If the item is above `goal`, gives it the lowest price from there up that still leaves a repair.
+fn Problem.bring_down(self, edit prices: List<Price>, item: Size, goal: Price) {
+  // This is a binary search, whose first try works unless a bundle needs its parts raised.
+  var untried: Int = goal
   var attempt = untried
   while untried < prices[item] {
     var trial = copy prices
