@@ -1,11 +1,12 @@
 // Tells a manager how a price got from its old value to its proposed one.
-import ./family { Name, Rule }
+import ./family { Rule }
 import ./pricing { Line }
 
 // A price moves because the merchandiser asked it to, or to keep a rule.
 pub type Cause = request | rule(Rule)
 
-pub data Adjustment { cause: Cause, from: Int, to: Int, related: List<Name> = [] }
+// `related` has the positions of the items that the price was compared with.
+pub data Adjustment { cause: Cause, from: Int, to: Int, related: List<Size> = [] }
 
 pub fn Cause.name(self) -> Str {
   match self {

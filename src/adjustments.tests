@@ -11,12 +11,12 @@ test "each stage that moved the price is listed with its cause" {
     rounded: 899,
     lifted: 949,
     price: 999,
-    nudge: Nudge { rule: :unit_price, related: ["large"] },
+    nudge: Nudge { rule: :unit_price, related: [1] },
   }
 
   expect adjustments_of(line) == [
     Adjustment { cause: :request, from: 999, to: 899 },
     Adjustment { cause: :rule(:margin_floor), from: 899, to: 949 },
-    Adjustment { cause: :rule(:unit_price), from: 949, to: 999, related: ["large"] },
+    Adjustment { cause: :rule(:unit_price), from: 949, to: 999, related: [1] },
   ]
 }

@@ -24,7 +24,9 @@ pub data Line {
   nudge: Nudge?,  // Why `price` isn't `lifted`.
 } where (nudge is none) == (price == lifted)
 
-pub data Nudge { rule: Rule, related: List<Name> }
+// `related` has positions in the family. With SKUs, a repricing of many large bundles would be more
+// than the store can save in one change.
+pub data Nudge { rule: Rule, related: List<Size> }
 
 // Why a family can't be repriced. The rule needs the item to reach `needed`, and it can't go past
 // `limit`.
@@ -48,7 +50,7 @@ pub fn propose(family: Family, wishes: [Wish], policy: Policy) -> List<Line> {
   windows = List.filled_by(items.size, at => window(items[at], aims[at].rounded, policy))
   repaired = repair.repair(links_of(items), windows, policy.endings) catch Conflict(conflict) {
     Conflict { link, needed } = conflict
-    related = others(link, link.capped, items)
+    related = others(link, link.capped).map(at => items[at].sku)
     fault = Fault { rule: link.rule, sku: items[link.capped].sku, related }
     fail Obstacle { fault, needed, limit: windows[link.capped].lowest }
   }
@@ -63,10 +65,7 @@ pub fn propose(family: Family, wishes: [Wish], policy: Policy) -> List<Line> {
     rounded: aims[at].rounded,
     lifted: windows[at].preferred,
     price: repaired[at].price,
-    nudge: repaired[at].cause.map(link => Nudge {
-      rule: link.rule,
-      related: others(link, at, items),
-    }),
+    nudge: repaired[at].cause.map(link => Nudge { rule: link.rule, related: others(link, at) }),
   })
 
   _ = apply(family, lines, policy) catch _ { panic("the repair broke a rule") }
@@ -98,9 +97,9 @@ fn window(item: Item, rounded: Cents, policy: Policy) -> Window {
 }
 
 // The items at the other end of a link from `item`.
-fn others(link: Link, item: Size, items: [Item]) -> List<Name> {
-  if item != link.capped { return [items[link.capped].sku] }
-  link.supports.map(support => items[support.item].sku)
+fn others(link: Link, item: Size) -> List<Size> {
+  if item != link.capped { return [link.capped] }
+  link.supports.map(support => support.item)
 }
 
 // Returns the family with the lines' prices and costs, or fails with a Fault if the policy or the

@@ -20,7 +20,7 @@ test "six percent would make the large box a worse deal than two small ones" {
   [small, large] = change_all(boxes, 6, max_nudge: 6.26) else panic("two lines")
   expect small is Line { asked: 423, rounded: 399, price: 399, nudge: none, .. }
   expect large is Line { asked: 794, rounded: 799, price: 749, .. }
-  expect large.nudge == Nudge { rule: :unit_price, related: ["small"] }
+  expect large.nudge == Nudge { rule: :unit_price, related: [0] }
 
   // 50 cents is a little over 6.25% of 7.99.
   fault = Fault { rule: :unit_price, sku: "large", related: ["small"] }
@@ -32,7 +32,7 @@ test "a lift to the margin floor counts as a nudge, and lifts the smaller pack t
   [small, large] = change_all(items, -12, max_nudge: 10) else panic("two lines")
   expect large is Line { rounded: 1699, lifted: 1849, price: 1849, nudge: none, .. }
   expect small is Line { rounded: 899, lifted: 899, price: 949, .. }
-  expect small.nudge == Nudge { rule: :unit_price, related: ["large"] }
+  expect small.nudge == Nudge { rule: :unit_price, related: [1] }
 
   fault = Fault { rule: :margin_floor, sku: "large" }
   expect change_all(items, -12, max_nudge: 5) fails Obstacle { fault, needed: 1849, limit: 1783 }
@@ -160,7 +160,7 @@ fn expect_true_cause(items: [Item], prices: [Price], at: Size, line: Line, permi
   step = permitted.find(line.price) else panic("it's permitted")
   var moved = List.filled_by(items.size, each => Item { ..items[each], price: prices[each] })
   moved[at].price = permitted[if line.price < line.lifted { step + 1 } else { step - 1 }]
-  named = moved.filter(each => each.sku == line.sku or nudge.related.has(each.sku))
+  named = (nudge.related + [at]).map(each => moved[each])
   if nudge.rule is :bundle_saving or nudge.rule is :bundle_part {
     // A bundle can't be checked without all of its parts.
     expect named.any(each => each.kind is :bundle(_))

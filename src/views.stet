@@ -52,7 +52,7 @@ pub fn proposal(state: State, family: Name, stored: Proposal) -> ProposalView {
   }
 
   match stored.plan {
-    :priced(lines) => ProposalView { ..view, items: lines.map(line_view) }
+    :priced(lines) => ProposalView { ..view, items: lines.map(line => line_view(line, lines)) }
     :blocked(obstacle) => ProposalView { ..view, blocked_by: obstacle_view(obstacle) }
   }
 }
@@ -70,7 +70,7 @@ pub data LineView {
 
 pub data AdjustmentView { cause: Text, from: Int, to: Int, related: List<Name>, message: Text }
 
-fn line_view(line: Line) -> LineView {
+fn line_view(line: Line, family: [Line]) -> LineView {
   claim result.sku == line.sku
     and result.old_price == line.old_price
     and result.new_price == line.price
@@ -87,7 +87,7 @@ fn line_view(line: Line) -> LineView {
       cause: step.cause.name(),
       from: step.from,
       to: step.to,
-      related: step.related,
+      related: step.related.map(at => family[at].sku),
       message: step.cause.sentence(),
     }),
   }

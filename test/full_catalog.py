@@ -68,33 +68,44 @@ def long_name(*parts):
     return "-".join(map(str, parts)).rjust(64, "x")
 
 
-def ladder(family, length, unit_price):
-    """Each pack is a dollar short of the single unit's rate, so rounding often upsets the order."""
-    items = []
-    for size in range(1, length + 1):
-        price = unit_price * size - 1 - 100 * (size - 1)
-        items.append({"sku": long_name(family, size), "price": price, "cost": price // 2, "min_margin": 40, "pack": {"size": size}})
-    return {"category": "all", "items": items}
+def new_item(sku, price, **kind):
+    return {"sku": sku, "price": price, "cost": price // 2, "min_margin": 40, **kind}
+
+
+def ladder(family, length, first_price):
+    """Each larger pack is only a little cheaper per unit, so rounding often upsets the order."""
+    step = first_price - 99 + family % 50 * 100
+    return [new_item(long_name(family, size), step * size + 99, pack={"size": size}) for size in range(1, length + 1)]
+
+
+def bundles(family):
+    """Fifty products, and fifty bundles of them all, which save a buyer about a dollar."""
+    packs = [new_item(long_name(family, n), 999, pack={"size": 1, "product": str(n)}) for n in range(50)]
+    parts = {pack["sku"]: 1 for pack in packs}
+    return packs + [new_item(long_name(family, "set", n), 49_849, bundle=parts) for n in range(50)]
 
 
 def check_family(items, endings):
+    prices = {item["sku"]: item["price"] for item in items}
     for item in items:
         assert item["price"] % 100 in endings, item
         assert Fraction(item["price"] - item["cost"], item["price"]) >= Fraction(40, 100), item
-    unit_prices = [Fraction(item["price"], item["pack"]["size"]) for item in items]
+        if "bundle" in item:
+            assert item["price"] <= sum(prices[sku] * count for sku, count in item["bundle"].items()), item
+    unit_prices = [Fraction(item["price"], item["pack"]["size"]) for item in items if "pack" in item]
     assert unit_prices == sorted(unit_prices, reverse=True), items
 
 
-def reprice(name, family_count, length, unit_price, policy, make_repricing):
+def reprice(name, family_count, make_items, policy, make_repricing):
     print(name)
     shop = Shop(name)
     try:
         shop.start()
         shop.call("PUT", "/policy", policy)
-        catalog = {long_name(n): ladder(n, length, unit_price + n % 50 * 100) for n in range(family_count)}
+        catalog = {long_name(n): {"category": "all", "items": make_items(n)} for n in range(family_count)}
         with timed("  enter the catalog"):
             in_parallel(lambda id: shop.call("PUT", f"/families/{id}", catalog[id], 201), catalog)
-        shop.call("PUT", "/families/extra", ladder("extra", 1, 500), 409)
+        shop.call("PUT", "/families/extra", {"category": "all", "items": ladder(-1, 1, 499)}, 409)
 
         with timed("  submit"):
             summary = shop.call("POST", "/repricings", make_repricing(catalog), 201)
@@ -107,7 +118,6 @@ def reprice(name, family_count, length, unit_price, policy, make_repricing):
         with timed("  accept"):
             in_parallel(lambda id: shop.call("POST", f"{path}/families/{id}/accept"), pending)
 
-        os.system(f"grep VmHWM /proc/{shop.server.pid}/status")
         shop.kill()
         with timed("  restart"):
             shop.start()
@@ -139,7 +149,7 @@ def every_sku(catalog):
 
 
 def cut_against_a_floor(catalog):
-    """The slowest repair: the largest pack's floor holds up all of the others."""
+    """A slow repair: the largest pack's floor holds up all of the others."""
     largest = [family["items"][-1] for family in catalog.values()]
     return {
         "title": "Sale",
@@ -148,5 +158,14 @@ def cut_against_a_floor(catalog):
     }
 
 
-reprice("wide", 10_000, 10, 1_000, {"endings": [49, 99], "max_nudge": 5}, every_sku)
-reprice("deep", 1_000, 100, 9_000_000, {"endings": list(range(100)), "max_nudge": 100}, cut_against_a_floor)
+def dearer_bundles(catalog):
+    """The most to explain: every bundle is held down by fifty parts."""
+    items = [item for family in catalog.values() for item in family["items"]]
+    return {"title": "Sets", "changes": [{"sku": item["sku"], "percent": 3} for item in items if "bundle" in item]}
+
+
+usual = {"endings": [49, 99], "max_nudge": 5}
+loosest = {"endings": list(range(100)), "max_nudge": 100}
+reprice("wide", 10_000, lambda n: ladder(n, 10, 999), usual, every_sku)
+reprice("deep", 1_000, lambda n: ladder(n, 100, 8_999_999), loosest, cut_against_a_floor)
+reprice("bundles", 1_000, bundles, usual, dearer_bundles)
