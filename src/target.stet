@@ -15,6 +15,7 @@ pub fn Target.aim(self, item: Item, endings: Endings) -> Aim {
   claim result.rounded >= 1 and rounding.ends_well(result.rounded, endings)
   claim if self is :percent(percent) {
     -5_000 < result.asked * 10_000 - item.price * (10_000 + percent.units) <= 5_000
+      and result.rounded == rounding.nearest(result.asked, endings)
   }
 
   // Rounding never takes a target margin away.
