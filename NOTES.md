@@ -8,6 +8,8 @@
   margin floor counts toward it. So a deep discount that the floor would undo blocks its family.
 - **Is a margin a share of the price or of the cost?** Here it's (price − cost) / price.
 - **May a bundle span families?** Not here, since each family is accepted on its own.
+- **What if a cost rises past a price's floor?** Here the catalog never holds such a pair, so the new
+  cost is recorded only together with a price that covers it. Until then, floors use the old cost.
 
 ## Rules that must always hold
 
@@ -20,3 +22,26 @@
 5. Prices change only when a manager says so, a whole family at a time, and to exactly what the
    manager was shown. An old proposal never overwrites newer prices.
 6. Every cent between an old price and a proposed one is shown with its cause.
+
+## Other rules
+
+- A new shop permits 49 and 99, and a nudge of 5%. On a cheap item that may be less than one step
+  between endings, and the item then can't be nudged.
+- A percentage is worked out to the nearest cent, and then goes to the nearest permitted price. Ties
+  go up, and nothing rounds to zero. So a small change may leave a price where it was.
+- A target margin is rounded up to a permitted price.
+- An item that no change covers aims to keep its price, but may be nudged with its family.
+- The repair lowers prices where it can, and raises one only where lowering the others wouldn't do.
+  If any of a bundle's parts could be raised, those listed last are raised first.
+- Packs of the same size and grade, such as flavors, aren't compared with each other. Nor is a bundle
+  on a size ladder, so enter a multipack as a pack.
+- A family that's entered by hand has to keep every rule already. It's refused, and never repaired.
+- An ending can't be forbidden while a committed price has it. Reprice with `endings` first.
+- A proposal has to meet the policy as it is when it's accepted. If it doesn't, it stays pending.
+- A manager may accept their own repricing.
+- A repricing is refused whole if one of its changes or costs covers nothing, or two have one scope.
+- An admin can't remove another admin.
+- Prices are 1 to 1,000,000,000 cents, margins are 0 to 99.99%, and changes are −99.99% to 10,000%.
+  Percentages have two decimal places, sizes are whole numbers, and names are at most 64 bytes.
+- A family has at most 100 items, and the catalog 10,000 families and 100,000 items. At most 10,000
+  repricings are kept, with 2,000,000 items in all, and then a manager has to delete some.

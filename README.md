@@ -1,4 +1,106 @@
 # Repricing with price ladders
 
-An HTTP service that reprices a shop's catalog in bulk. SPEC.md describes it, and NOTES.md lists its
-rules.
+An HTTP service that reprices one shop's catalog in bulk. A merchandiser submits percentage changes
+or target margins. The service rounds them to the shop's endings, and nudges related prices to keep
+sizes, grades and bundles in order. A manager sees each adjustment with its cause, and accepts one
+product family at a time.
+
+## Run it
+
+    stet build
+    ADMIN_NAME=root ADMIN_PASSWORD='a long password' tmp/main
+
+It listens on `HOST` and `PORT` (127.0.0.1:8080), and keeps its data in `DATA` (data/). Prices and
+costs are whole cents. This example, which needs curl and jq, raises a category by six percent:
+
+    url=127.0.0.1:8080
+    token=$(curl -s $url/login --json '{"name":"root","password":"a long password"}' | jq -r .token)
+    api() { path=$1; shift; curl -s -H "Authorization: Bearer $token" "$url$path" "$@"; }
+
+    api /policy -X PUT --json '{"endings":[49,99],"max_nudge":5}'
+    api /families/tea -X PUT --json '{"category":"drinks","items":[
+      {"sku":"small","price":1099,"cost":600,"min_margin":25,"pack":{"size":250}},
+      {"sku":"large","price":2149,"cost":1200,"min_margin":25,"pack":{"size":500}}]}'
+    id=$(api /repricings --json '{"title":"Spring","changes":[{"category":"drinks","percent":6}]}' | jq -r .id)
+    api /repricings/$id/families/tea | jq -c '.items[1].adjustments[] | del(.message)'
+    api /repricings/$id/families/tea/accept -X POST
+
+The small box rounds to 11.49. The large one rounds to 22.99, a cent more than two small ones, so it
+comes down a step:
+
+    {"cause":"request","from":2149,"to":2278,"related":[]}
+    {"cause":"ending","from":2278,"to":2299,"related":[]}
+    {"cause":"unit_price","from":2299,"to":2249,"related":["small"]}
+
+## Routes
+
+The roles are `merchandiser`, `manager` and `admin`, and each may do all that the ones before it may.
+
+| Route | Role | What it does |
+|-|-|-|
+| `POST /login` | anyone | Takes `name` and `password`, and returns a bearer `token` |
+| `POST /logout`, `POST /password` | any | Ends the session, or takes `old_password` and `new_password` |
+| `GET`, `POST /staff`, `DELETE /staff/:id` | admin | Lists, adds (`name`, `password`, `role`) and removes staff |
+| `GET /policy`, `/families`, `/families/:id` | any | Shows the policy and the committed prices |
+| `PUT /policy` | manager | Sets `endings`, and `max_nudge` as a percentage |
+| `PUT`, `DELETE /families/:id` | manager | Enters or removes a family. To replace one, send its `revision` too |
+| `POST /repricings` | any | Works out a proposal for each family that it touches |
+| `GET /repricings`, `/repricings/:id` | any | Lists repricings, or counts one's proposals by status |
+| `GET /repricings/:id/families`, `…/:family` | any | Shows the proposals. The list takes `?status=` |
+| `POST …/:family/accept`, `…/:family/reject` | manager | Decides one pending proposal |
+| `DELETE /repricings/:id` | manager | Deletes it with its proposals. Accepted prices stay |
+
+Lists of families and repricings take `?limit=`, and `?from=` with the `next` of the page before. An
+error is `{"error":code,"message":…}`, and a broken pricing rule gets 422.
+
+**An item** has either `"pack":{"size":500,"grade":1,"product":"tea"}`, where only the size is
+required and a higher grade is better, or `"bundle":{"small":2,"pot":1}`, which counts packs of the
+same family by SKU. Within a family:
+
+| Cause | Rule |
+|-|-|
+| `margin_floor` | (price − cost) / price is at least the item's `min_margin` percent |
+| `ending` | A price's last two digits are among the shop's endings |
+| `unit_price`, `pack_price` | In one product and grade, a larger pack costs no more per unit, and no less in all |
+| `grade` | A better grade of a product costs more, unless its pack is smaller |
+| `bundle_saving`, `bundle_part` | A bundle costs no more than its parts together, and no less than any one |
+
+**A repricing** has a `title` and `changes`. Each change has a `percent` or a `margin`, for one
+`sku`, `family` or `category`, or for the whole catalog if it names none. The narrowest one wins. It
+may also have `costs`, such as `{"small":650}`, which are committed with the new prices, and
+`endings`, to round to just some of the shop's.
+
+**A proposal** is `pending`, `accepted`, `rejected`, `unchanged`, `stale` (the family has changed
+since) or `blocked`. A blocked one has `blocked_by`, which names the rule, the item, the price that
+it `needed` and the `limit` that it couldn't pass.
+
+## What's proved, and what isn't
+
+Proved, for every input:
+
+- No stored family has a price below its margin floor, or a size, grade or bundle out of order. Unit
+  prices are compared without rounding. The check refuses no family that keeps those rules, if its
+  SKUs are distinct and its bundles are made of its packs.
+- No change to the catalog or the policy leaves a committed price with a forbidden ending.
+- Accepting works only on an undecided, unblocked proposal for the family's current revision. It
+  gives every item the proposed price and cost, each price within the allowed nudge of its rounded
+  one, and changes no other family. If it's refused, nothing changes.
+- A percentage change is rounded to the nearest permitted price. Rounding never turns a rise into a
+  cut or a cut into a rise, unless the repricing leaves out the price's own ending, and never falls
+  short of a target margin. A nudge may then move the price.
+- An item's adjustments lead from its old price to its new one, with no gaps.
+
+Checked on every call, and not proved:
+
+- The repair's answer keeps the rules above. That's checked when it's proposed, and again when it's
+  accepted.
+- Only a manager changes the catalog or the policy, or decides a proposal. A proposal is never
+  edited, a changed family gets a new revision, and no two families share a SKU.
+
+Only tested:
+
+- A family is blocked only if no repair exists, no nudge is needless, and each names a true cause.
+  Those are compared with an exhaustive search, on 20,000 small families.
+- Which change applies to which item, the JSON that's read and sent, races, and crashes.
+- Size. test/full_catalog.py reprices 100,000 items in about a second. The slowest catalog that we
+  could contrive (99 grades to a family, every ending, and a 100% nudge) took 29 s of the 120 allowed.
