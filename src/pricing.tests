@@ -1,4 +1,5 @@
 import random
+import ./family { Count }
 import ./policy { Endings, MaxNudge }
 import ./samples { bundle, costing, pack }
 import ./target { Percent }
@@ -72,7 +73,7 @@ fn is_in_order(items: [Item], prices: [Price]) -> Bool {
 }
 
 fn permitted_prices(policy: Policy) -> List<Price> {
-  List.filled_by(3_000, at => Price(at + 1)).filter(price => policy.endings.has(price % 100))
+  List.filled_by(4_000, at => Price(at + 1)).filter(price => policy.endings.has(price % 100))
 }
 
 fn has_margin(price: Int, cost: Int, margin: money.Margin) -> Bool {
@@ -100,9 +101,10 @@ fn combinations(choices: [List<Price>]) -> List<List<Price>> {
   all
 }
 
-type Verdict = blocked | only_rounded | lowered | raised
+// What a trial came to, so that a test can tell that it tried every kind of case.
+type Verdict = blocked | only_rounded | lowered(Rule) | raised(Rule)
 
-fn compare_with_search(trial: Trial) -> Verdict {
+fn compare_with_search(trial: Trial) -> List<Verdict> {
   policy = trial.policy
   items = List.filled_by(
     trial.costs.size,
@@ -121,7 +123,7 @@ fn compare_with_search(trial: Trial) -> Verdict {
     List.filled_by(items.size, at => Wish { target: trial.targets[at], cost: items[at].cost })
   lines = propose(trial.family, wishes, policy) catch _ {
     expect repairs.is_empty()
-    return :blocked
+    return [:blocked]
   }
 
   prices: List<Price> = lines.map(line => line.price)
@@ -144,8 +146,10 @@ fn compare_with_search(trial: Trial) -> Verdict {
     expect lines.all(line => line.price >= line.old_price)
   }
 
-  if lines.any(line => line.price > line.lifted) { return :raised }
-  if lines.any(line => line.price < line.lifted) { :lowered } else { :only_rounded }
+  if lines.all(line => line.nudge is none) { return [:only_rounded] }
+  lines.filter_map(line => line.nudge.map(nudge => {
+    if line.price > line.lifted { Verdict.raised(nudge.rule) } else { Verdict.lowered(nudge.rule) }
+  }))
 }
 
 // One step back would break the rule that the line names, with just the items that it names.
@@ -158,15 +162,53 @@ fn expect_true_cause(items: [Item], prices: [Price], at: Size, line: Line, permi
   nudge = line.nudge else return
 
   step = permitted.find(line.price) else panic("it's permitted")
+  is_lowered = line.price < line.lifted
   var moved = List.filled_by(items.size, each => Item { ..items[each], price: prices[each] })
-  moved[at].price = permitted[if line.price < line.lifted { step + 1 } else { step - 1 }]
-  named = (nudge.related + [at]).map(each => moved[each])
-  if nudge.rule is :bundle_saving or nudge.rule is :bundle_part {
-    // A bundle can't be checked without all of its parts.
-    expect named.any(each => each.kind is :bundle(_))
-    expect Family(moved) fails Fault { .. }
+  moved[at].price = permitted[if is_lowered { step + 1 } else { step - 1 }]
+  expect Family(moved) fails Fault { .. }
+
+  // A lowered price names all that hold it down, and a raised one names the item that it holds up.
+  related = nudge.related.map(each => moved[each])
+  if is_lowered {
+    expect most_allowed(nudge.rule, moved[at], related) is some(most) and moved[at].price > most
   } else {
-    expect Family(named) fails Fault { rule, .. } and rule == nudge.rule
+    expect related.size == 1
+    held_up = related[0]
+    holders: List<Item> = match held_up.kind {
+      :bundle(parts) => moved.filter(each => parts.has(each.sku))
+      :pack(_) => [moved[at]]
+    }
+
+    expect holders.has(moved[at])
+    expect most_allowed(nudge.rule, held_up, holders) is some(most) and held_up.price > most
+  }
+
+  // A bundle can't be checked without all of its parts.
+  if nudge.rule is not :bundle_saving and nudge.rule is not :bundle_part {
+    expect Family(related + [moved[at]]) fails Fault { rule, .. } and rule == nudge.rule
+  }
+}
+
+// The most that `rule` lets `item` cost beside `others`, from the table in README.md. It's none if
+// the rule doesn't compare the item with exactly those.
+fn most_allowed(rule: Rule, item: Item, others: [Item]) -> Int? {
+  if item.kind is :bundle(parts) {
+    if rule is not :bundle_saving { return none }
+    if others.map(other => other.sku).sorted() != parts.keys().sorted() { return none }
+    return others.sum(part => parts[part.sku] * part.price)
+  }
+
+  [other] = others else return none
+  match (item.kind, other.kind) {
+    (:pack(own), :pack(its)) if own.product == its.product => match rule {
+      :unit_price if own.grade == its.grade and own.size > its.size =>
+        other.price * own.size / its.size
+      :pack_price if own.grade == its.grade and own.size < its.size => other.price
+      :grade if own.grade < its.grade and own.size <= its.size => other.price - 1
+      else => none
+    }
+    (_, :bundle(parts)) if rule is :bundle_part and parts.has(item.sku) => other.price
+    else => none
   }
 }
 
@@ -194,17 +236,22 @@ fn random_trial(edit rng: random.Rng) -> Trial {
       items.insert(rng.below(3), bundle("set", [("0", 1), ("1", 1)], price))
     }
 
-    for edit item in items {
-      item = costing(item, item.price * (50 + rng.below(41)) / 100, 10)
-    }
-
-    family = Family(items) catch _ { continue }
-    shared = random_target(edit rng)
-    targets = items.map(_ => if rng.below(4) == 0 { random_target(edit rng) } else { shared })
-    costs: List<money.Cost> =
-      items.map(item => item.cost + if rng.below(8) == 0 { rng.below(100) } else { 0 })
-    return Trial { family, targets, costs, policy }
+    return repricing_of(items, policy, edit rng) else continue
   }
+}
+
+// Gives the items costs and targets. It's none if they're out of order to begin with.
+fn repricing_of(take items: List<Item>, policy: Policy, edit rng: random.Rng) -> Trial? {
+  for edit item in items {
+    item = costing(item, item.price * (50 + rng.below(41)) / 100, 10)
+  }
+
+  family = Family(items) catch _ { return none }
+  shared = random_target(edit rng)
+  targets = items.map(_ => if rng.below(4) == 0 { random_target(edit rng) } else { shared })
+  costs: List<money.Cost> =
+    items.map(item => item.cost + if rng.below(8) == 0 { rng.below(100) } else { 0 })
+  Trial { family, targets, costs, policy }
 }
 
 fn random_target(edit rng: random.Rng) -> Target {
@@ -215,8 +262,59 @@ fn random_target(edit rng: random.Rng) -> Target {
   }
 }
 
+// Two or three packs and one to three bundles, which share their parts. A bundle has any of the
+// packs, in any order and up to three of each, and costs about its least or about its most.
+fn trial_with_bundles(edit rng: random.Rng) -> Trial {
+  endings: Endings = if rng.below(2) == 0 { [49, 99] } else { [99] }
+  policy = Policy { endings, max_nudge: MaxNudge(5 + rng.below(20)) }
+  loop {
+    packs = List.filled_by(2 + rng.below(2), at => {
+      size = 3 + rng.below(3)
+      price = rounding.up(size * (100 + rng.below(20)), endings)
+      pack("{at}", size, price, product: "{rng.below(3)}")
+    })
+
+    var items = copy packs
+    for at in 0..1 + rng.below(3) {
+      var chosen = copy packs
+      rng.shuffle(edit chosen)
+      chosen.truncate(1 + rng.below(packs.size))
+      counts: List<Count> =
+        chosen.map(_ => Count(if rng.below(3) == 0 { 2 + rng.below(2) } else { 1 }))
+      parts = List.filled_by(chosen.size, each => (chosen[each].sku, counts[each]))
+      most = List.filled_by(chosen.size, each => counts[each] * chosen[each].price).sum()
+      least = chosen.map(part => part.price).max() else panic("it has a part")
+      price = if rng.below(3) == 0 { least } else { rounding.down(most, endings) }
+      if price <= 2_000 { items.push(bundle("set {at}", parts, price)) }
+    }
+
+    rng.shuffle(edit items)
+    return repricing_of(items, policy, edit rng) else continue
+  }
+}
+
+const order_rules: List<Rule> = [:unit_price, :pack_price, :grade, :bundle_saving, :bundle_part]
+
 test "a family is blocked only if nothing repairs it, and no nudge is needless or misexplained" {
+  set_time_limit(120s)
   var rng = random.new(1)
   verdicts = List.filled_by(20_000, _ => compare_with_search(random_trial(edit rng)))
-  for verdict in Verdict.all { expect verdicts.count(each => each == verdict) >= 200 }
+  expect verdicts.count(each => each.has(:blocked)) >= 200
+  expect verdicts.count(each => each.has(:only_rounded)) >= 200
+  expect verdicts.count(each => each.any(verdict => verdict is :raised(_))) >= 200
+  expect verdicts.count(each => each.all(verdict => verdict is :lowered(_))) >= 200
+  for rule in order_rules {
+    expect verdicts.count(each => each.has(:lowered(rule))) >= 5
+    expect verdicts.count(each => each.has(:raised(rule))) >= 5
+  }
+}
+
+test "the same holds with several bundles, which have any number of parts and several of each" {
+  set_time_limit(180s)
+  var rng = random.new(2)
+  verdicts = List.filled_by(20_000, _ => compare_with_search(trial_with_bundles(edit rng)))
+  for rule in [Rule.bundle_saving, :bundle_part] {
+    expect verdicts.count(each => each.has(:lowered(rule))) >= 200
+    expect verdicts.count(each => each.has(:raised(rule))) >= 200
+  }
 }
