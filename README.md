@@ -72,7 +72,9 @@ may also have `costs`, such as `{"small":650}`, which are committed with the new
 
 **A proposal** is `pending`, `accepted`, `rejected`, `unchanged`, `stale` (the family has changed
 since) or `blocked`. A blocked one has `blocked_by`, which names the rule, the item, the price that
-it `needed` and the `limit` that it couldn't pass.
+it `needed` and the `limit` that it couldn't pass. For sizes, grades and bundles, that means that the
+item had to cost `needed` or less, and couldn't cost less than `limit`. Neither is rounded to an
+ending, so `"needed":798,"limit":750` says that no price from 7.50 to 7.98 is permitted.
 
 ## What's proved, and what isn't
 
@@ -100,7 +102,8 @@ Checked on every call, and not proved:
 Only tested:
 
 - A family is blocked only if no repair exists, no nudge is needless, and each names a true cause.
-  Those are compared with an exhaustive search, on 40,000 small families of up to three bundles.
+  So does `blocked_by`, with its `needed` and `limit`. Those are compared with an exhaustive search,
+  on 40,000 small families of up to three bundles.
 - Which change applies to which item, the JSON that's read and sent, races, and crashes.
 - Size. test/full_catalog.py reprices 100,000 items in about a second. The slowest catalog that we
   could contrive (99 grades to a family, every ending, and a 100% nudge) took 29 s of the 120 allowed.

@@ -29,7 +29,8 @@ pub data Line {
 pub data Nudge { rule: Rule, related: List<Size> }
 
 // Why a family can't be repriced. The rule needs the item to reach `needed`, and it can't go past
-// `limit`.
+// `limit`. Either may have a forbidden ending, so `needed` may be within the limit, with no
+// permitted price between them.
 pub data Obstacle { fault: Fault, needed: Int, limit: Int }
 
 // Takes a wish for each item, and returns a line for each. Fails with an Obstacle.

@@ -42,9 +42,22 @@ test "a lift to the margin floor counts as a nudge, and lifts the smaller pack t
 test "a price that would be too large blocks its family" {
   items: Items = [pack("yacht", 1, 999_999_999)]
   expect change_all(items, 0, max_nudge: 100)[0].price == 999_999_999
-  expect change_all(items, each(0.01, 10_000), max_nudge: 100) fails Obstacle {
-    fault: Fault { rule: :price_limit, .. },
-    ..,
+  (percent, needed) = each((Percent(0.01), 1_000_099_999), (Percent(10_000), 100_999_999_899))
+  fault = Fault { rule: :price_limit, sku: "yacht" }
+  expect change_all(items, percent, max_nudge: 100) fails Obstacle {
+    fault,
+    needed,
+    limit: max_price,
+  }
+}
+
+test "so does a floor that's over the largest price, though the nudge would reach it" {
+  items: Items = [costing(pack("yacht", 1, 999_999_999), 999_999_999)]
+  wish = Wish { target: :same, cost: 1_000_000_000 }
+  expect propose(Family(items), [wish], policy_with(100)) fails Obstacle {
+    fault: Fault { rule: :margin_floor, sku: "yacht", related: [] },
+    needed: 1_000_000_049,
+    limit: 1_000_000_000,
   }
 }
 
@@ -102,7 +115,7 @@ fn combinations(choices: [List<Price>]) -> List<List<Price>> {
 }
 
 // What a trial came to, so that a test can tell that it tried every kind of case.
-type Verdict = blocked | only_rounded | lowered(Rule) | raised(Rule)
+type Verdict = blocked(Rule) | only_rounded | lowered(Rule) | raised(Rule)
 
 fn compare_with_search(trial: Trial) -> List<Verdict> {
   policy = trial.policy
@@ -121,9 +134,10 @@ fn compare_with_search(trial: Trial) -> List<Verdict> {
 
   wishes =
     List.filled_by(items.size, at => Wish { target: trial.targets[at], cost: items[at].cost })
-  lines = propose(trial.family, wishes, policy) catch _ {
+  lines = propose(trial.family, wishes, policy) catch obstacle {
     expect repairs.is_empty()
-    return [:blocked]
+    expect_true_obstacle(obstacle, items, rounded, choices, policy)
+    return [:blocked(obstacle.fault.rule)]
   }
 
   prices: List<Price> = lines.map(line => line.price)
@@ -150,6 +164,70 @@ fn compare_with_search(trial: Trial) -> List<Verdict> {
   lines.filter_map(line => line.nudge.map(nudge => {
     if line.price > line.lifted { Verdict.raised(nudge.rule) } else { Verdict.lowered(nudge.rule) }
   }))
+}
+
+// The obstacle shows by itself that there's no repair. `choices` has the permitted prices that are
+// within each item's nudge.
+fn expect_true_obstacle(
+  obstacle: Obstacle,
+  items: [Item],
+  rounded: [Price],
+  choices: [List<Price>],
+  policy: Policy,
+) {
+  Obstacle { fault, needed, limit } = obstacle
+  at = position_of(fault.sku, items)
+  permitted = permitted_prices(policy)
+  floor = permitted.first_where(price => has_margin(price, items[at].cost, items[at].min_margin))
+    else panic("small")
+  nudge = rounded[at] * policy.max_nudge.units / 10_000
+  if fault.rule is :margin_floor {
+    expect fault.related.is_empty()
+    expect needed == floor and limit == rounded[at] + nudge and needed > limit
+    return
+  }
+
+  // The item has to come down to `needed`, but has no price from there down to its limit.
+  expect limit == max(rounded[at] - nudge, floor)
+  expect not permitted.any(price => limit <= price <= needed)
+
+  // That's what the rule allows it, at some prices that the related items may have.
+  related = fault.related.map(sku => position_of(sku, items))
+  expect combinations(related.map(each => choices[each])).any(prices => {
+    others =
+      List.filled_by(related.size, each => Item { ..items[related[each]], price: prices[each] })
+    most_allowed(fault.rule, items[at], others) == needed
+  })
+
+  // And they can't go high enough for it to allow more.
+  highest = highest_in_order(items, choices, permitted) else return
+  expect most_allowed(fault.rule, items[at], related.map(each => highest[each])) is some(most)
+    and most <= needed
+}
+
+fn position_of(sku: Name, items: [Item]) -> Size {
+  items.find_where(item => item.sku == sku) else panic("it's in the family")
+}
+
+// The highest prices that would be in order, if they had no floors and could be nudged down by any
+// amount. It's none if there are no such prices.
+fn highest_in_order(items: [Item], choices: [List<Price>], permitted: [Price]) -> List<Item>? {
+  var highest = List.filled_by(items.size, at => {
+    Item {
+      ..costing(items[at], 0),
+      price: choices[at].last() else panic("it has its rounded price"),
+    }
+  })
+
+  loop {
+    _ = Family(highest) catch fault {
+      edit too_dear = highest[position_of(fault.sku, items)]
+      too_dear.price = try permitted.last_where(price => price < too_dear.price)
+      continue
+    }
+
+    return highest
+  }
 }
 
 // One step back would break the rule that the line names, with just the items that it names.
@@ -295,15 +373,16 @@ fn trial_with_bundles(edit rng: random.Rng) -> Trial {
 
 const order_rules: List<Rule> = [:unit_price, :pack_price, :grade, :bundle_saving, :bundle_part]
 
-test "a family is blocked only if nothing repairs it, and no nudge is needless or misexplained" {
+test "a family is blocked only if nothing repairs it, no nudge is needless, and each reason is true" {
   set_time_limit(120s)
   var rng = random.new(1)
   verdicts = List.filled_by(20_000, _ => compare_with_search(random_trial(edit rng)))
-  expect verdicts.count(each => each.has(:blocked)) >= 200
+  expect verdicts.count(each => each.has(:blocked(:margin_floor))) >= 200
   expect verdicts.count(each => each.has(:only_rounded)) >= 200
   expect verdicts.count(each => each.any(verdict => verdict is :raised(_))) >= 200
   expect verdicts.count(each => each.all(verdict => verdict is :lowered(_))) >= 200
   for rule in order_rules {
+    expect verdicts.count(each => each.has(:blocked(rule))) >= 5
     expect verdicts.count(each => each.has(:lowered(rule))) >= 5
     expect verdicts.count(each => each.has(:raised(rule))) >= 5
   }
@@ -314,6 +393,7 @@ test "the same holds with several bundles, which have any number of parts and se
   var rng = random.new(2)
   verdicts = List.filled_by(20_000, _ => compare_with_search(trial_with_bundles(edit rng)))
   for rule in [Rule.bundle_saving, :bundle_part] {
+    expect verdicts.count(each => each.has(:blocked(rule))) >= 200
     expect verdicts.count(each => each.has(:lowered(rule))) >= 200
     expect verdicts.count(each => each.has(:raised(rule))) >= 200
   }
