@@ -32,7 +32,8 @@
 - A target margin is rounded up to a permitted price.
 - An item that no change covers aims to keep its price, but may be nudged with its family.
 - The repair lowers prices where it can, and raises one only where lowering the others wouldn't do.
-  If any of a bundle's parts could be raised, those listed last are raised first.
+  If there's a choice, as among a bundle's parts, each item in the family's order is raised as little
+  as it can be, so the rise falls on those listed last.
 - Packs of the same size and grade, such as flavors, aren't compared with each other. Nor is a bundle
   on a size ladder, so enter a multipack as a pack.
 - A family that's entered by hand has to keep every rule already. It's refused, and never repaired.

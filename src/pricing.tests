@@ -153,6 +153,7 @@ fn compare_with_search(trial: Trial) -> List<Verdict> {
     expect other == prices or not is_as_near
   }
 
+  expect_fewest_rises(prices, lines.map(line => line.lifted), repairs)
   for at, line in lines { expect_true_cause(items, prices, at, line, permitted) }
 
   // Raising a whole family never makes any of it cheaper.
@@ -164,6 +165,27 @@ fn compare_with_search(trial: Trial) -> List<Verdict> {
   lines.filter_map(line => line.nudge.map(nudge => {
     if line.price > line.lifted { Verdict.raised(nudge.rule) } else { Verdict.lowered(nudge.rule) }
   }))
+}
+
+// Of all the `repairs`, `prices` is the one that NOTES.md asks for.
+fn expect_fewest_rises(prices: [Price], lifted: [Price], repairs: [List<Price>]) {
+  rises = rises_of(prices, lifted)
+  for other in repairs {
+    other_rises = rises_of(other, lifted)
+
+    // No rise could be any smaller, however far the others were lowered, unless another one grew.
+    expect other_rises == rises or any at in 0..rises.size { other_rises[at] > rises[at] }
+
+    // If there's a choice of what to raise, the items listed first are spared.
+    expect rises <= other_rises
+
+    // Nothing is lowered further than those rises leave it to be.
+    expect other_rises != rises or every at in 0..prices.size { other[at] <= prices[at] }
+  }
+}
+
+fn rises_of(prices: [Price], lifted: [Price]) -> List<Int> {
+  List.filled_by(prices.size, at => max(prices[at] - lifted[at], 0))
 }
 
 // The obstacle shows by itself that there's no repair. `choices` has the permitted prices that are

@@ -48,3 +48,16 @@ test "of a bundle's parts, the last one listed is raised first" {
   expect outcome([tea, pot, set], [window(tea, 3), window(pot, 3), pinned(set, 3)])
     == [(399, none), (499, :bundle_saving), (849, none)]
 }
+
+test "but not if that would also raise an item that's listed before the other parts" {
+  (cup, pot) = (pack("cup", 1, 199, product: "pot"), pack("pot", 2, 349, product: "pot"))
+  (tea, set) = (pack("tea", 1, 399), bundle("set", [("tea", 1), ("pot", 1)], 799))
+  expect outcome(
+    [cup, tea, pot, set],
+    [window(cup, 3), window(tea, 3), window(pot, 3), pinned(set, 3)],
+  ) == [(199, none), (499, :bundle_saving), (349, none), (799, none)]
+  expect outcome(
+    [tea, cup, pot, set],
+    [window(tea, 3), window(cup, 3), window(pot, 3), pinned(set, 3)],
+  ) == [(399, none), (249, :unit_price), (449, :bundle_saving), (799, none)]
+}
