@@ -90,7 +90,9 @@ Proved, for every input:
 - A percentage change is rounded to the nearest permitted price. Rounding never turns a rise into a
   cut or a cut into a rise, unless the repricing leaves out the price's own ending, and never falls
   short of a target margin. A nudge may then move the price.
-- An item's adjustments lead from its old price to its new one, with no gaps.
+- A proposal is shown with every item's SKU, and its old and new price and cost, as they're stored.
+  An item's adjustments lead from its old price to its new one with no gaps, each under the cause
+  that's stored for it. A lift to the margin floor goes no further than it has to.
 
 Checked on every call, and not proved:
 

@@ -9,6 +9,8 @@ pub type Cause = request | rule(Rule)
 pub data Adjustment { cause: Cause, from: Int, to: Int, related: List<Size> = [] }
 
 pub fn Cause.name(self) -> Str {
+  claim if self is :rule(rule) { result == rule.name } else { result == "request" }
+
   match self {
     :request => "request"
     :rule(rule) => rule.name
@@ -32,6 +34,8 @@ pub fn adjustments_of(line: Line) -> List<Adjustment> {
     result[0].from == line.old_price and result[result.size - 1].to == line.price
   }
 
+  claim every step in result { is_stage_of(step, line) }
+
   var steps = List<Adjustment>()
   add(edit steps, Adjustment { cause: :request, from: line.old_price, to: line.asked })
   add(edit steps, Adjustment { cause: :rule(:ending), from: line.asked, to: line.rounded })
@@ -46,6 +50,27 @@ pub fn adjustments_of(line: Line) -> List<Adjustment> {
   }
 
   steps
+}
+
+// The step is one whole stage of the line's way, under that stage's cause.
+pub spec fn is_stage_of(step: Adjustment, line: Line) -> Bool {
+  is_unrelated = step.related.is_empty()
+  match step.cause {
+    :request => step.from == line.old_price and step.to == line.asked and is_unrelated
+    :rule(rule) => (rule is :ending
+        and step.from == line.asked
+        and step.to == line.rounded
+        and is_unrelated)
+      or (rule is :margin_floor
+        and step.from == line.rounded
+        and step.to == line.lifted
+        and is_unrelated)
+      or (line.nudge is some(nudge)
+        and rule == nudge.rule
+        and step.from == line.lifted
+        and step.to == line.price
+        and step.related == nudge.related)
+  }
 }
 
 fn add(edit steps: List<Adjustment>, take step: Adjustment) {

@@ -1,7 +1,7 @@
 // Works out new prices for one family: each is rounded, lifted to its floor, and then nudged.
 import ./family { Family, Fault, Item, Items, Name, Rule }
 import ./links { Link, links_of }
-import ./money { Cents, Cost, max_price, Price }
+import ./money { Cents, Cost, Margin, max_price, Price }
 import ./policy { Policy }
 import ./repair { Conflict, Window }
 import ./rounding
@@ -40,9 +40,19 @@ pub fn propose(family: Family, wishes: [Wish], policy: Policy) -> List<Line> {
     result.size == family.items.size and every at, item in family.items {
       result[at].sku == item.sku
         and result[at].old_price == item.price
+        and result[at].old_cost == item.cost
         and result[at].cost == wishes[at].cost
+        and result[at].target == wishes[at].target
+        and result[at].asked
+          == wishes[at].target.aim(Item { ..item, cost: wishes[at].cost }, policy.endings).asked
         and result[at].rounded
           == wishes[at].target.aim(Item { ..item, cost: wishes[at].cost }, policy.endings).rounded
+    }
+  }
+
+  claim if succeeds {
+    every at, item in family.items {
+      is_lift(result[at].rounded, result[at].lifted, result[at].cost, item.min_margin, policy)
     }
   }
 
@@ -73,7 +83,23 @@ pub fn propose(family: Family, wishes: [Wish], policy: Policy) -> List<Line> {
   lines
 }
 
+// `lifted` is the first permitted price from `rounded` up that has the margin.
+spec fn is_lift(rounded: Int, lifted: Int, cost: Cost, margin: Margin, policy: Policy) -> Bool {
+  lifted >= rounded
+    and is_sellable(lifted, cost, margin, policy)
+    and every price in rounded..lifted { not is_sellable(price, cost, margin, policy) }
+}
+
+spec fn is_sellable(price: Int, cost: Cost, margin: Margin, policy: Policy) -> Bool {
+  rounding.ends_well(price, policy.endings) and (price - cost) * 10_000 >= margin.units * price
+}
+
 fn window(item: Item, rounded: Cents, policy: Policy) -> Window {
+  proved require rounded >= 1 and rounding.ends_well(rounded, policy.endings)
+  claim if succeeds {
+    is_lift(rounded, result.preferred, item.cost, item.min_margin, policy)
+  }
+
   if rounded > max_price {
     fail Obstacle {
       fault: Fault { rule: :price_limit, sku: item.sku },

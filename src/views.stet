@@ -1,13 +1,13 @@
 // Repricings and their proposals, as clients see them.
 import json { Json }
-import ./adjustments { adjustments_of }
+import ./adjustments { Adjustment, adjustments_of, is_stage_of }
 import ./family { Name, Rule }
 import ./money { Margin }
 import ./policy { Policy }
 import ./pricing { Line, Obstacle }
 import ./proposal { Proposal, Repricing, Signature, Status }
 import ./state { State }
-import ./target { Percent }
+import ./target { Percent, Target }
 
 // `families` counts the proposals that have each status. A list of repricings leaves it out.
 pub data RepricingView is Json {
@@ -45,6 +45,17 @@ pub data ProposalView is Json {
 }
 
 pub fn proposal(state: State, family: Name, stored: Proposal) -> ProposalView {
+  claim result.family == family and result.reviewed == stored.review?.signed
+  claim result.status == stored.status(state.catalog.row(family)?.revision)
+  claim match stored.plan {
+    :priced(lines) => result.blocked_by is none
+      and result.items is some(items)
+      and items.size == lines.size
+      and every at, item in items { shows_line(item, lines[at], lines) }
+    :blocked(obstacle) =>
+      result.items is none and result.blocked_by is some(shown) and shows_obstacle(shown, obstacle)
+  }
+
   view = ProposalView {
     family,
     status: state.status(family, stored),
@@ -70,10 +81,47 @@ pub data LineView {
 
 pub data AdjustmentView { cause: Text, from: Int, to: Int, related: List<Name>, message: Text }
 
+// The view has all that accepting would commit, and accounts for every cent of the change.
+spec fn shows_line(view: LineView, line: Line, family: [Line]) -> Bool {
+  view.sku == line.sku
+    and view.old_price == line.old_price
+    and view.new_price == line.price
+    and view.old_cost == line.old_cost
+    and view.new_cost == line.cost
+    and shows_target(view, line.target)
+    and has_no_gaps(view)
+    and every shown in view.adjustments {
+      any step: Adjustment { is_stage_of(step, line) and shows_step(shown, step, family) }
+    }
+}
+
+spec fn shows_target(view: LineView, target: Target) -> Bool {
+  match target {
+    :percent(percent) => view.percent == percent and view.margin is none
+    :margin(margin) => view.margin == margin and view.percent is none
+    :same => view.percent is none and view.margin is none
+  }
+}
+
+spec fn has_no_gaps(view: LineView) -> Bool {
+  steps = view.adjustments
+  if steps.is_empty() { return view.new_price == view.old_price }
+  steps[0].from == view.old_price
+    and steps[steps.size - 1].to == view.new_price
+    and every at in 1..steps.size { steps[at].from == steps[at - 1].to }
+}
+
+spec fn shows_step(view: AdjustmentView, step: Adjustment, family: [Line]) -> Bool {
+  view.from == step.from
+    and view.to == step.to
+    and view.cause == step.cause.name()
+    and view.message == step.cause.sentence()
+    and view.related.size == step.related.size
+    and every at, item in step.related { family.get(item)?.sku == view.related[at] }
+}
+
 fn line_view(line: Line, family: [Line]) -> LineView {
-  claim result.sku == line.sku
-    and result.old_price == line.old_price
-    and result.new_price == line.price
+  claim shows_line(result, line, family)
 
   LineView {
     sku: line.sku,
@@ -100,6 +148,14 @@ pub data ObstacleView {
   needed: Int,
   limit: Int,
   message: Text,
+}
+
+spec fn shows_obstacle(view: ObstacleView, obstacle: Obstacle) -> Bool {
+  view.cause == obstacle.fault.rule
+    and view.sku == obstacle.fault.sku
+    and view.related == obstacle.fault.related
+    and view.needed == obstacle.needed
+    and view.limit == obstacle.limit
 }
 
 fn obstacle_view(obstacle: Obstacle) -> ObstacleView {
