@@ -86,7 +86,9 @@ Proved, for every input:
 - No change to the catalog or the policy leaves a committed price with a forbidden ending.
 - Accepting works only on an undecided, unblocked proposal for the family's current revision. It
   gives every item the proposed price and cost, each price within the allowed nudge of its rounded
-  one, and changes no other family. If it's refused, nothing changes.
+  one. The family keeps its category, the proposal is marked as accepted, and nothing else changes.
+  If it's refused, nothing changes at all. A pending proposal is refused only if its prices would
+  break a rule. Rejecting marks a pending proposal as rejected, and changes nothing else.
 - A percentage change is rounded to the nearest permitted price. Rounding never turns a rise into a
   cut or a cut into a rise, unless the repricing leaves out the price's own ending, and never falls
   short of a target margin. A nudge may then move the price.

@@ -143,6 +143,8 @@ pub fn apply(family: Family, lines: [Line], policy: Policy) -> Family {
     every line in lines { is_within_nudge(line, policy) }
   }
 
+  claim if can_apply(family, lines, policy) { succeeds }
+
   for line in lines {
     if (line.price - line.rounded).abs() > policy.allowance(line.rounded) {
       fail Fault { rule: :nudge_limit, sku: line.sku }
@@ -157,6 +159,13 @@ pub fn apply(family: Family, lines: [Line], policy: Policy) -> Family {
 
   if policy.fault_in(repriced) is some(fault) { fail fault }
   repriced
+}
+
+// The lines are within the policy, and there's a family that has their prices.
+pub spec fn can_apply(family: Family, lines: [Line], policy: Policy) -> Bool {
+  (every line in lines {
+    is_within_nudge(line, policy) and policy.endings.has(line.price % 100)
+  }) and any repriced: Family { has_prices_of(repriced, family, lines) }
 }
 
 // Every item has its line's price and cost, and nothing else about the family has changed.

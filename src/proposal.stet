@@ -30,6 +30,10 @@ pub Status is Json
 
 // `current` is the family's revision now, or none if it has been deleted.
 pub fn Proposal.status(self, current: Text?) -> Status {
+  claim (result is :accepted) == (@review?.is_accepted == true)
+  claim (result is :rejected) == (@review?.is_accepted == false)
+  claim (result is :pending) == @is_open(current)
+
   if @review is some(review) {
     return if review.is_accepted { :accepted } else { :rejected }
   }
@@ -41,4 +45,13 @@ pub fn Proposal.status(self, current: Text?) -> Status {
         :unchanged
     :priced(_) => if current == @revision { :pending } else { :stale }
   }
+}
+
+// It's undecided and unblocked, would change a price or a cost, and was made from the family's
+// `current` revision.
+pub spec fn Proposal.is_open(self, current: Text?) -> Bool {
+  @review is none
+    and current == @revision
+    and @plan is :priced(lines)
+    and any line in lines { line.price != line.old_price or line.cost != line.old_cost }
 }

@@ -1,7 +1,7 @@
 // A manager's decision on one family's proposal.
 import ./family { Name }
-import ./pricing { has_prices_of, is_within_nudge }
-import ./proposal { Review, Signature, Status }
+import ./pricing { can_apply, has_prices_of, is_within_nudge }
+import ./proposal { Proposal, Review, Signature, Status }
 import ./state { Listing, State }
 
 pub data NoSuchProposal {}
@@ -22,7 +22,22 @@ pub fn accept(edit state: State, repricing: Str, id: Name, signed: Signature, re
       and was.revision == proposal.revision
       and state.catalog.row(id) is some(now)
       and has_prices_of(now.family, was.family, lines)
+      and now.category == was.category
+      and now.revision == revision
       and every line in lines { is_within_nudge(line, state.policy) }
+  }
+
+  claim if succeeds {
+    is_decided(state, old state, repricing, id, Review { is_accepted: true, signed })
+  }
+
+  // An open proposal is refused only if its prices would break a rule.
+  claim if (old state).proposals.row((repricing, id)) is some(proposal)
+      and (old state).catalog.row(id) is some(was)
+      and proposal.is_open(was.revision)
+      and proposal.plan is :priced(lines)
+      and can_apply(was.family, lines, (old state).policy) {
+    succeeds
   }
 
   var proposal = state.proposals.get((repricing, id)) else fail NoSuchProposal {}
@@ -39,10 +54,27 @@ pub fn accept(edit state: State, repricing: Str, id: Name, signed: Signature, re
 
 pub fn reject(edit state: State, repricing: Str, id: Name, signed: Signature) {
   claim identical(state.catalog, old state.catalog)
+  claim if fails { identical(state, old state) }
+  claim succeeds
+    == ((old state).proposals.row((repricing, id)) is some(proposal)
+      and proposal.is_open((old state).catalog.row(id)?.revision))
+  claim if succeeds {
+    is_decided(state, old state, repricing, id, Review { is_accepted: false, signed })
+  }
 
   var proposal = state.proposals.get((repricing, id)) else fail NoSuchProposal {}
   status = state.status(id, proposal)
   if status is not :pending { fail NotPending { status } }
   proposal.review = Review { is_accepted: false, signed }
   state.proposals.put((repricing, id), proposal)
+}
+
+// The proposal has gained this review. The rest of it is as it was, and so are the other proposals,
+// the repricings and the policy.
+spec fn is_decided(now: State, was: State, repricing: Str, id: Name, review: Review) -> Bool {
+  was.proposals.row((repricing, id)) is some(open)
+    and now.proposals.row((repricing, id)) == Proposal { ..open, review }
+    and now.proposals.differs_only_at(was.proposals, (repricing, id))
+    and identical(now.repricings, was.repricings)
+    and now.policy == was.policy
 }
