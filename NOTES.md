@@ -19,8 +19,9 @@
    and bundles stay in order too.
 4. No price is nudged further than we allow. A family that can't be repaired within that keeps all
    of its old prices.
-5. Prices change only when a manager says so, a whole family at a time, and to exactly what the
-   manager was shown. An old proposal never overwrites newer prices.
+5. Prices and costs change only when a manager enters a family or accepts its proposal, a whole
+   family at a time, and to exactly what the manager sent or was shown. An old proposal never
+   overwrites newer prices.
 6. Every cent between an old price and a proposed one is shown with its cause.
 
 ## Other rules

@@ -84,6 +84,9 @@ Proved, for every input:
   prices are compared without rounding. The check refuses no family that keeps those rules, if its
   SKUs are distinct and its bundles are made of its packs.
 - No change to the catalog or the policy leaves a committed price with a forbidden ending.
+- A family changes only when it's entered or removed by hand, or as its own proposal is accepted,
+  and then to exactly the proposed prices and costs. No other route can change one, so submitting,
+  rejecting or deleting a repricing never does. Every write is also checked for this as it's saved.
 - Accepting works only on an undecided, unblocked proposal for the family's current revision. It
   gives every item the proposed price and cost, each price within the allowed nudge of its rounded
   one. The family keeps its category, the proposal is marked as accepted, and nothing else changes.

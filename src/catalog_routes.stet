@@ -89,7 +89,7 @@ fn save(manager: Manager, request: Request, id: Name, sent: FamilyBody) -> Respo
     }
 
     listing = Listing { category: sent.category, revision: tx.new_id(), family }
-    state.catalog.put(id, listing)
+    state.edit_by_hand(id, listing)
     http.json_of(if sent.revision is none { 201 } else { 200 }, view(id, listing))
   })
 }
@@ -103,7 +103,7 @@ fn sku_of_another_family(state: State, id: Str, family: Family) -> Name? {
 fn delete(manager: Manager, request: Request, id: Name) -> Response {
   database.write(request, manager.caller, (state, _) => {
     if not state.catalog.has(id) { fail error.not_found() }
-    state.catalog.remove(id)
+    state.edit_by_hand(id, none)
     http.empty(204)
   })
 }

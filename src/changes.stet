@@ -1,4 +1,5 @@
 // The changes that a merchandiser submits, and the proposals that they lead to across the catalog.
+import server/store
 import ./family { Item, Name }
 import ./money { Cost }
 import ./policy { Ending, Endings, Policy }
@@ -33,7 +34,25 @@ fn Changes.wish_for(self, category: Name, family: Name, item: Item) -> Wish? {
 pub type Unusable = empty_scope(Scope) | forbidden_ending(Ending)
 
 // The proposals for a repricing, by family, and how many items those families have.
-pub data Draft { policy: Policy, proposals: List<(Name, Proposal)> = [], item_count: Int = 0 }
+pub type Draft {
+  pub policy: Policy,
+  pub readonly proposals: List<(Name, Proposal)> = [],
+  pub item_count: Int = 0,
+}
+  claim every (_, proposal) in @proposals { proposal.review is none }
+
+pub fn Draft.add_to(self, edit saved: store.Table<(Text, Name), Proposal>, repricing: Str) {
+  // No proposal is replaced, and none of the new ones has been decided.
+  claim every key: (Text, Name) {
+    if (old saved).row(key) is none {
+      saved.row(key)?.review is none
+    } else {
+      identical(saved.row(key), (old saved).row(key))
+    }
+  }
+
+  for (family, proposal) in @proposals { saved.insert((repricing, family), proposal) }
+}
 
 // Proposes prices for each family that has an item with a target or a new cost. Its other items aim
 // to stay the same, but may be nudged. Fails with Unusable.

@@ -4,7 +4,7 @@ import ./state { Listing }
 
 // Each family has a small pack at 9.99 and a large one at 14.99.
 fn shop() -> State {
-  var state = State {}
+  var state = State()
   listed: List<(Name, Name)> = [("coffee", "drinks"), ("jam", "food"), ("tea", "drinks")]
   for (id, category) in listed {
     family = Family([pack("{id}-s", 1, 999), pack("{id}-l", 2, 1499)])

@@ -12,8 +12,13 @@ import ./accounts
 import ./catalog_routes
 import ./policy_routes
 import ./repricing_routes
+import ./review
 import ./review_routes
 import ./state { database }
+
+// `State.rules` lets the catalog change in just two ways, and only their own routes take them.
+claim never uses state.State.edit_by_hand except [catalog_routes.save, catalog_routes.delete]
+claim never uses review.accept except [review_routes.accept]
 
 fn add_routes(edit router: http.Router<Text>) {
   accounts.add_routes(edit router)

@@ -86,7 +86,7 @@ fn submit(caller: Merchandiser, request: Request, new: NewRepricing) -> Response
     }
 
     state.repricings.insert(id, repricing)
-    for (family, proposal) in draft.proposals { state.proposals.insert((id, family), proposal) }
+    draft.add_to(edit state.proposals, id)
     http.json_of(201, views.summary(state, id, repricing))
   })
 }

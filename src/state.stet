@@ -2,8 +2,9 @@
 import server/saved_state { Tx }
 import server/store
 import ./access { Role }
-import ./family { Family, Fault, Name }
+import ./family { Family, Fault, Item, Name }
 import ./policy { Ending, first_policy, Policy }
+import ./pricing { Line }
 import ./proposal { Proposal, Repricing, Status }
 
 // A family in the catalog, with its committed prices. Each change gives it a new `revision`, so
@@ -24,11 +25,25 @@ pub type State {
   pub catalog: store.Table<Name, Listing, store.InMemory, ListingIndexes> = store.Table(),
   pub repricings: store.Table<Text, Repricing> = store.Table(),
   pub proposals: store.Table<(Text, Name), Proposal> = store.Table(),  // by repricing and family
+  last_hand_edit: HandEdit? = none,
 }
+
+// The rules can't see which route made a change, so an edit by hand leaves this mark. `number`
+// tells it from an earlier edit of the same family.
+data HandEdit { number: Int, family: Name }
 
 pub State is store.Tables
 
 pub const database = saved_state.Database<State>.new()
+
+pub fn State.new() -> State { State {} }
+
+// Enters a family, or removes it if `listing` is none. It's the only way to change the catalog
+// without accepting a proposal, so src/main.stet limits who may call it.
+pub fn State.edit_by_hand(edit self, id: Name, take listing: Listing?) {
+  @last_hand_edit = HandEdit { number: (@last_hand_edit?.number else 0) + 1, family: id }
+  if listing is some(entered) { @catalog.put(id, entered) } else { @catalog.remove(id) }
+}
 
 pub fn State.status(self, family: Name, proposal: Proposal) -> Status {
   proposal.status(@catalog.read(family, listing => listing.revision))
@@ -62,13 +77,38 @@ pub proof fn new_shop_has_no_forbidden_ending() {
   claim State {}.has_only_endings(State {}.policy.endings)
 }
 
+fn is_acceptance(was: Proposal?, now: Proposal?) -> Bool {
+  now?.review?.is_accepted == true and was?.review?.is_accepted != true
+}
+
+// The proposal was made from the family as it `was`, which `now` has its prices and costs, and is
+// otherwise the same.
+fn is_carried_out(proposal: Proposal?, was: Listing?, now: Listing?) -> Bool {
+  (some(open), some(earlier), some(later)) = (proposal, was, now) else return false
+  :priced(lines) = open.plan else return false
+  (old_items, new_items) = (earlier.family.items, later.family.items)
+  open.revision == earlier.revision
+    and later.category == earlier.category
+    and new_items.size == old_items.size == lines.size
+    and every at, line in lines { is_repriced(old_items[at], new_items[at], line) }
+}
+
+fn is_repriced(was: Item, now: Item, line: Line) -> Bool {
+  Item { sku, price, cost, min_margin, kind } = now
+  price == line.price
+    and cost == line.cost
+    and sku == was.sku
+    and min_margin == was.min_margin
+    and kind == was.kind
+}
+
 pub State is saved_state.Stored {
   keeps_members = true
 
   // This runs after every change, whichever route made it. If a rule is broken, nothing is saved.
   fn rules(before: State, after: State, edit tx: Tx) {
     // A new table won't compile until it's listed here.
-    State { policy, catalog, repricings, proposals } = after
+    State { policy, catalog, repricings, proposals, last_hand_edit } = after
 
     is_manager = tx.role >= Role.manager.rank
     tx.guard_rule("only a manager changes the policy", is_manager or policy == before.policy)
@@ -107,6 +147,24 @@ pub State is saved_state.Stored {
     only_submits =
       proposals.all_changes(before.proposals, (_, was, now) => was is none and now?.review is none)
     tx.guard_rule("only a manager decides or deletes a proposal", is_manager or only_submits)
+
+    has_a_reason = catalog.all_changes(before.catalog, (id, _, _) => {
+      is_by_hand = last_hand_edit != before.last_hand_edit and last_hand_edit?.family == id
+      is_by_hand or not proposals.all_changes(before.proposals, ((_, family), was, now) => {
+        family != id or not is_acceptance(was, now)
+      })
+    })
+
+    kept_reason =
+      tx.keeps_rule("a family changes only by hand, or as its proposal is accepted", has_a_reason)
+    proved require kept_reason
+
+    is_as_proposed = proposals.all_changes(before.proposals, ((_, id), was, now) => {
+      not is_acceptance(was, now) or is_carried_out(was, before.catalog.get(id), catalog.get(id))
+    })
+
+    kept_as_proposed = tx.keeps_rule("accepting commits exactly what was proposed", is_as_proposed)
+    proved require kept_as_proposed
 
     // One repricing may cover the whole catalog, and has to be saved in one change.
     tx.guard_rule(

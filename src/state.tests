@@ -1,8 +1,9 @@
 // These tests break each rule in `State.rules` on purpose. The routes never do, so nothing else
 // would notice if a rule were weakened or removed.
+import ./family { Items }
 import ./money { Price }
 import ./proposal { Review, Signature }
-import ./samples { pack }
+import ./samples { costing, pack }
 
 fn is_allowed(role: Role, before: State, make_edit: fn(edit State)) -> Bool {
   var after = copy before, tx = saved_state.fake_tx("ann", Moment.epoch(), role.rank)
@@ -12,9 +13,13 @@ fn is_allowed(role: Role, before: State, make_edit: fn(edit State)) -> Bool {
 }
 
 // A family of one item, whose SKU is the family's id.
-fn stock(edit state: State, id: Name, price: Price, revision: Str = "first") {
+fn listing(id: Name, price: Price, revision: Str) -> Listing {
   family = Family([pack(id, 1, price)]) catch _ { panic("one item is in order") }
-  state.catalog.put(id, Listing { category: "drinks", revision, family })
+  Listing { category: "drinks", revision, family }
+}
+
+fn stock(edit state: State, id: Name, price: Price, revision: Str = "first") {
+  state.edit_by_hand(id, listing(id, price, revision))
 }
 
 fn shop_with_tea() -> State {
@@ -33,7 +38,7 @@ test "only a manager changes the catalog" {
   may = role is not :merchandiser
   expect is_allowed(role, shop_with_tea(), state => stock(edit state, "jam", 99)) == may
   expect is_allowed(role, shop_with_tea(), state => stock(edit state, "tea", 99, "next")) == may
-  expect is_allowed(role, shop_with_tea(), state => state.catalog.remove("tea")) == may
+  expect is_allowed(role, shop_with_tea(), state => state.edit_by_hand("tea", none)) == may
 }
 
 test "a changed family has a new revision" {
@@ -74,22 +79,107 @@ test "at most 10,000 repricings are kept, with 2,000,000 items in all" {
   expect not is_allowed(:merchandiser, full, state => add_repricing(edit state, "extra", 1))
 }
 
+// It proposes 2.49 for tea, at a cost of 1.00.
 fn propose(edit state: State, revision: Str, is_accepted: Bool? = none) {
+  line = Line {
+    sku: "tea",
+    target: :percent(25),
+    old_cost: 0,
+    cost: 100,
+    old_price: 199,
+    asked: 249,
+    rounded: 249,
+    lifted: 249,
+    price: 249,
+    nudge: none,
+  }
+
   review = is_accepted.map(it => Review { is_accepted: it, signed: signature })
-  state.proposals.put(("spring", "tea"), Proposal { revision, plan: :priced([]), review })
+  state.proposals.put(("spring", "tea"), Proposal { revision, plan: :priced([line]), review })
+}
+
+const proposed_tea = costing(pack("tea", 1, 249), 100)
+
+// Marks the proposal as accepted, and gives the family these items, whatever was proposed.
+fn accept_as(edit state: State, items: Items, category: Name = "drinks", made_from: Str = "first") {
+  family = Family(items) catch _ { panic("they're in order") }
+  state.catalog.put("tea", Listing { category, revision: "next", family })
+  propose(edit state, made_from, true)
+}
+
+fn shop_with_proposal(made_from: Str = "first") -> State {
+  var state = shop_with_tea()
+  stock(edit state, "jam", 99)
+  propose(edit state, made_from)
+  state
 }
 
 test "a proposal is never edited, and is decided once, by a manager" {
-  var shop = State {}
+  var shop = shop_with_tea()
   expect is_allowed(:merchandiser, shop, state => propose(edit state, "first"))
   expect not is_allowed(:merchandiser, shop, state => propose(edit state, "first", true))
+  expect not is_allowed(:merchandiser, shop, state => propose(edit state, "first", false))
 
   propose(edit shop, "first")
-  expect is_allowed(:manager, shop, state => propose(edit state, "first", true))
+  expect is_allowed(:manager, shop, state => accept_as(edit state, [proposed_tea]))
+  expect is_allowed(:manager, shop, state => propose(edit state, "first", false))
   expect not is_allowed(:manager, shop, state => propose(edit state, "other"))
   expect not is_allowed(:merchandiser, shop, state => propose(edit state, "first", false))
   expect not is_allowed(:merchandiser, shop, state => state.proposals.clear())
 
   propose(edit shop, "first", false)
+  expect not is_allowed(:manager, shop, state => accept_as(edit state, [proposed_tea]))
+}
+
+test "nothing else that a manager does can change a family" {
+  shop = shop_with_proposal()
+  (id, also) = (each("tea", "jam", "oil"), each(0..5))
+  expect not is_allowed(:manager, shop, state => {
+    state.catalog.put(id, listing(id, 249, "next"))
+    match also {
+      0 => add_repricing(edit state, "summer", 1)
+      1 => state.proposals.remove(("spring", "tea"))
+      2 => propose(edit state, "first", false)
+      3 => stock(edit state, "cocoa", 99)
+      else => {}
+    }
+  })
+
+  expect not is_allowed(:manager, shop, state => state.catalog.remove(each("tea", "jam")))
+}
+
+test "accepting a proposal doesn't let another family change" {
+  expect not is_allowed(:manager, shop_with_proposal(), state => {
+    accept_as(edit state, [proposed_tea])
+    state.catalog.put("jam", listing("jam", 249, "next"))
+  })
+}
+
+test "accepting commits the proposed prices and costs, and nothing else" {
+  shop = shop_with_proposal()
+  expect is_allowed(:manager, shop, state => accept_as(edit state, [proposed_tea]))
   expect not is_allowed(:manager, shop, state => propose(edit state, "first", true))
+  expect not is_allowed(:manager, shop, state => accept_as(edit state, [proposed_tea], "food"))
+
+  wrong: List<Items> = [
+    [Item { ..proposed_tea, price: 299 }],
+    [Item { ..proposed_tea, cost: 0 }],
+    [Item { ..proposed_tea, min_margin: 1 }],
+    [Item { ..proposed_tea, sku: "chai" }],
+    [costing(pack("tea", 2, 249), 100)],
+    [proposed_tea, pack("chai", 1, 249)],
+  ]
+  for items in wrong {
+    expect not is_allowed(:manager, shop, state => accept_as(edit state, items))
+  }
+}
+
+test "a proposal can't be accepted if it's stale, or in the change that submits it" {
+  stale = shop_with_proposal(made_from: "older")
+  expect not is_allowed(
+    :manager,
+    stale,
+    state => accept_as(edit state, [proposed_tea], made_from: "older"),
+  )
+  expect not is_allowed(:manager, shop_with_tea(), state => accept_as(edit state, [proposed_tea]))
 }
