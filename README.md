@@ -92,6 +92,8 @@ Proved, for every input:
   one. The family keeps its category, the proposal is marked as accepted, and nothing else changes.
   If it's refused, nothing changes at all. A pending proposal is refused only if its prices would
   break a rule. Rejecting marks a pending proposal as rejected, and changes nothing else.
+- A family is blocked only if no permitted prices within the nudge would keep its rules, or one of
+  its prices rounds to more than 1,000,000,000 cents.
 - A percentage change is rounded to the nearest permitted price. Rounding never turns a rise into a
   cut or a cut into a rise, unless the repricing leaves out the price's own ending, and never falls
   short of a target margin. A nudge may then move the price.
@@ -108,10 +110,9 @@ Checked on every call, and not proved:
 
 Only tested:
 
-- A family is blocked only if no repair exists, no nudge is needless, and each names a true cause.
-  So does `blocked_by`, with its `needed` and `limit`. A price is raised only where lowering the
-  others wouldn't do. Those are compared with an exhaustive search, on 40,000 small families of up
-  to three bundles.
+- No nudge is needless, and each names a true cause. So does `blocked_by`, with its `needed` and
+  `limit`. A price is raised only where lowering the others wouldn't do. Those are compared with an
+  exhaustive search, on 40,000 small families of up to three bundles.
 - Which change applies to which item, the JSON that's read and sent, races, and crashes.
 - Size. test/full_catalog.py reprices 100,000 items in about a second. The slowest catalog that we
   could contrive (99 grades to a family, every ending, and a 100% nudge) took 29 s of the 120 allowed.

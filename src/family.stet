@@ -95,6 +95,14 @@ spec fn is_sound(items: [Item]) -> Bool {
   }
 }
 
+// The two have the same packs and bundles, whatever their prices and costs.
+pub spec fn have_same_shape(a: [Item], b: [Item]) -> Bool {
+  a.size == b.size
+    and every at in 0..a.size { a[at].sku == b[at].sku and identical(a[at].kind, b[at].kind) }
+}
+
+pub spec fn prices_of(family: Family) -> [Price] { family.items.map(item => item.price) }
+
 pub table Rule  | sentence: Str {
   duplicate_sku | "Two items have the same SKU."
   unknown_part  | "Each part of a bundle has to be a pack in the same family."

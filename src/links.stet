@@ -1,6 +1,6 @@
 // A family's ladders and bundles, in the one form that the repair needs: each link is a ceiling on
 // one price, which rises and falls with some other prices.
-import ./family { Item, Pack, Quantity, Rule }
+import ./family { Family, have_same_shape, Item, Pack, Parts, prices_of, Quantity, Rule }
 import ./money { Price }
 
 // Items are named by their positions in the family.
@@ -16,16 +16,54 @@ pub data Link {
 }
 
 pub fn Link.ceiling(self, prices: [Price]) -> Int {
+  claim result == @exact_ceiling(prices)
+
   @supports.sum(support => support.times * prices[support.item]) / @divisor - @gap
 }
 
 pub fn Link.holds(self, prices: [Price]) -> Bool { prices[@capped] <= @ceiling(prices) }
 
+pub spec fn Link.exact_ceiling(self, prices: [Price]) -> Int {
+  total(@supports, prices) / @divisor - @gap
+}
+
+spec fn total(supports: [Support], prices: [Price]) -> Int {
+  supports.sum(support => support.times * (prices.get(support.item) else 0))
+}
+
+pub spec fn Link.allows(self, prices: [Price]) -> Bool {
+  prices.get(@capped) is some(price) and price <= @exact_ceiling(prices)
+}
+
+pub spec fn are_under(low: [Price], high: [Price]) -> Bool {
+  low.size == high.size and every at in 0..low.size { low[at] <= high[at] }
+}
+
+pub proof fn ceiling_rises(link: Link, low: [Price], high: [Price]) {
+  require are_under(low, high)
+  claim link.exact_ceiling(low) <= link.exact_ceiling(high)
+
+  prove total(link.supports, low) <= total(link.supports, high)
+}
+
+// The link asks no more than a family's own rules do.
+pub spec fn Link.is_needed(self, items: [Item]) -> Bool {
+  every family: Family {
+    if have_same_shape(family.items, items) { @allows(prices_of(family)) }
+  }
+}
+
 pub fn links_of(items: [Item]) -> List<Link> {
+  claim every link in result { link.is_needed(items) }
+
   var links = List<Link>()
   next_sizes = items.map(item => next_size(item, items))
   for at, item in items {
+    invariant every link in links { link.is_needed(items) }
+
     for other_at, other in items {
+      invariant every link in links { link.is_needed(items) }
+
       match (item.kind, other.kind) {
         (:pack(pack), :pack(other_pack)) => {
           are_neighbors = next_sizes[at] == other_pack.size or next_sizes[other_at] == pack.size
@@ -41,16 +79,34 @@ pub fn links_of(items: [Item]) -> List<Link> {
     }
 
     if item.kind is :bundle(parts) {
-      var supports = List<Support>()
-      for part_at, part in items {
-        if parts.get(part.sku) is some(times) { supports.push(Support { item: part_at, times }) }
-      }
-
-      links.push(Link { rule: :bundle_saving, capped: at, supports })
+      links.push(Link { rule: :bundle_saving, capped: at, supports: supports_of(parts, items) })
     }
   }
 
   links
+}
+
+fn supports_of(parts: Parts, items: [Item]) -> List<Support> {
+  claim every family: Family {
+    if have_same_shape(family.items, items) {
+      total(result, prices_of(family))
+        == family.items.sum(item => (parts.get(item.sku) else 0) * item.price)
+    }
+  }
+
+  var supports = List<Support>()
+  for at, part in items {
+    invariant every family: Family {
+      if have_same_shape(family.items, items) {
+        total(supports, prices_of(family))
+          == family.items[..at].sum(item => (parts.get(item.sku) else 0) * item.price)
+      }
+    }
+
+    if parts.get(part.sku) is some(times) { supports.push(Support { item: at, times }) }
+  }
+
+  supports
 }
 
 // The size one rung up the item's ladder.

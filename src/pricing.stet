@@ -1,5 +1,5 @@
 // Works out new prices for one family: each is rounded, lifted to its floor, and then nudged.
-import ./family { Family, Fault, Item, Items, Name, Rule }
+import ./family { Family, Fault, have_same_shape, Item, Items, Name, prices_of, Rule }
 import ./links { Link, links_of }
 import ./money { Cents, Cost, Margin, max_price, Price }
 import ./policy { Policy }
@@ -56,10 +56,38 @@ pub fn propose(family: Family, wishes: [Wish], policy: Policy) -> List<Line> {
     }
   }
 
+  // A family is blocked only if nothing repairs it, or it's asked for a price over the largest.
+  claim every repriced: Family {
+    if grants(repriced, family, wishes, policy) { succeeds }
+  }
+
   items = List.filled_by(wishes.size, at => Item { ..family.items[at], cost: wishes[at].cost })
   aims = List.filled_by(items.size, at => wishes[at].target.aim(items[at], policy.endings))
   windows = List.filled_by(items.size, at => window(items[at], aims[at].rounded, policy))
-  repaired = repair.repair(links_of(items), windows, policy.endings) catch Conflict(conflict) {
+  prove every at in 0..items.size {
+    is_lift(aims[at].rounded, windows[at].preferred, items[at].cost, items[at].min_margin, policy)
+  }
+
+  ceilings = links_of(items)
+  prove every repriced: Family {
+    if grants(repriced, family, wishes, policy) {
+      repair.is_repair(prices_of(repriced), ceilings, windows, policy.endings)
+    }
+  } by {
+    prove have_same_shape(repriced.items, items)
+    prove every at, item in repriced.items {
+      is_reachable(item.price, aims[at].rounded, policy)
+        and is_sellable(item.price, items[at].cost, items[at].min_margin, policy)
+    }
+
+    prove every at, item in repriced.items {
+      windows[at].lowest <= item.price <= windows[at].highest
+    }
+
+    prove every link in ceilings { link.allows(prices_of(repriced)) }
+  }
+
+  repaired = repair.repair(ceilings, windows, policy.endings) catch Conflict(conflict) {
     Conflict { link, needed } = conflict
     related = others(link, link.capped).map(at => items[at].sku)
     fault = Fault { rule: link.rule, sku: items[link.capped].sku, related }
@@ -83,6 +111,23 @@ pub fn propose(family: Family, wishes: [Wish], policy: Policy) -> List<Line> {
   lines
 }
 
+// It's the family at the wished costs, with permitted prices that are each within the nudge. Like
+// every Family, it has its margins and is in order.
+spec fn grants(repriced: Family, family: Family, wishes: [Wish], policy: Policy) -> Bool {
+  repriced.items.size == family.items.size == wishes.size and every at, item in family.items {
+    wished = Item { ..item, cost: wishes[at].cost }
+    price = repriced.items[at].price
+    identical(repriced.items[at], Item { ..wished, price })
+      and is_reachable(price, wishes[at].target.aim(wished, policy.endings).rounded, policy)
+  }
+}
+
+spec fn is_reachable(price: Int, rounded: Int, policy: Policy) -> Bool {
+  rounded <= max_price
+    and rounding.ends_well(price, policy.endings)
+    and (price - rounded).abs() * 10_000 <= rounded * policy.max_nudge.units
+}
+
 // `lifted` is the first permitted price from `rounded` up that has the margin.
 spec fn is_lift(rounded: Int, lifted: Int, cost: Cost, margin: Margin, policy: Policy) -> Bool {
   lifted >= rounded
@@ -98,6 +143,13 @@ fn window(item: Item, rounded: Cents, policy: Policy) -> Window {
   proved require rounded >= 1 and rounding.ends_well(rounded, policy.endings)
   claim if succeeds {
     is_lift(rounded, result.preferred, item.cost, item.min_margin, policy)
+  }
+
+  claim every price: Price {
+    if is_reachable(price, rounded, policy)
+        and is_sellable(price, item.cost, item.min_margin, policy) {
+      succeeds and result.lowest <= price <= result.highest
+    }
   }
 
   if rounded > max_price {

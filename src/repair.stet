@@ -5,7 +5,7 @@
 // over a ceiling. That decides whether the family can be repaired. Each price is then brought back
 // down toward its preferred value, as far as the others can follow. The result raises a price only
 // where lowering the others wouldn't do, and lowers none further than it has to.
-import ./links { Link }
+import ./links { are_under, ceiling_rises, Link }
 import ./money { Price }
 import ./policy { Endings }
 import ./rounding
@@ -21,11 +21,24 @@ pub data Conflict { link: Link, needed: Int }
 // If `price` isn't the preferred one, `cause` is a link that a step back toward that would break.
 pub data Repaired { price: Price, cause: Link? }
 
+// Each price is permitted and in its window, and every link holds.
+pub spec fn is_repair(prices: [Price], links: [Link], windows: [Window], endings: Endings) -> Bool {
+  prices.size == windows.size
+    and (every at, price in prices {
+      windows[at].lowest <= price <= windows[at].highest and rounding.ends_well(price, endings)
+    })
+    and every link in links { link.allows(prices) }
+}
+
 pub fn repair(
   take links: List<Link>,
   take windows: List<Window>,
   endings: Endings,
 ) -> List<Repaired> {
+  claim every other: List<Price> {
+    if is_repair(other, links, windows, endings) { succeeds }
+  }
+
   var resting_on = List.filled(windows.size, List<Size>())
   for at, link in links {
     for support in link.supports { resting_on[support.item].push(at) }
@@ -53,6 +66,11 @@ type Problem {
 
 // Lowers whatever is over a ceiling that rests on the `changed` items, and so on from there.
 fn Problem.settle(self, edit prices: List<Price>, changed: [Size]) {
+  // It never lowers a price past a repair.
+  claim every other: List<Price> {
+    if is_repair(other, @links, @windows, @endings) and are_under(other, old prices) { succeeds }
+  }
+
   var queue = Deque<Size>(), is_queued = List.filled(prices.size, false)
   for item in changed {
     queue.push_back(item)
@@ -60,15 +78,36 @@ fn Problem.settle(self, edit prices: List<Price>, changed: [Size]) {
   }
 
   while queue.pop_front() is some(item) {
+    invariant @keeps_repairs(old prices, prices)
+
     is_queued[item] = false
     for at in @resting_on[item] {
+      invariant @keeps_repairs(old prices, prices)
+
       link = @links[at]
       if link.holds(prices) { continue }
       ceiling = link.ceiling(prices)
       lowered = rounding.down(ceiling, @endings)
+      prove every other: List<Price> {
+        if is_repair(other, @links, @windows, @endings) and are_under(other, prices) {
+          other[link.capped] <= lowered
+        }
+      } by {
+        ceiling_rises(link, other, prices)
+      }
+
       if lowered < @windows[link.capped].lowest { fail Conflict { link, needed: ceiling } }
       prices[link.capped] = lowered
       if not replace(edit is_queued[link.capped], true) { queue.push_back(link.capped) }
+    }
+  }
+}
+
+// Every repair that was under the prices still is.
+spec fn Problem.keeps_repairs(self, was: [Price], now: [Price]) -> Bool {
+  every other: List<Price> {
+    if is_repair(other, @links, @windows, @endings) and are_under(other, was) {
+      are_under(other, now)
     }
   }
 }
