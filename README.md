@@ -97,6 +97,8 @@ Proved, for every input:
 - A percentage change is rounded to the nearest permitted price. Rounding never turns a rise into a
   cut or a cut into a rise, unless the repricing leaves out the price's own ending, and never falls
   short of a target margin. A nudge may then move the price.
+- A proposal is drafted from its own family, item for item, and names that family's revision.
+- A family is shown with the prices and costs that are stored, and each item is entered as it's sent.
 - A proposal is shown with every item's SKU, and its old and new price and cost, as they're stored.
   An item's adjustments lead from its old price to its new one with no gaps, each under the cause
   that's stored for it. A lift to the margin floor goes no further than it has to.

@@ -27,7 +27,20 @@ data ItemBody is Json {
   bundle: Parts? = none,
 }
 
+spec fn ItemBody.describes(self, item: Item) -> Bool {
+  @sku == item.sku
+    and @price == item.price
+    and @cost == item.cost
+    and @min_margin == item.min_margin
+    and match item.kind {
+      :pack(pack) => @pack == pack and @bundle is none
+      :bundle(parts) => @bundle == parts and @pack is none
+    }
+}
+
 fn ItemBody.of(item: Item) -> ItemBody {
+  claim result.describes(item)
+
   Item { sku, price, cost, min_margin, kind } = item
   match kind {
     :pack(pack) => ItemBody { sku, price, cost, min_margin, pack }
@@ -36,6 +49,8 @@ fn ItemBody.of(item: Item) -> ItemBody {
 }
 
 fn ItemBody.to_item(self) -> Item {
+  claim if succeeds { @describes(result) }
+
   kind: Kind = match (@pack, @bundle) {
     (some(pack), none) => :pack(pack)
     (none, some(parts)) => :bundle(parts)
@@ -49,6 +64,10 @@ data FamilyView is Json { id: Text, category: Name, revision: Text, items: List<
 data FamilyPage is Json { families: List<FamilyView>, next: Text? }
 
 fn view(id: Str, listing: Listing) -> FamilyView {
+  claim result.category == listing.category and result.revision == listing.revision
+  claim result.items.size == listing.family.items.size
+    and every at, item in listing.family.items { result.items[at].describes(item) }
+
   items = listing.family.items.map(ItemBody.of)
   FamilyView { id, category: listing.category, revision: listing.revision, items }
 }

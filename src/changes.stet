@@ -5,7 +5,7 @@ import ./money { Cost }
 import ./policy { Ending, Endings, Policy }
 import ./pricing { Obstacle, Wish }
 import ./proposal { Plan, Proposal }
-import ./state { State }
+import ./state { Listing, State }
 import ./target { Target }
 
 pub type Scope = catalog | category(Name) | family(Name) | sku(Name)
@@ -57,6 +57,10 @@ pub fn Draft.add_to(self, edit saved: store.Table<(Text, Name), Proposal>, repri
 // Proposes prices for each family that has an item with a target or a new cost. Its other items aim
 // to stay the same, but may be nudged. Fails with Unusable.
 pub fn Changes.draft(self, state: State) -> Draft {
+  claim if succeeds {
+    every (id, proposal) in result.proposals { is_made_from(proposal, state.catalog.row(id)) }
+  }
+
   for scope in @targets.keys() + @costs.map((sku, _) => Scope.sku(sku)) {
     if not covers_anything(scope, state) { fail Unusable.empty_scope(scope) }
   }
@@ -68,6 +72,10 @@ pub fn Changes.draft(self, state: State) -> Draft {
 
   var draft = Draft { policy: Policy { ..state.policy, endings } }
   for row in state.catalog.all() {
+    invariant every (id, proposal) in draft.proposals {
+      is_made_from(proposal, state.catalog.row(id))
+    }
+
     (id, listing) = (row.key(), row.value())
     items = listing.family.items
     asked = items.map(item => @wish_for(listing.category, id, item))
@@ -86,6 +94,19 @@ pub fn Changes.draft(self, state: State) -> Draft {
   }
 
   draft
+}
+
+// Accepting matches lines to items by position, and trusts the revision to say that they still fit.
+spec fn is_made_from(proposal: Proposal, listing: Listing?) -> Bool {
+  some(Listing { revision, family, .. }) = listing else return false
+  proposal.revision == revision
+    and if proposal.plan is :priced(lines) {
+      lines.size == family.items.size and every at, item in family.items {
+        lines[at].sku == item.sku
+          and lines[at].old_price == item.price
+          and lines[at].old_cost == item.cost
+      }
+    }
 }
 
 fn covers_anything(scope: Scope, state: State) -> Bool {
