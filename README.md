@@ -87,6 +87,7 @@ Proved, for every input:
 - A family changes only when it's entered or removed by hand, or as its own proposal is accepted,
   and then to exactly the proposed prices and costs. No other route can change one, so submitting,
   rejecting or deleting a repricing never does. Every write is also checked for this as it's saved.
+- No route edits a proposal, or decides one twice.
 - Accepting works only on an undecided, unblocked proposal for the family's current revision. It
   gives every item the proposed price and cost, each price within the allowed nudge of its rounded
   one. The family keeps its category, the proposal is marked as accepted, and nothing else changes.
@@ -107,8 +108,8 @@ Checked on every call, and not proved:
 
 - The repair's answer keeps the rules above. That's checked when it's proposed, and again when it's
   accepted.
-- Only a manager changes the catalog or the policy, or decides a proposal. A proposal is never
-  edited, a changed family gets a new revision, and no two families share a SKU.
+- Only a manager changes the catalog or the policy, or decides a proposal. A changed family gets a
+  new revision, and no two families share a SKU.
 
 Only tested:
 

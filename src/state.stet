@@ -142,7 +142,8 @@ pub State is saved_state.Stored {
       else => true
     })
 
-    tx.guard_rule("a proposal is never edited, and is decided once", plans_are_fixed)
+    kept_plans = tx.keeps_rule("a proposal is never edited, and is decided once", plans_are_fixed)
+    proved require kept_plans
 
     only_submits =
       proposals.all_changes(before.proposals, (_, was, now) => was is none and now?.review is none)
