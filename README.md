@@ -116,6 +116,8 @@ Only tested:
 - No nudge is needless, and each names a true cause. So does `blocked_by`, with its `needed` and
   `limit`. A price is raised only where lowering the others wouldn't do. Those are compared with an
   exhaustive search, on 40,000 small families of up to three bundles.
-- Which change applies to which item, the JSON that's read and sent, races, and crashes.
+- The JSON that's read and sent, and the routes that join the proved parts. In 600 random steps, a
+  manager's copy of the catalog, kept from just what they sent and were shown, matches the server's.
+- Which change applies to which item, races, and crashes.
 - Size. test/full_catalog.py reprices 100,000 items in about a second. The slowest catalog that we
   could contrive (99 grades to a family, every ending, and a 100% nudge) took 29 s of the 120 allowed.

@@ -1,9 +1,11 @@
 // These tests run the real server on a simulated network, disk and clock.
 import json
+import random
 import tasks
 import server/access_test { Customer }
 import server/request_search
 import server/scenarios { Reply, TestClient, anonymous, as_user, kill, start }
+import ./proposal { Status }
 
 with scenarios
 
@@ -307,6 +309,121 @@ test "a new cost is committed together with a price that covers it" {
       and ned.get("/families/jam").int_at("items.0.cost") == 210
     expect ned.post("/repricings", `{"title":"Cost","costs":{"tea":1}}`).text_at("error")
       == "no_match"
+  })
+}
+
+// The next test keeps its own copy of the shop, from just what a client sends and is shown.
+
+// `amounts` has each item's price and cost. `version` is the step that last changed the family.
+data Shelf { category: Text, amounts: List<(Int, Int)>, version: Int = 0 }
+
+// A proposal as it was first shown, and its family's version at the time.
+data Offer { path: Text, id: Text, amounts: List<(Int, Int)>, version: Int, status: Text }
+
+type ShopModel { shelves: Map<Text, Shelf> = Map(), offers: List<Offer> = [], step: Int = 0 }
+
+const shelf_ids: List<Text> = ["coffee", "jam", "tea"]
+
+// Reads each item's `price` and `cost`, whose names may have a prefix, such as "new_".
+fn amounts_in(reply: Reply, prefix: Str = "") -> List<(Int, Int)> {
+  List.filled_by(reply.int_at("items.size"), at => {
+    (reply.int_at("items.{at}.{prefix}price"), reply.int_at("items.{at}.{prefix}cost"))
+  })
+}
+
+fn ShopModel.enter(edit self, client: TestClient, id: Str, category: Str, small: Int) {
+  revision = @shelves.get(id).map(_ => client.get("/families/{id}").text_at("revision"))
+  reply = client.put("/families/{id}", boxes(id, small, 1499, category, revision.map(it => it[..])))
+  expect reply.status() == if revision is none { 201 } else { 200 }
+  @shelves[id] = Shelf { category, amounts: [(small, 200), (1499, 400)], version: @step }
+}
+
+fn ShopModel.submit(edit self, client: TestClient, id: Str, percent: Int, cost: Int) {
+  request = """
+    \{"title":"Spring","costs":\{"{id}-s":{cost}},"changes":[\{"percent":{percent}}]}
+    """
+  reply = client.post("/repricings", request)
+  expect reply.status() == if @shelves.has(id) { 201 } else { 422 }
+  if not @shelves.has(id) { return }
+
+  path = "/repricings/{reply.text_at("id")}"
+  for family, shelf in @shelves {
+    shown = client.get("{path}/families/{family}")
+    status = shown.text_at("status")
+    amounts = if status == "blocked" { [] } else { amounts_in(shown, "new_") }
+    if status != "blocked" {
+      expect amounts_in(shown, "old_") == shelf.amounts
+      expect amounts[0].1 == if family == id { cost } else { shelf.amounts[0].1 }
+      expect status == if amounts == shelf.amounts { "unchanged" } else { "pending" }
+    }
+
+    @offers.push(Offer { path, id: family, amounts, version: shelf.version, status })
+  }
+}
+
+// Returns the status that the proposal had.
+fn ShopModel.decide(edit self, client: TestClient, at: Size, verb: Str) -> Text {
+  edit offer = @offers[at]
+  is_stale = offer.status == "pending" and @shelves.get(offer.id)?.version != offer.version
+  status: Text = if is_stale { "stale" } else { offer.status }
+  reply = client.post("{offer.path}/families/{offer.id}/{verb}", "")
+  if status != "pending" {
+    expect reply.status() == 409 and reply.text_at("error") == status
+    return status
+  }
+
+  offer.status = "{verb}ed"
+  expect reply.text_at("status") == offer.status
+  if verb == "accept" {
+    @shelves[offer.id] = Shelf { ..@shelves[offer.id], amounts: offer.amounts, version: @step }
+  }
+
+  status
+}
+
+fn ShopModel.expect_same_as(self, client: TestClient) {
+  for id in shelf_ids {
+    reply = client.get("/families/{id}")
+    expect reply.status() == if @shelves.has(id) { 200 } else { 404 }
+    shelf = @shelves.get(id) else continue
+    expect reply.text_at("category") == shelf.category and amounts_in(reply) == shelf.amounts
+  }
+}
+
+test "whatever a manager does, the catalog has just what was entered, or was shown and accepted" {
+  set_time_limit(120s)
+  with_server(() => {
+    mia = hire("mia", "manager")
+    var model = ShopModel {}, rng = random.new(1), statuses = Set<Text>()
+    for step in 0..600 {
+      model.step = step
+      id = shelf_ids[rng.below(3)]
+      recent = Size.of(model.offers.size - 1 - rng.below(6))
+      match (rng.below(20), recent) {
+        (0..=2, _) => model.enter(mia, id, "aisle {rng.below(3)}", 799 + 50 * rng.below(5))
+        (3, _) => {
+          was_there = model.shelves.swap_remove(id) is not none
+          expect mia.delete("/families/{id}").status() == if was_there { 204 } else { 404 }
+        }
+        (4, _) => {
+          kill()
+          start([])
+        }
+        (5, some(at)) => {
+          path = copy model.offers[at].path
+          expect mia.delete(path).status() == 204
+          expect accept(mia, path, model.offers[at].id).status() == 404
+          model.offers.retain(offer => offer.path != path)
+        }
+        (6..=7, some(at)) => statuses.add(model.decide(mia, at, "reject"))
+        (8..=14, some(at)) => statuses.add(model.decide(mia, at, "accept"))
+        else => model.submit(mia, id, percent: 10 * rng.below(4) - 10, cost: 100 * rng.below(10))
+      }
+
+      model.expect_same_as(mia)
+    }
+
+    for status in Status.all { expect statuses.has(status.name) }
   })
 }
 
