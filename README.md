@@ -115,7 +115,8 @@ Only tested:
 
 - No nudge is needless, and each names a true cause. So does `blocked_by`, with its `needed` and
   `limit`. A price is raised only where lowering the others wouldn't do. Those are compared with an
-  exhaustive search, on 40,000 small families of up to three bundles.
+  exhaustive search, on 40,000 small families of up to three bundles. The causes are also checked on
+  1,000 families of up to 33 items.
 - The JSON that's read and sent, and the routes that join the proved parts. In 600 random steps, a
   manager's copy of the catalog, kept from just what they sent and were shown, matches the server's.
 - Which change applies to which item, races, and crashes.

@@ -117,26 +117,38 @@ fn combinations(choices: [List<Price>]) -> List<List<Price>> {
 // What a trial came to, so that a test can tell that it tried every kind of case.
 type Verdict = blocked(Rule) | only_rounded | lowered(Rule) | raised(Rule)
 
-fn compare_with_search(trial: Trial) -> List<Verdict> {
-  policy = trial.policy
-  items = List.filled_by(
-    trial.costs.size,
-    at => costing(trial.family.items[at], trial.costs[at], trial.family.items[at].min_margin),
-  )
-  permitted = permitted_prices(policy)
-  rounded =
-    List.filled_by(items.size, at => slowly_rounded(items[at], trial.targets[at], permitted))
+// What the slow version makes of a trial. `items` have their new costs, and `choices` has the
+// permitted prices that are within each one's nudge.
+data Setting {
+  items: List<Item>,
+  permitted: List<Price>,
+  rounded: List<Price>,
+  choices: List<List<Price>>,
+}
+
+fn Trial.setting(self) -> Setting {
+  items = List.filled_by(@costs.size, at => Item { ..@family.items[at], cost: @costs[at] })
+  permitted = permitted_prices(@policy)
+  rounded = List.filled_by(items.size, at => slowly_rounded(items[at], @targets[at], permitted))
   choices = List.filled_by(items.size, at => permitted.filter(price => {
-    (price - rounded[at]).abs() * 10_000 <= rounded[at] * policy.max_nudge.units
+    (price - rounded[at]).abs() * 10_000 <= rounded[at] * @policy.max_nudge.units
   }))
 
-  repairs = combinations(choices).filter(prices => is_in_order(items, prices))
+  Setting { items, permitted, rounded, choices }
+}
 
-  wishes =
-    List.filled_by(items.size, at => Wish { target: trial.targets[at], cost: items[at].cost })
-  lines = propose(trial.family, wishes, policy) catch obstacle {
+fn Trial.propose(self) -> List<Line> {
+  wishes = List.filled_by(@costs.size, at => Wish { target: @targets[at], cost: @costs[at] })
+  propose(@family, wishes, @policy)
+}
+
+fn compare_with_search(trial: Trial) -> List<Verdict> {
+  setting = trial.setting()
+  Setting { items, permitted, rounded, choices } = setting
+  repairs = combinations(choices).filter(prices => is_in_order(items, prices))
+  lines = trial.propose() catch obstacle {
     expect repairs.is_empty()
-    expect_true_obstacle(obstacle, items, rounded, choices, policy)
+    expect_true_obstacle(obstacle, setting, trial.policy)
     return [:blocked(obstacle.fault.rule)]
   }
 
@@ -188,18 +200,11 @@ fn rises_of(prices: [Price], lifted: [Price]) -> List<Int> {
   List.filled_by(prices.size, at => max(prices[at] - lifted[at], 0))
 }
 
-// The obstacle shows by itself that there's no repair. `choices` has the permitted prices that are
-// within each item's nudge.
-fn expect_true_obstacle(
-  obstacle: Obstacle,
-  items: [Item],
-  rounded: [Price],
-  choices: [List<Price>],
-  policy: Policy,
-) {
+// The obstacle shows by itself that there's no repair.
+fn expect_true_obstacle(obstacle: Obstacle, setting: Setting, policy: Policy) {
+  Setting { items, permitted, rounded, choices } = setting
   Obstacle { fault, needed, limit } = obstacle
   at = position_of(fault.sku, items)
-  permitted = permitted_prices(policy)
   floor = permitted.first_where(price => has_margin(price, items[at].cost, items[at].min_margin))
     else panic("small")
   nudge = rounded[at] * policy.max_nudge.units / 10_000
@@ -419,4 +424,54 @@ test "the same holds with several bundles, which have any number of parts and se
     expect verdicts.count(each => each.has(:lowered(rule))) >= 200
     expect verdicts.count(each => each.has(:raised(rule))) >= 200
   }
+}
+
+// Up to 30 packs, on long ladders with flavors and grades, and a few bundles of them.
+fn large_trial(edit rng: random.Rng) -> Trial {
+  endings: Endings = if rng.below(2) == 0 {
+    [49, 99]
+  } else {
+    List.filled_by(10, at => 10 * at + 9)
+  }
+
+  policy = Policy { endings, max_nudge: MaxNudge(5 + rng.below(40)) }
+  loop {
+    var items = List.filled_by(6 + rng.below(25), at => {
+      (size, grade) = (3 + rng.below(8), rng.below(3))
+      pack("{at}", size, 100 * size + 30 * grade + 40, grade, "{rng.below(5) / 4}")
+    })
+
+    for at in 0..rng.below(4) {
+      (first, second) = (copy items[rng.below(3)], copy items[3 + rng.below(3)])
+      price = max(first.price, second.price) + rng.below(2) * 340
+      items.push(bundle("set {at}", [(first.sku, 1), (second.sku, 1)], price))
+    }
+
+    rng.shuffle(edit items)
+    return repricing_of(items, policy, edit rng) else continue
+  }
+}
+
+// `propose` panics if its own answer breaks a rule, so this also tests that it never does.
+test "a family that's too large to search gives true reasons too" {
+  set_time_limit(120s)
+  var rng = random.new(3), blocked = 0, nudged = 0
+  for _ in 0..1_000 {
+    trial = large_trial(edit rng)
+    setting = trial.setting()
+    lines = trial.propose() catch obstacle {
+      expect_true_obstacle(obstacle, setting, trial.policy)
+      if obstacle.fault.rule is not :margin_floor { blocked += 1 }
+      continue
+    }
+
+    prices: List<Price> = lines.map(line => line.price)
+    for at, line in lines {
+      expect_true_cause(setting.items, prices, at, line, setting.permitted)
+    }
+
+    if lines.count(line => line.nudge is not none) >= 5 { nudged += 1 }
+  }
+
+  expect blocked >= 100 and nudged >= 100
 }
