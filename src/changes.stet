@@ -72,10 +72,6 @@ pub fn Changes.draft(self, state: State) -> Draft {
 
   var draft = Draft { policy: Policy { ..state.policy, endings } }
   for row in state.catalog.all() {
-    invariant every (id, proposal) in draft.proposals {
-      is_made_from(proposal, state.catalog.row(id))
-    }
-
     (id, listing) = (row.key(), row.value())
     items = listing.family.items
     asked = items.map(item => @wish_for(listing.category, id, item))

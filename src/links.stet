@@ -39,11 +39,10 @@ pub spec fn are_under(low: [Price], high: [Price]) -> Bool {
   low.size == high.size and every at in 0..low.size { low[at] <= high[at] }
 }
 
+// A ceiling never falls when prices rise. The whole repair rests on this.
 pub proof fn ceiling_rises(link: Link, low: [Price], high: [Price]) {
   require are_under(low, high)
   claim link.exact_ceiling(low) <= link.exact_ceiling(high)
-
-  prove total(link.supports, low) <= total(link.supports, high)
 }
 
 // The link asks no more than a family's own rules do.

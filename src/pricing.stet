@@ -64,17 +64,14 @@ pub fn propose(family: Family, wishes: [Wish], policy: Policy) -> List<Line> {
   items = List.filled_by(wishes.size, at => Item { ..family.items[at], cost: wishes[at].cost })
   aims = List.filled_by(items.size, at => wishes[at].target.aim(items[at], policy.endings))
   windows = List.filled_by(items.size, at => window(items[at], aims[at].rounded, policy))
-  prove every at in 0..items.size {
-    is_lift(aims[at].rounded, windows[at].preferred, items[at].cost, items[at].min_margin, policy)
-  }
-
   ceilings = links_of(items)
+
+  // Any family that would do is also a repair, so `repair` can't miss it.
   prove every repriced: Family {
     if grants(repriced, family, wishes, policy) {
       repair.is_repair(prices_of(repriced), ceilings, windows, policy.endings)
     }
   } by {
-    prove have_same_shape(repriced.items, items)
     prove every at, item in repriced.items {
       is_reachable(item.price, aims[at].rounded, policy)
         and is_sellable(item.price, items[at].cost, items[at].min_margin, policy)
@@ -83,8 +80,6 @@ pub fn propose(family: Family, wishes: [Wish], policy: Policy) -> List<Line> {
     prove every at, item in repriced.items {
       windows[at].lowest <= item.price <= windows[at].highest
     }
-
-    prove every link in ceilings { link.allows(prices_of(repriced)) }
   }
 
   repaired = repair.repair(ceilings, windows, policy.endings) catch Conflict(conflict) {

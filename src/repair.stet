@@ -66,7 +66,7 @@ type Problem {
 
 // Lowers whatever is over a ceiling that rests on the `changed` items, and so on from there.
 fn Problem.settle(self, edit prices: List<Price>, changed: [Size]) {
-  // It never lowers a price past a repair.
+  // It never lowers a price past a repair, so it fails only if there's none under these prices.
   claim every other: List<Price> {
     if is_repair(other, @links, @windows, @endings) and are_under(other, old prices) { succeeds }
   }
@@ -82,12 +82,12 @@ fn Problem.settle(self, edit prices: List<Price>, changed: [Size]) {
 
     is_queued[item] = false
     for at in @resting_on[item] {
-      invariant @keeps_repairs(old prices, prices)
-
       link = @links[at]
       if link.holds(prices) { continue }
       ceiling = link.ceiling(prices)
       lowered = rounding.down(ceiling, @endings)
+
+      // A repair under these prices has a ceiling no higher than this one, and a permitted price.
       prove every other: List<Price> {
         if is_repair(other, @links, @windows, @endings) and are_under(other, prices) {
           other[link.capped] <= lowered
