@@ -102,7 +102,7 @@ Proved, for every input:
 - A family is shown with the prices and costs that are stored, and each item is entered as it's sent.
 - A proposal is shown with every item's SKU, and its old and new price and cost, as they're stored.
   An item's adjustments lead from its old price to its new one with no gaps, each under the cause
-  that's stored for it. A lift to the margin floor goes no further than it has to.
+  that's stored for it, and even those that cancel out are listed. A lift to the margin floor goes no further than it has to.
 
 Checked on every call, and not proved:
 

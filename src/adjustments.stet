@@ -35,6 +35,7 @@ pub fn adjustments_of(line: Line) -> List<Adjustment> {
   }
 
   claim every step in result { is_stage_of(step, line) }
+  claim result.size == move_count(line)
 
   var steps = List<Adjustment>()
   add(edit steps, Adjustment { cause: :request, from: line.old_price, to: line.asked })
@@ -71,6 +72,18 @@ pub spec fn is_stage_of(step: Adjustment, line: Line) -> Bool {
         and step.to == line.price
         and step.related == nudge.related)
   }
+}
+
+// How many stages moved the price. Those that cancel each other out count too.
+pub spec fn move_count(line: Line) -> Int {
+  moved(line.old_price, line.asked)
+    + moved(line.asked, line.rounded)
+    + moved(line.rounded, line.lifted)
+    + moved(line.lifted, line.price)
+}
+
+spec fn moved(from: Int, to: Int) -> Int {
+  if from == to { 0 } else { 1 }
 }
 
 fn add(edit steps: List<Adjustment>, take step: Adjustment) {

@@ -1,6 +1,6 @@
 // Repricings and their proposals, as clients see them.
 import json { Json }
-import ./adjustments { Adjustment, adjustments_of, is_stage_of }
+import ./adjustments { Adjustment, adjustments_of, is_stage_of, move_count }
 import ./family { Name, Rule }
 import ./money { Margin }
 import ./policy { Policy }
@@ -90,6 +90,7 @@ spec fn shows_line(view: LineView, line: Line, family: [Line]) -> Bool {
     and view.new_cost == line.cost
     and shows_target(view, line.target)
     and has_no_gaps(view)
+    and view.adjustments.size == move_count(line)
     and every shown in view.adjustments {
       any step: Adjustment { is_stage_of(step, line) and shows_step(shown, step, family) }
     }
@@ -114,6 +115,7 @@ spec fn has_no_gaps(view: LineView) -> Bool {
 spec fn shows_step(view: AdjustmentView, step: Adjustment, family: [Line]) -> Bool {
   view.from == step.from
     and view.to == step.to
+    and view.from != view.to
     and view.cause == step.cause.name()
     and view.message == step.cause.sentence()
     and view.related.size == step.related.size
