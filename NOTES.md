@@ -10,6 +10,9 @@
 - **May a bundle span families?** Not here, since each family is accepted on its own.
 - **What if a cost rises past a price's floor?** Here the catalog never holds such a pair, so the new
   cost is recorded only together with a price that covers it. Until then, floors use the old cost.
+- **Should a blocked family's `needed` be rounded to an ending?** For sizes, grades and bundles it
+  isn't, so a manager may read that an item needed 7.98 or less and could go down to 7.50, and wonder
+  what stopped it. Saying 7.49 would be clearer, but would change a reply that clients may rely on.
 
 ## Rules that must always hold
 

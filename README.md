@@ -78,31 +78,37 @@ ending, so `"needed":798,"limit":750` says that no price from 7.50 to 7.98 is pe
 
 ## What's proved, and what isn't
 
-Proved, for every input:
+Proved of the stored data, for every route, on the assumption that Stet's store works:
 
 - No stored family has a price below its margin floor, or a size, grade or bundle out of order. Unit
   prices are compared without rounding. The check refuses no family that keeps those rules, if its
   SKUs are distinct and its bundles are made of its packs.
 - No change to the catalog or the policy leaves a committed price with a forbidden ending.
-- A family changes only when it's entered or removed by hand, or as its own proposal is accepted,
-  and then to exactly the proposed prices and costs. No other route can change one, so submitting,
-  rejecting or deleting a repricing never does. Every write is also checked for this as it's saved.
+- A family changes only by its own `PUT` or `DELETE` route, or as its proposal is accepted, and then
+  to exactly the proposed prices and costs. So submitting, rejecting or deleting a repricing never
+  changes one. Every write is also checked for this as it's saved.
 - No route edits a proposal, or decides one twice.
+
+Proved of the functions that the routes call, for every input on which they don't panic. How the
+routes join them up, and the JSON that's read and sent, are only tested.
+
 - Accepting works only on an undecided, unblocked proposal for the family's current revision. It
   gives every item the proposed price and cost, each price within the allowed nudge of its rounded
-  one. The family keeps its category, the proposal is marked as accepted, and nothing else changes.
-  If it's refused, nothing changes at all. A pending proposal is refused only if its prices would
-  break a rule. Rejecting marks a pending proposal as rejected, and changes nothing else.
-- A family is blocked only if no permitted prices within the nudge would keep its rules, or one of
-  its prices rounds to more than 1,000,000,000 cents.
+  one. It sets the family's revision, marks the proposal as accepted, and changes nothing else, such
+  as the category. If it's refused, nothing changes at all. A pending proposal is refused only if its
+  prices would break a rule. Rejecting marks a pending proposal as rejected, and changes nothing else.
+- Pricing a family gives up only if no prices within the nudge, with the repricing's endings, would
+  keep its rules, or if one of them rounds to more than 1,000,000,000 cents. That a repricing blocks
+  just those families is only tested.
 - A percentage change is rounded to the nearest permitted price. Rounding never turns a rise into a
   cut or a cut into a rise, unless the repricing leaves out the price's own ending, and never falls
-  short of a target margin. A nudge may then move the price.
+  short of a target margin. A lift to the margin floor goes no further than it has to. A nudge may
+  then move the price.
 - A proposal is drafted from its own family, item for item, and names that family's revision.
-- A family is shown with the prices and costs that are stored, and each item is entered as it's sent.
 - A proposal is shown with every item's SKU, and its old and new price and cost, as they're stored.
   An item's adjustments lead from its old price to its new one with no gaps, each under the cause
-  that's stored for it, and even those that cancel out are listed. A lift to the margin floor goes no further than it has to.
+  that's stored for it, and even those that cancel out are listed.
+- A family's items are entered as they're sent, and shown as they're stored.
 
 Checked on every call, and not proved:
 
@@ -115,10 +121,10 @@ Only tested:
 
 - No nudge is needless, and each names a true cause. So does `blocked_by`, with its `needed` and
   `limit`. A price is raised only where lowering the others wouldn't do. Those are compared with an
-  exhaustive search, on 40,000 small families of up to three bundles. The causes are also checked on
-  1,000 families of up to 33 items.
-- The JSON that's read and sent, and the routes that join the proved parts. In 600 random steps, a
-  manager's copy of the catalog, kept from just what they sent and were shown, matches the server's.
+  exhaustive search, on 40,000 small families that have up to three bundles. The causes are also
+  checked on 1,000 families of up to 33 items.
+- The routes and their JSON. Through 600 random steps, the server's catalog matches a manager's own
+  copy, which is kept from just what they sent and were shown.
 - Which change applies to which item, races, and crashes.
 - Size. test/full_catalog.py reprices 100,000 items in about a second. The slowest catalog that we
   could contrive (99 grades to a family, every ending, and a 100% nudge) took 29 s of the 120 allowed.
