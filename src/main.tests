@@ -230,6 +230,21 @@ test "a manager accepts one family at a time, and a blocked one keeps its prices
   })
 }
 
+test "six percent doesn't leave a large plain box a worse deal than two small fine ones" {
+  with_server(() => {
+    (mia, ned) = open_shop()
+    graded = boxes("cocoa", 399, 749).replace(`"size":250`, `"size":250,"grade":1`)
+    expect mia.put("/families/cocoa", graded).status() == 201
+    _ = accept(mia, submitted(ned, `{"family":"cocoa","percent":6}`), "cocoa")
+    expect prices(ned, "cocoa") == (399, 749)
+
+    expect accept(mia, submitted(ned, `{"family":"cocoa","percent":25}`), "cocoa").status() == 200
+    expect prices(ned, "cocoa") == (499, 949)
+    by_hand = graded.replace("cocoa", "chai").replace("749", "799")
+    expect mia.put("/families/chai", by_hand).text_at("error") == "unit_price"
+  })
+}
+
 test "a proposal is stale once its family is repriced, edited or deleted" {
   with_server(() => {
     (mia, ned) = open_shop()
