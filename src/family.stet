@@ -95,6 +95,19 @@ spec fn is_sound(items: [Item]) -> Bool {
   }
 }
 
+// A shopper never pays more per unit for a larger pack of a product, unless it's a better grade.
+pub fn has_no_worse_deal(items: [Item]) -> Bool {
+  items.all(a => { items.all(b => not is_worse_deal(b, a)) })
+}
+
+fn is_worse_deal(item: Item, other: Item) -> Bool {
+  (:pack(large), :pack(small)) = (item.kind, other.kind) else return false
+  large.product == small.product
+    and large.size > small.size
+    and large.grade <= small.grade
+    and item.price * small.size > other.price * large.size
+}
+
 // The two have the same packs and bundles, whatever their prices and costs.
 pub spec fn have_same_shape(a: [Item], b: [Item]) -> Bool {
   a.size == b.size
@@ -126,6 +139,7 @@ pub data Fault { rule: Rule, sku: Name, related: List<Name> = [] }
 pub fn Family.new(take items: Items) -> Family {
   claim succeeds == is_sound(items)
   claim if succeeds { identical(result.items, items) }
+  claim if succeeds { has_no_worse_deal(result.items) }
 
   check_shape(items)
   for item in items {

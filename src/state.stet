@@ -2,7 +2,7 @@
 import server/saved_state { Tx }
 import server/store
 import ./access { Role }
-import ./family { Family, Fault, Item, Name }
+import ./family { Family, Fault, has_no_worse_deal, Item, Name }
 import ./policy { Ending, first_policy, Policy }
 import ./pricing { Line }
 import ./proposal { Proposal, Repricing, Status }
@@ -135,6 +135,13 @@ pub State is saved_state.Stored {
         after.has_only_endings(policy.endings)
       }
     }
+
+    deals_are_fair = catalog.all_changes(before.catalog, (_, _, now) => {
+      now is not some(listing) or has_no_worse_deal(listing.family.items)
+    })
+
+    kept_deals = tx.keeps_rule("a larger pack is never made a worse deal", deals_are_fair)
+    proved require kept_deals
 
     plans_are_fixed = proposals.all_changes(before.proposals, (_, was, now) => match (was, now) {
       (some(earlier), some(later)) => earlier.review is none
