@@ -2,8 +2,8 @@
 
 ## Open questions
 
-- **Is the size rule meant across grades?** Here packs are compared per unit only within one product
-  and grade. Otherwise a large premium pack couldn't cost more per unit than a small basic one.
+- **May a larger pack cost more per unit if it's a better grade?** The spec makes no exception, but
+  here it may. Otherwise a large premium pack couldn't cost more per unit than a small basic one.
 - **What is a nudge measured from?** Here it's a percentage of the rounded price, and a lift to the
   margin floor counts toward it. So a deep discount that the floor would undo blocks its family.
 - **Is a margin a share of the price or of the cost?** Here it's (price − cost) / price.
@@ -18,8 +18,8 @@
 
 1. We never sell anything below its margin floor.
 2. Every price in the catalog has one of the shop's endings.
-3. A larger pack never costs more per unit than a smaller one, by any fraction of a cent, and grades
-   and bundles stay in order too.
+3. A larger pack of a product never costs more per unit than a smaller one, by any fraction of a
+   cent, unless it's a better grade. Grades and bundles stay in order too.
 4. No price is nudged further than we allow. A family that can't be repaired within that keeps all
    of its old prices.
 5. Prices and costs change only when a manager enters a family or accepts its proposal, a whole
@@ -41,6 +41,9 @@
 - Packs of the same size and grade, such as flavors, aren't compared with each other. Nor is a bundle
   on a size ladder, so enter a multipack as a pack.
 - A family that's entered by hand has to keep every rule already. It's refused, and never repaired.
+- A family that an earlier release saved may have a large pack that costs more per unit than a small
+  one of a better grade. It keeps its prices until it's next repriced or entered. To find them all,
+  submit a change of 0%, and look at the families that are pending or blocked.
 - An ending can't be forbidden while a committed price has it. Reprice with `endings` first.
 - A proposal has to meet the policy as it is when it's accepted. If it doesn't, it stays pending.
 - A manager may accept their own repricing.

@@ -61,7 +61,8 @@ same family by SKU. Within a family:
 |-|-|
 | `margin_floor` | (price − cost) / price is at least the item's `min_margin` percent |
 | `ending` | A price's last two digits are among the shop's endings |
-| `unit_price`, `pack_price` | In one product and grade, a larger pack costs no more per unit, and no less in all |
+| `unit_price` | A larger pack of a product costs no more per unit, unless it's a better grade |
+| `pack_price` | In one product and grade, a larger pack costs no less in all |
 | `grade` | A better grade of a product costs more, unless its pack is smaller |
 | `bundle_saving`, `bundle_part` | A bundle costs no more than its parts together, and no less than any one |
 
@@ -82,7 +83,8 @@ Proved of the stored data, for every route, on the assumption that Stet's store 
 
 - No stored family has a price below its margin floor, or a size, grade or bundle out of order. Unit
   prices are compared without rounding. The check refuses no family that keeps those rules, if its
-  SKUs are distinct and its bundles are made of its packs.
+  SKUs are distinct and its bundles are made of its packs. Between different grades, unit prices are
+  covered only as a family is entered or accepted, so an older one may still be out of order there.
 - No change to the catalog or the policy leaves a committed price with a forbidden ending.
 - A family changes only by its own `PUT` or `DELETE` route, or as its proposal is accepted, and then
   to exactly the proposed prices and costs. So submitting, rejecting or deleting a repricing never

@@ -87,14 +87,10 @@ fn show(_: Merchandiser, request: Request, id: Name) -> FamilyView {
 data FamilyBody is Json { category: Name, revision: Text? = none, items: List<ItemBody> }
 
 fn save(manager: Manager, request: Request, id: Name, sent: FamilyBody) -> Response {
-  items = Items.of(sent.items.map(item => item.to_item()))
-  family = Family(
-    error.check_field("items", items, "must have 1 to 100 items")
-  ) catch Fault(fault) {
-    return refusal(fault)
-  }
-
+  sent_items = Items.of(sent.items.map(item => item.to_item()))
+  items = error.check_field("items", sent_items, "must have 1 to 100 items")
   database.write(request, manager.caller, (state, tx) => {
+    family = Family(items) catch Fault(fault) { return refusal(fault) }
     if state.catalog.get(id)?.revision != sent.revision {
       fail error.conflict(
         "Send the family's current revision, or none for a new one.",

@@ -88,7 +88,7 @@ pub spec fn bundle_in_order(bundle: Item, items: [Item]) -> Bool {
 }
 
 spec fn is_sound(items: [Item]) -> Bool {
-  is_well_formed(items) and every a in items {
+  is_well_formed(items) and has_no_worse_deal(items) and every a in items {
     has_its_margin(a)
       and bundle_in_order(a, items)
       and every b in items { sizes_in_order(a, b) and grades_in_order(a, b) }
@@ -96,8 +96,9 @@ spec fn is_sound(items: [Item]) -> Bool {
 }
 
 // A shopper never pays more per unit for a larger pack of a product, unless it's a better grade.
+// That's true of each new Family, but one that an earlier release saved may break it across grades.
 pub fn has_no_worse_deal(items: [Item]) -> Bool {
-  items.all(a => { items.all(b => not is_worse_deal(b, a)) })
+  items.all(a => items.all(b => not is_worse_deal(b, a)))
 }
 
 fn is_worse_deal(item: Item, other: Item) -> Bool {
@@ -177,14 +178,14 @@ fn check_margin(item: Item) {
 }
 
 fn check_packs(a: Item, b: Item) {
-  claim succeeds == (sizes_in_order(a, b) and grades_in_order(a, b))
+  claim succeeds == (sizes_in_order(a, b) and grades_in_order(a, b) and not is_worse_deal(b, a))
 
   (:pack(first), :pack(second)) = (a.kind, b.kind) else return
   if first.product != second.product or first.size > second.size { return }
   if first.grade < second.grade and a.price >= b.price { fail between(:grade, a, b) }
-  if first.grade != second.grade or first.size == second.size { return }
+  if first.grade < second.grade or first.size == second.size { return }
   if b.price * first.size > a.price * second.size { fail between(:unit_price, b, a) }
-  if a.price > b.price { fail between(:pack_price, a, b) }
+  if first.grade == second.grade and a.price > b.price { fail between(:pack_price, a, b) }
 }
 
 fn check_bundle(bundle: Item, items: Items) {

@@ -5,6 +5,9 @@ fn broken_rule(items: Items) -> Rule? {
   none
 }
 
+// A family as an earlier release could have saved it, with no check of unit prices across grades.
+pub fn saved_earlier(take items: Items) -> Family { Family { items } }
+
 test "a margin may be exactly at its floor" {
   expect broken_rule([costing(pack("a", 1, 1000), 600, 40)]) is none
   expect broken_rule([costing(pack("a", 1, 999), 600, 40)]) == :margin_floor
@@ -32,7 +35,14 @@ test "a better grade costs more, unless its pack is smaller" {
   expect broken_rule([pack("plain", 2, 100), pack("fine", 1, 60, grade: 1)]) is none
 }
 
-test "other products, grades and flavors aren't on the same size ladder" {
+test "a lower grade's larger pack costs no more per unit, but may cost less in all" {
+  fine = pack("fine", 1, 100, grade: 1)
+  expect broken_rule([fine, pack("plain", 2, each(1, 200))]) is none
+  expect broken_rule([fine, pack("plain", 2, 201)]) == :unit_price
+  expect broken_rule([pack("plain", 2, 201), fine]) == :unit_price
+}
+
+test "other products, better grades and flavors aren't on the same size ladder" {
   expect broken_rule([pack("tea", 1, 100), pack("pot", 2, 900, product: "pot")]) is none
   expect broken_rule([pack("plain", 1, 100), pack("fine", 2, 900, grade: 1)]) is none
   expect broken_rule([pack("mint", 1, 100), pack("lemon", 1, 900)]) is none

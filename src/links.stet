@@ -1,6 +1,8 @@
 // A family's ladders and bundles, in the one form that the repair needs: each link is a ceiling on
 // one price, which rises and falls with some other prices.
-import ./family { Family, have_same_shape, Item, Pack, Parts, prices_of, Quantity, Rule }
+import ./family {
+  Family, has_no_worse_deal, have_same_shape, Item, Pack, Parts, prices_of, Quantity, Rule,
+}
 import ./money { Price }
 
 // Items are named by their positions in the family.
@@ -48,7 +50,9 @@ pub proof fn ceiling_rises(link: Link, low: [Price], high: [Price]) {
 // The link asks no more than a family's own rules do.
 pub spec fn Link.is_needed(self, items: [Item]) -> Bool {
   every family: Family {
-    if have_same_shape(family.items, items) { @allows(prices_of(family)) }
+    if have_same_shape(family.items, items) and has_no_worse_deal(family.items) {
+      @allows(prices_of(family))
+    }
   }
 }
 
@@ -120,18 +124,18 @@ fn next_size(item: Item, items: [Item]) -> Quantity? {
   larger.min()
 }
 
-// The ceiling that `other` puts on `pack`, if any. Only neighboring sizes are linked, since a
-// ladder is in order if each of its steps is.
+// The ceiling that `other` puts on `pack`, if any. Within a grade, only neighboring sizes are
+// linked, since a ladder is in order if each of its steps is.
 fn between_packs(at: Size, pack: Pack, other_at: Size, other: Pack, are_neighbors: Bool) -> Link? {
   if pack.product != other.product { return none }
-  if pack.grade < other.grade and pack.size <= other.size {
-    return Link { ..at_most(:grade, at, other_at), gap: 1 }
+  if pack.grade > other.grade or (pack.grade == other.grade and not are_neighbors) { return none }
+  if pack.size > other.size {
+    supports: List<Support> = [Support { item: other_at, times: pack.size }]
+    return Link { rule: :unit_price, capped: at, supports, divisor: other.size }
   }
 
-  if pack.grade != other.grade or not are_neighbors { return none }
-  if pack.size < other.size { return at_most(:pack_price, at, other_at) }
-  supports: List<Support> = [Support { item: other_at, times: pack.size }]
-  Link { rule: :unit_price, capped: at, supports, divisor: other.size }
+  if pack.grade == other.grade { return at_most(:pack_price, at, other_at) }
+  Link { ..at_most(:grade, at, other_at), gap: 1 }
 }
 
 fn at_most(rule: Rule, capped: Size, other: Size) -> Link {

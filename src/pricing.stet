@@ -1,5 +1,7 @@
 // Works out new prices for one family: each is rounded, lifted to its floor, and then nudged.
-import ./family { Family, Fault, have_same_shape, Item, Items, Name, prices_of, Rule }
+import ./family {
+  Family, Fault, has_no_worse_deal, have_same_shape, Item, Items, Name, prices_of, Rule,
+}
 import ./links { Link, links_of }
 import ./money { Cents, Cost, Margin, max_price, Price }
 import ./policy { Policy }
@@ -107,14 +109,16 @@ pub fn propose(family: Family, wishes: [Wish], policy: Policy) -> List<Line> {
 }
 
 // It's the family at the wished costs, with permitted prices that are each within the nudge. Like
-// every Family, it has its margins and is in order.
+// every new Family, it has its margins and is in order.
 spec fn grants(repriced: Family, family: Family, wishes: [Wish], policy: Policy) -> Bool {
-  repriced.items.size == family.items.size == wishes.size and every at, item in family.items {
-    wished = Item { ..item, cost: wishes[at].cost }
-    price = repriced.items[at].price
-    identical(repriced.items[at], Item { ..wished, price })
-      and is_reachable(price, wishes[at].target.aim(wished, policy.endings).rounded, policy)
-  }
+  has_no_worse_deal(repriced.items)
+    and repriced.items.size == family.items.size == wishes.size
+    and every at, item in family.items {
+      wished = Item { ..item, cost: wishes[at].cost }
+      price = repriced.items[at].price
+      identical(repriced.items[at], Item { ..wished, price })
+        and is_reachable(price, wishes[at].target.aim(wished, policy.endings).rounded, policy)
+    }
 }
 
 spec fn is_reachable(price: Int, rounded: Int, policy: Policy) -> Bool {
@@ -181,7 +185,10 @@ fn others(link: Link, item: Size) -> List<Size> {
 // since.
 pub fn apply(family: Family, lines: [Line], policy: Policy) -> Family {
   require lines.size == family.items.size
-  claim if succeeds { has_prices_of(result, family, lines) }
+  claim if succeeds {
+    has_prices_of(result, family, lines) and has_no_worse_deal(result.items)
+  }
+
   claim if succeeds {
     every item in result.items { policy.endings.has(item.price % 100) }
   }
@@ -212,7 +219,10 @@ pub fn apply(family: Family, lines: [Line], policy: Policy) -> Family {
 pub spec fn can_apply(family: Family, lines: [Line], policy: Policy) -> Bool {
   (every line in lines {
     is_within_nudge(line, policy) and policy.endings.has(line.price % 100)
-  }) and any repriced: Family { has_prices_of(repriced, family, lines) }
+  })
+    and any repriced: Family {
+      has_prices_of(repriced, family, lines) and has_no_worse_deal(repriced.items)
+    }
 }
 
 // Every item has its line's price and cost, and nothing else about the family has changed.

@@ -28,6 +28,13 @@ test "six percent would make the large box a worse deal than two small ones" {
   expect change_all(boxes, 6, max_nudge: 6.25) fails Obstacle { fault, needed: 798, limit: 750 }
 }
 
+test "a family that was saved with a worse deal in it is repaired by its next repricing" {
+  saved = family.saved_earlier([pack("fine", 250, 399, grade: 1), pack("plain", 500, 799)])
+  wishes = saved.items.map(_ => Wish { target: :percent(0), cost: 0 })
+  expect propose(saved, wishes, policy_with(7)).map(line => Int(line.price)) == [399, 749]
+  expect propose(saved, wishes, policy_with(5)) fails Obstacle { needed: 798, .. }
+}
+
 test "a lift to the margin floor counts as a nudge, and lifts the smaller pack too" {
   items: Items = [pack("small", 1, 999), costing(pack("large", 2, 1949), 1440, 20)]
   [small, large] = change_all(items, -12, max_nudge: 10) else panic("two lines")
@@ -306,7 +313,7 @@ fn most_allowed(rule: Rule, item: Item, others: [Item]) -> Int? {
   [other] = others else return none
   match (item.kind, other.kind) {
     (:pack(own), :pack(its)) if own.product == its.product => match rule {
-      :unit_price if own.grade == its.grade and own.size > its.size =>
+      :unit_price if own.grade <= its.grade and own.size > its.size =>
         other.price * own.size / its.size
       :pack_price if own.grade == its.grade and own.size < its.size => other.price
       :grade if own.grade < its.grade and own.size <= its.size => other.price - 1

@@ -1,5 +1,5 @@
 // A manager's decision on one family's proposal.
-import ./family { Name }
+import ./family { has_no_worse_deal, Name }
 import ./pricing { can_apply, has_prices_of, is_within_nudge }
 import ./proposal { Proposal, Review, Signature, Status }
 import ./state { Listing, State }
@@ -22,6 +22,7 @@ pub fn accept(edit state: State, repricing: Str, id: Name, signed: Signature, re
       and was.revision == proposal.revision
       and state.catalog.row(id) is some(now)
       and has_prices_of(now.family, was.family, lines)
+      and has_no_worse_deal(now.family.items)
       and now.category == was.category
       and now.revision == revision
       and every line in lines { is_within_nudge(line, state.policy) }

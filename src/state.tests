@@ -59,6 +59,17 @@ test "no price has a forbidden ending, whether the price changes or the policy d
   expect is_allowed(:manager, shop_with_tea(), state => state.policy.endings = [99])
 }
 
+test "a worse deal is never written, but one that's already saved holds up nothing else" {
+  items: Items = [pack("fine", 1, 399, grade: 1), pack("plain", 2, 799)]
+  cocoa = Listing { category: "drinks", revision: "first", family: family.saved_earlier(items) }
+  expect not is_allowed(:manager, State {}, state => state.edit_by_hand("cocoa", cocoa))
+
+  var shop = State {}
+  shop.edit_by_hand("cocoa", cocoa)
+  expect is_allowed(:manager, shop, state => stock(edit state, "tea", 99))
+  expect is_allowed(:manager, shop, state => stock(edit state, "cocoa", 99, "next"))
+}
+
 const signature = Signature { by: "ann", at: Moment.epoch() }
 
 fn add_repricing(edit state: State, id: Str, item_count: Int) {
