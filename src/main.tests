@@ -304,6 +304,18 @@ test "a shop moves its prices to a new ending, and then forbids the old ones" {
   })
 }
 
+test "a repricing's endings don't move an item that none of its changes covers" {
+  with_server(() => {
+    (mia, ned) = open_shop()
+    expect mia.put("/families/salt", boxes("salt", 349, 549)).status() == 201
+    move = `{"title":"Move","changes":[{"sku":"salt-l","percent":10}],"endings":[99]}`
+    path = "/repricings/{ned.post("/repricings", move).text_at("id")}"
+    shown = accept(mia, path, "salt")
+    expect prices(ned, "salt") == (349, 599)
+    expect shown.int_at("items.0.adjustments.size") == 0
+  })
+}
+
 test "a new cost is committed together with a price that covers it" {
   with_server(() => {
     (mia, ned) = open_shop()
