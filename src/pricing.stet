@@ -58,6 +58,15 @@ pub fn propose(family: Family, wishes: [Wish], policy: Policy) -> List<Line> {
     }
   }
 
+  // A price that no change covers moves only by a nudge, which is measured from its old price.
+  claim if succeeds {
+    every line in result {
+      if line.target is :same {
+        line.rounded == line.old_price and is_within_nudge(line, policy)
+      }
+    }
+  }
+
   // A family is blocked only if nothing repairs it, or it's asked for a price over the largest.
   claim every repriced: Family {
     if grants(repriced, family, wishes, policy) { succeeds }
