@@ -34,7 +34,8 @@
 - A percentage is worked out to the nearest cent, and then goes to the nearest permitted price. Ties
   go up, and nothing rounds to zero. So a small change may leave a price where it was.
 - A target margin is rounded up to a permitted price.
-- An item that no change covers aims to keep its price, but may be nudged with its family.
+- An item that no change covers aims to keep its price, but may be nudged with its family. It's then
+  given one of the repricing's endings, or the one that it had.
 - The repair lowers prices where it can, and raises one only where lowering the others wouldn't do.
   If there's a choice, as among a bundle's parts, each item in the family's order is raised as little
   as it can be, so the rise falls on those listed last.

@@ -69,7 +69,7 @@ same family by SKU. Within a family:
 **A repricing** has a `title` and `changes`. Each change has a `percent` or a `margin`, for one
 `sku`, `family` or `category`, or for the whole catalog if it names none. The narrowest one wins. It
 may also have `costs`, such as `{"small":650}`, which are committed with the new prices, and
-`endings`, to round to just some of the shop's.
+`endings`, to round to just some of the shop's. An item that no change covers isn't rounded.
 
 **A proposal** is `pending`, `accepted`, `rejected`, `unchanged`, `stale` (the family has changed
 since) or `blocked`. A blocked one has `blocked_by`, which names the rule, the item, the price that
@@ -99,13 +99,15 @@ routes join them up, and the JSON that's read and sent, are only tested.
   one. It sets the family's revision, marks the proposal as accepted, and changes nothing else, such
   as the category. If it's refused, nothing changes at all. A pending proposal is refused only if its
   prices would break a rule. Rejecting marks a pending proposal as rejected, and changes nothing else.
-- Pricing a family gives up only if no prices within the nudge, with the repricing's endings, would
-  keep its rules, or if one of them rounds to more than 1,000,000,000 cents. That a repricing blocks
-  just those families is only tested.
+- Pricing a family gives up only if no prices within the nudge, with the endings that each item may
+  have, would keep its rules, or if one of them rounds to more than 1,000,000,000 cents. That a
+  repricing blocks just those families is only tested.
 - A percentage change is rounded to the nearest permitted price. Rounding never turns a rise into a
   cut or a cut into a rise, unless the repricing leaves out the price's own ending, and never falls
   short of a target margin. A lift to the margin floor goes no further than it has to. A nudge may
   then move the price.
+- An item that no change covers keeps its price, unless it's nudged or lifted to its floor. The limit
+  on that is measured from its old price, whatever the repricing's endings are.
 - A proposal is drafted from its own family, item for item, and names that family's revision.
 - A proposal is shown with every item's SKU, and its old and new price and cost, as they're stored.
   An item's adjustments lead from its old price to its new one with no gaps, each under the cause
@@ -123,7 +125,7 @@ Only tested:
 
 - No nudge is needless, and each names a true cause. So does `blocked_by`, with its `needed` and
   `limit`. A price is raised only where lowering the others wouldn't do. Those are compared with an
-  exhaustive search, on 40,000 small families that have up to three bundles. The causes are also
+  exhaustive search, on 55,000 small families that have up to three bundles. The causes are also
   checked on 1,000 families of up to 33 items.
 - The routes and their JSON. Through 600 random steps, the server's catalog matches a manager's own
   copy, which is kept from just what they sent and were shown.

@@ -80,7 +80,7 @@ pub fn Changes.draft(self, state: State) -> Draft {
     wishes =
       List.filled_by(items.size, at => asked[at] else Wish { target: :same, cost: items[at].cost })
     plan = Plan.priced(
-      pricing.propose(listing.family, wishes, draft.policy)
+      pricing.propose(listing.family, wishes, state.policy, endings)
     ) catch Obstacle(obstacle) {
       Plan.blocked(obstacle)
     }

@@ -4,9 +4,9 @@ import ./family {
 }
 import ./links { Link, links_of }
 import ./money { Cents, Cost, Margin, max_price, Price }
-import ./policy { Policy }
+import ./policy { Endings, Policy }
 import ./repair { Conflict, Window }
-import ./rounding
+import ./rounding { Permitted }
 import ./target { Target }
 
 // What's asked for one item. Its cost may be a new one, which is committed along with its price.
@@ -35,8 +35,9 @@ pub data Nudge { rule: Rule, related: List<Size> }
 // permitted price between them.
 pub data Obstacle { fault: Fault, needed: Int, limit: Int }
 
-// Takes a wish for each item, and returns a line for each. Fails with an Obstacle.
-pub fn propose(family: Family, wishes: [Wish], policy: Policy) -> List<Line> {
+// Takes a wish for each item, and returns a line for each. `endings` are the ones to round to,
+// and the policy has to permit those and the family's own. Fails with an Obstacle.
+pub fn propose(family: Family, wishes: [Wish], policy: Policy, endings: Endings) -> List<Line> {
   require wishes.size == family.items.size
   claim if succeeds {
     result.size == family.items.size and every at, item in family.items {
@@ -46,15 +47,17 @@ pub fn propose(family: Family, wishes: [Wish], policy: Policy) -> List<Line> {
         and result[at].cost == wishes[at].cost
         and result[at].target == wishes[at].target
         and result[at].asked
-          == wishes[at].target.aim(Item { ..item, cost: wishes[at].cost }, policy.endings).asked
+          == wishes[at].target.aim(Item { ..item, cost: wishes[at].cost }, endings).asked
         and result[at].rounded
-          == wishes[at].target.aim(Item { ..item, cost: wishes[at].cost }, policy.endings).rounded
+          == wishes[at].target.aim(Item { ..item, cost: wishes[at].cost }, endings).rounded
     }
   }
 
   claim if succeeds {
     every at, item in family.items {
-      is_lift(result[at].rounded, result[at].lifted, result[at].cost, item.min_margin, policy)
+      permitted = wishes[at].target.endings_for(item.price, endings)
+      is_lift(result[at].rounded, result[at].lifted, result[at].cost, item.min_margin, permitted)
+        and rounding.ends_well(result[at].price, permitted)
     }
   }
 
@@ -69,23 +72,31 @@ pub fn propose(family: Family, wishes: [Wish], policy: Policy) -> List<Line> {
 
   // A family is blocked only if nothing repairs it, or it's asked for a price over the largest.
   claim every repriced: Family {
-    if grants(repriced, family, wishes, policy) { succeeds }
+    if grants(repriced, family, wishes, policy, endings) { succeeds }
   }
 
   items = List.filled_by(wishes.size, at => Item { ..family.items[at], cost: wishes[at].cost })
-  aims = List.filled_by(items.size, at => wishes[at].target.aim(items[at], policy.endings))
-  windows = List.filled_by(items.size, at => window(items[at], aims[at].rounded, policy))
+  aims = List.filled_by(items.size, at => wishes[at].target.aim(items[at], endings))
+  choices =
+    List.filled_by(items.size, at => wishes[at].target.endings_for(items[at].price, endings))
+  prove every at, item in family.items {
+    identical(choices[at], wishes[at].target.endings_for(item.price, endings))
+  }
+
+  windows =
+    List.filled_by(items.size, at => window(items[at], aims[at].rounded, policy, choices[at]))
+
   ceilings = links_of(items)
 
   // Any family that would do is also a repair, so `repair` can't miss it.
   prove every repriced: Family {
-    if grants(repriced, family, wishes, policy) {
-      repair.is_repair(prices_of(repriced), ceilings, windows, policy.endings)
+    if grants(repriced, family, wishes, policy, endings) {
+      repair.is_repair(prices_of(repriced), ceilings, windows)
     }
   } by {
     prove every at, item in repriced.items {
       is_reachable(item.price, aims[at].rounded, policy)
-        and is_sellable(item.price, items[at].cost, items[at].min_margin, policy)
+        and is_sellable(item.price, items[at].cost, items[at].min_margin, choices[at])
     }
 
     prove every at, item in repriced.items {
@@ -93,7 +104,7 @@ pub fn propose(family: Family, wishes: [Wish], policy: Policy) -> List<Line> {
     }
   }
 
-  repaired = repair.repair(ceilings, windows, policy.endings) catch Conflict(conflict) {
+  repaired = repair.repair(ceilings, windows) catch Conflict(conflict) {
     Conflict { link, needed } = conflict
     related = others(link, link.capped).map(at => items[at].sku)
     fault = Fault { rule: link.rule, sku: items[link.capped].sku, related }
@@ -113,49 +124,58 @@ pub fn propose(family: Family, wishes: [Wish], policy: Policy) -> List<Line> {
     nudge: repaired[at].cause.map(link => Nudge { rule: link.rule, related: others(link, at) }),
   })
 
+  has_its_endings = every at, line in lines { choices[at].has(line.price % 100) }
+  if not has_its_endings { panic("the repair used another ending") }
+
   _ = apply(family, lines, policy) catch _ { panic("the repair broke a rule") }
   lines
 }
 
 // It's the family at the wished costs, with permitted prices that are each within the nudge. Like
 // every new Family, it has its margins and is in order.
-spec fn grants(repriced: Family, family: Family, wishes: [Wish], policy: Policy) -> Bool {
+spec fn grants(
+  repriced: Family,
+  family: Family,
+  wishes: [Wish],
+  policy: Policy,
+  endings: Endings,
+) -> Bool {
   has_no_worse_deal(repriced.items)
     and repriced.items.size == family.items.size == wishes.size
     and every at, item in family.items {
       wished = Item { ..item, cost: wishes[at].cost }
       price = repriced.items[at].price
       identical(repriced.items[at], Item { ..wished, price })
-        and is_reachable(price, wishes[at].target.aim(wished, policy.endings).rounded, policy)
+        and is_reachable(price, wishes[at].target.aim(wished, endings).rounded, policy)
+        and rounding.ends_well(price, wishes[at].target.endings_for(item.price, endings))
     }
 }
 
 spec fn is_reachable(price: Int, rounded: Int, policy: Policy) -> Bool {
-  rounded <= max_price
-    and rounding.ends_well(price, policy.endings)
-    and (price - rounded).abs() * 10_000 <= rounded * policy.max_nudge.units
+  rounded <= max_price and (price - rounded).abs() * 10_000 <= rounded * policy.max_nudge.units
 }
 
 // `lifted` is the first permitted price from `rounded` up that has the margin.
-spec fn is_lift(rounded: Int, lifted: Int, cost: Cost, margin: Margin, policy: Policy) -> Bool {
+spec fn is_lift(rounded: Int, lifted: Int, cost: Cost, margin: Margin, endings: Permitted) -> Bool {
   lifted >= rounded
-    and is_sellable(lifted, cost, margin, policy)
-    and every price in rounded..lifted { not is_sellable(price, cost, margin, policy) }
+    and is_sellable(lifted, cost, margin, endings)
+    and every price in rounded..lifted { not is_sellable(price, cost, margin, endings) }
 }
 
-spec fn is_sellable(price: Int, cost: Cost, margin: Margin, policy: Policy) -> Bool {
-  rounding.ends_well(price, policy.endings) and (price - cost) * 10_000 >= margin.units * price
+spec fn is_sellable(price: Int, cost: Cost, margin: Margin, endings: Permitted) -> Bool {
+  rounding.ends_well(price, endings) and (price - cost) * 10_000 >= margin.units * price
 }
 
-fn window(item: Item, rounded: Cents, policy: Policy) -> Window {
-  proved require rounded >= 1 and rounding.ends_well(rounded, policy.endings)
+fn window(item: Item, rounded: Cents, policy: Policy, endings: Permitted) -> Window {
+  proved require rounded >= 1 and rounding.ends_well(rounded, endings)
   claim if succeeds {
-    is_lift(rounded, result.preferred, item.cost, item.min_margin, policy)
+    identical(result.endings, endings)
+      and is_lift(rounded, result.preferred, item.cost, item.min_margin, endings)
   }
 
   claim every price: Price {
     if is_reachable(price, rounded, policy)
-        and is_sellable(price, item.cost, item.min_margin, policy) {
+        and is_sellable(price, item.cost, item.min_margin, endings) {
       succeeds and result.lowest <= price <= result.highest
     }
   }
@@ -169,8 +189,7 @@ fn window(item: Item, rounded: Cents, policy: Policy) -> Window {
   }
 
   allowance = policy.allowance(rounded)
-  floor =
-    rounding.up(max(money.lowest_price_with_margin(item.cost, item.min_margin), 1), policy.endings)
+  floor = rounding.up(max(money.lowest_price_with_margin(item.cost, item.min_margin), 1), endings)
   limit = min(rounded + allowance, max_price)
   if floor > limit {
     fail Obstacle { fault: Fault { rule: :margin_floor, sku: item.sku }, needed: floor, limit }
@@ -179,7 +198,8 @@ fn window(item: Item, rounded: Cents, policy: Policy) -> Window {
   Window {
     lowest: max(rounded - allowance, floor),
     preferred: max(rounded, floor),
-    highest: rounding.down(limit, policy.endings),
+    highest: rounding.down(limit, endings),
+    endings,
   }
 }
 

@@ -4,7 +4,9 @@ import ./policy { Endings, MaxNudge }
 import ./samples { bundle, costing, pack }
 import ./target { Percent }
 
-fn policy_with(max_nudge: MaxNudge) -> Policy { Policy { endings: [49, 99], max_nudge } }
+const usual: Endings = [49, 99]
+
+fn policy_with(max_nudge: MaxNudge) -> Policy { Policy { endings: usual, max_nudge } }
 
 fn change_all(items: Items, percent: Percent, max_nudge: MaxNudge) -> List<Line> {
   family = Family(items) catch _ { panic("the old prices are in order") }
@@ -12,6 +14,7 @@ fn change_all(items: Items, percent: Percent, max_nudge: MaxNudge) -> List<Line>
     family,
     items.map(item => Wish { target: :percent(percent), cost: item.cost }),
     policy_with(max_nudge),
+    usual,
   )
 }
 
@@ -31,8 +34,8 @@ test "six percent would make the large box a worse deal than two small ones" {
 test "a family that was saved with a worse deal in it is repaired by its next repricing" {
   saved = family.saved_earlier([pack("fine", 250, 399, grade: 1), pack("plain", 500, 799)])
   wishes = saved.items.map(_ => Wish { target: :percent(0), cost: 0 })
-  expect propose(saved, wishes, policy_with(7)).map(line => Int(line.price)) == [399, 749]
-  expect propose(saved, wishes, policy_with(5)) fails Obstacle { needed: 798, .. }
+  expect propose(saved, wishes, policy_with(7), usual).map(line => Int(line.price)) == [399, 749]
+  expect propose(saved, wishes, policy_with(5), usual) fails Obstacle { needed: 798, .. }
 }
 
 test "a lift to the margin floor counts as a nudge, and lifts the smaller pack too" {
@@ -61,7 +64,7 @@ test "a price that would be too large blocks its family" {
 test "so does a floor that's over the largest price, though the nudge would reach it" {
   items: Items = [costing(pack("yacht", 1, 999_999_999), 999_999_999)]
   wish = Wish { target: :same, cost: 1_000_000_000 }
-  expect propose(Family(items), [wish], policy_with(100)) fails Obstacle {
+  expect propose(Family(items), [wish], policy_with(100), usual) fails Obstacle {
     fault: Fault { rule: :margin_floor, sku: "yacht", related: [] },
     needed: 1_000_000_049,
     limit: 1_000_000_000,
@@ -82,7 +85,13 @@ test "lines are refused under a policy that has become stricter" {
 // uses none of the rounding, the links or the repair, and leaves it to Family to say what's in
 // order.
 
-data Trial { family: Family, targets: List<Target>, costs: List<money.Cost>, policy: Policy }
+data Trial {
+  family: Family,
+  targets: List<Target>,
+  costs: List<money.Cost>,
+  policy: Policy,
+  endings: Endings,
+}
 
 fn is_in_order(items: [Item], prices: [Price]) -> Bool {
   _ = Family(List.filled_by(items.size, at => Item { ..items[at], price: prices[at] })) catch _ {
@@ -92,8 +101,15 @@ fn is_in_order(items: [Item], prices: [Price]) -> Bool {
   true
 }
 
-fn permitted_prices(policy: Policy) -> List<Price> {
-  List.filled_by(4_000, at => Price(at + 1)).filter(price => policy.endings.has(price % 100))
+// An item that no change covers may also keep its own ending.
+fn permitted_prices(item: Item, target: Target, endings: Endings) -> List<Price> {
+  cents = List.filled_by(100, at => at).filter(ending => {
+    endings.has(ending) or (target is :same and ending == item.price % 100)
+  })
+
+  List
+    .filled_by(41, at => 100 * at)
+    .flat_map(start => cents.filter_map(end => Price.of(start + end)))
 }
 
 fn has_margin(price: Int, cost: Int, margin: money.Margin) -> Bool {
@@ -106,7 +122,7 @@ fn slowly_rounded(item: Item, target: Target, permitted: [Price]) -> Price {
       item.price.mul_div(10_000 + percent.units, 10_000, :half_up) else panic("small")
     :margin(margin) => return permitted.first_where(price => has_margin(price, item.cost, margin))
       else panic("small")
-    :same => item.price
+    :same => return item.price
   }
 
   permitted.min_by(price => ((price - asked).abs(), -price)) else panic("there are prices")
@@ -128,16 +144,16 @@ type Verdict = blocked(Rule) | only_rounded | lowered(Rule) | raised(Rule)
 // permitted prices that are within each one's nudge.
 data Setting {
   items: List<Item>,
-  permitted: List<Price>,
+  permitted: List<List<Price>>,
   rounded: List<Price>,
   choices: List<List<Price>>,
 }
 
 fn Trial.setting(self) -> Setting {
   items = List.filled_by(@costs.size, at => Item { ..@family.items[at], cost: @costs[at] })
-  permitted = permitted_prices(@policy)
-  rounded = List.filled_by(items.size, at => slowly_rounded(items[at], @targets[at], permitted))
-  choices = List.filled_by(items.size, at => permitted.filter(price => {
+  permitted = List.filled_by(items.size, at => permitted_prices(items[at], @targets[at], @endings))
+  rounded = List.filled_by(items.size, at => slowly_rounded(items[at], @targets[at], permitted[at]))
+  choices = List.filled_by(items.size, at => permitted[at].filter(price => {
     (price - rounded[at]).abs() * 10_000 <= rounded[at] * @policy.max_nudge.units
   }))
 
@@ -146,7 +162,7 @@ fn Trial.setting(self) -> Setting {
 
 fn Trial.propose(self) -> List<Line> {
   wishes = List.filled_by(@costs.size, at => Wish { target: @targets[at], cost: @costs[at] })
-  propose(@family, wishes, @policy)
+  propose(@family, wishes, @policy, @endings)
 }
 
 fn compare_with_search(trial: Trial) -> List<Verdict> {
@@ -173,10 +189,11 @@ fn compare_with_search(trial: Trial) -> List<Verdict> {
   }
 
   expect_fewest_rises(prices, lines.map(line => line.lifted), repairs)
-  for at, line in lines { expect_true_cause(items, prices, at, line, permitted) }
+  for at, line in lines { expect_true_cause(items, prices, at, line, permitted[at]) }
 
-  // Raising a whole family never makes any of it cheaper.
-  if trial.targets.all(target => target is :percent(percent) and percent >= 0) {
+  // Raising a whole family never makes any of it cheaper, if it may keep its endings.
+  if trial.endings == trial.policy.endings
+      and trial.targets.all(target => target is :percent(percent) and percent >= 0) {
     expect lines.all(line => line.price >= line.old_price)
   }
 
@@ -212,8 +229,9 @@ fn expect_true_obstacle(obstacle: Obstacle, setting: Setting, policy: Policy) {
   Setting { items, permitted, rounded, choices } = setting
   Obstacle { fault, needed, limit } = obstacle
   at = position_of(fault.sku, items)
-  floor = permitted.first_where(price => has_margin(price, items[at].cost, items[at].min_margin))
-    else panic("small")
+  floor = permitted[at].first_where(
+    price => has_margin(price, items[at].cost, items[at].min_margin)
+  ) else panic("small")
   nudge = rounded[at] * policy.max_nudge.units / 10_000
   if fault.rule is :margin_floor {
     expect fault.related.is_empty()
@@ -223,7 +241,7 @@ fn expect_true_obstacle(obstacle: Obstacle, setting: Setting, policy: Policy) {
 
   // The item has to come down to `needed`, but has no price from there down to its limit.
   expect limit == max(rounded[at] - nudge, floor)
-  expect not permitted.any(price => limit <= price <= needed)
+  expect not permitted[at].any(price => limit <= price <= needed)
 
   // That's what the rule allows it, at some prices that the related items may have.
   related = fault.related.map(sku => position_of(sku, items))
@@ -245,7 +263,11 @@ fn position_of(sku: Name, items: [Item]) -> Size {
 
 // The highest prices that would be in order, if they had no floors and could be nudged down by any
 // amount. It's none if there are no such prices.
-fn highest_in_order(items: [Item], choices: [List<Price>], permitted: [Price]) -> List<Item>? {
+fn highest_in_order(
+  items: [Item],
+  choices: [List<Price>],
+  permitted: [List<Price>],
+) -> List<Item>? {
   var highest = List.filled_by(items.size, at => {
     Item {
       ..costing(items[at], 0),
@@ -255,8 +277,9 @@ fn highest_in_order(items: [Item], choices: [List<Price>], permitted: [Price]) -
 
   loop {
     _ = Family(highest) catch fault {
-      edit too_dear = highest[position_of(fault.sku, items)]
-      too_dear.price = try permitted.last_where(price => price < too_dear.price)
+      at = position_of(fault.sku, items)
+      edit too_dear = highest[at]
+      too_dear.price = try permitted[at].last_where(price => price < too_dear.price)
       continue
     }
 
@@ -363,7 +386,7 @@ fn repricing_of(take items: List<Item>, policy: Policy, edit rng: random.Rng) ->
   targets = items.map(_ => if rng.below(4) == 0 { random_target(edit rng) } else { shared })
   costs: List<money.Cost> =
     items.map(item => item.cost + if rng.below(8) == 0 { rng.below(100) } else { 0 })
-  Trial { family, targets, costs, policy }
+  Trial { family, targets, costs, policy, endings: policy.endings }
 }
 
 fn random_target(edit rng: random.Rng) -> Target {
@@ -433,6 +456,25 @@ test "the same holds with several bundles, which have any number of parts and se
   }
 }
 
+test "and when a repricing rounds to one of the shop's endings, and covers just some of the items" {
+  set_time_limit(120s)
+  var rng = random.new(4), verdicts = List<List<Verdict>>()
+  for _ in 0..15_000 {
+    var trial = random_trial(edit rng)
+    trial.endings = [trial.policy.endings[rng.below(trial.policy.endings.size)]]
+    for edit target in trial.targets {
+      if rng.below(2) == 0 { target = :same }
+    }
+
+    verdicts.push(compare_with_search(trial))
+  }
+
+  expect verdicts.count(each => each.has(:only_rounded)) >= 200
+  expect verdicts.count(each => each.any(verdict => verdict is :blocked(_))) >= 200
+  expect verdicts.count(each => each.any(verdict => verdict is :lowered(_))) >= 200
+  expect verdicts.count(each => each.any(verdict => verdict is :raised(_))) >= 50
+}
+
 // Up to 30 packs, on long ladders with flavors and grades, and a few bundles of them.
 fn large_trial(edit rng: random.Rng) -> Trial {
   endings: Endings = if rng.below(2) == 0 {
@@ -441,7 +483,8 @@ fn large_trial(edit rng: random.Rng) -> Trial {
     List.filled_by(10, at => 10 * at + 9)
   }
 
-  policy = Policy { endings, max_nudge: MaxNudge(5 + rng.below(40)) }
+  // The old prices have other endings, which the shop has to permit too.
+  policy = Policy { endings: List.filled_by(100, at => at), max_nudge: MaxNudge(5 + rng.below(40)) }
   loop {
     var items = List.filled_by(6 + rng.below(25), at => {
       (size, grade) = (3 + rng.below(8), rng.below(3))
@@ -455,7 +498,8 @@ fn large_trial(edit rng: random.Rng) -> Trial {
     }
 
     rng.shuffle(edit items)
-    return repricing_of(items, policy, edit rng) else continue
+    trial = repricing_of(items, policy, edit rng) else continue
+    return Trial { ..trial, endings }
   }
 }
 
@@ -474,7 +518,7 @@ test "a family that's too large to search gives true reasons too" {
 
     prices: List<Price> = lines.map(line => line.price)
     for at, line in lines {
-      expect_true_cause(setting.items, prices, at, line, setting.permitted)
+      expect_true_cause(setting.items, prices, at, line, setting.permitted[at])
     }
 
     if lines.count(line => line.nudge is not none) >= 5 { nudged += 1 }

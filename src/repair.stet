@@ -7,11 +7,10 @@
 // where lowering the others wouldn't do, and lowers none further than it has to.
 import ./links { are_under, ceiling_rises, Link }
 import ./money { Price }
-import ./policy { Endings }
-import ./rounding
+import ./rounding { Permitted }
 
-// The prices that an item may be given. `preferred` and `highest` have permitted endings.
-pub data Window { lowest: Price, preferred: Price, highest: Price }
+// The prices that an item may be given. `preferred` and `highest` have one of the `endings`.
+pub data Window { lowest: Price, preferred: Price, highest: Price, endings: Permitted }
   where lowest <= preferred <= highest
 
 // There's no repair, since `link` needs its item to cost `needed` or less, which is below its
@@ -22,21 +21,18 @@ pub data Conflict { link: Link, needed: Int }
 pub data Repaired { price: Price, cause: Link? }
 
 // Each price is permitted and in its window, and every link holds.
-pub spec fn is_repair(prices: [Price], links: [Link], windows: [Window], endings: Endings) -> Bool {
+pub spec fn is_repair(prices: [Price], links: [Link], windows: [Window]) -> Bool {
   prices.size == windows.size
     and (every at, price in prices {
-      windows[at].lowest <= price <= windows[at].highest and rounding.ends_well(price, endings)
+      windows[at].lowest <= price <= windows[at].highest
+        and rounding.ends_well(price, windows[at].endings)
     })
     and every link in links { link.allows(prices) }
 }
 
-pub fn repair(
-  take links: List<Link>,
-  take windows: List<Window>,
-  endings: Endings,
-) -> List<Repaired> {
+pub fn repair(take links: List<Link>, take windows: List<Window>) -> List<Repaired> {
   claim every other: List<Price> {
-    if is_repair(other, links, windows, endings) { succeeds }
+    if is_repair(other, links, windows) { succeeds }
   }
 
   var resting_on = List.filled(windows.size, List<Size>())
@@ -45,7 +41,7 @@ pub fn repair(
   }
 
   var prices: List<Price> = windows.map(window => window.highest)
-  problem = Problem { links, windows, endings, resting_on }
+  problem = Problem { links, windows, resting_on }
   problem.settle(edit prices, List.filled_by(prices.size, item => item))
   for item, bound in problem.lower_bounds() {
     problem.bring_down(edit prices, item, max(bound, problem.windows[item].preferred))
@@ -60,7 +56,6 @@ pub fn repair(
 type Problem {
   links: List<Link>,
   windows: List<Window>,
-  endings: Endings,
   resting_on: List<List<Size>>,  // For each item, the positions of the links that it supports.
 }
 
@@ -68,7 +63,7 @@ type Problem {
 fn Problem.settle(self, edit prices: List<Price>, changed: [Size]) {
   // It never lowers a price past a repair, so it fails only if there's none under these prices.
   claim every other: List<Price> {
-    if is_repair(other, @links, @windows, @endings) and are_under(other, old prices) { succeeds }
+    if is_repair(other, @links, @windows) and are_under(other, old prices) { succeeds }
   }
 
   var queue = Deque<Size>(), is_queued = List.filled(prices.size, false)
@@ -85,11 +80,11 @@ fn Problem.settle(self, edit prices: List<Price>, changed: [Size]) {
       link = @links[at]
       if link.holds(prices) { continue }
       ceiling = link.ceiling(prices)
-      lowered = rounding.down(ceiling, @endings)
+      lowered = rounding.down(ceiling, @windows[link.capped].endings)
 
       // A repair under these prices has a ceiling no higher than this one, and a permitted price.
       prove every other: List<Price> {
-        if is_repair(other, @links, @windows, @endings) and are_under(other, prices) {
+        if is_repair(other, @links, @windows) and are_under(other, prices) {
           other[link.capped] <= lowered
         }
       } by {
@@ -106,23 +101,21 @@ fn Problem.settle(self, edit prices: List<Price>, changed: [Size]) {
 // Every repair that was under the prices still is.
 spec fn Problem.keeps_repairs(self, was: [Price], now: [Price]) -> Bool {
   every other: List<Price> {
-    if is_repair(other, @links, @windows, @endings) and are_under(other, was) {
-      are_under(other, now)
-    }
+    if is_repair(other, @links, @windows) and are_under(other, was) { are_under(other, now) }
   }
 }
 
 // For each item, a permitted price that no repair goes below. A repair has to exist. This leaves
 // out the links that several parts support, since any of those could be the one to rise.
 fn Problem.lower_bounds(self) -> List<Price> {
-  var bounds: List<Price> = @windows.map(window => rounding.up(window.lowest, @endings))
+  var bounds: List<Price> = @windows.map(window => rounding.up(window.lowest, window.endings))
   var has_risen = true
   while replace(edit has_risen, false) {
     for link in @links {
       [support] = link.supports else continue
       if link.holds(bounds) { continue }
       needed = ((bounds[link.capped] + link.gap) * link.divisor).ceil_div(support.times)
-      bounds[support.item] = rounding.up(needed, @endings)
+      bounds[support.item] = rounding.up(needed, @windows[support.item].endings)
       has_risen = true
     }
   }
@@ -132,6 +125,8 @@ fn Problem.lower_bounds(self) -> List<Price> {
 
 // If the item is above `goal`, gives it the lowest price from there up that still leaves a repair.
 fn Problem.bring_down(self, edit prices: List<Price>, item: Size, goal: Price) {
+  endings = @windows[item].endings
+
   // This is a binary search, whose first try works unless a bundle needs its parts raised.
   var untried: Int = goal
   var attempt = untried
@@ -141,10 +136,10 @@ fn Problem.bring_down(self, edit prices: List<Price>, item: Size, goal: Price) {
     if @can_settle(edit trial, item) {
       prices = trial
     } else {
-      untried = rounding.up(attempt + 1, @endings)
+      untried = rounding.up(attempt + 1, endings)
     }
 
-    attempt = rounding.down((untried + prices[item]) / 2, @endings)
+    attempt = rounding.down((untried + prices[item]) / 2, endings)
   }
 }
 
@@ -162,7 +157,7 @@ fn Problem.cause(self, prices: [Price], item: Size) -> Link? {
   }
 
   var stepped_back = copy prices
-  stepped_back[item] = rounding.down(price - 1, @endings)
+  stepped_back[item] = rounding.down(price - 1, @windows[item].endings)
   at = @resting_on[item].first_where(at => not @links[at].holds(stepped_back))
     else panic("a price stays raised only to hold up a ceiling")
   @links[at]

@@ -2,21 +2,20 @@ import ./family { Item, Rule }
 import ./links { links_of }
 import ./samples { bundle, pack }
 
-const usual: Endings = [49, 99]
-
 // Each item prefers its own price, and may move by `steps` of 50 cents.
 fn window(item: Item, steps: Int) -> Window {
   Window {
     lowest: max(item.price - 50 * steps, 1),
     preferred: item.price,
     highest: item.price + 50 * steps,
+    endings: [49, 99],
   }
 }
 
 fn pinned(item: Item, steps: Int) -> Window { Window { ..window(item, steps), lowest: item.price } }
 
 fn outcome(items: [Item], windows: List<Window>) -> List<(Int, Rule?)> {
-  repair(links_of(items), windows, usual).map(each => (Int(each.price), each.cause?.rule))
+  repair(links_of(items), windows).map(each => (Int(each.price), each.cause?.rule))
 }
 
 test "the large box comes down, and if it can't, the small one goes up" {

@@ -1,18 +1,21 @@
 // Rounding an amount to a price that has a permitted ending.
 import ./money { Cents }
-import ./policy { Ending, Endings }
+import ./policy { Ending }
+
+// The endings that one price may be given.
+pub type Permitted = List<Ending> where it.size >= 1
 
 pub spec fn ends_well(amount: Int, endings: [Ending]) -> Bool { endings.has(amount.floor_mod(100)) }
 
 // The result is negative if `amount` is less than every ending.
-pub fn down(amount: Cents, endings: Endings) -> Int {
+pub fn down(amount: Cents, endings: Permitted) -> Int {
   claim amount - 100 < result <= amount and ends_well(result, endings)
   claim every skipped in result + 1..amount + 1 { not ends_well(skipped, endings) }
 
   amount - (endings.map(ending => (amount - ending).floor_mod(100)).min() else panic("no endings"))
 }
 
-pub fn up(amount: Cents, endings: Endings) -> Int {
+pub fn up(amount: Cents, endings: Permitted) -> Int {
   claim amount <= result < amount + 100 and ends_well(result, endings)
   claim every skipped in amount..result { not ends_well(skipped, endings) }
 
@@ -20,7 +23,7 @@ pub fn up(amount: Cents, endings: Endings) -> Int {
 }
 
 // A tie goes up, and nothing is rounded to zero.
-pub fn nearest(amount: Cents, endings: Endings) -> Int {
+pub fn nearest(amount: Cents, endings: Permitted) -> Int {
   claim 1 <= result <= amount + 100 and ends_well(result, endings)
   claim every other: Int {
     if other >= 1 and other != result and ends_well(other, endings) {
