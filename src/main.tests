@@ -510,6 +510,18 @@ test "whatever fails, a family changes whole or not at all, and a retry does not
   })
 }
 
+test "a retry of a repricing that was saved isn't told that it was refused" {
+  with_server(() => {
+    (mia, ned) = open_shop()
+    keyed = ned.with_header("idempotency-key", "once")
+    first = submit(keyed, `{"category":"food","percent":10},{"family":"tea","percent":25}`)
+    expect mia.delete("/families/jam").status() == 204
+
+    again = submit(keyed, `{"category":"food","percent":10},{"family":"tea","percent":25}`)
+    expect again.status() == 201 and again.body == first.body
+  })
+}
+
 // The next two tests find each route by themselves, and copy these requests. They set up two
 // "customers", which here are two teams in the same shop.
 fn set_up_team(name: Str) -> Customer {
