@@ -522,6 +522,54 @@ test "a retry of a repricing that was saved isn't told that it was refused" {
   })
 }
 
+// A write that succeeded, with its idempotency key in the client's headers.
+data Saved { client: TestClient, method: Text, path: Text, body: Text, reply: Reply }
+
+type Retrier { client: TestClient, saved: List<Saved> = [] }
+
+// Makes a write, and then repeats every one so far.
+fn Retrier.write(edit self, method: Str, path: Str, body: Str = "") -> Reply {
+  client = @client.with_header("idempotency-key", "write-{@saved.size}")
+  reply = client.call(method, path, body)
+  expect reply.status() < 300
+  @saved.push(Saved { client, method, path, body, reply })
+
+  catalog = @client.get("/families").body
+  for earlier in @saved {
+    again = earlier.client.call(earlier.method, earlier.path, earlier.body)
+    expect again.status() == earlier.reply.status() and again.body == earlier.reply.body
+  }
+
+  expect @client.get("/families").body == catalog
+  reply
+}
+
+test "each kind of write to the shop gets its first reply again, whatever has changed since" {
+  with_server(() => {
+    var mia = Retrier { client: hire("mia", "manager") }
+    _ = mia.write("PUT", "/policy", `{"endings":[49,95,99],"max_nudge":7}`)
+    for id in ["jam", "tea"] {
+      _ = mia.write("PUT", "/families/{id}", boxes(id, 999, 1499, id))
+    }
+
+    ids = [
+      `"changes":[{"percent":10}]`,
+      `"changes":[{"percent":10}],"endings":[95]`,
+      `"changes":[{"category":"jam","percent":10}]`,
+      `"changes":[{"family":"jam","percent":10}]`,
+      `"changes":[{"sku":"jam-s","percent":10}]`,
+      `"costs":{"jam-s":210}`,
+    ].map(asked => mia.write("POST", "/repricings", "\{\"title\":\"a\",{asked}}").text_at("id"))
+
+    _ = mia.write("POST", "/repricings/{ids[0]}/families/tea/accept")
+    _ = mia.write("POST", "/repricings/{ids[0]}/families/jam/reject")
+    _ = mia.write("PUT", "/policy", `{"endings":[49,99],"max_nudge":0}`)
+    _ = mia.write("DELETE", "/repricings/{ids[0]}")
+    for id in ["jam", "tea"] { _ = mia.write("DELETE", "/families/{id}") }
+    expect mia.client.get("/repricings").int_at("repricings.size") == 5
+  })
+}
+
 // The next two tests find each route by themselves, and copy these requests. They set up two
 // "customers", which here are two teams in the same shop.
 fn set_up_team(name: Str) -> Customer {
