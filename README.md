@@ -51,7 +51,8 @@ The roles are `merchandiser`, `manager` and `admin`, and each may do all that th
 | `DELETE /repricings/:id` | manager | Deletes it with its proposals. Accepted prices stay |
 
 Lists of families and repricings take `?limit=`, and `?from=` with the `next` of the page before. An
-error is `{"error":code,"message":…}`, and a broken pricing rule gets 422.
+error is `{"error":code,"message":…}`, and a broken pricing rule gets 422. A write to the shop that's
+sent again with the same `Idempotency-Key` header gets its first reply, and isn't done twice.
 
 **An item** has either `"pack":{"size":500,"grade":1,"product":"tea"}`, where only the size is
 required and a higher grade is better, or `"bundle":{"small":2,"pot":1}`, which counts packs of the
@@ -129,6 +130,6 @@ Only tested:
   checked on 1,000 families of up to 33 items.
 - The routes and their JSON. Through 600 random steps, the server's catalog matches a manager's own
   copy, which is kept from just what they sent and were shown.
-- Which change applies to which item, races, and crashes.
+- Which change applies to which item, races, retries and crashes.
 - Size. test/full_catalog.py reprices 100,000 items in about a second. The slowest catalog that we
   could contrive (99 grades to a family, every ending, and a 100% nudge) took 29 s of the 120 allowed.

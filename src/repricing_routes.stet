@@ -73,7 +73,8 @@ fn NewRepricing.to_changes(self) -> Changes {
 fn submit(caller: Merchandiser, request: Request, new: NewRepricing) -> Response {
   changes = new.to_changes()
   draft = database.read(request, state => changes.draft(state)) catch Unusable(why) {
-    return unusable(why)
+    // This may be a retry of one that was saved, and only a write knows its first reply.
+    return database.write(request, caller, (_, _) => unusable(why))
   }
 
   database.write(request, caller, (state, tx) => {
