@@ -10,6 +10,15 @@
 - **May a bundle span families?** Not here, since each family is accepted on its own.
 - **What if a cost rises past a price's floor?** Here the catalog never holds such a pair, so the new
   cost is recorded only together with a price that covers it. Until then, floors use the old cost.
+  So if a rise from 6.00 to 9.50 is blocked, a later sale at 8.49 is accepted with no warning. The
+  alternative is to remember the new cost, and hold later repricings to it.
+- **Should an admin be removable?** Here nobody can remove or demote one, not even that admin, so one
+  who leaves keeps full access. The alternative is to rank the admin that `ADMIN_NAME` adds above the
+  others. Until then, give staff the manager's role.
+- **Are bundles of one pack a size ladder?** Not here, so a bundle of 12 cans may go to 13.99 while
+  one of 6 costs 5.99. A multipack is compared only if it's entered as a pack.
+- **May rounding go against the request?** It may here, if `endings` leaves out a price's own: with
+  `[99]`, a cut of 0.01% takes 10.49 to 10.99. The alternative is to round the way that was asked.
 - **Should a blocked family's `needed` be rounded to an ending?** For sizes, grades and bundles it
   isn't, so a manager may read that an item needed 7.98 or less and could go down to 7.50, and wonder
   what stopped it. Saying 7.49 would be clearer, but would change a reply that clients may rely on.
@@ -39,17 +48,17 @@
 - The repair lowers prices where it can, and raises one only where lowering the others wouldn't do.
   If there's a choice, as among a bundle's parts, each item in the family's order is raised as little
   as it can be, so the rise falls on those listed last.
-- Packs of the same size and grade, such as flavors, aren't compared with each other. Nor is a bundle
-  on a size ladder, so enter a multipack as a pack.
+- Packs of the same size and grade, such as flavors, aren't compared with each other.
 - A family that's entered by hand has to keep every rule already. It's refused, and never repaired.
 - A family that an earlier release saved may have a large pack that costs more per unit than a small
   one of a better grade. It keeps its prices until it's next repriced or entered. To find them all,
   submit a change of 0%, and look at the families that are pending or blocked.
 - An ending can't be forbidden while a committed price has it. Reprice with `endings` first.
 - A proposal has to meet the policy as it is when it's accepted. If it doesn't, it stays pending.
+- Only a pending proposal goes stale. A blocked or unchanged one stays so, whatever its family does.
 - A manager may accept their own repricing.
 - A repricing is refused whole if one of its changes or costs covers nothing, or two have one scope.
-- An admin can't remove another admin.
+- A family's id is part of a path, so it can't have a slash, or be `.` or `..`.
 - Prices are 1 to 1,000,000,000 cents, margins are 0 to 99.99%, and changes are −99.99% to 10,000%.
   Percentages have two decimal places, sizes are whole numbers, and names are at most 64 bytes.
 - A family has at most 100 items, and the catalog 10,000 families and 100,000 items. At most 10,000

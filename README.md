@@ -84,12 +84,14 @@ Proved of the stored data, for every route, on the assumption that Stet's store 
 
 - No stored family has a price below its margin floor, or a size, grade or bundle out of order. Unit
   prices are compared without rounding. The check refuses no family that keeps those rules, if its
-  SKUs are distinct and its bundles are made of its packs. Between different grades, unit prices are
-  covered only as a family is entered or accepted, so an older one may still be out of order there.
+  SKUs are distinct and its bundles are made of its packs.
+- One of those rules is proved just as a family is entered or accepted: a larger pack costs no more
+  per unit than a smaller one of a better grade. A family that an earlier release saved may break it.
 - No change to the catalog or the policy leaves a committed price with a forbidden ending.
-- A family changes only by its own `PUT` or `DELETE` route, or as its proposal is accepted, and then
+- A family changes only by `PUT` or `DELETE /families/:id`, or as its proposal is accepted, and then
   to exactly the proposed prices and costs. So submitting, rejecting or deleting a repricing never
-  changes one. Every write is also checked for this as it's saved.
+  changes one. Every write is also checked for this as it's saved. That those two routes change the
+  family in their path, to what was sent, is only tested.
 - No route edits a proposal, or decides one twice.
 
 Proved of the functions that the routes call, for every input on which they don't panic. How the
@@ -103,10 +105,10 @@ routes join them up, and the JSON that's read and sent, are only tested.
 - Pricing a family gives up only if no prices within the nudge, with the endings that each item may
   have, would keep its rules, or if one of them rounds to more than 1,000,000,000 cents. That a
   repricing blocks just those families is only tested.
-- A percentage change is rounded to the nearest permitted price. Rounding never turns a rise into a
-  cut or a cut into a rise, unless the repricing leaves out the price's own ending, and never falls
-  short of a target margin. A lift to the margin floor goes no further than it has to. A nudge may
-  then move the price.
+- A percentage change is rounded to the cent, and then to the nearest permitted price. Rounding never
+  turns a rise into a cut or a cut into a rise, unless the repricing leaves out the price's own
+  ending, and never falls short of a target margin. A lift to the margin floor goes no further than
+  it has to. A nudge may then move the price, even below its target margin, but not below its floor.
 - An item that no change covers keeps its price, unless it's nudged or lifted to its floor. The limit
   on that is measured from its old price, whatever the repricing's endings are.
 - A proposal is drafted from its own family, item for item, and names that family's revision.
@@ -118,7 +120,7 @@ routes join them up, and the JSON that's read and sent, are only tested.
 Checked on every call, and not proved:
 
 - The repair's answer keeps the rules above. That's checked when it's proposed, and again when it's
-  accepted.
+  accepted. That it uses just the repricing's endings is checked when it's proposed.
 - Only a manager changes the catalog or the policy, or decides a proposal. A changed family gets a
   new revision, and no two families share a SKU.
 
