@@ -2,12 +2,6 @@
 
 ## Open questions
 
-- **May a larger pack cost more per unit if it's a better grade?** The spec makes no exception, but
-  here it may. Otherwise a large premium pack couldn't cost more per unit than a small basic one.
-- **What is a nudge measured from?** Here it's a percentage of the rounded price, and a lift to the
-  margin floor counts toward it. So a deep discount that the floor would undo blocks its family.
-- **Is a margin a share of the price or of the cost?** Here it's (price − cost) / price.
-- **May a bundle span families?** Not here, since each family is accepted on its own.
 - **What if a cost rises past a price's floor?** Here the catalog never holds such a pair, so the new
   cost is recorded only together with a price that covers it. Until then, floors use the old cost.
   So if a rise from 6.00 to 9.50 is blocked, a later sale at 8.49 is accepted with no warning. The
@@ -38,6 +32,11 @@
 
 ## Other rules
 
+- A margin is a share of the price: (price − cost) / price.
+- A larger pack of a better grade may cost more per unit than a smaller, plainer one.
+- A bundle's parts are all in its own family, since each family is accepted on its own.
+- A nudge is measured from the rounded price, and a lift to the margin floor counts toward it. So a
+  deep discount that the floor would undo blocks its family.
 - A new shop permits 49 and 99, and a nudge of 5%. On a cheap item that may be less than one step
   between endings, and the item then can't be nudged.
 - A percentage is worked out to the nearest cent, and then goes to the nearest permitted price. Ties
