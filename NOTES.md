@@ -13,9 +13,6 @@
   one of 6 costs 5.99. A multipack is compared only if it's entered as a pack.
 - **May rounding go against the request?** It may here, if `endings` leaves out a price's own: with
   `[99]`, a cut of 0.01% takes 10.49 to 10.99. The alternative is to round the way that was asked.
-- **Should a blocked family's `needed` be rounded to an ending?** For sizes, grades and bundles it
-  isn't, so a manager may read that an item needed 7.98 or less and could go down to 7.50, and wonder
-  what stopped it. Saying 7.49 would be clearer, but would change a reply that clients may rely on.
 
 ## Rules that must always hold
 

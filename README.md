@@ -75,8 +75,8 @@ may also have `costs`, such as `{"small":650}`, which are committed with the new
 **A proposal** is `pending`, `accepted`, `rejected`, `unchanged`, `stale` (the family has changed
 since) or `blocked`. A blocked one has `blocked_by`, which names the rule, the item, the price that
 it `needed` and the `limit` that it couldn't pass. For sizes, grades and bundles, that means that the
-item had to cost `needed` or less, and couldn't cost less than `limit`. Neither is rounded to an
-ending, so `"needed":798,"limit":750` says that no price from 7.50 to 7.98 is permitted.
+item had to cost `needed` or less, and couldn't cost less than `limit`. There `needed` is rounded
+down to an ending that the item may have, and is 0 if there's no such price. `limit` isn't rounded.
 
 ## What's proved, and what isn't
 

@@ -74,6 +74,23 @@ fn boxes(id: Str, small: Int, large: Int, category: Str = "drinks", revision: St
     """
 }
 
+// An item with a floor of 25%. `kind` is its JSON's last member.
+fn item(sku: Str, price: Int, cost: Int, kind: Str) -> Text {
+  "\{\"sku\":\"{sku}\",\"price\":{price},\"cost\":{cost},\"min_margin\":25,{kind}}"
+}
+
+fn pack(sku: Str, price: Int, cost: Int, size: Int = 1) -> Text {
+  item(sku, price, cost, "\"pack\":\{\"size\":{size}}")
+}
+
+fn put_family(client: TestClient, id: Str, items: [Text]) -> Reply {
+  client.put("/families/{id}", "\{\"category\":\"all\",\"items\":[{items.join(",")}]}")
+}
+
+fn enter(client: TestClient, id: Str, items: [Text]) {
+  expect put_family(client, id, items).status() == 201
+}
+
 fn prices(client: TestClient, id: Str) -> (Int, Int) {
   family = client.get("/families/{id}")
   (family.int_at("items.0.price"), family.int_at("items.1.price"))
@@ -166,9 +183,18 @@ test "a repricing shows each adjustment with its cause, and changes no price by 
     blocked = mia.get("{path}/families?status=blocked")
     expect blocked.int_at("families.size") == 1 and blocked.text_at("families.0.family") == "coffee"
     expect blocked.json_at("families.0.blocked_by").starts_with(
-      `{"cause":"unit_price","sku":"coffee-l","related":["coffee-s"],"needed":698,"limit":651,`
+      `{"cause":"unit_price","sku":"coffee-l","related":["coffee-s"],"needed":649,"limit":651,`
     )
     expect prices(ned, "jam") == (999, 1499)
+  })
+}
+
+test "a blocked family is told of a price that it could have" {
+  with_server(() => {
+    root = log_in("root")
+    enter(root, "tea", [pack("small", 399, 100, size: 250), pack("large", 749, 200, size: 500)])
+    expect root.get("{submitted(root, `{"percent":6}`)}/families/tea")
+      .contains(`{"cause":"unit_price","sku":"large","related":["small"],"needed":749,"limit":760,`)
   })
 }
 

@@ -31,8 +31,7 @@ pub data Line {
 pub data Nudge { rule: Rule, related: List<Size> }
 
 // Why a family can't be repriced. The rule needs the item to reach `needed`, and it can't go past
-// `limit`. Either may have a forbidden ending, so `needed` may be within the limit, with no
-// permitted price between them.
+// `limit`, which may have any ending.
 pub data Obstacle { fault: Fault, needed: Int, limit: Int }
 
 // Takes a wish for each item, and returns a line for each. `endings` are the ones to round to,

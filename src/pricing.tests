@@ -28,14 +28,28 @@ test "six percent would make the large box a worse deal than two small ones" {
 
   // 50 cents is a little over 6.25% of 7.99.
   fault = Fault { rule: :unit_price, sku: "large", related: ["small"] }
-  expect change_all(boxes, 6, max_nudge: 6.25) fails Obstacle { fault, needed: 798, limit: 750 }
+  expect change_all(boxes, 6, max_nudge: 6.25) fails Obstacle { fault, needed: 749, limit: 750 }
+}
+
+test "a blocked item's `needed` has an ending that it may have, or is 0 if there's no such price" {
+  policy = Policy { endings: [0, 29, 49, 99], max_nudge: 0 }
+  (cut, same) = (Wish { target: :percent(-50), cost: 0 }, Wish { target: :same, cost: 0 })
+
+  // The large pack may cost 1.48 beside a small one at 0.99, and may have its own ending.
+  sizes = Family([pack("small", 2, 199), pack("large", 3, 229)])
+  expect propose(sizes, [cut, same], policy, [99]) fails Obstacle { needed: 129, .. }
+  raised = Wish { target: :percent(30), cost: 0 }
+  expect propose(sizes, [cut, raised], policy, [99]) fails Obstacle { needed: 99, .. }
+
+  grades = Family([pack("fine", 1, 199, grade: 1), pack("plain", 1, 149)])
+  expect propose(grades, [cut, cut], policy, [each(0, 99)]) fails Obstacle { needed: 0, .. }
 }
 
 test "a family that was saved with a worse deal in it is repaired by its next repricing" {
   saved = family.saved_earlier([pack("fine", 250, 399, grade: 1), pack("plain", 500, 799)])
   wishes = saved.items.map(_ => Wish { target: :percent(0), cost: 0 })
   expect propose(saved, wishes, policy_with(7), usual).map(line => Int(line.price)) == [399, 749]
-  expect propose(saved, wishes, policy_with(5), usual) fails Obstacle { needed: 798, .. }
+  expect propose(saved, wishes, policy_with(5), usual) fails Obstacle { needed: 749, .. }
 }
 
 test "a lift to the margin floor counts as a nudge, and lifts the smaller pack too" {
@@ -239,22 +253,27 @@ fn expect_true_obstacle(obstacle: Obstacle, setting: Setting, policy: Policy) {
     return
   }
 
-  // The item has to come down to `needed`, but has no price from there down to its limit.
+  // The item has to come down to `needed`, which is past its limit.
   expect limit == max(rounded[at] - nudge, floor)
-  expect not permitted[at].any(price => limit <= price <= needed)
+  expect needed < limit
 
   // That's what the rule allows it, at some prices that the related items may have.
   related = fault.related.map(sku => position_of(sku, items))
   expect combinations(related.map(each => choices[each])).any(prices => {
     others =
       List.filled_by(related.size, each => Item { ..items[related[each]], price: prices[each] })
-    most_allowed(fault.rule, items[at], others) == needed
+    most_allowed(fault.rule, items[at], others) is some(most)
+      and highest_up_to(most, permitted[at]) == needed
   })
 
   // And they can't go high enough for it to allow more.
   highest = highest_in_order(items, choices, permitted) else return
   expect most_allowed(fault.rule, items[at], related.map(each => highest[each])) is some(most)
-    and most <= needed
+    and highest_up_to(most, permitted[at]) <= needed
+}
+
+fn highest_up_to(most: Int, permitted: [Price]) -> Int {
+  permitted.last_where(price => price <= most) else return 0
 }
 
 fn position_of(sku: Name, items: [Item]) -> Size {

@@ -14,7 +14,7 @@ pub data Window { lowest: Price, preferred: Price, highest: Price, endings: Perm
   where lowest <= preferred <= highest
 
 // There's no repair, since `link` needs its item to cost `needed` or less, which is below its
-// window.
+// window. That has one of the item's endings, or is 0 if no such price is low enough.
 pub data Conflict { link: Link, needed: Int }
 
 // If `price` isn't the preferred one, `cause` is a link that a step back toward that would break.
@@ -91,7 +91,7 @@ fn Problem.settle(self, edit prices: List<Price>, changed: [Size]) {
         ceiling_rises(link, other, prices)
       }
 
-      if lowered < @windows[link.capped].lowest { fail Conflict { link, needed: ceiling } }
+      if lowered < @windows[link.capped].lowest { fail Conflict { link, needed: max(lowered, 0) } }
       prices[link.capped] = lowered
       if not replace(edit is_queued[link.capped], true) { queue.push_back(link.capped) }
     }

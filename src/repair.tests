@@ -25,7 +25,7 @@ test "the large box comes down, and if it can't, the small one goes up" {
   expect outcome([small, large], [window(small, 9), pinned(large, 9)])
     == [(449, :unit_price), (849, none)]
   expect outcome([small, large], [window(small, 0), window(large, 1)]) fails Conflict {
-    needed: 798,
+    needed: 749,
     ..,
   }
 }
