@@ -342,6 +342,35 @@ test "a repricing's endings don't move an item that none of its changes covers" 
   })
 }
 
+// Each of an item's adjustments, as its cause and the price that it led to.
+fn steps(proposal: Reply, item: Int = 0) -> List<Text> {
+  list = "items.{item}.adjustments"
+  List.filled_by(proposal.int_at("{list}.size"), at => {
+    "{proposal.text_at("{list}.{at}.cause")} {proposal.int_at("{list}.{at}.to")}"
+  })
+}
+
+// Enters a family of one item, and returns what's proposed for it with just the ending 99.
+fn rounded_to_99(client: TestClient, id: Str, price: Int, percent: Str) -> Reply {
+  enter(client, id, [pack(id, price, 10)])
+  change = "\{\"sku\":\"{id}\",\"percent\":{percent}}"
+  reply = client.post("/repricings", "\{\"title\":\"a\",\"endings\":[99],\"changes\":[{change}]}")
+  client.get("/repricings/{reply.text_at("id")}/families/{id}")
+}
+
+test "a repricing's endings don't round a cut to a rise, or a rise to a cut" {
+  with_server(() => {
+    root = log_in("root")
+    expect root.put("/policy", `{"endings":[29,49,79,99],"max_nudge":5}`).status() == 200
+    expect steps(rounded_to_99(root, "tea", 1079, "-2")) == ["request 1057", "ending 999"]
+    expect steps(rounded_to_99(root, "jam", 1029, "1")) == ["request 1039", "ending 1099"]
+    expect steps(rounded_to_99(root, "oil", 1049, "-0.01")) == ["ending 999"]
+    expect steps(rounded_to_99(root, "salt", 1049, "0")) == ["ending 1099"]
+    expect rounded_to_99(root, "gum", 49, "-10")
+      .contains(`"blocked_by":{"cause":"ending","sku":"gum","related":[],"needed":99,"limit":49,`)
+  })
+}
+
 test "a new cost is committed together with a price that covers it" {
   with_server(() => {
     (mia, ned) = open_shop()
