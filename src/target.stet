@@ -38,8 +38,13 @@ pub fn Target.aim(self, item: Item, endings: Endings) -> Aim {
   }
 
   // Nor does it turn a rise into a cut, or a cut into a rise.
-  claim if self is :percent(percent) and rounding.ends_well(item.price, endings) {
-    if percent >= 0 { result.rounded >= item.price } else { result.rounded <= item.price }
+  claim if self is :percent(percent) {
+    (percent <= 0 or result.rounded >= item.price)
+      and (percent >= 0 or result.rounded <= item.price)
+  }
+
+  claim if self == :percent(0) and rounding.ends_well(item.price, endings) {
+    result.rounded == item.price
   }
 
   match self {
