@@ -11,8 +11,9 @@
   others. Until then, give staff the manager's role.
 - **Are bundles of one pack a size ladder?** Not here, so a bundle of 12 cans may go to 13.99 while
   one of 6 costs 5.99. A multipack is compared only if it's entered as a pack.
-- **May rounding go against the request?** It may here, if `endings` leaves out a price's own: with
-  `[99]`, a cut of 0.01% takes 10.49 to 10.99. The alternative is to round the way that was asked.
+- **Is a target margin a cut or a rise?** Here it's neither, and is still rounded up so that the margin
+  is met. So with `[99]`, a margin that asks for 10.57 takes 10.79 to 10.99. The alternative is 9.99,
+  which misses the margin.
 
 ## Rules that must always hold
 
@@ -26,6 +27,7 @@
    family at a time, and to exactly what the manager sent or was shown. An old proposal never
    overwrites newer prices.
 6. Every cent between an old price and a proposed one is shown with its cause.
+7. Rounding never turns a percentage cut into a rise, or a rise into a cut.
 
 ## Other rules
 
@@ -36,8 +38,10 @@
   deep discount that the floor would undo blocks its family.
 - A new shop permits 49 and 99, and a nudge of 5%. On a cheap item that may be less than one step
   between endings, and the item then can't be nudged.
-- A percentage is worked out to the nearest cent, and then goes to the nearest permitted price. Ties
-  go up, and nothing rounds to zero. So a small change may leave a price where it was.
+- A percentage is worked out to the nearest cent, and then goes to the nearest permitted price: for a
+  cut one that's no higher than the old price, and for a rise one that's no lower. Ties go up, and
+  nothing rounds to zero. So a small change may leave a price where it was. A lift or a nudge may
+  then move it either way.
 - A target margin is rounded up to a permitted price.
 - An item that no change covers aims to keep its price, but may be nudged with its family. It's then
   given one of the repricing's endings, or the one that it had.

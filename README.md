@@ -77,6 +77,8 @@ since) or `blocked`. A blocked one has `blocked_by`, which names the rule, the i
 it `needed` and the `limit` that it couldn't pass. For sizes, grades and bundles, that means that the
 item had to cost `needed` or less, and couldn't cost less than `limit`. There `needed` is rounded
 down to an ending that the item may have, and is 0 if there's no such price. `limit` isn't rounded.
+A cut is blocked by `ending` if every price with one of the repricing's endings is above the old one.
+Then `needed` is the lowest such price, and `limit` is the old price.
 
 ## What's proved, and what isn't
 
@@ -103,11 +105,11 @@ routes join them up, and the JSON that's read and sent, are only tested.
   as the category. If it's refused, nothing changes at all. A pending proposal is refused only if its
   prices would break a rule. Rejecting marks a pending proposal as rejected, and changes nothing else.
 - Pricing a family gives up only if no prices within the nudge, with the endings that each item may
-  have, would keep its rules, or if one of them rounds to more than 1,000,000,000 cents. That a
-  repricing blocks just those families is only tested.
-- A percentage change is rounded to the cent, and then to the nearest permitted price. Rounding never
-  turns a rise into a cut or a cut into a rise, unless the repricing leaves out the price's own
-  ending, and never falls short of a target margin. A lift to the margin floor goes no further than
+  have, would keep its rules, if one of them rounds to more than 1,000,000,000 cents, or if a cut has
+  no price to go to. That a repricing blocks just those families is only tested.
+- A percentage change is rounded to the cent, and then to the nearest permitted price that doesn't
+  turn a rise into a cut or a cut into a rise, whatever the repricing's endings are. Rounding
+  never falls short of a target margin. A lift to the margin floor goes no further than
   it has to. A nudge may then move the price, even below its target margin, but not below its floor.
 - An item that no change covers keeps its price, unless it's nudged or lifted to its floor. The limit
   on that is measured from its old price, whatever the repricing's endings are.

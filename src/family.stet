@@ -121,7 +121,7 @@ pub table Rule  | sentence: Str {
   duplicate_sku | "Two items have the same SKU."
   unknown_part  | "Each part of a bundle has to be a pack in the same family."
   margin_floor  | "A price can't be below its margin floor."
-  ending        | "A price has to have one of the shop's endings."
+  ending        | "A price needs a permitted ending. A repricing may permit fewer than the shop."
   unit_price    | "A larger pack can't cost more per unit than a smaller one."
   pack_price    | "A smaller pack can't cost more than a larger one."
   grade         | "A lower grade has to cost less than a better one."

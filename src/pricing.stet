@@ -7,7 +7,7 @@ import ./money { Cents, Cost, Margin, max_price, Price }
 import ./policy { Endings, Policy }
 import ./repair { Conflict, Window }
 import ./rounding { Permitted }
-import ./target { Target }
+import ./target { Aim, goes_its_way, Target }
 
 // What's asked for one item. Its cost may be a new one, which is committed along with its price.
 pub data Wish { target: Target, cost: Cost }
@@ -45,10 +45,8 @@ pub fn propose(family: Family, wishes: [Wish], policy: Policy, endings: Endings)
         and result[at].old_cost == item.cost
         and result[at].cost == wishes[at].cost
         and result[at].target == wishes[at].target
-        and result[at].asked
-          == wishes[at].target.aim(Item { ..item, cost: wishes[at].cost }, endings).asked
-        and result[at].rounded
-          == wishes[at].target.aim(Item { ..item, cost: wishes[at].cost }, endings).rounded
+        and wishes[at].target.aim(Item { ..item, cost: wishes[at].cost }, endings)
+          == Aim { asked: result[at].asked, rounded: result[at].rounded }
     }
   }
 
@@ -69,13 +67,27 @@ pub fn propose(family: Family, wishes: [Wish], policy: Policy, endings: Endings)
     }
   }
 
-  // A family is blocked only if nothing repairs it, or it's asked for a price over the largest.
+  claim if succeeds {
+    every line in result {
+      if line.target is :percent(percent) { goes_its_way(percent, line.old_price, line.rounded) }
+    }
+  }
+
+  // A family is blocked only if nothing repairs it, or it's asked for a price over the largest, or
+  // for a cut that has no price to go to.
   claim every repriced: Family {
     if grants(repriced, family, wishes, policy, endings) { succeeds }
   }
 
   items = List.filled_by(wishes.size, at => Item { ..family.items[at], cost: wishes[at].cost })
-  aims = List.filled_by(items.size, at => wishes[at].target.aim(items[at], endings))
+  aims = List.filled_by(items.size, at => {
+    wishes[at].target.aim(items[at], endings) else fail Obstacle {
+      fault: Fault { rule: :ending, sku: items[at].sku },
+      needed: rounding.up(1, endings),
+      limit: items[at].price,
+    }
+  })
+
   choices =
     List.filled_by(items.size, at => wishes[at].target.endings_for(items[at].price, endings))
   prove every at, item in family.items {
@@ -145,7 +157,8 @@ spec fn grants(
       wished = Item { ..item, cost: wishes[at].cost }
       price = repriced.items[at].price
       identical(repriced.items[at], Item { ..wished, price })
-        and is_reachable(price, wishes[at].target.aim(wished, endings).rounded, policy)
+        and wishes[at].target.aim(wished, endings) is some(aim)
+        and is_reachable(price, aim.rounded, policy)
         and rounding.ends_well(price, wishes[at].target.endings_for(item.price, endings))
     }
 }

@@ -63,6 +63,15 @@ test "a lift to the margin floor counts as a nudge, and lifts the smaller pack t
   expect change_all(items, -12, max_nudge: 5) fails Obstacle { fault, needed: 1849, limit: 1783 }
 }
 
+test "a cut with no price to go to blocks its family, before any floor does" {
+  family = Family([costing(pack("tea", 1, 999), 999), pack("gum", 1, 49, product: "gum")])
+  wishes = family.items.map(item => Wish { target: :percent(-50), cost: item.cost })
+  policy = Policy { endings: [0, 49, 99], max_nudge: 5 }
+  fault = Fault { rule: :ending, sku: "gum" }
+  expect propose(family, wishes, policy, [0, 99]) fails Obstacle { fault, needed: 99, limit: 49 }
+  expect propose(family, wishes, policy, [0]) fails Obstacle { fault, needed: 100, limit: 49 }
+}
+
 test "a price that would be too large blocks its family" {
   items: Items = [pack("yacht", 1, 999_999_999)]
   expect change_all(items, 0, max_nudge: 100)[0].price == 999_999_999
@@ -131,15 +140,21 @@ fn has_margin(price: Int, cost: Int, margin: money.Margin) -> Bool {
 }
 
 fn slowly_rounded(item: Item, target: Target, permitted: [Price]) -> Price {
-  asked: Int = match target {
-    :percent(percent) =>
-      item.price.mul_div(10_000 + percent.units, 10_000, :half_up) else panic("small")
+  percent = match target {
+    :percent(given) => given
     :margin(margin) => return permitted.first_where(price => has_margin(price, item.cost, margin))
       else panic("small")
     :same => return item.price
   }
 
-  permitted.min_by(price => ((price - asked).abs(), -price)) else panic("there are prices")
+  asked = item.price.mul_div(10_000 + percent.units, 10_000, :half_up) else panic("small")
+  permitted
+      .filter(
+        price => not (percent < 0 and price > item.price)
+          and not (percent > 0 and price < item.price)
+      )
+      .min_by(price => ((price - asked).abs(), -price))
+    else panic("no trial's price is under 1.00")
 }
 
 fn combinations(choices: [List<Price>]) -> List<List<Price>> {

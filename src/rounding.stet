@@ -22,14 +22,17 @@ pub fn up(amount: Cents, endings: Permitted) -> Int {
   amount + (endings.map(ending => (ending - amount).floor_mod(100)).min() else panic("no endings"))
 }
 
+// `price` is nearer to `amount` than `other` is, or wins a tie by being no lower.
+pub spec fn is_as_near(price: Int, other: Int, amount: Int) -> Bool {
+  (price - amount).abs() < (other - amount).abs()
+    or ((price - amount).abs() == (other - amount).abs() and price >= other)
+}
+
 // A tie goes up, and nothing is rounded to zero.
 pub fn nearest(amount: Cents, endings: Permitted) -> Int {
   claim 1 <= result <= amount + 100 and ends_well(result, endings)
   claim every other: Int {
-    if other >= 1 and other != result and ends_well(other, endings) {
-      (other - amount).abs() > (result - amount).abs()
-        or (other - amount == amount - result and other < result)
-    }
+    if other >= 1 and ends_well(other, endings) { is_as_near(result, other, amount) }
   }
 
   (below, above) = (down(amount, endings), up(max(amount, 1), endings))

@@ -23,34 +23,49 @@ pub fn Target.endings_for(self, old_price: Price, endings: Endings) -> Permitted
   permitted
 }
 
-pub fn Target.aim(self, item: Item, endings: Endings) -> Aim {
-  claim result.rounded >= 1
-    and rounding.ends_well(result.rounded, @endings_for(item.price, endings))
-  claim if self is :same { result.asked == item.price and result.rounded == item.price }
-  claim if self is :percent(percent) {
-    -5_000 < result.asked * 10_000 - item.price * (10_000 + percent.units) <= 5_000
-      and result.rounded == rounding.nearest(result.asked, endings)
+// Returns none for a cut that has no permitted price to go to.
+pub fn Target.aim(self, item: Item, endings: Endings) -> Aim? {
+  claim (result is none)
+    == (self is :percent(percent)
+      and percent < 0
+      and every price in 1..item.price + 1 { not rounding.ends_well(price, endings) })
+  claim if result is some(aim) {
+    aim.rounded >= 1 and rounding.ends_well(aim.rounded, @endings_for(item.price, endings))
+  }
+
+  claim if self is :same { result == Aim { asked: item.price, rounded: item.price } }
+  claim if self is :percent(percent) and result is some(Aim { asked, rounded }) {
+    -5_000 < asked * 10_000 - item.price * (10_000 + percent.units) <= 5_000 and every other: Int {
+      if other >= 1
+          and rounding.ends_well(other, endings)
+          and goes_its_way(percent, item.price, other) {
+        rounding.is_as_near(rounded, other, asked)
+      }
+    }
   }
 
   // Rounding never takes a target margin away.
-  claim if self is :margin(margin) {
-    (result.rounded - item.cost) * 10_000 >= margin.units * result.rounded
+  claim if self is :margin(margin) and result is some(aim) {
+    (aim.rounded - item.cost) * 10_000 >= margin.units * aim.rounded
   }
 
   // Nor does it turn a rise into a cut, or a cut into a rise.
-  claim if self is :percent(percent) {
-    (percent <= 0 or result.rounded >= item.price)
-      and (percent >= 0 or result.rounded <= item.price)
+  claim if self is :percent(percent) and result is some(aim) {
+    goes_its_way(percent, item.price, aim.rounded)
   }
 
   claim if self == :percent(0) and rounding.ends_well(item.price, endings) {
-    result.rounded == item.price
+    result?.rounded == item.price
   }
 
   match self {
     :percent(percent) => {
       asked = (item.price * (whole + percent.units) + whole / 2) / whole
-      Aim { asked, rounded: rounding.nearest(asked, endings) }
+      var rounded = rounding.nearest(asked, endings)
+      if percent > 0 { rounded = max(rounded, rounding.up(item.price, endings)) }
+      if percent < 0 { rounded = min(rounded, rounding.down(item.price, endings)) }
+      if rounded < 1 { return none }
+      Aim { asked, rounded }
     }
     :margin(margin) => {
       asked = money.lowest_price_with_margin(item.cost, margin)
@@ -58,4 +73,9 @@ pub fn Target.aim(self, item: Item, endings: Endings) -> Aim {
     }
     :same => Aim { asked: item.price, rounded: item.price }
   }
+}
+
+// A rise doesn't end up lower than it began, and a cut doesn't end up higher.
+pub spec fn goes_its_way(percent: Percent, from: Int, to: Int) -> Bool {
+  (percent <= 0 or to >= from) and (percent >= 0 or to <= from)
 }
