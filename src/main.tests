@@ -371,6 +371,48 @@ test "a repricing's endings don't round a cut to a rise, or a rise to a cut" {
   })
 }
 
+fn cans(sku: Str, count: Int, price: Int, cost: Int) -> Text {
+  item(sku, price, cost, "\"bundle\":\{\"can\":{count}}")
+}
+
+fn can_and_six() -> List<Text> { [pack("can", 149, 50), cans("six", 6, 599, 300)] }
+
+test "twelve cans are never made a worse deal than two sixes" {
+  with_server(() => {
+    root = log_in("root")
+    refused = put_family(root, "cola", can_and_six() + [cans("twelve", 12, 1399, 600)])
+    expect refused.status() == 422 and refused.text_at("error") == "unit_price"
+    expect refused.text_at("sku") == "twelve" and refused.json_at("related") == `["six"]`
+    enter(root, "cola", can_and_six() + [cans("twelve", 12, 1149, 600)])
+
+    nudged = root.get("{submitted(root, `{"family":"cola","percent":3}`)}/families/cola")
+    expect nudged.text_at("status") == "unchanged"
+    expect steps(nudged, 2) == ["request 1183", "ending 1199", "unit_price 1149"]
+    expect nudged.json_at("items.2.adjustments.2.related") == `["six"]`
+
+    expect root.get("{submitted(root, `{"sku":"twelve","percent":22}`)}/families/cola").contains(
+      `{"cause":"unit_price","sku":"twelve","related":["six"],"needed":1149,"limit":1330,`
+    )
+  })
+}
+
+test "twelve cans cost no less than six, but equal counts and mixed bundles aren't compared" {
+  with_server(() => {
+    root = log_in("root")
+    refused = put_family(root, "cola", can_and_six() + [cans("twelve", 12, 549, 300)])
+    expect refused.status() == 422 and refused.text_at("error") == "pack_price"
+    enter(
+      root,
+      "cola",
+      can_and_six() + [
+        cans("other six", 6, 649, 300),
+        item("glass", 99, 20, `"pack":{"size":1,"product":"glass"}`),
+        item("party", 1399, 600, `"bundle":{"can":12,"glass":1}`),
+      ],
+    )
+  })
+}
+
 test "a new cost is committed together with a price that covers it" {
   with_server(() => {
     (mia, ned) = open_shop()
