@@ -77,6 +77,24 @@ pub spec fn grades_in_order(a: Item, b: Item) -> Bool {
   }
 }
 
+// Bundles that hold just one SKU, the same one, are a ladder too, and their sizes are their counts.
+// That's true of each new Family, but one that an earlier release saved may break it.
+pub spec fn multipacks_in_order(items: [Item]) -> Bool {
+  every a in items {
+    every b in items { counts_in_order(a, b) }
+  }
+}
+
+spec fn counts_in_order(a: Item, b: Item) -> Bool {
+  if a.kind is :bundle(small) and b.kind is :bundle(large) and small.size == 1 and large.size == 1 {
+    every sku, few in small {
+      if large.get(sku) is some(many) and few < many {
+        b.price * few <= a.price * many and a.price <= b.price
+      }
+    }
+  }
+}
+
 // A bundle costs no more than its parts would, and no less than any one of them.
 pub spec fn bundle_in_order(bundle: Item, items: [Item]) -> Bool {
   if bundle.kind is :bundle(parts) {
@@ -140,7 +158,9 @@ pub data Fault { rule: Rule, sku: Name, related: List<Name> = [] }
 pub fn Family.new(take items: Items) -> Family {
   claim succeeds == is_sound(items)
   claim if succeeds { identical(result.items, items) }
-  claim if succeeds { has_no_worse_deal(result.items) }
+  claim if succeeds {
+    has_no_worse_deal(result.items) and multipacks_in_order(result.items)
+  }
 
   check_shape(items)
   for item in items {
