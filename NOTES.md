@@ -9,8 +9,6 @@
 - **Should an admin be removable?** Here nobody can remove or demote one, not even that admin, so one
   who leaves keeps full access. The alternative is to rank the admin that `ADMIN_NAME` adds above the
   others. Until then, give staff the manager's role.
-- **Are bundles of one pack a size ladder?** Not here, so a bundle of 12 cans may go to 13.99 while
-  one of 6 costs 5.99. A multipack is compared only if it's entered as a pack.
 - **Is a target margin a cut or a rise?** Here it's neither, and is still rounded up so that the margin
   is met. So with `[99]`, a margin that asks for 10.57 takes 10.79 to 10.99. The alternative is 9.99,
   which misses the margin.
@@ -20,7 +18,8 @@
 1. We never sell anything below its margin floor.
 2. Every price in the catalog has one of the shop's endings.
 3. A larger pack of a product never costs more per unit than a smaller one, by any fraction of a
-   cent, unless it's a better grade. Grades and bundles stay in order too.
+   cent, unless it's a better grade. Nor is a larger multipack ever made a worse deal than a smaller
+   one. Grades and bundles stay in order too.
 4. No price is nudged further than we allow. A family that can't be repaired within that keeps all
    of its old prices.
 5. Prices and costs change only when a manager enters a family or accepts its proposal, a whole
@@ -51,8 +50,9 @@
 - Packs of the same size and grade, such as flavors, aren't compared with each other.
 - A family that's entered by hand has to keep every rule already. It's refused, and never repaired.
 - A family that an earlier release saved may have a large pack that costs more per unit than a small
-  one of a better grade. It keeps its prices until it's next repriced or entered. To find them all,
-  submit a change of 0%, and look at the families that are pending or blocked.
+  one of a better grade, or multipacks that are out of order. It keeps its prices until it's next
+  repriced or entered. To find them all, submit a change of 0%, and look at the families that are
+  pending or blocked.
 - An ending can't be forbidden while a committed price has it. Reprice with `endings` first.
 - A proposal has to meet the policy as it is when it's accepted. If it doesn't, it stays pending.
 - Only a pending proposal goes stale. A blocked or unchanged one stays so, whatever its family does.

@@ -67,6 +67,10 @@ same family by SKU. Within a family:
 | `grade` | A better grade of a product costs more, unless its pack is smaller |
 | `bundle_saving`, `bundle_part` | A bundle costs no more than its parts together, and no less than any one |
 
+Bundles that hold just one SKU, the same one, are *multipacks*. They're a size ladder by their counts,
+so `unit_price` and `pack_price` apply between them too. Equal counts and mixed bundles aren't
+compared, and a bundle is compared with no pack but its parts.
+
 **A repricing** has a `title` and `changes`. Each change has a `percent` or a `margin`, for one
 `sku`, `family` or `category`, or for the whole catalog if it names none. The narrowest one wins. It
 may also have `costs`, such as `{"small":650}`, which are committed with the new prices, and
@@ -87,8 +91,9 @@ Proved of the stored data, for every route, on the assumption that Stet's store 
 - No stored family has a price below its margin floor, or a size, grade or bundle out of order. Unit
   prices are compared without rounding. The check refuses no family that keeps those rules, if its
   SKUs are distinct and its bundles are made of its packs.
-- One of those rules is proved just as a family is entered or accepted: a larger pack costs no more
-  per unit than a smaller one of a better grade. A family that an earlier release saved may break it.
+- Two of those rules are proved just as a family is entered or accepted: a larger pack costs no more
+  per unit than a smaller one of a better grade, and multipacks are in order. A family that an
+  earlier release saved may break them.
 - No change to the catalog or the policy leaves a committed price with a forbidden ending.
 - A family changes only by `PUT` or `DELETE /families/:id`, or as its proposal is accepted, and then
   to exactly the proposed prices and costs. So submitting, rejecting or deleting a repricing never
@@ -130,7 +135,7 @@ Only tested:
 
 - No nudge is needless, and each names a true cause. So does `blocked_by`, with its `needed` and
   `limit`. A price is raised only where lowering the others wouldn't do. Those are compared with an
-  exhaustive search, on 55,000 small families that have up to three bundles. The causes are also
+  exhaustive search, on 65,000 small families that have up to four bundles. The causes are also
   checked on 1,000 families of up to 33 items.
 - The routes and their JSON. Through 600 random steps, the server's catalog matches a manager's own
   copy, which is kept from just what they sent and were shown.

@@ -78,7 +78,6 @@ pub spec fn grades_in_order(a: Item, b: Item) -> Bool {
 }
 
 // Bundles that hold just one SKU, the same one, are a ladder too, and their sizes are their counts.
-// That's true of each new Family, but one that an earlier release saved may break it.
 pub spec fn multipacks_in_order(items: [Item]) -> Bool {
   every a in items {
     every b in items { counts_in_order(a, b) }
@@ -113,18 +112,34 @@ spec fn is_sound(items: [Item]) -> Bool {
   }
 }
 
-// A shopper never pays more per unit for a larger pack of a product, unless it's a better grade.
-// That's true of each new Family, but one that an earlier release saved may break it across grades.
+// A shopper never pays more per unit for a larger pack of a product, unless it's a better grade,
+// and multipacks are in order. That's true of each new Family, but one that an earlier release
+// saved may break it across grades or among multipacks.
 pub fn has_no_worse_deal(items: [Item]) -> Bool {
+  claim if result { multipacks_in_order(items) }
+
   items.all(a => items.all(b => not is_worse_deal(b, a)))
 }
 
 fn is_worse_deal(item: Item, other: Item) -> Bool {
+  if multipack_counts(item, other) is some((count, other_count)) {
+    return (count > other_count and item.price * other_count > other.price * count)
+      or (count < other_count and item.price > other.price)
+  }
+
   (:pack(large), :pack(small)) = (item.kind, other.kind) else return false
   large.product == small.product
     and large.size > small.size
     and large.grade <= small.grade
     and item.price * small.size > other.price * large.size
+}
+
+// If both items are bundles of just one SKU, the same one, returns how many of it each has.
+pub fn multipack_counts(a: Item, b: Item) -> (Count, Count)? {
+  (:bundle(first), :bundle(second)) = (a.kind, b.kind) else return none
+  if first.size > 1 or second.size > 1 { return none }
+  for sku, count in first { return (count, try second.get(sku)) }
+  none
 }
 
 // The two have the same packs and bundles, whatever their prices and costs.
@@ -199,6 +214,10 @@ fn check_margin(item: Item) {
 
 fn check_packs(a: Item, b: Item) {
   claim succeeds == (sizes_in_order(a, b) and grades_in_order(a, b) and not is_worse_deal(b, a))
+
+  if multipack_counts(a, b) is some((count, other_count)) and is_worse_deal(b, a) {
+    fail between(if other_count > count { :unit_price } else { :pack_price }, b, a)
+  }
 
   (:pack(first), :pack(second)) = (a.kind, b.kind) else return
   if first.product != second.product or first.size > second.size { return }

@@ -5,7 +5,7 @@ fn broken_rule(items: Items) -> Rule? {
   none
 }
 
-// A family as an earlier release could have saved it, with no check of unit prices across grades.
+// A family as an earlier release could have saved it, with no check across grades or multipacks.
 pub fn saved_earlier(take items: Items) -> Family { Family { items } }
 
 test "a margin may be exactly at its floor" {
@@ -54,6 +54,29 @@ test "a bundle costs between its dearest part and all of its parts" {
   expect broken_rule([tea, pot, bundle("set", parts, each(900, 1100))]) is none
   expect broken_rule([tea, pot, bundle("set", parts, 1101)]) == :bundle_saving
   expect broken_rule([tea, pot, bundle("set", parts, 899)]) == :bundle_part
+}
+
+test "bundles of one SKU are a size ladder, which is compared exactly" {
+  (can, three) = (pack("can", 1, 50), bundle("three", [("can", 3)], 100))
+  expect broken_rule([can, three, bundle("seven", [("can", 7)], each(100, 233))]) is none
+  (price, fault) = each(
+    (234, Fault { rule: :unit_price, sku: "seven", related: ["three"] }),
+    (99, Fault { rule: :pack_price, sku: "three", related: ["seven"] }),
+  )
+  seven = bundle("seven", [("can", 7)], price)
+  expect Family([can, three, seven]) fails fault
+  expect Family([seven, three, can]) fails fault
+}
+
+test "a multipack isn't compared with an equal count, a mixed bundle, or another pack or its bundles" {
+  other = each(
+    bundle("same", [("can", 3)], 150),
+    bundle("mixed", [("can", 6), ("bottle", 1)], 340),
+    bundle("bottles", [("bottle", 6)], 300),
+    pack("keg", 6, 300),
+  )
+  (can, bottle) = (pack("can", 1, 50), pack("bottle", 1, 50))
+  expect broken_rule([can, bottle, bundle("three", [("can", 3)], 100), other]) is none
 }
 
 test "SKUs are distinct, and a bundle is made of the family's packs" {

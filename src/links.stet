@@ -1,7 +1,8 @@
 // A family's ladders and bundles, in the one form that the repair needs: each link is a ceiling on
 // one price, which rises and falls with some other prices.
 import ./family {
-  Family, has_no_worse_deal, have_same_shape, Item, Pack, Parts, prices_of, Quantity, Rule,
+  Family, has_no_worse_deal, have_same_shape, Item, multipack_counts, Pack, Parts, prices_of,
+  Quantity, Rule,
 }
 import ./money { Price }
 
@@ -77,7 +78,14 @@ pub fn links_of(items: [Item]) -> List<Link> {
         (:pack(_), :bundle(parts)) => {
           if parts.has(item.sku) { links.push(at_most(:bundle_part, at, other_at)) }
         }
-        (:bundle(_), _) => {}
+        (:bundle(_), _) => {
+          (count, other_count) = multipack_counts(item, other) else continue
+          are_neighbors = next_sizes[at] == other_count or next_sizes[other_at] == count
+          (pack, other_pack) = (Pack { size: count }, Pack { size: other_count })
+          if between_packs(at, pack, other_at, other_pack, are_neighbors) is some(link) {
+            links.push(link)
+          }
+        }
       }
     }
 
@@ -112,11 +120,11 @@ fn supports_of(parts: Parts, items: [Item]) -> List<Support> {
   supports
 }
 
-// The size one rung up the item's ladder.
+// The size one rung up the item's ladder. A multipack's size is its count.
 fn next_size(item: Item, items: [Item]) -> Quantity? {
-  :pack(pack) = item.kind else return none
-  larger = items.filter_map(other => {
-    :pack(rung) = other.kind else return none
+  larger: List<Quantity> = items.filter_map(other => {
+    if multipack_counts(item, other) is some((count, rung)) and rung > count { return rung }
+    (:pack(pack), :pack(rung)) = (item.kind, other.kind) else return none
     is_above = rung.size > pack.size and rung.grade == pack.grade and rung.product == pack.product
     if is_above { rung.size } else { none }
   })

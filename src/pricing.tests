@@ -52,6 +52,21 @@ test "a family that was saved with a worse deal in it is repaired by its next re
   expect propose(saved, wishes, policy_with(5), usual) fails Obstacle { needed: 749, .. }
 }
 
+test "so is one whose multipacks are out of order, and an earlier proposal for that is refused" {
+  items: Items = [
+    pack("can", 1, 149),
+    bundle("six", [("can", 6)], 599),
+    bundle("twelve", [("can", 12)], 1199),
+  ]
+  saved = family.saved_earlier(items)
+  wishes = items.map(_ => Wish { target: :percent(0), cost: 0 })
+  var lines = propose(saved, wishes, policy_with(5), usual)
+  expect lines.map(line => Int(line.price)) == [149, 599, 1149]
+
+  lines[2] = Line { ..lines[2], price: 1199, nudge: none }
+  expect apply(saved, lines, policy_with(5)) fails Fault { rule: :unit_price, sku: "twelve", .. }
+}
+
 test "a lift to the margin floor counts as a nudge, and lifts the smaller pack too" {
   items: Items = [pack("small", 1, 999), costing(pack("large", 2, 1949), 1440, 20)]
   [small, large] = change_all(items, -12, max_nudge: 10) else panic("two lines")
@@ -344,8 +359,8 @@ fn expect_true_cause(items: [Item], prices: [Price], at: Size, line: Line, permi
     expect related.size == 1
     held_up = related[0]
     holders: List<Item> = match held_up.kind {
-      :bundle(parts) => moved.filter(each => parts.has(each.sku))
-      :pack(_) => [moved[at]]
+      :bundle(parts) if nudge.rule is :bundle_saving => moved.filter(each => parts.has(each.sku))
+      else => [moved[at]]
     }
 
     expect holders.has(moved[at])
@@ -353,7 +368,7 @@ fn expect_true_cause(items: [Item], prices: [Price], at: Size, line: Line, permi
   }
 
   // A bundle can't be checked without all of its parts.
-  if nudge.rule is not :bundle_saving and nudge.rule is not :bundle_part {
+  if (related + [item]).all(each => each.kind is :pack(_)) {
     expect Family(related + [moved[at]]) fails Fault { rule, .. } and rule == nudge.rule
   }
 }
@@ -361,8 +376,7 @@ fn expect_true_cause(items: [Item], prices: [Price], at: Size, line: Line, permi
 // The most that `rule` lets `item` cost beside `others`, from the table in README.md. It's none if
 // the rule doesn't compare the item with exactly those.
 fn most_allowed(rule: Rule, item: Item, others: [Item]) -> Int? {
-  if item.kind is :bundle(parts) {
-    if rule is not :bundle_saving { return none }
+  if item.kind is :bundle(parts) and rule is :bundle_saving {
     if others.map(other => other.sku).sorted() != parts.keys().sorted() { return none }
     return others.sum(part => parts[part.sku] * part.price)
   }
@@ -375,6 +389,14 @@ fn most_allowed(rule: Rule, item: Item, others: [Item]) -> Int? {
       :pack_price if own.grade == its.grade and own.size < its.size => other.price
       :grade if own.grade < its.grade and own.size <= its.size => other.price - 1
       else => none
+    }
+    (:bundle(own), :bundle(its)) if own.size == 1 and own.keys() == its.keys() => {
+      (count, other_count) = (own.values()[0], its.values()[0])
+      match rule {
+        :unit_price if count > other_count => other.price * count / other_count
+        :pack_price if count < other_count => other.price
+        else => none
+      }
     }
     (_, :bundle(parts)) if rule is :bundle_part and parts.has(item.sku) => other.price
     else => none
@@ -462,6 +484,25 @@ fn trial_with_bundles(edit rng: random.Rng) -> Trial {
   }
 }
 
+// Two flavors, and two to four multipacks of them, whose prices are almost proportional to their
+// counts, or almost the same.
+fn trial_with_multipacks(edit rng: random.Rng) -> Trial {
+  endings: Endings = if rng.below(2) == 0 { [49, 99] } else { [99] }
+  policy = Policy { endings, max_nudge: MaxNudge(5 + rng.below(15)) }
+  loop {
+    var items: List<Item> = [pack("cola", 1, 199), pack("lime", 1, 199)]
+    is_flat = rng.below(3) == 0
+    for at in 0..2 + rng.below(3) {
+      count = Count(3 + rng.below(4))
+      price = rounding.up(if is_flat { 500 } else { count * (130 + rng.below(20)) }, endings)
+      items.push(bundle("set {at}", [(items[rng.below(5) / 4].sku, count)], price))
+    }
+
+    rng.shuffle(edit items)
+    return repricing_of(items, policy, edit rng) else continue
+  }
+}
+
 const order_rules: List<Rule> = [:unit_price, :pack_price, :grade, :bundle_saving, :bundle_part]
 
 test "a family is blocked only if nothing repairs it, no nudge is needless, and each reason is true" {
@@ -487,6 +528,17 @@ test "the same holds with several bundles, which have any number of parts and se
     expect verdicts.count(each => each.has(:blocked(rule))) >= 200
     expect verdicts.count(each => each.has(:lowered(rule))) >= 200
     expect verdicts.count(each => each.has(:raised(rule))) >= 200
+  }
+}
+
+test "and on ladders of multipacks" {
+  set_time_limit(120s)
+  var rng = random.new(5)
+  verdicts = List.filled_by(10_000, _ => compare_with_search(trial_with_multipacks(edit rng)))
+  for rule in [Rule.unit_price, :pack_price] {
+    expect verdicts.count(each => each.has(:blocked(rule))) >= 20
+    expect verdicts.count(each => each.has(:lowered(rule))) >= 20
+    expect verdicts.count(each => each.has(:raised(rule))) >= 20
   }
 }
 

@@ -3,7 +3,7 @@
 import ./family { Items }
 import ./money { Price }
 import ./proposal { Review, Signature }
-import ./samples { costing, pack }
+import ./samples { bundle, costing, pack }
 
 fn is_allowed(role: Role, before: State, make_edit: fn(edit State)) -> Bool {
   var after = copy before, tx = saved_state.fake_tx("ann", Moment.epoch(), role.rank)
@@ -60,7 +60,13 @@ test "no price has a forbidden ending, whether the price changes or the policy d
 }
 
 test "a worse deal is never written, but one that's already saved holds up nothing else" {
-  items: Items = [pack("fine", 1, 399, grade: 1), pack("plain", 2, 799)]
+  across_grades: Items = [pack("fine", 1, 399, grade: 1), pack("plain", 2, 799)]
+  multipacks: Items = [
+    pack("can", 1, 149),
+    bundle("six", [("can", 6)], 599),
+    bundle("twelve", [("can", 12)], 1399),
+  ]
+  items = each(across_grades, multipacks)
   cocoa = Listing { category: "drinks", revision: "first", family: family.saved_earlier(items) }
   expect not is_allowed(:manager, State {}, state => state.edit_by_hand("cocoa", cocoa))
 
