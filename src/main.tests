@@ -436,6 +436,101 @@ test "a new cost is committed together with a price that covers it" {
   })
 }
 
+// These two submit a repricing of one SKU, and return its path.
+fn change_by(client: TestClient, sku: Str, percent: Int) -> Text {
+  submitted(client, "\{\"sku\":\"{sku}\",\"percent\":{percent}}")
+}
+
+fn send_cost(client: TestClient, sku: Str, cost: Int, changes: Str = "") -> Text {
+  request = "\{\"title\":\"Cost\",\"costs\":\{\"{sku}\":{cost}},\"changes\":[{changes}]}"
+  "/repricings/{client.post("/repricings", request).text_at("id")}"
+}
+
+fn status_of(client: TestClient, path: Str, family: Str) -> Text {
+  client.get("{path}/families/{family}").text_at("status")
+}
+
+fn accepted_price(client: TestClient, path: Str, family: Str) -> Int {
+  expect accept(client, path, family).status() == 200
+  client.get("/families/{family}").int_at("items.0.price")
+}
+
+// `sender` is the path of the repricing that sent the cost.
+fn expect_held_up(reply: Reply, sku: Str, cost: Int, sender: Str) {
+  expect reply.status() == 409 and reply.text_at("error") == "waiting_cost"
+  expect reply.text_at("sku") == sku and reply.int_at("cost") == cost
+  expect "/repricings/{reply.text_at("repricing")}" == sender
+  expect not reply.text_at("message").is_empty()
+}
+
+test "a cost that was blocked holds up a later sale, but not a rise" {
+  with_server(() => {
+    root = log_in("root")
+    enter(root, "box", [pack("box", 999, 600)])
+    (cost, sale) = (send_cost(root, "box", 950), change_by(root, "box", -15))
+    expect status_of(root, cost, "box") == "blocked"
+    expect root.get("{sale}/families/box").int_at("items.0.new_price") == 849
+    for _ in 0..2 {
+      expect_held_up(accept(root, sale, "box"), "box", 950, cost)
+      expect status_of(root, sale, "box") == "pending"
+      expect root.get("/families/box").int_at("items.0.price") == 999
+      kill()
+      start([])
+    }
+
+    expect accepted_price(root, change_by(root, "box", 5), "box") == 1049
+    expect_held_up(accept(root, change_by(root, "box", -15), "box"), "box", 950, cost)
+    covered = send_cost(root, "box", 950, `{"sku":"box","margin":35}`)
+    expect accepted_price(root, covered, "box") == 1499
+    expect accepted_price(root, change_by(root, "box", -10), "box") == 1349
+  })
+}
+
+test "a cost holds up an earlier sale too, even once it's rejected, until its repricing is deleted" {
+  with_server(() => {
+    root = log_in("root")
+    enter(root, "tin", [pack("tin", 999, 600)])
+    (sale, cost) = (change_by(root, "tin", -15), send_cost(root, "tin", 700))
+    expect status_of(root, cost, "tin") == "pending"
+    expect_held_up(accept(root, sale, "tin"), "tin", 700, cost)
+    expect root.post("{cost}/families/tin/reject", "").status() == 200
+    expect_held_up(accept(root, sale, "tin"), "tin", 700, cost)
+
+    expect accepted_price(root, change_by(root, "tin", -5), "tin") == 949
+    deeper = change_by(root, "tin", -10)
+    expect_held_up(accept(root, deeper, "tin"), "tin", 700, cost)
+    expect root.delete(cost).status() == 204
+    expect accepted_price(root, deeper, "tin") == 849
+  })
+}
+
+test "the newest cost counts, and entering the family ends the wait" {
+  with_server(() => {
+    root = log_in("root")
+    enter(root, "jar", [pack("jar", 999, 600)])
+    (slip, cost) = (send_cost(root, "jar", 9500), send_cost(root, "jar", 950))
+    sale = change_by(root, "jar", -15)
+    expect_held_up(accept(root, sale, "jar"), "jar", 950, cost)
+    expect root.delete(cost).status() == 204
+    expect_held_up(accept(root, sale, "jar"), "jar", 9500, slip)
+
+    as_it_is = root.get("/families/jar").body.replace(`"id":"jar",`, "")
+    expect root.put("/families/jar", as_it_is).status() == 200
+    expect accepted_price(root, change_by(root, "jar", -15), "jar") == 849
+  })
+}
+
+test "committing a cost ends the wait of older ones for good" {
+  with_server(() => {
+    root = log_in("root")
+    enter(root, "pot", [pack("pot", 999, 600)])
+    (_, cost) = (send_cost(root, "pot", 9500), send_cost(root, "pot", 620))
+    expect accepted_price(root, cost, "pot") == 999
+    expect root.delete(cost).status() == 204
+    expect accepted_price(root, change_by(root, "pot", -15), "pot") == 849
+  })
+}
+
 // The next test keeps its own copy of the shop, from just what a client sends and is shown.
 
 // `amounts` has each item's price and cost. `version` is the step that last changed the family.
