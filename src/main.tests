@@ -531,7 +531,7 @@ test "committing a cost ends the wait of older ones for good" {
   })
 }
 
-// The next test keeps its own copy of the shop, from just what a client sends and is shown.
+// The next two tests keep their own copy of the shop, from just what a client sends and is shown.
 
 // `amounts` has each item's price and cost. `version` is the step that last changed the family.
 data Shelf { category: Text, amounts: List<(Int, Int)>, version: Int = 0 }
@@ -539,7 +539,19 @@ data Shelf { category: Text, amounts: List<(Int, Int)>, version: Int = 0 }
 // A proposal as it was first shown, and its family's version at the time.
 data Offer { path: Text, id: Text, amounts: List<(Int, Int)>, version: Int, status: Text }
 
-type ShopModel { shelves: Map<Text, Shelf> = Map(), offers: List<Offer> = [], step: Int = 0 }
+// A cost that the repricing at `path` sent for item `at` of the family `id`.
+data SentCost { path: Text, id: Text, at: Size, cost: Int }
+
+type ShopModel {
+  shelves: Map<Text, Shelf> = Map(),
+  offers: List<Offer> = [],
+  waiting: List<SentCost> = [],  // The newest is last.
+  step: Int = 0,
+}
+
+fn sku_at(id: Str, at: Size) -> Text {
+  if at == 0 { "{id}-s" } else { "{id}-l" }
+}
 
 const shelf_ids: List<Text> = ["coffee", "jam", "tea"]
 
@@ -555,24 +567,45 @@ fn ShopModel.enter(edit self, client: TestClient, id: Str, category: Str, small:
   reply = client.put("/families/{id}", boxes(id, small, 1499, category, revision.map(it => it[..])))
   expect reply.status() == if revision is none { 201 } else { 200 }
   @shelves[id] = Shelf { category, amounts: [(small, 200), (1499, 400)], version: @step }
+  @waiting.retain(sent => sent.id != id)
 }
 
-fn ShopModel.submit(edit self, client: TestClient, id: Str, percent: Int, cost: Int) {
+fn ShopModel.delete_family(edit self, client: TestClient, id: Str) {
+  was_there = @shelves.swap_remove(id) is not none
+  expect client.delete("/families/{id}").status() == if was_there { 204 } else { 404 }
+  @waiting.retain(sent => sent.id != id)
+}
+
+fn ShopModel.delete_repricing(edit self, client: TestClient, at: Size) {
+  Offer { path, id, .. } = copy @offers[at]
+  expect client.delete(path).status() == 204
+  expect accept(client, path, id).status() == 404
+  @offers.retain(offer => offer.path != path)
+  @waiting.retain(sent => sent.path != path)
+}
+
+// Reprices the whole catalog, and sends `costs` for the items of the family `id`, by position.
+fn ShopModel.submit(edit self, client: TestClient, id: Str, percent: Int, costs: Map<Size, Int>) {
+  by_sku = json.encode(Map.of_pairs(costs.map((at, cost) => (sku_at(id, at), cost))))
   request = """
-    \{"title":"Spring","costs":\{"{id}-s":{cost}},"changes":[\{"percent":{percent}}]}
+    \{"title":"Spring","costs":{by_sku},"changes":[\{"percent":{percent}}]}
     """
   reply = client.post("/repricings", request)
   expect reply.status() == if @shelves.has(id) { 201 } else { 422 }
   if not @shelves.has(id) { return }
 
   path = "/repricings/{reply.text_at("id")}"
+  for at, cost in costs { @waiting.push(SentCost { path, id, at, cost }) }
   for family, shelf in @shelves {
     shown = client.get("{path}/families/{family}")
     status = shown.text_at("status")
     amounts = if status == "blocked" { [] } else { amounts_in(shown, "new_") }
     if status != "blocked" {
       expect amounts_in(shown, "old_") == shelf.amounts
-      expect amounts[0].1 == if family == id { cost } else { shelf.amounts[0].1 }
+      for at, (_, old_cost) in shelf.amounts {
+        expect amounts[at].1 == if family == id { costs.get(at) else old_cost } else { old_cost }
+      }
+
       expect status == if amounts == shelf.amounts { "unchanged" } else { "pending" }
     }
 
@@ -580,7 +613,7 @@ fn ShopModel.submit(edit self, client: TestClient, id: Str, percent: Int, cost: 
   }
 }
 
-// Returns the status that the proposal had.
+// Returns the status that the proposal had, or "held up".
 fn ShopModel.decide(edit self, client: TestClient, at: Size, verb: Str) -> Text {
   edit offer = @offers[at]
   is_stale = offer.status == "pending" and @shelves.get(offer.id)?.version != offer.version
@@ -591,10 +624,27 @@ fn ShopModel.decide(edit self, client: TestClient, at: Size, verb: Str) -> Text 
     return status
   }
 
+  for item, (price, _) in offer.amounts {
+    sent = @waiting.last_where(sent => sent.id == offer.id and sent.at == item) else continue
+    is_at_a_loss = (price - sent.cost) * 100 < 20 * price
+    if verb == "accept" and price < @shelves[offer.id].amounts[item].0 and is_at_a_loss {
+      expect_held_up(reply, sku_at(offer.id, item), sent.cost, sent.path)
+      return "held up"
+    }
+  }
+
   offer.status = "{verb}ed"
   expect reply.text_at("status") == offer.status
   if verb == "accept" {
     @shelves[offer.id] = Shelf { ..@shelves[offer.id], amounts: offer.amounts, version: @step }
+
+    // Going from the newest, drop each cost that's now committed, and the ones before it.
+    var committed = Set<Size>()
+    for place, sent in reverse copy @waiting {
+      if sent.id != offer.id { continue }
+      if sent.path == offer.path { committed.add(sent.at) }
+      if committed.has(sent.at) { _ = @waiting.remove(place) }
+    }
   }
 
   status
@@ -620,29 +670,59 @@ test "whatever a manager does, the catalog has just what was entered, or was sho
       recent = Size.of(model.offers.size - 1 - rng.below(6))
       match (rng.below(20), recent) {
         (0..=2, _) => model.enter(mia, id, "aisle {rng.below(3)}", 799 + 50 * rng.below(5))
-        (3, _) => {
-          was_there = model.shelves.swap_remove(id) is not none
-          expect mia.delete("/families/{id}").status() == if was_there { 204 } else { 404 }
-        }
+        (3, _) => model.delete_family(mia, id)
         (4, _) => {
           kill()
           start([])
         }
-        (5, some(at)) => {
-          path = copy model.offers[at].path
-          expect mia.delete(path).status() == 204
-          expect accept(mia, path, model.offers[at].id).status() == 404
-          model.offers.retain(offer => offer.path != path)
-        }
+        (5, some(at)) => model.delete_repricing(mia, at)
         (6..=7, some(at)) => statuses.add(model.decide(mia, at, "reject"))
         (8..=14, some(at)) => statuses.add(model.decide(mia, at, "accept"))
-        else => model.submit(mia, id, percent: 10 * rng.below(4) - 10, cost: 100 * rng.below(10))
+        else =>
+          model.submit(mia, id, 10 * rng.below(4) - 10, Map.of_pairs([(0, 100 * rng.below(10))]))
       }
 
       model.expect_same_as(mia)
     }
 
     for status in Status.all { expect statuses.has(status.name) }
+  })
+}
+
+test "however costs and sales are mixed, a sale is held up just if a waiting cost forbids it" {
+  set_time_limit(120s)
+  with_server(() => {
+    mia = hire("mia", "manager")
+    var model = ShopModel {}, rng = random.new(2), outcomes = Map<Text, Int>()
+    for step in 0..1_500 {
+      model.step = step
+      id = shelf_ids[rng.below(2)]
+      recent = Size.of(model.offers.size - 1 - rng.below(4))
+      match (rng.below(40), recent, model.shelves.get(id)) {
+        (0, _, _) | (_, _, none) => model.enter(mia, id, "aisle", 999)
+        (1, _, _) => model.delete_family(mia, id)
+        (2..=5, some(_), _) => model.delete_repricing(mia, rng.below(model.offers.size))
+        (6..=7, some(at), _) => _ = model.decide(mia, at, "reject")
+        (8..=24, some(at), _) => outcomes.increment(model.decide(mia, at, "accept"))
+        (_, _, some(shelf)) => {
+          // A cost is the committed one again, or is near the most that its price could bear.
+          var costs = Map<Size, Int>()
+          for at, (price, cost) in shelf.amounts {
+            match rng.below(8) {
+              0 => costs[at] = cost
+              1..=2 => costs[at] = price * (50 + rng.below(50)) / 100
+              else => {}
+            }
+          }
+
+          model.submit(mia, id, 5 * rng.below(7) - 20, costs)
+        }
+      }
+
+      model.expect_same_as(mia)
+    }
+
+    expect outcomes["held up"] >= 30 and outcomes["pending"] >= 30
   })
 }
 
