@@ -103,7 +103,8 @@ fn save(manager: Manager, request: Request, id: Name, sent: FamilyBody) -> Respo
       return refusal(Fault { rule: :duplicate_sku, sku })
     }
 
-    listing = Listing { category: sent.category, revision: tx.new_id(), family }
+    revision = tx.new_id()
+    listing = Listing { category: sent.category, revision, family, entered: revision }
     state.edit_by_hand(id, listing)
     http.json_of(if sent.revision is none { 201 } else { 200 }, view(id, listing))
   })

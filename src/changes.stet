@@ -1,11 +1,10 @@
 // The changes that a merchandiser submits, and the proposals that they lead to across the catalog.
-import server/store
 import ./family { Item, Name }
 import ./money { Cost }
 import ./policy { Ending, Endings, Policy }
 import ./pricing { Obstacle, Wish }
 import ./proposal { Plan, Proposal }
-import ./state { Listing, State }
+import ./state { Listing, Proposals, State }
 import ./target { Target }
 
 pub type Scope = catalog | category(Name) | family(Name) | sku(Name)
@@ -41,7 +40,7 @@ pub type Draft {
 }
   claim every (_, proposal) in @proposals { proposal.review is none }
 
-pub fn Draft.add_to(self, edit saved: store.Table<(Text, Name), Proposal>, repricing: Str) {
+pub fn Draft.add_to(self, edit saved: Proposals, repricing: Str) {
   // No proposal is replaced, and none of the new ones has been decided.
   claim every key: (Text, Name) {
     if (old saved).row(key) is none {
@@ -85,7 +84,8 @@ pub fn Changes.draft(self, state: State) -> Draft {
       Plan.blocked(obstacle)
     }
 
-    draft.proposals.push((id, Proposal { revision: listing.revision, plan }))
+    costs = Map.of_pairs(items.filter_map(item => (item.sku, try @costs.get(item.sku))))
+    draft.proposals.push((id, Proposal { revision: listing.revision, plan, costs }))
     draft.item_count += items.size
   }
 

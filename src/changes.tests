@@ -45,6 +45,13 @@ test "a blocked family doesn't hold up the others" {
   expect proposed(changes) == [("coffee", []), ("tea", [1099, 1649])]
 }
 
+test "each proposal keeps the costs that were sent for its family, even if it's blocked" {
+  costs: Map<Name, Cost> = Map.of_pairs([("jam-l", 9_000), ("tea-s", 0)])
+  draft = Changes { ..by_percent([(:catalog, 10)]), costs }.draft(shop())
+  expect draft.proposals[1].1.plan is :blocked(_)
+  expect draft.proposals.map(((_, proposal)) => proposal.costs.keys()) == [[], ["jam-l"], ["tea-s"]]
+}
+
 test "a scope has to cover something" {
   scope = each(Scope.category("tea"), Scope.family("drinks"), Scope.sku("tea"))
   expect proposed(by_percent([(scope, 10)])) fails Unusable.empty_scope(scope)

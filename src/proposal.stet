@@ -1,6 +1,8 @@
 // A repricing, and what it proposes for each family.
 import json { Json }
 import server/saved_state { Tx }
+import ./family { Name }
+import ./money { Cost }
 import ./policy { Policy }
 import ./pricing { Line, Obstacle }
 
@@ -20,8 +22,14 @@ pub data Repricing { title: Title, submitted: Signature, policy: Policy, item_co
 // A priced plan has a line for each of the family's items, in their order.
 pub type Plan = priced(List<Line>) | blocked(Obstacle)
 
-// `revision` is the family's revision that the plan was made from.
-pub data Proposal { revision: Text, plan: Plan, review: Review? = none }
+// `revision` is the family's revision that the plan was made from. `costs` has those that the
+// repricing sent for the family, by SKU, even if the plan is blocked.
+pub data Proposal {
+  revision: Text,
+  plan: Plan,
+  review: Review? = none,
+  costs: Map<Name, Cost> = Map(),
+}
 
 pub data Review { is_accepted: Bool, signed: Signature }
 

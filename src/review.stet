@@ -48,7 +48,9 @@ pub fn accept(edit state: State, repricing: Str, id: Name, signed: Signature, re
     else fail NotPending { status }
 
   family = pricing.apply(current.family, lines, state.policy)
-  state.catalog.put(id, Listing { ..current, revision, family })
+  var repriced = Listing { ..current, revision, family }
+  repriced.commit_costs(proposal.costs.keys(), repricing)
+  state.catalog.put(id, repriced)
   proposal.review = Review { is_accepted: true, signed }
   state.proposals.put((repricing, id), proposal)
 }

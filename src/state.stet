@@ -9,7 +9,21 @@ import ./proposal { Proposal, Repricing, Status }
 
 // A family in the catalog, with its committed prices. Each change gives it a new `revision`, so
 // that whoever worked from the old one can be told.
-pub data Listing { category: Name, revision: Text, family: Family }
+pub data Listing {
+  category: Name,
+  revision: Text,
+  family: Family,
+  entered: Text = "",  // Its revision when it was last entered by hand.
+  // By SKU, the repricing whose cost was last committed since.
+  cost_senders: Map<Name, Text> = Map(),
+}
+
+// A cost for this SKU waits only if the id of the repricing that sent it sorts after this one.
+pub fn Listing.costs_settled(self, sku: Name) -> Str { @cost_senders.get(sku) else @entered }
+
+pub fn Listing.commit_costs(edit self, skus: [Name], repricing: Str) {
+  for sku in skus { @cost_senders[sku] = repricing }
+}
 
 pub data ListingIndexes { sku: store.Index<Text>, category: store.Index<Text> }
 
@@ -20,11 +34,23 @@ pub ListingIndexes is store.Indexes<Name, Listing> {
   }
 }
 
+// By repricing and family.
+pub type Proposals = store.Table<(Text, Name), Proposal, store.InMemory, ProposalIndexes>
+
+// `with_costs` finds those of a family's proposals that came with costs.
+pub data ProposalIndexes { with_costs: store.Index<Text> }
+
+pub ProposalIndexes is store.Indexes<(Text, Name), Proposal> {
+  fn add_keys(edit self, key: (Text, Name), proposal: Proposal) {
+    if not proposal.costs.is_empty() { @with_costs.add(key.1) }
+  }
+}
+
 pub type State {
   pub policy: Policy = first_policy,
   pub catalog: store.Table<Name, Listing, store.InMemory, ListingIndexes> = store.Table(),
   pub repricings: store.Table<Text, Repricing> = store.Table(),
-  pub proposals: store.Table<(Text, Name), Proposal> = store.Table(),  // by repricing and family
+  pub proposals: Proposals = store.Table(),
   last_hand_edit: HandEdit? = none,
 }
 
