@@ -2,10 +2,6 @@
 
 ## Open questions
 
-- **What if a cost rises past a price's floor?** Here the catalog never holds such a pair, so the new
-  cost is recorded only together with a price that covers it. Until then, floors use the old cost.
-  So if a rise from 6.00 to 9.50 is blocked, a later sale at 8.49 is accepted with no warning. The
-  alternative is to remember the new cost, and hold later repricings to it.
 - **Should an admin be removable?** Here nobody can remove or demote one, not even that admin, so one
   who leaves keeps full access. The alternative is to rank the admin that `ADMIN_NAME` adds above the
   others. Until then, give staff the manager's role.
@@ -15,7 +11,7 @@
 
 ## Rules that must always hold
 
-1. We never sell anything below its margin floor.
+1. We never sell anything below its margin floor, at its committed cost.
 2. Every price in the catalog has one of the shop's endings.
 3. A larger pack of a product never costs more per unit than a smaller one, by any fraction of a
    cent, unless it's a better grade. Nor is a larger multipack ever made a worse deal than a smaller
@@ -27,6 +23,7 @@
    overwrites newer prices.
 6. Every cent between an old price and a proposed one is shown with its cause.
 7. Rounding never turns a percentage cut into a rise, or a rise into a cut.
+8. Accepting never cuts a price to below its floor at its waiting cost.
 
 ## Other rules
 
@@ -55,6 +52,12 @@
   pending or blocked.
 - An ending can't be forbidden while a committed price has it. Reprice with `endings` first.
 - A proposal has to meet the policy as it is when it's accepted. If it doesn't, it stays pending.
+- A proposal that the policy and a waiting cost both forbid gets the policy's 422.
+- A cost is committed only by accepting the proposal that it came with. One that equals the committed
+  cost waits too, even if its proposal is `unchanged`, so sending it overrides an older slip.
+- A repricing is as new as the moment that it's saved. So if its family is entered by hand while it's
+  being worked out, its proposal is stale, but its costs wait.
+- Costs that were sent to a release without waiting costs don't wait.
 - Only a pending proposal goes stale. A blocked or unchanged one stays so, whatever its family does.
 - A manager may accept their own repricing.
 - A repricing is refused whole if one of its changes or costs covers nothing, or two have one scope.

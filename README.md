@@ -48,7 +48,7 @@ The roles are `merchandiser`, `manager` and `admin`, and each may do all that th
 | `GET /repricings`, `/repricings/:id` | any | Lists repricings, or counts one's proposals by status |
 | `GET /repricings/:id/families`, `…/:family` | any | Shows the proposals. The list takes `?status=` |
 | `POST …/:family/accept`, `…/:family/reject` | manager | Decides one pending proposal |
-| `DELETE /repricings/:id` | manager | Deletes it with its proposals. Accepted prices stay |
+| `DELETE /repricings/:id` | manager | Deletes it with its proposals. Accepted prices stay, and its costs stop waiting |
 
 Lists of families and repricings take `?limit=`, and `?from=` with the `next` of the page before. An
 error is `{"error":code,"message":…}`, and a broken pricing rule gets 422. A write to the shop that's
@@ -75,6 +75,13 @@ compared, and a bundle is compared with no pack but its parts.
 `sku`, `family` or `category`, or for the whole catalog if it names none. The narrowest one wins. It
 may also have `costs`, such as `{"small":650}`, which are committed with the new prices, and
 `endings`, to round to just some of the shop's. An item that no change covers isn't rounded.
+
+**A cost waits** from when it's sent until it or a newer one for that SKU is committed, its repricing
+is deleted, or its family is entered or deleted by hand. Rejecting its proposal doesn't end the wait,
+and of several the newest counts. Proposals are worked out without it, but accepting one is refused if
+that would lower a price and leave it below its floor at the waiting cost. The reply is 409
+`waiting_cost`, with the first such item's `sku`, that `cost` and the `repricing` that sent it. The
+proposal stays pending.
 
 **A proposal** is `pending`, `accepted`, `rejected`, `unchanged`, `stale` (the family has changed
 since) or `blocked`. A blocked one has `blocked_by`, which names the rule, the item, the price that

@@ -744,6 +744,23 @@ test "when managers race to change one family, exactly one of them does" {
   })
 }
 
+test "a sale that races with a cost is accepted before it, or held up by it" {
+  with_server(() => {
+    (mia, ned) = open_shop()
+    sale = change_by(ned, "jam-s", -15)
+    replies = simulate(only: [], () => tasks.map_index(2, i => match i {
+      0 => accept(mia, sale, "jam")
+      else => ned.post("/repricings", `{"title":"Cost","costs":{"jam-s":950}}`)
+    }))
+
+    // Whichever came first, the cost now waits.
+    cost = "/repricings/{replies[1].text_at("id")}"
+    if replies[0].status() != 200 { expect_held_up(replies[0], "jam-s", 950, cost) }
+    expect prices(ned, "jam").0 == if replies[0].status() == 200 { 849 } else { 999 }
+    expect_held_up(accept(mia, change_by(ned, "jam-s", -6), "jam"), "jam-s", 950, cost)
+  })
+}
+
 test "an ending isn't forbidden just as a price that has it is accepted" {
   with_server(() => {
     (mia, ned) = open_shop()

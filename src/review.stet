@@ -1,13 +1,15 @@
 // A manager's decision on one family's proposal.
-import ./family { has_no_worse_deal, Name }
+import ./family { Family, has_no_worse_deal, Name }
 import ./pricing { can_apply, has_prices_of, is_within_nudge }
 import ./proposal { Proposal, Review, Signature, Status }
 import ./state { Listing, State }
+import ./waiting { covers_waiting_costs, first_uncovered }
 
 pub data NoSuchProposal {}
 pub data NotPending { status: Status }
 
-// Commits the proposal's prices. It also fails with a Fault if the policy no longer allows them.
+// Commits the proposal's prices. It also fails with a Fault if the policy no longer allows them,
+// and with a WaitingCost that one of them would be cut too low for.
 pub fn accept(edit state: State, repricing: Str, id: Name, signed: Signature, revision: Str) {
   claim if fails { identical(state, old state) }
   claim state.catalog.differs_only_at(old state.catalog, id)
@@ -23,6 +25,7 @@ pub fn accept(edit state: State, repricing: Str, id: Name, signed: Signature, re
       and state.catalog.row(id) is some(now)
       and has_prices_of(now.family, was.family, lines)
       and has_no_worse_deal(now.family.items)
+      and covers_waiting_costs(now.family, (old state).proposals, id, was)
       and now.category == was.category
       and now.revision == revision
       and every line in lines { is_within_nudge(line, state.policy) }
@@ -32,12 +35,30 @@ pub fn accept(edit state: State, repricing: Str, id: Name, signed: Signature, re
     is_decided(state, old state, repricing, id, Review { is_accepted: true, signed })
   }
 
-  // An open proposal is refused only if its prices would break a rule.
+  // It ends the wait of the costs that came with it and of older ones for their items, and no
+  // others.
+  claim if succeeds {
+    (old state).proposals.row((repricing, id)) is some(proposal)
+      and (old state).catalog.row(id) is some(was)
+      and state.catalog.row(id) is some(now)
+      and every sku: Name {
+        now.costs_settled(sku)
+          == if proposal.costs.has(sku) { repricing } else { was.costs_settled(sku) }
+      }
+  }
+
+  // An open proposal is refused only if its prices would break a rule, or a waiting cost forbids
+  // one.
   claim if (old state).proposals.row((repricing, id)) is some(proposal)
       and (old state).catalog.row(id) is some(was)
       and proposal.is_open(was.revision)
       and proposal.plan is :priced(lines)
-      and can_apply(was.family, lines, (old state).policy) {
+      and can_apply(was.family, lines, (old state).policy)
+      and every repriced: Family {
+        if has_prices_of(repriced, was.family, lines) {
+          covers_waiting_costs(repriced, (old state).proposals, id, was)
+        }
+      } {
     succeeds
   }
 
@@ -48,6 +69,8 @@ pub fn accept(edit state: State, repricing: Str, id: Name, signed: Signature, re
     else fail NotPending { status }
 
   family = pricing.apply(current.family, lines, state.policy)
+  if first_uncovered(family, state.proposals, id, current) is some(waiting) { fail waiting }
+
   var repriced = Listing { ..current, revision, family }
   repriced.commit_costs(proposal.costs.keys(), repricing)
   state.catalog.put(id, repriced)

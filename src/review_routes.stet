@@ -1,5 +1,6 @@
 // The routes by which a manager decides on a repricing, one family at a time.
 import error
+import json { Json }
 import server/http { Request, Response }
 import server/verbs { Verbs }
 import ./access { Manager }
@@ -9,6 +10,7 @@ import ./refusals { refusal }
 import ./review { NoSuchProposal, NotPending }
 import ./state { database, State }
 import ./views
+import ./waiting { WaitingCost }
 
 pub fn add_routes(edit router: http.Router<Text>) {
   router.write("POST /repricings/:id/families/:family/accept", accept)
@@ -23,6 +25,7 @@ fn accept(manager: Manager, request: Request, id: Str, family: Name) -> Response
         NoSuchProposal(_) => fail error.not_found()
         NotPending(refused) => fail conflict(refused)
         Fault(fault) => return refusal(fault)
+        WaitingCost(waiting) => return held_up(waiting)
       }
     }
 
@@ -45,6 +48,14 @@ fn reject(manager: Manager, request: Request, id: Str, family: Name) -> Response
 
 fn conflict(refused: NotPending) -> error.Error {
   error.conflict("This proposal is {refused.status}, and not pending.", code: "{refused.status}")
+}
+
+data HeldUp is Json { error: Text, message: Text, sku: Name, cost: Int, repricing: Text }
+
+fn held_up(waiting: WaitingCost) -> Response {
+  WaitingCost { sku, cost, repricing } = waiting
+  message = "This would cut a price to below its margin floor at a cost that's waiting."
+  http.json(409, json.encode(HeldUp { error: "waiting_cost", message, sku, cost, repricing }))
 }
 
 fn decided(state: State, id: Str, family: Name) -> Response {

@@ -6,6 +6,7 @@ import ./family { Family, Fault, has_no_worse_deal, Item, Name }
 import ./policy { Ending, first_policy, Policy }
 import ./pricing { Line }
 import ./proposal { Proposal, Repricing, Status }
+import ./waiting
 
 // A family in the catalog, with its committed prices. Each change gives it a new `revision`, so
 // that whoever worked from the old one can be told.
@@ -199,6 +200,16 @@ pub State is saved_state.Stored {
 
     kept_as_proposed = tx.keeps_rule("accepting commits exactly what was proposed", is_as_proposed)
     proved require kept_as_proposed
+
+    cuts_are_covered = proposals.all_changes(before.proposals, ((_, id), was, now) => {
+      if not is_acceptance(was, now) { return true }
+      (some(earlier), some(later)) = (before.catalog.get(id), catalog.get(id)) else return false
+      waiting.first_uncovered(later.family, before.proposals, id, earlier) is none
+    })
+
+    kept_cuts =
+      tx.keeps_rule("accepting cuts no price below a waiting cost's floor", cuts_are_covered)
+    proved require kept_cuts
 
     // One repricing may cover the whole catalog, and has to be saved in one change.
     tx.guard_rule(

@@ -191,6 +191,17 @@ test "accepting commits the proposed prices and costs, and nothing else" {
   }
 }
 
+test "accepting can't cut a price to below its floor at a waiting cost" {
+  (old_price, cost, may) =
+    each((299, 250, false), (299, 249, true), (249, 250, true), (199, 250, true))
+  var shop = State {}
+  stock(edit shop, "tea", Price(old_price))
+  propose(edit shop, "first")
+  costs: Map<Name, money.Cost> = Map.of_pairs([("tea", money.Cost(cost))])
+  shop.proposals.put(("summer", "tea"), Proposal { revision: "first", plan: :priced([]), costs })
+  expect is_allowed(:manager, shop, state => accept_as(edit state, [proposed_tea])) == may
+}
+
 test "a proposal can't be accepted if it's stale, or in the change that submits it" {
   stale = shop_with_proposal(made_from: "older")
   expect not is_allowed(

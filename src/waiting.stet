@@ -3,8 +3,8 @@
 // A proposal keeps the costs that were sent for its family, so they go when its repricing is
 // deleted. The family's Listing says how far back they've been overtaken. Later ids sort after
 // earlier ones, so nothing has to be removed to end a wait.
-import ./family { Name }
-import ./money { Cost }
+import ./family { Family, has_its_margin, Item, Name }
+import ./money { Cost, lowest_price_with_margin }
 import ./state { Listing, Proposals }
 
 // `repricing` is the id of the one that sent it.
@@ -24,7 +24,7 @@ spec fn cost_from(
 }
 
 // It's the newest of the costs that wait for its item.
-pub spec fn WaitingCost.counts(self, proposals: Proposals, id: Name, listing: Listing) -> Bool {
+spec fn WaitingCost.counts(self, proposals: Proposals, id: Name, listing: Listing) -> Bool {
   cost_from(@repricing, @sku, proposals, id, listing) == @cost and every other: Text {
     if cost_from(other, @sku, proposals, id, listing) is not none { other <= @repricing }
   }
@@ -32,6 +32,12 @@ pub spec fn WaitingCost.counts(self, proposals: Proposals, id: Name, listing: Li
 
 // The cost that counts for each item that has one, by SKU.
 fn waiting_costs(proposals: Proposals, id: Name, listing: Listing) -> Map<Name, WaitingCost> {
+  claim every waiting: WaitingCost {
+    (result.get(waiting.sku) == waiting) == waiting.counts(proposals, id, listing)
+  }
+
+  claim every sku, waiting in result { waiting.sku == sku }
+
   var newest = Map<Name, WaitingCost>()
   for row in proposals.all_with_key(it => it.with_costs, id).reversed() {
     (repricing, _) = row.key()
@@ -45,4 +51,46 @@ fn waiting_costs(proposals: Proposals, id: Name, listing: Listing) -> Map<Name, 
   }
 
   newest
+}
+
+// The item's price is lower than it `was`, and below its floor at this cost.
+spec fn WaitingCost.forbids(self, item: Item, was: Listing) -> Bool {
+  item.sku == @sku
+    and (any earlier in was.family.items { earlier.sku == item.sku and earlier.price > item.price })
+    and not has_its_margin(Item { ..item, cost: @cost })
+}
+
+// No price in `repriced` is cut to below its floor at its waiting cost.
+pub spec fn covers_waiting_costs(
+  repriced: Family,
+  proposals: Proposals,
+  id: Name,
+  was: Listing,
+) -> Bool {
+  every waiting: WaitingCost {
+    if waiting.counts(proposals, id, was) {
+      every item in repriced.items { not waiting.forbids(item, was) }
+    }
+  }
+}
+
+// The waiting cost of the first item that `repriced` would cut to below its floor at that cost.
+pub fn first_uncovered(
+  repriced: Family,
+  proposals: Proposals,
+  id: Name,
+  was: Listing,
+) -> WaitingCost? {
+  claim (result is none) == covers_waiting_costs(repriced, proposals, id, was)
+
+  costs = waiting_costs(proposals, id, was)
+  for item in repriced.items {
+    waiting = costs.get(item.sku) else continue
+    is_cut = was.family.items.any(earlier => earlier.sku == item.sku and earlier.price > item.price)
+    if is_cut and item.price < lowest_price_with_margin(waiting.cost, item.min_margin) {
+      return waiting
+    }
+  }
+
+  none
 }
