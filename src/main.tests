@@ -56,6 +56,32 @@ test "only an admin adds and removes staff, and only a manager sets the policy" 
   })
 }
 
+fn staff_path(name: Str) -> Text {
+  staff = log_in("root").get("/staff")
+  for at in 0..staff.int_at("staff.size") {
+    if staff.text_at("staff.{at}.name") == name { return "/staff/{staff.text_at("staff.{at}.id")}" }
+  }
+
+  panic("they're on the staff")
+}
+
+test "the owner removes an admin who leaves, and nobody makes or removes an owner" {
+  with_server(() => {
+    (root, ann, _) = (log_in("root"), hire("ann", "admin"), hire("bob", "admin"))
+    expect ann.delete(staff_path("bob")).status() == 403
+    expect ann.delete(staff_path("root")).status() == 403
+    for client in [ann, root] {
+      expect client.post("/staff", `{"name":"x","password":"x password","role":"owner"}`).status()
+        == 400
+    }
+
+    expect root.delete(staff_path("ann")).status() == 204
+    expect ann.get("/policy").status() == 401
+    expect root.delete(staff_path("root")).status() == 403
+    expect root.get("/staff").text_at("staff.0.role") == "owner"
+  })
+}
+
 test "a new password replaces the one that the admin chose" {
   with_server(() => {
     ned = hire("ned", "merchandiser")
