@@ -82,6 +82,28 @@ test "the owner removes an admin who leaves, and nobody makes or removes an owne
   })
 }
 
+// This tries every role that there is, so one that's added later has to be removable too.
+test "whatever role someone is given, the first account can remove them, and no peer can" {
+  with_server(() => {
+    (root, roles) = (log_in("root"), Role.all.map(role => role.name))
+    (asker, given) = (each(Role.all), each(roles))
+    client = if asker.name == "owner" { root } else { hire("asker", asker.name) }
+    person = json.object().put("name", "noor").put("password", "noor password").put("role", given)
+    added = client.post("/staff", person.finish()).status()
+    is_admin = asker.name == "admin" or asker.name == "owner"
+    expect added == if not is_admin { 403 } else if given == "owner" { 400 } else { 201 }
+    if given == "owner" { return }
+
+    noor = if added == 201 { log_in("noor") } else { hire("noor", given) }
+    path = staff_path("noor")
+    may_remove = asker.name == "owner" or (asker.name == "admin" and given != "admin")
+    expect client.delete(staff_path("root")).status() == 403
+    expect client.delete(path).status() == if may_remove { 204 } else { 403 }
+    if not may_remove { expect root.delete(path).status() == 204 }
+    expect noor.get("/policy").status() == 401
+  })
+}
+
 test "a new password replaces the one that the admin chose" {
   with_server(() => {
     ned = hire("ned", "merchandiser")
