@@ -2,12 +2,11 @@
 
 ## Open questions
 
-- **Should an admin be removable?** Here nobody can remove or demote one, not even that admin, so one
-  who leaves keeps full access. The alternative is to rank the admin that `ADMIN_NAME` adds above the
-  others. Until then, give staff the manager's role.
 - **Is a target margin a cut or a rise?** Here it's neither, and is still rounded up so that the margin
   is met. So with `[99]`, a margin that asks for 10.57 takes 10.79 to 10.99. The alternative is 9.99,
   which misses the margin.
+- **What if an owner leaves?** No route removes one, not even for another owner, so they keep full
+  access unless they hand over their password to be changed. Give staff the admin's role at most.
 
 ## Rules that must always hold
 

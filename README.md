@@ -34,7 +34,10 @@ comes down a step:
 
 ## Routes
 
-The roles are `merchandiser`, `manager` and `admin`, and each may do all that the ones before it may.
+The roles are `merchandiser`, `manager`, `admin` and `owner`, and each may do all that the ones before
+it may. The account that `ADMIN_NAME` adds is an owner, and only an owner may remove an admin. No route
+makes or removes an owner. An existing shop gets one by starting with a new `ADMIN_NAME`, which no
+account has had, and an `ADMIN_PASSWORD`. Its first account stays an admin.
 
 | Route | Role | What it does |
 |-|-|-|

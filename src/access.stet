@@ -3,11 +3,13 @@ import json { Json }
 import server/http
 import server/verbs
 
-// Each role includes those above it in this table. `rank` is the role as server/members stores it.
+// Each role includes those above it in this table. `rank` is the role as server/members stores it,
+// and that lets staff remove only those who rank below them.
 pub table Role | rank: Int {
   merchandiser | 0
   manager      | 1
   admin        | 2
+  owner        | 3
 }
 
 pub Role is Json

@@ -54,7 +54,10 @@ fn list(_: Admin) -> People {
   People { staff: database.members().list().items.map(person) }
 }
 
-data NewPerson is Json { name: Text, password: Text, role: Role }
+// Nobody could remove an owner, so only `ADMIN_NAME` makes one.
+type StaffRole = Role where it is not :owner, "must be merchandiser, manager or admin"
+
+data NewPerson is Json { name: Text, password: Text, role: StaffRole }
 
 fn add(admin: Admin, request: Request, new: NewPerson) -> Response {
   password = members.hash_password(new.password, database)

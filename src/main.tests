@@ -85,22 +85,34 @@ test "the owner removes an admin who leaves, and nobody makes or removes an owne
 // This tries every role that there is, so one that's added later has to be removable too.
 test "whatever role someone is given, the first account can remove them, and no peer can" {
   with_server(() => {
-    (root, roles) = (log_in("root"), Role.all.map(role => role.name))
-    (asker, given) = (each(Role.all), each(roles))
-    client = if asker.name == "owner" { root } else { hire("asker", asker.name) }
-    person = json.object().put("name", "noor").put("password", "noor password").put("role", given)
+    (root, asker, given) = (log_in("root"), each(Role.all), each(Role.all))
+    client = if asker is :owner { root } else { hire("asker", asker.name) }
+    person =
+      json.object().put("name", "noor").put("password", "noor password").put("role", given.name)
     added = client.post("/staff", person.finish()).status()
-    is_admin = asker.name == "admin" or asker.name == "owner"
-    expect added == if not is_admin { 403 } else if given == "owner" { 400 } else { 201 }
-    if given == "owner" { return }
+    is_admin = asker is :admin or asker is :owner
+    expect added == if not is_admin { 403 } else if given is :owner { 400 } else { 201 }
+    if given is :owner { return }
 
-    noor = if added == 201 { log_in("noor") } else { hire("noor", given) }
+    noor = if added == 201 { log_in("noor") } else { hire("noor", given.name) }
     path = staff_path("noor")
-    may_remove = asker.name == "owner" or (asker.name == "admin" and given != "admin")
+    may_remove = asker is :owner or (asker is :admin and given is not :admin)
     expect client.delete(staff_path("root")).status() == 403
     expect client.delete(path).status() == if may_remove { 204 } else { 403 }
     if not may_remove { expect root.delete(path).status() == 204 }
     expect noor.get("/policy").status() == 401
+  })
+}
+
+test "a shop that has staff gets an owner from a new ADMIN_NAME, but not from one that's in use" {
+  with_server(() => {
+    ann = hire("ann", "admin")
+    start(["ADMIN_NAME=ann", "ADMIN_PASSWORD=ann password"])
+    start(["ADMIN_NAME=olga", "ADMIN_PASSWORD=olga password"])
+    staff = ann.get("/staff")
+    expect staff.text_at("staff.1.role") == "admin" and staff.text_at("staff.2.role") == "owner"
+    expect log_in("olga").delete(staff_path("root")).status() == 403
+    expect log_in("olga").delete(staff_path("ann")).status() == 204
   })
 }
 
