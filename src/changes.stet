@@ -84,7 +84,7 @@ pub fn Changes.draft(self, state: State) -> Draft {
       Plan.blocked(obstacle)
     }
 
-    costs = Map.of_pairs(items.filter_map(item => (item.sku, try @costs.get(item.sku))))
+    costs = items.filter_map(item => (item.sku, try @costs.get(item.sku)))
     draft.proposals.push((id, Proposal { revision: listing.revision, plan, costs }))
     draft.item_count += items.size
   }

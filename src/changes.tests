@@ -49,7 +49,8 @@ test "each proposal keeps the costs that were sent for its family, even if it's 
   costs: Map<Name, Cost> = Map.of_pairs([("jam-l", 9_000), ("tea-s", 0)])
   draft = Changes { ..by_percent([(:catalog, 10)]), costs }.draft(shop())
   expect draft.proposals[1].1.plan is :blocked(_)
-  expect draft.proposals.map(((_, proposal)) => proposal.costs.keys()) == [[], ["jam-l"], ["tea-s"]]
+  expect draft.proposals.map(((_, proposal)) => proposal.costs)
+    == [[], [("jam-l", 9_000)], [("tea-s", 0)]]
 }
 
 test "a scope has to cover something" {

@@ -28,7 +28,8 @@ pub data Proposal {
   revision: Text,
   plan: Plan,
   review: Review? = none,
-  costs: Map<Name, Cost> = Map(),
+  // With a Map, the store would take twice the memory for each row.
+  costs: List<(Name, Cost)> = [],
 }
 
 pub data Review { is_accepted: Bool, signed: Signature }

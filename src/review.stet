@@ -43,7 +43,11 @@ pub fn accept(edit state: State, repricing: Str, id: Name, signed: Signature, re
       and state.catalog.row(id) is some(now)
       and every sku: Name {
         now.costs_settled(sku)
-          == if proposal.costs.has(sku) { repricing } else { was.costs_settled(sku) }
+          == if proposal.costs.any(sent => sent.0 == sku) {
+            repricing
+          } else {
+            was.costs_settled(sku)
+          }
       }
   }
 
@@ -72,7 +76,7 @@ pub fn accept(edit state: State, repricing: Str, id: Name, signed: Signature, re
   if first_uncovered(family, state.proposals, id, current) is some(waiting) { fail waiting }
 
   var repriced = Listing { ..current, revision, family }
-  repriced.commit_costs(proposal.costs.keys(), repricing)
+  repriced.commit_costs(proposal.costs, repricing)
   state.catalog.put(id, repriced)
   proposal.review = Review { is_accepted: true, signed }
   state.proposals.put((repricing, id), proposal)

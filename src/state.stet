@@ -3,6 +3,7 @@ import server/saved_state { Tx }
 import server/store
 import ./access { Role }
 import ./family { Family, Fault, has_no_worse_deal, Item, Name }
+import ./money { Cost }
 import ./policy { Ending, first_policy, Policy }
 import ./pricing { Line }
 import ./proposal { Proposal, Repricing, Status }
@@ -22,8 +23,8 @@ pub data Listing {
 // A cost for this SKU waits only if the id of the repricing that sent it sorts after this one.
 pub fn Listing.costs_settled(self, sku: Name) -> Str { @cost_senders.get(sku) else @entered }
 
-pub fn Listing.commit_costs(edit self, skus: [Name], repricing: Str) {
-  for sku in skus { @cost_senders[sku] = repricing }
+pub fn Listing.commit_costs(edit self, costs: [(Name, Cost)], repricing: Str) {
+  for (sku, _) in costs { @cost_senders[sku] = repricing }
 }
 
 pub data ListingIndexes { sku: store.Index<Text>, category: store.Index<Text> }

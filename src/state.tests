@@ -197,7 +197,7 @@ test "accepting can't cut a price to below its floor at a waiting cost" {
   var shop = State {}
   stock(edit shop, "tea", Price(old_price))
   propose(edit shop, "first")
-  costs: Map<Name, money.Cost> = Map.of_pairs([("tea", money.Cost(cost))])
+  costs: List<(Name, Cost)> = [("tea", Cost(cost))]
   shop.proposals.put(("summer", "tea"), Proposal { revision: "first", plan: :priced([]), costs })
   expect is_allowed(:manager, shop, state => accept_as(edit state, [proposed_tea])) == may
 }

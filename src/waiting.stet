@@ -20,7 +20,7 @@ spec fn cost_from(
 ) -> Cost? {
   if repricing <= listing.costs_settled(sku) { return none }
   proposal = try proposals.row((repricing, id))
-  proposal.costs.get(sku)
+  proposal.costs.first_where(sent => sent.0 == sku)?.1
 }
 
 // It's the newest of the costs that wait for its item.
@@ -42,7 +42,7 @@ fn waiting_costs(proposals: Proposals, id: Name, listing: Listing) -> Map<Name, 
   for row in proposals.all_with_key(it => it.with_costs, id).reversed() {
     (repricing, _) = row.key()
     row.read(proposal => {
-      for sku, cost in proposal.costs {
+      for (sku, cost) in proposal.costs {
         if repricing > (newest.get(sku)?.repricing else listing.costs_settled(sku)) {
           newest[sku] = WaitingCost { sku, cost, repricing }
         }

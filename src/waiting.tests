@@ -15,11 +15,7 @@ fn sent(costs: [(Text, Name, Name, Cost)]) -> Proposals {
   var state = State()
   for (repricing, id, sku, cost) in costs {
     obstacle = Obstacle { fault: Fault { rule: :margin_floor, sku }, needed: 2, limit: 1 }
-    proposal = Proposal {
-      revision: "2",
-      plan: :blocked(obstacle),
-      costs: Map.of_pairs([(sku, cost)]),
-    }
+    proposal = Proposal { revision: "2", plan: :blocked(obstacle), costs: [(sku, cost)] }
 
     state.proposals.insert((repricing, id), proposal)
   }
@@ -42,8 +38,8 @@ test "a committed cost ends the wait of its item's older costs, and of no others
   proposals =
     sent([("3", "tea", "small", 300), ("4", "tea", "large", 400), ("6", "tea", "small", 600)])
   var listing = tea()
-  listing.commit_costs(["small"], "5")
+  listing.commit_costs([("small", 500)], "5")
   expect waiting_costs(proposals, "tea", listing).values().map(it => Int(it.cost)) == [600, 400]
-  listing.commit_costs(["small"], "6")
+  listing.commit_costs([("small", 600)], "6")
   expect waiting_costs(proposals, "tea", listing).values().map(it => Int(it.cost)) == [400]
 }
