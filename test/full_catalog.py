@@ -92,8 +92,11 @@ def check_family(items, endings):
         assert Fraction(item["price"] - item["cost"], item["price"]) >= Fraction(40, 100), item
         if "bundle" in item:
             assert item["price"] <= sum(prices[sku] * count for sku, count in item["bundle"].items()), item
-    unit_prices = [Fraction(item["price"], item["pack"]["size"]) for item in items if "pack" in item]
-    assert unit_prices == sorted(unit_prices, reverse=True), items
+    packs = [(item["price"], item["pack"]["size"]) for item in items if "pack" in item]
+    multipacks = [(item["price"], *item["bundle"].values()) for item in items if len(item.get("bundle", ())) == 1]
+    for rungs in packs, multipacks:
+        unit_prices = [Fraction(price, size) for price, size in rungs]
+        assert unit_prices == sorted(unit_prices, reverse=True), items
 
 
 def reprice(name, family_count, make_items, policy, make_repricing):
@@ -166,6 +169,8 @@ def dearer_bundles(catalog):
 
 usual = {"endings": [49, 99], "max_nudge": 5}
 loosest = {"endings": list(range(100)), "max_nudge": 100}
-reprice("wide", 10_000, lambda n: ladder(n, 10, 999), usual, every_sku)
-reprice("deep", 1_000, lambda n: ladder(n, 100, 8_999_999), loosest, cut_against_a_floor)
-reprice("bundles", 1_000, bundles, usual, dearer_bundles)
+
+if __name__ == "__main__":
+    reprice("wide", 10_000, lambda n: ladder(n, 10, 999), usual, every_sku)
+    reprice("deep", 1_000, lambda n: ladder(n, 100, 8_999_999), loosest, cut_against_a_floor)
+    reprice("bundles", 1_000, bundles, usual, dearer_bundles)
