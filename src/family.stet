@@ -122,7 +122,7 @@ pub fn has_no_worse_deal(items: [Item]) -> Bool {
 }
 
 fn is_worse_deal(item: Item, other: Item) -> Bool {
-  if multipack_counts(item, other) is some((count, other_count)) {
+  if multipack_counts(item.kind, other.kind) is some((count, other_count)) {
     return (count > other_count and item.price * other_count > other.price * count)
       or (count < other_count and item.price > other.price)
   }
@@ -134,9 +134,9 @@ fn is_worse_deal(item: Item, other: Item) -> Bool {
     and item.price * small.size > other.price * large.size
 }
 
-// If both items are bundles of just one SKU, the same one, returns how many of it each has.
-pub fn multipack_counts(a: Item, b: Item) -> (Count, Count)? {
-  (:bundle(first), :bundle(second)) = (a.kind, b.kind) else return none
+// If both are bundles of just one SKU, the same one, returns how many of it each has.
+pub fn multipack_counts(a: Kind, b: Kind) -> (Count, Count)? {
+  (:bundle(first), :bundle(second)) = (a, b) else return none
   if first.size > 1 or second.size > 1 { return none }
   for sku, count in first { return (count, try second.get(sku)) }
   none
@@ -215,7 +215,7 @@ fn check_margin(item: Item) {
 fn check_packs(a: Item, b: Item) {
   claim succeeds == (sizes_in_order(a, b) and grades_in_order(a, b) and not is_worse_deal(b, a))
 
-  if multipack_counts(a, b) is some((count, other_count)) and is_worse_deal(b, a) {
+  if multipack_counts(a.kind, b.kind) is some((count, other_count)) and is_worse_deal(b, a) {
     fail between(if other_count > count { :unit_price } else { :pack_price }, b, a)
   }
 

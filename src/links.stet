@@ -65,28 +65,10 @@ pub fn links_of(items: [Item]) -> List<Link> {
   for at, item in items {
     invariant every link in links { link.is_needed(items) }
 
-    for other_at, other in items {
+    for other_at in 0..items.size {
       invariant every link in links { link.is_needed(items) }
 
-      match (item.kind, other.kind) {
-        (:pack(pack), :pack(other_pack)) => {
-          are_neighbors = next_sizes[at] == other_pack.size or next_sizes[other_at] == pack.size
-          if between_packs(at, pack, other_at, other_pack, are_neighbors) is some(link) {
-            links.push(link)
-          }
-        }
-        (:pack(_), :bundle(parts)) => {
-          if parts.has(item.sku) { links.push(at_most(:bundle_part, at, other_at)) }
-        }
-        (:bundle(_), _) => {
-          (count, other_count) = multipack_counts(item, other) else continue
-          are_neighbors = next_sizes[at] == other_count or next_sizes[other_at] == count
-          (pack, other_pack) = (Pack { size: count }, Pack { size: other_count })
-          if between_packs(at, pack, other_at, other_pack, are_neighbors) is some(link) {
-            links.push(link)
-          }
-        }
-      }
+      if between(items, at, other_at, next_sizes) is some(link) { links.push(link) }
     }
 
     if item.kind is :bundle(parts) {
@@ -95,6 +77,36 @@ pub fn links_of(items: [Item]) -> List<Link> {
   }
 
   links
+}
+
+// The ceiling that one other item puts on the item `at`, if any.
+fn between(items: [Item], at: Size, other_at: Size, next_sizes: [Quantity?]) -> Link? {
+  claim if result is some(link) { link.is_needed(items) }
+
+  (item, other) = (items[at], items[other_at])
+  prove every family: Family {
+    if have_same_shape(family.items, items) and has_no_worse_deal(family.items) {
+      (price, other_price) = (prices_of(family)[at], prices_of(family)[other_at])
+      if multipack_counts(item.kind, other.kind) is some((count, other_count)) {
+        (count <= other_count or price * other_count <= other_price * count)
+          and (count >= other_count or price <= other_price)
+      }
+    }
+  }
+
+  match (item.kind, other.kind) {
+    (:pack(pack), :pack(other_pack)) => between_packs(at, pack, other_at, other_pack, next_sizes)
+    (:pack(_), :bundle(parts)) => if parts.has(item.sku) {
+      at_most(:bundle_part, at, other_at)
+    } else {
+      none
+    }
+    (:bundle(_), _) => {
+      // Multipacks of one SKU are linked as packs of their counts would be.
+      (count, other_count) = try multipack_counts(item.kind, other.kind)
+      between_packs(at, Pack { size: count }, other_at, Pack { size: other_count }, next_sizes)
+    }
+  }
 }
 
 fn supports_of(parts: Parts, items: [Item]) -> List<Support> {
@@ -123,7 +135,10 @@ fn supports_of(parts: Parts, items: [Item]) -> List<Support> {
 // The size one rung up the item's ladder. A multipack's size is its count.
 fn next_size(item: Item, items: [Item]) -> Quantity? {
   larger: List<Quantity> = items.filter_map(other => {
-    if multipack_counts(item, other) is some((count, rung)) and rung > count { return rung }
+    if multipack_counts(item.kind, other.kind) is some((count, rung)) and rung > count {
+      return rung
+    }
+
     (:pack(pack), :pack(rung)) = (item.kind, other.kind) else return none
     is_above = rung.size > pack.size and rung.grade == pack.grade and rung.product == pack.product
     if is_above { rung.size } else { none }
@@ -134,8 +149,16 @@ fn next_size(item: Item, items: [Item]) -> Quantity? {
 
 // The ceiling that `other` puts on `pack`, if any. Within a grade, only neighboring sizes are
 // linked, since a ladder is in order if each of its steps is.
-fn between_packs(at: Size, pack: Pack, other_at: Size, other: Pack, are_neighbors: Bool) -> Link? {
+fn between_packs(
+  at: Size,
+  pack: Pack,
+  other_at: Size,
+  other: Pack,
+  next_sizes: [Quantity?],
+) -> Link? {
   if pack.product != other.product { return none }
+  are_neighbors =
+    pack.size != other.size and (next_sizes[at] == other.size or next_sizes[other_at] == pack.size)
   if pack.grade > other.grade or (pack.grade == other.grade and not are_neighbors) { return none }
   if pack.size > other.size {
     supports: List<Support> = [Support { item: other_at, times: pack.size }]

@@ -80,13 +80,10 @@ pub fn propose(family: Family, wishes: [Wish], policy: Policy, endings: Endings)
   }
 
   items = List.filled_by(wishes.size, at => Item { ..family.items[at], cost: wishes[at].cost })
-  aims = List.filled_by(items.size, at => {
-    wishes[at].target.aim(items[at], endings) else fail Obstacle {
-      fault: Fault { rule: :ending, sku: items[at].sku },
-      needed: rounding.up(1, endings),
-      limit: items[at].price,
-    }
-  })
+  aims = List.filled_by(items.size, at => aim_of(items[at], wishes[at].target, endings))
+  prove every at, item in family.items {
+    wishes[at].target.aim(Item { ..item, cost: wishes[at].cost }, endings) == aims[at]
+  }
 
   choices =
     List.filled_by(items.size, at => wishes[at].target.endings_for(items[at].price, endings))
@@ -96,6 +93,16 @@ pub fn propose(family: Family, wishes: [Wish], policy: Policy, endings: Endings)
 
   windows =
     List.filled_by(items.size, at => window(items[at], aims[at].rounded, policy, choices[at]))
+
+  prove every at in 0..items.size { identical(windows[at].endings, choices[at]) }
+  prove every at in 0..items.size {
+    every price: Price {
+      if is_reachable(price, aims[at].rounded, policy)
+          and is_sellable(price, items[at].cost, items[at].min_margin, choices[at]) {
+        windows[at].lowest <= price <= windows[at].highest
+      }
+    }
+  }
 
   ceilings = links_of(items)
 
@@ -112,6 +119,7 @@ pub fn propose(family: Family, wishes: [Wish], policy: Policy, endings: Endings)
 
     prove every at, item in repriced.items {
       windows[at].lowest <= item.price <= windows[at].highest
+        and rounding.ends_well(item.price, windows[at].endings)
     }
   }
 
@@ -176,6 +184,25 @@ spec fn is_lift(rounded: Int, lifted: Int, cost: Cost, margin: Margin, endings: 
 
 spec fn is_sellable(price: Int, cost: Cost, margin: Margin, endings: Permitted) -> Bool {
   rounding.ends_well(price, endings) and (price - cost) * 10_000 >= margin.units * price
+}
+
+fn aim_of(item: Item, target: Target, endings: Endings) -> Aim {
+  claim if succeeds {
+    target.aim(item, endings) == result
+  } else {
+    target.aim(item, endings) is none
+  }
+
+  claim if succeeds {
+    result.rounded >= 1
+      and rounding.ends_well(result.rounded, target.endings_for(item.price, endings))
+  }
+
+  target.aim(item, endings) else fail Obstacle {
+    fault: Fault { rule: :ending, sku: item.sku },
+    needed: rounding.up(1, endings),
+    limit: item.price,
+  }
 }
 
 fn window(item: Item, rounded: Cents, policy: Policy, endings: Permitted) -> Window {

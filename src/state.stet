@@ -24,6 +24,12 @@ pub data Listing {
 pub fn Listing.costs_settled(self, sku: Name) -> Str { @cost_senders.get(sku) else @entered }
 
 pub fn Listing.commit_costs(edit self, costs: [(Name, Cost)], repricing: Str) {
+  claim identical(self, Listing { ..old self, cost_senders: @cost_senders })
+  claim every sku: Name {
+    @costs_settled(sku)
+      == if costs.any(sent => sent.0 == sku) { repricing } else { (old self).costs_settled(sku) }
+  }
+
   for (sku, _) in costs { @cost_senders[sku] = repricing }
 }
 

@@ -20,7 +20,11 @@ spec fn cost_from(
 ) -> Cost? {
   if repricing <= listing.costs_settled(sku) { return none }
   proposal = try proposals.row((repricing, id))
-  proposal.costs.first_where(sent => sent.0 == sku)?.1
+  cost_in(proposal.costs, sku)
+}
+
+spec fn cost_in(costs: [(Name, Cost)], sku: Name) -> Cost? {
+  costs.first_where(sent => sent.0 == sku)?.1
 }
 
 // It's the newest of the costs that wait for its item.
@@ -40,17 +44,51 @@ fn waiting_costs(proposals: Proposals, id: Name, listing: Listing) -> Map<Name, 
 
   var newest = Map<Name, WaitingCost>()
   for row in proposals.all_with_key(it => it.with_costs, id).reversed() {
-    (repricing, _) = row.key()
-    row.read(proposal => {
-      for (sku, cost) in proposal.costs {
-        if repricing > (newest.get(sku)?.repricing else listing.costs_settled(sku)) {
-          newest[sku] = WaitingCost { sku, cost, repricing }
+    invariant every sku, waiting in newest {
+      waiting.sku == sku
+        and cost_from(waiting.repricing, sku, proposals, id, listing) == waiting.cost
+    }
+
+    invariant every sku: Name {
+      every other: Text {
+        if cost_from(other, sku, proposals, id, listing) is not none
+            and _rest.rows_left().get((other, id)) is none {
+          newest.get(sku) is some(waiting) and other <= waiting.repricing
         }
       }
-    })
+    }
+
+    (repricing, _) = row.key()
+    prove row.key().1 == id
+    prove identical(proposals.row((repricing, id)), some(row.value()))
+    row.read(proposal => keep_newer(edit newest, proposal.costs, repricing, listing))
   }
 
   newest
+}
+
+// Adds those of a repricing's costs that wait, unless `newest` has later ones.
+fn keep_newer(
+  edit newest: Map<Name, WaitingCost>,
+  costs: [(Name, Cost)],
+  repricing: Text,
+  listing: Listing,
+) {
+  claim every sku: Name {
+    was = (old newest).get(sku)
+    if cost_in(costs, sku) is some(cost)
+        and repricing > (was?.repricing else listing.costs_settled(sku)) {
+      newest.get(sku) == WaitingCost { sku, cost, repricing }
+    } else {
+      newest.get(sku) == was
+    }
+  }
+
+  for (sku, cost) in costs {
+    if repricing > (newest.get(sku)?.repricing else listing.costs_settled(sku)) {
+      newest[sku] = WaitingCost { sku, cost, repricing }
+    }
+  }
 }
 
 // The item's price is lower than it `was`, and below its floor at this cost.
@@ -82,6 +120,9 @@ pub fn first_uncovered(
   was: Listing,
 ) -> WaitingCost? {
   claim (result is none) == covers_waiting_costs(repriced, proposals, id, was)
+  claim if result is some(waiting) {
+    waiting.counts(proposals, id, was) and any item in repriced.items { waiting.forbids(item, was) }
+  }
 
   costs = waiting_costs(proposals, id, was)
   for item in repriced.items {
