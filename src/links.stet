@@ -63,11 +63,7 @@ pub fn links_of(items: [Item]) -> List<Link> {
   var links = List<Link>()
   next_sizes = items.map(item => next_size(item, items))
   for at, item in items {
-    invariant every link in links { link.is_needed(items) }
-
     for other_at in 0..items.size {
-      invariant every link in links { link.is_needed(items) }
-
       if between(items, at, other_at, next_sizes) is some(link) { links.push(link) }
     }
 
@@ -84,6 +80,8 @@ fn between(items: [Item], at: Size, other_at: Size, next_sizes: [Quantity?]) -> 
   claim if result is some(link) { link.is_needed(items) }
 
   (item, other) = (items[at], items[other_at])
+
+  // What a new family's rules say of these two, if they're multipacks.
   prove every family: Family {
     if have_same_shape(family.items, items) and has_no_worse_deal(family.items) {
       (price, other_price) = (prices_of(family)[at], prices_of(family)[other_at])

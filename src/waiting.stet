@@ -49,6 +49,7 @@ fn waiting_costs(proposals: Proposals, id: Name, listing: Listing) -> Map<Name, 
         and cost_from(waiting.repricing, sku, proposals, id, listing) == waiting.cost
     }
 
+    // No repricing that the walk has passed has a newer one.
     invariant every sku: Name {
       every other: Text {
         if cost_from(other, sku, proposals, id, listing) is not none
