@@ -122,6 +122,11 @@ pub fn has_no_worse_deal(items: [Item]) -> Bool {
 }
 
 fn is_worse_deal(item: Item, other: Item) -> Bool {
+  // It finds no fault with a bundle, except between multipacks that are out of order.
+  claim if result and (item.kind is :bundle(_) or other.kind is :bundle(_)) {
+    not (counts_in_order(item, other) and counts_in_order(other, item))
+  }
+
   if multipack_counts(item.kind, other.kind) is some((count, other_count)) {
     return (count > other_count and item.price * other_count > other.price * count)
       or (count < other_count and item.price > other.price)
