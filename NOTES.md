@@ -6,7 +6,8 @@
   is met. So with `[99]`, a margin that asks for 10.57 takes 10.79 to 10.99. The alternative is 9.99,
   which misses the margin.
 - **What if an owner leaves?** No route removes one, not even for another owner, so they keep full
-  access unless they hand over their password to be changed. Give staff the admin's role at most.
+  access unless they hand over their password to be changed. The alternative is to let the account
+  of a later `ADMIN_NAME` remove an earlier owner.
 
 ## Rules that must always hold
 

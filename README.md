@@ -109,6 +109,9 @@ Proved of the stored data, for every route, on the assumption that Stet's store 
   to exactly the proposed prices and costs. So submitting, rejecting or deleting a repricing never
   changes one. Every write is also checked for this as it's saved. That those two routes change the
   family in their path, to what was sent, is only tested.
+- Accepting never cuts a price to below its floor at its waiting cost, which is the newest of the
+  stored costs that wait for that item. Every write is also checked for this as it's saved. That a
+  repricing's costs are stored, and that entering a family ends their wait, is only tested.
 - No route edits a proposal, or decides one twice.
 
 Proved of the functions that the routes call, for every input on which they don't panic. How the
@@ -116,16 +119,17 @@ routes join them up, and the JSON that's read and sent, are only tested.
 
 - Accepting works only on an undecided, unblocked proposal for the family's current revision. It
   gives every item the proposed price and cost, each price within the allowed nudge of its rounded
-  one. It sets the family's revision, marks the proposal as accepted, and changes nothing else, such
-  as the category. If it's refused, nothing changes at all. A pending proposal is refused only if its
-  prices would break a rule. Rejecting marks a pending proposal as rejected, and changes nothing else.
+  one. It sets the family's revision, ends the wait of its costs and of older ones for those items,
+  marks the proposal as accepted, and changes nothing else, such as the category. If it's refused,
+  nothing changes at all. A pending proposal is refused only if its prices would break a rule, or a
+  waiting cost forbids one. Rejecting marks a pending proposal as rejected, and changes nothing else.
 - Pricing a family gives up only if no prices within the nudge, with the endings that each item may
   have, would keep its rules, if one of them rounds to more than 1,000,000,000 cents, or if a cut has
   no price to go to. That a repricing blocks just those families is only tested.
 - A percentage change is rounded to the cent, and then to the nearest permitted price that doesn't
-  turn a rise into a cut or a cut into a rise, whatever the repricing's endings are. Rounding
-  never falls short of a target margin. A lift to the margin floor goes no further than
-  it has to. A nudge may then move the price, even below its target margin, but not below its floor.
+  turn a rise into a cut or a cut into a rise, whatever the repricing's endings are. Rounding never
+  falls short of a target margin. A lift to the margin floor goes no further than it has to. A nudge
+  may then move the price, even below its target margin, but not below its floor.
 - An item that no change covers keeps its price, unless it's nudged or lifted to its floor. The limit
   on that is measured from its old price, whatever the repricing's endings are.
 - A proposal is drafted from its own family, item for item, and names that family's revision.
@@ -147,8 +151,11 @@ Only tested:
   `limit`. A price is raised only where lowering the others wouldn't do. Those are compared with an
   exhaustive search, on 65,000 small families that have up to four bundles. The causes are also
   checked on 1,000 families of up to 33 items.
-- The routes and their JSON. Through 600 random steps, the server's catalog matches a manager's own
-  copy, which is kept from just what they sent and were shown.
-- Which change applies to which item, races, retries and crashes.
+- The routes and their JSON. Through 2,100 random steps, the server's catalog matches a manager's own
+  copy, which is kept from just what they sent and were shown. So does each `waiting_cost` refusal,
+  with the item, cost and repricing that it names.
+- Which change applies to which item, who may add or remove whom, races, retries and crashes.
 - Size. test/full_catalog.py reprices 100,000 items in about a second. The slowest catalog that we
   could contrive (99 grades to a family, every ending, and a 100% nudge) took 29 s of the 120 allowed.
+  slow/multipacks_and_costs.py, which is run by hand, tries ladders of 99 multipacks, and accepts a
+  family that has a million waiting costs in about 0.1 s.

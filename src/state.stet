@@ -15,9 +15,8 @@ pub data Listing {
   category: Name,
   revision: Text,
   family: Family,
-  entered: Text = "",  // Its revision when it was last entered by hand.
-  // By SKU, the repricing whose cost was last committed since.
-  cost_senders: Map<Name, Text> = Map(),
+  entered: Text = "",                     // Its revision when it was last entered by hand.
+  cost_senders: Map<Name, Text> = Map(),  // By SKU, the repricing that sent the committed cost.
 }
 
 // A cost for this SKU waits only if the id of the repricing that sent it sorts after this one.
