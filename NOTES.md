@@ -2,12 +2,9 @@
 
 ## Open questions
 
-- **Is a target margin a cut or a rise?** Here it's neither, and is still rounded up so that the margin
-  is met. So with `[99]`, a margin that asks for 10.57 takes 10.79 to 10.99. The alternative is 9.99,
-  which misses the margin.
-- **What if an owner leaves?** No route removes one, not even for another owner, so they keep full
-  access unless they hand over their password to be changed. The alternative is to let the account
-  of a later `ADMIN_NAME` remove an earlier owner.
+- **Does an item that leaves a family and comes back keep its target?** Here it does, unless the
+  proposal was reworked while it was away, and then it's new to the family. The alternative is to keep
+  the target of every SKU that a proposal has ever had.
 
 ## Rules that must always hold
 
@@ -24,6 +21,11 @@
 6. Every cent between an old price and a proposed one is shown with its cause.
 7. Rounding never turns a percentage cut into a rise, or a rise into a cut.
 8. Accepting never cuts a price to below its floor at its waiting cost.
+9. A manager decides only the version that they named, and accepting commits exactly that version's
+   prices and costs.
+10. An exact price is committed to the cent or not at all, and never breaks a floor, an ending or a
+    ladder.
+11. Reworking never brings back a cost that has stopped waiting.
 
 ## Other rules
 
@@ -38,7 +40,10 @@
   cut one that's no higher than the old price, and for a rise one that's no lower. Ties go up, and
   nothing rounds to zero. So a small change may leave a price where it was. A lift or a nudge may
   then move it either way.
-- A target margin is rounded up to a permitted price.
+- A target margin is neither a cut nor a rise, and is rounded up to a permitted price so that the
+  margin is met. So with `[99]`, a margin that asks for 10.57 takes 10.79 to 10.99.
+- An exact price may be any distance from the old one, since it isn't a nudge. If it's the obstacle,
+  `needed` has one of the shop's endings, whatever the repricing's are.
 - An item that no change covers aims to keep its price, but may be nudged with its family. It's then
   given one of the repricing's endings, or the one that it had.
 - The repair lowers prices where it can, and raises one only where lowering the others wouldn't do.
@@ -58,11 +63,23 @@
 - A repricing is as new as the moment that it's saved. So if its family is entered by hand while it's
   being worked out, its proposal is stale, but its costs wait.
 - Costs that were sent to a release without waiting costs don't wait.
-- Only a pending proposal goes stale. A blocked or unchanged one stays so, whatever its family does.
-- A manager may accept their own repricing.
+- Only a pending proposal goes stale. A blocked or unchanged one stays so until it's reworked,
+  whatever its family does.
+- A rework that leaves out `changes` is an empty one. It takes no `costs` or `endings`, and leaves the
+  repricing's `policy` as it was submitted.
+- A rework doesn't name a version. Of two at once, both are done, and the later starts from the
+  targets that the earlier left.
+- A rework's refusals come in this order: 400, 404, `accepted` or `rejected`, `too_old`, `no_match`,
+  `ending`, and the quota below.
+- A proposal that was blocked by a release without reworking always gets `too_old`, since its targets
+  weren't kept. Its other proposals can be reworked.
+- A manager may accept their own repricing or rework.
+- Nobody removes an owner, not even another owner. One who leaves keeps full access, unless they hand
+  over their password to be changed.
 - A repricing is refused whole if one of its changes or costs covers nothing, or two have one scope.
 - A family's id is part of a path, so it can't have a slash, or be `.` or `..`.
 - Prices are 1 to 1,000,000,000 cents, margins are 0 to 99.99%, and changes are −99.99% to 10,000%.
   Percentages have two decimal places, sizes are whole numbers, and names are at most 64 bytes.
 - A family has at most 100 items, and the catalog 10,000 families and 100,000 items. At most 10,000
-  repricings are kept, with 2,000,000 items in all, and then a manager has to delete some.
+  repricings are kept, with 2,000,000 items in all, and then a manager has to delete some. A
+  proposal counts the items of its latest version, so a rework of a family that has grown needs room.
