@@ -24,7 +24,9 @@ pub data Line {
   lifted: Price,  // It's `rounded`, unless that's below the margin floor.
   price: Price,
   nudge: Nudge?,  // Why `price` isn't `lifted`.
-} where (nudge is none) == (price == lifted)
+}
+  where (nudge is none) == (price == lifted)
+    and (target is not :price(exact) or exact == asked == rounded == lifted == price)
 
 // `related` has positions in the family. With SKUs, a repricing of many large bundles would be more
 // than the store can save in one change.
@@ -35,9 +37,11 @@ pub data Nudge { rule: Rule, related: List<Size> }
 pub data Obstacle { fault: Fault, needed: Int, limit: Int }
 
 // Takes a wish for each item, and returns a line for each. `endings` are the ones to round to,
-// and the policy has to permit those and the family's own. Fails with an Obstacle.
+// and the policy has to permit those, the family's own and each exact price's. Fails with an
+// Obstacle.
 pub fn propose(family: Family, wishes: [Wish], policy: Policy, endings: Endings) -> List<Line> {
   require wishes.size == family.items.size
+  require every wish in wishes { wish.target.forbidden_ending(policy) is none }
   claim if succeeds {
     result.size == family.items.size and every at, item in family.items {
       result[at].sku == item.sku
@@ -52,7 +56,7 @@ pub fn propose(family: Family, wishes: [Wish], policy: Policy, endings: Endings)
 
   claim if succeeds {
     every at, item in family.items {
-      permitted = wishes[at].target.endings_for(item.price, endings)
+      permitted = wishes[at].target.endings_for(item.price, endings, policy)
       is_lift(result[at].rounded, result[at].lifted, result[at].cost, item.min_margin, permitted)
         and rounding.ends_well(result[at].price, permitted)
     }
@@ -64,6 +68,13 @@ pub fn propose(family: Family, wishes: [Wish], policy: Policy, endings: Endings)
       if line.target is :same {
         line.rounded == line.old_price and is_within_nudge(line, policy)
       }
+    }
+  }
+
+  // An exact price is proposed to the cent.
+  claim if succeeds {
+    every at, wish in wishes {
+      if wish.target is :price(exact) { result[at].price == exact }
     }
   }
 
@@ -85,19 +96,23 @@ pub fn propose(family: Family, wishes: [Wish], policy: Policy, endings: Endings)
     wishes[at].target.aim(Item { ..item, cost: wishes[at].cost }, endings) == aims[at]
   }
 
-  choices =
-    List.filled_by(items.size, at => wishes[at].target.endings_for(items[at].price, endings))
+  choices = List.filled_by(
+    items.size,
+    at => wishes[at].target.endings_for(items[at].price, endings, policy),
+  )
   prove every at, item in family.items {
-    identical(choices[at], wishes[at].target.endings_for(item.price, endings))
+    identical(choices[at], wishes[at].target.endings_for(item.price, endings, policy))
   }
 
-  windows =
-    List.filled_by(items.size, at => window(items[at], aims[at].rounded, policy, choices[at]))
+  windows = List.filled_by(
+    items.size,
+    at => window(items[at], wishes[at].target, aims[at].rounded, policy, choices[at]),
+  )
 
   prove every at in 0..items.size { identical(windows[at].endings, choices[at]) }
   prove every at in 0..items.size {
     every price: Price {
-      if is_reachable(price, aims[at].rounded, policy)
+      if is_reachable(price, wishes[at].target, aims[at].rounded, policy)
           and is_sellable(price, items[at].cost, items[at].min_margin, choices[at]) {
         windows[at].lowest <= price <= windows[at].highest
       }
@@ -113,7 +128,7 @@ pub fn propose(family: Family, wishes: [Wish], policy: Policy, endings: Endings)
     }
   } by {
     prove every at, item in repriced.items {
-      is_reachable(item.price, aims[at].rounded, policy)
+      is_reachable(item.price, wishes[at].target, aims[at].rounded, policy)
         and is_sellable(item.price, items[at].cost, items[at].min_margin, choices[at])
     }
 
@@ -166,12 +181,13 @@ spec fn grants(
       price = repriced.items[at].price
       identical(repriced.items[at], Item { ..wished, price })
         and wishes[at].target.aim(wished, endings) is some(aim)
-        and is_reachable(price, aim.rounded, policy)
-        and rounding.ends_well(price, wishes[at].target.endings_for(item.price, endings))
+        and is_reachable(price, wishes[at].target, aim.rounded, policy)
+        and rounding.ends_well(price, wishes[at].target.endings_for(item.price, endings, policy))
     }
 }
 
-spec fn is_reachable(price: Int, rounded: Int, policy: Policy) -> Bool {
+spec fn is_reachable(price: Int, target: Target, rounded: Int, policy: Policy) -> Bool {
+  if target is :price(_) and price != rounded { return false }
   rounded <= max_price and (price - rounded).abs() * 10_000 <= rounded * policy.max_nudge.units
 }
 
@@ -195,7 +211,7 @@ fn aim_of(item: Item, target: Target, endings: Endings) -> Aim {
 
   claim if succeeds {
     result.rounded >= 1
-      and rounding.ends_well(result.rounded, target.endings_for(item.price, endings))
+      and (target is :same | :price(_) or rounding.ends_well(result.rounded, endings))
   }
 
   target.aim(item, endings) else fail Obstacle {
@@ -205,15 +221,22 @@ fn aim_of(item: Item, target: Target, endings: Endings) -> Aim {
   }
 }
 
-fn window(item: Item, rounded: Cents, policy: Policy, endings: Permitted) -> Window {
+fn window(
+  item: Item,
+  target: Target,
+  rounded: Cents,
+  policy: Policy,
+  endings: Permitted,
+) -> Window {
   proved require rounded >= 1 and rounding.ends_well(rounded, endings)
   claim if succeeds {
     identical(result.endings, endings)
       and is_lift(rounded, result.preferred, item.cost, item.min_margin, endings)
   }
 
+  claim if succeeds and target is :price(_) { result.lowest == result.highest == rounded }
   claim every price: Price {
-    if is_reachable(price, rounded, policy)
+    if is_reachable(price, target, rounded, policy)
         and is_sellable(price, item.cost, item.min_margin, endings) {
       succeeds and result.lowest <= price <= result.highest
     }
@@ -227,7 +250,7 @@ fn window(item: Item, rounded: Cents, policy: Policy, endings: Permitted) -> Win
     }
   }
 
-  allowance = policy.allowance(rounded)
+  allowance = if target is :price(_) { 0 } else { policy.allowance(rounded) }
   floor = rounding.up(max(money.lowest_price_with_margin(item.cost, item.min_margin), 1), endings)
   limit = min(rounded + allowance, max_price)
   if floor > limit {

@@ -109,6 +109,30 @@ test "so does a floor that's over the largest price, though the nudge would reac
   }
 }
 
+fn exactly(price: Price, cost: money.Cost = 0) -> Wish { Wish { target: :price(price), cost } }
+
+test "an exact price isn't rounded or nudged, and the rest of its family gives way" {
+  wishes = [Wish { target: :same, cost: 0 }, exactly(849)]
+  [small, large] = propose(Family(boxes), wishes, policy_with(100), [99]) else panic("two lines")
+  expect large is Line { asked: 849, rounded: 849, lifted: 849, price: 849, nudge: none, .. }
+  expect small is Line { rounded: 399, price: 499, .. }
+}
+
+test "an exact price that's the obstacle is its own limit, and may have any of the shop's endings" {
+  (family, policy) = (Family(boxes), policy_with(100))
+  expect propose(family, [exactly(399), exactly(799)], policy, [99]) fails Obstacle {
+    fault: Fault { rule: :unit_price, sku: "large", related: ["small"] },
+    needed: 749,
+    limit: 799,
+  }
+
+  expect propose(family, [exactly(399, cost: 400), exactly(749)], policy, [99]) fails Obstacle {
+    fault: Fault { rule: :margin_floor, sku: "small", related: [] },
+    needed: 449,
+    limit: 399,
+  }
+}
+
 test "lines are refused under a policy that has become stricter" {
   (family, lines) = (Family(boxes), change_all(boxes, 6, max_nudge: 10))
   expect apply(family, lines, policy_with(10)).items[1].price == 749
@@ -139,10 +163,12 @@ fn is_in_order(items: [Item], prices: [Price]) -> Bool {
   true
 }
 
-// An item that no change covers may also keep its own ending.
-fn permitted_prices(item: Item, target: Target, endings: Endings) -> List<Price> {
+// An item that no change covers may also keep its own ending, and an exact price may have any of
+// the shop's.
+fn Trial.permitted_prices(self, item: Item, target: Target) -> List<Price> {
   cents = List.filled_by(100, at => at).filter(ending => {
-    endings.has(ending) or (target is :same and ending == item.price % 100)
+    if target is :price(_) { return @policy.endings.has(ending) }
+    @endings.has(ending) or (target is :same and ending == item.price % 100)
   })
 
   List
@@ -160,6 +186,7 @@ fn slowly_rounded(item: Item, target: Target, permitted: [Price]) -> Price {
     :margin(margin) => return permitted.first_where(price => has_margin(price, item.cost, margin))
       else panic("small")
     :same => return item.price
+    :price(exact) => return exact
   }
 
   asked = item.price.mul_div(10_000 + percent.units, 10_000, :half_up) else panic("small")
@@ -185,23 +212,28 @@ fn combinations(choices: [List<Price>]) -> List<List<Price>> {
 type Verdict = blocked(Rule) | only_rounded | lowered(Rule) | raised(Rule)
 
 // What the slow version makes of a trial. `items` have their new costs, and `choices` has the
-// permitted prices that are within each one's nudge.
+// permitted prices that are within each one's nudge, which is in cents.
 data Setting {
   items: List<Item>,
   permitted: List<List<Price>>,
   rounded: List<Price>,
+  nudges: List<Int>,
   choices: List<List<Price>>,
 }
 
 fn Trial.setting(self) -> Setting {
   items = List.filled_by(@costs.size, at => Item { ..@family.items[at], cost: @costs[at] })
-  permitted = List.filled_by(items.size, at => permitted_prices(items[at], @targets[at], @endings))
+  permitted = List.filled_by(items.size, at => @permitted_prices(items[at], @targets[at]))
   rounded = List.filled_by(items.size, at => slowly_rounded(items[at], @targets[at], permitted[at]))
+  nudges = List.filled_by(items.size, at => {
+    if @targets[at] is :price(_) { 0 } else { rounded[at] * @policy.max_nudge.units / 10_000 }
+  })
+
   choices = List.filled_by(items.size, at => permitted[at].filter(price => {
-    (price - rounded[at]).abs() * 10_000 <= rounded[at] * @policy.max_nudge.units
+    (price - rounded[at]).abs() <= nudges[at]
   }))
 
-  Setting { items, permitted, rounded, choices }
+  Setting { items, permitted, rounded, nudges, choices }
 }
 
 fn Trial.propose(self) -> List<Line> {
@@ -211,11 +243,11 @@ fn Trial.propose(self) -> List<Line> {
 
 fn compare_with_search(trial: Trial) -> List<Verdict> {
   setting = trial.setting()
-  Setting { items, permitted, rounded, choices } = setting
+  Setting { items, permitted, rounded, choices, .. } = setting
   repairs = combinations(choices).filter(prices => is_in_order(items, prices))
   lines = trial.propose() catch obstacle {
     expect repairs.is_empty()
-    expect_true_obstacle(obstacle, setting, trial.policy)
+    expect_true_obstacle(obstacle, setting)
     return [:blocked(obstacle.fault.rule)]
   }
 
@@ -269,14 +301,14 @@ fn rises_of(prices: [Price], lifted: [Price]) -> List<Int> {
 }
 
 // The obstacle shows by itself that there's no repair.
-fn expect_true_obstacle(obstacle: Obstacle, setting: Setting, policy: Policy) {
-  Setting { items, permitted, rounded, choices } = setting
+fn expect_true_obstacle(obstacle: Obstacle, setting: Setting) {
+  Setting { items, permitted, rounded, nudges, choices } = setting
   Obstacle { fault, needed, limit } = obstacle
   at = position_of(fault.sku, items)
   floor = permitted[at].first_where(
     price => has_margin(price, items[at].cost, items[at].min_margin)
   ) else panic("small")
-  nudge = rounded[at] * policy.max_nudge.units / 10_000
+  nudge = nudges[at]
   if fault.rule is :margin_floor {
     expect fault.related.is_empty()
     expect needed == floor and limit == rounded[at] + nudge and needed > limit
@@ -561,6 +593,37 @@ test "and when a repricing rounds to one of the shop's endings, and covers just 
   expect verdicts.count(each => each.any(verdict => verdict is :raised(_))) >= 50
 }
 
+// Some items have exact prices near their old ones, and the rest may round to just one ending.
+fn trial_with_exact_prices(edit rng: random.Rng) -> Trial {
+  var trial = match rng.below(6) {
+    0 => trial_with_bundles(edit rng)
+    1 => trial_with_multipacks(edit rng)
+    else => random_trial(edit rng)
+  }
+
+  endings = copy trial.policy.endings
+  if rng.below(2) == 0 { trial.endings = [endings[rng.below(endings.size)]] }
+  for at, item in trial.family.items {
+    near = rounding.up(item.price + rng.below(150) - 75, endings)
+    if rng.below(3) == 0 { trial.targets[at] = :price(near) }
+  }
+
+  trial
+}
+
+test "and when some of the items have exact prices" {
+  set_time_limit(120s)
+  var rng = random.new(6)
+  verdicts = List.filled_by(20_000, _ => compare_with_search(trial_with_exact_prices(edit rng)))
+  expect verdicts.count(each => each.has(:blocked(:margin_floor))) >= 200
+  expect verdicts.count(each => each.has(:only_rounded)) >= 200
+  for rule in order_rules {
+    expect verdicts.count(each => each.has(:blocked(rule))) >= 5
+    expect verdicts.count(each => each.has(:lowered(rule))) >= 5
+    expect verdicts.count(each => each.has(:raised(rule))) >= 5
+  }
+}
+
 // Up to 30 packs, on long ladders with flavors and grades, and a few bundles of them.
 fn large_trial(edit rng: random.Rng) -> Trial {
   endings: Endings = if rng.below(2) == 0 {
@@ -597,7 +660,7 @@ test "a family that's too large to search gives true reasons too" {
     trial = large_trial(edit rng)
     setting = trial.setting()
     lines = trial.propose() catch obstacle {
-      expect_true_obstacle(obstacle, setting, trial.policy)
+      expect_true_obstacle(obstacle, setting)
       if obstacle.fault.rule is not :margin_floor { blocked += 1 }
       continue
     }

@@ -2,7 +2,7 @@
 import json { Json }
 import ./adjustments { Adjustment, adjustments_of, is_stage_of, move_count }
 import ./family { Name, Rule }
-import ./money { Margin }
+import ./money { Margin, Price }
 import ./policy { Policy }
 import ./pricing { Line, Obstacle }
 import ./proposal { Proposal, Repricing, Signature, Status }
@@ -72,6 +72,7 @@ pub data LineView {
   sku: Name,
   percent: Percent?,
   margin: Margin?,
+  price: Price?,
   old_cost: Int,
   new_cost: Int,
   old_price: Int,
@@ -97,10 +98,12 @@ spec fn shows_line(view: LineView, line: Line, family: [Line]) -> Bool {
 }
 
 spec fn shows_target(view: LineView, target: Target) -> Bool {
-  match target {
-    :percent(percent) => view.percent == percent and view.margin is none
-    :margin(margin) => view.margin == margin and view.percent is none
-    :same => view.percent is none and view.margin is none
+  match (view.percent, view.margin, view.price) {
+    (some(percent), none, none) => target == :percent(percent)
+    (none, some(margin), none) => target == :margin(margin)
+    (none, none, some(price)) => target == :price(price)
+    (none, none, none) => target is :same
+    else => false
   }
 }
 
@@ -129,6 +132,7 @@ fn line_view(line: Line, family: [Line]) -> LineView {
     sku: line.sku,
     percent: if line.target is :percent(percent) { percent } else { none },
     margin: if line.target is :margin(margin) { margin } else { none },
+    price: if line.target is :price(price) { price } else { none },
     old_cost: line.old_cost,
     new_cost: line.cost,
     old_price: line.old_price,
