@@ -65,9 +65,7 @@ pub fn Changes.draft(self, state: State) -> Draft {
   }
 
   endings = @endings else state.policy.endings
-  for ending in endings {
-    if not state.policy.endings.has(ending) { fail Unusable.forbidden_ending(ending) }
-  }
+  check_endings(endings, @targets.values(), state.policy)
 
   var draft = Draft { policy: Policy { ..state.policy, endings } }
   for row in state.catalog.all() {
@@ -90,6 +88,21 @@ pub fn Changes.draft(self, state: State) -> Draft {
   }
 
   draft
+}
+
+// Fails with Unusable unless the shop permits these endings, and those of the exact prices.
+pub fn check_endings(endings: Endings, targets: [Target], shop: Policy) {
+  claim succeeds
+    == ((every ending in endings { shop.endings.has(ending) })
+      and every target in targets { target.forbidden_ending(shop) is none })
+
+  for ending in endings {
+    if not shop.endings.has(ending) { fail Unusable.forbidden_ending(ending) }
+  }
+
+  for target in targets {
+    if target.forbidden_ending(shop) is some(ending) { fail Unusable.forbidden_ending(ending) }
+  }
 }
 
 // Accepting matches lines to items by position, and trusts the revision to say that they still fit.

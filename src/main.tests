@@ -277,6 +277,13 @@ test "a change that's unclear or covers nothing is refused" {
       "",
       `{"family":"tea"}`,
       `{"percent":6,"margin":40}`,
+      `{"sku":"tea-s","price":449,"percent":6}`,
+      `{"sku":"tea-s","price":449,"margin":40}`,
+      `{"sku":"tea-s","price":0}`,
+      `{"sku":"tea-s","price":1000000049}`,
+      `{"family":"tea","price":449}`,
+      `{"category":"drinks","price":449}`,
+      `{"price":449}`,
       `{"percent":-100}`,
       `{"percent":6.001}`,
       `{"margin":100}`,
@@ -588,6 +595,67 @@ test "committing a cost ends the wait of older ones for good" {
     expect accepted_price(root, cost, "pot") == 999
     expect root.delete(cost).status() == 204
     expect accepted_price(root, change_by(root, "pot", -15), "pot") == 849
+  })
+}
+
+fn expect_refused(reply: Reply, status: Int, code: Str) {
+  expect reply.status() == status and reply.text_at("error") == code
+}
+
+fn expect_blocked(proposal: Reply, cause: Str, sku: Str, needed: Int, limit: Int) {
+  expect proposal.text_at("status") == "blocked"
+  expect proposal.text_at("blocked_by.cause") == cause and proposal.text_at("blocked_by.sku") == sku
+  expect proposal.int_at("blocked_by.needed") == needed
+  expect proposal.int_at("blocked_by.limit") == limit
+}
+
+// Submits a repricing, and returns the path of its proposal for one family.
+fn proposed(client: TestClient, family: Str, changes: Str) -> Text {
+  "{submitted(client, changes)}/families/{family}"
+}
+
+fn enter_tea(client: TestClient) {
+  enter(client, "tea", [pack("small", 1099, 600, size: 250), pack("large", 2149, 1200, size: 500)])
+}
+
+test "an exact price stays as it's sent, and its family is nudged around it" {
+  with_server(() => {
+    root = log_in("root")
+    enter_tea(root)
+    path = submitted(root, `{"family":"tea","percent":6},{"sku":"large","price":2299}`)
+    shown = root.get("{path}/families/tea")
+    expect steps(shown, 0) == ["request 1165", "ending 1149", "unit_price 1199"]
+    expect steps(shown, 1) == ["request 2299"]
+    expect shown.json_at("items.0").starts_with(`{"sku":"small","percent":6.00,"old_cost":600,`)
+    expect shown.json_at("items.1").starts_with(`{"sku":"large","price":2299,"old_cost":1200,`)
+
+    expect accept(root, path, "tea").status() == 200
+    expect prices(root, "tea") == (1199, 2299)
+  })
+}
+
+test "an old price that's sent again is held, even if that blocks its family" {
+  with_server(() => {
+    root = log_in("root")
+    enter_tea(root)
+    held = `{"sku":"small","price":1099}`
+    expect root.get(proposed(root, "tea", held)).text_at("status") == "unchanged"
+
+    raised = proposed(root, "tea", held + `,{"family":"tea","percent":6}`)
+    expect_blocked(root.get(raised), "unit_price", "large", needed: 2149, limit: 2185)
+    both = proposed(root, "tea", held + `,{"sku":"large","price":2249}`)
+    expect_blocked(root.get(both), "unit_price", "large", needed: 2149, limit: 2249)
+  })
+}
+
+test "an exact price needs one of the shop's endings, whatever the repricing's are" {
+  with_server(() => {
+    root = log_in("root")
+    enter_tea(root)
+    expect_refused(submit(root, `{"sku":"small","price":1150}`), 422, "ending")
+    sent = `{"title":"a","changes":[{"sku":"small","price":1149}],"endings":[99]}`
+    shown = root.get("/repricings/{root.post("/repricings", sent).text_at("id")}/families/tea")
+    expect shown.text_at("status") == "pending" and shown.int_at("items.0.new_price") == 1149
   })
 }
 

@@ -6,7 +6,7 @@ import server/verbs { Verbs }
 import ./access { Merchandiser }
 import ./changes { Changes, Scope, Unusable }
 import ./family { Name }
-import ./money { Cost, Margin }
+import ./money { Cost, Margin, Price }
 import ./paging { Paging }
 import ./policy { Endings }
 import ./proposal { Repricing, Signature, Status, Title }
@@ -39,6 +39,7 @@ data Change {
   sku: Name? = none,
   percent: Percent? = none,
   margin: Margin? = none,
+  price: Price? = none,
 }
 
 Change is Json { null_is_none = false }
@@ -54,10 +55,12 @@ fn Change.scope(self) -> Scope {
 }
 
 fn Change.target(self) -> Target {
-  match (@percent, @margin) {
-    (some(percent), none) => :percent(percent)
-    (none, some(margin)) => :margin(margin)
-    else => fail error.bad_request("Give each change either a percent or a margin.")
+  error.check(@price is none or @sku is not none, "A change that has a price needs a sku.")
+  match (@percent, @margin, @price) {
+    (some(percent), none, none) => :percent(percent)
+    (none, some(margin), none) => :margin(margin)
+    (none, none, some(price)) => :price(price)
+    else => fail error.bad_request("Give each change just one of percent, margin and price.")
   }
 }
 
