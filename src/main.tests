@@ -659,6 +659,33 @@ test "an exact price needs one of the shop's endings, whatever the repricing's a
   })
 }
 
+// Accepts or rejects one version of the proposal at `path`.
+fn decide(client: TestClient, path: Str, verb: Str, version: Int) -> Reply {
+  client.post("{path}/{verb}?version={version}", "")
+}
+
+test "a proposal starts at version 1, and any other is refused before anything else about it" {
+  with_server(() => {
+    (mia, ned) = open_shop()
+    (path, verb) = (submitted(ned, `{"percent":6}`), each("accept", "reject"))
+    (jam, coffee) = ("{path}/families/jam", "{path}/families/coffee")
+    expect ned.get(jam).int_at("version") == 1 and ned.get(coffee).int_at("version") == 1
+    for version in [-1, 0, 2] {
+      expect_refused(decide(mia, jam, verb, version), 409, "wrong_version")
+    }
+
+    for text in ["", "one"] {
+      expect mia.post("{jam}/{verb}?version={text}", "").status() == 400
+    }
+
+    expect_refused(decide(mia, coffee, verb, 2), 409, "wrong_version")
+    expect decide(mia, "{path}/families/cocoa", verb, 2).status() == 404
+
+    expect decide(mia, jam, verb, 1).text_at("status") == "{verb}ed"
+    expect_refused(decide(mia, jam, verb, 2), 409, "wrong_version")
+  })
+}
+
 // The next two tests keep their own copy of the shop, from just what a client sends and is shown.
 
 // `amounts` has each item's price and cost. `version` is the step that last changed the family.

@@ -30,6 +30,7 @@ pub data Proposal {
   review: Review? = none,
   // With a Map, the store would take twice the memory for each row.
   costs: List<(Name, Cost)> = [],
+  version: Int = 1,
 }
 
 pub data Review { is_accepted: Bool, signed: Signature }

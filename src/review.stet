@@ -6,18 +6,28 @@ import ./state { Listing, State }
 import ./waiting { covers_waiting_costs, first_uncovered }
 
 pub data NoSuchProposal {}
+pub data WrongVersion { current: Int }
 pub data NotPending { status: Status }
 
 // Commits the proposal's prices. It also fails with a Fault if the policy no longer allows them,
 // and with a WaitingCost that one of them would be cut too low for.
-pub fn accept(edit state: State, repricing: Str, id: Name, signed: Signature, revision: Str) {
+pub fn accept(
+  edit state: State,
+  repricing: Str,
+  id: Name,
+  version: Int,
+  signed: Signature,
+  revision: Str,
+) {
   claim if fails { identical(state, old state) }
+  claim if has_other_version(old state, repricing, id, version) { fails WrongVersion }
   claim state.catalog.differs_only_at(old state.catalog, id)
 
-  // The proposal was undecided, wasn't blocked, and was made from the family as it stood. The
-  // family now has all of its prices.
+  // The proposal was at that version, was undecided, wasn't blocked, and was made from the family
+  // as it stood. The family now has all of its prices.
   claim if succeeds {
     (old state).proposals.row((repricing, id)) is some(proposal)
+      and proposal.version == version
       and proposal.review is none
       and proposal.plan is :priced(lines)
       and (old state).catalog.row(id) is some(was)
@@ -51,10 +61,11 @@ pub fn accept(edit state: State, repricing: Str, id: Name, signed: Signature, re
       }
   }
 
-  // An open proposal is refused only if its prices would break a rule, or a waiting cost forbids
-  // one.
+  // An open proposal's current version is refused only if its prices would break a rule, or a
+  // waiting cost forbids one.
   claim if (old state).proposals.row((repricing, id)) is some(proposal)
       and (old state).catalog.row(id) is some(was)
+      and proposal.version == version
       and proposal.is_open(was.revision)
       and proposal.plan is :priced(lines)
       and can_apply(was.family, lines, (old state).policy)
@@ -66,7 +77,7 @@ pub fn accept(edit state: State, repricing: Str, id: Name, signed: Signature, re
     succeeds
   }
 
-  var proposal = state.proposals.get((repricing, id)) else fail NoSuchProposal {}
+  var proposal = named_version(state, repricing, id, version)
   listing = state.catalog.get(id)
   status = proposal.status(listing?.revision)
   (:pending, :priced(lines), some(current)) = (status, proposal.plan, listing)
@@ -82,21 +93,34 @@ pub fn accept(edit state: State, repricing: Str, id: Name, signed: Signature, re
   state.proposals.put((repricing, id), proposal)
 }
 
-pub fn reject(edit state: State, repricing: Str, id: Name, signed: Signature) {
+pub fn reject(edit state: State, repricing: Str, id: Name, version: Int, signed: Signature) {
   claim identical(state.catalog, old state.catalog)
   claim if fails { identical(state, old state) }
+  claim if has_other_version(old state, repricing, id, version) { fails WrongVersion }
   claim succeeds
     == ((old state).proposals.row((repricing, id)) is some(proposal)
+      and proposal.version == version
       and proposal.is_open((old state).catalog.row(id)?.revision))
   claim if succeeds {
     is_decided(state, old state, repricing, id, Review { is_accepted: false, signed })
   }
 
-  var proposal = state.proposals.get((repricing, id)) else fail NoSuchProposal {}
+  var proposal = named_version(state, repricing, id, version)
   status = state.status(id, proposal)
   if status is not :pending { fail NotPending { status } }
   proposal.review = Review { is_accepted: false, signed }
   state.proposals.put((repricing, id), proposal)
+}
+
+// The proposal, if it hasn't been reworked since the manager read that version.
+fn named_version(state: State, repricing: Str, id: Name, version: Int) -> Proposal {
+  proposal = state.proposals.get((repricing, id)) else fail NoSuchProposal {}
+  if proposal.version != version { fail WrongVersion { current: proposal.version } }
+  proposal
+}
+
+spec fn has_other_version(state: State, repricing: Str, id: Name, version: Int) -> Bool {
+  state.proposals.row((repricing, id)) is some(proposal) and proposal.version != version
 }
 
 // The proposal has gained this review. The rest of it is as it was, and so are the other proposals,

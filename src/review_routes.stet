@@ -7,7 +7,7 @@ import ./access { Manager }
 import ./family { Fault, Name }
 import ./proposal { Signature }
 import ./refusals { refusal }
-import ./review { NoSuchProposal, NotPending }
+import ./review { NoSuchProposal, NotPending, WrongVersion }
 import ./state { database, State }
 import ./views
 import ./waiting { WaitingCost }
@@ -18,11 +18,16 @@ pub fn add_routes(edit router: http.Router<Text>) {
   router.write("DELETE /repricings/:id", delete)
 }
 
-fn accept(manager: Manager, request: Request, id: Str, family: Name) -> Response {
+// The version of the proposal that the manager read.
+data Seen is http.Query { version: Int = 1 }
+
+fn accept(manager: Manager, request: Request, id: Str, family: Name, seen: Seen) -> Response {
   database.write(request, manager.caller, (state, tx) => {
-    review.accept(edit state, id, family, Signature.of(tx), revision: tx.new_id()) catch e {
+    signed = Signature.of(tx)
+    review.accept(edit state, id, family, seen.version, signed, revision: tx.new_id()) catch e {
       match e {
         NoSuchProposal(_) => fail error.not_found()
+        WrongVersion(wrong) => fail wrong_version(wrong)
         NotPending(refused) => fail conflict(refused)
         Fault(fault) => return refusal(fault)
         WaitingCost(waiting) => return held_up(waiting)
@@ -33,17 +38,22 @@ fn accept(manager: Manager, request: Request, id: Str, family: Name) -> Response
   })
 }
 
-fn reject(manager: Manager, request: Request, id: Str, family: Name) -> Response {
+fn reject(manager: Manager, request: Request, id: Str, family: Name, seen: Seen) -> Response {
   database.write(request, manager.caller, (state, tx) => {
-    review.reject(edit state, id, family, Signature.of(tx)) catch e {
+    review.reject(edit state, id, family, seen.version, Signature.of(tx)) catch e {
       match e {
         NoSuchProposal(_) => fail error.not_found()
+        WrongVersion(wrong) => fail wrong_version(wrong)
         NotPending(refused) => fail conflict(refused)
       }
     }
 
     decided(state, id, family)
   })
+}
+
+fn wrong_version(wrong: WrongVersion) -> error.Error {
+  error.conflict("This proposal is at version {wrong.current}.", code: "wrong_version")
 }
 
 fn conflict(refused: NotPending) -> error.Error {

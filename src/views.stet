@@ -39,6 +39,7 @@ pub fn summary(state: State, id: Str, repricing: Repricing) -> RepricingView {
 pub data ProposalView is Json {
   family: Name,
   status: Status,
+  version: Int,
   reviewed: Signature?,
   items: List<LineView>? = none,
   blocked_by: ObstacleView? = none,
@@ -46,6 +47,7 @@ pub data ProposalView is Json {
 
 pub fn proposal(state: State, family: Name, stored: Proposal) -> ProposalView {
   claim result.family == family and result.reviewed == stored.review?.signed
+  claim result.version == stored.version
   claim result.status == stored.status(state.catalog.row(family)?.revision)
   claim match stored.plan {
     :priced(lines) => result.blocked_by is none
@@ -59,6 +61,7 @@ pub fn proposal(state: State, family: Name, stored: Proposal) -> ProposalView {
   view = ProposalView {
     family,
     status: state.status(family, stored),
+    version: stored.version,
     reviewed: stored.review?.signed,
   }
 
