@@ -3,7 +3,7 @@ import ./family { Item, Name }
 import ./money { Cost }
 import ./policy { Ending, Endings, Policy }
 import ./pricing { Obstacle, Wish }
-import ./proposal { Plan, Proposal }
+import ./proposal { Proposal }
 import ./state { Listing, Proposals, State }
 import ./target { Target }
 
@@ -76,18 +76,29 @@ pub fn Changes.draft(self, state: State) -> Draft {
 
     wishes =
       List.filled_by(items.size, at => asked[at] else Wish { target: :same, cost: items[at].cost })
-    plan = Plan.priced(
-      pricing.propose(listing.family, wishes, state.policy, endings)
-    ) catch Obstacle(obstacle) {
-      Plan.blocked(obstacle)
-    }
-
+    proposal = proposal_for(listing, wishes, state.policy, endings)
     costs = items.filter_map(item => (item.sku, try @costs.get(item.sku)))
-    draft.proposals.push((id, Proposal { revision: listing.revision, plan, costs }))
+    draft.proposals.push((id, Proposal { ..proposal, costs }))
     draft.item_count += items.size
   }
 
   draft
+}
+
+// Prices the family as it stands, given a wish for each item, or says what blocks it.
+pub fn proposal_for(
+  listing: Listing,
+  wishes: [Wish],
+  policy: Policy,
+  endings: Endings,
+) -> Proposal {
+  Listing { revision, family, .. } = listing
+  lines = pricing.propose(family, wishes, policy, endings) catch Obstacle(obstacle) {
+    targets = List.filled_by(wishes.size, at => (family.items[at].sku, wishes[at].target))
+    return Proposal { revision, plan: :blocked(obstacle), blocked_targets: targets }
+  }
+
+  Proposal { revision, plan: :priced(lines) }
 }
 
 // Fails with Unusable unless the shop permits these endings, and those of the exact prices.

@@ -53,6 +53,14 @@ test "each proposal keeps the costs that were sent for its family, even if it's 
     == [[], [("jam-l", 9_000)], [("tea-s", 0)]]
 }
 
+test "each proposal keeps its items' targets, even if it's blocked" {
+  draft = by_percent([(:sku("coffee-l"), 100), (:sku("tea-s"), 10)]).draft(shop())
+  [(_, coffee), (_, tea)] = draft.proposals else panic("two proposals")
+  expect coffee.plan is :blocked(_) and tea.plan is :priced(_)
+  expect coffee.targets() == [("coffee-s", :same), ("coffee-l", :percent(100))]
+  expect tea.targets() == [("tea-s", :percent(10)), ("tea-l", :same)]
+}
+
 test "a scope has to cover something" {
   scope = each(Scope.category("tea"), Scope.family("drinks"), Scope.sku("tea"))
   expect proposed(by_percent([(scope, 10)])) fails Unusable.empty_scope(scope)

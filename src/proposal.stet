@@ -5,6 +5,7 @@ import ./family { Name }
 import ./money { Cost }
 import ./policy { Policy }
 import ./pricing { Line, Obstacle }
+import ./target { Target }
 
 // Who did something, and when. It has their name, which outlasts their account.
 pub data Signature is Json { by: Text, at: Moment }
@@ -31,6 +32,15 @@ pub data Proposal {
   // With a Map, the store would take twice the memory for each row.
   costs: List<(Name, Cost)> = [],
   version: Int = 1,
+  blocked_targets: List<(Name, Target)>? = none,  // A priced plan has these in its lines.
+}
+
+// Each item's SKU and target. It's none if a release that didn't keep them blocked the proposal.
+pub fn Proposal.targets(self) -> List<(Name, Target)>? {
+  match @plan {
+    :priced(lines) => lines.map(line => (line.sku, line.target))
+    :blocked(_) => @blocked_targets
+  }
 }
 
 pub data Review { is_accepted: Bool, signed: Signature }
