@@ -114,6 +114,29 @@ fn is_acceptance(was: Proposal?, now: Proposal?) -> Bool {
   now?.review?.is_accepted == true and was?.review?.is_accepted != true
 }
 
+fn is_rework(earlier: Proposal, later: Proposal) -> Bool {
+  later.review is none and later.version > earlier.version and later.version - 1 == earlier.version
+}
+
+// Each of the later version's costs is the committed one, or came with the earlier and still waits.
+// Whatever ends a wait gives the family a new revision, so that holds for as long as it's pending.
+pub fn revives_no_cost(
+  earlier: Proposal,
+  later: Proposal,
+  repricing: Str,
+  listing: Listing,
+) -> Bool {
+  items = listing.family.items
+  later.revision == listing.revision
+    and (later.costs.all(sent => {
+      earlier.costs.has(sent) and repricing > listing.costs_settled(sent.0)
+    }))
+    and (later.plan is not :priced(lines)
+      or (lines.size == items.size and every at, line in lines {
+        line.cost == items[at].cost or later.costs.has((items[at].sku, line.cost))
+      }))
+}
+
 // The proposal was made from the family as it `was`, which `now` has its prices and costs, and is
 // otherwise the same.
 fn is_carried_out(proposal: Proposal?, was: Listing?, now: Listing?) -> Bool {
@@ -178,16 +201,29 @@ pub State is saved_state.Stored {
 
     plans_are_fixed = proposals.all_changes(before.proposals, (_, was, now) => match (was, now) {
       (some(earlier), some(later)) => earlier.review is none
-        and later == Proposal { ..earlier, review: later.review }
+        and (later == Proposal { ..earlier, review: later.review } or is_rework(earlier, later))
       else => true
     })
 
-    kept_plans = tx.keeps_rule("a proposal is never edited, and is decided once", plans_are_fixed)
+    kept_plans =
+      tx.keeps_rule("a version is never edited, and a proposal is decided once", plans_are_fixed)
     proved require kept_plans
 
-    only_submits =
-      proposals.all_changes(before.proposals, (_, was, now) => was is none and now?.review is none)
-    tx.guard_rule("only a manager decides or deletes a proposal", is_manager or only_submits)
+    costs_wait = proposals.all_changes(before.proposals, ((repricing, id), was, now) => {
+      (some(earlier), some(later)) = (was, now) else return true
+      not is_rework(earlier, later)
+        or (catalog.get(id) is some(listing)
+          and revives_no_cost(earlier, later, repricing, listing))
+    })
+
+    kept_costs = tx.keeps_rule("a rework has no cost that has stopped waiting", costs_wait)
+    proved require kept_costs
+
+    only_proposes = proposals.all_changes(
+      before.proposals,
+      (_, _, now) => now is some(open) and open.review is none,
+    )
+    tx.guard_rule("only a manager decides or deletes a proposal", is_manager or only_proposes)
 
     has_a_reason = catalog.all_changes(before.catalog, (id, _, _) => {
       is_by_hand = last_hand_edit != before.last_hand_edit and last_hand_edit?.family == id

@@ -131,7 +131,7 @@ fn shop_with_proposal(made_from: Str = "first") -> State {
   state
 }
 
-test "a proposal is never edited, and is decided once, by a manager" {
+test "a version is never edited, and a proposal is decided once, by a manager" {
   var shop = shop_with_tea()
   expect is_allowed(:merchandiser, shop, state => propose(edit state, "first"))
   expect not is_allowed(:merchandiser, shop, state => propose(edit state, "first", true))
@@ -146,6 +146,57 @@ test "a proposal is never edited, and is decided once, by a manager" {
 
   propose(edit shop, "first", false)
   expect not is_allowed(:manager, shop, state => accept_as(edit state, [proposed_tea]))
+}
+
+// Tea's proposal, which came with the cost of 1.00 that it proposes.
+fn shop_with_cost(is_accepted: Bool? = none) -> State {
+  var state = shop_with_tea()
+  propose(edit state, "first", is_accepted)
+  expect state.proposals.update(("spring", "tea"), proposal => proposal.costs = [("tea", 100)])
+  state
+}
+
+// Whether tea's proposal may become version 2, with these edits.
+fn may_rework(role: Role, shop: State, make_edit: fn(edit Proposal)) -> Bool {
+  is_allowed(role, shop, state => {
+    expect state.proposals.update(("spring", "tea"), proposal => {
+      proposal.version = 2
+      make_edit(edit proposal)
+    })
+  })
+}
+
+test "anyone may give an undecided proposal its next version, but can't decide that at once" {
+  (role, shop) = (each(Role.all), shop_with_cost())
+  expect may_rework(role, shop, _ => {})
+  expect not may_rework(role, shop, proposal => proposal.version = each(0, 3))
+  expect not may_rework(role, shop, proposal => {
+    proposal.review = Review { is_accepted: false, signed: signature }
+  })
+
+  expect not may_rework(role, shop_with_cost(each(true, false)), proposal => proposal.review = none)
+}
+
+test "a rework is made from the family as it is, with no cost but its own that still wait" {
+  var shop = shop_with_cost()
+  expect not may_rework(:manager, shop, proposal => proposal.revision = "older")
+  expect not may_rework(:manager, shop, proposal => proposal.costs.push(("jam", 100)))
+  expect not may_rework(:manager, shop, proposal => proposal.costs = [])
+
+  // The family was entered since, or a newer cost was committed.
+  expect shop.catalog.update("tea", tea => {
+    if each(true, false) {
+      tea.entered = "summer"
+    } else {
+      tea.commit_costs([("tea", 0)], "summer")
+    }
+  })
+
+  expect not may_rework(:manager, shop, _ => {})
+  expect may_rework(:manager, shop, proposal => {
+    proposal.costs = []
+    if edit proposal.plan is :priced(lines) { lines[0].cost = 0 }
+  })
 }
 
 test "nothing else that a manager does can change a family" {
