@@ -30,7 +30,7 @@ fn Changes.wish_for(self, category: Name, family: Name, item: Item) -> Wish? {
 }
 
 // A scope that covers nothing is probably misspelled.
-pub type Unusable = empty_scope(Scope) | forbidden_ending(Ending)
+pub type Unusable = empty_scope(Scope) | not_in_family(Name) | forbidden_ending(Ending)
 
 // The proposals for a repricing, by family, and how many items those families have.
 pub type Draft {

@@ -686,6 +686,113 @@ test "a proposal starts at version 1, and any other is refused before anything e
   })
 }
 
+fn rework(client: TestClient, path: Str, changes: Str = "") -> Reply {
+  client.post("{path}/rework", "\{\"changes\":[{changes}]}")
+}
+
+// A proposal's status, its version and its new prices, as in "pending v2 449 799".
+fn outline(proposal: Reply) -> Text {
+  expect proposal.status() == 200
+  var text = "{proposal.text_at("status")} v{proposal.int_at("version")}"
+  if proposal.text_at("status") == "blocked" { return text }
+  for (price, _) in amounts_in(proposal, "new_") { text.add(" {price}") }
+  text
+}
+
+// Enters a family that 6% more blocks, and returns the path of that proposal.
+fn blocked_tea(client: TestClient) -> Text {
+  enter(client, "tea", [pack("small", 399, 100, size: 250), pack("large", 749, 200, size: 500)])
+  proposed(client, "tea", `{"percent":6}`)
+}
+
+test "each rework keeps the targets that it doesn't replace, and starts from the committed prices" {
+  with_server(() => {
+    (root, ned) = (log_in("root"), hire("ned", "merchandiser"))
+    path = blocked_tea(root)
+    expect outline(ned.get(path)) == "blocked v1" and not ned.get(path).body.contains("reworked")
+
+    second = rework(ned, path, `{"sku":"small","price":449}`)
+    expect outline(second) == "pending v2 449 799" and ned.get(path).body == second.body
+    expect second.text_at("reworked.by") == "ned"
+    expect second.text_at("reworked.at").starts_with("2027-03-01T")
+    summary = ned.get(path.trim_suffix("/families/tea"))
+    expect summary.int_at("families.pending") == 1 and summary.int_at("families.blocked") == 0
+
+    expect outline(rework(ned, path, `{"sku":"large","percent":12}`)) == "pending v3 449 849"
+    expect outline(rework(ned, path)) == "pending v4 449 849"
+    expect outline(rework(root, path, `{"percent":20}`)) == "pending v5 499 899"
+    expect ned.get(path).text_at("reworked.by") == "root"
+    expect outline(rework(ned, path, `{"sku":"small","price":399},{"percent":20}`)) == "blocked v6"
+    expect outline(rework(ned, path, `{"sku":"large","margin":70}`)) == "pending v7 399 699"
+    expect prices(ned, "tea") == (399, 749)
+  })
+}
+
+test "a manager can't decide a version that has been replaced, and nobody reworks a decided one" {
+  with_server(() => {
+    (mia, ned) = (hire("mia", "manager"), hire("ned", "merchandiser"))
+    enter(mia, "jar", [pack("jar", 999, 600)])
+    path = proposed(ned, "jar", `{"percent":10}`)
+    expect outline(mia.get(path)) == "pending v1 1099"
+    expect outline(rework(ned, path, `{"sku":"jar","price":849}`)) == "pending v2 849"
+    for _ in 0..2 {
+      expect_refused(mia.post("{path}/accept", ""), 409, "wrong_version")
+      for version in [1, 3] {
+        expect_refused(decide(mia, path, "accept", version), 409, "wrong_version")
+      }
+
+      expect_refused(decide(mia, path, "reject", 1), 409, "wrong_version")
+      expect amounts_in(ned.get("/families/jar")) == [(999, 600)]
+      kill()
+      start([])
+    }
+
+    expect decide(ned, path, "accept", 2).status() == 403
+    expect outline(decide(mia, path, "accept", 2)) == "accepted v2 849"
+    expect amounts_in(ned.get("/families/jar")) == [(849, 600)]
+    expect_refused(rework(ned, path), 409, "accepted")
+
+    other = proposed(ned, "jar", `{"percent":10}`)
+    expect decide(mia, other, "reject", 1).status() == 200
+    expect_refused(rework(ned, other), 409, "rejected")
+  })
+}
+
+test "a rework starts from a family that was entered again, and is refused for one that's gone" {
+  with_server(() => {
+    root = log_in("root")
+    enter(root, "jar", [pack("jar", 999, 600)])
+    enter(root, "tin", [pack("tin", 999, 600)])
+    path = "{send_cost(root, "jar", 700, `{"family":"jar","percent":10}`)}/families/jar"
+    lid = item("lid", 199, 50, `"pack":{"size":1,"product":"lid"}`)
+    again = root.get("/families/jar").body
+      .replace(`"id":"jar",`, "")
+      .replace(`"price":999`, `"price":1499`)
+    expect root.put("/families/jar", again.replace("}]", "},{lid}]")).status() == 200
+
+    shown = rework(root, path)
+    expect amounts_in(shown, "new_") == [(1649, 600), (199, 50)]
+    expect shown.json_at("items.1").starts_with(`{"sku":"lid","old_cost":50,`)
+
+    expect_refused(rework(root, path, `{"sku":"tin","percent":5}`), 422, "no_match")
+    expect_refused(rework(root, path, `{"sku":"jar","price":1650}`), 422, "ending")
+    for changes in [
+      `{"category":"all","percent":5}`,
+      `{"family":"jar","percent":5}`,
+      `{"percent":5},{"margin":40}`,
+      `{"sku":"jar","percent":5},{"sku":"jar","price":1649}`,
+      `{"price":1649}`,
+    ] {
+      expect rework(root, path, changes).status() == 400
+    }
+
+    expect rework(root, path.replace("families/jar", "families/tin")).status() == 404
+    expect root.get(path).body == shown.body and shown.int_at("version") == 2
+    expect root.delete("/families/jar").status() == 204
+    expect_refused(rework(root, path), 422, "no_match")
+  })
+}
+
 // The next two tests keep their own copy of the shop, from just what a client sends and is shown.
 
 // `amounts` has each item's price and cost. `version` is the step that last changed the family.
@@ -1027,6 +1134,11 @@ fn set_up_team(name: Str) -> Customer {
   path = submitted(merchandiser, `{"category":"drinks","percent":25}`)
   _ = accept(manager, path, "{name}_tea")
   _ = manager.post("{path}/families/{name}_jam/reject", "")
+  _ = rework(
+    merchandiser,
+    "{path}/families/{name}_oil",
+    "\{\"sku\":\"{name}_oil-s\",\"price\":549}",
+  )
   _ = hire("{name}_spare", "merchandiser").post(
     "/password",
     "\{\"old_password\":\"{name}_spare password\",\"new_password\":\"a new password\"}",
@@ -1036,7 +1148,9 @@ fn set_up_team(name: Str) -> Customer {
     refused: [
       (manager, "/staff/*"),
       (merchandiser, "/staff/*"),
-      (merchandiser, "POST PUT DELETE /policy /families/* /repricings/:id/*"),
+      (merchandiser, "POST PUT DELETE /policy /families/* /repricings/:id"),
+      (merchandiser, "/repricings/:id/families/:family/accept"),
+      (merchandiser, "/repricings/:id/families/:family/reject"),
     ],
   }
 }

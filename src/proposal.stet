@@ -17,14 +17,15 @@ pub fn Signature.of(tx: Tx) -> Signature {
 
 pub type Title = Text where 1 <= it.size <= 500
 
-// `policy` is the one that its prices were worked out under.
+// `policy` is the one that its prices were first worked out under.
 pub data Repricing { title: Title, submitted: Signature, policy: Policy, item_count: Int }
 
 // A priced plan has a line for each of the family's items, in their order.
 pub type Plan = priced(List<Line>) | blocked(Obstacle)
 
 // `revision` is the family's revision that the plan was made from. `costs` has those that the
-// repricing sent for the family, by SKU, even if the plan is blocked.
+// repricing sent for the family, by SKU, even if the plan is blocked. A rework drops the ones that
+// have stopped waiting.
 pub data Proposal {
   revision: Text,
   plan: Plan,
@@ -32,6 +33,7 @@ pub data Proposal {
   // With a Map, the store would take twice the memory for each row.
   costs: List<(Name, Cost)> = [],
   version: Int = 1,
+  reworked: Signature? = none,
   blocked_targets: List<(Name, Target)>? = none,  // A priced plan has these in its lines.
 }
 

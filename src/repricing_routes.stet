@@ -1,4 +1,5 @@
-// The routes by which a merchandiser submits a repricing, and anyone reads its proposals.
+// The routes by which a merchandiser submits and reworks a repricing, and anyone reads its
+// proposals.
 import error
 import json { Json }
 import server/http { Request, Response }
@@ -10,6 +11,8 @@ import ./money { Cost, Margin, Price }
 import ./paging { Paging }
 import ./policy { Endings }
 import ./proposal { Repricing, Signature, Status, Title }
+import ./review { NoSuchProposal }
+import ./rework { NewTargets, NotReworkable }
 import ./state { database }
 import ./target { Percent, Target }
 import ./views { ProposalView, RepricingView }
@@ -19,6 +22,7 @@ pub fn add_routes(edit router: http.Router<Text>) {
   router.read("GET /repricings/:id", show)
   router.read("GET /repricings/:id/families", list_proposals)
   router.read("GET /repricings/:id/families/:family", show_proposal)
+  router.write("POST /repricings/:id/families/:family/rework", rework_proposal)
 
   // This has room to name every item in a full catalog.
   large = http.Options { max_body: 24 << 20, memory: 1 << 30, cpu: 5s, time_limit: 120s }
@@ -64,10 +68,15 @@ fn Change.target(self) -> Target {
   }
 }
 
+fn targets_of(sent: [Change]) -> Map<Scope, Target> {
+  targets = Map.of_pairs(sent.map(change => (change.scope(), change.target())))
+  error.check(targets.size == sent.size, "Two changes have the same scope.")
+  targets
+}
+
 fn NewRepricing.to_changes(self) -> Changes {
-  targets = Map.of_pairs(@changes.map(change => (change.scope(), change.target())))
+  targets = targets_of(@changes)
   error.check(targets.size + @costs.size > 0, "Give at least one change or cost.")
-  error.check(targets.size == @changes.size, "Two changes have the same scope.")
   Changes { targets, costs: @costs, endings: @endings }
 }
 
@@ -101,10 +110,56 @@ fn unusable(why: Unusable) -> Response {
     :empty_scope(:category(name)) => ("no_match", "No family is in the category {name}.")
     :empty_scope(:family(id)) => ("no_match", "There's no family {id}.")
     :empty_scope(:sku(sku)) => ("no_match", "No item has the SKU {sku}.")
+    :not_in_family(sku) => ("no_match", "No item of this family has the SKU {sku}.")
     :forbidden_ending(ending) => ("ending", "The shop doesn't permit the ending {ending}.")
   }
 
   http.json(422, json.object().put("error", code).put("message", message).finish())
+}
+
+data NewVersion is Json { changes: List<Change> = [] }
+
+fn NewVersion.to_targets(self) -> NewTargets {
+  var new = NewTargets {}
+  for scope, target in targets_of(@changes) {
+    match scope {
+      :sku(sku) => new.by_sku[sku] = target
+      :catalog => new.for_all = target
+      :family(_) | :category(_) => fail error.bad_request("Give each change a sku, or no scope.")
+    }
+  }
+
+  new
+}
+
+// One family is quick to work out, so that's done in the change, where nothing can overtake it.
+fn rework_proposal(
+  caller: Merchandiser,
+  request: Request,
+  id: Str,
+  family: Name,
+  sent: NewVersion,
+) -> Response {
+  new = sent.to_targets()
+  database.write(request, caller, (state, tx) => {
+    rework.rework(edit state, id, family, new, Signature.of(tx)) catch e {
+      match e {
+        NoSuchProposal(_) => fail error.not_found()
+        NotReworkable(why) => fail not_reworkable(why)
+        Unusable(why) => return unusable(why)
+      }
+    }
+
+    stored = state.proposals.get((id, family)) else panic("it has just been saved")
+    http.json_of(200, views.proposal(state, family, stored))
+  })
+}
+
+fn not_reworkable(why: NotReworkable) -> error.Error {
+  match why {
+    :decided(status) => error.conflict("This proposal has been {status}.", code: "{status}")
+    :too_old => error.conflict("Its targets weren't kept. Submit a new repricing.", code: "too_old")
+  }
 }
 
 data RepricingPage is Json { repricings: List<RepricingView>, next: Text? }

@@ -40,6 +40,7 @@ pub data ProposalView is Json {
   family: Name,
   status: Status,
   version: Int,
+  reworked: Signature?,
   reviewed: Signature?,
   items: List<LineView>? = none,
   blocked_by: ObstacleView? = none,
@@ -47,7 +48,7 @@ pub data ProposalView is Json {
 
 pub fn proposal(state: State, family: Name, stored: Proposal) -> ProposalView {
   claim result.family == family and result.reviewed == stored.review?.signed
-  claim result.version == stored.version
+  claim result.version == stored.version and result.reworked == stored.reworked
   claim result.status == stored.status(state.catalog.row(family)?.revision)
   claim match stored.plan {
     :priced(lines) => result.blocked_by is none
@@ -62,6 +63,7 @@ pub fn proposal(state: State, family: Name, stored: Proposal) -> ProposalView {
     family,
     status: state.status(family, stored),
     version: stored.version,
+    reworked: stored.reworked,
     reviewed: stored.review?.signed,
   }
 

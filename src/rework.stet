@@ -1,0 +1,57 @@
+// Works one family's proposal out again, from the family and the policy as they are now.
+import ./changes { check_endings, proposal_for, Unusable }
+import ./family { Name }
+import ./money { Cost }
+import ./policy { Endings }
+import ./pricing { Wish }
+import ./proposal { Proposal, Signature, Status }
+import ./review { NoSuchProposal }
+import ./state { Listing, State }
+import ./target { Target }
+
+// The changes that come with a rework. One for a SKU wins over the one for the whole family.
+pub data NewTargets { by_sku: Map<Name, Target> = Map(), for_all: Target? = none }
+
+pub type NotReworkable = decided(Status) | too_old
+
+// What a proposal's next version is worked out from. There's a wish for each of the family's items.
+data Basis {
+  version: Int,
+  listing: Listing,
+  wishes: List<Wish>,
+  endings: Endings,
+  costs: List<(Name, Cost)>,
+}
+
+// Fails with NoSuchProposal, NotReworkable or Unusable.
+fn Basis.of(state: State, repricing: Str, id: Name, new: NewTargets) -> Basis {
+  earlier = state.proposals.get((repricing, id)) else fail NoSuchProposal {}
+  if earlier.review is not none { fail NotReworkable.decided(state.status(id, earlier)) }
+  kept = earlier.targets() else fail NotReworkable.too_old
+  listing = state.catalog.get(id) else fail Unusable.empty_scope(:family(id))
+  items = listing.family.items
+  for sku, _ in new.by_sku {
+    if not items.any(item => item.sku == sku) { fail Unusable.not_in_family(sku) }
+  }
+
+  costs = earlier.costs.filter(sent => repricing > listing.costs_settled(sent.0))
+  wishes = items.map(item => Wish {
+    target: new.by_sku.get(item.sku)
+      else new.for_all
+      else kept.first_where(each => each.0 == item.sku)?.1
+      else :same,
+    cost: costs.first_where(sent => sent.0 == item.sku)?.1 else item.cost,
+  })
+
+  submitted = state.repricings.get(repricing) else panic("a proposal goes with its repricing")
+  endings = submitted.policy.endings
+  check_endings(endings, wishes.map(wish => wish.target), state.policy)
+  Basis { version: earlier.version + 1, listing, wishes, endings, costs }
+}
+
+// Replaces the proposal with its next version, even if that's blocked.
+pub fn rework(edit state: State, repricing: Str, id: Name, new: NewTargets, signed: Signature) {
+  Basis { version, listing, wishes, endings, costs } = Basis.of(state, repricing, id, new)
+  proposal = proposal_for(listing, wishes, state.policy, endings)
+  state.proposals.put((repricing, id), Proposal { ..proposal, costs, version, reworked: signed })
+}
