@@ -793,6 +793,72 @@ test "a rework starts from a family that was entered again, and is refused for o
   })
 }
 
+test "a rework doesn't bring back a cost that a newer one has replaced" {
+  with_server(() => {
+    root = log_in("root")
+    enter(root, "pair", [pack("a", 999, 600), pack("b", 999, 600)])
+    both = `{"title":"A","changes":[{"family":"pair","percent":10}],"costs":{"a":700,"b":700}}`
+    path = "/repricings/{root.post("/repricings", both).text_at("id")}/families/pair"
+    expect accepted_price(root, send_cost(root, "a", 650, `{"sku":"a","percent":5}`), "pair")
+      == 1049
+    expect root.get(path).text_at("status") == "stale"
+
+    shown = rework(root, path)
+    expect outline(shown) == "pending v2 1149 1099"
+    expect amounts_in(shown, "old_") == [(1049, 650), (999, 600)]
+    expect amounts_in(shown, "new_") == [(1149, 650), (1099, 700)]
+    expect decide(root, path, "accept", 2).status() == 200
+    expect amounts_in(root.get("/families/pair")) == [(1149, 650), (1099, 700)]
+    expect accepted_price(root, submitted(root, `{"sku":"a","price":899}`), "pair") == 899
+  })
+}
+
+test "a rework keeps a cost that waits, and doesn't make it newer than a later one" {
+  with_server(() => {
+    root = log_in("root")
+    enter(root, "tin", [pack("tin", 999, 600)])
+    (path, later) = ("{send_cost(root, "tin", 620)}/families/tin", send_cost(root, "tin", 950))
+    shown = rework(root, path, `{"percent":-15}`)
+    expect outline(shown) == "pending v2 849" and shown.int_at("items.0.new_cost") == 620
+    expect_refused(decide(root, path, "accept", 1), 409, "wrong_version")
+    expect_held_up(decide(root, path, "accept", 2), "tin", 950, later)
+  })
+}
+
+fn set_policy(client: TestClient, endings: Str, max_nudge: Str) {
+  policy = "\{\"endings\":[{endings}],\"max_nudge\":{max_nudge}}"
+  expect client.put("/policy", policy).status() == 200
+}
+
+test "a rework uses the shop's nudge as it is now, and keeps no exact price that's been forbidden" {
+  with_server(() => {
+    root = log_in("root")
+    path = blocked_tea(root)
+    set_policy(root, "49,99", "6.26")
+    expect outline(rework(root, path)) == "unchanged v2 399 749"
+    set_policy(root, "49,79,99", "6.26")
+    expect outline(rework(root, path, `{"sku":"large","price":779}`)) == "pending v3 399 779"
+
+    set_policy(root, "49,99", "6.26")
+    expect_refused(decide(root, path, "accept", 2), 409, "wrong_version")
+    expect_refused(decide(root, path, "accept", 3), 422, "ending")
+    expect_refused(rework(root, path), 422, "ending")
+    expect outline(rework(root, path, `{"percent":20}`)) == "pending v4 499 899"
+  })
+}
+
+test "a rework rounds to its repricing's endings, and is refused while one of those is forbidden" {
+  with_server(() => {
+    root = log_in("root")
+    enter(root, "jar", [pack("jar", 999, 600)])
+    path = proposed(root, "jar", `{"percent":8}`)
+    set_policy(root, "49,79,99", "5")
+    expect outline(rework(root, path)) == "pending v2 1099"
+    set_policy(root, "99", "5")
+    expect_refused(rework(root, path, `{"sku":"jar","price":1099}`), 422, "ending")
+  })
+}
+
 // The next two tests keep their own copy of the shop, from just what a client sends and is shown.
 
 // `amounts` has each item's price and cost. `version` is the step that last changed the family.
