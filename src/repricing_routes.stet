@@ -159,6 +159,7 @@ fn not_reworkable(why: NotReworkable) -> error.Error {
   match why {
     :decided(status) => error.conflict("This proposal has been {status}.", code: "{status}")
     :too_old => error.conflict("Its targets weren't kept. Submit a new repricing.", code: "too_old")
+    :no_room => error.conflict("Too many repricings are kept. Have a manager delete some old ones.")
   }
 }
 

@@ -6,13 +6,13 @@ import ./policy { Endings }
 import ./pricing { Wish }
 import ./proposal { Proposal, Signature, Status }
 import ./review { NoSuchProposal }
-import ./state { Listing, State }
+import ./state { Listing, max_repriced_items, State }
 import ./target { Target }
 
 // The changes that come with a rework. One for a SKU wins over the one for the whole family.
 pub data NewTargets { by_sku: Map<Name, Target> = Map(), for_all: Target? = none }
 
-pub type NotReworkable = decided(Status) | too_old
+pub type NotReworkable = decided(Status) | too_old | no_room
 
 // What a proposal's next version is worked out from. There's a wish for each of the family's items.
 data Basis {
@@ -21,6 +21,7 @@ data Basis {
   wishes: List<Wish>,
   endings: Endings,
   costs: List<(Name, Cost)>,
+  growth: Int,  // How many more items the family has than it had in the earlier version.
 }
 
 // Fails with NoSuchProposal, NotReworkable or Unusable.
@@ -46,12 +47,20 @@ fn Basis.of(state: State, repricing: Str, id: Name, new: NewTargets) -> Basis {
   submitted = state.repricings.get(repricing) else panic("a proposal goes with its repricing")
   endings = submitted.policy.endings
   check_endings(endings, wishes.map(wish => wish.target), state.policy)
-  Basis { version: earlier.version + 1, listing, wishes, endings, costs }
+  growth = items.size - kept.size
+  if growth > 0 and state.repriced_item_count() + growth > max_repriced_items {
+    fail NotReworkable.no_room
+  }
+
+  Basis { version: earlier.version + 1, listing, wishes, endings, costs, growth }
 }
 
 // Replaces the proposal with its next version, even if that's blocked.
 pub fn rework(edit state: State, repricing: Str, id: Name, new: NewTargets, signed: Signature) {
-  Basis { version, listing, wishes, endings, costs } = Basis.of(state, repricing, id, new)
+  Basis { version, listing, wishes, endings, costs, growth } = Basis.of(state, repricing, id, new)
   proposal = proposal_for(listing, wishes, state.policy, endings)
   state.proposals.put((repricing, id), Proposal { ..proposal, costs, version, reworked: signed })
+  if growth != 0 {
+    _ = state.repricings.update(repricing, kept => kept.item_count += growth)
+  }
 }

@@ -54,3 +54,17 @@ test "a proposal that an earlier release saved is too old only if it's blocked" 
     expect targets_after_rework(edit state) == [("small", :percent(25)), ("large", :percent(25))]
   }
 }
+
+test "a rework counts toward the quota the items that its family has gained or lost" {
+  var state = shop([(:catalog, :percent(target.Percent(each(6, 25))))])
+  submitted = state.repricings.get("2") else panic("it was submitted")
+  state.repricings.insert("0", Repricing { ..submitted, item_count: max_repriced_items - 3 })
+
+  enter(edit state, boxes + [pack("tin", 250, 399), pack("bag", 250, 399)], "3")
+  expect targets_after_rework(edit state) fails NotReworkable.no_room
+  for items in [boxes + [pack("tin", 250, 399)], copy boxes[..1]] {
+    enter(edit state, items, "4")
+    _ = targets_after_rework(edit state)
+    expect state.repricings.get("2")?.item_count == items.size
+  }
+}

@@ -82,7 +82,9 @@ pub fn State.status(self, family: Name, proposal: Proposal) -> Status {
   proposal.status(@catalog.read(family, listing => listing.revision))
 }
 
-fn State.repriced_item_count(self) -> Int {
+pub const max_repriced_items = 2_000_000
+
+pub fn State.repriced_item_count(self) -> Int {
   @repricings.all().map(row => row.value().item_count).sum()
 }
 
@@ -260,10 +262,14 @@ pub State is saved_state.Stored {
       message: "The catalog can have at most 10,000 families and 100,000 items.",
     )
 
+    none_grew = repricings.all_changes(before.repricings, (_, was, now) => {
+      now is not some(later) or (was is some(earlier) and later.item_count <= earlier.item_count)
+    })
+
     tx.guard_rule(
       "the repricings are within their quota",
-      repricings.size() <= before.repricings.size()
-        or (repricings.size() <= 10_000 and after.repriced_item_count() <= 2_000_000),
+      none_grew
+        or (repricings.size() <= 10_000 and after.repriced_item_count() <= max_repriced_items),
       message: "Too many repricings are kept. Have a manager delete some old ones.",
     )
   }

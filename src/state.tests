@@ -96,6 +96,15 @@ test "at most 10,000 repricings are kept, with 2,000,000 items in all" {
   expect not is_allowed(:merchandiser, full, state => add_repricing(edit state, "extra", 1))
 }
 
+test "a repricing that's kept can't grow past that either" {
+  var full = State {}
+  add_repricing(edit full, "spring", 1_999_999)
+  (count, may) = each((1, true), (2_000_000, true), (2_000_001, false))
+  expect is_allowed(:merchandiser, full, state => {
+    expect state.repricings.update("spring", repricing => repricing.item_count = count)
+  }) == may
+}
+
 // It proposes 2.49 for tea, at a cost of 1.00.
 fn propose(edit state: State, revision: Str, is_accepted: Bool? = none) {
   line = Line {
