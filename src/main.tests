@@ -645,6 +645,7 @@ test "an old price that's sent again is held, even if that blocks its family" {
     expect_blocked(root.get(raised), "unit_price", "large", needed: 2149, limit: 2185)
     both = proposed(root, "tea", held + `,{"sku":"large","price":2249}`)
     expect_blocked(root.get(both), "unit_price", "large", needed: 2149, limit: 2249)
+    expect_refused(root.get("{both}/suggestion"), 422, "no_repair")
   })
 }
 
@@ -699,6 +700,12 @@ fn outline(proposal: Reply) -> Text {
   text
 }
 
+// An empty rework is refused, and so is a suggestion.
+fn expect_no_rework(client: TestClient, path: Str, status: Int, code: Str) {
+  expect_refused(rework(client, path), status, code)
+  expect_refused(client.get("{path}/suggestion"), status, code)
+}
+
 // Enters a family that 6% more blocks, and returns the path of that proposal.
 fn blocked_tea(client: TestClient) -> Text {
   enter(client, "tea", [pack("small", 399, 100, size: 250), pack("large", 749, 200, size: 500)])
@@ -750,11 +757,11 @@ test "a manager can't decide a version that has been replaced, and nobody rework
     expect decide(ned, path, "accept", 2).status() == 403
     expect outline(decide(mia, path, "accept", 2)) == "accepted v2 849"
     expect amounts_in(ned.get("/families/jar")) == [(849, 600)]
-    expect_refused(rework(ned, path), 409, "accepted")
+    expect_no_rework(ned, path, 409, "accepted")
 
     other = proposed(ned, "jar", `{"percent":10}`)
     expect decide(mia, other, "reject", 1).status() == 200
-    expect_refused(rework(ned, other), 409, "rejected")
+    expect_no_rework(ned, other, 409, "rejected")
   })
 }
 
@@ -789,7 +796,7 @@ test "a rework starts from a family that was entered again, and is refused for o
     expect rework(root, path.replace("families/jar", "families/tin")).status() == 404
     expect root.get(path).body == shown.body and shown.int_at("version") == 2
     expect root.delete("/families/jar").status() == 204
-    expect_refused(rework(root, path), 422, "no_match")
+    expect_no_rework(root, path, 422, "no_match")
   })
 }
 
@@ -842,7 +849,7 @@ test "a rework uses the shop's nudge as it is now, and keeps no exact price that
     set_policy(root, "49,99", "6.26")
     expect_refused(decide(root, path, "accept", 2), 409, "wrong_version")
     expect_refused(decide(root, path, "accept", 3), 422, "ending")
-    expect_refused(rework(root, path), 422, "ending")
+    expect_no_rework(root, path, 422, "ending")
     expect outline(rework(root, path, `{"percent":20}`)) == "pending v4 499 899"
   })
 }
@@ -856,6 +863,50 @@ test "a rework rounds to its repricing's endings, and is refused while one of th
     expect outline(rework(root, path)) == "pending v2 1099"
     set_policy(root, "99", "5")
     expect_refused(rework(root, path, `{"sku":"jar","price":1099}`), 422, "ending")
+    expect_no_rework(root, path, 422, "ending")
+  })
+}
+
+test "a suggestion has the smallest nudge that would do, from the shop's up, and changes nothing" {
+  with_server(() => {
+    (root, ned) = (log_in("root"), hire("ned", "merchandiser"))
+    path = blocked_tea(root)
+    changes = `"changes":[{"sku":"small","price":399},{"sku":"large","price":749}]}`
+    expect ned.get("{path}/suggestion").body == `{"max_nudge":6.26,` + changes
+    expect outline(ned.get(path)) == "blocked v1"
+    expect ned.get("{path}s/suggestion").status() == 404
+
+    set_policy(root, "49,99", "7")
+    expect ned.get("{path}/suggestion").body == `{"max_nudge":7.00,` + changes
+  })
+}
+
+test "a blocked cost is settled by reworking its proposal with the suggested prices" {
+  with_server(() => {
+    root = log_in("root")
+    enter(root, "box", [pack("box", 999, 600)])
+    (cost, sale) = (send_cost(root, "box", 950), proposed(root, "box", `{"sku":"box","price":749}`))
+    expect status_of(root, cost, "box") == "blocked"
+    expect_blocked(root.get(sale), "margin_floor", "box", needed: 849, limit: 749)
+    expect outline(rework(root, sale, `{"sku":"box","price":849}`)) == "pending v2 849"
+    expect_held_up(decide(root, sale, "accept", 2), "box", 950, cost)
+
+    path = "{cost}/families/box"
+    suggested = root.get("{path}/suggestion")
+    expect suggested.body == `{"max_nudge":30.04,"changes":[{"sku":"box","price":1299}]}`
+    expect outline(rework(root, path, suggested.json_at("changes.0"))) == "pending v2 1299"
+    expect decide(root, path, "accept", 2).status() == 200
+    expect amounts_in(root.get("/families/box")) == [(1299, 950)]
+  })
+}
+
+test "a cost that no nudge would cover has no suggestion, and its rework is blocked again" {
+  with_server(() => {
+    root = log_in("root")
+    enter(root, "pot", [pack("pot", 999, 600)])
+    path = "{send_cost(root, "pot", 9500)}/families/pot"
+    expect_refused(root.get("{path}/suggestion"), 422, "no_repair")
+    expect outline(rework(root, path)) == "blocked v2"
   })
 }
 
@@ -1200,6 +1251,7 @@ fn set_up_team(name: Str) -> Customer {
   path = submitted(merchandiser, `{"category":"drinks","percent":25}`)
   _ = accept(manager, path, "{name}_tea")
   _ = manager.post("{path}/families/{name}_jam/reject", "")
+  _ = merchandiser.get("{path}/families/{name}_oil/suggestion")
   _ = rework(
     merchandiser,
     "{path}/families/{name}_oil",

@@ -2,6 +2,7 @@ import random
 import ./family { Count }
 import ./policy { Endings, MaxNudge }
 import ./samples { bundle, costing, pack }
+import ./suggestion { smallest_nudge }
 import ./target { Percent }
 
 const usual: Endings = [49, 99]
@@ -236,10 +237,11 @@ fn Trial.setting(self) -> Setting {
   Setting { items, permitted, rounded, nudges, choices }
 }
 
-fn Trial.propose(self) -> List<Line> {
-  wishes = List.filled_by(@costs.size, at => Wish { target: @targets[at], cost: @costs[at] })
-  propose(@family, wishes, @policy, @endings)
+fn Trial.wishes(self) -> List<Wish> {
+  List.filled_by(@costs.size, at => Wish { target: @targets[at], cost: @costs[at] })
 }
+
+fn Trial.propose(self) -> List<Line> { propose(@family, @wishes(), @policy, @endings) }
 
 fn compare_with_search(trial: Trial) -> List<Verdict> {
   setting = trial.setting()
@@ -622,6 +624,45 @@ test "and when some of the items have exact prices" {
     expect verdicts.count(each => each.has(:lowered(rule))) >= 5
     expect verdicts.count(each => each.has(:raised(rule))) >= 5
   }
+}
+
+fn Trial.with_nudge(self, max_nudge: MaxNudge) -> Trial {
+  Trial { ..self, policy: Policy { ..@policy, max_nudge } }
+}
+
+fn Trial.has_repair(self) -> Bool {
+  Setting { items, choices, .. } = @setting()
+  combinations(choices).any(prices => is_in_order(items, prices))
+}
+
+test "a suggestion has the smallest nudge that leaves a repair, and prices that work as exact ones" {
+  set_time_limit(120s)
+  var rng = random.new(7), larger = 0, hopeless = 0
+  for _ in 0..4_000 {
+    trial = if rng.below(2) == 0 {
+      random_trial(edit rng)
+    } else {
+      trial_with_exact_prices(edit rng)
+    }
+
+    some(found) = smallest_nudge(trial.family, trial.wishes(), trial.policy, trial.endings) else {
+      expect trial.with_nudge(100).propose() fails Obstacle { .. }
+      hopeless += 1
+      continue
+    }
+
+    expect found.lines == trial.with_nudge(found.max_nudge).propose()
+    if found.max_nudge != trial.policy.max_nudge {
+      expect found.max_nudge > trial.policy.max_nudge
+      expect not trial.with_nudge(found.max_nudge - 0.01).has_repair()
+      larger += 1
+    }
+
+    exact = Trial { ..trial, targets: found.lines.map(line => Target.price(line.price)) }
+    expect exact.propose().map(line => line.price) == found.lines.map(line => line.price)
+  }
+
+  expect larger >= 200 and hopeless >= 200
 }
 
 // Up to 30 packs, on long ladders with flavors and grades, and a few bundles of them.

@@ -22,6 +22,7 @@ pub fn add_routes(edit router: http.Router<Text>) {
   router.read("GET /repricings/:id", show)
   router.read("GET /repricings/:id/families", list_proposals)
   router.read("GET /repricings/:id/families/:family", show_proposal)
+  router.read("GET /repricings/:id/families/:family/suggestion", suggest)
   router.write("POST /repricings/:id/families/:family/rework", rework_proposal)
 
   // This has room to name every item in a full catalog.
@@ -114,6 +115,10 @@ fn unusable(why: Unusable) -> Response {
     :forbidden_ending(ending) => ("ending", "The shop doesn't permit the ending {ending}.")
   }
 
+  unprocessable(code, message)
+}
+
+fn unprocessable(code: Str, message: Str) -> Response {
   http.json(422, json.object().put("error", code).put("message", message).finish())
 }
 
@@ -152,6 +157,23 @@ fn rework_proposal(
 
     stored = state.proposals.get((id, family)) else panic("it has just been saved")
     http.json_of(200, views.proposal(state, family, stored))
+  })
+}
+
+fn suggest(_: Merchandiser, request: Request, id: Str, family: Name) -> Response {
+  database.read(request, state => {
+    found = rework.suggest(state, id, family) catch e {
+      match e {
+        NoSuchProposal(_) => fail error.not_found()
+        NotReworkable(why) => fail not_reworkable(why)
+        Unusable(why) => return unusable(why)
+      }
+    }
+
+    match found {
+      some(repair) => http.json_of(200, views.suggested(repair))
+      none => unprocessable("no_repair", "No nudge would repair this family. Change its targets.")
+    }
   })
 }
 

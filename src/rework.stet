@@ -7,6 +7,7 @@ import ./pricing { Wish }
 import ./proposal { Proposal, Signature, Status }
 import ./review { NoSuchProposal }
 import ./state { Listing, max_repriced_items, State }
+import ./suggestion { smallest_nudge, Suggestion }
 import ./target { Target }
 
 // The changes that come with a rework. One for a SKU wins over the one for the whole family.
@@ -63,4 +64,11 @@ pub fn rework(edit state: State, repricing: Str, id: Name, new: NewTargets, sign
   if growth != 0 {
     _ = state.repricings.update(repricing, kept => kept.item_count += growth)
   }
+}
+
+// What an empty rework would propose, under the smallest nudge that wouldn't block it. It fails
+// wherever that rework would.
+pub fn suggest(state: State, repricing: Str, id: Name) -> Suggestion? {
+  Basis { listing, wishes, endings, .. } = Basis.of(state, repricing, id, NewTargets {})
+  smallest_nudge(listing.family, wishes, state.policy, endings)
 }

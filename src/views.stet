@@ -3,10 +3,11 @@ import json { Json }
 import ./adjustments { Adjustment, adjustments_of, is_stage_of, move_count }
 import ./family { Name, Rule }
 import ./money { Margin, Price }
-import ./policy { Policy }
+import ./policy { MaxNudge, Policy }
 import ./pricing { Line, Obstacle }
 import ./proposal { Proposal, Repricing, Signature, Status }
 import ./state { State }
+import ./suggestion { Suggestion }
 import ./target { Percent, Target }
 
 // `families` counts the proposals that have each status. A list of repricings leaves it out.
@@ -179,4 +180,18 @@ fn obstacle_view(obstacle: Obstacle) -> ObstacleView {
     limit,
     message: fault.rule.sentence,
   }
+}
+
+// A client can send `changes` back as a rework's.
+pub data SuggestionView is Json { max_nudge: MaxNudge, changes: List<ExactPrice> }
+pub data ExactPrice { sku: Name, price: Price }
+
+pub fn suggested(found: Suggestion) -> SuggestionView {
+  claim result.max_nudge == found.max_nudge and result.changes.size == found.lines.size
+  claim every at, line in found.lines {
+    result.changes[at].sku == line.sku and result.changes[at].price == line.price
+  }
+
+  changes = found.lines.map(line => ExactPrice { sku: line.sku, price: line.price })
+  SuggestionView { max_nudge: found.max_nudge, changes }
 }
