@@ -910,13 +910,22 @@ test "a cost that no nudge would cover has no suggestion, and its rework is bloc
   })
 }
 
-// The next two tests keep their own copy of the shop, from just what a client sends and is shown.
+// The next three tests keep their own copy of the shop, from just what a client sends and is shown.
 
 // `amounts` has each item's price and cost. `version` is the step that last changed the family.
 data Shelf { category: Text, amounts: List<(Int, Int)>, version: Int = 0 }
 
-// A proposal as it was first shown, and its family's version at the time.
-data Offer { path: Text, id: Text, amounts: List<(Int, Int)>, version: Int, status: Text }
+// A proposal as it was shown when it was last worked out, and its family's version at the time.
+// `targets` has a member of a change's JSON for each item.
+data Offer {
+  path: Text,
+  id: Text,
+  amounts: List<(Int, Int)>,
+  version: Int,
+  status: Text,
+  targets: List<Text>,
+  reworks: Int = 0,
+}
 
 // A cost that the repricing at `path` sent for item `at` of the family `id`.
 data SentCost { path: Text, id: Text, at: Size, cost: Int }
@@ -988,8 +997,46 @@ fn ShopModel.submit(edit self, client: TestClient, id: Str, percent: Int, costs:
       expect status == if amounts == shelf.amounts { "unchanged" } else { "pending" }
     }
 
-    @offers.push(Offer { path, id: family, amounts, version: shelf.version, status })
+    targets = List.filled(2, "\"percent\":{percent}")
+    @offers.push(Offer { path, id: family, amounts, version: shelf.version, status, targets })
   }
+}
+
+fn change_of(id: Str, at: Size, target: Str) -> Text { "\{\"sku\":\"{sku_at(id, at)}\",{target}}" }
+
+// Sends new targets for some items, by position. Returns what came of it.
+fn ShopModel.rework(edit self, client: TestClient, at: Size, targets: Map<Size, Text>) -> Text {
+  edit offer = @offers[at]
+  path = "{offer.path}/families/{offer.id}"
+  changes = targets.map((item, target) => change_of(offer.id, item, target))
+  shown = rework(client, path, changes.join(","))
+  if offer.status == "accepted" or offer.status == "rejected" {
+    expect_refused(shown, 409, offer.status)
+    return "decided"
+  }
+
+  shelf = @shelves.get(offer.id) else {
+    expect_refused(shown, 422, "no_match")
+    return "deleted"
+  }
+
+  // It has to match a new repricing that has its latest targets, and its costs that still wait.
+  for item, target in targets { offer.targets[item] = target }
+  costs = @waiting.filter(sent => sent.path == offer.path and sent.id == offer.id)
+  by_sku = json.encode(Map.of(costs, sent => (sku_at(sent.id, sent.at), sent.cost)))
+  all = List.filled_by(2, item => change_of(offer.id, item, offer.targets[item])).join(",")
+  twin = client.post("/repricings", "\{\"title\":\"a\",\"costs\":{by_sku},\"changes\":[{all}]}")
+  expected = client.get("/repricings/{twin.text_at("id")}/families/{offer.id}")
+  expect client.delete("/repricings/{twin.text_at("id")}").status() == 204
+
+  status = expected.text_at("status")
+  plan = if status == "blocked" { "blocked_by" } else { "items" }
+  expect shown.text_at("status") == status and shown.json_at(plan) == expected.json_at(plan)
+  amounts = if status == "blocked" { [] } else { amounts_in(shown, "new_") }
+  was_stale = offer.version != shelf.version
+  offer = Offer { ..offer, amounts, version: shelf.version, status, reworks: offer.reworks + 1 }
+  expect shown.int_at("version") == offer.reworks + 1
+  if was_stale and not costs.is_empty() { "kept a cost past a change" } else { "reworked" }
 }
 
 // Returns the status that the proposal had, or "held up".
@@ -997,7 +1044,12 @@ fn ShopModel.decide(edit self, client: TestClient, at: Size, verb: Str) -> Text 
   edit offer = @offers[at]
   is_stale = offer.status == "pending" and @shelves.get(offer.id)?.version != offer.version
   status: Text = if is_stale { "stale" } else { offer.status }
-  reply = client.post("{offer.path}/families/{offer.id}/{verb}", "")
+  path = "{offer.path}/families/{offer.id}"
+  if offer.reworks > 0 {
+    expect_refused(decide(client, path, verb, offer.reworks), 409, "wrong_version")
+  }
+
+  reply = decide(client, path, verb, offer.reworks + 1)
   if status != "pending" {
     expect reply.status() == 409 and reply.text_at("error") == status
     return status
@@ -1105,6 +1157,54 @@ test "however costs and sales are mixed, a sale is held up just if a waiting cos
   })
 }
 
+test "however reworks are mixed in, each is as a new repricing would be, and no cost comes back" {
+  set_time_limit(120s)
+  with_server(() => {
+    mia = hire("mia", "manager")
+    var model = ShopModel {}, rng = random.new(3), outcomes = Map<Text, Int>()
+    for step in 0..1_500 {
+      model.step = step
+      id = shelf_ids[rng.below(2)]
+      recent = Size.of(model.offers.size - 1 - rng.below(8))
+      match (rng.below(40), recent, model.shelves.get(id)) {
+        (0, _, _) | (_, _, none) => model.enter(mia, id, "aisle", 999)
+        (1, _, _) => model.delete_family(mia, id)
+        (2, some(at), _) => model.delete_repricing(mia, at)
+        (3, some(at), _) => _ = model.decide(mia, at, "reject")
+        (4..=16, some(at), _) => {
+          prefix = if model.offers[at].reworks > 0 { "reworked and " } else { "" }
+          outcomes.increment(prefix + model.decide(mia, at, "accept"))
+        }
+        (17..=31, some(at), _) => {
+          var targets = Map<Size, Text>()
+          for item in 0..2 {
+            match rng.below(4) {
+              0 => targets[item] = "\"percent\":{5 * rng.below(7) - 20}"
+              1 => targets[item] = "\"price\":{799 + 500 * item + 50 * rng.below(8)}"
+              else => {}
+            }
+          }
+
+          outcomes.increment(model.rework(mia, at, targets))
+        }
+        (_, _, some(shelf)) => {
+          at = rng.below(2)
+          cost = shelf.amounts[at].0 * (40 + rng.below(50)) / 100
+          model.submit(mia, id, 5 * rng.below(5) - 10, Map.of_pairs([(at, cost)]))
+        }
+      }
+
+      model.expect_same_as(mia)
+    }
+
+    for outcome in ["decided", "deleted", "kept a cost past a change", "reworked and held up"] {
+      expect outcomes[outcome] >= 3
+    }
+
+    expect outcomes["reworked and pending"] >= 30
+  })
+}
+
 // With `only: []` there are no faults, and just the order of the server's tasks changes.
 test "when managers race to change one family, exactly one of them does" {
   with_server(() => {
@@ -1137,6 +1237,41 @@ test "a sale that races with a cost is accepted before it, or held up by it" {
     if replies[0].status() != 200 { expect_held_up(replies[0], "jam-s", 950, cost) }
     expect prices(ned, "jam").0 == if replies[0].status() == 200 { 849 } else { 999 }
     expect_held_up(accept(mia, change_by(ned, "jam-s", -6), "jam"), "jam-s", 950, cost)
+  })
+}
+
+test "when reworks race with accepting, only the version that the manager read is committed" {
+  with_server(() => {
+    (mia, ned) = open_shop()
+    path = proposed(ned, "jam", `{"percent":25}`)
+    statuses = simulate(only: [], () => tasks.map_index(3, i => match i {
+      0 => decide(mia, path, "accept", 1).status()
+      1 => rework(ned, path, `{"sku":"jam-s","price":1099}`).status()
+      else => rework(mia, path, `{"sku":"jam-l","price":1599}`).status()
+    }))
+
+    if statuses[0] == 200 {
+      expect statuses == [200, 409, 409] and prices(ned, "jam") == (1249, 1899)
+    } else {
+      expect statuses == [409, 200, 200] and prices(ned, "jam") == (999, 1499)
+      expect outline(ned.get(path)) == "pending v3 1099 1599"
+    }
+  })
+}
+
+test "a rework that races with a newer cost never commits its own over that" {
+  with_server(() => {
+    (mia, ned) = open_shop()
+    (path, newer) = ("{send_cost(ned, "jam-s", 300)}/families/jam", send_cost(ned, "jam-s", 250))
+    simulate(only: [], () => _ = tasks.map_index(2, i => {
+      reply = if i == 0 { accept(mia, newer, "jam") } else { rework(ned, path, `{"percent":10}`) }
+      expect reply.status() == 200
+    }))
+
+    // If the rework came first, it's stale.
+    is_stale = ned.get(path).text_at("status") == "stale"
+    expect decide(mia, path, "accept", 2).status() == if is_stale { 409 } else { 200 }
+    expect ned.get("/families/jam").int_at("items.0.cost") == 250
   })
 }
 
@@ -1175,6 +1310,17 @@ test "whatever fails, a family changes whole or not at all, and a retry does not
     retried = submitted(keyed, `{"percent":10}`)
     expect ned.get("{retried}/families").int_at("families.size") == 3
     expect ned.get("/repricings").int_at("repricings.size") == 2
+  })
+}
+
+test "whatever fails, a rework that's retried makes one new version" {
+  with_server(() => {
+    root = log_in("root")
+    (path, keyed) = (blocked_tea(root), root.with_header("idempotency-key", "once"))
+    first = simulate(() => rework(keyed, path, `{"percent":20}`))
+    if first.end is :status(200) { expect root.get(path).body == first.body }
+    expect outline(rework(keyed, path, `{"percent":20}`)) == "pending v2 499 899"
+    expect outline(root.get(path)) == "pending v2 499 899"
   })
 }
 
@@ -1230,6 +1376,8 @@ test "each kind of write to the shop gets its first reply again, whatever has ch
     ].map(asked => mia.write("POST", "/repricings", "\{\"title\":\"a\",{asked}}").text_at("id"))
 
     _ = mia.write("POST", "/repricings/{ids[0]}/families/tea/accept")
+    _ = mia.write("POST", "/repricings/{ids[1]}/families/tea/rework", `{}`)
+    _ = mia.write("POST", "/repricings/{ids[1]}/families/tea/reject?version=2")
     _ = mia.write("POST", "/repricings/{ids[0]}/families/jam/reject")
     _ = mia.write("PUT", "/policy", `{"endings":[49,99],"max_nudge":0}`)
     _ = mia.write("DELETE", "/repricings/{ids[0]}")
