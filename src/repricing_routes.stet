@@ -22,8 +22,12 @@ pub fn add_routes(edit router: http.Router<Text>) {
   router.read("GET /repricings/:id", show)
   router.read("GET /repricings/:id/families", list_proposals)
   router.read("GET /repricings/:id/families/:family", show_proposal)
-  router.read("GET /repricings/:id/families/:family/suggestion", suggest)
-  router.write("POST /repricings/:id/families/:family/rework", rework_proposal)
+
+  // The slowest families take about 0.2 s to price, and a suggestion prices one up to 15 times.
+  router.with(http.Options { cpu: 5s }, group => {
+    group.read("GET /repricings/:id/families/:family/suggestion", suggest)
+    group.write("POST /repricings/:id/families/:family/rework", rework_proposal)
+  })
 
   // This has room to name every item in a full catalog.
   large = http.Options { max_body: 24 << 20, memory: 1 << 30, cpu: 5s, time_limit: 120s }
