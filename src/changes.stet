@@ -117,7 +117,7 @@ pub fn check_endings(endings: Endings, targets: [Target], shop: Policy) {
 }
 
 // Accepting matches lines to items by position, and trusts the revision to say that they still fit.
-spec fn is_made_from(proposal: Proposal, listing: Listing?) -> Bool {
+pub spec fn is_made_from(proposal: Proposal, listing: Listing?) -> Bool {
   some(Listing { revision, family, .. }) = listing else return false
   proposal.revision == revision
     and if proposal.plan is :priced(lines) {

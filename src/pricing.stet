@@ -167,7 +167,7 @@ pub fn propose(family: Family, wishes: [Wish], policy: Policy, endings: Endings)
 
 // It's the family at the wished costs, with permitted prices that are each within the nudge. Like
 // every new Family, it has its margins and is in order.
-spec fn grants(
+pub spec fn grants(
   repriced: Family,
   family: Family,
   wishes: [Wish],

@@ -41,6 +41,15 @@ pub fn accept(
       and every line in lines { is_within_nudge(line, state.policy) }
   }
 
+  // Nobody who named a price gets another one.
+  claim if succeeds {
+    (old state).proposals.row((repricing, id))?.plan is some(:priced(lines))
+      and state.catalog.row(id) is some(now)
+      and every at, line in lines {
+        if line.target is :price(exact) { now.family.items.get(at)?.price == exact }
+      }
+  }
+
   claim if succeeds {
     is_decided(state, old state, repricing, id, Review { is_accepted: true, signed })
   }

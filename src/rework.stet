@@ -1,5 +1,5 @@
 // Works one family's proposal out again, from the family and the policy as they are now.
-import ./changes { check_endings, proposal_for, Unusable }
+import ./changes { check_endings, is_made_from, proposal_for, Unusable }
 import ./family { Name }
 import ./money { Cost }
 import ./policy { Endings }
@@ -9,6 +9,7 @@ import ./review { NoSuchProposal }
 import ./state { Listing, max_repriced_items, State }
 import ./suggestion { smallest_nudge, Suggestion }
 import ./target { Target }
+import ./waiting { cost_from }
 
 // The changes that come with a rework. One for a SKU wins over the one for the whole family.
 pub data NewTargets { by_sku: Map<Name, Target> = Map(), for_all: Target? = none }
@@ -58,12 +59,59 @@ fn Basis.of(state: State, repricing: Str, id: Name, new: NewTargets) -> Basis {
 
 // Replaces the proposal with its next version, even if that's blocked.
 pub fn rework(edit state: State, repricing: Str, id: Name, new: NewTargets, signed: Signature) {
+  claim if fails { identical(state, old state) }
+  claim identical(state.catalog, old state.catalog) and state.policy == old state.policy
+  claim state.proposals.differs_only_at(old state.proposals, (repricing, id))
+
+  // The proposal was undecided, and its next version is made from the family as it's committed.
+  claim if succeeds {
+    (old state).proposals.row((repricing, id)) is some(earlier)
+      and earlier.review is none
+      and state.proposals.row((repricing, id)) is some(later)
+      and later.review is none
+      and later.version == earlier.version + 1
+      and later.reworked == signed
+      and is_made_from(later, state.catalog.row(id))
+  }
+
+  // No cost starts or stops waiting, or becomes any newer.
+  claim if state.catalog.row(id) is some(listing) {
+    every sender: Text {
+      every sku: Name {
+        cost_from(sender, sku, state.proposals, id, listing)
+          == cost_from(sender, sku, (old state).proposals, id, listing)
+      }
+    }
+  }
+
+  // Each item has its latest target, and the cost that this repricing sent if that still waits.
+  claim if succeeds {
+    (old state).proposals.row((repricing, id)) is some(earlier)
+      and earlier.targets() is some(kept)
+      and state.proposals.row((repricing, id)) is some(later)
+      and later.targets() is some(targets)
+      and state.catalog.row(id) is some(listing)
+      and targets.size == listing.family.items.size
+      and every at, item in listing.family.items {
+        waiting = cost_from(repricing, item.sku, (old state).proposals, id, listing)
+        targets[at] == (item.sku, latest_target(item.sku, new, kept))
+          and if later.plan is :priced(lines) { lines.get(at)?.cost == (waiting else item.cost) }
+      }
+  }
+
   Basis { version, listing, wishes, endings, costs, growth } = Basis.of(state, repricing, id, new)
   proposal = proposal_for(listing, wishes, state.policy, endings)
   state.proposals.put((repricing, id), Proposal { ..proposal, costs, version, reworked: signed })
   if growth != 0 {
     _ = state.repricings.update(repricing, kept => kept.item_count += growth)
   }
+}
+
+spec fn latest_target(sku: Name, new: NewTargets, kept: [(Name, Target)]) -> Target {
+  if new.by_sku.get(sku) is some(own) { return own }
+  if new.for_all is some(shared) { return shared }
+  if kept.first_where(each => each.0 == sku) is some((_, earlier)) { return earlier }
+  :same
 }
 
 // What an empty rework would propose, under the smallest nudge that wouldn't block it. It fails

@@ -2,7 +2,7 @@
 // follow.
 import ./family { Family }
 import ./policy { Endings, MaxNudge, Policy }
-import ./pricing { Line, Obstacle, Wish }
+import ./pricing { grants, Line, Obstacle, Wish }
 
 pub data Suggestion { max_nudge: MaxNudge, lines: List<Line> }
 
@@ -15,9 +15,31 @@ pub fn smallest_nudge(
   shop: Policy,
   endings: Endings,
 ) -> Suggestion? {
+  claim if result is some(found) { found.max_nudge >= shop.max_nudge }
+
+  // No nudge from the shop's up leaves a repair, until the one that's found.
+  claim every max_nudge: MaxNudge {
+    every repriced: Family {
+      if max_nudge >= shop.max_nudge
+          and grants(repriced, family, wishes, Policy { ..shop, max_nudge }, endings) {
+        result is some(found) and found.max_nudge <= max_nudge
+      }
+    }
+  }
+
   var best = try with_nudge(100, family, wishes, shop, endings)
   var untried: Int = shop.max_nudge.units
   while untried < best.max_nudge.units {
+    invariant shop.max_nudge.units <= untried <= best.max_nudge.units
+    invariant every max_nudge: MaxNudge {
+      every repriced: Family {
+        if max_nudge >= shop.max_nudge
+            and grants(repriced, family, wishes, Policy { ..shop, max_nudge }, endings) {
+          untried <= max_nudge.units
+        }
+      }
+    }
+
     middle = (untried + best.max_nudge.units) / 2
     match with_nudge(MaxNudge.units(middle), family, wishes, shop, endings) {
       some(found) => best = found
@@ -35,6 +57,16 @@ fn with_nudge(
   shop: Policy,
   endings: Endings,
 ) -> Suggestion? {
+  claim if result is some(found) { found.max_nudge == max_nudge }
+  claim every smaller: MaxNudge {
+    every repriced: Family {
+      if smaller <= max_nudge
+          and grants(repriced, family, wishes, Policy { ..shop, max_nudge: smaller }, endings) {
+        result is not none
+      }
+    }
+  }
+
   lines = pricing.propose(family, wishes, Policy { ..shop, max_nudge }, endings) catch Obstacle(_) {
     return none
   }

@@ -11,7 +11,7 @@ import ./state { Listing, Proposals }
 pub data WaitingCost { sku: Name, cost: Cost, repricing: Text }
 
 // The cost that `repricing` sent for an item of the family `id`, if that's still waiting.
-spec fn cost_from(
+pub spec fn cost_from(
   repricing: Text,
   sku: Name,
   proposals: Proposals,
