@@ -1,9 +1,9 @@
 # Repricing with price ladders
 
-An HTTP service that reprices one shop's catalog in bulk. A merchandiser submits percentage changes
-or target margins. The service rounds them to the shop's endings, and nudges related prices to keep
-sizes, grades and bundles in order. A manager sees each adjustment with its cause, and accepts one
-product family at a time.
+An HTTP service that reprices one shop's catalog in bulk. A merchandiser submits percentage changes,
+target margins or exact prices. The service rounds the first two to the shop's endings, and nudges
+related prices to keep sizes, grades and bundles in order. A manager sees each adjustment with its
+cause, and accepts one product family at a time.
 
 ## Run it
 
@@ -32,6 +32,45 @@ comes down a step:
     {"cause":"ending","from":2278,"to":2299,"related":[]}
     {"cause":"unit_price","from":2299,"to":2249,"related":["small"]}
 
+## Settle a blocked family
+
+Going on from there, six percent blocks this family:
+
+    api /families/jam -X PUT --json '{"category":"food","items":[
+      {"sku":"jar","price":399,"cost":100,"min_margin":25,"pack":{"size":250}},
+      {"sku":"tub","price":749,"cost":200,"min_margin":25,"pack":{"size":500}}]}'
+    id=$(api /repricings --json '{"title":"Jam","changes":[{"family":"jam","percent":6}]}' | jq -r .id)
+    jam=/repricings/$id/families/jam
+    api $jam | jq -c '.blocked_by | del(.message)'
+
+The jar rounds back to 3.99, so the tub can't cost more than 7.49. But it rounds to 7.99, and a 5%
+nudge stops at 7.60:
+
+    {"cause":"unit_price","sku":"tub","related":["jar"],"needed":749,"limit":760}
+
+Ask for a way out:
+
+    api $jam/suggestion
+
+A nudge of 6.26% would do, and would give these prices:
+
+    {"max_nudge":6.26,"changes":[{"sku":"jar","price":399},{"sku":"tub","price":749}]}
+
+To take them, send those `changes` as a rework. They're exact prices, so the shop's nudge can stay as
+it is. Here they're just the old prices, so name a higher one for the jar instead. The tub keeps its 6%:
+
+    api $jam/rework --json '{"changes":[{"sku":"jar","price":449}]}' |
+      jq -c '{status, version, prices: [.items[].new_price]}'
+
+That replaces the proposal:
+
+    {"status":"pending","version":2,"prices":[449,799]}
+
+A manager then accepts the version that they read, and the catalog has 4.49 and 7.99:
+
+    api "$jam/accept?version=2" -X POST
+    api /families/jam | jq -c '[.items[].price]'
+
 ## Routes
 
 The roles are `merchandiser`, `manager`, `admin` and `owner`, and each may do all that the ones before
@@ -50,7 +89,9 @@ account has had, and an `ADMIN_PASSWORD`. Its first account stays an admin.
 | `POST /repricings` | any | Works out a proposal for each family that it touches |
 | `GET /repricings`, `/repricings/:id` | any | Lists repricings, or counts one's proposals by status |
 | `GET /repricings/:id/families`, `…/:family` | any | Shows the proposals. The list takes `?status=` |
-| `POST …/:family/accept`, `…/:family/reject` | manager | Decides one pending proposal |
+| `GET …/:family/suggestion` | any | Finds the smallest nudge that would repair it, and the prices that follow |
+| `POST …/:family/rework` | any | Takes `changes`, and replaces the proposal with its next version |
+| `POST …/:family/accept`, `…/:family/reject` | manager | Decides one pending proposal, at `?version=` |
 | `DELETE /repricings/:id` | manager | Deletes it with its proposals. Accepted prices stay, and its costs stop waiting |
 
 Lists of families and repricings take `?limit=`, and `?from=` with the `next` of the page before. An
@@ -79,6 +120,10 @@ compared, and a bundle is compared with no pack but its parts.
 may also have `costs`, such as `{"small":650}`, which are committed with the new prices, and
 `endings`, to round to just some of the shop's. An item that no change covers isn't rounded.
 
+**An exact price** is a change with a `sku` and a `price`, which needs any of the shop's endings,
+whatever the repricing's are. It's never rounded, lifted or nudged, so sending the old price holds an
+item. Its family is nudged around it, or blocked. If it's the obstacle, `limit` is that price.
+
 **A cost waits** from when it's sent until it or a newer one for that SKU is committed, its repricing
 is deleted, or its family is entered or deleted by hand. Rejecting its proposal doesn't end the wait,
 and of several the newest counts. Proposals are worked out without it, but accepting one is refused if
@@ -93,6 +138,29 @@ item had to cost `needed` or less, and couldn't cost less than `limit`. There `n
 down to an ending that the item may have, and is 0 if there's no such price. `limit` isn't rounded.
 A cut is blocked by `ending` if every price with one of the repricing's endings is above the old one.
 Then `needed` is the lowest such price, and `limit` is the old price.
+
+**A rework** works an undecided proposal out again, and returns it with 200, even if it's blocked. Each
+of its `changes`, which may be empty, names one of the family's SKUs, or no scope for all of them.
+Other items keep their latest targets in this proposal, and one that's new to the family has none. It
+starts from the family as it's now committed, so reworks don't compound, and a stale proposal becomes
+current. It uses the shop's present nudge and the repricing's endings. It keeps those of its costs
+that still wait, which become no newer, and other items have their committed costs. A refused rework
+changes nothing:
+
+| Refusal | When |
+|-|-|
+| 409 `accepted`, `rejected` | The proposal has been decided |
+| 409 `too_old` | A release without reworking blocked it. Submit a new repricing |
+| 422 `no_match` | The family has been deleted, or a SKU isn't one of its own |
+| 422 `ending` | The shop now forbids one of the repricing's endings, or that of an exact price |
+
+**A version** starts at 1, and rises by one with each rework. `reworked` shows who did the last one,
+and when. Accepting and rejecting take `?version=`, which is 1 if it's left out. Any but the current
+one gets 409 `wrong_version`, ahead of any other 409 or 422.
+
+**A suggestion** has the smallest `max_nudge`, in steps of 0.01 from the shop's up to 100, under which
+an empty rework wouldn't be blocked. Its `changes` have the price that such a rework would give each
+item. If no nudge would do, it gets 422 `no_repair`. It's also refused wherever an empty rework would be.
 
 ## What's proved, and what isn't
 
@@ -112,20 +180,35 @@ Proved of the stored data, for every route, on the assumption that Stet's store 
 - Accepting never cuts a price to below its floor at its waiting cost, which is the newest of the
   stored costs that wait for that item. Every write is also checked for this as it's saved. That a
   repricing's costs are stored, and that entering a family ends their wait, is only tested.
-- No route edits a proposal, or decides one twice.
+- No route edits a version of a proposal, or decides a proposal twice. An undecided one changes only
+  by being decided, or by being replaced with the next version.
+- A rework is made from the family's current revision. Each of its costs is the committed one, or one
+  that the proposal already had and that still waits. Every write is also checked for this.
 
 Proved of the functions that the routes call, for every input on which they don't panic. How the
 routes join them up, and the JSON that's read and sent, are only tested.
 
+- Accepting and rejecting work only on the version that they're given, and refuse any other before
+  they look at anything else about the proposal.
 - Accepting works only on an undecided, unblocked proposal for the family's current revision. It
   gives every item the proposed price and cost, each price within the allowed nudge of its rounded
   one. It sets the family's revision, ends the wait of its costs and of older ones for those items,
   marks the proposal as accepted, and changes nothing else, such as the category. If it's refused,
-  nothing changes at all. A pending proposal is refused only if its prices would break a rule, or a
-  waiting cost forbids one. Rejecting marks a pending proposal as rejected, and changes nothing else.
+  nothing changes at all. A pending proposal's current version is refused only if its prices would
+  break a rule, or a waiting cost forbids one. Rejecting marks a pending proposal as rejected, and
+  changes nothing else.
+- An exact price is proposed to the cent, unless its family is blocked, and accepting commits it to
+  the cent. Like any price, it's committed only with its floor, a permitted ending and its ladders.
+- Reworking gives each item its new target or else its latest one, and its repricing's cost if that
+  still waits, or else the committed one. No cost starts or stops waiting, or becomes any newer. The
+  catalog, the policy and the other proposals stay as they are, and if it's refused, nothing changes.
+  When it's refused, and which nudge and endings it uses, are only tested.
 - Pricing a family gives up only if no prices within the nudge, with the endings that each item may
-  have, would keep its rules, if one of them rounds to more than 1,000,000,000 cents, or if a cut has
-  no price to go to. That a repricing blocks just those families is only tested.
+  have and with its exact prices, would keep its rules, if one of them rounds to more than
+  1,000,000,000 cents, or if a cut has no price to go to. That a repricing or a rework blocks just
+  those families is only tested.
+- The search for a suggestion passes over no nudge, from the shop's up, that would leave a repair. That
+  its prices are an empty rework's, and come back unchanged as exact prices, is only tested.
 - A percentage change is rounded to the cent, and then to the nearest permitted price that doesn't
   turn a rise into a cut or a cut into a rise, whatever the repricing's endings are. Rounding never
   falls short of a target margin. A lift to the margin floor goes no further than it has to. A nudge
@@ -149,13 +232,16 @@ Only tested:
 
 - No nudge is needless, and each names a true cause. So does `blocked_by`, with its `needed` and
   `limit`. A price is raised only where lowering the others wouldn't do. Those are compared with an
-  exhaustive search, on 65,000 small families that have up to four bundles. The causes are also
+  exhaustive search, on 85,000 small families that have up to four bundles. The causes are also
   checked on 1,000 families of up to 33 items.
-- The routes and their JSON. Through 2,100 random steps, the server's catalog matches a manager's own
+- The routes and their JSON. Through 3,600 random steps, the server's catalog matches a manager's own
   copy, which is kept from just what they sent and were shown. So does each `waiting_cost` refusal,
-  with the item, cost and repricing that it names.
+  with the item, cost and repricing that it names. Each rework there matches a new repricing that has
+  its latest targets, and its costs that still wait.
 - Which change applies to which item, who may add or remove whom, races, retries and crashes.
 - Size. test/full_catalog.py reprices 100,000 items in about a second. The slowest catalog that we
   could contrive (99 grades to a family, every ending, and a 100% nudge) took 29 s of the 120 allowed.
   slow/multipacks_and_costs.py, which is run by hand, tries ladders of 99 multipacks, and accepts a
-  family that has a million waiting costs in about 0.1 s.
+  family that has a million waiting costs in about 0.1 s. For the slowest families that we found, a
+  rework took 0.2 s, which other writers wait for, and a suggestion 0.7 s. test/largest_families.py
+  settles some like them.
