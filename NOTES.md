@@ -2,9 +2,11 @@
 
 ## Open questions
 
-- **Does an item that leaves a family and comes back keep its target?** Here it does, unless the
-  proposal was reworked while it was away, and then it's new to the family. The alternative is to keep
-  the target of every SKU that a proposal has ever had.
+- **Does a waiting cost hold up an undo?** Rule 8 was given for accepting, and the undo ticket doesn't
+  mention it. Here it does, with 409 `waiting_cost`, since undoing a rise is a cut, and could sell at a
+  loss. The alternative is to put the old prices back regardless.
+- **May an undo replace prices that were set after its proposal?** Here it gets 409 `stale`, by rule 5,
+  so a later repricing has to be undone first. The alternative is to exempt undoing from that rule.
 
 ## Rules that must always hold
 
@@ -15,17 +17,20 @@
    one. Grades and bundles stay in order too.
 4. No price is nudged further than we allow. A family that can't be repaired within that keeps all
    of its old prices.
-5. Prices and costs change only when a manager enters a family or accepts its proposal, a whole
-   family at a time, and to exactly what the manager sent or was shown. An old proposal never
-   overwrites newer prices.
+5. Prices and costs change only when a manager enters a family, or accepts or undoes its proposal, a
+   whole family at a time, and to exactly what the manager sent or was shown. An old proposal never
+   overwrites newer prices, whether it's accepted or undone.
 6. Every cent between an old price and a proposed one is shown with its cause.
 7. Rounding never turns a percentage cut into a rise, or a rise into a cut.
-8. Accepting never cuts a price to below its floor at its waiting cost.
+8. Accepting or undoing never cuts a price to below its floor at its waiting cost.
 9. A manager decides only the version that they named, and accepting commits exactly that version's
    prices and costs.
 10. An exact price is committed to the cent or not at all, and never breaks a floor, an ending or a
     ladder.
 11. Reworking never brings back a cost that has stopped waiting.
+12. An undo puts back all of a family's old prices, to the cent, or none of them.
+13. An undo never changes a cost.
+14. Only a manager undoes a proposal, and only once.
 
 ## Other rules
 
@@ -67,13 +72,24 @@
   whatever its family does.
 - A rework that leaves out `changes` is an empty one. It takes no `costs` or `endings`, and leaves the
   repricing's `policy` as it was submitted.
+- An item that leaves a family and comes back keeps its target, unless the proposal was reworked while
+  it was away.
 - A rework doesn't name a version. Of two at once, both are done, and the later starts from the
   targets that the earlier left.
-- A rework's refusals come in this order: 400, 404, `accepted` or `rejected`, `too_old`, `no_match`,
-  `ending`, and the quota below.
+- A rework's refusals come in this order: 400, 404, `accepted`, `rejected` or `undone`, `too_old`,
+  `no_match`, `ending`, and the quota below.
 - A proposal that was blocked by a release without reworking always gets `too_old`, since its targets
   weren't kept. Its other proposals can be reworked.
-- A manager may accept their own repricing or rework.
+- An undo is refused if the old prices would break rule 1, 2 or 3 today. So a rise that came with a
+  higher cost can't be undone if the old price is below its floor at that cost.
+- A family has newer prices once a later proposal or an entry by hand has moved one, or added or
+  removed an item, even if they've since come back to the same amounts. Undoing that later proposal
+  clears the way again. A change to just costs, floors, sizes, the category or the items' order makes
+  no price newer.
+- A release without undoing didn't record what moved a price. So if it moved some away and back again,
+  they don't count as newer.
+- An undo starts and ends no cost's wait.
+- A manager may accept their own repricing or rework, and undo what anyone accepted.
 - Nobody removes an owner, not even another owner. One who leaves keeps full access, unless they hand
   over their password to be changed.
 - A repricing is refused whole if one of its changes or costs covers nothing, or two have one scope.
