@@ -15,10 +15,12 @@ import ./repricing_routes
 import ./review
 import ./review_routes
 import ./state { database }
+import ./undo
 
-// `State.rules` lets the catalog change in just two ways, and only their own routes take them.
+// `State.rules` lets the catalog change in just three ways, and only their own routes take them.
 claim never uses state.State.edit_by_hand except [catalog_routes.save, catalog_routes.delete]
 claim never uses review.accept except [review_routes.accept]
+claim never uses undo.undo except [review_routes.undo_proposal]
 
 fn add_routes(edit router: http.Router<Text>) {
   accounts.add_routes(edit router)

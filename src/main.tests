@@ -910,6 +910,129 @@ test "a cost that no nudge would cover has no suggestion, and its rework is bloc
   })
 }
 
+fn undo_at(client: TestClient, path: Str) -> Reply { client.post("{path}/undo", "") }
+
+// Submits a repricing and accepts its proposal for one family. Returns that proposal's path.
+fn accepted(client: TestClient, family: Str, changes: Str) -> Text {
+  path = proposed(client, family, changes)
+  expect decide(client, path, "accept", 1).status() == 200
+  path
+}
+
+fn amounts_of(client: TestClient, id: Str) -> List<(Int, Int)> {
+  amounts_in(client.get("/families/{id}"))
+}
+
+fn revision_of(client: TestClient, id: Str) -> Text {
+  client.get("/families/{id}").text_at("revision")
+}
+
+test "a manager's undo puts a family's prices back, and is final" {
+  with_server(() => {
+    (mia, max, ned) = (hire("mia", "manager"), hire("max", "manager"), hire("ned", "merchandiser"))
+    enter_tea(mia)
+    (first, repricing) = (revision_of(mia, "tea"), submitted(ned, `{"percent":6}`))
+    (path, before) = ("{repricing}/families/tea", accept(mia, repricing, "tea"))
+    second = revision_of(mia, "tea")
+    expect prices(ned, "tea") == (1149, 2249) and not before.body.contains("undone")
+    expect undo_at(ned, path).status() == 403
+
+    shown = undo_at(max, path)
+    expect outline(shown) == "undone v1 1149 2249"
+    expect shown.text_at("undone.by") == "max" and shown.text_at("reviewed.by") == "mia"
+    expect shown.text_at("undone.at").starts_with("2027-03-01T")
+    for field in ["reviewed", "items"] { expect shown.json_at(field) == before.json_at(field) }
+    third = revision_of(mia, "tea")
+    expect third != first and third != second
+    for _ in 0..2 {
+      expect ned.get(path).body == shown.body
+      expect prices(ned, "tea") == (1099, 2149) and revision_of(ned, "tea") == third
+      kill()
+      start([])
+    }
+
+    summary = ned.get(repricing)
+    expect summary.int_at("families.undone") == 1 and summary.int_at("families.accepted") == 0
+    expect ned.get("{repricing}/families?status=undone").text_at("families.0.family") == "tea"
+    expect ned.get("{repricing}/families?status=accepted").int_at("families.size") == 0
+    for verb in ["undo", "accept", "reject"] {
+      expect_refused(decide(mia, path, verb, 1), 409, "undone")
+    }
+
+    expect_no_rework(ned, path, 409, "undone")
+    expect mia.delete(repricing).status() == 204
+    expect prices(ned, "tea") == (1099, 2149)
+  })
+}
+
+test "an undo leaves its family's pending proposals stale" {
+  with_server(() => {
+    root = log_in("root")
+    enter(root, "jar", [pack("jar", 999, 600)])
+    sale = accepted(root, "jar", `{"percent":-15}`)
+    rise = proposed(root, "jar", `{"percent":10}`)
+    expect amounts_of(root, "jar") == [(849, 600)] and outline(root.get(rise)) == "pending v1 949"
+
+    expect undo_at(root, sale).status() == 200 and amounts_of(root, "jar") == [(999, 600)]
+    expect_refused(undo_at(root, rise), 409, "stale")
+    expect outline(root.get(rise)) == "stale v1 949"
+    shown = rework(root, rise)
+    expect outline(shown) == "pending v2 1099" and shown.int_at("items.0.old_price") == 999
+  })
+}
+
+test "an undo keeps the new costs, and gives just its own family a new revision" {
+  with_server(() => {
+    root = log_in("root")
+    for id in ["tin", "pot"] { enter(root, id, [pack(id, 999, 600)]) }
+    both = `{"title":"a","changes":[{"sku":"tin","percent":10}],"costs":{"tin":620,"pot":620}}`
+    path = "/repricings/{root.post("/repricings", both).text_at("id")}"
+    expect accepted_price(root, path, "tin") == 1099 and accepted_price(root, path, "pot") == 999
+
+    (tin, pot) = (revision_of(root, "tin"), revision_of(root, "pot"))
+    expect undo_at(root, "{path}/families/pot").status() == 200
+    expect amounts_of(root, "pot") == [(999, 620)] and revision_of(root, "pot") != pot
+    expect amounts_of(root, "tin") == [(1099, 620)] and revision_of(root, "tin") == tin
+    expect status_of(root, path, "tin") == "accepted"
+
+    expect undo_at(root, "{path}/families/tin").status() == 200
+    expect amounts_of(root, "tin") == [(999, 620)]
+  })
+}
+
+test "an undo names the version that was accepted" {
+  with_server(() => {
+    root = log_in("root")
+    enter(root, "box", [pack("box", 999, 600)])
+    path = proposed(root, "box", `{"percent":10}`)
+    expect outline(rework(root, path, `{"sku":"box","price":1199}`)) == "pending v2 1199"
+    expect_refused(undo_at(root, path), 409, "wrong_version")
+    expect decide(root, path, "accept", 2).status() == 200
+    expect_refused(undo_at(root, path), 409, "wrong_version")
+    expect_refused(decide(root, path, "undo", 3), 409, "wrong_version")
+    expect amounts_of(root, "box") == [(1199, 600)]
+
+    expect outline(decide(root, path, "undo", 2)) == "undone v2 1199"
+    expect amounts_of(root, "box") == [(999, 600)]
+  })
+}
+
+test "only an accepted proposal is undone" {
+  with_server(() => {
+    root = log_in("root")
+    enter(root, "mug", [pack("mug", 999, 600)])
+    (before, path) = (root.get("/families/mug").body, proposed(root, "mug", `{"percent":10}`))
+    expect_refused(undo_at(root, path), 409, "pending")
+    expect_refused(undo_at(root, proposed(root, "mug", `{"percent":0}`)), 409, "unchanged")
+    expect_refused(undo_at(root, proposed(root, "mug", `{"percent":-50}`)), 409, "blocked")
+    expect decide(root, path, "reject", 1).status() == 200
+    expect_refused(undo_at(root, path), 409, "rejected")
+    expect undo_at(root, "/repricings/other/families/mug").status() == 404
+    expect undo_at(root, "{path}s").status() == 404
+    expect root.get("/families/mug").body == before
+  })
+}
+
 // The next three tests keep their own copy of the shop, from just what a client sends and is shown.
 
 // `amounts` has each item's price and cost. `version` is the step that last changed the family.
@@ -925,7 +1048,14 @@ data Offer {
   status: Text,
   targets: List<Text>,
   reworks: Int = 0,
+  old_prices: List<Int> = [],  // The ones that accepting it replaced.
 }
+
+fn Offer.status_on(self, shelf: Shelf?) -> Text {
+  if @status == "pending" and shelf?.version != @version { "stale" } else { @status }
+}
+
+fn just_prices(amounts: [(Int, Int)]) -> List<Int> { amounts.map(it => it.0) }
 
 // A cost that the repricing at `path` sent for item `at` of the family `id`.
 data SentCost { path: Text, id: Text, at: Size, cost: Int }
@@ -1010,7 +1140,7 @@ fn ShopModel.rework(edit self, client: TestClient, at: Size, targets: Map<Size, 
   path = "{offer.path}/families/{offer.id}"
   changes = targets.map((item, target) => change_of(offer.id, item, target))
   shown = rework(client, path, changes.join(","))
-  if offer.status == "accepted" or offer.status == "rejected" {
+  if offer.status == "accepted" or offer.status == "rejected" or offer.status == "undone" {
     expect_refused(shown, 409, offer.status)
     return "decided"
   }
@@ -1042,8 +1172,7 @@ fn ShopModel.rework(edit self, client: TestClient, at: Size, targets: Map<Size, 
 // Returns the status that the proposal had, or "held up".
 fn ShopModel.decide(edit self, client: TestClient, at: Size, verb: Str) -> Text {
   edit offer = @offers[at]
-  is_stale = offer.status == "pending" and @shelves.get(offer.id)?.version != offer.version
-  status: Text = if is_stale { "stale" } else { offer.status }
+  status = offer.status_on(@shelves.get(offer.id))
   path = "{offer.path}/families/{offer.id}"
   if offer.reworks > 0 {
     expect_refused(decide(client, path, verb, offer.reworks), 409, "wrong_version")
@@ -1067,6 +1196,7 @@ fn ShopModel.decide(edit self, client: TestClient, at: Size, verb: Str) -> Text 
   offer.status = "{verb}ed"
   expect reply.text_at("status") == offer.status
   if verb == "accept" {
+    offer.old_prices = just_prices(@shelves[offer.id].amounts)
     @shelves[offer.id] = Shelf { ..@shelves[offer.id], amounts: offer.amounts, version: @step }
 
     // Going from the newest, drop each cost that's now committed, and the ones before it.
@@ -1081,6 +1211,34 @@ fn ShopModel.decide(edit self, client: TestClient, at: Size, verb: Str) -> Text 
   status
 }
 
+// Returns what came of it.
+fn ShopModel.undo(edit self, client: TestClient, at: Size) -> Text {
+  edit offer = @offers[at]
+  reply = decide(client, "{offer.path}/families/{offer.id}", "undo", offer.reworks + 1)
+  status = offer.status_on(@shelves.get(offer.id))
+  if status != "accepted" {
+    expect_refused(reply, 409, status)
+    return "not accepted"
+  }
+
+  if @shelves.get(offer.id).map(it => just_prices(it.amounts)) != just_prices(offer.amounts) {
+    expect_refused(reply, 409, "stale")
+    return "newer prices"
+  }
+
+  edit shelf = @shelves[offer.id]
+  amounts = List.filled_by(2, item => (offer.old_prices[item], shelf.amounts[item].1))
+  if amounts.any(((price, cost)) => (price - cost) * 100 < 20 * price) {
+    expect_refused(reply, 422, "margin_floor")
+    return "below a floor"
+  }
+
+  expect reply.text_at("status") == "undone"
+  offer.status = "undone"
+  shelf = Shelf { ..shelf, amounts, version: @step }
+  "undone"
+}
+
 fn ShopModel.expect_same_as(self, client: TestClient) {
   for id in shelf_ids {
     reply = client.get("/families/{id}")
@@ -1090,7 +1248,7 @@ fn ShopModel.expect_same_as(self, client: TestClient) {
   }
 }
 
-test "whatever a manager does, the catalog has just what was entered, or was shown and accepted" {
+test "whatever a manager does, the catalog has just what was entered, accepted or put back" {
   set_time_limit(120s)
   with_server(() => {
     mia = hire("mia", "manager")
@@ -1109,6 +1267,7 @@ test "whatever a manager does, the catalog has just what was entered, or was sho
         (5, some(at)) => model.delete_repricing(mia, at)
         (6..=7, some(at)) => statuses.add(model.decide(mia, at, "reject"))
         (8..=14, some(at)) => statuses.add(model.decide(mia, at, "accept"))
+        (15..=16, some(at)) => _ = model.undo(mia, at)
         else =>
           model.submit(mia, id, 10 * rng.below(4) - 10, Map.of_pairs([(0, 100 * rng.below(10))]))
       }
@@ -1392,12 +1551,14 @@ fn set_up_team(name: Str) -> Customer {
   (manager, merchandiser) =
     (hire("{name}_manager", "manager"), hire("{name}_buyer", "merchandiser"))
   _ = manager.put("/policy", `{"endings":[49,99],"max_nudge":7}`)
-  for id in ["{name}_tea", "{name}_jam", "{name}_oil"] {
+  for id in ["{name}_tea", "{name}_jam", "{name}_oil", "{name}_salt"] {
     _ = manager.put("/families/{id}", boxes(id, 399, 749))
   }
 
   path = submitted(merchandiser, `{"category":"drinks","percent":25}`)
   _ = accept(manager, path, "{name}_tea")
+  _ = accept(manager, path, "{name}_salt")
+  _ = undo_at(manager, "{path}/families/{name}_salt")
   _ = manager.post("{path}/families/{name}_jam/reject", "")
   _ = merchandiser.get("{path}/families/{name}_oil/suggestion")
   _ = rework(
@@ -1417,6 +1578,7 @@ fn set_up_team(name: Str) -> Customer {
       (merchandiser, "POST PUT DELETE /policy /families/* /repricings/:id"),
       (merchandiser, "/repricings/:id/families/:family/accept"),
       (merchandiser, "/repricings/:id/families/:family/reject"),
+      (merchandiser, "/repricings/:id/families/:family/undo"),
     ],
   }
 }

@@ -45,19 +45,21 @@ pub fn Proposal.targets(self) -> List<(Name, Target)>? {
   }
 }
 
-pub data Review { is_accepted: Bool, signed: Signature }
+pub data Review { is_accepted: Bool, signed: Signature, undone: Signature? = none }
 
-pub type Status = pending | accepted | rejected | blocked | unchanged | stale
+pub type Status = pending | accepted | rejected | blocked | unchanged | stale | undone
 pub Status is Json
 
 // `current` is the family's revision now, or none if it has been deleted.
 pub fn Proposal.status(self, current: Text?) -> Status {
-  claim (result is :accepted) == (@review?.is_accepted == true)
+  claim (result is :accepted) == (@review?.is_accepted == true and @review?.undone is none)
+  claim (result is :undone) == (@review?.is_accepted == true and @review?.undone is not none)
   claim (result is :rejected) == (@review?.is_accepted == false)
   claim (result is :pending) == @is_open(current)
 
   if @review is some(review) {
-    return if review.is_accepted { :accepted } else { :rejected }
+    if not review.is_accepted { return :rejected }
+    return if review.undone is none { :accepted } else { :undone }
   }
 
   match @plan {

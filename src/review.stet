@@ -122,19 +122,19 @@ pub fn reject(edit state: State, repricing: Str, id: Name, version: Int, signed:
 }
 
 // The proposal, if it hasn't been reworked since the manager read that version.
-fn named_version(state: State, repricing: Str, id: Name, version: Int) -> Proposal {
+pub fn named_version(state: State, repricing: Str, id: Name, version: Int) -> Proposal {
   proposal = state.proposals.get((repricing, id)) else fail NoSuchProposal {}
   if proposal.version != version { fail WrongVersion { current: proposal.version } }
   proposal
 }
 
-spec fn has_other_version(state: State, repricing: Str, id: Name, version: Int) -> Bool {
+pub spec fn has_other_version(state: State, repricing: Str, id: Name, version: Int) -> Bool {
   state.proposals.row((repricing, id)) is some(proposal) and proposal.version != version
 }
 
-// The proposal has gained this review. The rest of it is as it was, and so are the other proposals,
+// The proposal now has this review. The rest of it is as it was, and so are the other proposals,
 // the repricings and the policy.
-spec fn is_decided(now: State, was: State, repricing: Str, id: Name, review: Review) -> Bool {
+pub spec fn is_decided(now: State, was: State, repricing: Str, id: Name, review: Review) -> Bool {
   was.proposals.row((repricing, id)) is some(open)
     and now.proposals.row((repricing, id)) == Proposal { ..open, review }
     and now.proposals.differs_only_at(was.proposals, (repricing, id))

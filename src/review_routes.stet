@@ -9,12 +9,14 @@ import ./proposal { Signature }
 import ./refusals { refusal }
 import ./review { NoSuchProposal, NotPending, WrongVersion }
 import ./state { database, State }
+import ./undo { NotUndoable }
 import ./views
 import ./waiting { WaitingCost }
 
 pub fn add_routes(edit router: http.Router<Text>) {
   router.write("POST /repricings/:id/families/:family/accept", accept)
   router.write("POST /repricings/:id/families/:family/reject", reject)
+  router.write("POST /repricings/:id/families/:family/undo", undo_proposal)
   router.write("DELETE /repricings/:id", delete)
 }
 
@@ -50,6 +52,37 @@ fn reject(manager: Manager, request: Request, id: Str, family: Name, seen: Seen)
 
     decided(state, id, family)
   })
+}
+
+fn undo_proposal(
+  manager: Manager,
+  request: Request,
+  id: Str,
+  family: Name,
+  seen: Seen,
+) -> Response {
+  database.write(request, manager.caller, (state, tx) => {
+    signed = Signature.of(tx)
+    undo.undo(edit state, id, family, seen.version, signed, revision: tx.new_id()) catch e {
+      match e {
+        NoSuchProposal(_) => fail error.not_found()
+        WrongVersion(wrong) => fail wrong_version(wrong)
+        NotUndoable(why) => fail not_undoable(why)
+        Fault(fault) => return refusal(fault)
+      }
+    }
+
+    decided(state, id, family)
+  })
+}
+
+fn not_undoable(why: NotUndoable) -> error.Error {
+  match why {
+    :not_accepted(status) =>
+      error.conflict("This proposal is {status}, and not accepted.", code: "{status}")
+    :newer_prices =>
+      error.conflict("This family's prices have changed since this was accepted.", code: "stale")
+  }
 }
 
 fn wrong_version(wrong: WrongVersion) -> error.Error {

@@ -6,7 +6,7 @@ import ./family { Family, Fault, has_no_worse_deal, Item, Name }
 import ./money { Cost }
 import ./policy { Ending, first_policy, Policy }
 import ./pricing { Line }
-import ./proposal { Proposal, Repricing, Status }
+import ./proposal { Proposal, Repricing, Review, Status }
 import ./waiting
 
 // A family in the catalog, with its committed prices. Each change gives it a new `revision`, so
@@ -72,7 +72,7 @@ pub const database = saved_state.Database<State>.new()
 pub fn State.new() -> State { State {} }
 
 // Enters a family, or removes it if `listing` is none. It's the only way to change the catalog
-// without accepting a proposal, so src/main.stet limits who may call it.
+// without accepting or undoing a proposal, so src/main.stet limits who may call it.
 pub fn State.edit_by_hand(edit self, id: Name, take listing: Listing?) {
   @last_hand_edit = HandEdit { number: (@last_hand_edit?.number else 0) + 1, family: id }
   if listing is some(entered) { @catalog.put(id, entered) } else { @catalog.remove(id) }
@@ -114,6 +114,18 @@ pub proof fn new_shop_has_no_forbidden_ending() {
 
 fn is_acceptance(was: Proposal?, now: Proposal?) -> Bool {
   now?.review?.is_accepted == true and was?.review?.is_accepted != true
+}
+
+fn is_undo(was: Proposal?, now: Proposal?) -> Bool {
+  now?.review?.undone is not none and was?.review?.undone is none
+}
+
+// It was accepted, and all that's new is who undid it.
+fn is_marked_undone(earlier: Proposal, later: Proposal) -> Bool {
+  (some(accepted), some(undone)) = (earlier.review, later.review?.undone) else return false
+  accepted.is_accepted
+    and accepted.undone is none
+    and later == Proposal { ..earlier, review: Review { ..accepted, undone } }
 }
 
 fn is_rework(earlier: Proposal, later: Proposal) -> Bool {
@@ -160,6 +172,21 @@ fn is_repriced(was: Item, now: Item, line: Line) -> Bool {
     and kind == was.kind
 }
 
+// The family `was` at the proposal's new prices, and is `now` at its old ones. The rest is the
+// same, including its costs and which ones wait.
+fn is_taken_back(proposal: Proposal?, was: Listing?, now: Listing?) -> Bool {
+  (some(accepted), some(earlier), some(later)) = (proposal, was, now) else return false
+  :priced(lines) = accepted.plan else return false
+  (old_items, new_items) = (earlier.family.items, later.family.items)
+  later == Listing { ..earlier, revision: later.revision, family: later.family }
+    and new_items.size == old_items.size == lines.size
+    and every at, item in old_items { lines.any(line => is_put_back(item, new_items[at], line)) }
+}
+
+fn is_put_back(was: Item, now: Item, line: Line) -> Bool {
+  line.sku == was.sku and line.price == was.price and now == Item { ..was, price: line.old_price }
+}
+
 pub State is saved_state.Stored {
   keeps_members = true
 
@@ -202,13 +229,18 @@ pub State is saved_state.Stored {
     proved require kept_deals
 
     plans_are_fixed = proposals.all_changes(before.proposals, (_, was, now) => match (was, now) {
-      (some(earlier), some(later)) => earlier.review is none
-        and (later == Proposal { ..earlier, review: later.review } or is_rework(earlier, later))
+      (some(earlier), some(later)) => if earlier.review is none {
+        later == Proposal { ..earlier, review: later.review } or is_rework(earlier, later)
+      } else {
+        is_marked_undone(earlier, later)
+      }
       else => true
     })
 
-    kept_plans =
-      tx.keeps_rule("a version is never edited, and a proposal is decided once", plans_are_fixed)
+    kept_plans = tx.keeps_rule(
+      "a version is never edited, and is decided once and undone once",
+      plans_are_fixed,
+    )
     proved require kept_plans
 
     costs_wait = proposals.all_changes(before.proposals, ((repricing, id), was, now) => {
@@ -225,17 +257,22 @@ pub State is saved_state.Stored {
       before.proposals,
       (_, _, now) => now is some(open) and open.review is none,
     )
-    tx.guard_rule("only a manager decides or deletes a proposal", is_manager or only_proposes)
+    tx.guard_rule(
+      "only a manager decides, undoes or deletes a proposal",
+      is_manager or only_proposes,
+    )
 
     has_a_reason = catalog.all_changes(before.catalog, (id, _, _) => {
       is_by_hand = last_hand_edit != before.last_hand_edit and last_hand_edit?.family == id
       is_by_hand or not proposals.all_changes(before.proposals, ((_, family), was, now) => {
-        family != id or not is_acceptance(was, now)
+        family != id or not (is_acceptance(was, now) or is_undo(was, now))
       })
     })
 
-    kept_reason =
-      tx.keeps_rule("a family changes only by hand, or as its proposal is accepted", has_a_reason)
+    kept_reason = tx.keeps_rule(
+      "a family changes only by hand, or as its proposal is accepted or undone",
+      has_a_reason,
+    )
     proved require kept_reason
 
     is_as_proposed = proposals.all_changes(before.proposals, ((_, id), was, now) => {
@@ -244,6 +281,15 @@ pub State is saved_state.Stored {
 
     kept_as_proposed = tx.keeps_rule("accepting commits exactly what was proposed", is_as_proposed)
     proved require kept_as_proposed
+
+    is_as_before = proposals.all_changes(before.proposals, ((_, id), was, now) => {
+      not is_undo(was, now)
+        or (was?.review?.is_accepted == true
+          and is_taken_back(was, before.catalog.get(id), catalog.get(id)))
+    })
+
+    kept_as_before = tx.keeps_rule("undoing puts back every old price, and no cost", is_as_before)
+    proved require kept_as_before
 
     cuts_are_covered = proposals.all_changes(before.proposals, ((_, id), was, now) => {
       if not is_acceptance(was, now) { return true }

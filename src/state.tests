@@ -2,7 +2,7 @@
 // would notice if a rule were weakened or removed.
 import ./family { Items }
 import ./money { Price }
-import ./proposal { Review, Signature }
+import ./proposal { Signature }
 import ./samples { bundle, costing, pack }
 
 fn is_allowed(role: Role, before: State, make_edit: fn(edit State)) -> Bool {
@@ -270,4 +270,76 @@ test "a proposal can't be accepted if it's stale, or in the change that submits 
     state => accept_as(edit state, [proposed_tea], made_from: "older"),
   )
   expect not is_allowed(:manager, shop_with_tea(), state => accept_as(edit state, [proposed_tea]))
+}
+
+fn shop_after_accepting() -> State {
+  var state = shop_with_proposal()
+  accept_as(edit state, [proposed_tea])
+  state
+}
+
+fn mark_undone(edit state: State, by: Str = "bob") {
+  expect state.proposals.update(("spring", "tea"), proposal => {
+    if edit proposal.review is some(review) { review.undone = Signature { ..signature, by } }
+  })
+}
+
+const undone_tea = costing(pack("tea", 1, 199), 100)
+
+// Marks the proposal as undone, and gives the family these items, whatever it had before.
+fn undo_as(edit state: State, items: Items) {
+  family = Family(items) catch _ { panic("they're in order") }
+  state.catalog.put("tea", Listing { category: "drinks", revision: "last", family })
+  mark_undone(edit state)
+}
+
+test "only a manager undoes a proposal, only once, and only if it was accepted" {
+  role = each(Role.all)
+  var shop = shop_after_accepting()
+  expect is_allowed(role, shop, state => undo_as(edit state, [undone_tea]))
+    == (role is not :merchandiser)
+  expect not is_allowed(role, shop_with_proposal(), state => {
+    accept_as(edit state, [proposed_tea])
+    mark_undone(edit state)
+  })
+
+  propose(edit shop, "first", false)
+  expect not is_allowed(role, shop, state => undo_as(edit state, [undone_tea]))
+
+  shop = shop_after_accepting()
+  undo_as(edit shop, [undone_tea])
+  expect not is_allowed(role, shop, state => mark_undone(edit state, by: "cy"))
+  expect not is_allowed(role, shop, state => propose(edit state, "first", each(true, false)))
+}
+
+test "undoing puts back the old prices, and changes no cost or anything else" {
+  shop = shop_after_accepting()
+  expect not is_allowed(:manager, shop, state => mark_undone(edit state))
+  wrong: List<Items> = [
+    [Item { ..undone_tea, price: 149 }],
+    [Item { ..undone_tea, cost: 0 }],
+    [Item { ..undone_tea, min_margin: 1 }],
+    [undone_tea, pack("chai", 1, 199)],
+  ]
+  for items in wrong {
+    expect not is_allowed(:manager, shop, state => undo_as(edit state, items))
+  }
+
+  for also in 0..4 {
+    expect not is_allowed(:manager, shop, state => {
+      undo_as(edit state, [undone_tea])
+      match also {
+        0 => state.catalog.put("jam", listing("jam", 249, "next"))
+        1 => expect state.catalog.update("tea", tea => tea.entered = "last")
+        2 => expect state.catalog.update("tea", tea => tea.commit_costs([("tea", 100)], "summer"))
+        else => expect state.proposals.update(("spring", "tea"), proposal => proposal.version = 2)
+      }
+    })
+  }
+}
+
+test "undoing never replaces a price that its proposal didn't set" {
+  var shop = shop_after_accepting()
+  stock(edit shop, "tea", 299, "newer")
+  expect not is_allowed(:manager, shop, state => undo_as(edit state, [pack("tea", 1, 199)]))
 }

@@ -43,12 +43,14 @@ pub data ProposalView is Json {
   version: Int,
   reworked: Signature?,
   reviewed: Signature?,
+  undone: Signature?,
   items: List<LineView>? = none,
   blocked_by: ObstacleView? = none,
 }
 
 pub fn proposal(state: State, family: Name, stored: Proposal) -> ProposalView {
   claim result.family == family and result.reviewed == stored.review?.signed
+  claim result.undone == stored.review?.undone
   claim result.version == stored.version and result.reworked == stored.reworked
   claim result.status == stored.status(state.catalog.row(family)?.revision)
   claim match stored.plan {
@@ -66,6 +68,7 @@ pub fn proposal(state: State, family: Name, stored: Proposal) -> ProposalView {
     version: stored.version,
     reworked: stored.reworked,
     reviewed: stored.review?.signed,
+    undone: stored.review?.undone,
   }
 
   match stored.plan {

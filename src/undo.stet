@@ -1,0 +1,41 @@
+// Puts back the prices that an accepted proposal replaced.
+import ./family { Family, Item, Name }
+import ./pricing { Line }
+import ./proposal { Proposal, Review, Signature, Status }
+import ./review { named_version }
+import ./state { Listing, State }
+
+pub type NotUndoable = not_accepted(Status) | newer_prices
+
+// It also fails with a Fault if the old prices would break a rule, at today's costs and endings.
+pub fn undo(
+  edit state: State,
+  repricing: Str,
+  id: Name,
+  version: Int,
+  signed: Signature,
+  revision: Str,
+) {
+  proposal = named_version(state, repricing, id, version)
+  status = state.status(id, proposal)
+  (:accepted, :priced(lines), some(accepted)) =
+    (status, proposal.plan, proposal.review) else fail NotUndoable.not_accepted(status)
+
+  current = state.catalog.get(id) else fail NotUndoable.newer_prices
+  family = with_old_prices(current.family, lines)
+  if state.policy.fault_in(family) is some(fault) { fail fault }
+
+  state.catalog.put(id, Listing { ..current, revision, family })
+  review = Review { ..accepted, undone: signed }
+  state.proposals.put((repricing, id), Proposal { ..proposal, review })
+}
+
+// Lines are found by SKU, since the family may have been entered again in another order.
+fn with_old_prices(family: Family, lines: [Line]) -> Family {
+  if lines.size != family.items.size { fail NotUndoable.newer_prices }
+  Family(family.items.map(item => {
+    line = lines.first_where(line => line.sku == item.sku and line.price == item.price)
+      else fail NotUndoable.newer_prices
+    Item { ..item, price: line.old_price }
+  }))
+}
