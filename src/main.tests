@@ -1033,6 +1033,87 @@ test "only an accepted proposal is undone" {
   })
 }
 
+// Expects the undo to be refused, and to leave the catalog and the proposal as they were.
+fn refused_undo(client: TestClient, path: Str, status: Int, code: Str) -> Reply {
+  (catalog, proposal) = (client.get("/families").body, client.get(path).body)
+  reply = undo_at(client, path)
+  expect_refused(reply, status, code)
+  expect client.get("/families").body == catalog and client.get(path).body == proposal
+  reply
+}
+
+// Enters a family by hand as it stands, but with `from` replaced in its JSON.
+fn edit_family(client: TestClient, id: Str, from: Str, to: Str) {
+  body = client.get("/families/{id}").body.replace("\"id\":\"{id}\",", "")
+  expect body.contains(from)
+  expect client.put("/families/{id}", body.replace(from, to)).status() == 200
+}
+
+test "no price is put back if one would be below its floor at the cost that it has now" {
+  with_server(() => {
+    root = log_in("root")
+    enter_tea(root)
+    path = send_cost(root, "large", 1612, `{"percent":6}`)
+    expect accepted_price(root, path, "tea") == 1149
+    expect refused_undo(root, "{path}/families/tea", 422, "margin_floor").text_at("sku") == "large"
+
+    expect accepted_price(root, send_cost(root, "large", 1611), "tea") == 1149
+    expect undo_at(root, "{path}/families/tea").status() == 200
+    expect amounts_of(root, "tea") == [(1099, 600), (2149, 1611)]
+  })
+}
+
+test "no price is put back while one's ending is forbidden, but the nudge doesn't matter" {
+  with_server(() => {
+    root = log_in("root")
+    enter_tea(root)
+    path = accepted(root, "tea", `{"percent":6}`)
+    set_policy(root, "49", "5")
+    expect refused_undo(root, path, 422, "ending").text_at("sku") == "small"
+    set_policy(root, "49,99", "0")
+    expect undo_at(root, path).status() == 200 and prices(root, "tea") == (1099, 2149)
+  })
+}
+
+test "an undo never overwrites newer prices, or brings back a family that's gone" {
+  with_server(() => {
+    root = log_in("root")
+    enter_tea(root)
+    path = accepted(root, "tea", `{"percent":6}`)
+    match each(0..6) {
+      0 => _ = accepted(root, "tea", `{"sku":"large","price":2199}`)
+      1 => edit_family(root, "tea", `"price":2249`, `"price":2199`)
+      2 => edit_family(root, "tea", `"sku":"large"`, `"sku":"big"`)
+      3 => edit_family(root, "tea", "}]", "},{pack("tin", 1149, 600, size: 250)}]")
+      4 => edit_family(root, "tea", ",{root.get("/families/tea").json_at("items.1")}", "")
+      else => expect root.delete("/families/tea").status() == 204
+    }
+
+    _ = refused_undo(root, path, 409, "stale")
+  })
+}
+
+test "an undo keeps what was entered since at the same prices, if the old ones fit that" {
+  with_server(() => {
+    root = log_in("root")
+    enter_tea(root)
+    path = accepted(root, "tea", `{"percent":6}`)
+    edit_family(root, "tea", `"cost":600`, `"cost":650`)
+    edit_family(root, "tea", `"category":"all"`, `"category":"drinks"`)
+    entered = root.get("/families/tea")
+    (small, large) = (entered.json_at("items.0"), entered.json_at("items.1"))
+    edit_family(root, "tea", "{small},{large}", "{large},{small}")
+
+    expect undo_at(root, path).status() == 200
+    expect amounts_of(root, "tea") == [(2149, 1200), (1099, 650)]
+    expect root.get("/families/tea").text_at("category") == "drinks"
+
+    rise = accepted(root, "tea", `{"sku":"small","price":1199}`)
+    edit_family(root, "tea", `"size":500`, `"size":450`)
+    expect refused_undo(root, rise, 422, "unit_price").text_at("sku") == "large"
+  })
+}
+
 // The next three tests keep their own copy of the shop, from just what a client sends and is shown.
 
 // `amounts` has each item's price and cost. `version` is the step that last changed the family.
