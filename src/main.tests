@@ -1114,6 +1114,33 @@ test "an undo keeps what was entered since at the same prices, if the old ones f
   })
 }
 
+test "a waiting cost holds up the undo of a rise, but not that of a sale" {
+  with_server(() => {
+    root = log_in("root")
+    enter(root, "box", [pack("box", 999, 600)])
+    (rise, cost) = (accepted(root, "box", `{"percent":10}`), send_cost(root, "box", 950))
+    expect_held_up(refused_undo(root, rise, 409, "waiting_cost"), "box", 950, cost)
+    expect root.delete(cost).status() == 204
+    expect undo_at(root, rise).status() == 200
+
+    (sale, later) = (accepted(root, "box", `{"percent":-15}`), send_cost(root, "box", 950))
+    expect undo_at(root, sale).status() == 200 and amounts_of(root, "box") == [(999, 600)]
+    expect_held_up(accept(root, change_by(root, "box", -15), "box"), "box", 950, later)
+  })
+}
+
+test "an undo doesn't bring back a cost that its proposal overtook" {
+  with_server(() => {
+    root = log_in("root")
+    enter(root, "pot", [pack("pot", 999, 600)])
+    (_, path) = (send_cost(root, "pot", 9500), send_cost(root, "pot", 620, `{"percent":10}`))
+    expect accepted_price(root, path, "pot") == 1099
+    expect undo_at(root, "{path}/families/pot").status() == 200
+    expect root.delete(path).status() == 204
+    expect accepted_price(root, change_by(root, "pot", -15), "pot") == 849
+  })
+}
+
 // The next three tests keep their own copy of the shop, from just what a client sends and is shown.
 
 // `amounts` has each item's price and cost. `version` is the step that last changed the family.
@@ -1250,6 +1277,17 @@ fn ShopModel.rework(edit self, client: TestClient, at: Size, targets: Map<Size, 
   if was_stale and not costs.is_empty() { "kept a cost past a change" } else { "reworked" }
 }
 
+// The waiting cost of the first item that `amounts` would cut to below its floor at that cost.
+fn obstacle(waiting: [SentCost], id: Str, shelf: Shelf, amounts: [(Int, Int)]) -> SentCost? {
+  for item, (price, _) in amounts {
+    sent = waiting.last_where(sent => sent.id == id and sent.at == item) else continue
+    is_at_a_loss = (price - sent.cost) * 100 < 20 * price
+    if price < shelf.amounts[item].0 and is_at_a_loss { return sent }
+  }
+
+  none
+}
+
 // Returns the status that the proposal had, or "held up".
 fn ShopModel.decide(edit self, client: TestClient, at: Size, verb: Str) -> Text {
   edit offer = @offers[at]
@@ -1265,13 +1303,10 @@ fn ShopModel.decide(edit self, client: TestClient, at: Size, verb: Str) -> Text 
     return status
   }
 
-  for item, (price, _) in offer.amounts {
-    sent = @waiting.last_where(sent => sent.id == offer.id and sent.at == item) else continue
-    is_at_a_loss = (price - sent.cost) * 100 < 20 * price
-    if verb == "accept" and price < @shelves[offer.id].amounts[item].0 and is_at_a_loss {
-      expect_held_up(reply, sku_at(offer.id, item), sent.cost, sent.path)
-      return "held up"
-    }
+  if verb == "accept"
+      and obstacle(@waiting, offer.id, @shelves[offer.id], offer.amounts) is some(sent) {
+    expect_held_up(reply, sku_at(offer.id, sent.at), sent.cost, sent.path)
+    return "held up"
   }
 
   offer.status = "{verb}ed"
@@ -1312,6 +1347,11 @@ fn ShopModel.undo(edit self, client: TestClient, at: Size) -> Text {
   if amounts.any(((price, cost)) => (price - cost) * 100 < 20 * price) {
     expect_refused(reply, 422, "margin_floor")
     return "below a floor"
+  }
+
+  if obstacle(@waiting, offer.id, shelf, amounts) is some(sent) {
+    expect_held_up(reply, sku_at(offer.id, sent.at), sent.cost, sent.path)
+    return "held up"
   }
 
   expect reply.text_at("status") == "undone"

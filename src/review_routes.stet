@@ -69,6 +69,7 @@ fn undo_proposal(
         WrongVersion(wrong) => fail wrong_version(wrong)
         NotUndoable(why) => fail not_undoable(why)
         Fault(fault) => return refusal(fault)
+        WaitingCost(waiting) => return held_up(waiting)
       }
     }
 

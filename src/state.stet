@@ -292,13 +292,13 @@ pub State is saved_state.Stored {
     proved require kept_as_before
 
     cuts_are_covered = proposals.all_changes(before.proposals, ((_, id), was, now) => {
-      if not is_acceptance(was, now) { return true }
+      if not (is_acceptance(was, now) or is_undo(was, now)) { return true }
       (some(earlier), some(later)) = (before.catalog.get(id), catalog.get(id)) else return false
       waiting.first_uncovered(later.family, before.proposals, id, earlier) is none
     })
 
     kept_cuts =
-      tx.keeps_rule("accepting cuts no price below a waiting cost's floor", cuts_are_covered)
+      tx.keeps_rule("no proposal cuts a price below a waiting cost's floor", cuts_are_covered)
     proved require kept_cuts
 
     // One repricing may cover the whole catalog, and has to be saved in one change.

@@ -343,3 +343,11 @@ test "undoing never replaces a price that its proposal didn't set" {
   stock(edit shop, "tea", 299, "newer")
   expect not is_allowed(:manager, shop, state => undo_as(edit state, [pack("tea", 1, 199)]))
 }
+
+test "undoing can't cut a price to below its floor at a waiting cost" {
+  (cost, may) = each((200, false), (199, true))
+  var shop = shop_after_accepting()
+  costs: List<(Name, Cost)> = [("tea", Cost(cost))]
+  shop.proposals.put(("summer", "tea"), Proposal { revision: "next", plan: :priced([]), costs })
+  expect is_allowed(:manager, shop, state => undo_as(edit state, [undone_tea])) == may
+}

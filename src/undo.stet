@@ -4,10 +4,12 @@ import ./pricing { Line }
 import ./proposal { Proposal, Review, Signature, Status }
 import ./review { named_version }
 import ./state { Listing, State }
+import ./waiting { first_uncovered }
 
 pub type NotUndoable = not_accepted(Status) | newer_prices
 
-// It also fails with a Fault if the old prices would break a rule, at today's costs and endings.
+// It also fails with a Fault if the old prices would break a rule, at today's costs and endings,
+// and with a WaitingCost that one of them is too low for.
 pub fn undo(
   edit state: State,
   repricing: Str,
@@ -24,6 +26,7 @@ pub fn undo(
   current = state.catalog.get(id) else fail NotUndoable.newer_prices
   family = with_old_prices(current.family, lines)
   if state.policy.fault_in(family) is some(fault) { fail fault }
+  if first_uncovered(family, state.proposals, id, current) is some(waiting) { fail waiting }
 
   state.catalog.put(id, Listing { ..current, revision, family })
   review = Review { ..accepted, undone: signed }
