@@ -91,7 +91,8 @@ fn save(manager: Manager, request: Request, id: Name, sent: FamilyBody) -> Respo
   items = error.check_field("items", sent_items, "must have 1 to 100 items")
   database.write(request, manager.caller, (state, tx) => {
     family = Family(items) catch Fault(fault) { return refusal(fault) }
-    if state.catalog.get(id)?.revision != sent.revision {
+    earlier = state.catalog.get(id)
+    if earlier?.revision != sent.revision {
       fail error.conflict(
         "Send the family's current revision, or none for a new one.",
         code: "stale",
@@ -104,7 +105,13 @@ fn save(manager: Manager, request: Request, id: Name, sent: FamilyBody) -> Respo
     }
 
     revision = tx.new_id()
-    listing = Listing { category: sent.category, revision, family, entered: revision }
+    priced_by = if earlier is some(was) and was.family.has_same_prices(family) {
+      was.priced_by
+    } else {
+      revision
+    }
+
+    listing = Listing { category: sent.category, revision, family, entered: revision, priced_by }
     state.edit_by_hand(id, listing)
     http.json_of(if sent.revision is none { 201 } else { 200 }, view(id, listing))
   })

@@ -1141,10 +1141,49 @@ test "an undo doesn't bring back a cost that its proposal overtook" {
   })
 }
 
-// The next three tests keep their own copy of the shop, from just what a client sends and is shown.
+test "newer prices that have come back to the same amounts aren't overwritten either" {
+  with_server(() => {
+    root = log_in("root")
+    enter(root, "jar", [pack("jar", 1099, 600)])
+    sale = accepted(root, "jar", `{"sku":"jar","price":849}`)
+    match each(0..3) {
+      0 => for price in [999, 849] {
+        _ = accepted(root, "jar", "\{\"sku\":\"jar\",\"price\":{price}}")
+      }
+      1 => {
+        edit_family(root, "jar", `"price":849`, `"price":999`)
+        edit_family(root, "jar", `"price":999`, `"price":849`)
+      }
+      else => {
+        expect root.delete("/families/jar").status() == 204
+        enter(root, "jar", [pack("jar", 849, 600)])
+      }
+    }
+
+    _ = refused_undo(root, sale, 409, "stale")
+    expect undo_at(root, accepted(root, "jar", `{"percent":10}`)).status() == 200
+    _ = refused_undo(root, sale, 409, "stale")
+  })
+}
+
+test "repricings are undone from the newest back" {
+  with_server(() => {
+    root = log_in("root")
+    enter(root, "jar", [pack("jar", 1099, 600)])
+    paths =
+      [849, 999, 849].map(price => accepted(root, "jar", "\{\"sku\":\"jar\",\"price\":{price}}"))
+    for at, price in reverse [1099, 849, 999] {
+      for earlier in paths[..at] { _ = refused_undo(root, earlier, 409, "stale") }
+      expect undo_at(root, paths[at]).status() == 200 and amounts_of(root, "jar") == [(price, 600)]
+    }
+  })
+}
+
+// The next four tests keep their own copy of the shop, from just what a client sends and is shown.
 
 // `amounts` has each item's price and cost. `version` is the step that last changed the family.
-data Shelf { category: Text, amounts: List<(Int, Int)>, version: Int = 0 }
+// `movers` has the repricings that have moved its prices since a manager last did, and that stand.
+data Shelf { category: Text, amounts: List<(Int, Int)>, version: Int = 0, movers: List<Text> = [] }
 
 // A proposal as it was shown when it was last worked out, and its family's version at the time.
 // `targets` has a member of a change's JSON for each item.
@@ -1156,12 +1195,15 @@ data Offer {
   status: Text,
   targets: List<Text>,
   reworks: Int = 0,
+  accepted_at: Int = 0,
   old_prices: List<Int> = [],  // The ones that accepting it replaced.
 }
 
 fn Offer.status_on(self, shelf: Shelf?) -> Text {
   if @status == "pending" and shelf?.version != @version { "stale" } else { @status }
 }
+
+fn Offer.moves_a_price(self) -> Bool { just_prices(@amounts) != @old_prices }
 
 fn just_prices(amounts: [(Int, Int)]) -> List<Int> { amounts.map(it => it.0) }
 
@@ -1192,7 +1234,13 @@ fn ShopModel.enter(edit self, client: TestClient, id: Str, category: Str, small:
   revision = @shelves.get(id).map(_ => client.get("/families/{id}").text_at("revision"))
   reply = client.put("/families/{id}", boxes(id, small, 1499, category, revision.map(it => it[..])))
   expect reply.status() == if revision is none { 201 } else { 200 }
-  @shelves[id] = Shelf { category, amounts: [(small, 200), (1499, 400)], version: @step }
+  movers = if @shelves.get(id) is some(was) and just_prices(was.amounts) == [small, 1499] {
+    was.movers
+  } else {
+    []
+  }
+
+  @shelves[id] = Shelf { category, amounts: [(small, 200), (1499, 400)], version: @step, movers }
   @waiting.retain(sent => sent.id != id)
 }
 
@@ -1312,7 +1360,9 @@ fn ShopModel.decide(edit self, client: TestClient, at: Size, verb: Str) -> Text 
   offer.status = "{verb}ed"
   expect reply.text_at("status") == offer.status
   if verb == "accept" {
+    offer.accepted_at = @step
     offer.old_prices = just_prices(@shelves[offer.id].amounts)
+    if offer.moves_a_price() { @shelves[offer.id].movers.push(offer.path) }
     @shelves[offer.id] = Shelf { ..@shelves[offer.id], amounts: offer.amounts, version: @step }
 
     // Going from the newest, drop each cost that's now committed, and the ones before it.
@@ -1343,6 +1393,11 @@ fn ShopModel.undo(edit self, client: TestClient, at: Size) -> Text {
   }
 
   edit shelf = @shelves[offer.id]
+  if offer.moves_a_price() and shelf.movers.last() != offer.path {
+    expect_refused(reply, 409, "stale")
+    return "the same amounts, but newer"
+  }
+
   amounts = List.filled_by(2, item => (offer.old_prices[item], shelf.amounts[item].1))
   if amounts.any(((price, cost)) => (price - cost) * 100 < 20 * price) {
     expect_refused(reply, 422, "margin_floor")
@@ -1356,8 +1411,10 @@ fn ShopModel.undo(edit self, client: TestClient, at: Size) -> Text {
 
   expect reply.text_at("status") == "undone"
   offer.status = "undone"
+  was_overtaken = shelf.version != offer.accepted_at
   shelf = Shelf { ..shelf, amounts, version: @step }
-  "undone"
+  if offer.moves_a_price() { _ = shelf.movers.pop() }
+  if was_overtaken { "undone past a change" } else { "undone" }
 }
 
 fn ShopModel.expect_same_as(self, client: TestClient) {
@@ -1482,6 +1539,39 @@ test "however reworks are mixed in, each is as a new repricing would be, and no 
     }
 
     expect outcomes["reworked and pending"] >= 30
+  })
+}
+
+test "however undos are mixed in, each puts back its own prices, unless a rule forbids that" {
+  set_time_limit(120s)
+  with_server(() => {
+    mia = hire("mia", "manager")
+    var model = ShopModel {}, rng = random.new(4), outcomes = Map<Text, Int>()
+    for step in 0..1_500 {
+      model.step = step
+      recent = Size.of(model.offers.size - 1 - rng.below(5))
+      match (rng.below(40), recent, model.shelves.get("tea")) {
+        (0..=1, _, _) | (_, _, none) => model.enter(mia, "tea", "aisle", 999)
+        (2, _, _) => model.delete_family(mia, "tea")
+        (3, some(at), _) => model.delete_repricing(mia, at)
+        (4..=5, some(at), _) => _ = model.rework(mia, at, Map())
+        (6..=25, some(at), _) => outcomes.increment(model.undo(mia, at))
+        (_, _, some(shelf)) => {
+          var costs = Map<Size, Int>()
+          if rng.below(3) == 0 { costs[0] = shelf.amounts[0].0 * (60 + rng.below(30)) / 100 }
+          model.submit(mia, "tea", 5 * rng.below(4) - 5, costs)
+          if rng.below(4) > 0 { _ = model.decide(mia, model.offers.size - 1, "accept") }
+        }
+      }
+
+      model.expect_same_as(mia)
+    }
+
+    for refusal in ["newer prices", "the same amounts, but newer", "below a floor", "held up"] {
+      expect outcomes[refusal] >= 3
+    }
+
+    expect outcomes["undone"] >= 30 and outcomes["undone past a change"] >= 10
   })
 }
 

@@ -28,6 +28,8 @@ pub data Line {
   where (nudge is none) == (price == lifted)
     and (target is not :price(exact) or exact == asked == rounded == lifted == price)
 
+pub fn moves_a_price(lines: [Line]) -> Bool { lines.any(line => line.price != line.old_price) }
+
 // `related` has positions in the family. With SKUs, a repricing of many large bundles would be more
 // than the store can save in one change.
 pub data Nudge { rule: Rule, related: List<Size> }

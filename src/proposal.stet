@@ -45,7 +45,12 @@ pub fn Proposal.targets(self) -> List<(Name, Target)>? {
   }
 }
 
-pub data Review { is_accepted: Bool, signed: Signature, undone: Signature? = none }
+pub data Review {
+  is_accepted: Bool,
+  signed: Signature,
+  priced_before: Text = "",  // The family's `priced_by` before it was accepted, for an undo.
+  undone: Signature? = none,
+}
 
 pub type Status = pending | accepted | rejected | blocked | unchanged | stale | undone
 pub Status is Json

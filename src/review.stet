@@ -1,6 +1,6 @@
 // A manager's decision on one family's proposal.
 import ./family { Family, has_no_worse_deal, Name }
-import ./pricing { can_apply, has_prices_of, is_within_nudge }
+import ./pricing { can_apply, has_prices_of, is_within_nudge, moves_a_price }
 import ./proposal { Proposal, Review, Signature, Status }
 import ./state { Listing, State }
 import ./waiting { covers_waiting_costs, first_uncovered }
@@ -51,7 +51,12 @@ pub fn accept(
   }
 
   claim if succeeds {
-    is_decided(state, old state, repricing, id, Review { is_accepted: true, signed })
+    (old state).catalog.row(id) is some(was)
+      and is_decided(state, old state, repricing, id, Review {
+        is_accepted: true,
+        signed,
+        priced_before: was.priced_by,
+      })
   }
 
   // It ends the wait of the costs that came with it and of older ones for their items, and no
@@ -97,8 +102,9 @@ pub fn accept(
 
   var repriced = Listing { ..current, revision, family }
   repriced.commit_costs(proposal.costs, repricing)
+  if moves_a_price(lines) { repriced.priced_by = repricing }
   state.catalog.put(id, repriced)
-  proposal.review = Review { is_accepted: true, signed }
+  proposal.review = Review { is_accepted: true, signed, priced_before: current.priced_by }
   state.proposals.put((repricing, id), proposal)
 }
 

@@ -5,7 +5,7 @@ import ./access { Role }
 import ./family { Family, Fault, has_no_worse_deal, Item, Name }
 import ./money { Cost }
 import ./policy { Ending, first_policy, Policy }
-import ./pricing { Line }
+import ./pricing { Line, moves_a_price }
 import ./proposal { Proposal, Repricing, Review, Status }
 import ./waiting
 
@@ -17,6 +17,14 @@ pub data Listing {
   family: Family,
   entered: Text = "",                     // Its revision when it was last entered by hand.
   cost_senders: Map<Name, Text> = Map(),  // By SKU, the repricing that sent the committed cost.
+  // What last moved one of its prices, and hasn't been undone: a repricing's id, or the revision of
+  // an entry by hand. It's empty if that was under a release that didn't keep track.
+  priced_by: Text = "",
+}
+
+// Amounts alone can't tell, since later changes may have come back to the same ones.
+pub fn Listing.is_priced_since(self, repricing: Str) -> Bool {
+  @priced_by != repricing and @priced_by != ""
 }
 
 // A cost for this SKU waits only if the id of the repricing that sent it sorts after this one.
@@ -174,11 +182,13 @@ fn is_repriced(was: Item, now: Item, line: Line) -> Bool {
 
 // The family `was` at the proposal's new prices, and is `now` at its old ones. The rest is the
 // same, including its costs and which ones wait.
-fn is_taken_back(proposal: Proposal?, was: Listing?, now: Listing?) -> Bool {
+fn is_taken_back(proposal: Proposal?, repricing: Str, was: Listing?, now: Listing?) -> Bool {
   (some(accepted), some(earlier), some(later)) = (proposal, was, now) else return false
   :priced(lines) = accepted.plan else return false
   (old_items, new_items) = (earlier.family.items, later.family.items)
-  later == Listing { ..earlier, revision: later.revision, family: later.family }
+  Listing { revision, family, priced_by, .. } = later
+  later == Listing { ..earlier, revision, family, priced_by }
+    and not (moves_a_price(lines) and earlier.is_priced_since(repricing))
     and new_items.size == old_items.size == lines.size
     and every at, item in old_items { lines.any(line => is_put_back(item, new_items[at], line)) }
 }
@@ -282,10 +292,10 @@ pub State is saved_state.Stored {
     kept_as_proposed = tx.keeps_rule("accepting commits exactly what was proposed", is_as_proposed)
     proved require kept_as_proposed
 
-    is_as_before = proposals.all_changes(before.proposals, ((_, id), was, now) => {
+    is_as_before = proposals.all_changes(before.proposals, ((repricing, id), was, now) => {
       not is_undo(was, now)
         or (was?.review?.is_accepted == true
-          and is_taken_back(was, before.catalog.get(id), catalog.get(id)))
+          and is_taken_back(was, repricing, before.catalog.get(id), catalog.get(id)))
     })
 
     kept_as_before = tx.keeps_rule("undoing puts back every old price, and no cost", is_as_before)

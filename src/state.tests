@@ -342,6 +342,11 @@ test "undoing never replaces a price that its proposal didn't set" {
   var shop = shop_after_accepting()
   stock(edit shop, "tea", 299, "newer")
   expect not is_allowed(:manager, shop, state => undo_as(edit state, [pack("tea", 1, 199)]))
+
+  (priced_by, may) = each(("spring", true), ("summer", false))
+  shop = shop_after_accepting()
+  expect shop.catalog.update("tea", tea => tea.priced_by = priced_by)
+  expect is_allowed(:manager, shop, state => undo_as(edit state, [undone_tea])) == may
 }
 
 test "undoing can't cut a price to below its floor at a waiting cost" {

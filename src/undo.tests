@@ -21,3 +21,16 @@ test "a worse deal that an earlier release saved isn't put back" {
   var state = shop([pack("small", 1, 399, grade: 1), pack("large", 2, 799)])
   expect undo(edit state, "2", "tea", 1, signature, "4") fails Fault { rule: :unit_price, .. }
 }
+
+test "a proposal that an earlier release accepted is undone, unless its prices have changed" {
+  var state = shop([pack("small", 1, 399), pack("large", 2, 699)])
+  expect state.catalog.update("tea", tea => tea.priced_by = "")
+  var changed = copy state
+  undo(edit state, "2", "tea", 1, signature, "4")
+  undone = state.catalog.get("tea") else panic("it was entered")
+  expect undone.family.items.map(item => Int(item.price)) == [399, 699]
+
+  newer = Family([pack("small", 1, 449), pack("large", 2, 749)])
+  expect changed.catalog.update("tea", tea => tea.family = newer)
+  expect undo(edit changed, "2", "tea", 1, signature, "4") fails NotUndoable.newer_prices
+}
