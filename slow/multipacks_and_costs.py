@@ -49,6 +49,8 @@ def pile_up_costs(name, family_count, repricing_count):
         assert accept(sale, 409)["repricing"] == senders[-2]
         with timed("  accept a rise"):
             accept(rise, 200)
+        with timed("  undo it"):
+            shop.call("POST", f"/repricings/{rise}/families/{long_name(0)}/undo")
 
         revision = shop.call("GET", f"/families/{long_name(0)}")["revision"]
         with timed("  enter the family again"):

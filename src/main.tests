@@ -1645,6 +1645,27 @@ test "a rework that races with a newer cost never commits its own over that" {
   })
 }
 
+test "when undos race with each other and with a newer proposal, exactly one changes the family" {
+  with_server(() => {
+    ((mia, ned), max) = (open_shop(), hire("max", "manager"))
+    path = accepted(mia, "jam", `{"percent":25}`)
+    newer = submitted(ned, `{"percent":10}`)
+    statuses = simulate(only: [], () => tasks.map_index(3, i => match i {
+      0 => accept(mia, newer, "jam").status()
+      1 => undo_at(mia, path).status()
+      else => undo_at(max, path).status()
+    }))
+
+    expect statuses.sorted() == [200, 409, 409]
+    if statuses[0] == 200 {
+      expect prices(ned, "jam") == (1399, 2099) and ned.get(path).text_at("status") == "accepted"
+    } else {
+      expect prices(ned, "jam") == (999, 1499)
+      expect ned.get(path).text_at("undone.by") == if statuses[1] == 200 { "mia" } else { "max" }
+    }
+  })
+}
+
 test "an ending isn't forbidden just as a price that has it is accepted" {
   with_server(() => {
     (mia, ned) = open_shop()
@@ -1691,6 +1712,22 @@ test "whatever fails, a rework that's retried makes one new version" {
     if first.end is :status(200) { expect root.get(path).body == first.body }
     expect outline(rework(keyed, path, `{"percent":20}`)) == "pending v2 499 899"
     expect outline(root.get(path)) == "pending v2 499 899"
+  })
+}
+
+test "whatever fails, an undo puts back both prices or neither, and a retry gets its first reply" {
+  with_server(() => {
+    root = log_in("root")
+    enter_tea(root)
+    (path, keyed) =
+      (accepted(root, "tea", `{"percent":6}`), root.with_header("idempotency-key", "once"))
+    first = simulate(() => undo_at(keyed, path))
+    if first.end is :status(200) { expect root.get(path).body == first.body }
+    is_undone = root.get(path).text_at("status") == "undone"
+    expect prices(root, "tea") == if is_undone { (1099, 2149) } else { (1149, 2249) }
+
+    expect outline(undo_at(keyed, path)) == "undone v1 1149 2249"
+    expect amounts_of(root, "tea") == [(1099, 600), (2149, 1200)]
   })
 }
 
@@ -1746,6 +1783,7 @@ test "each kind of write to the shop gets its first reply again, whatever has ch
     ].map(asked => mia.write("POST", "/repricings", "\{\"title\":\"a\",{asked}}").text_at("id"))
 
     _ = mia.write("POST", "/repricings/{ids[0]}/families/tea/accept")
+    _ = mia.write("POST", "/repricings/{ids[0]}/families/tea/undo")
     _ = mia.write("POST", "/repricings/{ids[1]}/families/tea/rework", `{}`)
     _ = mia.write("POST", "/repricings/{ids[1]}/families/tea/reject?version=2")
     _ = mia.write("POST", "/repricings/{ids[0]}/families/jam/reject")

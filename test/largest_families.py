@@ -50,6 +50,15 @@ def settle(shop, id, items):
     shop.call("POST", f"{path}/accept?version=5")
     assert [item["price"] for item in shop.call("GET", f"/families/{id}")["items"]] == prices
 
+    # The old prices have their margins at the new cost only once that has come down again.
+    assert shop.call("POST", f"{path}/undo?version=5", status=422)["error"] == "margin_floor"
+    family = shop.call("GET", f"/families/{id}")
+    family["items"][-1]["cost"] = items[-1]["cost"]
+    shop.call("PUT", f"/families/{family.pop('id')}", family)
+    with timed("  undo"):
+        shop.call("POST", f"{path}/undo?version=5")
+    assert [item["price"] for item in shop.call("GET", f"/families/{id}")["items"]] == [item["price"] for item in items]
+
 
 if __name__ == "__main__":
     shop = Shop("data")
