@@ -41,6 +41,19 @@ pub fn accept(
       and every line in lines { is_within_nudge(line, state.policy) }
   }
 
+  // If it moves a price, the family says so, and no older proposal's undo can overwrite that.
+  claim if succeeds {
+    (old state).proposals.row((repricing, id))?.plan is some(:priced(lines))
+      and (old state).catalog.row(id) is some(was)
+      and state.catalog.row(id) is some(now)
+      and now.priced_by
+        == if any line in lines { line.price != line.old_price } {
+          repricing
+        } else {
+          was.priced_by
+        }
+  }
+
   // Nobody who named a price gets another one.
   claim if succeeds {
     (old state).proposals.row((repricing, id))?.plan is some(:priced(lines))

@@ -1,10 +1,10 @@
 // Puts back the prices that an accepted proposal replaced.
-import ./family { Family, Item, Name }
+import ./family { Family, has_no_worse_deal, Item, Name }
 import ./pricing { Line, moves_a_price }
 import ./proposal { Proposal, Review, Signature, Status }
-import ./review { named_version }
+import ./review { has_other_version, is_decided, named_version, WrongVersion }
 import ./state { Listing, State }
-import ./waiting { first_uncovered }
+import ./waiting { covers_waiting_costs, first_uncovered }
 
 pub type NotUndoable = not_accepted(Status) | newer_prices
 
@@ -18,6 +18,61 @@ pub fn undo(
   signed: Signature,
   revision: Str,
 ) {
+  claim if fails { identical(state, old state) }
+  claim if has_other_version(old state, repricing, id, version) { fails WrongVersion }
+  claim state.catalog.differs_only_at(old state.catalog, id)
+
+  // That version was accepted and hadn't been undone. It now says who undid it, and the family has
+  // all of its old prices in place of its new ones.
+  claim if succeeds {
+    (old state).proposals.row((repricing, id)) is some(proposal)
+      and proposal.version == version
+      and proposal.review is some(accepted)
+      and accepted.is_accepted
+      and accepted.undone is none
+      and is_decided(state, old state, repricing, id, Review { ..accepted, undone: signed })
+      and proposal.plan is :priced(lines)
+      and (old state).catalog.row(id) is some(was)
+      and state.catalog.row(id) is some(now)
+      and has_old_prices(now.family, was.family, lines)
+      and now.revision == revision
+      and now.category == was.category
+      and if moves_a_price(lines) {
+        (was.priced_by == repricing or was.priced_by == "")
+          and now.priced_by == accepted.priced_before
+      } else {
+        now.priced_by == was.priced_by
+      }
+  }
+
+  // No cost changes, and none starts or stops waiting.
+  claim if (old state).catalog.row(id) is some(was) {
+    state.catalog.row(id) is some(now)
+      and now.family.items.size == was.family.items.size
+      and (every at, item in was.family.items { now.family.items[at].cost == item.cost })
+      and every sku: Name { now.costs_settled(sku) == was.costs_settled(sku) }
+  }
+
+  // An accepted proposal's undo is refused only if there are newer prices, the old ones would break
+  // a rule, or a waiting cost forbids one.
+  claim if (old state).proposals.row((repricing, id)) is some(proposal)
+      and proposal.version == version
+      and proposal.review is some(accepted)
+      and accepted.is_accepted
+      and accepted.undone is none
+      and proposal.plan is :priced(lines)
+      and (old state).catalog.row(id) is some(was)
+      and (was.priced_by == repricing or was.priced_by == "" or not moves_a_price(lines))
+      and can_restore(was.family, lines)
+      and every restored: Family {
+        if has_old_prices(restored, was.family, lines) {
+          covers_waiting_costs(restored, (old state).proposals, id, was)
+            and every item in restored.items { (old state).policy.endings.has(item.price % 100) }
+        }
+      } {
+    succeeds
+  }
+
   proposal = named_version(state, repricing, id, version)
   status = state.status(id, proposal)
   (:accepted, :priced(lines), some(accepted)) =
@@ -38,10 +93,32 @@ pub fn undo(
 
 // Lines are found by SKU, since the family may have been entered again in another order.
 fn with_old_prices(family: Family, lines: [Line]) -> Family {
+  claim if succeeds {
+    has_old_prices(result, family, lines) and has_no_worse_deal(result.items)
+  }
+
+  claim if can_restore(family, lines) { succeeds }
+
   if lines.size != family.items.size { fail NotUndoable.newer_prices }
   Family(family.items.map(item => {
-    line = lines.first_where(line => line.sku == item.sku and line.price == item.price)
-      else fail NotUndoable.newer_prices
+    line = lines.first_where(line => line.sku == item.sku) else fail NotUndoable.newer_prices
+    if line.price != item.price { fail NotUndoable.newer_prices }
     Item { ..item, price: line.old_price }
   }))
+}
+
+// Every item had its line's new price, and has its old one. Nothing else about them has changed.
+spec fn has_old_prices(restored: Family, family: Family, lines: [Line]) -> Bool {
+  restored.items.size == family.items.size == lines.size and every at, item in family.items {
+    lines.first_where(line => line.sku == item.sku) is some(line)
+      and line.price == item.price
+      and identical(restored.items[at], Item { ..item, price: line.old_price })
+  }
+}
+
+// There's a family that has the old prices, so they have their margins and are in order.
+spec fn can_restore(family: Family, lines: [Line]) -> Bool {
+  any restored: Family {
+    has_old_prices(restored, family, lines) and has_no_worse_deal(restored.items)
+  }
 }
