@@ -3,7 +3,7 @@
 An HTTP service that reprices one shop's catalog in bulk. A merchandiser submits percentage changes,
 target margins or exact prices. The service rounds the first two to the shop's endings, and nudges
 related prices to keep sizes, grades and bundles in order. A manager sees each adjustment with its
-cause, and accepts one product family at a time.
+cause, and accepts one product family at a time, which they can later undo.
 
 ## Run it
 
@@ -71,6 +71,10 @@ A manager then accepts the version that they read, and the catalog has 4.49 and 
     api "$jam/accept?version=2" -X POST
     api /families/jam | jq -c '[.items[].price]'
 
+If that was a mistake, one call puts back 3.99 and 7.49:
+
+    api "$jam/undo?version=2" -X POST
+
 ## Routes
 
 The roles are `merchandiser`, `manager`, `admin` and `owner`, and each may do all that the ones before
@@ -92,6 +96,7 @@ account has had, and an `ADMIN_PASSWORD`. Its first account stays an admin.
 | `GET …/:family/suggestion` | any | Finds the smallest nudge that would repair it, and the prices that follow |
 | `POST …/:family/rework` | any | Takes `changes`, and replaces the proposal with its next version |
 | `POST …/:family/accept`, `…/:family/reject` | manager | Decides one pending proposal, at `?version=` |
+| `POST …/:family/undo` | manager | Puts back the old prices of one accepted proposal, at `?version=` |
 | `DELETE /repricings/:id` | manager | Deletes it with its proposals. Accepted prices stay, and its costs stop waiting |
 
 Lists of families and repricings take `?limit=`, and `?from=` with the `next` of the page before. An
@@ -131,12 +136,12 @@ that would lower a price and leave it below its floor at the waiting cost. The r
 `waiting_cost`, with the first such item's `sku`, that `cost` and the `repricing` that sent it. The
 proposal stays pending.
 
-**A proposal** is `pending`, `accepted`, `rejected`, `unchanged`, `stale` (the family has changed
-since) or `blocked`. A blocked one has `blocked_by`, which names the rule, the item, the price that
-it `needed` and the `limit` that it couldn't pass. For sizes, grades and bundles, that means that the
-item had to cost `needed` or less, and couldn't cost less than `limit`. There `needed` is rounded
-down to an ending that the item may have, and is 0 if there's no such price. `limit` isn't rounded.
-A cut is blocked by `ending` if every price with one of the repricing's endings is above the old one.
+**A proposal** is `pending`, `accepted`, `undone`, `rejected`, `unchanged`, `stale` (the family has
+changed since) or `blocked`. A blocked one has `blocked_by`, which names the rule, the item, the price
+that it `needed` and the `limit` that it couldn't pass. For sizes, grades and bundles, that means that
+the item had to cost `needed` or less, and couldn't cost less than `limit`. There `needed` is rounded
+down to an ending that the item may have, and is 0 if there's no such price. `limit` isn't rounded. A
+cut is blocked by `ending` if every price with one of the repricing's endings is above the old one.
 Then `needed` is the lowest such price, and `limit` is the old price.
 
 **A rework** works an undecided proposal out again, and returns it with 200, even if it's blocked. Each
@@ -149,14 +154,26 @@ changes nothing:
 
 | Refusal | When |
 |-|-|
-| 409 `accepted`, `rejected` | The proposal has been decided |
+| 409 `accepted`, `rejected`, `undone` | The proposal has been decided |
 | 409 `too_old` | A release without reworking blocked it. Submit a new repricing |
 | 422 `no_match` | The family has been deleted, or a SKU isn't one of its own |
 | 422 `ending` | The shop now forbids one of the repricing's endings, or that of an exact price |
 
+**An undo** takes each item back to the `old_price` that its accepted proposal shows, with no rounding
+or nudge. Costs stay as they are. The family gets a new revision even if no price moves, so its pending
+proposals go stale. The proposal is then `undone` for good, and its field `undone` shows who did that,
+and when. A refused undo changes nothing, and the refusals come in this order:
+
+| Refusal | When |
+|-|-|
+| 409, with the proposal's status | It isn't `accepted` |
+| 409 `stale` | The family has newer prices, or has been deleted. Undo any later repricing first |
+| 422, with the rule | An old price would be out of order or below its floor at today's cost, or its ending is now forbidden |
+| 409 `waiting_cost` | It would lower a price, and leave it below its floor at a waiting cost |
+
 **A version** starts at 1, and rises by one with each rework. `reworked` shows who did the last one,
-and when. Accepting and rejecting take `?version=`, which is 1 if it's left out. Any but the current
-one gets 409 `wrong_version`, ahead of any other 409 or 422.
+and when. Accepting, rejecting and undoing take `?version=`, which is 1 if it's left out. Any but the
+current one gets 409 `wrong_version`, ahead of any other 409 or 422.
 
 **A suggestion** has the smallest `max_nudge`, in steps of 0.01 from the shop's up to 100, under which
 an empty rework wouldn't be blocked. Its `changes` have the price that such a rework would give each
@@ -169,34 +186,42 @@ Proved of the stored data, for every route, on the assumption that Stet's store 
 - No stored family has a price below its margin floor, or a size, grade or bundle out of order. Unit
   prices are compared without rounding. The check refuses no family that keeps those rules, if its
   SKUs are distinct and its bundles are made of its packs.
-- Two of those rules are proved just as a family is entered or accepted: a larger pack costs no more
-  per unit than a smaller one of a better grade, and multipacks are in order. A family that an
+- Two of those rules are proved just as a family is entered, accepted or undone: a larger pack costs
+  no more per unit than a smaller one of a better grade, and multipacks are in order. A family that an
   earlier release saved may break them.
 - No change to the catalog or the policy leaves a committed price with a forbidden ending.
-- A family changes only by `PUT` or `DELETE /families/:id`, or as its proposal is accepted, and then
-  to exactly the proposed prices and costs. So submitting, rejecting or deleting a repricing never
-  changes one. Every write is also checked for this as it's saved. That those two routes change the
-  family in their path, to what was sent, is only tested.
-- Accepting never cuts a price to below its floor at its waiting cost, which is the newest of the
-  stored costs that wait for that item. Every write is also checked for this as it's saved. That a
-  repricing's costs are stored, and that entering a family ends their wait, is only tested.
-- No route edits a version of a proposal, or decides a proposal twice. An undecided one changes only
-  by being decided, or by being replaced with the next version.
+- A family changes only by `PUT` or `DELETE /families/:id`, or as its proposal is accepted or undone.
+  Accepting commits exactly the proposed prices and costs. So submitting, rejecting or deleting a
+  repricing never changes one. Every write is also checked for this as it's saved. That those two
+  routes change the family in their path, to what was sent, is only tested.
+- An undo takes every item from the proposal's new price to its old one, and changes no cost. Every
+  write is also checked for this.
+- Accepting or undoing never cuts a price to below its floor at its waiting cost, which is the newest
+  of the stored costs that wait for that item. Every write is also checked for this as it's saved. That
+  a repricing's costs are stored, and that entering a family ends their wait, is only tested.
+- No route edits a version of a proposal, or decides or undoes a proposal twice. An undecided one
+  changes only by being decided, or by being replaced with the next version. A decided one changes
+  only if it was accepted, by being marked as undone.
 - A rework is made from the family's current revision. Each of its costs is the committed one, or one
   that the proposal already had and that still waits. Every write is also checked for this.
 
 Proved of the functions that the routes call, for every input on which they don't panic. How the
 routes join them up, and the JSON that's read and sent, are only tested.
 
-- Accepting and rejecting work only on the version that they're given, and refuse any other before
-  they look at anything else about the proposal.
+- Accepting, rejecting and undoing work only on the version that they're given, and refuse any other
+  before they look at anything else about the proposal.
 - Accepting works only on an undecided, unblocked proposal for the family's current revision. It
   gives every item the proposed price and cost, each price within the allowed nudge of its rounded
   one. It sets the family's revision, ends the wait of its costs and of older ones for those items,
-  marks the proposal as accepted, and changes nothing else, such as the category. If it's refused,
-  nothing changes at all. A pending proposal's current version is refused only if its prices would
-  break a rule, or a waiting cost forbids one. Rejecting marks a pending proposal as rejected, and
-  changes nothing else.
+  records what moved its prices, marks the proposal as accepted, and changes nothing else, such as the
+  category. If it's refused, nothing changes at all. A pending proposal's current version is refused
+  only if its prices would break a rule, or a waiting cost forbids one. Rejecting marks a pending
+  proposal as rejected, and changes nothing else.
+- Undoing leaves the other families and proposals as they are, and starts or ends no cost's wait. If
+  it's refused, nothing changes at all. An accepted proposal's current version is refused only if its
+  family has newer prices or is gone, the old prices would break a rule, or a waiting cost forbids one.
+  It moves no price if the family records that something else has moved one since. That an entry by
+  hand is recorded so, just when it moves a price, is only tested.
 - An exact price is proposed to the cent, unless its family is blocked, and accepting commits it to
   the cent. Like any price, it's committed only with its floor, a permitted ending and its ladders.
 - Reworking gives each item its new target or else its latest one, and its repricing's cost if that
@@ -225,8 +250,8 @@ Checked on every call, and not proved:
 
 - The repair's answer keeps the rules above. That's checked when it's proposed, and again when it's
   accepted. That it uses just the repricing's endings is checked when it's proposed.
-- Only a manager changes the catalog or the policy, or decides a proposal. A changed family gets a
-  new revision, and no two families share a SKU.
+- Only a manager changes the catalog or the policy, or decides or undoes a proposal. A changed family
+  gets a new revision, and no two families share a SKU.
 
 Only tested:
 
@@ -234,14 +259,14 @@ Only tested:
   `limit`. A price is raised only where lowering the others wouldn't do. Those are compared with an
   exhaustive search, on 85,000 small families that have up to four bundles. The causes are also
   checked on 1,000 families of up to 33 items.
-- The routes and their JSON. Through 3,600 random steps, the server's catalog matches a manager's own
+- The routes and their JSON. Through 5,100 random steps, the server's catalog matches a manager's own
   copy, which is kept from just what they sent and were shown. So does each `waiting_cost` refusal,
   with the item, cost and repricing that it names. Each rework there matches a new repricing that has
-  its latest targets, and its costs that still wait.
+  its latest targets, and its costs that still wait. Each undo is done or refused as that copy says.
 - Which change applies to which item, who may add or remove whom, races, retries and crashes.
 - Size. test/full_catalog.py reprices 100,000 items in about a second. The slowest catalog that we
   could contrive (99 grades to a family, every ending, and a 100% nudge) took 29 s of the 120 allowed.
   slow/multipacks_and_costs.py, which is run by hand, tries ladders of 99 multipacks, and accepts a
   family that has a million waiting costs in about 0.1 s. For the slowest families that we found, a
   rework took 0.2 s, which other writers wait for, and a suggestion 0.7 s. test/largest_families.py
-  settles some like them.
+  settles and undoes some like them.
