@@ -181,63 +181,68 @@ item. If no nudge would do, it gets 422 `no_repair`. It's also refused wherever 
 
 ## What's proved, and what isn't
 
-Proved of the stored data, for every route, on the assumption that Stet's store works:
+Proved of the stored data, for every route, on the assumption that Stet's store works. All but the
+first of these are also checked on every write, as it's saved.
 
 - No stored family has a price below its margin floor, or a size, grade or bundle out of order. Unit
   prices are compared without rounding. The check refuses no family that keeps those rules, if its
   SKUs are distinct and its bundles are made of its packs.
-- Two of those rules are proved just as a family is entered, accepted or undone: a larger pack costs
-  no more per unit than a smaller one of a better grade, and multipacks are in order. A family that an
-  earlier release saved may break them.
+- A family that an earlier release saved is the exception, until it's next entered or repriced. Its
+  multipacks may be out of order, and a larger pack may cost more per unit than a smaller one of a
+  better grade. No entry, acceptance or undo leaves a family like that.
 - No change to the catalog or the policy leaves a committed price with a forbidden ending.
 - A family changes only by `PUT` or `DELETE /families/:id`, or as its proposal is accepted or undone.
-  Accepting commits exactly the proposed prices and costs. So submitting, rejecting or deleting a
-  repricing never changes one. Every write is also checked for this as it's saved. That those two
-  routes change the family in their path, to what was sent, is only tested.
-- An undo takes every item from the proposal's new price to its old one, and changes no cost. Every
-  write is also checked for this.
+  So submitting, rejecting or deleting a repricing never changes one. That those two routes change the
+  family in their path, to what was sent, is only tested.
+- Accepting commits exactly the proposed prices and costs.
+- An undo takes every item from the proposal's new price to its old one, and changes no cost.
 - Accepting or undoing never cuts a price to below its floor at its waiting cost, which is the newest
-  of the stored costs that wait for that item. Every write is also checked for this as it's saved. That
-  a repricing's costs are stored, and that entering a family ends their wait, is only tested.
-- No route edits a version of a proposal, or decides or undoes a proposal twice. An undecided one
-  changes only by being decided, or by being replaced with the next version. A decided one changes
-  only if it was accepted, by being marked as undone.
+  of the stored costs that wait for that item. That a repricing's costs are stored, and that entering
+  the family or deleting the repricing ends their wait, is only tested.
+- No route edits a version of a proposal, or decides or undoes a proposal twice. An undecided one can
+  only be decided, replaced with its next version or deleted. A decided one can only be deleted, or
+  undone if it was accepted. Which proposals go when a repricing is deleted is only tested.
 - A rework is made from the family's current revision. Each of its costs is the committed one, or one
-  that the proposal already had and that still waits. Every write is also checked for this.
+  that the proposal already had and that still waits.
 
 Proved of the functions that the routes call, for every input on which they don't panic. How the
 routes join them up, and the JSON that's read and sent, are only tested.
 
 - Accepting, rejecting and undoing work only on the version that they're given, and refuse any other
   before they look at anything else about the proposal.
-- Accepting works only on an undecided, unblocked proposal for the family's current revision. It
-  gives every item the proposed price and cost, each price within the allowed nudge of its rounded
-  one. It sets the family's revision, ends the wait of its costs and of older ones for those items,
-  records what moved its prices, marks the proposal as accepted, and changes nothing else, such as the
-  category. If it's refused, nothing changes at all. A pending proposal's current version is refused
-  only if its prices would break a rule, or a waiting cost forbids one. Rejecting marks a pending
-  proposal as rejected, and changes nothing else.
-- Undoing leaves the other families and proposals as they are, and starts or ends no cost's wait. If
-  it's refused, nothing changes at all. An accepted proposal's current version is refused only if its
-  family has newer prices or is gone, the old prices would break a rule, or a waiting cost forbids one.
-  It moves no price if the family records that something else has moved one since. That an entry by
-  hand is recorded so, just when it moves a price, is only tested.
+- A refused acceptance, rejection, undo or rework changes nothing.
+- Accepting works only on an undecided, unblocked proposal for the family's current revision. Each
+  price that it commits is within the allowed nudge of its rounded one. It ends the wait of its costs,
+  and of older ones for those items. The family's category, floors and sizes stay as they are, and so
+  do the other families and proposals.
+- Accepting a pending proposal's current version is refused only if its prices would break a rule, or a
+  waiting cost forbids one. Rejecting marks a pending proposal as rejected, and changes nothing else.
+- Undoing leaves the other families and proposals as they are, and starts or ends no cost's wait.
+- Undoing an accepted proposal's current version is refused only if its family has newer prices, has
+  gained or lost an item or is gone, if the old prices would break a rule, or if a waiting cost forbids
+  one.
+- An undo never overwrites prices that the family records as newer, and accepting a proposal that moves
+  a price records that. That an entry by hand records it too is only tested. A release without undoing
+  recorded nothing, so an undo can overwrite prices that it moved away and back to the same amounts.
 - An exact price is proposed to the cent, unless its family is blocked, and accepting commits it to
   the cent. Like any price, it's committed only with its floor, a permitted ending and its ladders.
 - Reworking gives each item its new target or else its latest one, and its repricing's cost if that
   still waits, or else the committed one. No cost starts or stops waiting, or becomes any newer. The
-  catalog, the policy and the other proposals stay as they are, and if it's refused, nothing changes.
-  When it's refused, and which nudge and endings it uses, are only tested.
+  catalog, the policy and the other proposals stay as they are. When it's refused, and which nudge and
+  endings it uses, are only tested.
 - Pricing a family gives up only if no prices within the nudge, with the endings that each item may
   have and with its exact prices, would keep its rules, if one of them rounds to more than
   1,000,000,000 cents, or if a cut has no price to go to. That a repricing or a rework blocks just
   those families is only tested.
-- The search for a suggestion passes over no nudge, from the shop's up, that would leave a repair. That
-  its prices are an empty rework's, and come back unchanged as exact prices, is only tested.
+- No nudge that's smaller than a suggestion's, from the shop's up, would repair the family. If none is
+  found, no nudge would. That the suggested nudge does repair it, and that its prices are an empty
+  rework's and come back unchanged as exact prices, is only tested.
 - A percentage change is rounded to the cent, and then to the nearest permitted price that doesn't
   turn a rise into a cut or a cut into a rise, whatever the repricing's endings are. Rounding never
-  falls short of a target margin. A lift to the margin floor goes no further than it has to. A nudge
-  may then move the price, even below its target margin, but not below its floor.
+  falls short of a target margin, but that it goes no higher than it has to is only tested.
+- A lift to the margin floor goes no further than it has to. Lifts and nudges come after rounding, so
+  they can still turn a rise into a cut or a cut into a rise. A nudge can also take a price below its
+  target margin, but not below its floor.
 - An item that no change covers keeps its price, unless it's nudged or lifted to its floor. The limit
   on that is measured from its old price, whatever the repricing's endings are.
 - A proposal is drafted from its own family, item for item, and names that family's revision.
@@ -263,10 +268,11 @@ Only tested:
   copy, which is kept from just what they sent and were shown. So does each `waiting_cost` refusal,
   with the item, cost and repricing that it names. Each rework there matches a new repricing that has
   its latest targets, and its costs that still wait. Each undo is done or refused as that copy says.
-- Which change applies to which item, who may add or remove whom, races, retries and crashes.
+- Which of a repricing's changes and costs applies to which item, who may add or remove whom, races,
+  retries and crashes.
 - Size. test/full_catalog.py reprices 100,000 items in about a second. The slowest catalog that we
-  could contrive (99 grades to a family, every ending, and a 100% nudge) took 29 s of the 120 allowed.
-  slow/multipacks_and_costs.py, which is run by hand, tries ladders of 99 multipacks, and accepts a
-  family that has a million waiting costs in about 0.1 s. For the slowest families that we found, a
-  rework took 0.2 s, which other writers wait for, and a suggestion 0.7 s. test/largest_families.py
-  settles and undoes some like them.
+  could contrive (80 grades and 20 bundles to a family, every ending, and a 100% nudge) took 99 s of
+  the 120 allowed. slow/multipacks_and_costs.py, which is run by hand, tries ladders of 99 multipacks,
+  and accepts a family that has a million waiting costs in about 0.1 s. For the slowest families that
+  we found, a rework took 0.2 s, which other writers wait for, and a suggestion 0.7 s.
+  test/largest_families.py settles and undoes some like them.
