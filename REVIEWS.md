@@ -52,3 +52,66 @@ Each of these is as README.md or NOTES.md says, and could hurt.
    with no warning.
 6. **A multipack can be a worse deal than a smaller pack.** With a can at 149 and a *pack* of 6 at 599, a
    *bundle* of 12 cans at 1699 is entered.
+
+## 2027-01-06, at bae7c1c, a second look
+
+One bug, in the causes that a manager is shown. It moves no price. The code is as it was for the review
+above, so that one's bug and gaps are still open. Amounts are cents, in a new shop, every floor is 25%,
+and an item costs 0 unless its cost is given.
+
+### What was tried, on the built server
+
+- Whether a nudge's causes lead back to what forced it, in about 29,000 proposals for random families.
+- Data from two earlier releases, fac633f and d80a8bf, whose proposals were then accepted, reworked and
+  undone. Going back to either release is refused at the start.
+- Deleting, entering and accepting families while a repricing of 100,000 items was being worked out.
+  Their proposals were stale. Six such repricings at once with one `Idempotency-Key` saved one, and
+  after each of eight kills during one, it was there whole or not at all.
+- Twenty repricings of 17 MB, with a change and a cost for each of 100,000 items, half of them bundles
+  of 50 parts. Each took under 4 s, as did a restart, and the server used 1.7 GB. Also twelve of them at
+  once, and paging through 10,000 proposals by `?status=`.
+- A journal that can't grow gets 507, and loses nothing. Data can be reached through a link. If its
+  folder is replaced while in use, writes get 503 within 2 s. One before that went to the old folder.
+- Staff names that differ by case or a space are refused. A new password ends the old sessions, and a
+  logout outlasts a restart.
+
+### Bugs
+
+1. **Two nudged items can each be shown as the other's cause, and the real cause isn't shown at all.**
+   - Input: `jar` is a pack of 450 and `pound` one of 454, both at 1949. `fine` is a pack of 450 of
+     grade 1, at 1999. Ask for −3% on `fine`, which rounds to 1949.
+   - Right answer: `jar` goes to 1899 for `grade`, related to `fine`, as it does in a family without
+     `pound`. Then `pound` follows it for `unit_price`. SPEC.md says that a manager sees each adjustment
+     with its cause, as does rule 6 in NOTES.md, and README.md says that each nudge "names a true cause".
+   - What it did: both go to 1899, but `jar` shows `pack_price`, related to `pound`, and `pound` shows
+     `unit_price`, related to `jar`. Neither rule was broken with both at 1949. No adjustment names
+     `grade` or is related to `fine`, so the manager isn't told why two prices were cut unasked.
+   - It hides a unit price too. Add a bundle `giftbox` of one `large`, at 2149, to README.md's tea, and
+     ask for +6%. Both come down from 2299 to 2249, for `bundle_part` and `bundle_saving`, naming each
+     other. Nothing says that two of `small` would have been cheaper.
+   - And it happens on the way up. In place of `fine`, have a bundle `duo` of one `jar` and one `pound`,
+     at 3849 and costing 2880, and ask for −3% on the family. Its floor holds `duo` at 3849, and that
+     lifts both packs from 1899 to 1949. They name each other, and neither names `duo`.
+   - Of 9,705 random proposals that had a nudge, at least 91 had such a circle. Those families often had
+     close sizes, or a bundle of one.
+
+### Gaps for the owner to decide
+
+1. **A rejected cost can let a sale at a loss through.** An item is 999 and costs 600, and the cost 950
+   waits, so accepting −15% gets 409 `waiting_cost`. Someone then sends the cost 95 by mistake, and a
+   manager rejects it. The sale is now accepted at 849, with no warning, since the newest cost counts
+   even when it's rejected. Any merchandiser may send a cost, so any of them can lift the hold.
+2. **A cost that has been corrected can still be committed.** An item costs 600. A sends 60 by mistake,
+   and B sends 600, which NOTES.md says "overrides an older slip". But A stays pending, and accepting it
+   commits 60, which the floor is then measured from. B still shows as `unchanged`, so it isn't among
+   the pending proposals.
+3. **A proposal left pending by fac633f is accepted with that release's faults.** With `endings` of
+   `[99]`, it took 1049 to 1099 for −0.01%, and an item that no change covered from 149 to 199. After
+   the upgrade, accepting each gets 200. Today's rounding would give 999 and 149. The manager is shown
+   those prices, but the first is an exception to rule 7 that NOTES.md doesn't mention.
+4. **Reworking a proposal from fac633f drops its cost,** since that doesn't wait. An item is 999 and
+   costs 600, and a margin of 30% with the cost 950 is pending at 1399. After the upgrade, an empty
+   rework makes that 899 at the cost 600, and it's accepted, below what the supplier charges.
+5. **Forbidding an ending stops the rework of repricings that never named it.** A repricing that was
+   sent without `endings` is blocked, and the shop then goes from `[49, 99]` to `[99]`. Even a rework to
+   exactly 899 gets 422, "The shop doesn't permit the ending 49." It has to be submitted again.
