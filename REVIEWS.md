@@ -115,3 +115,70 @@ and an item costs 0 unless its cost is given.
 5. **Forbidding an ending stops the rework of repricings that never named it.** A repricing that was
    sent without `endings` is blocked, and the shop then goes from `[49, 99]` to `[99]`. Even a rework to
    exactly 899 gets 422, "The shop doesn't permit the ending 49." It has to be submitted again.
+
+## 2027-01-07, at 33b8d5e, a third look
+
+One very small bug, in a figure that a blocked family shows. No committed price broke a rule, no data
+was lost, and nothing panicked. The code is as it was for the two reviews above, so their bugs and gaps
+are still open. Amounts are cents, in a new shop, every floor is 25%, and an item costs 0 unless its
+cost is given.
+
+### What was tried, on the built server
+
+- 5,760 proposals for random families, half of them with 20 to 100 items, against a separate model that
+  compares every pair. It agreed on each price and each blocked family. So it did on 1,149 suggestions,
+  whose prices also came back unchanged from a rework.
+- A SKU twice in `costs` or in a bundle, amounts with a point or an exponent, and a third decimal place
+  in a percentage. Each gets 400. Family ids with `%`, `?`, `\`, spaces and accents were repriced, paged
+  through and accepted. A cursor from another list starts at the first page.
+- Removing a merchandiser while their repricing was being worked out, which got 401 and saved nothing.
+  Lowering the nudge during one, whose acceptance then got 422. SIGTERM during one, which saved nothing.
+- The largest families and proposals at `?limit=200`, 32 callers at once, a repricing of 21 MB, and 263
+  staff. With `STET_MEMORY=150M`, a repricing got 503, but accepting, undoing, deleting and a restart
+  all worked.
+- 1,000 families of 8 grades by 8 sizes with 36 bundles each, which were repriced in about 2 s.
+
+### Bugs
+
+1. **A blocked family's `limit` is rounded when it comes from the margin floor.**
+   - Input: README.md's jam, where `jar` is a pack of 250 at 399 and `tub` one of 500 at 749. Ask for
+     +6%, and send the cost 590 for `tub`.
+   - Right answer: blocked by `unit_price`, with `needed` 749 and `limit` 787, the floor at that cost.
+     README.md says that for sizes, grades and bundles, "`limit` isn't rounded".
+   - What it did: `limit` was 799. It's also 799 at the cost 570, where the floor and the nudge both stop
+     at 760. The family is rightly blocked, so it may be just that sentence that's wrong.
+
+### Gaps for the owner to decide
+
+1. **A part's new cost doesn't reach its bundles, which can then sell at a loss.** `can` is 149 and costs
+   60, and a bundle of 12 is 1299 and costs 720. A repricing sends the cost 100 for `can`, and asks for a
+   30% margin on the family. It's accepted with no warning, and cuts the bundle to 1049, though its cans
+   now cost 1200. A bundle's floor uses just its own `cost`, and neither README.md nor NOTES.md says that
+   this has to be sent too.
+2. **Leaving out or misspelling `product` turns a ladder off.** In README.md's tea, give `small` the
+   product `tea`, and `large` none, or `Tea`, or `tea` with a space after it. +6% is accepted at 1149 and
+   2299, so the large box is a worse deal than two small ones, with no warning.
+3. **A repricing can make a double gift set a worse deal than two single ones.** `tea` and `mug` are two
+   products at 249. `duo` is one of each at 399, and `quad` is two of each at 749. +6% leaves `duo` at 399
+   and is accepted with `quad` at 799, since mixed bundles aren't compared, even in the same proportions.
+4. **A blocked family doesn't say when a floor is what stops it.** In the bug's input, `blocked_by` names
+   just `unit_price`, and no cost. A merchandiser who sends its `needed` of 749 as an exact price is
+   blocked again, now by `margin_floor` with `needed` 799. The suggestion does find 449 and 799.
+5. **A rise can be accepted at a loss.** An item is 999 and costs 600, and the cost 1100 waits. +5% is
+   accepted at 1049 with no warning, since a waiting cost holds up only a cut.
+6. **A proposal can end up far from what was asked.** Each of these shows its adjustments, but is counted
+   and accepted like any other pending proposal:
+   - A 40% margin takes an item whose cost was entered as 0 from 1949 to 49.
+   - With `endings` of `[99]`, −1% takes 149 to 99. And +1% on README.md's `large` cuts it from 2149 to
+     2099, by a nudge.
+   - If `large` costs 1260, a 40% margin on the tea nudges it to 2049, which is a margin of 38.5%.
+7. **A refused write is tried afresh under the same `Idempotency-Key`.** An acceptance gets 409
+   `waiting_cost`, that cost's repricing is deleted, and the same request with the same key then commits
+   the prices. That's the server library's way, but README.md says that a repeat gets its first reply.
+8. **A catalog within the limits can be too slow to reprice at once,** though only a contrived one. It
+   has 1,000 families of 80 grades and 20 bundles of them all, as in the first review. Here the best 27
+   grades are listed first, from the top down, and then the others from the bottom up. The same sale got
+   503 after 120 s, where README.md's slowest takes 99 s. Nothing was saved, and reads were still
+   answered within 0.02 s.
+9. **Two people can't be told apart in a proposal's record.** The manager `ann` accepts a proposal and is
+   removed. A new account gets the name `ann`, and undoes it. `reviewed` and `undone` both show just `ann`.
