@@ -602,6 +602,39 @@ fn expect_refused(reply: Reply, status: Int, code: Str) {
   expect reply.status() == status and reply.text_at("error") == code
 }
 
+fn enter_cola(client: TestClient) {
+  enter(client, "cola", [
+    pack("can", 149, 60),
+    item("glass", 199, 50, `"pack":{"size":1,"product":"glass"}`),
+    item("gift", 299, 110, `"bundle":{"can":1,"glass":1}`),
+    cans("dozen", 12, 1299, 720),
+  ])
+}
+
+fn submit_costs(client: TestClient, costs: Str, changes: Str = "") -> Reply {
+  client.post("/repricings", "\{\"title\":\"Cost\",\"costs\":\{{costs}},\"changes\":[{changes}]}")
+}
+
+fn expect_costs_needed(reply: Reply, skus: Str) {
+  expect_refused(reply, 422, "bundle_cost")
+  expect reply.json_at("skus") == skus and not reply.text_at("message").is_empty()
+}
+
+test "a repricing that raises a pack's cost has to send one for each bundle that holds it" {
+  with_server(() => {
+    root = log_in("root")
+    enter_cola(root)
+    margin = `{"sku":"dozen","margin":30}`
+    expect_costs_needed(submit_costs(root, `"can":100`, margin), `["dozen","gift"]`)
+    expect_costs_needed(submit_costs(root, `"can":100,"dozen":1200`, margin), `["gift"]`)
+    expect root.get("/repricings").int_at("repricings.size") == 0
+
+    id = submit_costs(root, `"can":100,"dozen":1200,"gift":110`, margin).text_at("id")
+    expect outline(root.get("/repricings/{id}/families/cola")) == "pending v1 149 199 299 1749"
+    for costs in [`"can":60`, `"can":50`] { expect submit_costs(root, costs).status() == 201 }
+  })
+}
+
 fn expect_blocked(proposal: Reply, cause: Str, sku: Str, needed: Int, limit: Int) {
   expect proposal.text_at("status") == "blocked"
   expect proposal.text_at("blocked_by.cause") == cause and proposal.text_at("blocked_by.sku") == sku
