@@ -161,6 +161,30 @@ pub fn Family.has_same_prices(self, other: Family) -> Bool {
     )
 }
 
+// The bundles that `costs` leave out, though they raise the cost of one of their parts.
+pub fn Family.bundles_without_cost(self, costs: [(Name, Cost)]) -> List<Name> {
+  claim every sku: Name {
+    result.has(sku) == any item in @items { item.sku == sku and lacks_a_cost(item, @items, costs) }
+  }
+
+  claim result.is_empty() == every item in @items { not lacks_a_cost(item, @items, costs) }
+
+  dearer = costs.filter(sent => @items.any(item => item.cost < sent.1 and item.sku == sent.0))
+  @items.filter_map(item => {
+    :bundle(parts) = item.kind else return none
+    if costs.any(sent => sent.0 == item.sku) { return none }
+    if dearer.any(sent => parts.has(sent.0)) { item.sku } else { none }
+  })
+}
+
+pub spec fn lacks_a_cost(bundle: Item, items: [Item], costs: [(Name, Cost)]) -> Bool {
+  bundle.kind is :bundle(parts)
+    and (every (sku, _) in costs { sku != bundle.sku })
+    and any part in items {
+      parts.has(part.sku) and any (sku, cost) in costs { sku == part.sku and cost > part.cost }
+    }
+}
+
 pub spec fn prices_of(family: Family) -> [Price] { family.items.map(item => item.price) }
 
 pub table Rule  | sentence: Str {

@@ -263,6 +263,16 @@ pub State is saved_state.Stored {
     kept_costs = tx.keeps_rule("a rework has no cost that has stopped waiting", costs_wait)
     proved require kept_costs
 
+    bundles_have_costs = proposals.all_changes(before.proposals, ((_, id), was, now) => {
+      (none, some(new)) = (was, now) else return true
+      catalog.read(id, listing => listing.family.bundles_without_cost(new.costs).is_empty())
+        != false
+    })
+
+    kept_bundles =
+      tx.keeps_rule("a pack's higher cost comes with those of its bundles", bundles_have_costs)
+    proved require kept_bundles
+
     only_proposes = proposals.all_changes(
       before.proposals,
       (_, _, now) => now is some(open) and open.review is none,

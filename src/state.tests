@@ -208,6 +208,42 @@ test "a rework is made from the family as it is, with no cost but its own that s
   })
 }
 
+test "a new proposal can't raise a pack's cost, and leave out that of a bundle that holds it" {
+  items: Items = [
+    costing(pack("can", 1, 149), 60),
+    pack("cup", 1, 149),
+    bundle("six", [("can", 6)], 599),
+  ]
+  var shop = State {}
+  shop.edit_by_hand("cola", Listing {
+    category: "drinks",
+    revision: "first",
+    family: Family(items),
+  })
+
+  cases: List<(List<(Name, Cost)>, Bool)> = [
+    ([("can", 61)], false),
+    ([("can", 61), ("cup", 1)], false),
+    ([("can", 61), ("six", 0)], true),
+    ([("can", 60), ("cup", 61)], true),
+    ([("can", 59)], true),
+  ]
+  for (costs, may) in cases {
+    proposal = Proposal { revision: "first", plan: :priced([]), costs }
+    expect is_allowed(:manager, shop, state => state.proposals.put(("spring", "cola"), proposal))
+      == may
+  }
+
+  // One that's already saved isn't checked.
+  saved = Proposal { revision: "first", plan: :priced([]), costs: [("can", 61)] }
+  shop.proposals.put(("spring", "cola"), saved)
+  expect is_allowed(:manager, shop, state => {
+    expect state.proposals.update(("spring", "cola"), proposal => {
+      proposal.review = Review { is_accepted: false, signed: signature }
+    })
+  })
+}
+
 test "nothing else that a manager does can change a family" {
   shop = shop_with_proposal()
   (id, also) = (each("tea", "jam", "oil"), each(0..5))
