@@ -31,6 +31,7 @@
 12. An undo puts back all of a family's old prices, to the cent, or none of them.
 13. An undo never changes a cost.
 14. Only a manager undoes a proposal, and only once.
+15. No new repricing raises a pack's cost without naming the cost of each bundle that holds it.
 
 ## Other rules
 
@@ -66,7 +67,7 @@
 - A cost is committed only by accepting the proposal that it came with. One that equals the committed
   cost waits too, even if its proposal is `unchanged`, so sending it overrides an older slip.
 - A repricing is as new as the moment that it's saved. So if its family is entered by hand while it's
-  being worked out, its proposal is stale, but its costs wait.
+  being worked out, its proposal is stale, but its costs wait, and rule 15 goes by what was entered.
 - Costs that were sent to a release without waiting costs don't wait.
 - Only a pending proposal goes stale. A blocked or unchanged one stays so until it's reworked,
   whatever its family does.

@@ -125,6 +125,12 @@ compared, and a bundle is compared with no pack but its parts.
 may also have `costs`, such as `{"small":650}`, which are committed with the new prices, and
 `endings`, to round to just some of the shop's. An item that no change covers isn't rounded.
 
+**A bundle's floor** uses just its own cost, and never its parts'. So a repricing that sends a pack a
+cost above its committed one has to send a cost for each bundle that holds that pack, and any cost will
+do. Otherwise it's refused whole with 422 `bundle_cost`, whose `skus` is a sorted list of all the
+bundles that lack one. Any other 400 or 422 comes first. Saved proposals, their reworks and entry by
+hand aren't checked for this.
+
 **An exact price** is a change with a `sku` and a `price`, which needs any of the shop's endings,
 whatever the repricing's are. It's never rounded, lifted or nudged, so sending the old price holds an
 item. Its family is nudged around it, or blocked. If it's the obstacle, `limit` is that price.
@@ -199,6 +205,8 @@ first of these are also checked on every write, as it's saved.
 - Accepting or undoing never cuts a price to below its floor at its waiting cost, which is the newest
   of the stored costs that wait for that item. That a repricing's costs are stored, and that entering
   the family or deleting the repricing ends their wait, is only tested.
+- No new repricing is saved with a higher cost for a pack, and none for a bundle that holds it. That
+  others aren't refused for this, and the list in `skus`, are only tested.
 - No route edits a version of a proposal, or decides or undoes a proposal twice. An undecided one can
   only be decided, replaced with its next version or deleted. A decided one can only be deleted, or
   undone if it was accepted. Which proposals go when a repricing is deleted is only tested.

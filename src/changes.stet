@@ -1,5 +1,5 @@
 // The changes that a merchandiser submits, and the proposals that they lead to across the catalog.
-import ./family { Item, Name }
+import ./family { Item, lacks_a_cost, Name }
 import ./money { Cost }
 import ./policy { Ending, Endings, Policy }
 import ./pricing { Obstacle, Wish }
@@ -40,11 +40,35 @@ pub type Draft {
 }
   claim every (_, proposal) in @proposals { proposal.review is none }
 
+// The bundles that need a cost and weren't sent one, in order, with the catalog as it is in
+// `state`.
+pub fn Draft.bundles_without_cost(self, state: State) -> List<Name> {
+  claim result.is_empty() == every (id, proposal) in @proposals {
+    if state.catalog.row(id) is some(listing) {
+      every item in listing.family.items {
+        not lacks_a_cost(item, listing.family.items, proposal.costs)
+      }
+    }
+  }
+
+  var skus = List<Name>()
+  for (id, proposal) in @proposals {
+    if proposal.costs.is_empty() { continue }
+    lacking = state.catalog.read(id, listing => listing.family.bundles_without_cost(proposal.costs))
+    skus.append(lacking else continue)
+  }
+
+  skus.sorted()
+}
+
 pub fn Draft.add_to(self, edit saved: Proposals, repricing: Str) {
-  // No proposal is replaced, and none of the new ones has been decided.
+  // No proposal is replaced. The new ones are the draft's, and none has been decided.
   claim every key: (Text, Name) {
     if (old saved).row(key) is none {
-      saved.row(key)?.review is none
+      if saved.row(key) is some(new) {
+        new.review is none
+          and any (id, proposal) in @proposals { id == key.1 and identical(proposal, new) }
+      }
     } else {
       identical(saved.row(key), (old saved).row(key))
     }

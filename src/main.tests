@@ -635,6 +635,23 @@ test "a repricing that raises a pack's cost has to send one for each bundle that
   })
 }
 
+test "every family's bundles are named, after any other refusal, and an entry isn't checked" {
+  with_server(() => {
+    root = log_in("root")
+    enter_cola(root)
+    enter(root, "tea", [pack("bag", 149, 60), item("eight", 999, 480, `"bundle":{"bag":8}`)])
+    both = `"can":9000,"bag":61`
+    expect_costs_needed(submit_costs(root, both), `["dozen","eight","gift"]`)
+    expect_costs_needed(submit_costs(root, `"glass":51,"dozen":800`), `["gift"]`)
+    expect submit_costs(root, both, `{"percent":-100}`).status() == 400
+    expect_refused(submit_costs(root, both + `,"cna":1`), 422, "no_match")
+    expect_refused(submit_costs(root, both, `{"sku":"can","price":150}`), 422, "ending")
+
+    expect submit_costs(root, `"bag":61,"eight":0`).status() == 201
+    edit_family(root, "cola", `"cost":60`, `"cost":100`)
+  })
+}
+
 fn expect_blocked(proposal: Reply, cause: Str, sku: Str, needed: Int, limit: Int) {
   expect proposal.text_at("status") == "blocked"
   expect proposal.text_at("blocked_by.cause") == cause and proposal.text_at("blocked_by.sku") == sku
@@ -1640,6 +1657,26 @@ test "a sale that races with a cost is accepted before it, or held up by it" {
     if replies[0].status() != 200 { expect_held_up(replies[0], "jam-s", 950, cost) }
     expect prices(ned, "jam").0 == if replies[0].status() == 200 { 849 } else { 999 }
     expect_held_up(accept(mia, change_by(ned, "jam-s", -6), "jam"), "jam-s", 950, cost)
+  })
+}
+
+test "a pack's higher cost that races with a new bundle of it is saved before that, or refused" {
+  with_server(() => {
+    root = log_in("root")
+    enter(root, "cola", [pack("can", 149, 60)])
+    with_six = root.get("/families/cola").body
+      .replace(`"id":"cola",`, "")
+      .replace("}]", "},{cans("six", 6, 599, 360)}]")
+    replies = simulate(only: [], () => tasks.map_index(2, i => match i {
+      0 => submit_costs(root, `"can":100`)
+      else => root.put("/families/cola", with_six)
+    }))
+
+    if replies[0].status() == 201 {
+      expect replies[0].text_at("id") < replies[1].text_at("revision")
+    } else {
+      expect_costs_needed(replies[0], `["six"]`)
+    }
   })
 }
 

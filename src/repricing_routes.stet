@@ -86,7 +86,8 @@ fn NewRepricing.to_changes(self) -> Changes {
 }
 
 // The prices are worked out before the change begins, so that other writers don't wait. If a family
-// is edited meanwhile, its proposal is just stale from the start.
+// is edited meanwhile, its proposal is just stale from the start. Its costs still wait, so they're
+// checked in the change.
 fn submit(caller: Merchandiser, request: Request, new: NewRepricing) -> Response {
   changes = new.to_changes()
   draft = database.read(request, state => changes.draft(state)) catch Unusable(why) {
@@ -95,6 +96,9 @@ fn submit(caller: Merchandiser, request: Request, new: NewRepricing) -> Response
   }
 
   database.write(request, caller, (state, tx) => {
+    lacking = draft.bundles_without_cost(state)
+    if not lacking.is_empty() { return costs_needed(lacking) }
+
     id = tx.new_id()
     repricing = Repricing {
       title: new.title,
@@ -107,6 +111,13 @@ fn submit(caller: Merchandiser, request: Request, new: NewRepricing) -> Response
     draft.add_to(edit state.proposals, id)
     http.json_of(201, views.summary(state, id, repricing))
   })
+}
+
+data CostsNeeded is Json { error: Text, message: Text, skus: List<Name> }
+
+fn costs_needed(take skus: List<Name>) -> Response {
+  message = "These bundles hold a pack whose cost would rise. Send a cost for each of them too."
+  http.json(422, json.encode(CostsNeeded { error: "bundle_cost", message, skus }))
 }
 
 fn unusable(why: Unusable) -> Response {
