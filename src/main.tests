@@ -1099,6 +1099,54 @@ fn edit_family(client: TestClient, id: Str, from: Str, to: Str) {
   expect client.put("/families/{id}", body.replace(from, to)).status() == 200
 }
 
+test "entering a family ends the wait only for items whose cost it changes, adds or removes" {
+  with_server(() => {
+    root = log_in("root")
+    lid = item("lid", 999, 600, `"pack":{"size":1,"product":"lid"}`)
+    enter(root, "set", [pack("box", 999, 600), lid])
+    cost = "/repricings/{submit_costs(root, `"box":950,"lid":950`).text_at("id")}"
+    expect status_of(root, cost, "set") == "blocked"
+
+    shown = root.get("/families/set")
+    (box, old_lid) = (shown.json_at("items.0"), shown.json_at("items.1"))
+    again = shown.body
+      .replace(`"id":"set",`, "")
+      .replace(`"category":"all"`, `"category":"storage"`)
+      .replace(old_lid, lid.replace("600", "610"))
+    expect root.put("/families/set", again).status() == 200
+    sale = change_by(root, "box", -15)
+    for _ in 0..2 {
+      expect_held_up(accept(root, sale, "set"), "box", 950, cost)
+      kill()
+      start([])
+    }
+
+    expect_blocked(rework(root, "{cost}/families/set"), "margin_floor", "box", 1299, 1048)
+    expect accept(root, change_by(root, "lid", -15), "set").status() == 200
+    expect amounts_of(root, "set") == [(999, 600), (849, 610)]
+
+    edit_family(root, "set", "{box},", "")
+    edit_family(root, "set", `"items":[`, "\"items\":[{box},")
+    expect accepted_price(root, change_by(root, "box", -15), "set") == 849
+  })
+}
+
+test "a waiting cost doesn't hold up an entry, and deleting the family ends its wait" {
+  with_server(() => {
+    root = log_in("root")
+    enter(root, "cup", [pack("cup", 999, 500)])
+    cost = send_cost(root, "cup", 950)
+    edit_family(root, "cup", `"price":999`, `"price":849`)
+    sale = change_by(root, "cup", -5)
+    expect outline(root.get("{sale}/families/cup")) == "pending v1 799"
+    expect_held_up(accept(root, sale, "cup"), "cup", 950, cost)
+
+    expect root.delete("/families/cup").status() == 204
+    enter(root, "cup", [pack("cup", 849, 500)])
+    expect accepted_price(root, change_by(root, "cup", -5), "cup") == 799
+  })
+}
+
 test "no price is put back if one would be below its floor at the cost that it has now" {
   with_server(() => {
     root = log_in("root")
