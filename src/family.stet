@@ -161,6 +161,12 @@ pub fn Family.has_same_prices(self, other: Family) -> Bool {
     )
 }
 
+pub fn Family.has_at_same_cost(self, item: Item) -> Bool {
+  claim result == any own in @items { own.sku == item.sku and own.cost == item.cost }
+
+  @items.any(own => own.cost == item.cost and own.sku == item.sku)
+}
+
 // The bundles that `costs` leave out, though they raise the cost of one of their parts.
 pub fn Family.bundles_without_cost(self, costs: [(Name, Cost)]) -> List<Name> {
   claim every sku: Name {

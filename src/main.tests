@@ -1277,7 +1277,7 @@ test "repricings are undone from the newest back" {
   })
 }
 
-// The next four tests keep their own copy of the shop, from just what a client sends and is shown.
+// The next five tests keep their own copy of the shop, from just what a client sends and is shown.
 
 // `amounts` has each item's price and cost. `version` is the step that last changed the family.
 // `movers` has the repricings that have moved its prices since a manager last did, and that stand.
@@ -1306,13 +1306,14 @@ fn Offer.moves_a_price(self) -> Bool { just_prices(@amounts) != @old_prices }
 fn just_prices(amounts: [(Int, Int)]) -> List<Int> { amounts.map(it => it.0) }
 
 // A cost that the repricing at `path` sent for item `at` of the family `id`.
-data SentCost { path: Text, id: Text, at: Size, cost: Int }
+data SentCost { path: Text, id: Text, at: Size, cost: Int, is_past_an_entry: Bool = false }
 
 type ShopModel {
   shelves: Map<Text, Shelf> = Map(),
   offers: List<Offer> = [],
   waiting: List<SentCost> = [],  // The newest is last.
   step: Int = 0,
+  holds: Map<Text, Int> = Map(),  // How often each of the rarer kinds of cost has held up a sale.
 }
 
 fn sku_at(id: Str, at: Size) -> Text {
@@ -1328,9 +1329,17 @@ fn amounts_in(reply: Reply, prefix: Str = "") -> List<(Int, Int)> {
   })
 }
 
-fn ShopModel.enter(edit self, client: TestClient, id: Str, category: Str, small: Int) {
+fn ShopModel.enter(
+  edit self,
+  client: TestClient,
+  id: Str,
+  category: Str,
+  small: Int,
+  small_cost: Int = 200,
+) {
   revision = @shelves.get(id).map(_ => client.get("/families/{id}").text_at("revision"))
-  reply = client.put("/families/{id}", boxes(id, small, 1499, category, revision.map(it => it[..])))
+  body = boxes(id, small, 1499, category, revision.map(it => it[..]))
+  reply = client.put("/families/{id}", body.replace(`"cost":200`, "\"cost\":{small_cost}"))
   expect reply.status() == if revision is none { 201 } else { 200 }
   movers = if @shelves.get(id) is some(was) and just_prices(was.amounts) == [small, 1499] {
     was.movers
@@ -1338,8 +1347,13 @@ fn ShopModel.enter(edit self, client: TestClient, id: Str, category: Str, small:
     []
   }
 
-  @shelves[id] = Shelf { category, amounts: [(small, 200), (1499, 400)], version: @step, movers }
-  @waiting.retain(sent => sent.id != id)
+  amounts: List<(Int, Int)> = [(small, small_cost), (1499, 400)]
+  @waiting.retain(sent => sent.id != id or @shelves[id].amounts[sent.at].1 == amounts[sent.at].1)
+  for edit sent in @waiting {
+    if sent.id == id { sent.is_past_an_entry = true }
+  }
+
+  @shelves[id] = Shelf { category, amounts, version: @step, movers }
 }
 
 fn ShopModel.delete_family(edit self, client: TestClient, id: Str) {
@@ -1452,6 +1466,7 @@ fn ShopModel.decide(edit self, client: TestClient, at: Size, verb: Str) -> Text 
   if verb == "accept"
       and obstacle(@waiting, offer.id, @shelves[offer.id], offer.amounts) is some(sent) {
     expect_held_up(reply, sku_at(offer.id, sent.at), sent.cost, sent.path)
+    if sent.is_past_an_entry { @holds.increment("past an entry") }
     return "held up"
   }
 
@@ -1589,6 +1604,40 @@ test "however costs and sales are mixed, a sale is held up just if a waiting cos
     }
 
     expect outcomes["held up"] >= 30 and outcomes["pending"] >= 30
+  })
+}
+
+test "however entries are mixed in, a cost waits until one changes its item's" {
+  set_time_limit(120s)
+  with_server(() => {
+    mia = hire("mia", "manager")
+    var model = ShopModel {}, rng = random.new(5)
+    for step in 0..1_500 {
+      model.step = step
+      recent = Size.of(model.offers.size - 1 - rng.below(3))
+      match (rng.below(40), recent, model.shelves.get("tea")) {
+        (0..=5, _, _) | (_, _, none) =>
+          model.enter(mia, "tea", "aisle {rng.below(2)}", 999, 200 + rng.below(4) / 3)
+        (6, _, _) => model.delete_family(mia, "tea")
+        (7, some(at), _) => model.delete_repricing(mia, at)
+        (8..=9, some(at), _) => _ = model.rework(mia, at, Map())
+        (10..=11, some(at), _) => _ = model.undo(mia, at)
+        (12..=26, _, some(shelf)) => {
+          at = rng.below(2)
+          cost = shelf.amounts[at].0 * (60 + 5 * rng.below(6)) / 100
+          model.submit(mia, "tea", 0, Map.of_pairs([(at, cost)]))
+        }
+        (27, some(at), _) => _ = model.decide(mia, at, "accept")
+        else => {
+          model.submit(mia, "tea", -5 - 5 * rng.below(3), Map())
+          _ = model.decide(mia, model.offers.size - 1, "accept")
+        }
+      }
+
+      model.expect_same_as(mia)
+    }
+
+    expect model.holds["past an entry"] >= 30
   })
 }
 

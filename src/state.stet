@@ -159,6 +159,14 @@ pub fn revives_no_cost(
       }))
 }
 
+// For each item that's still at the same cost, no other cost has started or stopped waiting.
+fn keeps_waits(earlier: Listing, later: Listing) -> Bool {
+  later.family.items.all(item => {
+    not earlier.family.has_at_same_cost(item)
+      or later.costs_settled(item.sku) == earlier.costs_settled(item.sku)
+  })
+}
+
 // The proposal was made from the family as it `was`, which `now` has its prices and costs, and is
 // otherwise the same.
 fn is_carried_out(proposal: Proposal?, was: Listing?, now: Listing?) -> Bool {
@@ -294,6 +302,15 @@ pub State is saved_state.Stored {
       has_a_reason,
     )
     proved require kept_reason
+
+    holds_stay = catalog.all_changes(before.catalog, (id, was, now) => {
+      is_by_hand = last_hand_edit != before.last_hand_edit and last_hand_edit?.family == id
+      (true, some(earlier), some(later)) = (is_by_hand, was, now) else return true
+      keeps_waits(earlier, later)
+    })
+
+    kept_holds = tx.keeps_rule("an entry that keeps an item's cost keeps its waits", holds_stay)
+    proved require kept_holds
 
     is_as_proposed = proposals.all_changes(before.proposals, ((_, id), was, now) => {
       not is_acceptance(was, now) or is_carried_out(was, before.catalog.get(id), catalog.get(id))

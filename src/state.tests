@@ -244,6 +244,15 @@ test "a new proposal can't raise a pack's cost, and leave out that of a bundle t
   })
 }
 
+test "an entry that keeps an item at its cost neither ends a wait nor brings one back" {
+  var shop = State {}
+  shop.edit_by_hand("tea", Listing { ..listing("tea", 199, "2"), entered: "2" })
+  (cost, entered, may) = each((0, "2", true), (0, "4", false), (0, "1", false), (1, "4", true))
+  family = Family([costing(pack("tea", 1, 249), Cost(cost))])
+  again = Listing { category: "food", revision: "4", family, entered }
+  expect is_allowed(:manager, shop, state => state.edit_by_hand("tea", again)) == may
+}
+
 test "nothing else that a manager does can change a family" {
   shop = shop_with_proposal()
   (id, also) = (each("tea", "jam", "oil"), each(0..5))
