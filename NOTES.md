@@ -32,6 +32,7 @@
 13. An undo never changes a cost.
 14. Only a manager undoes a proposal, and only once.
 15. No new repricing raises a pack's cost without naming the cost of each bundle that holds it.
+16. An entry that keeps an item at its cost never lifts the hold on cutting that item.
 
 ## Other rules
 
@@ -68,7 +69,8 @@
   cost waits too, even if its proposal is `unchanged`, so sending it overrides an older slip.
 - A repricing is as new as the moment that it's saved. So if its family is entered by hand while it's
   being worked out, its proposal is stale, but its costs wait, and rule 15 goes by what was entered.
-- Costs that were sent to a release without waiting costs don't wait.
+- Costs that were sent to a release without waiting costs don't wait. Nor do those whose wait was
+  ended by an entry under an earlier release.
 - Only a pending proposal goes stale. A blocked or unchanged one stays so until it's reworked,
   whatever its family does.
 - A rework that leaves out `changes` is an empty one. It takes no `costs` or `endings`, and leaves the

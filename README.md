@@ -136,11 +136,13 @@ whatever the repricing's are. It's never rounded, lifted or nudged, so sending t
 item. Its family is nudged around it, or blocked. If it's the obstacle, `limit` is that price.
 
 **A cost waits** from when it's sent until it or a newer one for that SKU is committed, its repricing
-is deleted, or its family is entered or deleted by hand. Rejecting its proposal doesn't end the wait,
-and of several the newest counts. Proposals are worked out without it, but accepting one is refused if
-that would lower a price and leave it below its floor at the waiting cost. The reply is 409
-`waiting_cost`, with the first such item's `sku`, that `cost` and the `repricing` that sent it. The
-proposal stays pending.
+or its family is deleted, or an entry by hand changes that item's cost, or adds or removes the item.
+It never holds up an entry. Rejecting its proposal doesn't end the wait, and of several the newest
+counts.
+
+Proposals are worked out without waiting costs, but accepting one is refused if that would lower a
+price and leave it below its floor at the cost that counts. The reply is 409 `waiting_cost`, with the
+first such item's `sku`, that `cost` and the `repricing` that sent it. The proposal stays pending.
 
 **A proposal** is `pending`, `accepted`, `undone`, `rejected`, `unchanged`, `stale` (the family has
 changed since) or `blocked`. A blocked one has `blocked_by`, which names the rule, the item, the price
@@ -203,8 +205,10 @@ first of these are also checked on every write, as it's saved.
 - Accepting commits exactly the proposed prices and costs.
 - An undo takes every item from the proposal's new price to its old one, and changes no cost.
 - Accepting or undoing never cuts a price to below its floor at its waiting cost, which is the newest
-  of the stored costs that wait for that item. That a repricing's costs are stored, and that entering
-  the family or deleting the repricing ends their wait, is only tested.
+  of the stored costs that wait for that item. That a repricing's costs are stored, and that deleting
+  the family or the repricing ends their wait, is only tested.
+- An entry by hand starts or ends no wait for an item whose cost it keeps. That it ends the others' is
+  only tested.
 - No new repricing is saved with a higher cost for a pack, and none for a bundle that holds it. That
   others aren't refused for this, and the list in `skus`, are only tested.
 - No route edits a version of a proposal, or decides or undoes a proposal twice. An undecided one can
@@ -272,7 +276,7 @@ Only tested:
   `limit`. A price is raised only where lowering the others wouldn't do. Those are compared with an
   exhaustive search, on 85,000 small families that have up to four bundles. The causes are also
   checked on 1,000 families of up to 33 items.
-- The routes and their JSON. Through 5,100 random steps, the server's catalog matches a manager's own
+- The routes and their JSON. Through 6,600 random steps, the server's catalog matches a manager's own
   copy, which is kept from just what they sent and were shown. So does each `waiting_cost` refusal,
   with the item, cost and repricing that it names. Each rework there matches a new repricing that has
   its latest targets, and its costs that still wait. Each undo is done or refused as that copy says.

@@ -111,7 +111,15 @@ fn save(manager: Manager, request: Request, id: Name, sent: FamilyBody) -> Respo
       revision
     }
 
-    listing = Listing { category: sent.category, revision, family, entered: revision, priced_by }
+    var listing = Listing {
+      category: sent.category,
+      revision,
+      family,
+      entered: revision,
+      priced_by,
+    }
+
+    if earlier is some(was) { listing.keep_waits(was) }
     state.edit_by_hand(id, listing)
     http.json_of(if sent.revision is none { 201 } else { 200 }, view(id, listing))
   })

@@ -571,7 +571,7 @@ test "a cost holds up an earlier sale too, even once it's rejected, until its re
   })
 }
 
-test "the newest cost counts, and entering the family ends the wait" {
+test "the newest cost counts, and entering another by hand ends the wait for good" {
   with_server(() => {
     root = log_in("root")
     enter(root, "jar", [pack("jar", 999, 600)])
@@ -581,8 +581,9 @@ test "the newest cost counts, and entering the family ends the wait" {
     expect root.delete(cost).status() == 204
     expect_held_up(accept(root, sale, "jar"), "jar", 9500, slip)
 
-    as_it_is = root.get("/families/jar").body.replace(`"id":"jar",`, "")
-    expect root.put("/families/jar", as_it_is).status() == 200
+    edit_family(root, "jar", `"cost":600`, `"cost":610`)
+    edit_family(root, "jar", `"cost":610`, `"cost":600`)
+    edit_family(root, "jar", `"category":"all"`, `"category":"food"`)
     expect accepted_price(root, change_by(root, "jar", -15), "jar") == 849
   })
 }
@@ -828,7 +829,7 @@ test "a rework starts from a family that was entered again, and is refused for o
     expect root.put("/families/jar", again.replace("}]", "},{lid}]")).status() == 200
 
     shown = rework(root, path)
-    expect amounts_in(shown, "new_") == [(1649, 600), (199, 50)]
+    expect amounts_in(shown, "new_") == [(1649, 700), (199, 50)]
     expect shown.json_at("items.1").starts_with(`{"sku":"lid","old_cost":50,`)
 
     expect_refused(rework(root, path, `{"sku":"tin","percent":5}`), 422, "no_match")

@@ -15,8 +15,10 @@ pub data Listing {
   category: Name,
   revision: Text,
   family: Family,
-  entered: Text = "",                     // Its revision when it was last entered by hand.
-  cost_senders: Map<Name, Text> = Map(),  // By SKU, the repricing that sent the committed cost.
+  entered: Text = "",  // Its revision when it was last entered by hand.
+  // By SKU, what set the committed cost, if that entry didn't: a repricing's id, or the revision of
+  // an earlier entry.
+  cost_senders: Map<Name, Text> = Map(),
   // What last moved one of its prices, and hasn't been undone: a repricing's id, or the revision of
   // an entry by hand. It's empty if that was under a release that didn't keep track.
   priced_by: Text = "",
@@ -38,6 +40,27 @@ pub fn Listing.commit_costs(edit self, costs: [(Name, Cost)], repricing: Str) {
   }
 
   for (sku, _) in costs { @cost_senders[sku] = repricing }
+}
+
+// For an entry that replaces `earlier`. What waited for an item whose cost it keeps still does.
+pub fn Listing.keep_waits(edit self, earlier: Listing) {
+  claim identical(self, Listing { ..old self, cost_senders: @cost_senders })
+  claim every sku: Name {
+    @costs_settled(sku)
+      == if any item in @family.items {
+        item.sku == sku and earlier.family.has_at_same_cost(item)
+      } {
+        earlier.costs_settled(sku)
+      } else {
+        (old self).costs_settled(sku)
+      }
+  }
+
+  for item in @family.items {
+    if earlier.family.has_at_same_cost(item) {
+      @cost_senders[item.sku] = earlier.costs_settled(item.sku)
+    }
+  }
 }
 
 pub data ListingIndexes { sku: store.Index<Text>, category: store.Index<Text> }

@@ -23,7 +23,7 @@ fn sent(costs: [(Text, Name, Name, Cost)]) -> Proposals {
   state.proposals
 }
 
-test "each item's newest cost counts, if it was sent since the family was entered" {
+test "each item's newest cost counts, if it was sent since the item's cost was entered" {
   proposals = sent([
     ("1", "tea", "large", 100),
     ("4", "tea", "small", 400),
