@@ -588,6 +588,50 @@ test "the newest cost counts, and entering another by hand ends the wait for goo
   })
 }
 
+// Sends a cost, rejects its proposal, and returns the repricing's path. The family is named `sku`.
+fn rejected_cost(client: TestClient, sku: Str, cost: Int) -> Text {
+  path = send_cost(client, sku, cost)
+  expect client.post("{path}/families/{sku}/reject", "").status() == 200
+  path
+}
+
+test "a rejected slip doesn't override an older cost, but the committed one sent again does" {
+  with_server(() => {
+    root = log_in("root")
+    enter(root, "tin", [pack("tin", 999, 600)])
+    (cost, sale) = (send_cost(root, "tin", 950), change_by(root, "tin", -15))
+    expect status_of(root, cost, "tin") == "blocked"
+    _ = rejected_cost(root, "tin", 95)
+    expect_held_up(accept(root, sale, "tin"), "tin", 950, cost)
+
+    expect status_of(root, send_cost(root, "tin", 600), "tin") == "unchanged"
+    expect accepted_price(root, sale, "tin") == 849
+  })
+}
+
+test "a rejected cost counts if it's the highest, or the newest of the highest" {
+  with_server(() => {
+    root = log_in("root")
+    enter(root, "urn", [pack("urn", 999, 600)])
+    expect status_of(root, send_cost(root, "urn", 620), "urn") == "pending"
+    (cost, sale) = (rejected_cost(root, "urn", 700), change_by(root, "urn", -15))
+    expect_held_up(accept(root, sale, "urn"), "urn", 700, cost)
+
+    (again, _) = (rejected_cost(root, "urn", 700), rejected_cost(root, "urn", 690))
+    expect_held_up(accept(root, sale, "urn"), "urn", 700, again)
+  })
+}
+
+test "a rejected slip doesn't let a rise be undone at a loss either" {
+  with_server(() => {
+    root = log_in("root")
+    enter(root, "tin", [pack("tin", 999, 600)])
+    (rise, cost) = (accepted(root, "tin", `{"percent":10}`), send_cost(root, "tin", 950))
+    _ = rejected_cost(root, "tin", 95)
+    expect_held_up(undo_at(root, rise), "tin", 950, cost)
+  })
+}
+
 test "committing a cost ends the wait of older ones for good" {
   with_server(() => {
     root = log_in("root")
