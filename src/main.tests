@@ -1351,7 +1351,14 @@ fn Offer.moves_a_price(self) -> Bool { just_prices(@amounts) != @old_prices }
 fn just_prices(amounts: [(Int, Int)]) -> List<Int> { amounts.map(it => it.0) }
 
 // A cost that the repricing at `path` sent for item `at` of the family `id`.
-data SentCost { path: Text, id: Text, at: Size, cost: Int, is_past_an_entry: Bool = false }
+data SentCost {
+  path: Text,
+  id: Text,
+  at: Size,
+  cost: Int,
+  is_rejected: Bool = false,
+  is_past_an_entry: Bool = false,
+}
 
 type ShopModel {
   shelves: Map<Text, Shelf> = Map(),
@@ -1482,10 +1489,17 @@ fn ShopModel.rework(edit self, client: TestClient, at: Size, targets: Map<Size, 
   if was_stale and not costs.is_empty() { "kept a cost past a change" } else { "reworked" }
 }
 
+// Of one item's waiting costs, the highest from the newest that isn't rejected on, and the newest
+// of equal ones.
+fn cost_that_counts(waiting: [SentCost]) -> SentCost? {
+  from = waiting.find_last_where(sent => not sent.is_rejected) else 0
+  waiting[from..].sorted_by(sent => sent.cost).last()
+}
+
 // The waiting cost of the first item that `amounts` would cut to below its floor at that cost.
 fn obstacle(waiting: [SentCost], id: Str, shelf: Shelf, amounts: [(Int, Int)]) -> SentCost? {
   for item, (price, _) in amounts {
-    sent = waiting.last_where(sent => sent.id == id and sent.at == item) else continue
+    sent = cost_that_counts(waiting.filter(sent => sent.id == id and sent.at == item)) else continue
     is_at_a_loss = (price - sent.cost) * 100 < 20 * price
     if price < shelf.amounts[item].0 and is_at_a_loss { return sent }
   }
@@ -1512,12 +1526,21 @@ fn ShopModel.decide(edit self, client: TestClient, at: Size, verb: Str) -> Text 
       and obstacle(@waiting, offer.id, @shelves[offer.id], offer.amounts) is some(sent) {
     expect_held_up(reply, sku_at(offer.id, sent.at), sent.cost, sent.path)
     if sent.is_past_an_entry { @holds.increment("past an entry") }
+    if sent.is_rejected { @holds.increment("rejected") }
+    if @waiting.last_where(later => later.id == sent.id and later.at == sent.at) != sent {
+      @holds.increment("past a rejected one")
+    }
+
     return "held up"
   }
 
   offer.status = "{verb}ed"
   expect reply.text_at("status") == offer.status
-  if verb == "accept" {
+  if verb == "reject" {
+    for edit sent in @waiting {
+      if sent.path == offer.path and sent.id == offer.id { sent.is_rejected = true }
+    }
+  } else {
     offer.accepted_at = @step
     offer.old_prices = just_prices(@shelves[offer.id].amounts)
     if offer.moves_a_price() { @shelves[offer.id].movers.push(offer.path) }
@@ -1652,7 +1675,7 @@ test "however costs and sales are mixed, a sale is held up just if a waiting cos
   })
 }
 
-test "however entries are mixed in, a cost waits until one changes its item's" {
+test "however entries and rejections are mixed in, neither lifts a hold unless it should" {
   set_time_limit(120s)
   with_server(() => {
     mia = hire("mia", "manager")
@@ -1671,6 +1694,7 @@ test "however entries are mixed in, a cost waits until one changes its item's" {
           at = rng.below(2)
           cost = shelf.amounts[at].0 * (60 + 5 * rng.below(6)) / 100
           model.submit(mia, "tea", 0, Map.of_pairs([(at, cost)]))
+          if rng.below(3) > 0 { _ = model.decide(mia, model.offers.size - 1, "reject") }
         }
         (27, some(at), _) => _ = model.decide(mia, at, "accept")
         else => {
@@ -1682,7 +1706,9 @@ test "however entries are mixed in, a cost waits until one changes its item's" {
       model.expect_same_as(mia)
     }
 
-    expect model.holds["past an entry"] >= 30
+    for kind in ["past an entry", "rejected", "past a rejected one"] {
+      expect model.holds[kind] >= 30
+    }
   })
 }
 

@@ -27,20 +27,37 @@ spec fn cost_in(costs: [(Name, Cost)], sku: Name) -> Cost? {
   costs.first_where(sent => sent.0 == sku)?.1
 }
 
-// It's the newest of the costs that wait for its item.
-spec fn WaitingCost.counts(self, proposals: Proposals, id: Name, listing: Listing) -> Bool {
+spec fn was_rejected(repricing: Text, proposals: Proposals, id: Name) -> Bool {
+  proposals.row((repricing, id))?.review?.is_accepted == false
+}
+
+// It waits, and nothing overrides it, since any newer ones for its item were rejected.
+spec fn WaitingCost.stands(self, proposals: Proposals, id: Name, listing: Listing) -> Bool {
   cost_from(@repricing, @sku, proposals, id, listing) == @cost and every other: Text {
-    if cost_from(other, @sku, proposals, id, listing) is not none { other <= @repricing }
+    if other > @repricing and cost_from(other, @sku, proposals, id, listing) is not none {
+      was_rejected(other, proposals, id)
+    }
+  }
+}
+
+// It's the highest of the costs that stand for its item, and the newest of equal ones.
+spec fn WaitingCost.counts(self, proposals: Proposals, id: Name, listing: Listing) -> Bool {
+  @stands(proposals, id, listing) and every other: WaitingCost {
+    if other.sku == @sku and other.stands(proposals, id, listing) {
+      other.cost < @cost or (other.cost == @cost and other.repricing <= @repricing)
+    }
   }
 }
 
 // The cost that counts for each item that has one, by SKU.
 fn waiting_costs(proposals: Proposals, id: Name, listing: Listing) -> Map<Name, WaitingCost> {
-  claim every waiting: WaitingCost {
-    (result.get(waiting.sku) == waiting) == waiting.counts(proposals, id, listing)
+  claim every sku, waiting in result {
+    waiting.sku == sku and waiting.counts(proposals, id, listing)
   }
 
-  claim every sku, waiting in result { waiting.sku == sku }
+  claim every waiting: WaitingCost {
+    if waiting.stands(proposals, id, listing) { result.has(waiting.sku) }
+  }
 
   var newest = Map<Name, WaitingCost>()
   for row in proposals.all_with_key(it => it.with_costs, id).reversed() {
@@ -99,7 +116,7 @@ spec fn WaitingCost.forbids(self, item: Item, was: Listing) -> Bool {
     and not has_its_margin(Item { ..item, cost: @cost })
 }
 
-// No price in `repriced` is cut to below its floor at its waiting cost.
+// No price in `repriced` is cut to below its floor at any cost that stands, whichever one counts.
 pub spec fn covers_waiting_costs(
   repriced: Family,
   proposals: Proposals,
@@ -107,7 +124,7 @@ pub spec fn covers_waiting_costs(
   was: Listing,
 ) -> Bool {
   every waiting: WaitingCost {
-    if waiting.counts(proposals, id, was) {
+    if waiting.stands(proposals, id, was) {
       every item in repriced.items { not waiting.forbids(item, was) }
     }
   }
