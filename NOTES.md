@@ -22,7 +22,7 @@
    overwrites newer prices, whether it's accepted or undone.
 6. Every cent between an old price and a proposed one is shown with its cause.
 7. Rounding never turns a percentage cut into a rise, or a rise into a cut.
-8. Accepting or undoing never cuts a price to below its floor at its waiting cost.
+8. Accepting or undoing never cuts a price to below its floor at the waiting cost that counts.
 9. A manager decides only the version that they named, and accepting commits exactly that version's
    prices and costs.
 10. An exact price is committed to the cent or not at all, and never breaks a floor, an ending or a
@@ -32,7 +32,8 @@
 13. An undo never changes a cost.
 14. Only a manager undoes a proposal, and only once.
 15. No new repricing raises a pack's cost without naming the cost of each bundle that holds it.
-16. An entry that keeps an item at its cost never lifts the hold on cutting that item.
+16. Neither a rejected cost nor an entry that keeps an item at its cost lifts the hold on cutting that
+    item.
 
 ## Other rules
 

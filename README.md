@@ -137,8 +137,9 @@ item. Its family is nudged around it, or blocked. If it's the obstacle, `limit` 
 
 **A cost waits** from when it's sent until it or a newer one for that SKU is committed, its repricing
 or its family is deleted, or an entry by hand changes that item's cost, or adds or removes the item.
-It never holds up an entry. Rejecting its proposal doesn't end the wait, and of several the newest
-counts.
+It never holds up an entry. A newer cost overrides the older ones, unless its proposal is rejected, and
+then they all wait. So of an item's waiting costs, take the newest that isn't rejected, and the rejected
+ones that are newer than it. The highest of those *counts*, and of equal ones the newest.
 
 Proposals are worked out without waiting costs, but accepting one is refused if that would lower a
 price and leave it below its floor at the cost that counts. The reply is 409 `waiting_cost`, with the
@@ -204,8 +205,8 @@ first of these are also checked on every write, as it's saved.
   family in their path, to what was sent, is only tested.
 - Accepting commits exactly the proposed prices and costs.
 - An undo takes every item from the proposal's new price to its old one, and changes no cost.
-- Accepting or undoing never cuts a price to below its floor at its waiting cost, which is the newest
-  of the stored costs that wait for that item. That a repricing's costs are stored, and that deleting
+- Accepting or undoing never cuts a price to below its floor at a stored cost that waits for that item,
+  unless a newer one waits that wasn't rejected. That a repricing's costs are stored, and that deleting
   the family or the repricing ends their wait, is only tested.
 - An entry by hand starts or ends no wait for an item whose cost it keeps. That it ends the others' is
   only tested.

@@ -45,6 +45,8 @@ pub fn Proposal.targets(self) -> List<(Name, Target)>? {
   }
 }
 
+pub fn Proposal.is_rejected(self) -> Bool { @review?.is_accepted == false }
+
 pub data Review {
   is_accepted: Bool,
   signed: Signature,

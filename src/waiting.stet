@@ -59,17 +59,91 @@ fn waiting_costs(proposals: Proposals, id: Name, listing: Listing) -> Map<Name, 
     if waiting.stands(proposals, id, listing) { result.has(waiting.sku) }
   }
 
+  newest = newest_unrejected(proposals, id, listing)
+  var highest = copy newest
+  for row in proposals.all_with_key(it => it.with_costs, id).reversed() {
+    invariant every sku, waiting in highest {
+      waiting.sku == sku and waiting.stands(proposals, id, listing)
+    }
+
+    // All that could still outrank one are the rejected costs that the walk hasn't reached.
+    invariant every other: WaitingCost {
+      if other.stands(proposals, id, listing)
+          and (not was_rejected(other.repricing, proposals, id)
+            or _rest.rows_left().get((other.repricing, id)) is none) {
+        highest.get(other.sku) is some(waiting) and not other.outranks(waiting)
+      }
+    }
+
+    (repricing, _) = row.key()
+    prove row.key().1 == id
+    prove identical(proposals.row((repricing, id)), some(row.value()))
+    if not row.read(proposal => proposal.is_rejected()) { continue }
+    var rejected = Map<Name, WaitingCost>()
+    row.read(proposal => keep_newer(edit rejected, proposal.costs, repricing, listing))
+    keep_higher(edit highest, rejected, newest)
+  }
+
+  highest
+}
+
+fn WaitingCost.outranks(self, other: WaitingCost) -> Bool {
+  @cost > other.cost or (@cost == other.cost and @repricing > other.repricing)
+}
+
+// Adds the `rejected` costs that outrank those in `highest`, unless one in `newest` overrides them.
+fn keep_higher(
+  edit highest: Map<Name, WaitingCost>,
+  rejected: Map<Name, WaitingCost>,
+  newest: Map<Name, WaitingCost>,
+) {
+  claim every sku: Name {
+    was = (old highest).get(sku)
+    if rejected.get(sku) is some(sent)
+        and (newest.get(sku) is not some(later) or later.repricing < sent.repricing)
+        and (was is not some(rival) or sent.outranks(rival)) {
+      highest.get(sku) == sent
+    } else {
+      highest.get(sku) == was
+    }
+  }
+
+  for sku, sent in rejected {
+    if newest.get(sku) is some(later) and later.repricing >= sent.repricing { continue }
+    if highest.get(sku) is not some(rival) or sent.outranks(rival) { highest[sku] = sent }
+  }
+}
+
+// By SKU, the newest waiting cost whose proposal hasn't been rejected.
+fn newest_unrejected(proposals: Proposals, id: Name, listing: Listing) -> Map<Name, WaitingCost> {
+  claim every sku, waiting in result {
+    waiting.sku == sku
+      and cost_from(waiting.repricing, sku, proposals, id, listing) == waiting.cost
+      and not was_rejected(waiting.repricing, proposals, id)
+  }
+
+  claim every sku: Name {
+    every other: Text {
+      if cost_from(other, sku, proposals, id, listing) is not none
+          and not was_rejected(other, proposals, id) {
+        result.get(sku) is some(waiting) and other <= waiting.repricing
+      }
+    }
+  }
+
   var newest = Map<Name, WaitingCost>()
   for row in proposals.all_with_key(it => it.with_costs, id).reversed() {
     invariant every sku, waiting in newest {
       waiting.sku == sku
         and cost_from(waiting.repricing, sku, proposals, id, listing) == waiting.cost
+        and not was_rejected(waiting.repricing, proposals, id)
     }
 
     // No repricing that the walk has passed has a newer one.
     invariant every sku: Name {
       every other: Text {
         if cost_from(other, sku, proposals, id, listing) is not none
+            and not was_rejected(other, proposals, id)
             and _rest.rows_left().get((other, id)) is none {
           newest.get(sku) is some(waiting) and other <= waiting.repricing
         }
@@ -79,7 +153,9 @@ fn waiting_costs(proposals: Proposals, id: Name, listing: Listing) -> Map<Name, 
     (repricing, _) = row.key()
     prove row.key().1 == id
     prove identical(proposals.row((repricing, id)), some(row.value()))
-    row.read(proposal => keep_newer(edit newest, proposal.costs, repricing, listing))
+    row.read(proposal => {
+      if not proposal.is_rejected() { keep_newer(edit newest, proposal.costs, repricing, listing) }
+    })
   }
 
   newest
