@@ -1309,6 +1309,42 @@ test "newer prices that have come back to the same amounts aren't overwritten ei
   })
 }
 
+// Enters a family of one item, and accepts just a new cost for it. Returns that proposal's path.
+fn accepted_cost(client: TestClient, id: Str) -> Text {
+  enter(client, id, [pack(id, 999, 600)])
+  path = send_cost(client, id, 620)
+  expect accepted_price(client, path, id) == 999
+  "{path}/families/{id}"
+}
+
+test "a proposal that moved no price isn't undone until later repricings have been" {
+  with_server(() => {
+    root = log_in("root")
+    cost = accepted_cost(root, "pot")
+    (rise, cut) = (accepted(root, "pot", `{"percent":10}`), accepted(root, "pot", `{"percent":-9}`))
+    expect outline(root.get(rise)) == "accepted v1 1099"
+    expect outline(root.get(cut)) == "accepted v1 999"
+    pending = proposed(root, "pot", `{"percent":10}`)
+    _ = refused_undo(root, cost, 409, "stale")
+    expect root.get(pending).text_at("status") == "pending"
+
+    for path in [cut, rise, cost] { expect undo_at(root, path).status() == 200 }
+    expect amounts_of(root, "pot") == [(999, 620)]
+  })
+}
+
+test "nor is it undone once its price has been entered away and back, or its family entered anew" {
+  with_server(() => {
+    root = log_in("root")
+    (pan, wok) = (accepted_cost(root, "pan"), accepted_cost(root, "wok"))
+    edit_family(root, "pan", `"price":999`, `"price":1099`)
+    edit_family(root, "pan", `"price":1099`, `"price":999`)
+    expect root.delete("/families/wok").status() == 204
+    enter(root, "wok", [pack("wok", 999, 620)])
+    for path in [pan, wok] { _ = refused_undo(root, path, 409, "stale") }
+  })
+}
+
 test "repricings are undone from the newest back" {
   with_server(() => {
     root = log_in("root")
