@@ -1361,7 +1361,7 @@ test "repricings are undone from the newest back" {
 // The next five tests keep their own copy of the shop, from just what a client sends and is shown.
 
 // `amounts` has each item's price and cost. `version` is the step that last changed the family.
-// `movers` has the repricings that have moved its prices since a manager last did, and that stand.
+// `movers` has the entry that last moved its prices, and each repricing since that did and stands.
 data Shelf { category: Text, amounts: List<(Int, Int)>, version: Int = 0, movers: List<Text> = [] }
 
 // A proposal as it was shown when it was last worked out, and its family's version at the time.
@@ -1376,6 +1376,7 @@ data Offer {
   reworks: Int = 0,
   accepted_at: Int = 0,
   old_prices: List<Int> = [],  // The ones that accepting it replaced.
+  movers: List<Text> = [],     // Its shelf's, just after that.
 }
 
 fn Offer.status_on(self, shelf: Shelf?) -> Text {
@@ -1432,7 +1433,7 @@ fn ShopModel.enter(
   movers = if @shelves.get(id) is some(was) and just_prices(was.amounts) == [small, 1499] {
     was.movers
   } else {
-    []
+    ["entry {@step}"]
   }
 
   amounts: List<(Int, Int)> = [(small, small_cost), (1499, 400)]
@@ -1580,6 +1581,7 @@ fn ShopModel.decide(edit self, client: TestClient, at: Size, verb: Str) -> Text 
     offer.accepted_at = @step
     offer.old_prices = just_prices(@shelves[offer.id].amounts)
     if offer.moves_a_price() { @shelves[offer.id].movers.push(offer.path) }
+    offer.movers = @shelves[offer.id].movers
     @shelves[offer.id] = Shelf { ..@shelves[offer.id], amounts: offer.amounts, version: @step }
 
     // Going from the newest, drop each cost that's now committed, and the ones before it.
@@ -1610,9 +1612,13 @@ fn ShopModel.undo(edit self, client: TestClient, at: Size) -> Text {
   }
 
   edit shelf = @shelves[offer.id]
-  if offer.moves_a_price() and shelf.movers.last() != offer.path {
+  if shelf.movers != offer.movers {
     expect_refused(reply, 409, "stale")
-    return "the same amounts, but newer"
+    return if offer.moves_a_price() {
+      "the same amounts, but newer"
+    } else {
+      "moved none, but newer"
+    }
   }
 
   amounts = List.filled_by(2, item => (offer.old_prices[item], shelf.amounts[item].1))
@@ -1825,6 +1831,7 @@ test "however undos are mixed in, each puts back its own prices, unless a rule f
       expect outcomes[refusal] >= 3
     }
 
+    expect outcomes["moved none, but newer"] >= 3
     expect outcomes["undone"] >= 30 and outcomes["undone past a change"] >= 10
   })
 }

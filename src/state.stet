@@ -24,7 +24,13 @@ pub data Listing {
   priced_by: Text = "",
 }
 
-// Amounts alone can't tell, since later changes may have come back to the same ones.
+// Whether a price has moved since the proposal with these lines was accepted. Amounts alone can't
+// tell, since later changes may have come back to the same ones.
+pub fn Listing.has_newer_prices(self, repricing: Str, lines: [Line], accepted: Review) -> Bool {
+  if not moves_a_price(lines) { return @priced_by != accepted.priced_before }
+  @priced_by != repricing and @priced_by != ""
+}
+
 pub fn Listing.is_priced_since(self, repricing: Str) -> Bool {
   @priced_by != repricing and @priced_by != ""
 }
@@ -215,11 +221,11 @@ fn is_repriced(was: Item, now: Item, line: Line) -> Bool {
 // same, including its costs and which ones wait.
 fn is_taken_back(proposal: Proposal?, repricing: Str, was: Listing?, now: Listing?) -> Bool {
   (some(accepted), some(earlier), some(later)) = (proposal, was, now) else return false
-  :priced(lines) = accepted.plan else return false
+  (:priced(lines), some(review)) = (accepted.plan, accepted.review) else return false
   (old_items, new_items) = (earlier.family.items, later.family.items)
   Listing { revision, family, priced_by, .. } = later
   later == Listing { ..earlier, revision, family, priced_by }
-    and not (moves_a_price(lines) and earlier.is_priced_since(repricing))
+    and not earlier.has_newer_prices(repricing, lines, review)
     and new_items.size == old_items.size == lines.size
     and every at, item in old_items { lines.any(line => is_put_back(item, new_items[at], line)) }
 }

@@ -394,6 +394,20 @@ test "undoing never replaces a price that its proposal didn't set" {
   expect is_allowed(:manager, shop, state => undo_as(edit state, [undone_tea])) == may
 }
 
+test "nor is a proposal that moved no price undone once another has moved one" {
+  var shop = State {}
+  stock(edit shop, "tea", 249)
+  propose(edit shop, "first", true)
+  (priced_by, may) = each(("winter", true), ("summer", false), ("", false))
+  expect shop.catalog.update("tea", tea => tea.priced_by = priced_by)
+  expect shop.proposals.update(("spring", "tea"), proposal => {
+    if edit proposal.plan is :priced(lines) { lines[0].old_price = 249 }
+    if edit proposal.review is some(review) { review.priced_before = "winter" }
+  })
+
+  expect is_allowed(:manager, shop, state => undo_as(edit state, [pack("tea", 1, 249)])) == may
+}
+
 test "undoing can't cut a price to below its floor at a waiting cost" {
   (cost, may) = each((200, false), (199, true))
   var shop = shop_after_accepting()

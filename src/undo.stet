@@ -37,12 +37,8 @@ pub fn undo(
       and has_old_prices(now.family, was.family, lines)
       and now.revision == revision
       and now.category == was.category
-      and if moves_a_price(lines) {
-        (was.priced_by == repricing or was.priced_by == "")
-          and now.priced_by == accepted.priced_before
-      } else {
-        now.priced_by == was.priced_by
-      }
+      and is_priced_as_left(was, repricing, lines, accepted)
+      and now.priced_by == accepted.priced_before
   }
 
   // No cost changes, and none starts or stops waiting.
@@ -62,7 +58,7 @@ pub fn undo(
       and accepted.undone is none
       and proposal.plan is :priced(lines)
       and (old state).catalog.row(id) is some(was)
-      and (was.priced_by == repricing or was.priced_by == "" or not moves_a_price(lines))
+      and is_priced_as_left(was, repricing, lines, accepted)
       and can_restore(was.family, lines)
       and every restored: Family {
         if has_old_prices(restored, was.family, lines) {
@@ -89,6 +85,15 @@ pub fn undo(
   state.catalog.put(id, Listing { ..current, revision, family, priced_by })
   review = Review { ..accepted, undone: signed }
   state.proposals.put((repricing, id), Proposal { ..proposal, review })
+}
+
+// What last moved a price is what `review.accept` left there, unless its release didn't keep track.
+spec fn is_priced_as_left(now: Listing, repricing: Str, lines: [Line], accepted: Review) -> Bool {
+  if any line in lines { line.price != line.old_price } {
+    now.priced_by == repricing or now.priced_by == ""
+  } else {
+    now.priced_by == accepted.priced_before
+  }
 }
 
 // Lines are found by SKU, since the family may have been entered again in another order.
