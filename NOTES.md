@@ -87,9 +87,9 @@
 - An undo is refused if the old prices would break rule 1, 2 or 3 today. So a rise that came with a
   higher cost can't be undone if the old price is below its floor at that cost.
 - A family has newer prices once a later proposal or an entry by hand has moved one, or added or
-  removed an item, even if they've since come back to the same amounts. Undoing that later proposal
-  clears the way again. A change to just costs, floors, sizes, the category or the items' order makes
-  no price newer.
+  removed an item, even if they've since come back to the same amounts. That goes for undoing a
+  proposal that moved no price too. Undoing the later proposal clears the way again. A change to just
+  costs, floors, sizes, the category or the items' order makes no price newer.
 - A release without undoing didn't record what moved a price. So if it moved some away and back again,
   they don't count as newer.
 - An undo starts and ends no cost's wait.

@@ -234,9 +234,10 @@ routes join them up, and the JSON that's read and sent, are only tested.
 - Undoing an accepted proposal's current version is refused only if its family has newer prices, has
   gained or lost an item or is gone, if the old prices would break a rule, or if a waiting cost forbids
   one.
-- An undo never overwrites prices that the family records as newer, and accepting a proposal that moves
-  a price records that. That an entry by hand records it too is only tested. A release without undoing
-  recorded nothing, so an undo can overwrite prices that it moved away and back to the same amounts.
+- No proposal is undone, even one that moved no price, while its family records newer prices, and
+  accepting a proposal that moves a price records that. That an entry by hand records it too is only
+  tested. A release without undoing recorded nothing, so an undo can overwrite prices that it moved away
+  and back to the same amounts.
 - An exact price is proposed to the cent, unless its family is blocked, and accepting commits it to
   the cent. Like any price, it's committed only with its floor, a permitted ending and its ladders.
 - Reworking gives each item its new target or else its latest one, and its repricing's cost if that
@@ -277,7 +278,7 @@ Only tested:
   `limit`. A price is raised only where lowering the others wouldn't do. Those are compared with an
   exhaustive search, on 85,000 small families that have up to four bundles. The causes are also
   checked on 1,000 families of up to 33 items.
-- The routes and their JSON. Through 6,600 random steps, the server's catalog matches a manager's own
+- The routes and their JSON. Through 7,600 random steps, the server's catalog matches a manager's own
   copy, which is kept from just what they sent and were shown. So does each `waiting_cost` refusal,
   with the item, cost and repricing that it names. Each rework there matches a new repricing that has
   its latest targets, and its costs that still wait. Each undo is done or refused as that copy says.

@@ -1803,11 +1803,11 @@ test "however reworks are mixed in, each is as a new repricing would be, and no 
 }
 
 test "however undos are mixed in, each puts back its own prices, unless a rule forbids that" {
-  set_time_limit(120s)
+  set_time_limit(240s)
   with_server(() => {
     mia = hire("mia", "manager")
     var model = ShopModel {}, rng = random.new(4), outcomes = Map<Text, Int>()
-    for step in 0..1_500 {
+    for step in 0..2_500 {
       model.step = step
       recent = Size.of(model.offers.size - 1 - rng.below(5))
       match (rng.below(40), recent, model.shelves.get("tea")) {
@@ -1816,6 +1816,11 @@ test "however undos are mixed in, each puts back its own prices, unless a rule f
         (3, some(at), _) => model.delete_repricing(mia, at)
         (4..=5, some(at), _) => _ = model.rework(mia, at, Map())
         (6..=25, some(at), _) => outcomes.increment(model.undo(mia, at))
+        (26, _, some(shelf)) => for percent in [0, 5, -5] {
+          // Just a cost changes, and then the prices go up and, usually, back.
+          model.submit(mia, "tea", percent, Map.of_pairs([(1, shelf.amounts[1].1 + 1)]))
+          _ = model.decide(mia, model.offers.size - 1, "accept")
+        }
         (_, _, some(shelf)) => {
           var costs = Map<Size, Int>()
           if rng.below(3) == 0 { costs[0] = shelf.amounts[0].0 * (60 + rng.below(30)) / 100 }

@@ -31,10 +31,6 @@ pub fn Listing.has_newer_prices(self, repricing: Str, lines: [Line], accepted: R
   @priced_by != repricing and @priced_by != ""
 }
 
-pub fn Listing.is_priced_since(self, repricing: Str) -> Bool {
-  @priced_by != repricing and @priced_by != ""
-}
-
 // A cost for this SKU waits only if the id of the repricing that sent it sorts after this one.
 pub fn Listing.costs_settled(self, sku: Name) -> Str { @cost_senders.get(sku) else @entered }
 

@@ -1,6 +1,6 @@
 // Puts back the prices that an accepted proposal replaced.
 import ./family { Family, has_no_worse_deal, Item, Name }
-import ./pricing { Line, moves_a_price }
+import ./pricing { Line }
 import ./proposal { Proposal, Review, Signature, Status }
 import ./review { has_other_version, is_decided, named_version, WrongVersion }
 import ./state { Listing, State }
@@ -75,14 +75,12 @@ pub fn undo(
     (status, proposal.plan, proposal.review) else fail NotUndoable.not_accepted(status)
 
   current = state.catalog.get(id) else fail NotUndoable.newer_prices
-  has_moved = moves_a_price(lines)
-  if has_moved and current.is_priced_since(repricing) { fail NotUndoable.newer_prices }
+  if current.has_newer_prices(repricing, lines, accepted) { fail NotUndoable.newer_prices }
   family = with_old_prices(current.family, lines)
   if state.policy.fault_in(family) is some(fault) { fail fault }
   if first_uncovered(family, state.proposals, id, current) is some(waiting) { fail waiting }
 
-  priced_by = if has_moved { accepted.priced_before } else { current.priced_by }
-  state.catalog.put(id, Listing { ..current, revision, family, priced_by })
+  state.catalog.put(id, Listing { ..current, revision, family, priced_by: accepted.priced_before })
   review = Review { ..accepted, undone: signed }
   state.proposals.put((repricing, id), Proposal { ..proposal, review })
 }
