@@ -245,7 +245,7 @@ fn Trial.propose(self) -> List<Line> { propose(@family, @wishes(), @policy, @end
 
 fn compare_with_search(trial: Trial) -> List<Verdict> {
   setting = trial.setting()
-  Setting { items, permitted, rounded, choices, .. } = setting
+  Setting { items, rounded, choices, .. } = setting
   repairs = combinations(choices).filter(prices => is_in_order(items, prices))
   lines = trial.propose() catch obstacle {
     expect repairs.is_empty()
@@ -267,7 +267,7 @@ fn compare_with_search(trial: Trial) -> List<Verdict> {
   }
 
   expect_fewest_rises(prices, lines.map(line => line.lifted), repairs)
-  for at, line in lines { expect_true_cause(items, prices, at, line, permitted[at]) }
+  _ = expect_good_causes(setting, lines)
 
   // Raising a whole family never makes any of it cheaper, if it may keep its endings.
   if trial.endings == trial.policy.endings
@@ -370,19 +370,147 @@ fn highest_in_order(
   }
 }
 
-// One step back would break the rule that the line names, with just the items that it names.
-fn expect_true_cause(items: [Item], prices: [Price], at: Size, line: Line, permitted: [Price]) {
-  item = items[at]
-  expect permitted.first_where(
-    price => price >= line.rounded and has_margin(price, item.cost, item.min_margin)
-  ) == line.lifted
-  expect (line.nudge is none) == (line.price == line.lifted)
-  nudge = line.nudge else return
+// How far a nudge can be followed. A `shared` one needed more than one part of a bundle to explain.
+type Trail = direct | indirect | shared | lost
 
+// Each nudge names a true cause, and following `related` from it leads to one whose rule was broken
+// before anything was nudged. It may fail to only if the nudged items have different endings, and
+// no true causes would do better.
+fn expect_good_causes(setting: Setting, lines: [Line]) -> List<Trail> {
+  Setting { items, permitted, .. } = setting
+  prices: List<Price> = lines.map(line => line.price)
+  shown = lines.map(line => if line.nudge is some(nudge) { [copy nudge] } else { List<Nudge>() })
+  is_traced = traced(setting, lines, shown)
+  nudged = List.filled_by(lines.size, at => at).filter(at => lines[at].nudge is not none)
+  possible = List.filled_by(lines.size, at => true_causes(setting, lines, at))
+  could_be_traced = traced(setting, lines, possible)
+
+  var trails = List<Trail>()
+  for at, line in lines {
+    item = items[at]
+    expect permitted[at].first_where(
+      price => price >= line.rounded and has_margin(price, item.cost, item.min_margin)
+    ) == line.lifted
+    expect (line.nudge is none) == (line.price == line.lifted)
+    nudge = line.nudge else continue
+
+    if not possible[at].has(nudge) and not could_be_traced[at] {
+      expect_shared_cause(setting, lines, at, nudge, possible)
+      expect is_traced[at]
+      trails.push(:shared)
+      continue
+    }
+
+    expect_true_cause(items, prices, at, line, nudge, permitted[at])
+    if is_traced[at] {
+      trails.push(if was_broken(setting, lines, at, nudge) { :direct } else { :indirect })
+    } else {
+      expect not could_be_traced[at] and nudged.any(other => permitted[other] != permitted[at])
+      trails.push(:lost)
+    }
+  }
+
+  trails
+}
+
+// For each item, whether its `causes` can be followed to one that was broken to begin with.
+fn traced(setting: Setting, lines: [Line], causes: [List<Nudge>]) -> List<Bool> {
+  is_start =
+    List.filled_by(lines.size, at => causes[at].any(it => was_broken(setting, lines, at, it)))
+  List.filled_by(lines.size, at => reached(at, causes).any(other => is_start[other]))
+}
+
+// The item, and all that `related` leads to from it.
+fn reached(start: Size, causes: [List<Nudge>]) -> List<Size> {
+  var found: List<Size> = [start], done = 0
+  while found.get(done) is some(at) {
+    for other in causes[at].flat_map(cause => cause.related) { found.push_unique(other) }
+    done += 1
+  }
+
+  found
+}
+
+fn was_broken(setting: Setting, lines: [Line], at: Size, nudge: Nudge) -> Bool {
+  is_broken(setting.items, lines.map(line => line.lifted), at, lines[at], nudge)
+}
+
+// Whether these prices break the rule that holds the item down, or for which it holds another up.
+fn is_broken(items: [Item], prices: [Price], at: Size, line: Line, nudge: Nudge) -> Bool {
+  var dear = at, others = copy nudge.related
+  if line.price > line.lifted {
+    dear = nudge.related[0]
+    others = if nudge.rule is :bundle_saving { parts_of(items, dear) } else { [at] }
+    if not others.has(at) { return false }
+  }
+
+  priced = others.map(other => Item { ..items[other], price: prices[other] })
+  most_allowed(nudge.rule, items[dear], priced) is some(most) and prices[dear] > most
+}
+
+fn parts_of(items: [Item], at: Size) -> List<Size> {
+  :bundle(parts) = items[at].kind else return []
+  parts.keys().map(sku => position_of(sku, items)).sorted()
+}
+
+fn step_back(line: Line, permitted: [Price]) -> Price {
   step = permitted.find(line.price) else panic("it's permitted")
-  is_lowered = line.price < line.lifted
+  permitted[if line.price < line.lifted { step + 1 } else { step - 1 }]
+}
+
+// Every rule, with any other items, that one step back would break.
+fn true_causes(setting: Setting, lines: [Line], at: Size) -> List<Nudge> {
+  line = lines[at]
+  if line.price == line.lifted { return [] }
+  var prices: List<Price> = lines.map(each => each.price)
+  prices[at] = step_back(line, setting.permitted[at])
+  groups: List<List<Size>> =
+    List.filled_by(lines.size, other => List.filled(1, Size(other))) + [parts_of(setting.items, at)]
+  order_rules
+    .flat_map(rule => groups.map(related => Nudge { rule, related }))
+    .filter(nudge => nudge.related.size == 1 or line.price < line.lifted)
+    .filter(nudge => is_broken(setting.items, prices, at, line, nudge))
+}
+
+// The item was raised for a bundle, and may name the parts that fell too. The bundle would cost
+// more than its parts if it stepped back, along with the raised items that would have to follow it.
+fn expect_shared_cause(
+  setting: Setting,
+  lines: [Line],
+  at: Size,
+  nudge: Nudge,
+  possible: [List<Nudge>],
+) {
+  expect nudge.rule is :bundle_saving and lines[at].price > lines[at].lifted
+  fallen =
+    parts_of(setting.items, nudge.related[0]).filter(it => lines[it].price < lines[it].lifted)
+  expect nudge.related.size == 1 or nudge.related[1..] == fallen
+
+  is_raised = lines.map(line => line.price > line.lifted)
+  pulls: List<List<Nudge>> =
+    List.filled_by(lines.size, it => if is_raised[it] { possible[it] } else { [] })
+  var prices: List<Price> = lines.map(line => line.price)
+  for other in reached(at, pulls) {
+    if is_raised[other] and other != nudge.related[0] {
+      prices[other] = step_back(lines[other], setting.permitted[other])
+    }
+  }
+
+  expect is_broken(setting.items, prices, at, lines[at], nudge)
+}
+
+// One step back would break the rule that the line names, with just the items that it names.
+fn expect_true_cause(
+  items: [Item],
+  prices: [Price],
+  at: Size,
+  line: Line,
+  nudge: Nudge,
+  permitted: [Price],
+) {
+  (item, is_lowered) = (items[at], line.price < line.lifted)
   var moved = List.filled_by(items.size, each => Item { ..items[each], price: prices[each] })
-  moved[at].price = permitted[if is_lowered { step + 1 } else { step - 1 }]
+  moved[at].price = step_back(line, permitted)
   expect Family(moved) fails Fault { .. }
 
   // A lowered price names all that hold it down, and a raised one names the item that it holds up.
@@ -706,13 +834,69 @@ test "a family that's too large to search gives true reasons too" {
       continue
     }
 
-    prices: List<Price> = lines.map(line => line.price)
-    for at, line in lines {
-      expect_true_cause(setting.items, prices, at, line, setting.permitted[at])
-    }
-
+    _ = expect_good_causes(setting, lines)
     if lines.count(line => line.nudge is not none) >= 5 { nudged += 1 }
   }
 
   expect blocked >= 100 and nudged >= 100
+}
+
+// Packs of almost one size, and bundles that cost as much as their dearest part or as all of them.
+// So many of the items can't move without each other.
+fn trial_with_ties(edit rng: random.Rng) -> Trial {
+  endings: Endings = match rng.below(3) {
+    0 => [49, 99]
+    1 => [99]
+    else => [0, 25, 95]
+  }
+
+  policy = Policy { endings, max_nudge: MaxNudge(10 + rng.below(30)) }
+  loop {
+    base = 100 + rng.below(700)
+    packs = List.filled_by(2 + rng.below(4), at => {
+      (grade, times) = (rng.below(4) / 3, 1 + rng.below(6) / 5)
+      price = rounding.up(rounding.up(base, endings) + grade, endings) * times
+      size = times * (450 + 2 * rng.below(4))
+      pack("{at}", size, rounding.down(price, endings), grade, "{rng.below(5) / 4}")
+    })
+
+    var items = copy packs
+    for at in 0..rng.below(4) {
+      var parts = copy packs
+      rng.shuffle(edit parts)
+      parts.truncate(1 + rng.below(3))
+      least = parts.map(part => part.price).max() else panic("it has a part")
+      most = rounding.down(parts.sum(part => part.price), endings)
+      price = if rng.below(4) == 0 { least } else { most }
+      if price <= 2_000 {
+        items.push(bundle("set {at}", parts.map(part => (part.sku, 1)), price))
+      }
+    }
+
+    rng.shuffle(edit items)
+    var trial = repricing_of(items, policy, edit rng) else continue
+    is_narrow = rng.below(3) == 0
+    if is_narrow { trial.endings = [endings[rng.below(endings.size)]] }
+    for at, item in items {
+      match rng.below(10) {
+        0..=1 => trial.targets[at] = :price(item.price)
+        2..=5 if is_narrow => trial.targets[at] = :same
+        else => {}
+      }
+    }
+
+    return trial
+  }
+}
+
+test "every nudge leads back to a rule that was broken, even among items that move together" {
+  set_time_limit(180s)
+  var rng = random.new(8), counts = Map.of(Trail.all, trail => (trail, 0))
+  for _ in 0..30_000 {
+    trial = trial_with_ties(edit rng)
+    lines = trial.propose() catch Obstacle(_) { continue }
+    for trail in expect_good_causes(trial.setting(), lines) { counts.increment(trail) }
+  }
+
+  for trail in Trail.all { expect counts[trail] >= 10 }
 }
