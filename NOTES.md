@@ -34,6 +34,8 @@
 15. No new repricing raises a pack's cost without naming the cost of each bundle that holds it.
 16. Neither a rejected cost nor an entry that keeps an item at its cost lifts the hold on cutting that
     item.
+17. A manager can follow every nudge back to the rule that forced it, but for the limit on different
+    endings that README.md gives.
 
 ## Other rules
 

@@ -153,6 +153,15 @@ down to an ending that the item may have, and is 0 if there's no such price. `li
 cut is blocked by `ending` if every price with one of the repricing's endings is above the old one.
 Then `needed` is the lowest such price, and `limit` is the old price.
 
+**A nudge** names a rule that one step back would break, and in `related` the items on its other side.
+Following `related` leads to a nudge whose rule was broken before anything was nudged. A part that's
+raised for `bundle_saving` names the bundle, and then any parts that fell, if the trail needs them. It
+may take that step back together with other parts, if it can't move without them.
+
+There's one limit. Items with different endings, as when one that no change covers keeps its own, can
+push each other further than the first rule needed. That rule then no longer holds either of them where
+it is, so they name just each other. Proposals that an earlier release saved keep their causes.
+
 **A rework** works an undecided proposal out again, and returns it with 200, even if it's blocked. Each
 of its `changes`, which may be empty, names one of the family's SKUs, or no scope for all of them.
 Other items keep their latest targets in this proposal, and one that's new to the family has none. It
@@ -277,7 +286,8 @@ Only tested:
 - No nudge is needless, and each names a true cause. So does `blocked_by`, with its `needed` and
   `limit`. A price is raised only where lowering the others wouldn't do. Those are compared with an
   exhaustive search, on 85,000 small families that have up to four bundles. The causes are also
-  checked on 1,000 families of up to 33 items.
+  checked on 1,000 families of up to 33 items, and on 30,000 whose items often have to move together.
+  In all of them, every nudge is followed back to a rule that was broken.
 - The routes and their JSON. Through 7,600 random steps, the server's catalog matches a manager's own
   copy, which is kept from just what they sent and were shown. So does each `waiting_cost` refusal,
   with the item, cost and repricing that it names. Each rework there matches a new repricing that has

@@ -26,6 +26,12 @@ pub fn Link.ceiling(self, prices: [Price]) -> Int {
 
 pub fn Link.holds(self, prices: [Price]) -> Bool { prices[@capped] <= @ceiling(prices) }
 
+// The items at the other end from `item`.
+pub fn Link.others(self, item: Size) -> List<Size> {
+  if item != @capped { return [@capped] }
+  @supports.map(support => support.item)
+}
+
 pub spec fn Link.exact_ceiling(self, prices: [Price]) -> Int {
   total(@supports, prices) / @divisor - @gap
 }
@@ -57,11 +63,13 @@ pub spec fn Link.is_needed(self, items: [Item]) -> Bool {
   }
 }
 
-pub fn links_of(items: [Item]) -> List<Link> {
+// Within a grade, only neighboring sizes are linked, since a ladder is in order if each of its
+// steps is. `all_pairs` links the rest too.
+pub fn links_of(items: [Item], all_pairs: Bool = false) -> List<Link> {
   claim every link in result { link.is_needed(items) }
 
   var links = List<Link>()
-  next_sizes = items.map(item => next_size(item, items))
+  next_sizes = if all_pairs { none } else { some(items.map(item => next_size(item, items))) }
   for at, item in items {
     for other_at in 0..items.size {
       if between(items, at, other_at, next_sizes) is some(link) { links.push(link) }
@@ -76,7 +84,7 @@ pub fn links_of(items: [Item]) -> List<Link> {
 }
 
 // The ceiling that one other item puts on the item `at`, if any.
-fn between(items: [Item], at: Size, other_at: Size, next_sizes: [Quantity?]) -> Link? {
+fn between(items: [Item], at: Size, other_at: Size, next_sizes: List<Quantity?>?) -> Link? {
   claim if result is some(link) { link.is_needed(items) }
 
   (item, other) = (items[at], items[other_at])
@@ -145,19 +153,19 @@ fn next_size(item: Item, items: [Item]) -> Quantity? {
   larger.min()
 }
 
-// The ceiling that `other` puts on `pack`, if any. Within a grade, only neighboring sizes are
-// linked, since a ladder is in order if each of its steps is.
+// The ceiling that `other` puts on `pack`, if any. Given `next_sizes`, it leaves out sizes of one
+// grade that aren't neighbors.
 fn between_packs(
   at: Size,
   pack: Pack,
   other_at: Size,
   other: Pack,
-  next_sizes: [Quantity?],
+  next_sizes: List<Quantity?>?,
 ) -> Link? {
   if pack.product != other.product { return none }
-  are_neighbors =
-    pack.size != other.size and (next_sizes[at] == other.size or next_sizes[other_at] == pack.size)
-  if pack.grade > other.grade or (pack.grade == other.grade and not are_neighbors) { return none }
+  are_rungs = pack.size != other.size
+    and (next_sizes is not some(next) or next[at] == other.size or next[other_at] == pack.size)
+  if pack.grade > other.grade or (pack.grade == other.grade and not are_rungs) { return none }
   if pack.size > other.size {
     supports: List<Support> = [Support { item: other_at, times: pack.size }]
     return Link { rule: :unit_price, capped: at, supports, divisor: other.size }

@@ -11,5 +11,5 @@ test "the links hold exactly when a family is in order" (small: SmallFamily) {
   }
 
   prices: List<Price> = items.map(item => item.price)
-  expect links_of(items).all(link => link.holds(prices)) == is_in_order
+  expect links_of(items, each(false, true)).all(link => link.holds(prices)) == is_in_order
 }

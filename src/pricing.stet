@@ -1,8 +1,9 @@
 // Works out new prices for one family: each is rounded, lifted to its floor, and then nudged.
+import ./causes
 import ./family {
   Family, Fault, has_no_worse_deal, have_same_shape, Item, Items, Name, prices_of, Rule,
 }
-import ./links { Link, links_of }
+import ./links { links_of }
 import ./money { Cents, Cost, Margin, max_price, Price }
 import ./policy { Endings, Policy }
 import ./repair { Conflict, Window }
@@ -142,11 +143,12 @@ pub fn propose(family: Family, wishes: [Wish], policy: Policy, endings: Endings)
 
   repaired = repair.repair(ceilings, windows) catch Conflict(conflict) {
     Conflict { link, needed } = conflict
-    related = others(link, link.capped).map(at => items[at].sku)
+    related = link.others(link.capped).map(at => items[at].sku)
     fault = Fault { rule: link.rule, sku: items[link.capped].sku, related }
     fail Obstacle { fault, needed, limit: windows[link.capped].lowest }
   }
 
+  nudges = causes.nudges_of(items, windows, repaired)
   lines = List.filled_by(items.size, at => Line {
     sku: items[at].sku,
     target: wishes[at].target,
@@ -157,7 +159,7 @@ pub fn propose(family: Family, wishes: [Wish], policy: Policy, endings: Endings)
     rounded: aims[at].rounded,
     lifted: windows[at].preferred,
     price: repaired[at].price,
-    nudge: repaired[at].cause.map(link => Nudge { rule: link.rule, related: others(link, at) }),
+    nudge: nudges[at],
   })
 
   has_its_endings = every at, line in lines { choices[at].has(line.price % 100) }
@@ -265,12 +267,6 @@ fn window(
     highest: rounding.down(limit, endings),
     endings,
   }
-}
-
-// The items at the other end of a link from `item`.
-fn others(link: Link, item: Size) -> List<Size> {
-  if item != link.capped { return [link.capped] }
-  link.supports.map(support => support.item)
 }
 
 // Returns the family with the lines' prices and costs, or fails with a Fault if the policy or the

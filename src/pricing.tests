@@ -898,5 +898,37 @@ test "every nudge leads back to a rule that was broken, even among items that mo
     for trail in expect_good_causes(trial.setting(), lines) { counts.increment(trail) }
   }
 
-  for trail in Trail.all { expect counts[trail] >= 10 }
+  expect counts[:direct] >= 1_000 and counts[:indirect] >= 1_000 and counts[:shared] >= 20
+}
+
+// The first item gets an exact price. The others may keep their own endings, or have 99.
+fn with_own_endings(items: Items, exact: Price) -> Trial {
+  Trial {
+    family: Family(items) catch _ { panic("they're in order") },
+    targets: List.filled_by(items.size, at => if at == 0 { Target.price(exact) } else { :same }),
+    costs: items.map(item => item.cost),
+    policy: Policy { endings: List.filled_by(100, at => at), max_nudge: 10 },
+    endings: [99],
+  }
+}
+
+test "a nudge names a size that isn't the next one, if nothing else leads back" {
+  trial = with_own_endings([pack("s", 450, 2077), pack("m", 460, 2119), pack("l", 470, 2165)], 1977)
+  lines = trial.propose()
+  expect lines.map(line => Int(line.price)) == [1977, 1999, 1999]
+  expect lines[2].nudge == Nudge { rule: :unit_price, related: [0] }
+  expect expect_good_causes(trial.setting(), lines) == [:indirect, :direct]
+}
+
+// The grade would let the jar cost 19.29, but the pound has no price that fits beside that.
+test "items with different endings may push each other past their cause, and name each other" {
+  items: Items = [
+    pack("fine", 450, 2099, grade: 1),
+    pack("jar", 450, 2029),
+    pack("pound", 452, 2038),
+  ]
+  trial = with_own_endings(items, 1999)
+  lines = trial.propose()
+  expect lines.map(line => Int(line.price)) == [1999, 1899, 1899]
+  expect expect_good_causes(trial.setting(), lines) == [:lost, :lost]
 }
