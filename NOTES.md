@@ -2,11 +2,7 @@
 
 ## Open questions
 
-- **Does a waiting cost hold up an undo?** Rule 8 was given for accepting, and the undo ticket doesn't
-  mention it. Here it does, with 409 `waiting_cost`, since undoing a rise is a cut, and could sell at a
-  loss. The alternative is to put the old prices back regardless.
-- **May an undo replace prices that were set after its proposal?** Here it gets 409 `stale`, by rule 5,
-  so a later repricing has to be undone first. The alternative is to exempt undoing from that rule.
+None.
 
 ## Rules that must always hold
 
@@ -94,6 +90,8 @@
   costs, floors, sizes, the category or the items' order makes no price newer.
 - A release without undoing didn't record what moved a price. So if it moved some away and back again,
   they don't count as newer.
+- A waiting cost holds up an undo, since undoing a rise is a cut.
+- An undo never replaces newer prices, so a later repricing has to be undone first.
 - An undo starts and ends no cost's wait.
 - A manager may accept their own repricing or rework, and undo what anyone accepted.
 - Nobody removes an owner, not even another owner. One who leaves keeps full access, unless they hand

@@ -149,9 +149,10 @@ first such item's `sku`, that `cost` and the `repricing` that sent it. The propo
 changed since) or `blocked`. A blocked one has `blocked_by`, which names the rule, the item, the price
 that it `needed` and the `limit` that it couldn't pass. For sizes, grades and bundles, that means that
 the item had to cost `needed` or less, and couldn't cost less than `limit`. There `needed` is rounded
-down to an ending that the item may have, and is 0 if there's no such price. `limit` isn't rounded. A
-cut is blocked by `ending` if every price with one of the repricing's endings is above the old one.
-Then `needed` is the lowest such price, and `limit` is the old price.
+down to an ending that the item may have, and is 0 if there's no such price. `limit` is rounded up to
+such an ending if it comes from the margin floor, and isn't rounded if it comes from the nudge. A cut is
+blocked by `ending` if every price with one of the repricing's endings is above the old one. Then
+`needed` is the lowest such price, and `limit` is the old price.
 
 **A nudge** names a rule that one step back would break, and in `related` the items on its other side.
 Following `related` leads to a nudge whose rule was broken before anything was nudged. A part that's

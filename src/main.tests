@@ -744,6 +744,15 @@ test "an old price that's sent again is held, even if that blocks its family" {
   })
 }
 
+test "a limit that comes from the margin floor is rounded up to an ending" {
+  with_server(() => {
+    root = log_in("root")
+    enter(root, "jam", [pack("jar", 399, 100, size: 250), pack("tub", 749, 200, size: 500)])
+    shown = root.get("{send_cost(root, "tub", 590, `{"percent":6}`)}/families/jam")
+    expect_blocked(shown, "unit_price", "tub", needed: 749, limit: 799)
+  })
+}
+
 test "an exact price needs one of the shop's endings, whatever the repricing's are" {
   with_server(() => {
     root = log_in("root")
