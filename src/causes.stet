@@ -30,16 +30,26 @@ pub fn nudges_of(items: [Item], windows: [Window], repaired: [Repaired]) -> List
   if trails.has_gap() {
     // Where endings differ, the cause may be further along a ladder than the next size.
     links = links_of(items, all_pairs: true)
-    trails.fill_gaps(item => moves.own_causes(item, links))
-    if trails.has_gap() {
-      pulls = moves.pulls(links)
-      trails.fill_gaps(item => moves.shared_causes(item, links, pulls))
-    }
+    ends = links_by_item(links, items.size)
+    trails.fill_gaps(item => moves.own_causes(item, links, ends[item]))
+    pulls = List.filled_by(items.size, item => moves.pulled_by(item, trails.causes[item]))
+    trails.fill_gaps(item => moves.shared_causes(item, links, ends[item], pulls))
   }
 
   // Items with different endings can push each other past where any other rule holds them. Their
   // nudges aren't traced, and keep their first causes.
   List.filled_by(items.size, item => trails.causes[item].get(trails.traced_by[item] else 0)?.nudge)
+}
+
+// For each item, the positions of the links that it's at either end of.
+fn links_by_item(links: [Link], item_count: Size) -> List<List<Size>> {
+  var ends = List.filled(item_count, List<Size>())
+  for at, link in links {
+    ends[link.capped].push(at)
+    for support in link.supports { ends[support.item].push(at) }
+  }
+
+  ends
 }
 
 data Cause { nudge: Nudge, was_broken: Bool }
@@ -105,42 +115,57 @@ fn Moves.stepped_back(self, items: [Size]) -> List<Price> {
   prices
 }
 
-// The links that would break if just this item went one step back.
-fn Moves.own_causes(self, item: Size, links: [Link]) -> List<Cause> {
+// The links that would break if just this item went one step back. `own` has its links' positions.
+fn Moves.own_causes(self, item: Size, links: [Link], own: [Size]) -> List<Cause> {
   prices = @stepped_back([item])
-  links.filter_map(link => if link.holds(prices) { none } else { @cause(item, link) })
+  own.filter(at => not links[at].holds(prices)).map(at => @cause(item, links[at]))
 }
 
-// For each raised item, the raised ones that would have to follow if it went one step back.
-fn Moves.pulls(self, links: [Link]) -> List<List<Size>> {
-  List.filled_by(@after.size, item => {
-    if not @is_raised(item) { return [] }
-    @own_causes(item, links).map(cause => cause.nudge.related[0]).filter(it => @is_raised(it))
-  })
+// The raised items that would have to follow if this raised one went one step back.
+fn Moves.pulled_by(self, item: Size, own_causes: [Cause]) -> List<Size> {
+  if not @is_raised(item) { return [] }
+  own_causes.map(cause => cause.nudge.related[0]).filter(other => @is_raised(other))
 }
 
 // A bundle rests on all of its parts. So one may be raised with others that can't move without it,
 // where the bundle needs just one of them to be. Or it may make up for parts that fell, and it then
 // names those too, since the bundle may not have moved.
-fn Moves.shared_causes(self, item: Size, links: [Link], pulls: [List<Size>]) -> List<Cause> {
-  if not @is_raised(item) { return [] }
-  var together: List<Size> = [item], done = 0
-  while together.get(done) is some(leader) {
-    for follower in pulls[leader] { together.push_unique(follower) }
-    done += 1
-  }
+fn Moves.shared_causes(
+  self,
+  item: Size,
+  links: [Link],
+  own: [Size],
+  pulls: [List<Size>],
+) -> List<Cause> {
+  bundles = own.filter(at => links[at].rule is :bundle_saving and links[at].capped != item)
+  if bundles.is_empty() or not @is_raised(item) { return [] }
 
-  prices = @stepped_back(together)
+  prices = @stepped_back(with_followers(item, pulls))
   var causes = List<Cause>()
-  for link in links {
-    if link.rule is not :bundle_saving or link.ceiling(prices) >= @after[link.capped] { continue }
-    parts = link.others(link.capped)
-    if not parts.has(item) { continue }
+  for at in bundles {
+    link = links[at]
+    if link.ceiling(prices) >= @after[link.capped] { continue }
     var cause = @cause(item, link)
     causes.push(cause)
-    cause.nudge.related.append(parts.filter(part => @after[part] < @before[part]))
+    cause.nudge.related.append(
+      link.others(link.capped).filter(part => @after[part] < @before[part])
+    )
     causes.push(cause)
   }
 
   causes
+}
+
+// The item, those that it pulls, and so on from there.
+fn with_followers(item: Size, pulls: [List<Size>]) -> List<Size> {
+  var found: List<Size> = [item], is_found = List.filled_by(pulls.size, at => at == item), done = 0
+  while found.get(done) is some(leader) {
+    for follower in pulls[leader] {
+      if not replace(edit is_found[follower], true) { found.push(follower) }
+    }
+
+    done += 1
+  }
+
+  found
 }
