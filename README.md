@@ -298,6 +298,7 @@ Only tested:
 - Size. test/full_catalog.py reprices 100,000 items in about a second. The slowest catalog that we
   could contrive (80 grades and 20 bundles to a family, every ending, and a 100% nudge) took 99 s of
   the 120 allowed. slow/multipacks_and_costs.py, which is run by hand, tries ladders of 99 multipacks,
-  and accepts a family that has a million waiting costs in about 0.1 s. For the slowest families that
-  we found, a rework took 0.2 s, which other writers wait for, and a suggestion 0.7 s.
-  test/largest_families.py settles and undoes some like them.
+  and accepts a family that has a million waiting costs in about 0.1 s, or 0.3 s if all were rejected.
+  For the slowest families that we found, a rework took 0.2 s, which other writers wait for, and a
+  suggestion 0.7 s. test/largest_families.py settles and undoes some like them.
+  test/bundle_costs_and_causes.py is refused for 50,000 bundles in 2 s, and traces 99,000 nudges in 5 s.

@@ -18,7 +18,7 @@ def multipacks(family):
     return [single] + [new_item(item["sku"], item["price"], bundle={single["sku"]: item["pack"]["size"]}) for item in larger]
 
 
-def pile_up_costs(name, family_count, repricing_count):
+def pile_up_costs(name, family_count, repricing_count, are_rejected=False):
     """Each repricing sends a cost for every item, and then a sale meets them all."""
     print(name)
     shop = Shop(name)
@@ -37,6 +37,8 @@ def pile_up_costs(name, family_count, repricing_count):
         costs = {item["sku"]: item["price"] * 58 // 100 for item in items}
         with timed("  send the costs"):
             senders = [submit(costs=costs) for _ in range(repricing_count)]
+        if are_rejected:
+            in_parallel(lambda id: shop.call("POST", f"/repricings/{id}/families/{long_name(0)}/reject"), senders)
         sale, rise = submit(changes=[{"percent": -10}]), submit(changes=[{"percent": 1}])
 
         shop.kill()
@@ -56,6 +58,13 @@ def pile_up_costs(name, family_count, repricing_count):
         with timed("  enter the family again"):
             shop.call("PUT", f"/families/{long_name(0)}", dict(catalog[long_name(0)], revision=revision))
         sale = submit(changes=[{"percent": -10}])
+        assert accept(sale, 409)["repricing"] == senders[-2]
+        shop.call("DELETE", f"/repricings/{sale}", status=204)
+
+        revision = shop.call("GET", f"/families/{long_name(0)}")["revision"]
+        cheaper = [dict(item, cost=item["cost"] - 1) for item in catalog[long_name(0)]["items"]]
+        shop.call("PUT", f"/families/{long_name(0)}", {"category": "all", "items": cheaper, "revision": revision})
+        sale = submit(changes=[{"percent": -10}])
         with timed("  accept a sale"):
             accept(sale, 200)
     finally:
@@ -64,4 +73,5 @@ def pile_up_costs(name, family_count, repricing_count):
 
 reprice("multipacks", 1_000, multipacks, loosest, cut_against_a_floor)
 pile_up_costs("one_family", 1, 9_998)
+pile_up_costs("all_rejected", 1, 9_998, are_rejected=True)
 pile_up_costs("every_family", 1_000, 18)
