@@ -2,7 +2,11 @@
 
 ## Open questions
 
-None.
+- **May a raised part's cause rest on its bundle's other parts?** Even with one set of endings, rule 17
+  can't always be met by a rule between a price and just one other. So a part that rises because another
+  fell lists that one in `related` too, after the bundle. And of two packs that can only rise together,
+  one names the bundle, though that needed just one of them to. The alternative is to give both as
+  limits in README.md.
 
 ## Rules that must always hold
 

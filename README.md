@@ -155,9 +155,9 @@ blocked by `ending` if every price with one of the repricing's endings is above 
 `needed` is the lowest such price, and `limit` is the old price.
 
 **A nudge** names a rule that one step back would break, and in `related` the items on its other side.
-Following `related` leads to a nudge whose rule was broken before anything was nudged. A part that's
-raised for `bundle_saving` names the bundle, and then any parts that fell, if the trail needs them. It
-may take that step back together with other parts, if it can't move without them.
+Following `related` leads to a nudge whose rule was broken before anything was nudged. Where that needs
+it, a part that's raised for `bundle_saving` names the parts that fell, after the bundle. And if the part
+can't move without other items, it may be their step back together that would break the bundle's rule.
 
 There's one limit. Items with different endings, as when one that no change covers keeps its own, can
 push each other further than the first rule needed. That rule then no longer holds either of them where
@@ -220,8 +220,8 @@ first of these are also checked on every write, as it's saved.
   the family or the repricing ends their wait, is only tested.
 - An entry by hand starts or ends no wait for an item whose cost it keeps. That it ends the others' is
   only tested.
-- No new repricing is saved with a higher cost for a pack, and none for a bundle that holds it. That
-  others aren't refused for this, and the list in `skus`, are only tested.
+- No new repricing stores a higher cost for a pack without storing one for each bundle that holds it.
+  That others aren't refused for this, and the list in `skus`, are only tested.
 - No route edits a version of a proposal, or decides or undoes a proposal twice. An undecided one can
   only be decided, replaced with its next version or deleted. A decided one can only be deleted, or
   undone if it was accepted. Which proposals go when a repricing is deleted is only tested.
@@ -288,7 +288,7 @@ Only tested:
   `limit`. A price is raised only where lowering the others wouldn't do. Those are compared with an
   exhaustive search, on 85,000 small families that have up to four bundles. The causes are also
   checked on 1,000 families of up to 33 items, and on 30,000 whose items often have to move together.
-  In all of them, every nudge is followed back to a rule that was broken.
+  In all of them, each nudge has to lead back to a rule that was broken, but for the limit above.
 - The routes and their JSON. Through 7,600 random steps, the server's catalog matches a manager's own
   copy, which is kept from just what they sent and were shown. So does each `waiting_cost` refusal,
   with the item, cost and repricing that it names. Each rework there matches a new repricing that has
