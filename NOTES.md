@@ -1,13 +1,5 @@
 # Notes
 
-## Open questions
-
-- **May a raised part's cause rest on its bundle's other parts?** Even with one set of endings, rule 17
-  can't always be met by a rule between a price and just one other. So a part that rises because another
-  fell lists that one in `related` too, after the bundle. And of two packs that can only rise together,
-  one names the bundle, though that needed just one of them to. The alternative is to give both as
-  limits in README.md.
-
 ## Rules that must always hold
 
 1. We never sell anything below its margin floor, at its committed cost.
@@ -15,33 +7,23 @@
 3. A larger pack of a product never costs more per unit than a smaller one, by any fraction of a
    cent, unless it's a better grade. Nor is a larger multipack ever made a worse deal than a smaller
    one. Grades and bundles stay in order too.
-4. No price is nudged further than we allow. A family that can't be repaired within that keeps all
-   of its old prices.
-5. Prices and costs change only when a manager enters a family, or accepts or undoes its proposal, a
-   whole family at a time, and to exactly what the manager sent or was shown. An old proposal never
-   overwrites newer prices, whether it's accepted or undone.
-6. Every cent between an old price and a proposed one is shown with its cause.
+4. No price is nudged further than we allow, and an exact price isn't moved at all. A family that
+   can't be repaired within that keeps all of its old prices.
+5. Prices and costs change only when a manager enters a family, or accepts or undoes the version of
+   its proposal that they named. The family changes whole or not at all, to exactly what the manager
+   sent or was shown. An undo is done just once, and puts back every old price and no cost. Neither
+   accepting nor undoing ever overwrites newer prices.
+6. Every cent between an old price and a proposed one is shown with its cause. A manager can follow
+   every nudge back to the rule that forced it, but for the limit on different endings that README.md
+   gives.
 7. Rounding never turns a percentage cut into a rise, or a rise into a cut.
-8. Accepting or undoing never cuts a price to below its floor at the waiting cost that counts.
-9. A manager decides only the version that they named, and accepting commits exactly that version's
-   prices and costs.
-10. An exact price is committed to the cent or not at all, and never breaks a floor, an ending or a
-    ladder.
-11. Reworking never brings back a cost that has stopped waiting.
-12. An undo puts back all of a family's old prices, to the cent, or none of them.
-13. An undo never changes a cost.
-14. Only a manager undoes a proposal, and only once.
-15. No new repricing raises a pack's cost without naming the cost of each bundle that holds it.
-16. Neither a rejected cost nor an entry that keeps an item at its cost lifts the hold on cutting that
-    item.
-17. A manager can follow every nudge back to the rule that forced it, but for the limit on different
-    endings that README.md gives.
+8. Accepting or undoing never cuts a price to below its floor at the waiting cost that counts. Neither
+   a rejected cost nor an entry that keeps the item at its cost lifts that hold.
+9. Reworking never brings back a cost that has stopped waiting.
+10. No new repricing raises a pack's cost without naming the cost of each bundle that holds it.
 
 ## Other rules
 
-- A margin is a share of the price: (price − cost) / price.
-- A larger pack of a better grade may cost more per unit than a smaller, plainer one.
-- A bundle's parts are all in its own family, since each family is accepted on its own.
 - A nudge is measured from the rounded price, and a lift to the margin floor counts toward it. So a
   deep discount that the floor would undo blocks its family.
 - A new shop permits 49 and 99, and a nudge of 5%. On a cheap item that may be less than one step
@@ -71,35 +53,27 @@
 - A cost is committed only by accepting the proposal that it came with. One that equals the committed
   cost waits too, even if its proposal is `unchanged`, so sending it overrides an older slip.
 - A repricing is as new as the moment that it's saved. So if its family is entered by hand while it's
-  being worked out, its proposal is stale, but its costs wait, and rule 15 goes by what was entered.
+  being worked out, its proposal is stale, but its costs wait, and rule 10 goes by what was entered.
 - Costs that were sent to a release without waiting costs don't wait. Nor do those whose wait was
   ended by an entry under an earlier release.
 - Only a pending proposal goes stale. A blocked or unchanged one stays so until it's reworked,
   whatever its family does.
-- A rework that leaves out `changes` is an empty one. It takes no `costs` or `endings`, and leaves the
-  repricing's `policy` as it was submitted.
+- A rework that leaves out `changes` is an empty one. It takes no `costs` or `endings`. Its repricing
+  still shows the `policy` that it was submitted under.
 - An item that leaves a family and comes back keeps its target, unless the proposal was reworked while
   it was away.
 - A rework doesn't name a version. Of two at once, both are done, and the later starts from the
   targets that the earlier left.
 - A rework's refusals come in this order: 400, 404, `accepted`, `rejected` or `undone`, `too_old`,
   `no_match`, `ending`, and the quota below.
-- A proposal that was blocked by a release without reworking always gets `too_old`, since its targets
-  weren't kept. Its other proposals can be reworked.
-- An undo is refused if the old prices would break rule 1, 2 or 3 today. So a rise that came with a
-  higher cost can't be undone if the old price is below its floor at that cost.
 - A family has newer prices once a later proposal or an entry by hand has moved one, or added or
   removed an item, even if they've since come back to the same amounts. That goes for undoing a
   proposal that moved no price too. Undoing the later proposal clears the way again. A change to just
   costs, floors, sizes, the category or the items' order makes no price newer.
 - A release without undoing didn't record what moved a price. So if it moved some away and back again,
   they don't count as newer.
-- A waiting cost holds up an undo, since undoing a rise is a cut.
-- An undo never replaces newer prices, so a later repricing has to be undone first.
-- An undo starts and ends no cost's wait.
 - A manager may accept their own repricing or rework, and undo what anyone accepted.
-- Nobody removes an owner, not even another owner. One who leaves keeps full access, unless they hand
-  over their password to be changed.
+- An owner who leaves keeps full access, unless they hand over their password to be changed.
 - A repricing is refused whole if one of its changes or costs covers nothing, or two have one scope.
 - A family's id is part of a path, so it can't have a slash, or be `.` or `..`.
 - Prices are 1 to 1,000,000,000 cents, margins are 0 to 99.99%, and changes are −99.99% to 10,000%.
