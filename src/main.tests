@@ -216,13 +216,34 @@ fn open_shop() -> (TestClient, TestClient) {
   (mia, ned)
 }
 
-fn submit(client: TestClient, changes: Str) -> Reply {
-  client.post("/repricings", "\{\"title\":\"Spring\",\"changes\":[{changes}]}")
+// The body of a new repricing. Each argument is what goes inside that field's brackets.
+fn repricing_body(changes: Str? = none, costs: Str? = none, endings: Str? = none) -> Text {
+  var fields: Text = `"title":"Spring"`
+  if changes is some(list) { fields.add(",\"changes\":[{list}]") }
+  if costs is some(by_sku) { fields.add(",\"costs\":\{{by_sku}}") }
+  if endings is some(list) { fields.add(",\"endings\":[{list}]") }
+  "\{{fields}}"
+}
+
+fn submit(
+  client: TestClient,
+  changes: Str? = none,
+  costs: Str? = none,
+  endings: Str? = none,
+) -> Reply {
+  client.post("/repricings", repricing_body(changes, costs, endings))
 }
 
 // Returns the path of a new repricing.
-fn submitted(client: TestClient, changes: Str) -> Text {
-  "/repricings/{submit(client, changes).text_at("id")}"
+fn submitted(
+  client: TestClient,
+  changes: Str? = none,
+  costs: Str? = none,
+  endings: Str? = none,
+) -> Text {
+  reply = submit(client, changes, costs, endings)
+  expect reply.status() == 201
+  "/repricings/{reply.text_at("id")}"
 }
 
 test "a repricing shows each adjustment with its cause, and changes no price by itself" {
@@ -380,12 +401,11 @@ test "deleting a repricing withdraws what's pending, and keeps what was accepted
 test "a shop moves its prices to a new ending, and then forbids the old ones" {
   with_server(() => {
     (mia, ned) = open_shop()
-    move = `{"title":"Move","changes":[{"percent":0}],"endings":[95]}`
-    expect ned.post("/repricings", move).text_at("error") == "ending"
+    expect submit(ned, `{"percent":0}`, endings: "95").text_at("error") == "ending"
     expect mia.put("/policy", `{"endings":[49,95,99],"max_nudge":30}`).status() == 200
     earlier = submitted(ned, `{"family":"jam","percent":10}`)
 
-    path = "/repricings/{ned.post("/repricings", move).text_at("id")}"
+    path = submitted(ned, `{"percent":0}`, endings: "95")
     for id in ["coffee", "jam", "tea"] {
       expect mia.put("/policy", `{"endings":[95],"max_nudge":5}`).status() == 422
       expect accept(mia, path, id).status() == 200
@@ -401,8 +421,7 @@ test "a repricing's endings don't move an item that none of its changes covers" 
   with_server(() => {
     (mia, ned) = open_shop()
     expect mia.put("/families/salt", boxes("salt", 349, 549)).status() == 201
-    move = `{"title":"Move","changes":[{"sku":"salt-l","percent":10}],"endings":[99]}`
-    path = "/repricings/{ned.post("/repricings", move).text_at("id")}"
+    path = submitted(ned, `{"sku":"salt-l","percent":10}`, endings: "99")
     shown = accept(mia, path, "salt")
     expect prices(ned, "salt") == (349, 599)
     expect shown.int_at("items.0.adjustments.size") == 0
@@ -421,8 +440,7 @@ fn steps(proposal: Reply, item: Int = 0) -> List<Text> {
 fn rounded_to_99(client: TestClient, id: Str, price: Int, percent: Str) -> Reply {
   enter(client, id, [pack(id, price, 10)])
   change = "\{\"sku\":\"{id}\",\"percent\":{percent}}"
-  reply = client.post("/repricings", "\{\"title\":\"a\",\"endings\":[99],\"changes\":[{change}]}")
-  client.get("/repricings/{reply.text_at("id")}/families/{id}")
+  client.get("{submitted(client, change, endings: "99")}/families/{id}")
 }
 
 test "a repricing's endings don't round a cut to a rise, or a rise to a cut" {
@@ -485,11 +503,9 @@ test "a new cost is committed together with a price that covers it" {
     (mia, ned) = open_shop()
 
     // At this cost, the floor of tea-s is 4.38, which is too far from 3.99 for a nudge.
-    alone = ned.post("/repricings", `{"title":"Cost","costs":{"tea-s":350}}`)
+    alone = submit(ned, costs: `"tea-s":350`)
     expect alone.int_at("families.blocked") == 1
-    both =
-      `{"title":"Cost","costs":{"tea-s":350,"jam-s":210},"changes":[{"sku":"tea-s","margin":25}]}`
-    path = "/repricings/{ned.post("/repricings", both).text_at("id")}"
+    path = submitted(ned, `{"sku":"tea-s","margin":25}`, costs: `"tea-s":350,"jam-s":210`)
     expect ned.get("/families/tea").int_at("items.0.cost") == 200
 
     expect accept(mia, path, "tea").int_at("items.0.new_cost") == 350
@@ -498,19 +514,8 @@ test "a new cost is committed together with a price that covers it" {
     expect accept(mia, path, "jam").status() == 200
     expect prices(ned, "jam") == (999, 1499)
       and ned.get("/families/jam").int_at("items.0.cost") == 210
-    expect ned.post("/repricings", `{"title":"Cost","costs":{"tea":1}}`).text_at("error")
-      == "no_match"
+    expect submit(ned, costs: `"tea":1`).text_at("error") == "no_match"
   })
-}
-
-// These two submit a repricing of one SKU, and return its path.
-fn change_by(client: TestClient, sku: Str, percent: Int) -> Text {
-  submitted(client, "\{\"sku\":\"{sku}\",\"percent\":{percent}}")
-}
-
-fn send_cost(client: TestClient, sku: Str, cost: Int, changes: Str = "") -> Text {
-  request = "\{\"title\":\"Cost\",\"costs\":\{\"{sku}\":{cost}},\"changes\":[{changes}]}"
-  "/repricings/{client.post("/repricings", request).text_at("id")}"
 }
 
 fn status_of(client: TestClient, path: Str, family: Str) -> Text {
@@ -534,7 +539,8 @@ test "a cost that was blocked holds up a later sale, but not a rise" {
   with_server(() => {
     root = log_in("root")
     enter(root, "box", [pack("box", 999, 600)])
-    (cost, sale) = (send_cost(root, "box", 950), change_by(root, "box", -15))
+    (cost, sale) =
+      (submitted(root, costs: `"box":950`), submitted(root, `{"sku":"box","percent":-15}`))
     expect status_of(root, cost, "box") == "blocked"
     expect root.get("{sale}/families/box").int_at("items.0.new_price") == 849
     for _ in 0..2 {
@@ -545,11 +551,16 @@ test "a cost that was blocked holds up a later sale, but not a rise" {
       start([])
     }
 
-    expect accepted_price(root, change_by(root, "box", 5), "box") == 1049
-    expect_held_up(accept(root, change_by(root, "box", -15), "box"), "box", 950, cost)
-    covered = send_cost(root, "box", 950, `{"sku":"box","margin":35}`)
+    expect accepted_price(root, submitted(root, `{"sku":"box","percent":5}`), "box") == 1049
+    expect_held_up(
+      accept(root, submitted(root, `{"sku":"box","percent":-15}`), "box"),
+      "box",
+      950,
+      cost,
+    )
+    covered = submitted(root, `{"sku":"box","margin":35}`, costs: `"box":950`)
     expect accepted_price(root, covered, "box") == 1499
-    expect accepted_price(root, change_by(root, "box", -10), "box") == 1349
+    expect accepted_price(root, submitted(root, `{"sku":"box","percent":-10}`), "box") == 1349
   })
 }
 
@@ -557,14 +568,15 @@ test "a cost holds up an earlier sale too, even once it's rejected, until its re
   with_server(() => {
     root = log_in("root")
     enter(root, "tin", [pack("tin", 999, 600)])
-    (sale, cost) = (change_by(root, "tin", -15), send_cost(root, "tin", 700))
+    (sale, cost) =
+      (submitted(root, `{"sku":"tin","percent":-15}`), submitted(root, costs: `"tin":700`))
     expect status_of(root, cost, "tin") == "pending"
     expect_held_up(accept(root, sale, "tin"), "tin", 700, cost)
     expect root.post("{cost}/families/tin/reject", "").status() == 200
     expect_held_up(accept(root, sale, "tin"), "tin", 700, cost)
 
-    expect accepted_price(root, change_by(root, "tin", -5), "tin") == 949
-    deeper = change_by(root, "tin", -10)
+    expect accepted_price(root, submitted(root, `{"sku":"tin","percent":-5}`), "tin") == 949
+    deeper = submitted(root, `{"sku":"tin","percent":-10}`)
     expect_held_up(accept(root, deeper, "tin"), "tin", 700, cost)
     expect root.delete(cost).status() == 204
     expect accepted_price(root, deeper, "tin") == 849
@@ -575,8 +587,8 @@ test "the newest cost counts, and entering another by hand ends the wait for goo
   with_server(() => {
     root = log_in("root")
     enter(root, "jar", [pack("jar", 999, 600)])
-    (slip, cost) = (send_cost(root, "jar", 9500), send_cost(root, "jar", 950))
-    sale = change_by(root, "jar", -15)
+    (slip, cost) = (submitted(root, costs: `"jar":9500`), submitted(root, costs: `"jar":950`))
+    sale = submitted(root, `{"sku":"jar","percent":-15}`)
     expect_held_up(accept(root, sale, "jar"), "jar", 950, cost)
     expect root.delete(cost).status() == 204
     expect_held_up(accept(root, sale, "jar"), "jar", 9500, slip)
@@ -584,13 +596,13 @@ test "the newest cost counts, and entering another by hand ends the wait for goo
     edit_family(root, "jar", `"cost":600`, `"cost":610`)
     edit_family(root, "jar", `"cost":610`, `"cost":600`)
     edit_family(root, "jar", `"category":"all"`, `"category":"food"`)
-    expect accepted_price(root, change_by(root, "jar", -15), "jar") == 849
+    expect accepted_price(root, submitted(root, `{"sku":"jar","percent":-15}`), "jar") == 849
   })
 }
 
 // Sends a cost, rejects its proposal, and returns the repricing's path. The family is named `sku`.
 fn rejected_cost(client: TestClient, sku: Str, cost: Int) -> Text {
-  path = send_cost(client, sku, cost)
+  path = submitted(client, costs: "\"{sku}\":{cost}")
   expect client.post("{path}/families/{sku}/reject", "").status() == 200
   path
 }
@@ -599,12 +611,13 @@ test "a rejected slip doesn't override an older cost, but the committed one sent
   with_server(() => {
     root = log_in("root")
     enter(root, "tin", [pack("tin", 999, 600)])
-    (cost, sale) = (send_cost(root, "tin", 950), change_by(root, "tin", -15))
+    (cost, sale) =
+      (submitted(root, costs: `"tin":950`), submitted(root, `{"sku":"tin","percent":-15}`))
     expect status_of(root, cost, "tin") == "blocked"
     _ = rejected_cost(root, "tin", 95)
     expect_held_up(accept(root, sale, "tin"), "tin", 950, cost)
 
-    expect status_of(root, send_cost(root, "tin", 600), "tin") == "unchanged"
+    expect status_of(root, submitted(root, costs: `"tin":600`), "tin") == "unchanged"
     expect accepted_price(root, sale, "tin") == 849
   })
 }
@@ -613,8 +626,8 @@ test "a rejected cost counts if it's the highest, or the newest of the highest" 
   with_server(() => {
     root = log_in("root")
     enter(root, "urn", [pack("urn", 999, 600)])
-    expect status_of(root, send_cost(root, "urn", 620), "urn") == "pending"
-    (cost, sale) = (rejected_cost(root, "urn", 700), change_by(root, "urn", -15))
+    expect status_of(root, submitted(root, costs: `"urn":620`), "urn") == "pending"
+    (cost, sale) = (rejected_cost(root, "urn", 700), submitted(root, `{"sku":"urn","percent":-15}`))
     expect_held_up(accept(root, sale, "urn"), "urn", 700, cost)
 
     (again, _) = (rejected_cost(root, "urn", 700), rejected_cost(root, "urn", 690))
@@ -626,7 +639,7 @@ test "a rejected slip doesn't let a rise be undone at a loss either" {
   with_server(() => {
     root = log_in("root")
     enter(root, "tin", [pack("tin", 999, 600)])
-    (rise, cost) = (accepted(root, "tin", `{"percent":10}`), send_cost(root, "tin", 950))
+    (rise, cost) = (accepted(root, "tin", `{"percent":10}`), submitted(root, costs: `"tin":950`))
     _ = rejected_cost(root, "tin", 95)
     expect_held_up(undo_at(root, rise), "tin", 950, cost)
   })
@@ -636,10 +649,10 @@ test "committing a cost ends the wait of older ones for good" {
   with_server(() => {
     root = log_in("root")
     enter(root, "pot", [pack("pot", 999, 600)])
-    (_, cost) = (send_cost(root, "pot", 9500), send_cost(root, "pot", 620))
+    (_, cost) = (submitted(root, costs: `"pot":9500`), submitted(root, costs: `"pot":620`))
     expect accepted_price(root, cost, "pot") == 999
     expect root.delete(cost).status() == 204
-    expect accepted_price(root, change_by(root, "pot", -15), "pot") == 849
+    expect accepted_price(root, submitted(root, `{"sku":"pot","percent":-15}`), "pot") == 849
   })
 }
 
@@ -656,10 +669,6 @@ fn enter_cola(client: TestClient) {
   ])
 }
 
-fn submit_costs(client: TestClient, costs: Str, changes: Str = "") -> Reply {
-  client.post("/repricings", "\{\"title\":\"Cost\",\"costs\":\{{costs}},\"changes\":[{changes}]}")
-}
-
 fn expect_costs_needed(reply: Reply, skus: Str) {
   expect_refused(reply, 422, "bundle_cost")
   expect reply.json_at("skus") == skus and not reply.text_at("message").is_empty()
@@ -670,13 +679,13 @@ test "a repricing that raises a pack's cost has to send one for each bundle that
     root = log_in("root")
     enter_cola(root)
     margin = `{"sku":"dozen","margin":30}`
-    expect_costs_needed(submit_costs(root, `"can":100`, margin), `["dozen","gift"]`)
-    expect_costs_needed(submit_costs(root, `"can":100,"dozen":1200`, margin), `["gift"]`)
+    expect_costs_needed(submit(root, margin, costs: `"can":100`), `["dozen","gift"]`)
+    expect_costs_needed(submit(root, margin, costs: `"can":100,"dozen":1200`), `["gift"]`)
     expect root.get("/repricings").int_at("repricings.size") == 0
 
-    id = submit_costs(root, `"can":100,"dozen":1200,"gift":110`, margin).text_at("id")
-    expect outline(root.get("/repricings/{id}/families/cola")) == "pending v1 149 199 299 1749"
-    for costs in [`"can":60`, `"can":50`] { expect submit_costs(root, costs).status() == 201 }
+    path = submitted(root, margin, costs: `"can":100,"dozen":1200,"gift":110`)
+    expect outline(root.get("{path}/families/cola")) == "pending v1 149 199 299 1749"
+    for costs in [`"can":60`, `"can":50`] { expect submit(root, costs: costs).status() == 201 }
   })
 }
 
@@ -686,13 +695,13 @@ test "every family's bundles are named, after any other refusal, and an entry is
     enter_cola(root)
     enter(root, "tea", [pack("bag", 149, 60), item("eight", 999, 480, `"bundle":{"bag":8}`)])
     both = `"can":9000,"bag":61`
-    expect_costs_needed(submit_costs(root, both), `["dozen","eight","gift"]`)
-    expect_costs_needed(submit_costs(root, `"glass":51,"dozen":800`), `["gift"]`)
-    expect submit_costs(root, both, `{"percent":-100}`).status() == 400
-    expect_refused(submit_costs(root, both + `,"cna":1`), 422, "no_match")
-    expect_refused(submit_costs(root, both, `{"sku":"can","price":150}`), 422, "ending")
+    expect_costs_needed(submit(root, costs: both), `["dozen","eight","gift"]`)
+    expect_costs_needed(submit(root, costs: `"glass":51,"dozen":800`), `["gift"]`)
+    expect submit(root, `{"percent":-100}`, costs: both).status() == 400
+    expect_refused(submit(root, costs: both + `,"cna":1`), 422, "no_match")
+    expect_refused(submit(root, `{"sku":"can","price":150}`, costs: both), 422, "ending")
 
-    expect submit_costs(root, `"bag":61,"eight":0`).status() == 201
+    expect submit(root, costs: `"bag":61,"eight":0`).status() == 201
     edit_family(root, "cola", `"cost":60`, `"cost":100`)
   })
 }
@@ -702,11 +711,6 @@ fn expect_blocked(proposal: Reply, cause: Str, sku: Str, needed: Int, limit: Int
   expect proposal.text_at("blocked_by.cause") == cause and proposal.text_at("blocked_by.sku") == sku
   expect proposal.int_at("blocked_by.needed") == needed
   expect proposal.int_at("blocked_by.limit") == limit
-}
-
-// Submits a repricing, and returns the path of its proposal for one family.
-fn proposed(client: TestClient, family: Str, changes: Str) -> Text {
-  "{submitted(client, changes)}/families/{family}"
 }
 
 fn enter_tea(client: TestClient) {
@@ -734,11 +738,11 @@ test "an old price that's sent again is held, even if that blocks its family" {
     root = log_in("root")
     enter_tea(root)
     held = `{"sku":"small","price":1099}`
-    expect root.get(proposed(root, "tea", held)).text_at("status") == "unchanged"
+    expect root.get("{submitted(root, held)}/families/tea").text_at("status") == "unchanged"
 
-    raised = proposed(root, "tea", held + `,{"family":"tea","percent":6}`)
+    raised = "{submitted(root, held + `,{"family":"tea","percent":6}`)}/families/tea"
     expect_blocked(root.get(raised), "unit_price", "large", needed: 2149, limit: 2185)
-    both = proposed(root, "tea", held + `,{"sku":"large","price":2249}`)
+    both = "{submitted(root, held + `,{"sku":"large","price":2249}`)}/families/tea"
     expect_blocked(root.get(both), "unit_price", "large", needed: 2149, limit: 2249)
     expect_refused(root.get("{both}/suggestion"), 422, "no_repair")
   })
@@ -748,7 +752,7 @@ test "a limit that comes from the margin floor is rounded up to an ending" {
   with_server(() => {
     root = log_in("root")
     enter(root, "jam", [pack("jar", 399, 100, size: 250), pack("tub", 749, 200, size: 500)])
-    shown = root.get("{send_cost(root, "tub", 590, `{"percent":6}`)}/families/jam")
+    shown = root.get("{submitted(root, `{"percent":6}`, costs: `"tub":590`)}/families/jam")
     expect_blocked(shown, "unit_price", "tub", needed: 749, limit: 799)
   })
 }
@@ -758,8 +762,8 @@ test "an exact price needs one of the shop's endings, whatever the repricing's a
     root = log_in("root")
     enter_tea(root)
     expect_refused(submit(root, `{"sku":"small","price":1150}`), 422, "ending")
-    sent = `{"title":"a","changes":[{"sku":"small","price":1149}],"endings":[99]}`
-    shown = root.get("/repricings/{root.post("/repricings", sent).text_at("id")}/families/tea")
+    shown =
+      root.get("{submitted(root, `{"sku":"small","price":1149}`, endings: "99")}/families/tea")
     expect shown.text_at("status") == "pending" and shown.int_at("items.0.new_price") == 1149
   })
 }
@@ -782,7 +786,7 @@ test "of two packs that move together, one names the grade that forced them down
   with_server(() => {
     root = log_in("root")
     enter(root, "jam", jar_and_pound() + [fine_jar()])
-    shown = root.get(proposed(root, "jam", `{"sku":"fine","percent":-3}`))
+    shown = root.get("{submitted(root, `{"sku":"fine","percent":-3}`)}/families/jam")
     expect outline(shown) == "pending v1 1899 1899 1949"
     expect last_step(shown, 0) == `grade 1899 ["fine"]`
     expect last_step(shown, 1) == `unit_price 1899 ["jar"]`
@@ -797,7 +801,7 @@ test "a bundle of one doesn't hide the unit price that forced its part down" {
       pack("large", 2149, 0, size: 500),
       item("giftbox", 2149, 0, `"bundle":{"large":1}`),
     ])
-    shown = root.get(proposed(root, "tea", `{"percent":6}`))
+    shown = root.get("{submitted(root, `{"percent":6}`)}/families/tea")
     expect outline(shown) == "pending v1 1149 2249 2249"
     expect steps(shown, 1) == ["request 2278", "ending 2299", "unit_price 2249"]
     expect last_step(shown, 1) == `unit_price 2249 ["small"]`
@@ -811,7 +815,7 @@ test "of two packs that move together, one names the bundle that forced them up"
     root = log_in("root")
     (price, cost) = each((3849, 2880), (3799, 2840))
     enter(root, "jam", jar_and_pound() + [item("duo", price, cost, `"bundle":{"jar":1,"pound":1}`)])
-    shown = root.get(proposed(root, "jam", `{"family":"jam","percent":-3}`))
+    shown = root.get("{submitted(root, `{"family":"jam","percent":-3}`)}/families/jam")
     expect outline(shown) == "unchanged v1 1949 1949 {price}"
     expect steps(shown, 0) == ["request 1891", "ending 1899", "bundle_saving 1949"]
     expect last_step(shown, 0) == `bundle_saving 1949 ["duo"]`
@@ -829,7 +833,7 @@ test "a part that rises to make up for another names that one too, if its bundle
       item("set", 3849, 2880, `"bundle":{"jar":1,"spoon":1}`),
     ])
     set_policy(root, "49,99", "6")
-    shown = root.get(proposed(root, "jam", `{"sku":"fine","price":1899}`))
+    shown = root.get("{submitted(root, `{"sku":"fine","price":1899}`)}/families/jam")
     expect outline(shown) == "pending v1 1899 1849 2049 3849"
     expect last_step(shown, 1) == `grade 1849 ["fine"]`
     expect last_step(shown, 2) == `bundle_saving 2049 ["set","jar"]`
@@ -885,7 +889,7 @@ fn expect_no_rework(client: TestClient, path: Str, status: Int, code: Str) {
 // Enters a family that 6% more blocks, and returns the path of that proposal.
 fn blocked_tea(client: TestClient) -> Text {
   enter(client, "tea", [pack("small", 399, 100, size: 250), pack("large", 749, 200, size: 500)])
-  proposed(client, "tea", `{"percent":6}`)
+  "{submitted(client, `{"percent":6}`)}/families/tea"
 }
 
 test "each rework keeps the targets that it doesn't replace, and starts from the committed prices" {
@@ -915,7 +919,7 @@ test "a manager can't decide a version that has been replaced, and nobody rework
   with_server(() => {
     (mia, ned) = (hire("mia", "manager"), hire("ned", "merchandiser"))
     enter(mia, "jar", [pack("jar", 999, 600)])
-    path = proposed(ned, "jar", `{"percent":10}`)
+    path = "{submitted(ned, `{"percent":10}`)}/families/jar"
     expect outline(mia.get(path)) == "pending v1 1099"
     expect outline(rework(ned, path, `{"sku":"jar","price":849}`)) == "pending v2 849"
     for _ in 0..2 {
@@ -935,7 +939,7 @@ test "a manager can't decide a version that has been replaced, and nobody rework
     expect amounts_in(ned.get("/families/jar")) == [(849, 600)]
     expect_no_rework(ned, path, 409, "accepted")
 
-    other = proposed(ned, "jar", `{"percent":10}`)
+    other = "{submitted(ned, `{"percent":10}`)}/families/jar"
     expect decide(mia, other, "reject", 1).status() == 200
     expect_no_rework(ned, other, 409, "rejected")
   })
@@ -946,11 +950,9 @@ test "a rework starts from a family that was entered again, and is refused for o
     root = log_in("root")
     enter(root, "jar", [pack("jar", 999, 600)])
     enter(root, "tin", [pack("tin", 999, 600)])
-    path = "{send_cost(root, "jar", 700, `{"family":"jar","percent":10}`)}/families/jar"
+    path = "{submitted(root, `{"family":"jar","percent":10}`, costs: `"jar":700`)}/families/jar"
     lid = item("lid", 199, 50, `"pack":{"size":1,"product":"lid"}`)
-    again = root.get("/families/jar").body
-      .replace(`"id":"jar",`, "")
-      .replace(`"price":999`, `"price":1499`)
+    again = entry_of(root, "jar").replace(`"price":999`, `"price":1499`)
     expect root.put("/families/jar", again.replace("}]", "},{lid}]")).status() == 200
 
     shown = rework(root, path)
@@ -980,10 +982,13 @@ test "a rework doesn't bring back a cost that a newer one has replaced" {
   with_server(() => {
     root = log_in("root")
     enter(root, "pair", [pack("a", 999, 600), pack("b", 999, 600)])
-    both = `{"title":"A","changes":[{"family":"pair","percent":10}],"costs":{"a":700,"b":700}}`
-    path = "/repricings/{root.post("/repricings", both).text_at("id")}/families/pair"
-    expect accepted_price(root, send_cost(root, "a", 650, `{"sku":"a","percent":5}`), "pair")
-      == 1049
+    path =
+      "{submitted(root, `{"family":"pair","percent":10}`, costs: `"a":700,"b":700`)}/families/pair"
+    expect accepted_price(
+      root,
+      submitted(root, `{"sku":"a","percent":5}`, costs: `"a":650`),
+      "pair",
+    ) == 1049
     expect root.get(path).text_at("status") == "stale"
 
     shown = rework(root, path)
@@ -1000,7 +1005,8 @@ test "a rework keeps a cost that waits, and doesn't make it newer than a later o
   with_server(() => {
     root = log_in("root")
     enter(root, "tin", [pack("tin", 999, 600)])
-    (path, later) = ("{send_cost(root, "tin", 620)}/families/tin", send_cost(root, "tin", 950))
+    (path, later) =
+      ("{submitted(root, costs: `"tin":620`)}/families/tin", submitted(root, costs: `"tin":950`))
     shown = rework(root, path, `{"percent":-15}`)
     expect outline(shown) == "pending v2 849" and shown.int_at("items.0.new_cost") == 620
     expect_refused(decide(root, path, "accept", 1), 409, "wrong_version")
@@ -1034,7 +1040,7 @@ test "a rework rounds to its repricing's endings, and is refused while one of th
   with_server(() => {
     root = log_in("root")
     enter(root, "jar", [pack("jar", 999, 600)])
-    path = proposed(root, "jar", `{"percent":8}`)
+    path = "{submitted(root, `{"percent":8}`)}/families/jar"
     set_policy(root, "49,79,99", "5")
     expect outline(rework(root, path)) == "pending v2 1099"
     set_policy(root, "99", "5")
@@ -1061,7 +1067,10 @@ test "a blocked cost is settled by reworking its proposal with the suggested pri
   with_server(() => {
     root = log_in("root")
     enter(root, "box", [pack("box", 999, 600)])
-    (cost, sale) = (send_cost(root, "box", 950), proposed(root, "box", `{"sku":"box","price":749}`))
+    (cost, sale) = (
+      submitted(root, costs: `"box":950`),
+      "{submitted(root, `{"sku":"box","price":749}`)}/families/box",
+    )
     expect status_of(root, cost, "box") == "blocked"
     expect_blocked(root.get(sale), "margin_floor", "box", needed: 849, limit: 749)
     expect outline(rework(root, sale, `{"sku":"box","price":849}`)) == "pending v2 849"
@@ -1080,7 +1089,7 @@ test "a cost that no nudge would cover has no suggestion, and its rework is bloc
   with_server(() => {
     root = log_in("root")
     enter(root, "pot", [pack("pot", 999, 600)])
-    path = "{send_cost(root, "pot", 9500)}/families/pot"
+    path = "{submitted(root, costs: `"pot":9500`)}/families/pot"
     expect_refused(root.get("{path}/suggestion"), 422, "no_repair")
     expect outline(rework(root, path)) == "blocked v2"
   })
@@ -1090,7 +1099,7 @@ fn undo_at(client: TestClient, path: Str) -> Reply { client.post("{path}/undo", 
 
 // Submits a repricing and accepts its proposal for one family. Returns that proposal's path.
 fn accepted(client: TestClient, family: Str, changes: Str) -> Text {
-  path = proposed(client, family, changes)
+  path = "{submitted(client, changes)}/families/{family}"
   expect decide(client, path, "accept", 1).status() == 200
   path
 }
@@ -1146,7 +1155,7 @@ test "an undo leaves its family's pending proposals stale" {
     root = log_in("root")
     enter(root, "jar", [pack("jar", 999, 600)])
     sale = accepted(root, "jar", `{"percent":-15}`)
-    rise = proposed(root, "jar", `{"percent":10}`)
+    rise = "{submitted(root, `{"percent":10}`)}/families/jar"
     expect amounts_of(root, "jar") == [(849, 600)] and outline(root.get(rise)) == "pending v1 949"
 
     expect undo_at(root, sale).status() == 200 and amounts_of(root, "jar") == [(999, 600)]
@@ -1161,8 +1170,7 @@ test "an undo keeps the new costs, and gives just its own family a new revision"
   with_server(() => {
     root = log_in("root")
     for id in ["tin", "pot"] { enter(root, id, [pack(id, 999, 600)]) }
-    both = `{"title":"a","changes":[{"sku":"tin","percent":10}],"costs":{"tin":620,"pot":620}}`
-    path = "/repricings/{root.post("/repricings", both).text_at("id")}"
+    path = submitted(root, `{"sku":"tin","percent":10}`, costs: `"tin":620,"pot":620`)
     expect accepted_price(root, path, "tin") == 1099 and accepted_price(root, path, "pot") == 999
 
     (tin, pot) = (revision_of(root, "tin"), revision_of(root, "pot"))
@@ -1180,7 +1188,7 @@ test "an undo names the version that was accepted" {
   with_server(() => {
     root = log_in("root")
     enter(root, "box", [pack("box", 999, 600)])
-    path = proposed(root, "box", `{"percent":10}`)
+    path = "{submitted(root, `{"percent":10}`)}/families/box"
     expect outline(rework(root, path, `{"sku":"box","price":1199}`)) == "pending v2 1199"
     expect_refused(undo_at(root, path), 409, "wrong_version")
     expect decide(root, path, "accept", 2).status() == 200
@@ -1197,10 +1205,19 @@ test "only an accepted proposal is undone" {
   with_server(() => {
     root = log_in("root")
     enter(root, "mug", [pack("mug", 999, 600)])
-    (before, path) = (root.get("/families/mug").body, proposed(root, "mug", `{"percent":10}`))
+    (before, path) =
+      (root.get("/families/mug").body, "{submitted(root, `{"percent":10}`)}/families/mug")
     expect_refused(undo_at(root, path), 409, "pending")
-    expect_refused(undo_at(root, proposed(root, "mug", `{"percent":0}`)), 409, "unchanged")
-    expect_refused(undo_at(root, proposed(root, "mug", `{"percent":-50}`)), 409, "blocked")
+    expect_refused(
+      undo_at(root, "{submitted(root, `{"percent":0}`)}/families/mug"),
+      409,
+      "unchanged",
+    )
+    expect_refused(
+      undo_at(root, "{submitted(root, `{"percent":-50}`)}/families/mug"),
+      409,
+      "blocked",
+    )
     expect decide(root, path, "reject", 1).status() == 200
     expect_refused(undo_at(root, path), 409, "rejected")
     expect undo_at(root, "/repricings/other/families/mug").status() == 404
@@ -1218,9 +1235,14 @@ fn refused_undo(client: TestClient, path: Str, status: Int, code: Str) -> Reply 
   reply
 }
 
+// The body that would enter a family again as it stands. That's what's shown, without its id.
+fn entry_of(client: TestClient, id: Str) -> Text {
+  client.get("/families/{id}").body.replace("\"id\":\"{id}\",", "")
+}
+
 // Enters a family by hand as it stands, but with `from` replaced in its JSON.
 fn edit_family(client: TestClient, id: Str, from: Str, to: Str) {
-  body = client.get("/families/{id}").body.replace("\"id\":\"{id}\",", "")
+  body = entry_of(client, id)
   expect body.contains(from)
   expect client.put("/families/{id}", body.replace(from, to)).status() == 200
 }
@@ -1230,17 +1252,16 @@ test "entering a family ends the wait only for items whose cost it changes, adds
     root = log_in("root")
     lid = item("lid", 999, 600, `"pack":{"size":1,"product":"lid"}`)
     enter(root, "set", [pack("box", 999, 600), lid])
-    cost = "/repricings/{submit_costs(root, `"box":950,"lid":950`).text_at("id")}"
+    cost = submitted(root, costs: `"box":950,"lid":950`)
     expect status_of(root, cost, "set") == "blocked"
 
     shown = root.get("/families/set")
     (box, old_lid) = (shown.json_at("items.0"), shown.json_at("items.1"))
-    again = shown.body
-      .replace(`"id":"set",`, "")
+    again = entry_of(root, "set")
       .replace(`"category":"all"`, `"category":"storage"`)
       .replace(old_lid, lid.replace("600", "610"))
     expect root.put("/families/set", again).status() == 200
-    sale = change_by(root, "box", -15)
+    sale = submitted(root, `{"sku":"box","percent":-15}`)
     for _ in 0..2 {
       expect_held_up(accept(root, sale, "set"), "box", 950, cost)
       kill()
@@ -1248,12 +1269,12 @@ test "entering a family ends the wait only for items whose cost it changes, adds
     }
 
     expect_blocked(rework(root, "{cost}/families/set"), "margin_floor", "box", 1299, 1048)
-    expect accept(root, change_by(root, "lid", -15), "set").status() == 200
+    expect accept(root, submitted(root, `{"sku":"lid","percent":-15}`), "set").status() == 200
     expect amounts_of(root, "set") == [(999, 600), (849, 610)]
 
     edit_family(root, "set", "{box},", "")
     edit_family(root, "set", `"items":[`, "\"items\":[{box},")
-    expect accepted_price(root, change_by(root, "box", -15), "set") == 849
+    expect accepted_price(root, submitted(root, `{"sku":"box","percent":-15}`), "set") == 849
   })
 }
 
@@ -1261,15 +1282,15 @@ test "a waiting cost doesn't hold up an entry, and deleting the family ends its 
   with_server(() => {
     root = log_in("root")
     enter(root, "cup", [pack("cup", 999, 500)])
-    cost = send_cost(root, "cup", 950)
+    cost = submitted(root, costs: `"cup":950`)
     edit_family(root, "cup", `"price":999`, `"price":849`)
-    sale = change_by(root, "cup", -5)
+    sale = submitted(root, `{"sku":"cup","percent":-5}`)
     expect outline(root.get("{sale}/families/cup")) == "pending v1 799"
     expect_held_up(accept(root, sale, "cup"), "cup", 950, cost)
 
     expect root.delete("/families/cup").status() == 204
     enter(root, "cup", [pack("cup", 849, 500)])
-    expect accepted_price(root, change_by(root, "cup", -5), "cup") == 799
+    expect accepted_price(root, submitted(root, `{"sku":"cup","percent":-5}`), "cup") == 799
   })
 }
 
@@ -1277,11 +1298,11 @@ test "no price is put back if one would be below its floor at the cost that it h
   with_server(() => {
     root = log_in("root")
     enter_tea(root)
-    path = send_cost(root, "large", 1612, `{"percent":6}`)
+    path = submitted(root, `{"percent":6}`, costs: `"large":1612`)
     expect accepted_price(root, path, "tea") == 1149
     expect refused_undo(root, "{path}/families/tea", 422, "margin_floor").text_at("sku") == "large"
 
-    expect accepted_price(root, send_cost(root, "large", 1611), "tea") == 1149
+    expect accepted_price(root, submitted(root, costs: `"large":1611`), "tea") == 1149
     expect undo_at(root, "{path}/families/tea").status() == 200
     expect amounts_of(root, "tea") == [(1099, 600), (2149, 1611)]
   })
@@ -1342,14 +1363,19 @@ test "a waiting cost holds up the undo of a rise, but not that of a sale" {
   with_server(() => {
     root = log_in("root")
     enter(root, "box", [pack("box", 999, 600)])
-    (rise, cost) = (accepted(root, "box", `{"percent":10}`), send_cost(root, "box", 950))
+    (rise, cost) = (accepted(root, "box", `{"percent":10}`), submitted(root, costs: `"box":950`))
     expect_held_up(refused_undo(root, rise, 409, "waiting_cost"), "box", 950, cost)
     expect root.delete(cost).status() == 204
     expect undo_at(root, rise).status() == 200
 
-    (sale, later) = (accepted(root, "box", `{"percent":-15}`), send_cost(root, "box", 950))
+    (sale, later) = (accepted(root, "box", `{"percent":-15}`), submitted(root, costs: `"box":950`))
     expect undo_at(root, sale).status() == 200 and amounts_of(root, "box") == [(999, 600)]
-    expect_held_up(accept(root, change_by(root, "box", -15), "box"), "box", 950, later)
+    expect_held_up(
+      accept(root, submitted(root, `{"sku":"box","percent":-15}`), "box"),
+      "box",
+      950,
+      later,
+    )
   })
 }
 
@@ -1357,11 +1383,12 @@ test "an undo doesn't bring back a cost that its proposal overtook" {
   with_server(() => {
     root = log_in("root")
     enter(root, "pot", [pack("pot", 999, 600)])
-    (_, path) = (send_cost(root, "pot", 9500), send_cost(root, "pot", 620, `{"percent":10}`))
+    (_, path) =
+      (submitted(root, costs: `"pot":9500`), submitted(root, `{"percent":10}`, costs: `"pot":620`))
     expect accepted_price(root, path, "pot") == 1099
     expect undo_at(root, "{path}/families/pot").status() == 200
     expect root.delete(path).status() == 204
-    expect accepted_price(root, change_by(root, "pot", -15), "pot") == 849
+    expect accepted_price(root, submitted(root, `{"sku":"pot","percent":-15}`), "pot") == 849
   })
 }
 
@@ -1393,7 +1420,7 @@ test "newer prices that have come back to the same amounts aren't overwritten ei
 // Enters a family of one item, and accepts just a new cost for it. Returns that proposal's path.
 fn accepted_cost(client: TestClient, id: Str) -> Text {
   enter(client, id, [pack(id, 999, 600)])
-  path = send_cost(client, id, 620)
+  path = submitted(client, costs: "\"{id}\":620")
   expect accepted_price(client, path, id) == 999
   "{path}/families/{id}"
 }
@@ -1405,7 +1432,7 @@ test "a proposal that moved no price isn't undone until later repricings have be
     (rise, cut) = (accepted(root, "pot", `{"percent":10}`), accepted(root, "pot", `{"percent":-9}`))
     expect outline(root.get(rise)) == "accepted v1 1099"
     expect outline(root.get(cut)) == "accepted v1 999"
-    pending = proposed(root, "pot", `{"percent":10}`)
+    pending = "{submitted(root, `{"percent":10}`)}/families/pot"
     _ = refused_undo(root, cost, 409, "stale")
     expect root.get(pending).text_at("status") == "pending"
 
@@ -1542,11 +1569,8 @@ fn ShopModel.delete_repricing(edit self, client: TestClient, at: Size) {
 
 // Reprices the whole catalog, and sends `costs` for the items of the family `id`, by position.
 fn ShopModel.submit(edit self, client: TestClient, id: Str, percent: Int, costs: Map<Size, Int>) {
-  by_sku = json.encode(Map.of_pairs(costs.map((at, cost) => (sku_at(id, at), cost))))
-  request = """
-    \{"title":"Spring","costs":{by_sku},"changes":[\{"percent":{percent}}]}
-    """
-  reply = client.post("/repricings", request)
+  by_sku = costs.map((at, cost) => cost_of(id, at, cost)).join(",")
+  reply = submit(client, "\{\"percent\":{percent}}", costs: by_sku)
   expect reply.status() == if @shelves.has(id) { 201 } else { 422 }
   if not @shelves.has(id) { return }
 
@@ -1570,6 +1594,8 @@ fn ShopModel.submit(edit self, client: TestClient, id: Str, percent: Int, costs:
   }
 }
 
+fn cost_of(id: Str, at: Size, cost: Int) -> Text { "\"{sku_at(id, at)}\":{cost}" }
+
 fn change_of(id: Str, at: Size, target: Str) -> Text { "\{\"sku\":\"{sku_at(id, at)}\",{target}}" }
 
 // Sends new targets for some items, by position. Returns what came of it.
@@ -1591,11 +1617,11 @@ fn ShopModel.rework(edit self, client: TestClient, at: Size, targets: Map<Size, 
   // It has to match a new repricing that has its latest targets, and its costs that still wait.
   for item, target in targets { offer.targets[item] = target }
   costs = @waiting.filter(sent => sent.path == offer.path and sent.id == offer.id)
-  by_sku = json.encode(Map.of(costs, sent => (sku_at(sent.id, sent.at), sent.cost)))
+  by_sku = costs.map(sent => cost_of(sent.id, sent.at, sent.cost)).join(",")
   all = List.filled_by(2, item => change_of(offer.id, item, offer.targets[item])).join(",")
-  twin = client.post("/repricings", "\{\"title\":\"a\",\"costs\":{by_sku},\"changes\":[{all}]}")
-  expected = client.get("/repricings/{twin.text_at("id")}/families/{offer.id}")
-  expect client.delete("/repricings/{twin.text_at("id")}").status() == 204
+  twin = submitted(client, all, costs: by_sku)
+  expected = client.get("{twin}/families/{offer.id}")
+  expect client.delete(twin).status() == 204
 
   status = expected.text_at("status")
   plan = if status == "blocked" { "blocked_by" } else { "items" }
@@ -1943,17 +1969,22 @@ test "when managers race to change one family, exactly one of them does" {
 test "a sale that races with a cost is accepted before it, or held up by it" {
   with_server(() => {
     (mia, ned) = open_shop()
-    sale = change_by(ned, "jam-s", -15)
+    sale = submitted(ned, `{"sku":"jam-s","percent":-15}`)
     replies = simulate(only: [], () => tasks.map_index(2, i => match i {
       0 => accept(mia, sale, "jam")
-      else => ned.post("/repricings", `{"title":"Cost","costs":{"jam-s":950}}`)
+      else => submit(ned, costs: `"jam-s":950`)
     }))
 
     // Whichever came first, the cost now waits.
     cost = "/repricings/{replies[1].text_at("id")}"
     if replies[0].status() != 200 { expect_held_up(replies[0], "jam-s", 950, cost) }
     expect prices(ned, "jam").0 == if replies[0].status() == 200 { 849 } else { 999 }
-    expect_held_up(accept(mia, change_by(ned, "jam-s", -6), "jam"), "jam-s", 950, cost)
+    expect_held_up(
+      accept(mia, submitted(ned, `{"sku":"jam-s","percent":-6}`), "jam"),
+      "jam-s",
+      950,
+      cost,
+    )
   })
 }
 
@@ -1961,11 +1992,9 @@ test "a pack's higher cost that races with a new bundle of it is saved before th
   with_server(() => {
     root = log_in("root")
     enter(root, "cola", [pack("can", 149, 60)])
-    with_six = root.get("/families/cola").body
-      .replace(`"id":"cola",`, "")
-      .replace("}]", "},{cans("six", 6, 599, 360)}]")
+    with_six = entry_of(root, "cola").replace("}]", "},{cans("six", 6, 599, 360)}]")
     replies = simulate(only: [], () => tasks.map_index(2, i => match i {
-      0 => submit_costs(root, `"can":100`)
+      0 => submit(root, costs: `"can":100`)
       else => root.put("/families/cola", with_six)
     }))
 
@@ -1980,7 +2009,7 @@ test "a pack's higher cost that races with a new bundle of it is saved before th
 test "when reworks race with accepting, only the version that the manager read is committed" {
   with_server(() => {
     (mia, ned) = open_shop()
-    path = proposed(ned, "jam", `{"percent":25}`)
+    path = "{submitted(ned, `{"percent":25}`)}/families/jam"
     statuses = simulate(only: [], () => tasks.map_index(3, i => match i {
       0 => decide(mia, path, "accept", 1).status()
       1 => rework(ned, path, `{"sku":"jam-s","price":1099}`).status()
@@ -1999,7 +2028,8 @@ test "when reworks race with accepting, only the version that the manager read i
 test "a rework that races with a newer cost never commits its own over that" {
   with_server(() => {
     (mia, ned) = open_shop()
-    (path, newer) = ("{send_cost(ned, "jam-s", 300)}/families/jam", send_cost(ned, "jam-s", 250))
+    (path, newer) =
+      ("{submitted(ned, costs: `"jam-s":300`)}/families/jam", submitted(ned, costs: `"jam-s":250`))
     simulate(only: [], () => _ = tasks.map_index(2, i => {
       reply = if i == 0 { accept(mia, newer, "jam") } else { rework(ned, path, `{"percent":10}`) }
       expect reply.status() == 200
@@ -2037,8 +2067,7 @@ test "an ending isn't forbidden just as a price that has it is accepted" {
   with_server(() => {
     (mia, ned) = open_shop()
     expect mia.put("/policy", `{"endings":[49,95,99],"max_nudge":7}`).status() == 200
-    move = `{"title":"Move","changes":[{"family":"jam","percent":0}],"endings":[95]}`
-    path = "/repricings/{ned.post("/repricings", move).text_at("id")}"
+    path = submitted(ned, `{"family":"jam","percent":0}`, endings: "95")
     statuses = simulate(only: [], () => tasks.map_index(2, i => match i {
       0 => accept(mia, path, "jam").status()
       else => mia.put("/policy", `{"endings":[49,99],"max_nudge":7}`).status()
@@ -2141,13 +2170,13 @@ test "each kind of write to the shop gets its first reply again, whatever has ch
     }
 
     ids = [
-      `"changes":[{"percent":10}]`,
-      `"changes":[{"percent":10}],"endings":[95]`,
-      `"changes":[{"category":"jam","percent":10}]`,
-      `"changes":[{"family":"jam","percent":10}]`,
-      `"changes":[{"sku":"jam-s","percent":10}]`,
-      `"costs":{"jam-s":210}`,
-    ].map(asked => mia.write("POST", "/repricings", "\{\"title\":\"a\",{asked}}").text_at("id"))
+      repricing_body(`{"percent":10}`),
+      repricing_body(`{"percent":10}`, endings: "95"),
+      repricing_body(`{"category":"jam","percent":10}`),
+      repricing_body(`{"family":"jam","percent":10}`),
+      repricing_body(`{"sku":"jam-s","percent":10}`),
+      repricing_body(costs: `"jam-s":210`),
+    ].map(body => mia.write("POST", "/repricings", body).text_at("id"))
 
     _ = mia.write("POST", "/repricings/{ids[0]}/families/tea/accept")
     _ = mia.write("POST", "/repricings/{ids[0]}/families/tea/undo")
