@@ -216,6 +216,18 @@ fn open_shop() -> (TestClient, TestClient) {
   (mia, ned)
 }
 
+// These name a repricing, and its proposal for one family.
+data RepricingRef { id: Text }
+data ProposalRef { repricing: RepricingRef, family: Text }
+
+fn RepricingRef.path(self) -> Text { "/repricings/{@id}" }
+
+fn RepricingRef.proposal(self, family: Str) -> ProposalRef {
+  ProposalRef { repricing: self, family }
+}
+
+fn ProposalRef.path(self) -> Text { "{@repricing.path()}/families/{@family}" }
+
 // The body of a new repricing. Each argument is what goes inside that field's brackets.
 fn repricing_body(changes: Str? = none, costs: Str? = none, endings: Str? = none) -> Text {
   var fields: Text = `"title":"Spring"`
@@ -234,26 +246,59 @@ fn submit(
   client.post("/repricings", repricing_body(changes, costs, endings))
 }
 
-// Returns the path of a new repricing.
 fn submitted(
   client: TestClient,
   changes: Str? = none,
   costs: Str? = none,
   endings: Str? = none,
-) -> Text {
+) -> RepricingRef {
   reply = submit(client, changes, costs, endings)
   expect reply.status() == 201
-  "/repricings/{reply.text_at("id")}"
+  RepricingRef { id: reply.text_at("id") }
+}
+
+fn show(client: TestClient, proposal: ProposalRef) -> Reply { client.get(proposal.path()) }
+
+fn status_of(client: TestClient, proposal: ProposalRef) -> Text {
+  show(client, proposal).text_at("status")
+}
+
+// Accepts, rejects or undoes a proposal. Without a `version`, the request names none.
+fn decide(client: TestClient, proposal: ProposalRef, verb: Str, version: Int? = none) -> Reply {
+  query = if version is some(number) { "?version={number}" } else { "" }
+  client.post("{proposal.path()}/{verb}{query}", "")
+}
+
+fn accept(client: TestClient, proposal: ProposalRef, version: Int? = none) -> Reply {
+  decide(client, proposal, "accept", version)
+}
+
+fn reject(client: TestClient, proposal: ProposalRef, version: Int? = none) -> Reply {
+  decide(client, proposal, "reject", version)
+}
+
+fn undo(client: TestClient, proposal: ProposalRef, version: Int? = none) -> Reply {
+  decide(client, proposal, "undo", version)
+}
+
+fn suggest(client: TestClient, proposal: ProposalRef) -> Reply {
+  client.get("{proposal.path()}/suggestion")
+}
+
+// Accepts a proposal, and returns the price that its family's first item then has.
+fn accepted_price(client: TestClient, proposal: ProposalRef) -> Int {
+  expect accept(client, proposal).status() == 200
+  client.get("/families/{proposal.family}").int_at("items.0.price")
 }
 
 test "a repricing shows each adjustment with its cause, and changes no price by itself" {
   with_server(() => {
     (mia, ned) = open_shop()
-    path = submitted(ned, `{"percent":6}`)
-    expect mia.get(path).text_at("submitted.by") == "ned"
-    expect mia.get(path).int_at("families.pending") == 1
+    repricing = submitted(ned, `{"percent":6}`)
+    expect mia.get(repricing.path()).text_at("submitted.by") == "ned"
+    expect mia.get(repricing.path()).int_at("families.pending") == 1
 
-    large = mia.get("{path}/families/tea").json_at("items.1")
+    large = show(mia, repricing.proposal("tea")).json_at("items.1")
     expect large.starts_with(
       `{"sku":"tea-l","percent":6.00,"old_cost":400,"new_cost":400,"old_price":749,"new_price":749,`
     )
@@ -261,7 +306,7 @@ test "a repricing shows each adjustment with its cause, and changes no price by 
     expect large.contains(`{"cause":"ending","from":794,"to":799,`)
     expect large.contains(`{"cause":"unit_price","from":799,"to":749,"related":["tea-s"],`)
 
-    blocked = mia.get("{path}/families?status=blocked")
+    blocked = mia.get("{repricing.path()}/families?status=blocked")
     expect blocked.int_at("families.size") == 1 and blocked.text_at("families.0.family") == "coffee"
     expect blocked.json_at("families.0.blocked_by").starts_with(
       `{"cause":"unit_price","sku":"coffee-l","related":["coffee-s"],"needed":649,"limit":651,`
@@ -274,7 +319,7 @@ test "a blocked family is told of a price that it could have" {
   with_server(() => {
     root = log_in("root")
     enter(root, "tea", [pack("small", 399, 100, size: 250), pack("large", 749, 200, size: 500)])
-    expect root.get("{submitted(root, `{"percent":6}`)}/families/tea")
+    expect show(root, submitted(root, `{"percent":6}`).proposal("tea"))
       .contains(`{"cause":"unit_price","sku":"large","related":["small"],"needed":749,"limit":760,`)
   })
 }
@@ -283,10 +328,10 @@ test "repricings are listed from the newest, and lists come in pages" {
   with_server(() => {
     (_, ned) = open_shop()
     _ = submit(ned, `{"family":"jam","margin":80}`)
-    path = submitted(ned, `{"percent":20}`)
-    expect path.ends_with(ned.get("/repricings").text_at("repricings.0.id"))
-    next = ned.get("{path}/families?limit=2").text_at("next")
-    expect ned.get("{path}/families?from={next}").text_at("families.0.family") == "tea"
+    repricing = submitted(ned, `{"percent":20}`)
+    expect ned.get("/repricings").text_at("repricings.0.id") == repricing.id
+    next = ned.get("{repricing.path()}/families?limit=2").text_at("next")
+    expect ned.get("{repricing.path()}/families?from={next}").text_at("families.0.family") == "tea"
     expect ned.get("/repricings/other/families").status() == 404
   })
 }
@@ -321,25 +366,21 @@ test "a change that's unclear or covers nothing is refused" {
   })
 }
 
-fn accept(client: TestClient, path: Str, family: Str) -> Reply {
-  client.post("{path}/families/{family}/accept", "")
-}
-
 test "a manager accepts one family at a time, and a blocked one keeps its prices" {
   with_server(() => {
     (mia, ned) = open_shop()
-    path = submitted(ned, `{"percent":6},{"family":"tea","percent":25}`)
-    expect accept(ned, path, "jam").status() == 403
-    expect accept(mia, path, "jam").text_at("reviewed.by") == "mia"
+    repricing = submitted(ned, `{"percent":6},{"family":"tea","percent":25}`)
+    expect accept(ned, repricing.proposal("jam")).status() == 403
+    expect accept(mia, repricing.proposal("jam")).text_at("reviewed.by") == "mia"
     expect prices(ned, "jam") == (1049, 1599) and prices(ned, "tea") == (399, 749)
-    expect accept(mia, path, "jam").text_at("error") == "accepted"
-    expect accept(mia, path, "coffee").text_at("error") == "blocked"
-    expect accept(mia, path, "cocoa").status() == 404
+    expect accept(mia, repricing.proposal("jam")).text_at("error") == "accepted"
+    expect accept(mia, repricing.proposal("coffee")).text_at("error") == "blocked"
+    expect accept(mia, repricing.proposal("cocoa")).status() == 404
 
-    expect ned.post("{path}/families/tea/reject", "").status() == 403
-    expect mia.post("{path}/families/tea/reject", "").text_at("status") == "rejected"
-    expect mia.post("{path}/families/jam/reject", "").text_at("error") == "accepted"
-    expect accept(mia, path, "tea").text_at("error") == "rejected"
+    expect reject(ned, repricing.proposal("tea")).status() == 403
+    expect reject(mia, repricing.proposal("tea")).text_at("status") == "rejected"
+    expect reject(mia, repricing.proposal("jam")).text_at("error") == "accepted"
+    expect accept(mia, repricing.proposal("tea")).text_at("error") == "rejected"
     expect prices(ned, "coffee") == (349, 649) and prices(ned, "tea") == (399, 749)
   })
 }
@@ -349,10 +390,11 @@ test "six percent doesn't leave a large plain box a worse deal than two small fi
     (mia, ned) = open_shop()
     graded = boxes("cocoa", 399, 749).replace(`"size":250`, `"size":250,"grade":1`)
     expect mia.put("/families/cocoa", graded).status() == 201
-    _ = accept(mia, submitted(ned, `{"family":"cocoa","percent":6}`), "cocoa")
+    _ = accept(mia, submitted(ned, `{"family":"cocoa","percent":6}`).proposal("cocoa"))
     expect prices(ned, "cocoa") == (399, 749)
 
-    expect accept(mia, submitted(ned, `{"family":"cocoa","percent":25}`), "cocoa").status() == 200
+    steeper = submitted(ned, `{"family":"cocoa","percent":25}`).proposal("cocoa")
+    expect accept(mia, steeper).status() == 200
     expect prices(ned, "cocoa") == (499, 949)
     by_hand = graded.replace("cocoa", "chai").replace("749", "799")
     expect mia.put("/families/chai", by_hand).text_at("error") == "unit_price"
@@ -363,25 +405,27 @@ test "a proposal is stale once its family is repriced, edited or deleted" {
   with_server(() => {
     (mia, ned) = open_shop()
     (first, second) = (submitted(ned, `{"percent":25}`), submitted(ned, `{"percent":30}`))
-    expect accept(mia, second, "jam").status() == 200
-    revision = mia.get("/families/tea").text_at("revision")
+    expect accept(mia, second.proposal("jam")).status() == 200
+    revision = revision_of(mia, "tea")
     expect mia.put("/families/tea", boxes("tea", 449, 749, revision: revision)).status() == 200
     expect mia.delete("/families/coffee").status() == 204
-    expect mia.get(first).int_at("families.stale") == 3
+    expect mia.get(first.path()).int_at("families.stale") == 3
 
     expect mia.put("/families/coffee", boxes("coffee", 349, 649)).status() == 201
-    for id in ["coffee", "jam", "tea"] { expect accept(mia, first, id).text_at("error") == "stale" }
+    for id in ["coffee", "jam", "tea"] {
+      expect accept(mia, first.proposal(id)).text_at("error") == "stale"
+    }
   })
 }
 
 test "a proposal is refused while the policy has become too strict for it" {
   with_server(() => {
     (mia, ned) = open_shop()
-    path = submitted(ned, `{"sku":"jam-l","percent":36}`)
+    proposal = submitted(ned, `{"sku":"jam-l","percent":36}`).proposal("jam")
     expect mia.put("/policy", `{"endings":[49,99],"max_nudge":1}`).status() == 200
-    expect accept(mia, path, "jam").text_at("error") == "nudge_limit"
+    expect accept(mia, proposal).text_at("error") == "nudge_limit"
     expect mia.put("/policy", `{"endings":[49,99],"max_nudge":5}`).status() == 200
-    expect accept(mia, path, "jam").status() == 200
+    expect accept(mia, proposal).status() == 200
     expect prices(ned, "jam") == (999, 1949)
   })
 }
@@ -389,11 +433,11 @@ test "a proposal is refused while the policy has become too strict for it" {
 test "deleting a repricing withdraws what's pending, and keeps what was accepted" {
   with_server(() => {
     (mia, ned) = open_shop()
-    path = submitted(ned, `{"percent":25}`)
-    expect accept(mia, path, "jam").status() == 200
-    expect ned.delete(path).status() == 403
-    expect mia.delete(path).status() == 204
-    expect accept(mia, path, "tea").status() == 404
+    repricing = submitted(ned, `{"percent":25}`)
+    expect accept(mia, repricing.proposal("jam")).status() == 200
+    expect ned.delete(repricing.path()).status() == 403
+    expect mia.delete(repricing.path()).status() == 204
+    expect accept(mia, repricing.proposal("tea")).status() == 404
     expect prices(ned, "jam") == (1249, 1899)
   })
 }
@@ -405,14 +449,14 @@ test "a shop moves its prices to a new ending, and then forbids the old ones" {
     expect mia.put("/policy", `{"endings":[49,95,99],"max_nudge":30}`).status() == 200
     earlier = submitted(ned, `{"family":"jam","percent":10}`)
 
-    path = submitted(ned, `{"percent":0}`, endings: "95")
+    repricing = submitted(ned, `{"percent":0}`, endings: "95")
     for id in ["coffee", "jam", "tea"] {
       expect mia.put("/policy", `{"endings":[95],"max_nudge":5}`).status() == 422
-      expect accept(mia, path, id).status() == 200
+      expect accept(mia, repricing.proposal(id)).status() == 200
     }
 
     expect mia.put("/policy", `{"endings":[95],"max_nudge":5}`).status() == 200
-    expect accept(mia, earlier, "jam").status() == 409
+    expect accept(mia, earlier.proposal("jam")).status() == 409
     expect prices(ned, "tea") == (395, 695)
   })
 }
@@ -421,18 +465,18 @@ test "a repricing's endings don't move an item that none of its changes covers" 
   with_server(() => {
     (mia, ned) = open_shop()
     expect mia.put("/families/salt", boxes("salt", 349, 549)).status() == 201
-    path = submitted(ned, `{"sku":"salt-l","percent":10}`, endings: "99")
-    shown = accept(mia, path, "salt")
+    proposal = submitted(ned, `{"sku":"salt-l","percent":10}`, endings: "99").proposal("salt")
+    shown = accept(mia, proposal)
     expect prices(ned, "salt") == (349, 599)
     expect shown.int_at("items.0.adjustments.size") == 0
   })
 }
 
 // Each of an item's adjustments, as its cause and the price that it led to.
-fn steps(proposal: Reply, item: Int = 0) -> List<Text> {
+fn steps(shown: Reply, item: Int = 0) -> List<Text> {
   list = "items.{item}.adjustments"
-  List.filled_by(proposal.int_at("{list}.size"), at => {
-    "{proposal.text_at("{list}.{at}.cause")} {proposal.int_at("{list}.{at}.to")}"
+  List.filled_by(shown.int_at("{list}.size"), at => {
+    "{shown.text_at("{list}.{at}.cause")} {shown.int_at("{list}.{at}.to")}"
   })
 }
 
@@ -440,7 +484,7 @@ fn steps(proposal: Reply, item: Int = 0) -> List<Text> {
 fn rounded_to_99(client: TestClient, id: Str, price: Int, percent: Str) -> Reply {
   enter(client, id, [pack(id, price, 10)])
   change = "\{\"sku\":\"{id}\",\"percent\":{percent}}"
-  client.get("{submitted(client, change, endings: "99")}/families/{id}")
+  show(client, submitted(client, change, endings: "99").proposal(id))
 }
 
 test "a repricing's endings don't round a cut to a rise, or a rise to a cut" {
@@ -470,12 +514,12 @@ test "twelve cans are never made a worse deal than two sixes" {
     expect refused.text_at("sku") == "twelve" and refused.json_at("related") == `["six"]`
     enter(root, "cola", can_and_six() + [cans("twelve", 12, 1149, 600)])
 
-    nudged = root.get("{submitted(root, `{"family":"cola","percent":3}`)}/families/cola")
+    nudged = show(root, submitted(root, `{"family":"cola","percent":3}`).proposal("cola"))
     expect nudged.text_at("status") == "unchanged"
     expect steps(nudged, 2) == ["request 1183", "ending 1199", "unit_price 1149"]
     expect nudged.json_at("items.2.adjustments.2.related") == `["six"]`
 
-    expect root.get("{submitted(root, `{"sku":"twelve","percent":22}`)}/families/cola").contains(
+    expect show(root, submitted(root, `{"sku":"twelve","percent":22}`).proposal("cola")).contains(
       `{"cause":"unit_price","sku":"twelve","related":["six"],"needed":1149,"limit":1330,`
     )
   })
@@ -505,33 +549,24 @@ test "a new cost is committed together with a price that covers it" {
     // At this cost, the floor of tea-s is 4.38, which is too far from 3.99 for a nudge.
     alone = submit(ned, costs: `"tea-s":350`)
     expect alone.int_at("families.blocked") == 1
-    path = submitted(ned, `{"sku":"tea-s","margin":25}`, costs: `"tea-s":350,"jam-s":210`)
+    repricing = submitted(ned, `{"sku":"tea-s","margin":25}`, costs: `"tea-s":350,"jam-s":210`)
     expect ned.get("/families/tea").int_at("items.0.cost") == 200
 
-    expect accept(mia, path, "tea").int_at("items.0.new_cost") == 350
+    expect accept(mia, repricing.proposal("tea")).int_at("items.0.new_cost") == 350
     expect prices(ned, "tea") == (499, 749)
       and ned.get("/families/tea").int_at("items.0.cost") == 350
-    expect accept(mia, path, "jam").status() == 200
+    expect accept(mia, repricing.proposal("jam")).status() == 200
     expect prices(ned, "jam") == (999, 1499)
       and ned.get("/families/jam").int_at("items.0.cost") == 210
     expect submit(ned, costs: `"tea":1`).text_at("error") == "no_match"
   })
 }
 
-fn status_of(client: TestClient, path: Str, family: Str) -> Text {
-  client.get("{path}/families/{family}").text_at("status")
-}
-
-fn accepted_price(client: TestClient, path: Str, family: Str) -> Int {
-  expect accept(client, path, family).status() == 200
-  client.get("/families/{family}").int_at("items.0.price")
-}
-
-// `sender` is the path of the repricing that sent the cost.
-fn expect_held_up(reply: Reply, sku: Str, cost: Int, sender: Str) {
+// `sender` is the proposal that came with the cost.
+fn expect_held_up(reply: Reply, sku: Str, cost: Int, sender: ProposalRef) {
   expect reply.status() == 409 and reply.text_at("error") == "waiting_cost"
   expect reply.text_at("sku") == sku and reply.int_at("cost") == cost
-  expect "/repricings/{reply.text_at("repricing")}" == sender
+  expect reply.text_at("repricing") == sender.repricing.id
   expect not reply.text_at("message").is_empty()
 }
 
@@ -539,28 +574,26 @@ test "a cost that was blocked holds up a later sale, but not a rise" {
   with_server(() => {
     root = log_in("root")
     enter(root, "box", [pack("box", 999, 600)])
-    (cost, sale) =
-      (submitted(root, costs: `"box":950`), submitted(root, `{"sku":"box","percent":-15}`))
-    expect status_of(root, cost, "box") == "blocked"
-    expect root.get("{sale}/families/box").int_at("items.0.new_price") == 849
+    cost = submitted(root, costs: `"box":950`).proposal("box")
+    sale = submitted(root, `{"sku":"box","percent":-15}`).proposal("box")
+    expect status_of(root, cost) == "blocked"
+    expect show(root, sale).int_at("items.0.new_price") == 849
     for _ in 0..2 {
-      expect_held_up(accept(root, sale, "box"), "box", 950, cost)
-      expect status_of(root, sale, "box") == "pending"
+      expect_held_up(accept(root, sale), "box", 950, cost)
+      expect status_of(root, sale) == "pending"
       expect root.get("/families/box").int_at("items.0.price") == 999
       kill()
       start([])
     }
 
-    expect accepted_price(root, submitted(root, `{"sku":"box","percent":5}`), "box") == 1049
-    expect_held_up(
-      accept(root, submitted(root, `{"sku":"box","percent":-15}`), "box"),
-      "box",
-      950,
-      cost,
-    )
-    covered = submitted(root, `{"sku":"box","margin":35}`, costs: `"box":950`)
-    expect accepted_price(root, covered, "box") == 1499
-    expect accepted_price(root, submitted(root, `{"sku":"box","percent":-10}`), "box") == 1349
+    rise = submitted(root, `{"sku":"box","percent":5}`).proposal("box")
+    expect accepted_price(root, rise) == 1049
+    cut = submitted(root, `{"sku":"box","percent":-15}`).proposal("box")
+    expect_held_up(accept(root, cut), "box", 950, cost)
+    covered = submitted(root, `{"sku":"box","margin":35}`, costs: `"box":950`).proposal("box")
+    expect accepted_price(root, covered) == 1499
+    last_sale = submitted(root, `{"sku":"box","percent":-10}`).proposal("box")
+    expect accepted_price(root, last_sale) == 1349
   })
 }
 
@@ -568,18 +601,19 @@ test "a cost holds up an earlier sale too, even once it's rejected, until its re
   with_server(() => {
     root = log_in("root")
     enter(root, "tin", [pack("tin", 999, 600)])
-    (sale, cost) =
-      (submitted(root, `{"sku":"tin","percent":-15}`), submitted(root, costs: `"tin":700`))
-    expect status_of(root, cost, "tin") == "pending"
-    expect_held_up(accept(root, sale, "tin"), "tin", 700, cost)
-    expect root.post("{cost}/families/tin/reject", "").status() == 200
-    expect_held_up(accept(root, sale, "tin"), "tin", 700, cost)
+    sale = submitted(root, `{"sku":"tin","percent":-15}`).proposal("tin")
+    cost = submitted(root, costs: `"tin":700`).proposal("tin")
+    expect status_of(root, cost) == "pending"
+    expect_held_up(accept(root, sale), "tin", 700, cost)
+    expect reject(root, cost).status() == 200
+    expect_held_up(accept(root, sale), "tin", 700, cost)
 
-    expect accepted_price(root, submitted(root, `{"sku":"tin","percent":-5}`), "tin") == 949
-    deeper = submitted(root, `{"sku":"tin","percent":-10}`)
-    expect_held_up(accept(root, deeper, "tin"), "tin", 700, cost)
-    expect root.delete(cost).status() == 204
-    expect accepted_price(root, deeper, "tin") == 849
+    slight = submitted(root, `{"sku":"tin","percent":-5}`).proposal("tin")
+    expect accepted_price(root, slight) == 949
+    deeper = submitted(root, `{"sku":"tin","percent":-10}`).proposal("tin")
+    expect_held_up(accept(root, deeper), "tin", 700, cost)
+    expect root.delete(cost.repricing.path()).status() == 204
+    expect accepted_price(root, deeper) == 849
   })
 }
 
@@ -587,38 +621,40 @@ test "the newest cost counts, and entering another by hand ends the wait for goo
   with_server(() => {
     root = log_in("root")
     enter(root, "jar", [pack("jar", 999, 600)])
-    (slip, cost) = (submitted(root, costs: `"jar":9500`), submitted(root, costs: `"jar":950`))
-    sale = submitted(root, `{"sku":"jar","percent":-15}`)
-    expect_held_up(accept(root, sale, "jar"), "jar", 950, cost)
-    expect root.delete(cost).status() == 204
-    expect_held_up(accept(root, sale, "jar"), "jar", 9500, slip)
+    slip = submitted(root, costs: `"jar":9500`).proposal("jar")
+    cost = submitted(root, costs: `"jar":950`).proposal("jar")
+    sale = submitted(root, `{"sku":"jar","percent":-15}`).proposal("jar")
+    expect_held_up(accept(root, sale), "jar", 950, cost)
+    expect root.delete(cost.repricing.path()).status() == 204
+    expect_held_up(accept(root, sale), "jar", 9500, slip)
 
     edit_family(root, "jar", `"cost":600`, `"cost":610`)
     edit_family(root, "jar", `"cost":610`, `"cost":600`)
     edit_family(root, "jar", `"category":"all"`, `"category":"food"`)
-    expect accepted_price(root, submitted(root, `{"sku":"jar","percent":-15}`), "jar") == 849
+    last_sale = submitted(root, `{"sku":"jar","percent":-15}`).proposal("jar")
+    expect accepted_price(root, last_sale) == 849
   })
 }
 
-// Sends a cost, rejects its proposal, and returns the repricing's path. The family is named `sku`.
-fn rejected_cost(client: TestClient, sku: Str, cost: Int) -> Text {
-  path = submitted(client, costs: "\"{sku}\":{cost}")
-  expect client.post("{path}/families/{sku}/reject", "").status() == 200
-  path
+// Sends a cost, rejects its proposal, and returns that. The family is named `sku`.
+fn rejected_cost(client: TestClient, sku: Str, cost: Int) -> ProposalRef {
+  proposal = submitted(client, costs: "\"{sku}\":{cost}").proposal(sku)
+  expect reject(client, proposal).status() == 200
+  proposal
 }
 
 test "a rejected slip doesn't override an older cost, but the committed one sent again does" {
   with_server(() => {
     root = log_in("root")
     enter(root, "tin", [pack("tin", 999, 600)])
-    (cost, sale) =
-      (submitted(root, costs: `"tin":950`), submitted(root, `{"sku":"tin","percent":-15}`))
-    expect status_of(root, cost, "tin") == "blocked"
+    cost = submitted(root, costs: `"tin":950`).proposal("tin")
+    sale = submitted(root, `{"sku":"tin","percent":-15}`).proposal("tin")
+    expect status_of(root, cost) == "blocked"
     _ = rejected_cost(root, "tin", 95)
-    expect_held_up(accept(root, sale, "tin"), "tin", 950, cost)
+    expect_held_up(accept(root, sale), "tin", 950, cost)
 
-    expect status_of(root, submitted(root, costs: `"tin":600`), "tin") == "unchanged"
-    expect accepted_price(root, sale, "tin") == 849
+    expect status_of(root, submitted(root, costs: `"tin":600`).proposal("tin")) == "unchanged"
+    expect accepted_price(root, sale) == 849
   })
 }
 
@@ -626,12 +662,13 @@ test "a rejected cost counts if it's the highest, or the newest of the highest" 
   with_server(() => {
     root = log_in("root")
     enter(root, "urn", [pack("urn", 999, 600)])
-    expect status_of(root, submitted(root, costs: `"urn":620`), "urn") == "pending"
-    (cost, sale) = (rejected_cost(root, "urn", 700), submitted(root, `{"sku":"urn","percent":-15}`))
-    expect_held_up(accept(root, sale, "urn"), "urn", 700, cost)
+    expect status_of(root, submitted(root, costs: `"urn":620`).proposal("urn")) == "pending"
+    cost = rejected_cost(root, "urn", 700)
+    sale = submitted(root, `{"sku":"urn","percent":-15}`).proposal("urn")
+    expect_held_up(accept(root, sale), "urn", 700, cost)
 
     (again, _) = (rejected_cost(root, "urn", 700), rejected_cost(root, "urn", 690))
-    expect_held_up(accept(root, sale, "urn"), "urn", 700, again)
+    expect_held_up(accept(root, sale), "urn", 700, again)
   })
 }
 
@@ -639,9 +676,10 @@ test "a rejected slip doesn't let a rise be undone at a loss either" {
   with_server(() => {
     root = log_in("root")
     enter(root, "tin", [pack("tin", 999, 600)])
-    (rise, cost) = (accepted(root, "tin", `{"percent":10}`), submitted(root, costs: `"tin":950`))
+    rise = accepted(root, "tin", `{"percent":10}`)
+    cost = submitted(root, costs: `"tin":950`).proposal("tin")
     _ = rejected_cost(root, "tin", 95)
-    expect_held_up(undo_at(root, rise), "tin", 950, cost)
+    expect_held_up(undo(root, rise), "tin", 950, cost)
   })
 }
 
@@ -649,10 +687,12 @@ test "committing a cost ends the wait of older ones for good" {
   with_server(() => {
     root = log_in("root")
     enter(root, "pot", [pack("pot", 999, 600)])
-    (_, cost) = (submitted(root, costs: `"pot":9500`), submitted(root, costs: `"pot":620`))
-    expect accepted_price(root, cost, "pot") == 999
-    expect root.delete(cost).status() == 204
-    expect accepted_price(root, submitted(root, `{"sku":"pot","percent":-15}`), "pot") == 849
+    _ = submitted(root, costs: `"pot":9500`).proposal("pot")
+    cost = submitted(root, costs: `"pot":620`).proposal("pot")
+    expect accepted_price(root, cost) == 999
+    expect root.delete(cost.repricing.path()).status() == 204
+    last_sale = submitted(root, `{"sku":"pot","percent":-15}`).proposal("pot")
+    expect accepted_price(root, last_sale) == 849
   })
 }
 
@@ -683,8 +723,8 @@ test "a repricing that raises a pack's cost has to send one for each bundle that
     expect_costs_needed(submit(root, margin, costs: `"can":100,"dozen":1200`), `["gift"]`)
     expect root.get("/repricings").int_at("repricings.size") == 0
 
-    path = submitted(root, margin, costs: `"can":100,"dozen":1200,"gift":110`)
-    expect outline(root.get("{path}/families/cola")) == "pending v1 149 199 299 1749"
+    proposal = submitted(root, margin, costs: `"can":100,"dozen":1200,"gift":110`).proposal("cola")
+    expect outline(show(root, proposal)) == "pending v1 149 199 299 1749"
     for costs in [`"can":60`, `"can":50`] { expect submit(root, costs: costs).status() == 201 }
   })
 }
@@ -706,11 +746,11 @@ test "every family's bundles are named, after any other refusal, and an entry is
   })
 }
 
-fn expect_blocked(proposal: Reply, cause: Str, sku: Str, needed: Int, limit: Int) {
-  expect proposal.text_at("status") == "blocked"
-  expect proposal.text_at("blocked_by.cause") == cause and proposal.text_at("blocked_by.sku") == sku
-  expect proposal.int_at("blocked_by.needed") == needed
-  expect proposal.int_at("blocked_by.limit") == limit
+fn expect_blocked(shown: Reply, cause: Str, sku: Str, needed: Int, limit: Int) {
+  expect shown.text_at("status") == "blocked"
+  expect shown.text_at("blocked_by.cause") == cause and shown.text_at("blocked_by.sku") == sku
+  expect shown.int_at("blocked_by.needed") == needed
+  expect shown.int_at("blocked_by.limit") == limit
 }
 
 fn enter_tea(client: TestClient) {
@@ -721,14 +761,15 @@ test "an exact price stays as it's sent, and its family is nudged around it" {
   with_server(() => {
     root = log_in("root")
     enter_tea(root)
-    path = submitted(root, `{"family":"tea","percent":6},{"sku":"large","price":2299}`)
-    shown = root.get("{path}/families/tea")
+    proposal =
+      submitted(root, `{"family":"tea","percent":6},{"sku":"large","price":2299}`).proposal("tea")
+    shown = show(root, proposal)
     expect steps(shown, 0) == ["request 1165", "ending 1149", "unit_price 1199"]
     expect steps(shown, 1) == ["request 2299"]
     expect shown.json_at("items.0").starts_with(`{"sku":"small","percent":6.00,"old_cost":600,`)
     expect shown.json_at("items.1").starts_with(`{"sku":"large","price":2299,"old_cost":1200,`)
 
-    expect accept(root, path, "tea").status() == 200
+    expect accept(root, proposal).status() == 200
     expect prices(root, "tea") == (1199, 2299)
   })
 }
@@ -738,13 +779,13 @@ test "an old price that's sent again is held, even if that blocks its family" {
     root = log_in("root")
     enter_tea(root)
     held = `{"sku":"small","price":1099}`
-    expect root.get("{submitted(root, held)}/families/tea").text_at("status") == "unchanged"
+    expect status_of(root, submitted(root, held).proposal("tea")) == "unchanged"
 
-    raised = "{submitted(root, held + `,{"family":"tea","percent":6}`)}/families/tea"
-    expect_blocked(root.get(raised), "unit_price", "large", needed: 2149, limit: 2185)
-    both = "{submitted(root, held + `,{"sku":"large","price":2249}`)}/families/tea"
-    expect_blocked(root.get(both), "unit_price", "large", needed: 2149, limit: 2249)
-    expect_refused(root.get("{both}/suggestion"), 422, "no_repair")
+    raised = submitted(root, held + `,{"family":"tea","percent":6}`).proposal("tea")
+    expect_blocked(show(root, raised), "unit_price", "large", needed: 2149, limit: 2185)
+    both = submitted(root, held + `,{"sku":"large","price":2249}`).proposal("tea")
+    expect_blocked(show(root, both), "unit_price", "large", needed: 2149, limit: 2249)
+    expect_refused(suggest(root, both), 422, "no_repair")
   })
 }
 
@@ -752,7 +793,7 @@ test "a limit that comes from the margin floor is rounded up to an ending" {
   with_server(() => {
     root = log_in("root")
     enter(root, "jam", [pack("jar", 399, 100, size: 250), pack("tub", 749, 200, size: 500)])
-    shown = root.get("{submitted(root, `{"percent":6}`, costs: `"tub":590`)}/families/jam")
+    shown = show(root, submitted(root, `{"percent":6}`, costs: `"tub":590`).proposal("jam"))
     expect_blocked(shown, "unit_price", "tub", needed: 749, limit: 799)
   })
 }
@@ -763,15 +804,15 @@ test "an exact price needs one of the shop's endings, whatever the repricing's a
     enter_tea(root)
     expect_refused(submit(root, `{"sku":"small","price":1150}`), 422, "ending")
     shown =
-      root.get("{submitted(root, `{"sku":"small","price":1149}`, endings: "99")}/families/tea")
+      show(root, submitted(root, `{"sku":"small","price":1149}`, endings: "99").proposal("tea"))
     expect shown.text_at("status") == "pending" and shown.int_at("items.0.new_price") == 1149
   })
 }
 
 // An item's last adjustment, as in `grade 1899 ["fine"]`.
-fn last_step(proposal: Reply, item: Int) -> Text {
-  all = steps(proposal, item)
-  related = proposal.json_at("items.{item}.adjustments.{all.size - 1}.related")
+fn last_step(shown: Reply, item: Int) -> Text {
+  all = steps(shown, item)
+  related = shown.json_at("items.{item}.adjustments.{all.size - 1}.related")
   "{all[all.size - 1]} {related}"
 }
 
@@ -786,7 +827,7 @@ test "of two packs that move together, one names the grade that forced them down
   with_server(() => {
     root = log_in("root")
     enter(root, "jam", jar_and_pound() + [fine_jar()])
-    shown = root.get("{submitted(root, `{"sku":"fine","percent":-3}`)}/families/jam")
+    shown = show(root, submitted(root, `{"sku":"fine","percent":-3}`).proposal("jam"))
     expect outline(shown) == "pending v1 1899 1899 1949"
     expect last_step(shown, 0) == `grade 1899 ["fine"]`
     expect last_step(shown, 1) == `unit_price 1899 ["jar"]`
@@ -801,7 +842,7 @@ test "a bundle of one doesn't hide the unit price that forced its part down" {
       pack("large", 2149, 0, size: 500),
       item("giftbox", 2149, 0, `"bundle":{"large":1}`),
     ])
-    shown = root.get("{submitted(root, `{"percent":6}`)}/families/tea")
+    shown = show(root, submitted(root, `{"percent":6}`).proposal("tea"))
     expect outline(shown) == "pending v1 1149 2249 2249"
     expect steps(shown, 1) == ["request 2278", "ending 2299", "unit_price 2249"]
     expect last_step(shown, 1) == `unit_price 2249 ["small"]`
@@ -815,7 +856,7 @@ test "of two packs that move together, one names the bundle that forced them up"
     root = log_in("root")
     (price, cost) = each((3849, 2880), (3799, 2840))
     enter(root, "jam", jar_and_pound() + [item("duo", price, cost, `"bundle":{"jar":1,"pound":1}`)])
-    shown = root.get("{submitted(root, `{"family":"jam","percent":-3}`)}/families/jam")
+    shown = show(root, submitted(root, `{"family":"jam","percent":-3}`).proposal("jam"))
     expect outline(shown) == "unchanged v1 1949 1949 {price}"
     expect steps(shown, 0) == ["request 1891", "ending 1899", "bundle_saving 1949"]
     expect last_step(shown, 0) == `bundle_saving 1949 ["duo"]`
@@ -833,84 +874,81 @@ test "a part that rises to make up for another names that one too, if its bundle
       item("set", 3849, 2880, `"bundle":{"jar":1,"spoon":1}`),
     ])
     set_policy(root, "49,99", "6")
-    shown = root.get("{submitted(root, `{"sku":"fine","price":1899}`)}/families/jam")
+    shown = show(root, submitted(root, `{"sku":"fine","price":1899}`).proposal("jam"))
     expect outline(shown) == "pending v1 1899 1849 2049 3849"
     expect last_step(shown, 1) == `grade 1849 ["fine"]`
     expect last_step(shown, 2) == `bundle_saving 2049 ["set","jar"]`
   })
 }
 
-// Accepts or rejects one version of the proposal at `path`.
-fn decide(client: TestClient, path: Str, verb: Str, version: Int) -> Reply {
-  client.post("{path}/{verb}?version={version}", "")
-}
-
 test "a proposal starts at version 1, and any other is refused before anything else about it" {
   with_server(() => {
     (mia, ned) = open_shop()
-    (path, verb) = (submitted(ned, `{"percent":6}`), each("accept", "reject"))
-    (jam, coffee) = ("{path}/families/jam", "{path}/families/coffee")
-    expect ned.get(jam).int_at("version") == 1 and ned.get(coffee).int_at("version") == 1
+    (repricing, verb) = (submitted(ned, `{"percent":6}`), each("accept", "reject"))
+    (jam, coffee) = (repricing.proposal("jam"), repricing.proposal("coffee"))
+    expect show(ned, jam).int_at("version") == 1 and show(ned, coffee).int_at("version") == 1
     for version in [-1, 0, 2] {
       expect_refused(decide(mia, jam, verb, version), 409, "wrong_version")
     }
 
     for text in ["", "one"] {
-      expect mia.post("{jam}/{verb}?version={text}", "").status() == 400
+      expect mia.post("{jam.path()}/{verb}?version={text}", "").status() == 400
     }
 
     expect_refused(decide(mia, coffee, verb, 2), 409, "wrong_version")
-    expect decide(mia, "{path}/families/cocoa", verb, 2).status() == 404
+    expect decide(mia, repricing.proposal("cocoa"), verb, 2).status() == 404
 
     expect decide(mia, jam, verb, 1).text_at("status") == "{verb}ed"
     expect_refused(decide(mia, jam, verb, 2), 409, "wrong_version")
   })
 }
 
-fn rework(client: TestClient, path: Str, changes: Str = "") -> Reply {
-  client.post("{path}/rework", "\{\"changes\":[{changes}]}")
+fn rework(client: TestClient, proposal: ProposalRef, changes: Str = "") -> Reply {
+  client.post("{proposal.path()}/rework", "\{\"changes\":[{changes}]}")
 }
 
 // A proposal's status, its version and its new prices, as in "pending v2 449 799".
-fn outline(proposal: Reply) -> Text {
-  expect proposal.status() == 200
-  var text = "{proposal.text_at("status")} v{proposal.int_at("version")}"
-  if proposal.text_at("status") == "blocked" { return text }
-  for (price, _) in amounts_in(proposal, "new_") { text.add(" {price}") }
+fn outline(shown: Reply) -> Text {
+  expect shown.status() == 200
+  var text = "{shown.text_at("status")} v{shown.int_at("version")}"
+  if shown.text_at("status") == "blocked" { return text }
+  for (price, _) in amounts_in(shown, "new_") { text.add(" {price}") }
   text
 }
 
 // An empty rework is refused, and so is a suggestion.
-fn expect_no_rework(client: TestClient, path: Str, status: Int, code: Str) {
-  expect_refused(rework(client, path), status, code)
-  expect_refused(client.get("{path}/suggestion"), status, code)
+fn expect_no_rework(client: TestClient, proposal: ProposalRef, status: Int, code: Str) {
+  expect_refused(rework(client, proposal), status, code)
+  expect_refused(suggest(client, proposal), status, code)
 }
 
-// Enters a family that 6% more blocks, and returns the path of that proposal.
-fn blocked_tea(client: TestClient) -> Text {
+// Enters a family that 6% more blocks, and returns that proposal.
+fn blocked_tea(client: TestClient) -> ProposalRef {
   enter(client, "tea", [pack("small", 399, 100, size: 250), pack("large", 749, 200, size: 500)])
-  "{submitted(client, `{"percent":6}`)}/families/tea"
+  submitted(client, `{"percent":6}`).proposal("tea")
 }
 
 test "each rework keeps the targets that it doesn't replace, and starts from the committed prices" {
   with_server(() => {
     (root, ned) = (log_in("root"), hire("ned", "merchandiser"))
-    path = blocked_tea(root)
-    expect outline(ned.get(path)) == "blocked v1" and not ned.get(path).body.contains("reworked")
+    proposal = blocked_tea(root)
+    expect outline(show(ned, proposal)) == "blocked v1"
+      and not show(ned, proposal).body.contains("reworked")
 
-    second = rework(ned, path, `{"sku":"small","price":449}`)
-    expect outline(second) == "pending v2 449 799" and ned.get(path).body == second.body
+    second = rework(ned, proposal, `{"sku":"small","price":449}`)
+    expect outline(second) == "pending v2 449 799" and show(ned, proposal).body == second.body
     expect second.text_at("reworked.by") == "ned"
     expect second.text_at("reworked.at").starts_with("2027-03-01T")
-    summary = ned.get(path.trim_suffix("/families/tea"))
+    summary = ned.get(proposal.repricing.path())
     expect summary.int_at("families.pending") == 1 and summary.int_at("families.blocked") == 0
 
-    expect outline(rework(ned, path, `{"sku":"large","percent":12}`)) == "pending v3 449 849"
-    expect outline(rework(ned, path)) == "pending v4 449 849"
-    expect outline(rework(root, path, `{"percent":20}`)) == "pending v5 499 899"
-    expect ned.get(path).text_at("reworked.by") == "root"
-    expect outline(rework(ned, path, `{"sku":"small","price":399},{"percent":20}`)) == "blocked v6"
-    expect outline(rework(ned, path, `{"sku":"large","margin":70}`)) == "pending v7 399 699"
+    expect outline(rework(ned, proposal, `{"sku":"large","percent":12}`)) == "pending v3 449 849"
+    expect outline(rework(ned, proposal)) == "pending v4 449 849"
+    expect outline(rework(root, proposal, `{"percent":20}`)) == "pending v5 499 899"
+    expect show(ned, proposal).text_at("reworked.by") == "root"
+    expect outline(rework(ned, proposal, `{"sku":"small","price":399},{"percent":20}`))
+      == "blocked v6"
+    expect outline(rework(ned, proposal, `{"sku":"large","margin":70}`)) == "pending v7 399 699"
     expect prices(ned, "tea") == (399, 749)
   })
 }
@@ -919,28 +957,28 @@ test "a manager can't decide a version that has been replaced, and nobody rework
   with_server(() => {
     (mia, ned) = (hire("mia", "manager"), hire("ned", "merchandiser"))
     enter(mia, "jar", [pack("jar", 999, 600)])
-    path = "{submitted(ned, `{"percent":10}`)}/families/jar"
-    expect outline(mia.get(path)) == "pending v1 1099"
-    expect outline(rework(ned, path, `{"sku":"jar","price":849}`)) == "pending v2 849"
+    proposal = submitted(ned, `{"percent":10}`).proposal("jar")
+    expect outline(show(mia, proposal)) == "pending v1 1099"
+    expect outline(rework(ned, proposal, `{"sku":"jar","price":849}`)) == "pending v2 849"
     for _ in 0..2 {
-      expect_refused(mia.post("{path}/accept", ""), 409, "wrong_version")
+      expect_refused(accept(mia, proposal), 409, "wrong_version")
       for version in [1, 3] {
-        expect_refused(decide(mia, path, "accept", version), 409, "wrong_version")
+        expect_refused(accept(mia, proposal, version: version), 409, "wrong_version")
       }
 
-      expect_refused(decide(mia, path, "reject", 1), 409, "wrong_version")
-      expect amounts_in(ned.get("/families/jar")) == [(999, 600)]
+      expect_refused(reject(mia, proposal, version: 1), 409, "wrong_version")
+      expect amounts_of(ned, "jar") == [(999, 600)]
       kill()
       start([])
     }
 
-    expect decide(ned, path, "accept", 2).status() == 403
-    expect outline(decide(mia, path, "accept", 2)) == "accepted v2 849"
-    expect amounts_in(ned.get("/families/jar")) == [(849, 600)]
-    expect_no_rework(ned, path, 409, "accepted")
+    expect accept(ned, proposal, version: 2).status() == 403
+    expect outline(accept(mia, proposal, version: 2)) == "accepted v2 849"
+    expect amounts_of(ned, "jar") == [(849, 600)]
+    expect_no_rework(ned, proposal, 409, "accepted")
 
-    other = "{submitted(ned, `{"percent":10}`)}/families/jar"
-    expect decide(mia, other, "reject", 1).status() == 200
+    other = submitted(ned, `{"percent":10}`).proposal("jar")
+    expect reject(mia, other, version: 1).status() == 200
     expect_no_rework(ned, other, 409, "rejected")
   })
 }
@@ -950,17 +988,17 @@ test "a rework starts from a family that was entered again, and is refused for o
     root = log_in("root")
     enter(root, "jar", [pack("jar", 999, 600)])
     enter(root, "tin", [pack("tin", 999, 600)])
-    path = "{submitted(root, `{"family":"jar","percent":10}`, costs: `"jar":700`)}/families/jar"
+    proposal = submitted(root, `{"family":"jar","percent":10}`, costs: `"jar":700`).proposal("jar")
     lid = item("lid", 199, 50, `"pack":{"size":1,"product":"lid"}`)
     again = entry_of(root, "jar").replace(`"price":999`, `"price":1499`)
     expect root.put("/families/jar", again.replace("}]", "},{lid}]")).status() == 200
 
-    shown = rework(root, path)
+    shown = rework(root, proposal)
     expect amounts_in(shown, "new_") == [(1649, 700), (199, 50)]
     expect shown.json_at("items.1").starts_with(`{"sku":"lid","old_cost":50,`)
 
-    expect_refused(rework(root, path, `{"sku":"tin","percent":5}`), 422, "no_match")
-    expect_refused(rework(root, path, `{"sku":"jar","price":1650}`), 422, "ending")
+    expect_refused(rework(root, proposal, `{"sku":"tin","percent":5}`), 422, "no_match")
+    expect_refused(rework(root, proposal, `{"sku":"jar","price":1650}`), 422, "ending")
     for changes in [
       `{"category":"all","percent":5}`,
       `{"family":"jar","percent":5}`,
@@ -968,13 +1006,13 @@ test "a rework starts from a family that was entered again, and is refused for o
       `{"sku":"jar","percent":5},{"sku":"jar","price":1649}`,
       `{"price":1649}`,
     ] {
-      expect rework(root, path, changes).status() == 400
+      expect rework(root, proposal, changes).status() == 400
     }
 
-    expect rework(root, path.replace("families/jar", "families/tin")).status() == 404
-    expect root.get(path).body == shown.body and shown.int_at("version") == 2
+    expect rework(root, proposal.repricing.proposal("tin")).status() == 404
+    expect show(root, proposal).body == shown.body and shown.int_at("version") == 2
     expect root.delete("/families/jar").status() == 204
-    expect_no_rework(root, path, 422, "no_match")
+    expect_no_rework(root, proposal, 422, "no_match")
   })
 }
 
@@ -982,22 +1020,19 @@ test "a rework doesn't bring back a cost that a newer one has replaced" {
   with_server(() => {
     root = log_in("root")
     enter(root, "pair", [pack("a", 999, 600), pack("b", 999, 600)])
-    path =
-      "{submitted(root, `{"family":"pair","percent":10}`, costs: `"a":700,"b":700`)}/families/pair"
-    expect accepted_price(
-      root,
-      submitted(root, `{"sku":"a","percent":5}`, costs: `"a":650`),
-      "pair",
-    ) == 1049
-    expect root.get(path).text_at("status") == "stale"
+    proposal =
+      submitted(root, `{"family":"pair","percent":10}`, costs: `"a":700,"b":700`).proposal("pair")
+    newer = submitted(root, `{"sku":"a","percent":5}`, costs: `"a":650`).proposal("pair")
+    expect accepted_price(root, newer) == 1049
+    expect status_of(root, proposal) == "stale"
 
-    shown = rework(root, path)
+    shown = rework(root, proposal)
     expect outline(shown) == "pending v2 1149 1099"
     expect amounts_in(shown, "old_") == [(1049, 650), (999, 600)]
     expect amounts_in(shown, "new_") == [(1149, 650), (1099, 700)]
-    expect decide(root, path, "accept", 2).status() == 200
-    expect amounts_in(root.get("/families/pair")) == [(1149, 650), (1099, 700)]
-    expect accepted_price(root, submitted(root, `{"sku":"a","price":899}`), "pair") == 899
+    expect accept(root, proposal, version: 2).status() == 200
+    expect amounts_of(root, "pair") == [(1149, 650), (1099, 700)]
+    expect accepted_price(root, submitted(root, `{"sku":"a","price":899}`).proposal("pair")) == 899
   })
 }
 
@@ -1005,12 +1040,12 @@ test "a rework keeps a cost that waits, and doesn't make it newer than a later o
   with_server(() => {
     root = log_in("root")
     enter(root, "tin", [pack("tin", 999, 600)])
-    (path, later) =
-      ("{submitted(root, costs: `"tin":620`)}/families/tin", submitted(root, costs: `"tin":950`))
-    shown = rework(root, path, `{"percent":-15}`)
+    proposal = submitted(root, costs: `"tin":620`).proposal("tin")
+    later = submitted(root, costs: `"tin":950`).proposal("tin")
+    shown = rework(root, proposal, `{"percent":-15}`)
     expect outline(shown) == "pending v2 849" and shown.int_at("items.0.new_cost") == 620
-    expect_refused(decide(root, path, "accept", 1), 409, "wrong_version")
-    expect_held_up(decide(root, path, "accept", 2), "tin", 950, later)
+    expect_refused(accept(root, proposal, version: 1), 409, "wrong_version")
+    expect_held_up(accept(root, proposal, version: 2), "tin", 950, later)
   })
 }
 
@@ -1022,17 +1057,17 @@ fn set_policy(client: TestClient, endings: Str, max_nudge: Str) {
 test "a rework uses the shop's nudge as it is now, and keeps no exact price that's been forbidden" {
   with_server(() => {
     root = log_in("root")
-    path = blocked_tea(root)
+    proposal = blocked_tea(root)
     set_policy(root, "49,99", "6.26")
-    expect outline(rework(root, path)) == "unchanged v2 399 749"
+    expect outline(rework(root, proposal)) == "unchanged v2 399 749"
     set_policy(root, "49,79,99", "6.26")
-    expect outline(rework(root, path, `{"sku":"large","price":779}`)) == "pending v3 399 779"
+    expect outline(rework(root, proposal, `{"sku":"large","price":779}`)) == "pending v3 399 779"
 
     set_policy(root, "49,99", "6.26")
-    expect_refused(decide(root, path, "accept", 2), 409, "wrong_version")
-    expect_refused(decide(root, path, "accept", 3), 422, "ending")
-    expect_no_rework(root, path, 422, "ending")
-    expect outline(rework(root, path, `{"percent":20}`)) == "pending v4 499 899"
+    expect_refused(accept(root, proposal, version: 2), 409, "wrong_version")
+    expect_refused(accept(root, proposal, version: 3), 422, "ending")
+    expect_no_rework(root, proposal, 422, "ending")
+    expect outline(rework(root, proposal, `{"percent":20}`)) == "pending v4 499 899"
   })
 }
 
@@ -1040,26 +1075,26 @@ test "a rework rounds to its repricing's endings, and is refused while one of th
   with_server(() => {
     root = log_in("root")
     enter(root, "jar", [pack("jar", 999, 600)])
-    path = "{submitted(root, `{"percent":8}`)}/families/jar"
+    proposal = submitted(root, `{"percent":8}`).proposal("jar")
     set_policy(root, "49,79,99", "5")
-    expect outline(rework(root, path)) == "pending v2 1099"
+    expect outline(rework(root, proposal)) == "pending v2 1099"
     set_policy(root, "99", "5")
-    expect_refused(rework(root, path, `{"sku":"jar","price":1099}`), 422, "ending")
-    expect_no_rework(root, path, 422, "ending")
+    expect_refused(rework(root, proposal, `{"sku":"jar","price":1099}`), 422, "ending")
+    expect_no_rework(root, proposal, 422, "ending")
   })
 }
 
 test "a suggestion has the smallest nudge that would do, from the shop's up, and changes nothing" {
   with_server(() => {
     (root, ned) = (log_in("root"), hire("ned", "merchandiser"))
-    path = blocked_tea(root)
+    proposal = blocked_tea(root)
     changes = `"changes":[{"sku":"small","price":399},{"sku":"large","price":749}]}`
-    expect ned.get("{path}/suggestion").body == `{"max_nudge":6.26,` + changes
-    expect outline(ned.get(path)) == "blocked v1"
-    expect ned.get("{path}s/suggestion").status() == 404
+    expect suggest(ned, proposal).body == `{"max_nudge":6.26,` + changes
+    expect outline(show(ned, proposal)) == "blocked v1"
+    expect suggest(ned, proposal.repricing.proposal("teas")).status() == 404
 
     set_policy(root, "49,99", "7")
-    expect ned.get("{path}/suggestion").body == `{"max_nudge":7.00,` + changes
+    expect suggest(ned, proposal).body == `{"max_nudge":7.00,` + changes
   })
 }
 
@@ -1067,21 +1102,18 @@ test "a blocked cost is settled by reworking its proposal with the suggested pri
   with_server(() => {
     root = log_in("root")
     enter(root, "box", [pack("box", 999, 600)])
-    (cost, sale) = (
-      submitted(root, costs: `"box":950`),
-      "{submitted(root, `{"sku":"box","price":749}`)}/families/box",
-    )
-    expect status_of(root, cost, "box") == "blocked"
-    expect_blocked(root.get(sale), "margin_floor", "box", needed: 849, limit: 749)
+    cost = submitted(root, costs: `"box":950`).proposal("box")
+    sale = submitted(root, `{"sku":"box","price":749}`).proposal("box")
+    expect status_of(root, cost) == "blocked"
+    expect_blocked(show(root, sale), "margin_floor", "box", needed: 849, limit: 749)
     expect outline(rework(root, sale, `{"sku":"box","price":849}`)) == "pending v2 849"
-    expect_held_up(decide(root, sale, "accept", 2), "box", 950, cost)
+    expect_held_up(accept(root, sale, version: 2), "box", 950, cost)
 
-    path = "{cost}/families/box"
-    suggested = root.get("{path}/suggestion")
+    suggested = suggest(root, cost)
     expect suggested.body == `{"max_nudge":30.04,"changes":[{"sku":"box","price":1299}]}`
-    expect outline(rework(root, path, suggested.json_at("changes.0"))) == "pending v2 1299"
-    expect decide(root, path, "accept", 2).status() == 200
-    expect amounts_in(root.get("/families/box")) == [(1299, 950)]
+    expect outline(rework(root, cost, suggested.json_at("changes.0"))) == "pending v2 1299"
+    expect accept(root, cost, version: 2).status() == 200
+    expect amounts_of(root, "box") == [(1299, 950)]
   })
 }
 
@@ -1089,19 +1121,17 @@ test "a cost that no nudge would cover has no suggestion, and its rework is bloc
   with_server(() => {
     root = log_in("root")
     enter(root, "pot", [pack("pot", 999, 600)])
-    path = "{submitted(root, costs: `"pot":9500`)}/families/pot"
-    expect_refused(root.get("{path}/suggestion"), 422, "no_repair")
-    expect outline(rework(root, path)) == "blocked v2"
+    proposal = submitted(root, costs: `"pot":9500`).proposal("pot")
+    expect_refused(suggest(root, proposal), 422, "no_repair")
+    expect outline(rework(root, proposal)) == "blocked v2"
   })
 }
 
-fn undo_at(client: TestClient, path: Str) -> Reply { client.post("{path}/undo", "") }
-
-// Submits a repricing and accepts its proposal for one family. Returns that proposal's path.
-fn accepted(client: TestClient, family: Str, changes: Str) -> Text {
-  path = "{submitted(client, changes)}/families/{family}"
-  expect decide(client, path, "accept", 1).status() == 200
-  path
+// Submits a repricing and accepts its proposal for one family. Returns that proposal.
+fn accepted(client: TestClient, family: Str, changes: Str) -> ProposalRef {
+  proposal = submitted(client, changes).proposal(family)
+  expect accept(client, proposal, version: 1).status() == 200
+  proposal
 }
 
 fn amounts_of(client: TestClient, id: Str) -> List<(Int, Int)> {
@@ -1117,12 +1147,13 @@ test "a manager's undo puts a family's prices back, and is final" {
     (mia, max, ned) = (hire("mia", "manager"), hire("max", "manager"), hire("ned", "merchandiser"))
     enter_tea(mia)
     (first, repricing) = (revision_of(mia, "tea"), submitted(ned, `{"percent":6}`))
-    (path, before) = ("{repricing}/families/tea", accept(mia, repricing, "tea"))
+    proposal = repricing.proposal("tea")
+    before = accept(mia, proposal)
     second = revision_of(mia, "tea")
     expect prices(ned, "tea") == (1149, 2249) and not before.body.contains("undone")
-    expect undo_at(ned, path).status() == 403
+    expect undo(ned, proposal).status() == 403
 
-    shown = undo_at(max, path)
+    shown = undo(max, proposal)
     expect outline(shown) == "undone v1 1149 2249"
     expect shown.text_at("undone.by") == "max" and shown.text_at("reviewed.by") == "mia"
     expect shown.text_at("undone.at").starts_with("2027-03-01T")
@@ -1130,22 +1161,23 @@ test "a manager's undo puts a family's prices back, and is final" {
     third = revision_of(mia, "tea")
     expect third != first and third != second
     for _ in 0..2 {
-      expect ned.get(path).body == shown.body
+      expect show(ned, proposal).body == shown.body
       expect prices(ned, "tea") == (1099, 2149) and revision_of(ned, "tea") == third
       kill()
       start([])
     }
 
-    summary = ned.get(repricing)
+    summary = ned.get(repricing.path())
     expect summary.int_at("families.undone") == 1 and summary.int_at("families.accepted") == 0
-    expect ned.get("{repricing}/families?status=undone").text_at("families.0.family") == "tea"
-    expect ned.get("{repricing}/families?status=accepted").int_at("families.size") == 0
+    expect ned.get("{repricing.path()}/families?status=undone").text_at("families.0.family")
+      == "tea"
+    expect ned.get("{repricing.path()}/families?status=accepted").int_at("families.size") == 0
     for verb in ["undo", "accept", "reject"] {
-      expect_refused(decide(mia, path, verb, 1), 409, "undone")
+      expect_refused(decide(mia, proposal, verb, 1), 409, "undone")
     }
 
-    expect_no_rework(ned, path, 409, "undone")
-    expect mia.delete(repricing).status() == 204
+    expect_no_rework(ned, proposal, 409, "undone")
+    expect mia.delete(repricing.path()).status() == 204
     expect prices(ned, "tea") == (1099, 2149)
   })
 }
@@ -1155,12 +1187,12 @@ test "an undo leaves its family's pending proposals stale" {
     root = log_in("root")
     enter(root, "jar", [pack("jar", 999, 600)])
     sale = accepted(root, "jar", `{"percent":-15}`)
-    rise = "{submitted(root, `{"percent":10}`)}/families/jar"
-    expect amounts_of(root, "jar") == [(849, 600)] and outline(root.get(rise)) == "pending v1 949"
+    rise = submitted(root, `{"percent":10}`).proposal("jar")
+    expect amounts_of(root, "jar") == [(849, 600)] and outline(show(root, rise)) == "pending v1 949"
 
-    expect undo_at(root, sale).status() == 200 and amounts_of(root, "jar") == [(999, 600)]
-    expect_refused(undo_at(root, rise), 409, "stale")
-    expect outline(root.get(rise)) == "stale v1 949"
+    expect undo(root, sale).status() == 200 and amounts_of(root, "jar") == [(999, 600)]
+    expect_refused(undo(root, rise), 409, "stale")
+    expect outline(show(root, rise)) == "stale v1 949"
     shown = rework(root, rise)
     expect outline(shown) == "pending v2 1099" and shown.int_at("items.0.old_price") == 999
   })
@@ -1170,16 +1202,17 @@ test "an undo keeps the new costs, and gives just its own family a new revision"
   with_server(() => {
     root = log_in("root")
     for id in ["tin", "pot"] { enter(root, id, [pack(id, 999, 600)]) }
-    path = submitted(root, `{"sku":"tin","percent":10}`, costs: `"tin":620,"pot":620`)
-    expect accepted_price(root, path, "tin") == 1099 and accepted_price(root, path, "pot") == 999
+    repricing = submitted(root, `{"sku":"tin","percent":10}`, costs: `"tin":620,"pot":620`)
+    expect accepted_price(root, repricing.proposal("tin")) == 1099
+      and accepted_price(root, repricing.proposal("pot")) == 999
 
     (tin, pot) = (revision_of(root, "tin"), revision_of(root, "pot"))
-    expect undo_at(root, "{path}/families/pot").status() == 200
+    expect undo(root, repricing.proposal("pot")).status() == 200
     expect amounts_of(root, "pot") == [(999, 620)] and revision_of(root, "pot") != pot
     expect amounts_of(root, "tin") == [(1099, 620)] and revision_of(root, "tin") == tin
-    expect status_of(root, path, "tin") == "accepted"
+    expect status_of(root, repricing.proposal("tin")) == "accepted"
 
-    expect undo_at(root, "{path}/families/tin").status() == 200
+    expect undo(root, repricing.proposal("tin")).status() == 200
     expect amounts_of(root, "tin") == [(999, 620)]
   })
 }
@@ -1188,15 +1221,15 @@ test "an undo names the version that was accepted" {
   with_server(() => {
     root = log_in("root")
     enter(root, "box", [pack("box", 999, 600)])
-    path = "{submitted(root, `{"percent":10}`)}/families/box"
-    expect outline(rework(root, path, `{"sku":"box","price":1199}`)) == "pending v2 1199"
-    expect_refused(undo_at(root, path), 409, "wrong_version")
-    expect decide(root, path, "accept", 2).status() == 200
-    expect_refused(undo_at(root, path), 409, "wrong_version")
-    expect_refused(decide(root, path, "undo", 3), 409, "wrong_version")
+    proposal = submitted(root, `{"percent":10}`).proposal("box")
+    expect outline(rework(root, proposal, `{"sku":"box","price":1199}`)) == "pending v2 1199"
+    expect_refused(undo(root, proposal), 409, "wrong_version")
+    expect accept(root, proposal, version: 2).status() == 200
+    expect_refused(undo(root, proposal), 409, "wrong_version")
+    expect_refused(undo(root, proposal, version: 3), 409, "wrong_version")
     expect amounts_of(root, "box") == [(1199, 600)]
 
-    expect outline(decide(root, path, "undo", 2)) == "undone v2 1199"
+    expect outline(undo(root, proposal, version: 2)) == "undone v2 1199"
     expect amounts_of(root, "box") == [(999, 600)]
   })
 }
@@ -1205,33 +1238,25 @@ test "only an accepted proposal is undone" {
   with_server(() => {
     root = log_in("root")
     enter(root, "mug", [pack("mug", 999, 600)])
-    (before, path) =
-      (root.get("/families/mug").body, "{submitted(root, `{"percent":10}`)}/families/mug")
-    expect_refused(undo_at(root, path), 409, "pending")
-    expect_refused(
-      undo_at(root, "{submitted(root, `{"percent":0}`)}/families/mug"),
-      409,
-      "unchanged",
-    )
-    expect_refused(
-      undo_at(root, "{submitted(root, `{"percent":-50}`)}/families/mug"),
-      409,
-      "blocked",
-    )
-    expect decide(root, path, "reject", 1).status() == 200
-    expect_refused(undo_at(root, path), 409, "rejected")
-    expect undo_at(root, "/repricings/other/families/mug").status() == 404
-    expect undo_at(root, "{path}s").status() == 404
+    before = root.get("/families/mug").body
+    proposal = submitted(root, `{"percent":10}`).proposal("mug")
+    expect_refused(undo(root, proposal), 409, "pending")
+    expect_refused(undo(root, submitted(root, `{"percent":0}`).proposal("mug")), 409, "unchanged")
+    expect_refused(undo(root, submitted(root, `{"percent":-50}`).proposal("mug")), 409, "blocked")
+    expect reject(root, proposal, version: 1).status() == 200
+    expect_refused(undo(root, proposal), 409, "rejected")
+    expect undo(root, RepricingRef { id: "other" }.proposal("mug")).status() == 404
+    expect undo(root, proposal.repricing.proposal("mugs")).status() == 404
     expect root.get("/families/mug").body == before
   })
 }
 
 // Expects the undo to be refused, and to leave the catalog and the proposal as they were.
-fn refused_undo(client: TestClient, path: Str, status: Int, code: Str) -> Reply {
-  (catalog, proposal) = (client.get("/families").body, client.get(path).body)
-  reply = undo_at(client, path)
+fn refused_undo(client: TestClient, proposal: ProposalRef, status: Int, code: Str) -> Reply {
+  (catalog, shown) = (client.get("/families").body, show(client, proposal).body)
+  reply = undo(client, proposal)
   expect_refused(reply, status, code)
-  expect client.get("/families").body == catalog and client.get(path).body == proposal
+  expect client.get("/families").body == catalog and show(client, proposal).body == shown
   reply
 }
 
@@ -1252,8 +1277,8 @@ test "entering a family ends the wait only for items whose cost it changes, adds
     root = log_in("root")
     lid = item("lid", 999, 600, `"pack":{"size":1,"product":"lid"}`)
     enter(root, "set", [pack("box", 999, 600), lid])
-    cost = submitted(root, costs: `"box":950,"lid":950`)
-    expect status_of(root, cost, "set") == "blocked"
+    cost = submitted(root, costs: `"box":950,"lid":950`).proposal("set")
+    expect status_of(root, cost) == "blocked"
 
     shown = root.get("/families/set")
     (box, old_lid) = (shown.json_at("items.0"), shown.json_at("items.1"))
@@ -1261,20 +1286,22 @@ test "entering a family ends the wait only for items whose cost it changes, adds
       .replace(`"category":"all"`, `"category":"storage"`)
       .replace(old_lid, lid.replace("600", "610"))
     expect root.put("/families/set", again).status() == 200
-    sale = submitted(root, `{"sku":"box","percent":-15}`)
+    sale = submitted(root, `{"sku":"box","percent":-15}`).proposal("set")
     for _ in 0..2 {
-      expect_held_up(accept(root, sale, "set"), "box", 950, cost)
+      expect_held_up(accept(root, sale), "box", 950, cost)
       kill()
       start([])
     }
 
-    expect_blocked(rework(root, "{cost}/families/set"), "margin_floor", "box", 1299, 1048)
-    expect accept(root, submitted(root, `{"sku":"lid","percent":-15}`), "set").status() == 200
+    expect_blocked(rework(root, cost), "margin_floor", "box", 1299, 1048)
+    lid_sale = submitted(root, `{"sku":"lid","percent":-15}`).proposal("set")
+    expect accept(root, lid_sale).status() == 200
     expect amounts_of(root, "set") == [(999, 600), (849, 610)]
 
     edit_family(root, "set", "{box},", "")
     edit_family(root, "set", `"items":[`, "\"items\":[{box},")
-    expect accepted_price(root, submitted(root, `{"sku":"box","percent":-15}`), "set") == 849
+    last_sale = submitted(root, `{"sku":"box","percent":-15}`).proposal("set")
+    expect accepted_price(root, last_sale) == 849
   })
 }
 
@@ -1282,15 +1309,16 @@ test "a waiting cost doesn't hold up an entry, and deleting the family ends its 
   with_server(() => {
     root = log_in("root")
     enter(root, "cup", [pack("cup", 999, 500)])
-    cost = submitted(root, costs: `"cup":950`)
+    cost = submitted(root, costs: `"cup":950`).proposal("cup")
     edit_family(root, "cup", `"price":999`, `"price":849`)
-    sale = submitted(root, `{"sku":"cup","percent":-5}`)
-    expect outline(root.get("{sale}/families/cup")) == "pending v1 799"
-    expect_held_up(accept(root, sale, "cup"), "cup", 950, cost)
+    sale = submitted(root, `{"sku":"cup","percent":-5}`).proposal("cup")
+    expect outline(show(root, sale)) == "pending v1 799"
+    expect_held_up(accept(root, sale), "cup", 950, cost)
 
     expect root.delete("/families/cup").status() == 204
     enter(root, "cup", [pack("cup", 849, 500)])
-    expect accepted_price(root, submitted(root, `{"sku":"cup","percent":-5}`), "cup") == 799
+    last_sale = submitted(root, `{"sku":"cup","percent":-5}`).proposal("cup")
+    expect accepted_price(root, last_sale) == 799
   })
 }
 
@@ -1298,12 +1326,12 @@ test "no price is put back if one would be below its floor at the cost that it h
   with_server(() => {
     root = log_in("root")
     enter_tea(root)
-    path = submitted(root, `{"percent":6}`, costs: `"large":1612`)
-    expect accepted_price(root, path, "tea") == 1149
-    expect refused_undo(root, "{path}/families/tea", 422, "margin_floor").text_at("sku") == "large"
+    proposal = submitted(root, `{"percent":6}`, costs: `"large":1612`).proposal("tea")
+    expect accepted_price(root, proposal) == 1149
+    expect refused_undo(root, proposal, 422, "margin_floor").text_at("sku") == "large"
 
-    expect accepted_price(root, submitted(root, costs: `"large":1611`), "tea") == 1149
-    expect undo_at(root, "{path}/families/tea").status() == 200
+    expect accepted_price(root, submitted(root, costs: `"large":1611`).proposal("tea")) == 1149
+    expect undo(root, proposal).status() == 200
     expect amounts_of(root, "tea") == [(1099, 600), (2149, 1611)]
   })
 }
@@ -1312,11 +1340,11 @@ test "no price is put back while one's ending is forbidden, but the nudge doesn'
   with_server(() => {
     root = log_in("root")
     enter_tea(root)
-    path = accepted(root, "tea", `{"percent":6}`)
+    proposal = accepted(root, "tea", `{"percent":6}`)
     set_policy(root, "49", "5")
-    expect refused_undo(root, path, 422, "ending").text_at("sku") == "small"
+    expect refused_undo(root, proposal, 422, "ending").text_at("sku") == "small"
     set_policy(root, "49,99", "0")
-    expect undo_at(root, path).status() == 200 and prices(root, "tea") == (1099, 2149)
+    expect undo(root, proposal).status() == 200 and prices(root, "tea") == (1099, 2149)
   })
 }
 
@@ -1324,7 +1352,7 @@ test "an undo never overwrites newer prices, or brings back a family that's gone
   with_server(() => {
     root = log_in("root")
     enter_tea(root)
-    path = accepted(root, "tea", `{"percent":6}`)
+    proposal = accepted(root, "tea", `{"percent":6}`)
     match each(0..6) {
       0 => _ = accepted(root, "tea", `{"sku":"large","price":2199}`)
       1 => edit_family(root, "tea", `"price":2249`, `"price":2199`)
@@ -1334,7 +1362,7 @@ test "an undo never overwrites newer prices, or brings back a family that's gone
       else => expect root.delete("/families/tea").status() == 204
     }
 
-    _ = refused_undo(root, path, 409, "stale")
+    _ = refused_undo(root, proposal, 409, "stale")
   })
 }
 
@@ -1342,14 +1370,14 @@ test "an undo keeps what was entered since at the same prices, if the old ones f
   with_server(() => {
     root = log_in("root")
     enter_tea(root)
-    path = accepted(root, "tea", `{"percent":6}`)
+    proposal = accepted(root, "tea", `{"percent":6}`)
     edit_family(root, "tea", `"cost":600`, `"cost":650`)
     edit_family(root, "tea", `"category":"all"`, `"category":"drinks"`)
     entered = root.get("/families/tea")
     (small, large) = (entered.json_at("items.0"), entered.json_at("items.1"))
     edit_family(root, "tea", "{small},{large}", "{large},{small}")
 
-    expect undo_at(root, path).status() == 200
+    expect undo(root, proposal).status() == 200
     expect amounts_of(root, "tea") == [(2149, 1200), (1099, 650)]
     expect root.get("/families/tea").text_at("category") == "drinks"
 
@@ -1363,19 +1391,17 @@ test "a waiting cost holds up the undo of a rise, but not that of a sale" {
   with_server(() => {
     root = log_in("root")
     enter(root, "box", [pack("box", 999, 600)])
-    (rise, cost) = (accepted(root, "box", `{"percent":10}`), submitted(root, costs: `"box":950`))
+    rise = accepted(root, "box", `{"percent":10}`)
+    cost = submitted(root, costs: `"box":950`).proposal("box")
     expect_held_up(refused_undo(root, rise, 409, "waiting_cost"), "box", 950, cost)
-    expect root.delete(cost).status() == 204
-    expect undo_at(root, rise).status() == 200
+    expect root.delete(cost.repricing.path()).status() == 204
+    expect undo(root, rise).status() == 200
 
-    (sale, later) = (accepted(root, "box", `{"percent":-15}`), submitted(root, costs: `"box":950`))
-    expect undo_at(root, sale).status() == 200 and amounts_of(root, "box") == [(999, 600)]
-    expect_held_up(
-      accept(root, submitted(root, `{"sku":"box","percent":-15}`), "box"),
-      "box",
-      950,
-      later,
-    )
+    sale = accepted(root, "box", `{"percent":-15}`)
+    later = submitted(root, costs: `"box":950`).proposal("box")
+    expect undo(root, sale).status() == 200 and amounts_of(root, "box") == [(999, 600)]
+    cut = submitted(root, `{"sku":"box","percent":-15}`).proposal("box")
+    expect_held_up(accept(root, cut), "box", 950, later)
   })
 }
 
@@ -1383,12 +1409,13 @@ test "an undo doesn't bring back a cost that its proposal overtook" {
   with_server(() => {
     root = log_in("root")
     enter(root, "pot", [pack("pot", 999, 600)])
-    (_, path) =
-      (submitted(root, costs: `"pot":9500`), submitted(root, `{"percent":10}`, costs: `"pot":620`))
-    expect accepted_price(root, path, "pot") == 1099
-    expect undo_at(root, "{path}/families/pot").status() == 200
-    expect root.delete(path).status() == 204
-    expect accepted_price(root, submitted(root, `{"sku":"pot","percent":-15}`), "pot") == 849
+    _ = submitted(root, costs: `"pot":9500`).proposal("pot")
+    proposal = submitted(root, `{"percent":10}`, costs: `"pot":620`).proposal("pot")
+    expect accepted_price(root, proposal) == 1099
+    expect undo(root, proposal).status() == 200
+    expect root.delete(proposal.repricing.path()).status() == 204
+    last_sale = submitted(root, `{"sku":"pot","percent":-15}`).proposal("pot")
+    expect accepted_price(root, last_sale) == 849
   })
 }
 
@@ -1412,17 +1439,17 @@ test "newer prices that have come back to the same amounts aren't overwritten ei
     }
 
     _ = refused_undo(root, sale, 409, "stale")
-    expect undo_at(root, accepted(root, "jar", `{"percent":10}`)).status() == 200
+    expect undo(root, accepted(root, "jar", `{"percent":10}`)).status() == 200
     _ = refused_undo(root, sale, 409, "stale")
   })
 }
 
-// Enters a family of one item, and accepts just a new cost for it. Returns that proposal's path.
-fn accepted_cost(client: TestClient, id: Str) -> Text {
+// Enters a family of one item, and accepts just a new cost for it. Returns that proposal.
+fn accepted_cost(client: TestClient, id: Str) -> ProposalRef {
   enter(client, id, [pack(id, 999, 600)])
-  path = submitted(client, costs: "\"{id}\":620")
-  expect accepted_price(client, path, id) == 999
-  "{path}/families/{id}"
+  proposal = submitted(client, costs: "\"{id}\":620").proposal(id)
+  expect accepted_price(client, proposal) == 999
+  proposal
 }
 
 test "a proposal that moved no price isn't undone until later repricings have been" {
@@ -1430,13 +1457,13 @@ test "a proposal that moved no price isn't undone until later repricings have be
     root = log_in("root")
     cost = accepted_cost(root, "pot")
     (rise, cut) = (accepted(root, "pot", `{"percent":10}`), accepted(root, "pot", `{"percent":-9}`))
-    expect outline(root.get(rise)) == "accepted v1 1099"
-    expect outline(root.get(cut)) == "accepted v1 999"
-    pending = "{submitted(root, `{"percent":10}`)}/families/pot"
+    expect outline(show(root, rise)) == "accepted v1 1099"
+    expect outline(show(root, cut)) == "accepted v1 999"
+    pending = submitted(root, `{"percent":10}`).proposal("pot")
     _ = refused_undo(root, cost, 409, "stale")
-    expect root.get(pending).text_at("status") == "pending"
+    expect status_of(root, pending) == "pending"
 
-    for path in [cut, rise, cost] { expect undo_at(root, path).status() == 200 }
+    for proposal in [cut, rise, cost] { expect undo(root, proposal).status() == 200 }
     expect amounts_of(root, "pot") == [(999, 620)]
   })
 }
@@ -1449,7 +1476,7 @@ test "nor is it undone once its price has been entered away and back, or its fam
     edit_family(root, "pan", `"price":1099`, `"price":999`)
     expect root.delete("/families/wok").status() == 204
     enter(root, "wok", [pack("wok", 999, 620)])
-    for path in [pan, wok] { _ = refused_undo(root, path, 409, "stale") }
+    for proposal in [pan, wok] { _ = refused_undo(root, proposal, 409, "stale") }
   })
 }
 
@@ -1457,11 +1484,11 @@ test "repricings are undone from the newest back" {
   with_server(() => {
     root = log_in("root")
     enter(root, "jar", [pack("jar", 1099, 600)])
-    paths =
+    proposals =
       [849, 999, 849].map(price => accepted(root, "jar", "\{\"sku\":\"jar\",\"price\":{price}}"))
     for at, price in reverse [1099, 849, 999] {
-      for earlier in paths[..at] { _ = refused_undo(root, earlier, 409, "stale") }
-      expect undo_at(root, paths[at]).status() == 200 and amounts_of(root, "jar") == [(price, 600)]
+      for earlier in proposals[..at] { _ = refused_undo(root, earlier, 409, "stale") }
+      expect undo(root, proposals[at]).status() == 200 and amounts_of(root, "jar") == [(price, 600)]
     }
   })
 }
@@ -1475,7 +1502,7 @@ data Shelf { category: Text, amounts: List<(Int, Int)>, version: Int = 0, movers
 // A proposal as it was shown when it was last worked out, and its family's version at the time.
 // `targets` has a member of a change's JSON for each item.
 data Offer {
-  path: Text,
+  repricing: RepricingRef,
   id: Text,
   amounts: List<(Int, Int)>,
   version: Int,
@@ -1487,6 +1514,8 @@ data Offer {
   movers: List<Text> = [],     // Its shelf's, just after that.
 }
 
+fn Offer.proposal(self) -> ProposalRef { @repricing.proposal(@id) }
+
 fn Offer.status_on(self, shelf: Shelf?) -> Text {
   if @status == "pending" and shelf?.version != @version { "stale" } else { @status }
 }
@@ -1495,15 +1524,17 @@ fn Offer.moves_a_price(self) -> Bool { just_prices(@amounts) != @old_prices }
 
 fn just_prices(amounts: [(Int, Int)]) -> List<Int> { amounts.map(it => it.0) }
 
-// A cost that the repricing at `path` sent for item `at` of the family `id`.
+// A cost that a repricing sent for item `at` of the family `id`.
 data SentCost {
-  path: Text,
+  repricing: RepricingRef,
   id: Text,
   at: Size,
   cost: Int,
   is_rejected: Bool = false,
   is_past_an_entry: Bool = false,
 }
+
+fn SentCost.proposal(self) -> ProposalRef { @repricing.proposal(@id) }
 
 type ShopModel {
   shelves: Map<Text, Shelf> = Map(),
@@ -1534,7 +1565,7 @@ fn ShopModel.enter(
   small: Int,
   small_cost: Int = 200,
 ) {
-  revision = @shelves.get(id).map(_ => client.get("/families/{id}").text_at("revision"))
+  revision = @shelves.get(id).map(_ => revision_of(client, id))
   body = boxes(id, small, 1499, category, revision.map(it => it[..]))
   reply = client.put("/families/{id}", body.replace(`"cost":200`, "\"cost\":{small_cost}"))
   expect reply.status() == if revision is none { 201 } else { 200 }
@@ -1560,11 +1591,11 @@ fn ShopModel.delete_family(edit self, client: TestClient, id: Str) {
 }
 
 fn ShopModel.delete_repricing(edit self, client: TestClient, at: Size) {
-  Offer { path, id, .. } = copy @offers[at]
-  expect client.delete(path).status() == 204
-  expect accept(client, path, id).status() == 404
-  @offers.retain(offer => offer.path != path)
-  @waiting.retain(sent => sent.path != path)
+  Offer { repricing, id, .. } = copy @offers[at]
+  expect client.delete(repricing.path()).status() == 204
+  expect accept(client, repricing.proposal(id)).status() == 404
+  @offers.retain(offer => offer.repricing != repricing)
+  @waiting.retain(sent => sent.repricing != repricing)
 }
 
 // Reprices the whole catalog, and sends `costs` for the items of the family `id`, by position.
@@ -1574,10 +1605,10 @@ fn ShopModel.submit(edit self, client: TestClient, id: Str, percent: Int, costs:
   expect reply.status() == if @shelves.has(id) { 201 } else { 422 }
   if not @shelves.has(id) { return }
 
-  path = "/repricings/{reply.text_at("id")}"
-  for at, cost in costs { @waiting.push(SentCost { path, id, at, cost }) }
+  repricing = RepricingRef { id: reply.text_at("id") }
+  for at, cost in costs { @waiting.push(SentCost { repricing, id, at, cost }) }
   for family, shelf in @shelves {
-    shown = client.get("{path}/families/{family}")
+    shown = show(client, repricing.proposal(family))
     status = shown.text_at("status")
     amounts = if status == "blocked" { [] } else { amounts_in(shown, "new_") }
     if status != "blocked" {
@@ -1590,7 +1621,7 @@ fn ShopModel.submit(edit self, client: TestClient, id: Str, percent: Int, costs:
     }
 
     targets = List.filled(2, "\"percent\":{percent}")
-    @offers.push(Offer { path, id: family, amounts, version: shelf.version, status, targets })
+    @offers.push(Offer { repricing, id: family, amounts, version: shelf.version, status, targets })
   }
 }
 
@@ -1601,9 +1632,8 @@ fn change_of(id: Str, at: Size, target: Str) -> Text { "\{\"sku\":\"{sku_at(id, 
 // Sends new targets for some items, by position. Returns what came of it.
 fn ShopModel.rework(edit self, client: TestClient, at: Size, targets: Map<Size, Text>) -> Text {
   edit offer = @offers[at]
-  path = "{offer.path}/families/{offer.id}"
   changes = targets.map((item, target) => change_of(offer.id, item, target))
-  shown = rework(client, path, changes.join(","))
+  shown = rework(client, offer.proposal(), changes.join(","))
   if offer.status == "accepted" or offer.status == "rejected" or offer.status == "undone" {
     expect_refused(shown, 409, offer.status)
     return "decided"
@@ -1616,12 +1646,12 @@ fn ShopModel.rework(edit self, client: TestClient, at: Size, targets: Map<Size, 
 
   // It has to match a new repricing that has its latest targets, and its costs that still wait.
   for item, target in targets { offer.targets[item] = target }
-  costs = @waiting.filter(sent => sent.path == offer.path and sent.id == offer.id)
+  costs = @waiting.filter(sent => sent.repricing == offer.repricing and sent.id == offer.id)
   by_sku = costs.map(sent => cost_of(sent.id, sent.at, sent.cost)).join(",")
   all = List.filled_by(2, item => change_of(offer.id, item, offer.targets[item])).join(",")
   twin = submitted(client, all, costs: by_sku)
-  expected = client.get("{twin}/families/{offer.id}")
-  expect client.delete(twin).status() == 204
+  expected = show(client, twin.proposal(offer.id))
+  expect client.delete(twin.path()).status() == 204
 
   status = expected.text_at("status")
   plan = if status == "blocked" { "blocked_by" } else { "items" }
@@ -1655,12 +1685,11 @@ fn obstacle(waiting: [SentCost], id: Str, shelf: Shelf, amounts: [(Int, Int)]) -
 fn ShopModel.decide(edit self, client: TestClient, at: Size, verb: Str) -> Text {
   edit offer = @offers[at]
   status = offer.status_on(@shelves.get(offer.id))
-  path = "{offer.path}/families/{offer.id}"
   if offer.reworks > 0 {
-    expect_refused(decide(client, path, verb, offer.reworks), 409, "wrong_version")
+    expect_refused(decide(client, offer.proposal(), verb, offer.reworks), 409, "wrong_version")
   }
 
-  reply = decide(client, path, verb, offer.reworks + 1)
+  reply = decide(client, offer.proposal(), verb, offer.reworks + 1)
   if status != "pending" {
     expect reply.status() == 409 and reply.text_at("error") == status
     return status
@@ -1668,7 +1697,7 @@ fn ShopModel.decide(edit self, client: TestClient, at: Size, verb: Str) -> Text 
 
   if verb == "accept"
       and obstacle(@waiting, offer.id, @shelves[offer.id], offer.amounts) is some(sent) {
-    expect_held_up(reply, sku_at(offer.id, sent.at), sent.cost, sent.path)
+    expect_held_up(reply, sku_at(offer.id, sent.at), sent.cost, sent.proposal())
     if sent.is_past_an_entry { @holds.increment("past an entry") }
     if sent.is_rejected { @holds.increment("rejected") }
     if @waiting.last_where(later => later.id == sent.id and later.at == sent.at) != sent {
@@ -1682,12 +1711,12 @@ fn ShopModel.decide(edit self, client: TestClient, at: Size, verb: Str) -> Text 
   expect reply.text_at("status") == offer.status
   if verb == "reject" {
     for edit sent in @waiting {
-      if sent.path == offer.path and sent.id == offer.id { sent.is_rejected = true }
+      if sent.repricing == offer.repricing and sent.id == offer.id { sent.is_rejected = true }
     }
   } else {
     offer.accepted_at = @step
     offer.old_prices = just_prices(@shelves[offer.id].amounts)
-    if offer.moves_a_price() { @shelves[offer.id].movers.push(offer.path) }
+    if offer.moves_a_price() { @shelves[offer.id].movers.push(offer.repricing.id) }
     offer.movers = @shelves[offer.id].movers
     @shelves[offer.id] = Shelf { ..@shelves[offer.id], amounts: offer.amounts, version: @step }
 
@@ -1695,7 +1724,7 @@ fn ShopModel.decide(edit self, client: TestClient, at: Size, verb: Str) -> Text 
     var committed = Set<Size>()
     for place, sent in reverse copy @waiting {
       if sent.id != offer.id { continue }
-      if sent.path == offer.path { committed.add(sent.at) }
+      if sent.repricing == offer.repricing { committed.add(sent.at) }
       if committed.has(sent.at) { _ = @waiting.remove(place) }
     }
   }
@@ -1706,7 +1735,7 @@ fn ShopModel.decide(edit self, client: TestClient, at: Size, verb: Str) -> Text 
 // Returns what came of it.
 fn ShopModel.undo(edit self, client: TestClient, at: Size) -> Text {
   edit offer = @offers[at]
-  reply = decide(client, "{offer.path}/families/{offer.id}", "undo", offer.reworks + 1)
+  reply = undo(client, offer.proposal(), version: offer.reworks + 1)
   status = offer.status_on(@shelves.get(offer.id))
   if status != "accepted" {
     expect_refused(reply, 409, status)
@@ -1735,7 +1764,7 @@ fn ShopModel.undo(edit self, client: TestClient, at: Size) -> Text {
   }
 
   if obstacle(@waiting, offer.id, shelf, amounts) is some(sent) {
-    expect_held_up(reply, sku_at(offer.id, sent.at), sent.cost, sent.path)
+    expect_held_up(reply, sku_at(offer.id, sent.at), sent.cost, sent.proposal())
     return "held up"
   }
 
@@ -1952,11 +1981,12 @@ test "however undos are mixed in, each puts back its own prices, unless a rule f
 test "when managers race to change one family, exactly one of them does" {
   with_server(() => {
     (mia, ned) = open_shop()
-    (first, second) = (submitted(ned, `{"percent":25}`), submitted(ned, `{"percent":30}`))
-    edited = boxes("jam", 899, 1399, revision: mia.get("/families/jam").text_at("revision"))
+    first = submitted(ned, `{"percent":25}`).proposal("jam")
+    second = submitted(ned, `{"percent":30}`).proposal("jam")
+    edited = boxes("jam", 899, 1399, revision: revision_of(mia, "jam"))
     statuses = simulate(only: [], () => tasks.map_index(3, i => match i {
-      0 => accept(mia, first, "jam").status()
-      1 => accept(mia, second, "jam").status()
+      0 => accept(mia, first).status()
+      1 => accept(mia, second).status()
       else => mia.put("/families/jam", edited).status()
     }))
 
@@ -1969,22 +1999,18 @@ test "when managers race to change one family, exactly one of them does" {
 test "a sale that races with a cost is accepted before it, or held up by it" {
   with_server(() => {
     (mia, ned) = open_shop()
-    sale = submitted(ned, `{"sku":"jam-s","percent":-15}`)
+    sale = submitted(ned, `{"sku":"jam-s","percent":-15}`).proposal("jam")
     replies = simulate(only: [], () => tasks.map_index(2, i => match i {
-      0 => accept(mia, sale, "jam")
+      0 => accept(mia, sale)
       else => submit(ned, costs: `"jam-s":950`)
     }))
 
     // Whichever came first, the cost now waits.
-    cost = "/repricings/{replies[1].text_at("id")}"
+    cost = RepricingRef { id: replies[1].text_at("id") }.proposal("jam")
     if replies[0].status() != 200 { expect_held_up(replies[0], "jam-s", 950, cost) }
     expect prices(ned, "jam").0 == if replies[0].status() == 200 { 849 } else { 999 }
-    expect_held_up(
-      accept(mia, submitted(ned, `{"sku":"jam-s","percent":-6}`), "jam"),
-      "jam-s",
-      950,
-      cost,
-    )
+    cut = submitted(ned, `{"sku":"jam-s","percent":-6}`).proposal("jam")
+    expect_held_up(accept(mia, cut), "jam-s", 950, cost)
   })
 }
 
@@ -2009,18 +2035,18 @@ test "a pack's higher cost that races with a new bundle of it is saved before th
 test "when reworks race with accepting, only the version that the manager read is committed" {
   with_server(() => {
     (mia, ned) = open_shop()
-    path = "{submitted(ned, `{"percent":25}`)}/families/jam"
+    proposal = submitted(ned, `{"percent":25}`).proposal("jam")
     statuses = simulate(only: [], () => tasks.map_index(3, i => match i {
-      0 => decide(mia, path, "accept", 1).status()
-      1 => rework(ned, path, `{"sku":"jam-s","price":1099}`).status()
-      else => rework(mia, path, `{"sku":"jam-l","price":1599}`).status()
+      0 => accept(mia, proposal, version: 1).status()
+      1 => rework(ned, proposal, `{"sku":"jam-s","price":1099}`).status()
+      else => rework(mia, proposal, `{"sku":"jam-l","price":1599}`).status()
     }))
 
     if statuses[0] == 200 {
       expect statuses == [200, 409, 409] and prices(ned, "jam") == (1249, 1899)
     } else {
       expect statuses == [409, 200, 200] and prices(ned, "jam") == (999, 1499)
-      expect outline(ned.get(path)) == "pending v3 1099 1599"
+      expect outline(show(ned, proposal)) == "pending v3 1099 1599"
     }
   })
 }
@@ -2028,16 +2054,16 @@ test "when reworks race with accepting, only the version that the manager read i
 test "a rework that races with a newer cost never commits its own over that" {
   with_server(() => {
     (mia, ned) = open_shop()
-    (path, newer) =
-      ("{submitted(ned, costs: `"jam-s":300`)}/families/jam", submitted(ned, costs: `"jam-s":250`))
+    proposal = submitted(ned, costs: `"jam-s":300`).proposal("jam")
+    newer = submitted(ned, costs: `"jam-s":250`).proposal("jam")
     simulate(only: [], () => _ = tasks.map_index(2, i => {
-      reply = if i == 0 { accept(mia, newer, "jam") } else { rework(ned, path, `{"percent":10}`) }
+      reply = if i == 0 { accept(mia, newer) } else { rework(ned, proposal, `{"percent":10}`) }
       expect reply.status() == 200
     }))
 
     // If the rework came first, it's stale.
-    is_stale = ned.get(path).text_at("status") == "stale"
-    expect decide(mia, path, "accept", 2).status() == if is_stale { 409 } else { 200 }
+    is_stale = status_of(ned, proposal) == "stale"
+    expect accept(mia, proposal, version: 2).status() == if is_stale { 409 } else { 200 }
     expect ned.get("/families/jam").int_at("items.0.cost") == 250
   })
 }
@@ -2045,20 +2071,21 @@ test "a rework that races with a newer cost never commits its own over that" {
 test "when undos race with each other and with a newer proposal, exactly one changes the family" {
   with_server(() => {
     ((mia, ned), max) = (open_shop(), hire("max", "manager"))
-    path = accepted(mia, "jam", `{"percent":25}`)
-    newer = submitted(ned, `{"percent":10}`)
+    proposal = accepted(mia, "jam", `{"percent":25}`)
+    newer = submitted(ned, `{"percent":10}`).proposal("jam")
     statuses = simulate(only: [], () => tasks.map_index(3, i => match i {
-      0 => accept(mia, newer, "jam").status()
-      1 => undo_at(mia, path).status()
-      else => undo_at(max, path).status()
+      0 => accept(mia, newer).status()
+      1 => undo(mia, proposal).status()
+      else => undo(max, proposal).status()
     }))
 
     expect statuses.sorted() == [200, 409, 409]
     if statuses[0] == 200 {
-      expect prices(ned, "jam") == (1399, 2099) and ned.get(path).text_at("status") == "accepted"
+      expect prices(ned, "jam") == (1399, 2099) and status_of(ned, proposal) == "accepted"
     } else {
       expect prices(ned, "jam") == (999, 1499)
-      expect ned.get(path).text_at("undone.by") == if statuses[1] == 200 { "mia" } else { "max" }
+      expect show(ned, proposal).text_at("undone.by")
+        == if statuses[1] == 200 { "mia" } else { "max" }
     }
   })
 }
@@ -2067,9 +2094,9 @@ test "an ending isn't forbidden just as a price that has it is accepted" {
   with_server(() => {
     (mia, ned) = open_shop()
     expect mia.put("/policy", `{"endings":[49,95,99],"max_nudge":7}`).status() == 200
-    path = submitted(ned, `{"family":"jam","percent":0}`, endings: "95")
+    proposal = submitted(ned, `{"family":"jam","percent":0}`, endings: "95").proposal("jam")
     statuses = simulate(only: [], () => tasks.map_index(2, i => match i {
-      0 => accept(mia, path, "jam").status()
+      0 => accept(mia, proposal).status()
       else => mia.put("/policy", `{"endings":[49,99],"max_nudge":7}`).status()
     }))
 
@@ -2082,20 +2109,21 @@ test "an ending isn't forbidden just as a price that has it is accepted" {
 test "whatever fails, a family changes whole or not at all, and a retry does nothing twice" {
   with_server(() => {
     (mia, ned) = open_shop()
-    path = submitted(ned, `{"percent":25}`)
+    repricing = submitted(ned, `{"percent":25}`)
     keyed = ned.with_header("idempotency-key", "once")
     replies = simulate(() => tasks.map_index(2, i => {
-      if i == 0 { accept(mia, path, "jam") } else { submit(keyed, `{"percent":10}`) }
+      if i == 0 { accept(mia, repricing.proposal("jam")) } else { submit(keyed, `{"percent":10}`) }
     }))
 
-    status = ned.get("{path}/families/jam").text_at("status")
+    status = show(ned, repricing.proposal("jam")).text_at("status")
     if replies[0].end is :status(200) { expect status == "accepted" }
     expect prices(ned, "jam") == if status == "accepted" { (1249, 1899) } else { (999, 1499) }
-    expect accept(mia, path, "jam").status() == if status == "accepted" { 409 } else { 200 }
+    expect accept(mia, repricing.proposal("jam")).status()
+      == if status == "accepted" { 409 } else { 200 }
     expect prices(ned, "jam") == (1249, 1899)
 
     retried = submitted(keyed, `{"percent":10}`)
-    expect ned.get("{retried}/families").int_at("families.size") == 3
+    expect ned.get("{retried.path()}/families").int_at("families.size") == 3
     expect ned.get("/repricings").int_at("repricings.size") == 2
   })
 }
@@ -2103,11 +2131,11 @@ test "whatever fails, a family changes whole or not at all, and a retry does not
 test "whatever fails, a rework that's retried makes one new version" {
   with_server(() => {
     root = log_in("root")
-    (path, keyed) = (blocked_tea(root), root.with_header("idempotency-key", "once"))
-    first = simulate(() => rework(keyed, path, `{"percent":20}`))
-    if first.end is :status(200) { expect root.get(path).body == first.body }
-    expect outline(rework(keyed, path, `{"percent":20}`)) == "pending v2 499 899"
-    expect outline(root.get(path)) == "pending v2 499 899"
+    (proposal, keyed) = (blocked_tea(root), root.with_header("idempotency-key", "once"))
+    first = simulate(() => rework(keyed, proposal, `{"percent":20}`))
+    if first.end is :status(200) { expect show(root, proposal).body == first.body }
+    expect outline(rework(keyed, proposal, `{"percent":20}`)) == "pending v2 499 899"
+    expect outline(show(root, proposal)) == "pending v2 499 899"
   })
 }
 
@@ -2115,14 +2143,14 @@ test "whatever fails, an undo puts back both prices or neither, and a retry gets
   with_server(() => {
     root = log_in("root")
     enter_tea(root)
-    (path, keyed) =
+    (proposal, keyed) =
       (accepted(root, "tea", `{"percent":6}`), root.with_header("idempotency-key", "once"))
-    first = simulate(() => undo_at(keyed, path))
-    if first.end is :status(200) { expect root.get(path).body == first.body }
-    is_undone = root.get(path).text_at("status") == "undone"
+    first = simulate(() => undo(keyed, proposal))
+    if first.end is :status(200) { expect show(root, proposal).body == first.body }
+    is_undone = status_of(root, proposal) == "undone"
     expect prices(root, "tea") == if is_undone { (1099, 2149) } else { (1149, 2249) }
 
-    expect outline(undo_at(keyed, path)) == "undone v1 1149 2249"
+    expect outline(undo(keyed, proposal)) == "undone v1 1149 2249"
     expect amounts_of(root, "tea") == [(1099, 600), (2149, 1200)]
   })
 }
@@ -2200,15 +2228,15 @@ fn set_up_team(name: Str) -> Customer {
     _ = manager.put("/families/{id}", boxes(id, 399, 749))
   }
 
-  path = submitted(merchandiser, `{"category":"drinks","percent":25}`)
-  _ = accept(manager, path, "{name}_tea")
-  _ = accept(manager, path, "{name}_salt")
-  _ = undo_at(manager, "{path}/families/{name}_salt")
-  _ = manager.post("{path}/families/{name}_jam/reject", "")
-  _ = merchandiser.get("{path}/families/{name}_oil/suggestion")
+  repricing = submitted(merchandiser, `{"category":"drinks","percent":25}`)
+  _ = accept(manager, repricing.proposal("{name}_tea"))
+  _ = accept(manager, repricing.proposal("{name}_salt"))
+  _ = undo(manager, repricing.proposal("{name}_salt"))
+  _ = reject(manager, repricing.proposal("{name}_jam"))
+  _ = suggest(merchandiser, repricing.proposal("{name}_oil"))
   _ = rework(
     merchandiser,
-    "{path}/families/{name}_oil",
+    repricing.proposal("{name}_oil"),
     "\{\"sku\":\"{name}_oil-s\",\"price\":549}",
   )
   _ = hire("{name}_spare", "merchandiser").post(
