@@ -4,25 +4,20 @@ import random
 import tasks
 import server/access_test { Customer }
 import server/request_search
-import server/scenarios { Reply, TestClient, anonymous, as_user, kill, start }
+import server/scenarios { anonymous, as_user, kill, Reply, start, TestClient }
 import ./proposal { Status }
+import ./scenes/helpers/families {
+  amounts_in, amounts_of, boxes, cans, edit_family, enter, enter_tea, entry_of, item, open_shop,
+  pack, prices, put_family, revision_of,
+}
+import ./scenes/helpers/proposals {
+  accept, accepted, accepted_price, blocked_tea, decide, expect_blocked, expect_costs_needed,
+  expect_held_up, expect_no_rework, outline, ProposalRef, reject, repricing_body, RepricingRef,
+  rework, show, status_of, steps, submit, submitted, suggest, undo,
+}
+import ./scenes/helpers/server { expect_refused, hire, log_in, set_policy, with_server }
 
 with scenarios
-
-fn with_server(scenario: fn()) {
-  scenarios.run(main, settings: ["ADMIN_NAME=root", "ADMIN_PASSWORD=root password"], scenario)
-}
-
-fn log_in(name: Str) -> TestClient {
-  as_user(name)
-    .with_login(anonymous().post("/login", "name={name}&password={name}+password", :form))
-}
-
-fn hire(name: Str, role: Str) -> TestClient {
-  person = json.object().put("name", name).put("password", "{name} password").put("role", role)
-  expect log_in("root").post("/staff", person.finish()).status() == 201
-  log_in(name)
-}
 
 test "the policy is checked, and survives a crash" {
   with_server(() => {
@@ -125,37 +120,6 @@ test "a new password replaces the one that the admin chose" {
   })
 }
 
-// A family of a small box and one twice its size, whose SKUs are ID-s and ID-l.
-fn boxes(id: Str, small: Int, large: Int, category: Str = "drinks", revision: Str? = none) -> Text {
-  """
-    \{"category":"{category}","revision":{json.encode(revision.map(text => Text(text)))},"items":[
-      \{"sku":"{id}-s","price":{small},"cost":200,"min_margin":20,"pack":\{"size":250}},
-      \{"sku":"{id}-l","price":{large},"cost":400,"min_margin":20,"pack":\{"size":500}}]}
-    """
-}
-
-// An item with a floor of 25%. `kind` is its JSON's last member.
-fn item(sku: Str, price: Int, cost: Int, kind: Str) -> Text {
-  "\{\"sku\":\"{sku}\",\"price\":{price},\"cost\":{cost},\"min_margin\":25,{kind}}"
-}
-
-fn pack(sku: Str, price: Int, cost: Int, size: Int = 1) -> Text {
-  item(sku, price, cost, "\"pack\":\{\"size\":{size}}")
-}
-
-fn put_family(client: TestClient, id: Str, items: [Text]) -> Reply {
-  client.put("/families/{id}", "\{\"category\":\"all\",\"items\":[{items.join(",")}]}")
-}
-
-fn enter(client: TestClient, id: Str, items: [Text]) {
-  expect put_family(client, id, items).status() == 201
-}
-
-fn prices(client: TestClient, id: Str) -> (Int, Int) {
-  family = client.get("/families/{id}")
-  (family.int_at("items.0.price"), family.int_at("items.1.price"))
-}
-
 test "a manager adds, replaces and deletes a family" {
   with_server(() => {
     (mia, ned) = (hire("mia", "manager"), hire("ned", "merchandiser"))
@@ -204,91 +168,6 @@ test "an ending can't be used until it's permitted, or forbidden while it's used
     refused = root.put("/policy", `{"endings":[99],"max_nudge":5}`)
     expect refused.status() == 422 and refused.text_at("sku") == "tea-l"
   })
-}
-
-// At 6% more, tea needs a nudge, and jam doesn't. Coffee needs more of one than is allowed.
-fn open_shop() -> (TestClient, TestClient) {
-  (mia, ned) = (hire("mia", "manager"), hire("ned", "merchandiser"))
-  expect mia.put("/policy", `{"endings":[49,99],"max_nudge":7}`).status() == 200
-  expect mia.put("/families/coffee", boxes("coffee", 349, 649)).status() == 201
-  expect mia.put("/families/jam", boxes("jam", 999, 1499, "food")).status() == 201
-  expect mia.put("/families/tea", boxes("tea", 399, 749)).status() == 201
-  (mia, ned)
-}
-
-// These name a repricing, and its proposal for one family.
-data RepricingRef { id: Text }
-data ProposalRef { repricing: RepricingRef, family: Text }
-
-fn RepricingRef.path(self) -> Text { "/repricings/{@id}" }
-
-fn RepricingRef.proposal(self, family: Str) -> ProposalRef {
-  ProposalRef { repricing: self, family }
-}
-
-fn ProposalRef.path(self) -> Text { "{@repricing.path()}/families/{@family}" }
-
-// The body of a new repricing. Each argument is what goes inside that field's brackets.
-fn repricing_body(changes: Str? = none, costs: Str? = none, endings: Str? = none) -> Text {
-  var fields: Text = `"title":"Spring"`
-  if changes is some(list) { fields.add(",\"changes\":[{list}]") }
-  if costs is some(by_sku) { fields.add(",\"costs\":\{{by_sku}}") }
-  if endings is some(list) { fields.add(",\"endings\":[{list}]") }
-  "\{{fields}}"
-}
-
-fn submit(
-  client: TestClient,
-  changes: Str? = none,
-  costs: Str? = none,
-  endings: Str? = none,
-) -> Reply {
-  client.post("/repricings", repricing_body(changes, costs, endings))
-}
-
-fn submitted(
-  client: TestClient,
-  changes: Str? = none,
-  costs: Str? = none,
-  endings: Str? = none,
-) -> RepricingRef {
-  reply = submit(client, changes, costs, endings)
-  expect reply.status() == 201
-  RepricingRef { id: reply.text_at("id") }
-}
-
-fn show(client: TestClient, proposal: ProposalRef) -> Reply { client.get(proposal.path()) }
-
-fn status_of(client: TestClient, proposal: ProposalRef) -> Text {
-  show(client, proposal).text_at("status")
-}
-
-// Accepts, rejects or undoes a proposal. Without a `version`, the request names none.
-fn decide(client: TestClient, proposal: ProposalRef, verb: Str, version: Int? = none) -> Reply {
-  query = if version is some(number) { "?version={number}" } else { "" }
-  client.post("{proposal.path()}/{verb}{query}", "")
-}
-
-fn accept(client: TestClient, proposal: ProposalRef, version: Int? = none) -> Reply {
-  decide(client, proposal, "accept", version)
-}
-
-fn reject(client: TestClient, proposal: ProposalRef, version: Int? = none) -> Reply {
-  decide(client, proposal, "reject", version)
-}
-
-fn undo(client: TestClient, proposal: ProposalRef, version: Int? = none) -> Reply {
-  decide(client, proposal, "undo", version)
-}
-
-fn suggest(client: TestClient, proposal: ProposalRef) -> Reply {
-  client.get("{proposal.path()}/suggestion")
-}
-
-// Accepts a proposal, and returns the price that its family's first item then has.
-fn accepted_price(client: TestClient, proposal: ProposalRef) -> Int {
-  expect accept(client, proposal).status() == 200
-  client.get("/families/{proposal.family}").int_at("items.0.price")
 }
 
 test "a repricing shows each adjustment with its cause, and changes no price by itself" {
@@ -472,14 +351,6 @@ test "a repricing's endings don't move an item that none of its changes covers" 
   })
 }
 
-// Each of an item's adjustments, as its cause and the price that it led to.
-fn steps(shown: Reply, item: Int = 0) -> List<Text> {
-  list = "items.{item}.adjustments"
-  List.filled_by(shown.int_at("{list}.size"), at => {
-    "{shown.text_at("{list}.{at}.cause")} {shown.int_at("{list}.{at}.to")}"
-  })
-}
-
 // Enters a family of one item, and returns what's proposed for it with just the ending 99.
 fn rounded_to_99(client: TestClient, id: Str, price: Int, percent: Str) -> Reply {
   enter(client, id, [pack(id, price, 10)])
@@ -498,10 +369,6 @@ test "a repricing's endings don't round a cut to a rise, or a rise to a cut" {
     expect rounded_to_99(root, "gum", 49, "-10")
       .contains(`"blocked_by":{"cause":"ending","sku":"gum","related":[],"needed":99,"limit":49,`)
   })
-}
-
-fn cans(sku: Str, count: Int, price: Int, cost: Int) -> Text {
-  item(sku, price, cost, "\"bundle\":\{\"can\":{count}}")
 }
 
 fn can_and_six() -> List<Text> { [pack("can", 149, 50), cans("six", 6, 599, 300)] }
@@ -560,14 +427,6 @@ test "a new cost is committed together with a price that covers it" {
       and ned.get("/families/jam").int_at("items.0.cost") == 210
     expect submit(ned, costs: `"tea":1`).text_at("error") == "no_match"
   })
-}
-
-// `sender` is the proposal that came with the cost.
-fn expect_held_up(reply: Reply, sku: Str, cost: Int, sender: ProposalRef) {
-  expect reply.status() == 409 and reply.text_at("error") == "waiting_cost"
-  expect reply.text_at("sku") == sku and reply.int_at("cost") == cost
-  expect reply.text_at("repricing") == sender.repricing.id
-  expect not reply.text_at("message").is_empty()
 }
 
 test "a cost that was blocked holds up a later sale, but not a rise" {
@@ -696,10 +555,6 @@ test "committing a cost ends the wait of older ones for good" {
   })
 }
 
-fn expect_refused(reply: Reply, status: Int, code: Str) {
-  expect reply.status() == status and reply.text_at("error") == code
-}
-
 fn enter_cola(client: TestClient) {
   enter(client, "cola", [
     pack("can", 149, 60),
@@ -707,11 +562,6 @@ fn enter_cola(client: TestClient) {
     item("gift", 299, 110, `"bundle":{"can":1,"glass":1}`),
     cans("dozen", 12, 1299, 720),
   ])
-}
-
-fn expect_costs_needed(reply: Reply, skus: Str) {
-  expect_refused(reply, 422, "bundle_cost")
-  expect reply.json_at("skus") == skus and not reply.text_at("message").is_empty()
 }
 
 test "a repricing that raises a pack's cost has to send one for each bundle that holds it" {
@@ -744,17 +594,6 @@ test "every family's bundles are named, after any other refusal, and an entry is
     expect submit(root, costs: `"bag":61,"eight":0`).status() == 201
     edit_family(root, "cola", `"cost":60`, `"cost":100`)
   })
-}
-
-fn expect_blocked(shown: Reply, cause: Str, sku: Str, needed: Int, limit: Int) {
-  expect shown.text_at("status") == "blocked"
-  expect shown.text_at("blocked_by.cause") == cause and shown.text_at("blocked_by.sku") == sku
-  expect shown.int_at("blocked_by.needed") == needed
-  expect shown.int_at("blocked_by.limit") == limit
-}
-
-fn enter_tea(client: TestClient) {
-  enter(client, "tea", [pack("small", 1099, 600, size: 250), pack("large", 2149, 1200, size: 500)])
 }
 
 test "an exact price stays as it's sent, and its family is nudged around it" {
@@ -903,31 +742,6 @@ test "a proposal starts at version 1, and any other is refused before anything e
   })
 }
 
-fn rework(client: TestClient, proposal: ProposalRef, changes: Str = "") -> Reply {
-  client.post("{proposal.path()}/rework", "\{\"changes\":[{changes}]}")
-}
-
-// A proposal's status, its version and its new prices, as in "pending v2 449 799".
-fn outline(shown: Reply) -> Text {
-  expect shown.status() == 200
-  var text = "{shown.text_at("status")} v{shown.int_at("version")}"
-  if shown.text_at("status") == "blocked" { return text }
-  for (price, _) in amounts_in(shown, "new_") { text.add(" {price}") }
-  text
-}
-
-// An empty rework is refused, and so is a suggestion.
-fn expect_no_rework(client: TestClient, proposal: ProposalRef, status: Int, code: Str) {
-  expect_refused(rework(client, proposal), status, code)
-  expect_refused(suggest(client, proposal), status, code)
-}
-
-// Enters a family that 6% more blocks, and returns that proposal.
-fn blocked_tea(client: TestClient) -> ProposalRef {
-  enter(client, "tea", [pack("small", 399, 100, size: 250), pack("large", 749, 200, size: 500)])
-  submitted(client, `{"percent":6}`).proposal("tea")
-}
-
 test "each rework keeps the targets that it doesn't replace, and starts from the committed prices" {
   with_server(() => {
     (root, ned) = (log_in("root"), hire("ned", "merchandiser"))
@@ -1049,11 +863,6 @@ test "a rework keeps a cost that waits, and doesn't make it newer than a later o
   })
 }
 
-fn set_policy(client: TestClient, endings: Str, max_nudge: Str) {
-  policy = "\{\"endings\":[{endings}],\"max_nudge\":{max_nudge}}"
-  expect client.put("/policy", policy).status() == 200
-}
-
 test "a rework uses the shop's nudge as it is now, and keeps no exact price that's been forbidden" {
   with_server(() => {
     root = log_in("root")
@@ -1125,21 +934,6 @@ test "a cost that no nudge would cover has no suggestion, and its rework is bloc
     expect_refused(suggest(root, proposal), 422, "no_repair")
     expect outline(rework(root, proposal)) == "blocked v2"
   })
-}
-
-// Submits a repricing and accepts its proposal for one family. Returns that proposal.
-fn accepted(client: TestClient, family: Str, changes: Str) -> ProposalRef {
-  proposal = submitted(client, changes).proposal(family)
-  expect accept(client, proposal, version: 1).status() == 200
-  proposal
-}
-
-fn amounts_of(client: TestClient, id: Str) -> List<(Int, Int)> {
-  amounts_in(client.get("/families/{id}"))
-}
-
-fn revision_of(client: TestClient, id: Str) -> Text {
-  client.get("/families/{id}").text_at("revision")
 }
 
 test "a manager's undo puts a family's prices back, and is final" {
@@ -1258,18 +1052,6 @@ fn refused_undo(client: TestClient, proposal: ProposalRef, status: Int, code: St
   expect_refused(reply, status, code)
   expect client.get("/families").body == catalog and show(client, proposal).body == shown
   reply
-}
-
-// The body that would enter a family again as it stands. That's what's shown, without its id.
-fn entry_of(client: TestClient, id: Str) -> Text {
-  client.get("/families/{id}").body.replace("\"id\":\"{id}\",", "")
-}
-
-// Enters a family by hand as it stands, but with `from` replaced in its JSON.
-fn edit_family(client: TestClient, id: Str, from: Str, to: Str) {
-  body = entry_of(client, id)
-  expect body.contains(from)
-  expect client.put("/families/{id}", body.replace(from, to)).status() == 200
 }
 
 test "entering a family ends the wait only for items whose cost it changes, adds or removes" {
@@ -1549,13 +1331,6 @@ fn sku_at(id: Str, at: Size) -> Text {
 }
 
 const shelf_ids: List<Text> = ["coffee", "jam", "tea"]
-
-// Reads each item's `price` and `cost`, whose names may have a prefix, such as "new_".
-fn amounts_in(reply: Reply, prefix: Str = "") -> List<(Int, Int)> {
-  List.filled_by(reply.int_at("items.size"), at => {
-    (reply.int_at("items.{at}.{prefix}price"), reply.int_at("items.{at}.{prefix}cost"))
-  })
-}
 
 fn ShopModel.enter(
   edit self,
