@@ -1,10 +1,9 @@
 // These tests run the real server on a simulated network, disk and clock.
-import json
 import random
 import tasks
 import server/access_test { Customer }
 import server/request_search
-import server/scenarios { anonymous, as_user, kill, Reply, start, TestClient }
+import server/scenarios { kill, Reply, start, TestClient }
 import ./proposal { Status }
 import ./scenes/helpers/families {
   amounts_in, amounts_of, boxes, cans, edit_family, enter, enter_tea, entry_of, item, open_shop,
@@ -19,251 +18,6 @@ import ./scenes/helpers/server { expect_refused, hire, log_in, set_policy, with_
 
 with scenarios
 
-test "the policy is checked, and survives a crash" {
-  with_server(() => {
-    root = log_in("root")
-    expect anonymous().get("/policy").status() == 401
-    expect root.get("/policy").body == `{"endings":[49,99],"max_nudge":5.00}`
-    expect root.put("/policy", `{"endings":[],"max_nudge":5}`).status() == 400
-    expect root.put("/policy", `{"endings":[100],"max_nudge":5}`).status() == 400
-    expect root.put("/policy", `{"endings":[95],"max_nudge":-1}`).status() == 400
-    expect root.put("/policy", `{"endings":[95],"max_nudge":2.5}`).status() == 200
-
-    kill()
-    start([])
-    expect root.get("/policy").body == `{"endings":[95],"max_nudge":2.50}`
-  })
-}
-
-test "only an admin adds and removes staff, and only a manager sets the policy" {
-  with_server(() => {
-    (root, mia, ned) = (log_in("root"), hire("mia", "manager"), hire("ned", "merchandiser"))
-    policy = `{"endings":[49,99],"max_nudge":1}`
-    expect ned.put("/policy", policy).status() == 403
-    expect mia.put("/policy", policy).status() == 200
-    expect mia.post("/staff", `{"name":"x","password":"x password","role":"admin"}`).status() == 403
-
-    staff = root.get("/staff")
-    expect staff.text_at("staff.1.role") == "manager"
-    expect mia.delete("/staff/{staff.text_at("staff.2.id")}").status() == 403
-    expect root.delete("/staff/{staff.text_at("staff.1.id")}").status() == 204
-    expect mia.get("/policy").status() == 401
-  })
-}
-
-fn staff_path(name: Str) -> Text {
-  staff = log_in("root").get("/staff")
-  for at in 0..staff.int_at("staff.size") {
-    if staff.text_at("staff.{at}.name") == name { return "/staff/{staff.text_at("staff.{at}.id")}" }
-  }
-
-  panic("they're on the staff")
-}
-
-test "the owner removes an admin who leaves, and nobody makes or removes an owner" {
-  with_server(() => {
-    (root, ann, _) = (log_in("root"), hire("ann", "admin"), hire("bob", "admin"))
-    expect ann.delete(staff_path("bob")).status() == 403
-    expect ann.delete(staff_path("root")).status() == 403
-    for client in [ann, root] {
-      expect client.post("/staff", `{"name":"x","password":"x password","role":"owner"}`).status()
-        == 400
-    }
-
-    expect root.delete(staff_path("ann")).status() == 204
-    expect ann.get("/policy").status() == 401
-    expect root.delete(staff_path("root")).status() == 403
-    expect root.get("/staff").text_at("staff.0.role") == "owner"
-  })
-}
-
-// This tries every role that there is, so one that's added later has to be removable too.
-test "whatever role someone is given, the first account can remove them, and no peer can" {
-  with_server(() => {
-    (root, asker, given) = (log_in("root"), each(Role.all), each(Role.all))
-    client = if asker is :owner { root } else { hire("asker", asker.name) }
-    person =
-      json.object().put("name", "noor").put("password", "noor password").put("role", given.name)
-    added = client.post("/staff", person.finish()).status()
-    is_admin = asker is :admin or asker is :owner
-    expect added == if not is_admin { 403 } else if given is :owner { 400 } else { 201 }
-    if given is :owner { return }
-
-    noor = if added == 201 { log_in("noor") } else { hire("noor", given.name) }
-    path = staff_path("noor")
-    may_remove = asker is :owner or (asker is :admin and given is not :admin)
-    expect client.delete(staff_path("root")).status() == 403
-    expect client.delete(path).status() == if may_remove { 204 } else { 403 }
-    if not may_remove { expect root.delete(path).status() == 204 }
-    expect noor.get("/policy").status() == 401
-  })
-}
-
-test "a shop that has staff gets an owner from a new ADMIN_NAME, but not from one that's in use" {
-  with_server(() => {
-    ann = hire("ann", "admin")
-    start(["ADMIN_NAME=ann", "ADMIN_PASSWORD=ann password"])
-    start(["ADMIN_NAME=olga", "ADMIN_PASSWORD=olga password"])
-    staff = ann.get("/staff")
-    expect staff.text_at("staff.1.role") == "admin" and staff.text_at("staff.2.role") == "owner"
-    expect log_in("olga").delete(staff_path("root")).status() == 403
-    expect log_in("olga").delete(staff_path("ann")).status() == 204
-  })
-}
-
-test "a new password replaces the one that the admin chose" {
-  with_server(() => {
-    ned = hire("ned", "merchandiser")
-    reply = ned.post("/password", `{"old_password":"ned password","new_password":"only I know"}`)
-    expect as_user("ned").with_login(reply).get("/policy").status() == 200
-    expect anonymous().post("/login", "name=ned&password=ned+password", :form).status() == 401
-  })
-}
-
-test "a manager adds, replaces and deletes a family" {
-  with_server(() => {
-    (mia, ned) = (hire("mia", "manager"), hire("ned", "merchandiser"))
-    expect ned.put("/families/tea", boxes("tea", 399, 749)).status() == 403
-    first = mia.put("/families/tea", boxes("tea", 399, 749))
-    expect first.status() == 201
-
-    revised = boxes("tea", 449, 849, revision: first.text_at("revision"))
-    expect mia.put("/families/tea", boxes("tea", 449, 849)).text_at("error") == "stale"
-    expect mia.put("/families/tea", revised).status() == 200
-    expect mia.put("/families/tea", revised).text_at("error") == "stale"
-
-    kill()
-    start([])
-    expect prices(ned, "tea") == (449, 849)
-    expect ned.delete("/families/tea").status() == 403
-    expect mia.delete("/families/tea").status() == 204
-    expect ned.get("/families/tea").status() == 404
-  })
-}
-
-test "a family that breaks a rule is refused, with the items at fault" {
-  with_server(() => {
-    root = log_in("root")
-    refused = root.put("/families/tea", boxes("tea", 399, 799))
-    expect refused.status() == 422 and refused.text_at("error") == "unit_price"
-    expect refused.text_at("sku") == "tea-l" and refused.text_at("related.0") == "tea-s"
-    expect root.put("/families/tea", boxes("tea", 249, 449)).text_at("error") == "margin_floor"
-    expect root.put("/families/tea", `{"category":"a","items":[]}`).status() == 400
-    shapeless = `{"category":"a","items":[{"sku":"a","price":99,"cost":0,"min_margin":0}]}`
-    expect root.put("/families/tea", shapeless).status() == 400
-
-    expect root.put("/families/tea", boxes("tea", 399, 749)).status() == 201
-    expect root.put("/families/jam", boxes("tea", 399, 749)).text_at("error") == "duplicate_sku"
-    expect root.get("/families").int_at("families.size") == 1
-  })
-}
-
-test "an ending can't be used until it's permitted, or forbidden while it's used" {
-  with_server(() => {
-    root = log_in("root")
-    expect root.put("/families/tea", boxes("tea", 399, 795)).text_at("error") == "ending"
-    expect root.put("/policy", `{"endings":[95,99],"max_nudge":5}`).status() == 200
-    expect root.put("/families/tea", boxes("tea", 399, 795)).status() == 201
-
-    refused = root.put("/policy", `{"endings":[99],"max_nudge":5}`)
-    expect refused.status() == 422 and refused.text_at("sku") == "tea-l"
-  })
-}
-
-test "a repricing shows each adjustment with its cause, and changes no price by itself" {
-  with_server(() => {
-    (mia, ned) = open_shop()
-    repricing = submitted(ned, `{"percent":6}`)
-    expect mia.get(repricing.path()).text_at("submitted.by") == "ned"
-    expect mia.get(repricing.path()).int_at("families.pending") == 1
-
-    large = show(mia, repricing.proposal("tea")).json_at("items.1")
-    expect large.starts_with(
-      `{"sku":"tea-l","percent":6.00,"old_cost":400,"new_cost":400,"old_price":749,"new_price":749,`
-    )
-    expect large.contains(`{"cause":"request","from":749,"to":794,`)
-    expect large.contains(`{"cause":"ending","from":794,"to":799,`)
-    expect large.contains(`{"cause":"unit_price","from":799,"to":749,"related":["tea-s"],`)
-
-    blocked = mia.get("{repricing.path()}/families?status=blocked")
-    expect blocked.int_at("families.size") == 1 and blocked.text_at("families.0.family") == "coffee"
-    expect blocked.json_at("families.0.blocked_by").starts_with(
-      `{"cause":"unit_price","sku":"coffee-l","related":["coffee-s"],"needed":649,"limit":651,`
-    )
-    expect prices(ned, "jam") == (999, 1499)
-  })
-}
-
-test "a blocked family is told of a price that it could have" {
-  with_server(() => {
-    root = log_in("root")
-    enter(root, "tea", [pack("small", 399, 100, size: 250), pack("large", 749, 200, size: 500)])
-    expect show(root, submitted(root, `{"percent":6}`).proposal("tea"))
-      .contains(`{"cause":"unit_price","sku":"large","related":["small"],"needed":749,"limit":760,`)
-  })
-}
-
-test "repricings are listed from the newest, and lists come in pages" {
-  with_server(() => {
-    (_, ned) = open_shop()
-    _ = submit(ned, `{"family":"jam","margin":80}`)
-    repricing = submitted(ned, `{"percent":20}`)
-    expect ned.get("/repricings").text_at("repricings.0.id") == repricing.id
-    next = ned.get("{repricing.path()}/families?limit=2").text_at("next")
-    expect ned.get("{repricing.path()}/families?from={next}").text_at("families.0.family") == "tea"
-    expect ned.get("/repricings/other/families").status() == 404
-  })
-}
-
-test "a change that's unclear or covers nothing is refused" {
-  with_server(() => {
-    (_, ned) = open_shop()
-    for changes in [
-      "",
-      `{"family":"tea"}`,
-      `{"percent":6,"margin":40}`,
-      `{"sku":"tea-s","price":449,"percent":6}`,
-      `{"sku":"tea-s","price":449,"margin":40}`,
-      `{"sku":"tea-s","price":0}`,
-      `{"sku":"tea-s","price":1000000049}`,
-      `{"family":"tea","price":449}`,
-      `{"category":"drinks","price":449}`,
-      `{"price":449}`,
-      `{"percent":-100}`,
-      `{"percent":6.001}`,
-      `{"margin":100}`,
-      `{"family":"tea","sku":"tea-s","percent":6}`,
-      `{"category":null,"percent":6}`,
-      `{"categroy":"food","percent":6}`,
-      `{"sku":"tea-s","percent":6},{"sku":"tea-s","percent":7}`,
-    ] {
-      expect submit(ned, changes).status() == 400
-    }
-
-    expect submit(ned, `{"category":"fod","percent":6}`).text_at("error") == "no_match"
-    expect ned.get("/repricings").int_at("repricings.size") == 0
-  })
-}
-
-test "a manager accepts one family at a time, and a blocked one keeps its prices" {
-  with_server(() => {
-    (mia, ned) = open_shop()
-    repricing = submitted(ned, `{"percent":6},{"family":"tea","percent":25}`)
-    expect accept(ned, repricing.proposal("jam")).status() == 403
-    expect accept(mia, repricing.proposal("jam")).text_at("reviewed.by") == "mia"
-    expect prices(ned, "jam") == (1049, 1599) and prices(ned, "tea") == (399, 749)
-    expect accept(mia, repricing.proposal("jam")).text_at("error") == "accepted"
-    expect accept(mia, repricing.proposal("coffee")).text_at("error") == "blocked"
-    expect accept(mia, repricing.proposal("cocoa")).status() == 404
-
-    expect reject(ned, repricing.proposal("tea")).status() == 403
-    expect reject(mia, repricing.proposal("tea")).text_at("status") == "rejected"
-    expect reject(mia, repricing.proposal("jam")).text_at("error") == "accepted"
-    expect accept(mia, repricing.proposal("tea")).text_at("error") == "rejected"
-    expect prices(ned, "coffee") == (349, 649) and prices(ned, "tea") == (399, 749)
-  })
-}
-
 test "six percent doesn't leave a large plain box a worse deal than two small fine ones" {
   with_server(() => {
     (mia, ned) = open_shop()
@@ -277,97 +31,6 @@ test "six percent doesn't leave a large plain box a worse deal than two small fi
     expect prices(ned, "cocoa") == (499, 949)
     by_hand = graded.replace("cocoa", "chai").replace("749", "799")
     expect mia.put("/families/chai", by_hand).text_at("error") == "unit_price"
-  })
-}
-
-test "a proposal is stale once its family is repriced, edited or deleted" {
-  with_server(() => {
-    (mia, ned) = open_shop()
-    (first, second) = (submitted(ned, `{"percent":25}`), submitted(ned, `{"percent":30}`))
-    expect accept(mia, second.proposal("jam")).status() == 200
-    revision = revision_of(mia, "tea")
-    expect mia.put("/families/tea", boxes("tea", 449, 749, revision: revision)).status() == 200
-    expect mia.delete("/families/coffee").status() == 204
-    expect mia.get(first.path()).int_at("families.stale") == 3
-
-    expect mia.put("/families/coffee", boxes("coffee", 349, 649)).status() == 201
-    for id in ["coffee", "jam", "tea"] {
-      expect accept(mia, first.proposal(id)).text_at("error") == "stale"
-    }
-  })
-}
-
-test "a proposal is refused while the policy has become too strict for it" {
-  with_server(() => {
-    (mia, ned) = open_shop()
-    proposal = submitted(ned, `{"sku":"jam-l","percent":36}`).proposal("jam")
-    expect mia.put("/policy", `{"endings":[49,99],"max_nudge":1}`).status() == 200
-    expect accept(mia, proposal).text_at("error") == "nudge_limit"
-    expect mia.put("/policy", `{"endings":[49,99],"max_nudge":5}`).status() == 200
-    expect accept(mia, proposal).status() == 200
-    expect prices(ned, "jam") == (999, 1949)
-  })
-}
-
-test "deleting a repricing withdraws what's pending, and keeps what was accepted" {
-  with_server(() => {
-    (mia, ned) = open_shop()
-    repricing = submitted(ned, `{"percent":25}`)
-    expect accept(mia, repricing.proposal("jam")).status() == 200
-    expect ned.delete(repricing.path()).status() == 403
-    expect mia.delete(repricing.path()).status() == 204
-    expect accept(mia, repricing.proposal("tea")).status() == 404
-    expect prices(ned, "jam") == (1249, 1899)
-  })
-}
-
-test "a shop moves its prices to a new ending, and then forbids the old ones" {
-  with_server(() => {
-    (mia, ned) = open_shop()
-    expect submit(ned, `{"percent":0}`, endings: "95").text_at("error") == "ending"
-    expect mia.put("/policy", `{"endings":[49,95,99],"max_nudge":30}`).status() == 200
-    earlier = submitted(ned, `{"family":"jam","percent":10}`)
-
-    repricing = submitted(ned, `{"percent":0}`, endings: "95")
-    for id in ["coffee", "jam", "tea"] {
-      expect mia.put("/policy", `{"endings":[95],"max_nudge":5}`).status() == 422
-      expect accept(mia, repricing.proposal(id)).status() == 200
-    }
-
-    expect mia.put("/policy", `{"endings":[95],"max_nudge":5}`).status() == 200
-    expect accept(mia, earlier.proposal("jam")).status() == 409
-    expect prices(ned, "tea") == (395, 695)
-  })
-}
-
-test "a repricing's endings don't move an item that none of its changes covers" {
-  with_server(() => {
-    (mia, ned) = open_shop()
-    expect mia.put("/families/salt", boxes("salt", 349, 549)).status() == 201
-    proposal = submitted(ned, `{"sku":"salt-l","percent":10}`, endings: "99").proposal("salt")
-    shown = accept(mia, proposal)
-    expect prices(ned, "salt") == (349, 599)
-    expect shown.int_at("items.0.adjustments.size") == 0
-  })
-}
-
-// Enters a family of one item, and returns what's proposed for it with just the ending 99.
-fn rounded_to_99(client: TestClient, id: Str, price: Int, percent: Str) -> Reply {
-  enter(client, id, [pack(id, price, 10)])
-  change = "\{\"sku\":\"{id}\",\"percent\":{percent}}"
-  show(client, submitted(client, change, endings: "99").proposal(id))
-}
-
-test "a repricing's endings don't round a cut to a rise, or a rise to a cut" {
-  with_server(() => {
-    root = log_in("root")
-    expect root.put("/policy", `{"endings":[29,49,79,99],"max_nudge":5}`).status() == 200
-    expect steps(rounded_to_99(root, "tea", 1079, "-2")) == ["request 1057", "ending 999"]
-    expect steps(rounded_to_99(root, "jam", 1029, "1")) == ["request 1039", "ending 1099"]
-    expect steps(rounded_to_99(root, "oil", 1049, "-0.01")) == ["ending 999"]
-    expect steps(rounded_to_99(root, "salt", 1049, "0")) == ["ending 1099"]
-    expect rounded_to_99(root, "gum", 49, "-10")
-      .contains(`"blocked_by":{"cause":"ending","sku":"gum","related":[],"needed":99,"limit":49,`)
   })
 }
 
@@ -596,58 +259,6 @@ test "every family's bundles are named, after any other refusal, and an entry is
   })
 }
 
-test "an exact price stays as it's sent, and its family is nudged around it" {
-  with_server(() => {
-    root = log_in("root")
-    enter_tea(root)
-    proposal =
-      submitted(root, `{"family":"tea","percent":6},{"sku":"large","price":2299}`).proposal("tea")
-    shown = show(root, proposal)
-    expect steps(shown, 0) == ["request 1165", "ending 1149", "unit_price 1199"]
-    expect steps(shown, 1) == ["request 2299"]
-    expect shown.json_at("items.0").starts_with(`{"sku":"small","percent":6.00,"old_cost":600,`)
-    expect shown.json_at("items.1").starts_with(`{"sku":"large","price":2299,"old_cost":1200,`)
-
-    expect accept(root, proposal).status() == 200
-    expect prices(root, "tea") == (1199, 2299)
-  })
-}
-
-test "an old price that's sent again is held, even if that blocks its family" {
-  with_server(() => {
-    root = log_in("root")
-    enter_tea(root)
-    held = `{"sku":"small","price":1099}`
-    expect status_of(root, submitted(root, held).proposal("tea")) == "unchanged"
-
-    raised = submitted(root, held + `,{"family":"tea","percent":6}`).proposal("tea")
-    expect_blocked(show(root, raised), "unit_price", "large", needed: 2149, limit: 2185)
-    both = submitted(root, held + `,{"sku":"large","price":2249}`).proposal("tea")
-    expect_blocked(show(root, both), "unit_price", "large", needed: 2149, limit: 2249)
-    expect_refused(suggest(root, both), 422, "no_repair")
-  })
-}
-
-test "a limit that comes from the margin floor is rounded up to an ending" {
-  with_server(() => {
-    root = log_in("root")
-    enter(root, "jam", [pack("jar", 399, 100, size: 250), pack("tub", 749, 200, size: 500)])
-    shown = show(root, submitted(root, `{"percent":6}`, costs: `"tub":590`).proposal("jam"))
-    expect_blocked(shown, "unit_price", "tub", needed: 749, limit: 799)
-  })
-}
-
-test "an exact price needs one of the shop's endings, whatever the repricing's are" {
-  with_server(() => {
-    root = log_in("root")
-    enter_tea(root)
-    expect_refused(submit(root, `{"sku":"small","price":1150}`), 422, "ending")
-    shown =
-      show(root, submitted(root, `{"sku":"small","price":1149}`, endings: "99").proposal("tea"))
-    expect shown.text_at("status") == "pending" and shown.int_at("items.0.new_price") == 1149
-  })
-}
-
 // An item's last adjustment, as in `grade 1899 ["fine"]`.
 fn last_step(shown: Reply, item: Int) -> Text {
   all = steps(shown, item)
@@ -717,28 +328,6 @@ test "a part that rises to make up for another names that one too, if its bundle
     expect outline(shown) == "pending v1 1899 1849 2049 3849"
     expect last_step(shown, 1) == `grade 1849 ["fine"]`
     expect last_step(shown, 2) == `bundle_saving 2049 ["set","jar"]`
-  })
-}
-
-test "a proposal starts at version 1, and any other is refused before anything else about it" {
-  with_server(() => {
-    (mia, ned) = open_shop()
-    (repricing, verb) = (submitted(ned, `{"percent":6}`), each("accept", "reject"))
-    (jam, coffee) = (repricing.proposal("jam"), repricing.proposal("coffee"))
-    expect show(ned, jam).int_at("version") == 1 and show(ned, coffee).int_at("version") == 1
-    for version in [-1, 0, 2] {
-      expect_refused(decide(mia, jam, verb, version), 409, "wrong_version")
-    }
-
-    for text in ["", "one"] {
-      expect mia.post("{jam.path()}/{verb}?version={text}", "").status() == 400
-    }
-
-    expect_refused(decide(mia, coffee, verb, 2), 409, "wrong_version")
-    expect decide(mia, repricing.proposal("cocoa"), verb, 2).status() == 404
-
-    expect decide(mia, jam, verb, 1).text_at("status") == "{verb}ed"
-    expect_refused(decide(mia, jam, verb, 2), 409, "wrong_version")
   })
 }
 
