@@ -7,329 +7,16 @@ import server/scenarios { kill, Reply, start, TestClient }
 import ./proposal { Status }
 import ./scenes/helpers/families {
   amounts_in, amounts_of, boxes, cans, edit_family, enter, enter_tea, entry_of, item, open_shop,
-  pack, prices, put_family, revision_of,
+  pack, prices, revision_of,
 }
 import ./scenes/helpers/proposals {
   accept, accepted, accepted_price, blocked_tea, decide, expect_blocked, expect_costs_needed,
-  expect_held_up, expect_no_rework, outline, ProposalRef, reject, repricing_body, RepricingRef,
-  rework, show, status_of, steps, submit, submitted, suggest, undo,
+  expect_held_up, expect_no_rework, outline, ProposalRef, refused_undo, reject, repricing_body,
+  RepricingRef, rework, show, status_of, submit, submitted, suggest, undo,
 }
 import ./scenes/helpers/server { expect_refused, hire, log_in, set_policy, with_server }
 
 with scenarios
-
-test "six percent doesn't leave a large plain box a worse deal than two small fine ones" {
-  with_server(() => {
-    (mia, ned) = open_shop()
-    graded = boxes("cocoa", 399, 749).replace(`"size":250`, `"size":250,"grade":1`)
-    expect mia.put("/families/cocoa", graded).status() == 201
-    _ = accept(mia, submitted(ned, `{"family":"cocoa","percent":6}`).proposal("cocoa"))
-    expect prices(ned, "cocoa") == (399, 749)
-
-    steeper = submitted(ned, `{"family":"cocoa","percent":25}`).proposal("cocoa")
-    expect accept(mia, steeper).status() == 200
-    expect prices(ned, "cocoa") == (499, 949)
-    by_hand = graded.replace("cocoa", "chai").replace("749", "799")
-    expect mia.put("/families/chai", by_hand).text_at("error") == "unit_price"
-  })
-}
-
-fn can_and_six() -> List<Text> { [pack("can", 149, 50), cans("six", 6, 599, 300)] }
-
-test "twelve cans are never made a worse deal than two sixes" {
-  with_server(() => {
-    root = log_in("root")
-    refused = put_family(root, "cola", can_and_six() + [cans("twelve", 12, 1399, 600)])
-    expect refused.status() == 422 and refused.text_at("error") == "unit_price"
-    expect refused.text_at("sku") == "twelve" and refused.json_at("related") == `["six"]`
-    enter(root, "cola", can_and_six() + [cans("twelve", 12, 1149, 600)])
-
-    nudged = show(root, submitted(root, `{"family":"cola","percent":3}`).proposal("cola"))
-    expect nudged.text_at("status") == "unchanged"
-    expect steps(nudged, 2) == ["request 1183", "ending 1199", "unit_price 1149"]
-    expect nudged.json_at("items.2.adjustments.2.related") == `["six"]`
-
-    expect show(root, submitted(root, `{"sku":"twelve","percent":22}`).proposal("cola")).contains(
-      `{"cause":"unit_price","sku":"twelve","related":["six"],"needed":1149,"limit":1330,`
-    )
-  })
-}
-
-test "twelve cans cost no less than six, but equal counts and mixed bundles aren't compared" {
-  with_server(() => {
-    root = log_in("root")
-    refused = put_family(root, "cola", can_and_six() + [cans("twelve", 12, 549, 300)])
-    expect refused.status() == 422 and refused.text_at("error") == "pack_price"
-    enter(
-      root,
-      "cola",
-      can_and_six() + [
-        cans("other six", 6, 649, 300),
-        item("glass", 99, 20, `"pack":{"size":1,"product":"glass"}`),
-        item("party", 1399, 600, `"bundle":{"can":12,"glass":1}`),
-      ],
-    )
-  })
-}
-
-test "a new cost is committed together with a price that covers it" {
-  with_server(() => {
-    (mia, ned) = open_shop()
-
-    // At this cost, the floor of tea-s is 4.38, which is too far from 3.99 for a nudge.
-    alone = submit(ned, costs: `"tea-s":350`)
-    expect alone.int_at("families.blocked") == 1
-    repricing = submitted(ned, `{"sku":"tea-s","margin":25}`, costs: `"tea-s":350,"jam-s":210`)
-    expect ned.get("/families/tea").int_at("items.0.cost") == 200
-
-    expect accept(mia, repricing.proposal("tea")).int_at("items.0.new_cost") == 350
-    expect prices(ned, "tea") == (499, 749)
-      and ned.get("/families/tea").int_at("items.0.cost") == 350
-    expect accept(mia, repricing.proposal("jam")).status() == 200
-    expect prices(ned, "jam") == (999, 1499)
-      and ned.get("/families/jam").int_at("items.0.cost") == 210
-    expect submit(ned, costs: `"tea":1`).text_at("error") == "no_match"
-  })
-}
-
-test "a cost that was blocked holds up a later sale, but not a rise" {
-  with_server(() => {
-    root = log_in("root")
-    enter(root, "box", [pack("box", 999, 600)])
-    cost = submitted(root, costs: `"box":950`).proposal("box")
-    sale = submitted(root, `{"sku":"box","percent":-15}`).proposal("box")
-    expect status_of(root, cost) == "blocked"
-    expect show(root, sale).int_at("items.0.new_price") == 849
-    for _ in 0..2 {
-      expect_held_up(accept(root, sale), "box", 950, cost)
-      expect status_of(root, sale) == "pending"
-      expect root.get("/families/box").int_at("items.0.price") == 999
-      kill()
-      start([])
-    }
-
-    rise = submitted(root, `{"sku":"box","percent":5}`).proposal("box")
-    expect accepted_price(root, rise) == 1049
-    cut = submitted(root, `{"sku":"box","percent":-15}`).proposal("box")
-    expect_held_up(accept(root, cut), "box", 950, cost)
-    covered = submitted(root, `{"sku":"box","margin":35}`, costs: `"box":950`).proposal("box")
-    expect accepted_price(root, covered) == 1499
-    last_sale = submitted(root, `{"sku":"box","percent":-10}`).proposal("box")
-    expect accepted_price(root, last_sale) == 1349
-  })
-}
-
-test "a cost holds up an earlier sale too, even once it's rejected, until its repricing is deleted" {
-  with_server(() => {
-    root = log_in("root")
-    enter(root, "tin", [pack("tin", 999, 600)])
-    sale = submitted(root, `{"sku":"tin","percent":-15}`).proposal("tin")
-    cost = submitted(root, costs: `"tin":700`).proposal("tin")
-    expect status_of(root, cost) == "pending"
-    expect_held_up(accept(root, sale), "tin", 700, cost)
-    expect reject(root, cost).status() == 200
-    expect_held_up(accept(root, sale), "tin", 700, cost)
-
-    slight = submitted(root, `{"sku":"tin","percent":-5}`).proposal("tin")
-    expect accepted_price(root, slight) == 949
-    deeper = submitted(root, `{"sku":"tin","percent":-10}`).proposal("tin")
-    expect_held_up(accept(root, deeper), "tin", 700, cost)
-    expect root.delete(cost.repricing.path()).status() == 204
-    expect accepted_price(root, deeper) == 849
-  })
-}
-
-test "the newest cost counts, and entering another by hand ends the wait for good" {
-  with_server(() => {
-    root = log_in("root")
-    enter(root, "jar", [pack("jar", 999, 600)])
-    slip = submitted(root, costs: `"jar":9500`).proposal("jar")
-    cost = submitted(root, costs: `"jar":950`).proposal("jar")
-    sale = submitted(root, `{"sku":"jar","percent":-15}`).proposal("jar")
-    expect_held_up(accept(root, sale), "jar", 950, cost)
-    expect root.delete(cost.repricing.path()).status() == 204
-    expect_held_up(accept(root, sale), "jar", 9500, slip)
-
-    edit_family(root, "jar", `"cost":600`, `"cost":610`)
-    edit_family(root, "jar", `"cost":610`, `"cost":600`)
-    edit_family(root, "jar", `"category":"all"`, `"category":"food"`)
-    last_sale = submitted(root, `{"sku":"jar","percent":-15}`).proposal("jar")
-    expect accepted_price(root, last_sale) == 849
-  })
-}
-
-// Sends a cost, rejects its proposal, and returns that. The family is named `sku`.
-fn rejected_cost(client: TestClient, sku: Str, cost: Int) -> ProposalRef {
-  proposal = submitted(client, costs: "\"{sku}\":{cost}").proposal(sku)
-  expect reject(client, proposal).status() == 200
-  proposal
-}
-
-test "a rejected slip doesn't override an older cost, but the committed one sent again does" {
-  with_server(() => {
-    root = log_in("root")
-    enter(root, "tin", [pack("tin", 999, 600)])
-    cost = submitted(root, costs: `"tin":950`).proposal("tin")
-    sale = submitted(root, `{"sku":"tin","percent":-15}`).proposal("tin")
-    expect status_of(root, cost) == "blocked"
-    _ = rejected_cost(root, "tin", 95)
-    expect_held_up(accept(root, sale), "tin", 950, cost)
-
-    expect status_of(root, submitted(root, costs: `"tin":600`).proposal("tin")) == "unchanged"
-    expect accepted_price(root, sale) == 849
-  })
-}
-
-test "a rejected cost counts if it's the highest, or the newest of the highest" {
-  with_server(() => {
-    root = log_in("root")
-    enter(root, "urn", [pack("urn", 999, 600)])
-    expect status_of(root, submitted(root, costs: `"urn":620`).proposal("urn")) == "pending"
-    cost = rejected_cost(root, "urn", 700)
-    sale = submitted(root, `{"sku":"urn","percent":-15}`).proposal("urn")
-    expect_held_up(accept(root, sale), "urn", 700, cost)
-
-    (again, _) = (rejected_cost(root, "urn", 700), rejected_cost(root, "urn", 690))
-    expect_held_up(accept(root, sale), "urn", 700, again)
-  })
-}
-
-test "a rejected slip doesn't let a rise be undone at a loss either" {
-  with_server(() => {
-    root = log_in("root")
-    enter(root, "tin", [pack("tin", 999, 600)])
-    rise = accepted(root, "tin", `{"percent":10}`)
-    cost = submitted(root, costs: `"tin":950`).proposal("tin")
-    _ = rejected_cost(root, "tin", 95)
-    expect_held_up(undo(root, rise), "tin", 950, cost)
-  })
-}
-
-test "committing a cost ends the wait of older ones for good" {
-  with_server(() => {
-    root = log_in("root")
-    enter(root, "pot", [pack("pot", 999, 600)])
-    _ = submitted(root, costs: `"pot":9500`).proposal("pot")
-    cost = submitted(root, costs: `"pot":620`).proposal("pot")
-    expect accepted_price(root, cost) == 999
-    expect root.delete(cost.repricing.path()).status() == 204
-    last_sale = submitted(root, `{"sku":"pot","percent":-15}`).proposal("pot")
-    expect accepted_price(root, last_sale) == 849
-  })
-}
-
-fn enter_cola(client: TestClient) {
-  enter(client, "cola", [
-    pack("can", 149, 60),
-    item("glass", 199, 50, `"pack":{"size":1,"product":"glass"}`),
-    item("gift", 299, 110, `"bundle":{"can":1,"glass":1}`),
-    cans("dozen", 12, 1299, 720),
-  ])
-}
-
-test "a repricing that raises a pack's cost has to send one for each bundle that holds it" {
-  with_server(() => {
-    root = log_in("root")
-    enter_cola(root)
-    margin = `{"sku":"dozen","margin":30}`
-    expect_costs_needed(submit(root, margin, costs: `"can":100`), `["dozen","gift"]`)
-    expect_costs_needed(submit(root, margin, costs: `"can":100,"dozen":1200`), `["gift"]`)
-    expect root.get("/repricings").int_at("repricings.size") == 0
-
-    proposal = submitted(root, margin, costs: `"can":100,"dozen":1200,"gift":110`).proposal("cola")
-    expect outline(show(root, proposal)) == "pending v1 149 199 299 1749"
-    for costs in [`"can":60`, `"can":50`] { expect submit(root, costs: costs).status() == 201 }
-  })
-}
-
-test "every family's bundles are named, after any other refusal, and an entry isn't checked" {
-  with_server(() => {
-    root = log_in("root")
-    enter_cola(root)
-    enter(root, "tea", [pack("bag", 149, 60), item("eight", 999, 480, `"bundle":{"bag":8}`)])
-    both = `"can":9000,"bag":61`
-    expect_costs_needed(submit(root, costs: both), `["dozen","eight","gift"]`)
-    expect_costs_needed(submit(root, costs: `"glass":51,"dozen":800`), `["gift"]`)
-    expect submit(root, `{"percent":-100}`, costs: both).status() == 400
-    expect_refused(submit(root, costs: both + `,"cna":1`), 422, "no_match")
-    expect_refused(submit(root, `{"sku":"can","price":150}`, costs: both), 422, "ending")
-
-    expect submit(root, costs: `"bag":61,"eight":0`).status() == 201
-    edit_family(root, "cola", `"cost":60`, `"cost":100`)
-  })
-}
-
-// An item's last adjustment, as in `grade 1899 ["fine"]`.
-fn last_step(shown: Reply, item: Int) -> Text {
-  all = steps(shown, item)
-  related = shown.json_at("items.{item}.adjustments.{all.size - 1}.related")
-  "{all[all.size - 1]} {related}"
-}
-
-// Their sizes are so close that neither can move a step without the other.
-fn jar_and_pound() -> List<Text> {
-  [pack("jar", 1949, 0, size: 450), pack("pound", 1949, 0, size: 454)]
-}
-
-fn fine_jar() -> Text { item("fine", 1999, 0, `"pack":{"size":450,"grade":1}`) }
-
-test "of two packs that move together, one names the grade that forced them down" {
-  with_server(() => {
-    root = log_in("root")
-    enter(root, "jam", jar_and_pound() + [fine_jar()])
-    shown = show(root, submitted(root, `{"sku":"fine","percent":-3}`).proposal("jam"))
-    expect outline(shown) == "pending v1 1899 1899 1949"
-    expect last_step(shown, 0) == `grade 1899 ["fine"]`
-    expect last_step(shown, 1) == `unit_price 1899 ["jar"]`
-  })
-}
-
-test "a bundle of one doesn't hide the unit price that forced its part down" {
-  with_server(() => {
-    root = log_in("root")
-    enter(root, "tea", [
-      pack("small", 1099, 0, size: 250),
-      pack("large", 2149, 0, size: 500),
-      item("giftbox", 2149, 0, `"bundle":{"large":1}`),
-    ])
-    shown = show(root, submitted(root, `{"percent":6}`).proposal("tea"))
-    expect outline(shown) == "pending v1 1149 2249 2249"
-    expect steps(shown, 1) == ["request 2278", "ending 2299", "unit_price 2249"]
-    expect last_step(shown, 1) == `unit_price 2249 ["small"]`
-    expect last_step(shown, 2) == `bundle_saving 2249 ["large"]`
-  })
-}
-
-// At 37.99 the bundle needs just one of them to rise, but neither can do that alone.
-test "of two packs that move together, one names the bundle that forced them up" {
-  with_server(() => {
-    root = log_in("root")
-    (price, cost) = each((3849, 2880), (3799, 2840))
-    enter(root, "jam", jar_and_pound() + [item("duo", price, cost, `"bundle":{"jar":1,"pound":1}`)])
-    shown = show(root, submitted(root, `{"family":"jam","percent":-3}`).proposal("jam"))
-    expect outline(shown) == "unchanged v1 1949 1949 {price}"
-    expect steps(shown, 0) == ["request 1891", "ending 1899", "bundle_saving 1949"]
-    expect last_step(shown, 0) == `bundle_saving 1949 ["duo"]`
-    expect last_step(shown, 1) == `pack_price 1949 ["jar"]`
-  })
-}
-
-test "a part that rises to make up for another names that one too, if its bundle stayed put" {
-  with_server(() => {
-    root = log_in("root")
-    enter(root, "jam", [
-      fine_jar(),
-      pack("jar", 1949, 0, size: 450),
-      item("spoon", 1949, 0, `"pack":{"size":1,"product":"spoon"}`),
-      item("set", 3849, 2880, `"bundle":{"jar":1,"spoon":1}`),
-    ])
-    set_policy(root, "49,99", "6")
-    shown = show(root, submitted(root, `{"sku":"fine","price":1899}`).proposal("jam"))
-    expect outline(shown) == "pending v1 1899 1849 2049 3849"
-    expect last_step(shown, 1) == `grade 1849 ["fine"]`
-    expect last_step(shown, 2) == `bundle_saving 2049 ["set","jar"]`
-  })
-}
 
 test "each rework keeps the targets that it doesn't replace, and starts from the committed prices" {
   with_server(() => {
@@ -634,65 +321,6 @@ test "only an accepted proposal is undone" {
   })
 }
 
-// Expects the undo to be refused, and to leave the catalog and the proposal as they were.
-fn refused_undo(client: TestClient, proposal: ProposalRef, status: Int, code: Str) -> Reply {
-  (catalog, shown) = (client.get("/families").body, show(client, proposal).body)
-  reply = undo(client, proposal)
-  expect_refused(reply, status, code)
-  expect client.get("/families").body == catalog and show(client, proposal).body == shown
-  reply
-}
-
-test "entering a family ends the wait only for items whose cost it changes, adds or removes" {
-  with_server(() => {
-    root = log_in("root")
-    lid = item("lid", 999, 600, `"pack":{"size":1,"product":"lid"}`)
-    enter(root, "set", [pack("box", 999, 600), lid])
-    cost = submitted(root, costs: `"box":950,"lid":950`).proposal("set")
-    expect status_of(root, cost) == "blocked"
-
-    shown = root.get("/families/set")
-    (box, old_lid) = (shown.json_at("items.0"), shown.json_at("items.1"))
-    again = entry_of(root, "set")
-      .replace(`"category":"all"`, `"category":"storage"`)
-      .replace(old_lid, lid.replace("600", "610"))
-    expect root.put("/families/set", again).status() == 200
-    sale = submitted(root, `{"sku":"box","percent":-15}`).proposal("set")
-    for _ in 0..2 {
-      expect_held_up(accept(root, sale), "box", 950, cost)
-      kill()
-      start([])
-    }
-
-    expect_blocked(rework(root, cost), "margin_floor", "box", 1299, 1048)
-    lid_sale = submitted(root, `{"sku":"lid","percent":-15}`).proposal("set")
-    expect accept(root, lid_sale).status() == 200
-    expect amounts_of(root, "set") == [(999, 600), (849, 610)]
-
-    edit_family(root, "set", "{box},", "")
-    edit_family(root, "set", `"items":[`, "\"items\":[{box},")
-    last_sale = submitted(root, `{"sku":"box","percent":-15}`).proposal("set")
-    expect accepted_price(root, last_sale) == 849
-  })
-}
-
-test "a waiting cost doesn't hold up an entry, and deleting the family ends its wait" {
-  with_server(() => {
-    root = log_in("root")
-    enter(root, "cup", [pack("cup", 999, 500)])
-    cost = submitted(root, costs: `"cup":950`).proposal("cup")
-    edit_family(root, "cup", `"price":999`, `"price":849`)
-    sale = submitted(root, `{"sku":"cup","percent":-5}`).proposal("cup")
-    expect outline(show(root, sale)) == "pending v1 799"
-    expect_held_up(accept(root, sale), "cup", 950, cost)
-
-    expect root.delete("/families/cup").status() == 204
-    enter(root, "cup", [pack("cup", 849, 500)])
-    last_sale = submitted(root, `{"sku":"cup","percent":-5}`).proposal("cup")
-    expect accepted_price(root, last_sale) == 799
-  })
-}
-
 test "no price is put back if one would be below its floor at the cost that it has now" {
   with_server(() => {
     root = log_in("root")
@@ -755,38 +383,6 @@ test "an undo keeps what was entered since at the same prices, if the old ones f
     rise = accepted(root, "tea", `{"sku":"small","price":1199}`)
     edit_family(root, "tea", `"size":500`, `"size":450`)
     expect refused_undo(root, rise, 422, "unit_price").text_at("sku") == "large"
-  })
-}
-
-test "a waiting cost holds up the undo of a rise, but not that of a sale" {
-  with_server(() => {
-    root = log_in("root")
-    enter(root, "box", [pack("box", 999, 600)])
-    rise = accepted(root, "box", `{"percent":10}`)
-    cost = submitted(root, costs: `"box":950`).proposal("box")
-    expect_held_up(refused_undo(root, rise, 409, "waiting_cost"), "box", 950, cost)
-    expect root.delete(cost.repricing.path()).status() == 204
-    expect undo(root, rise).status() == 200
-
-    sale = accepted(root, "box", `{"percent":-15}`)
-    later = submitted(root, costs: `"box":950`).proposal("box")
-    expect undo(root, sale).status() == 200 and amounts_of(root, "box") == [(999, 600)]
-    cut = submitted(root, `{"sku":"box","percent":-15}`).proposal("box")
-    expect_held_up(accept(root, cut), "box", 950, later)
-  })
-}
-
-test "an undo doesn't bring back a cost that its proposal overtook" {
-  with_server(() => {
-    root = log_in("root")
-    enter(root, "pot", [pack("pot", 999, 600)])
-    _ = submitted(root, costs: `"pot":9500`).proposal("pot")
-    proposal = submitted(root, `{"percent":10}`, costs: `"pot":620`).proposal("pot")
-    expect accepted_price(root, proposal) == 1099
-    expect undo(root, proposal).status() == 200
-    expect root.delete(proposal.repricing.path()).status() == 204
-    last_sale = submitted(root, `{"sku":"pot","percent":-15}`).proposal("pot")
-    expect accepted_price(root, last_sale) == 849
   })
 }
 

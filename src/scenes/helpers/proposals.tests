@@ -138,3 +138,12 @@ pub fn expect_no_rework(client: TestClient, proposal: ProposalRef, status: Int, 
   expect_refused(rework(client, proposal), status, code)
   expect_refused(suggest(client, proposal), status, code)
 }
+
+// Expects the undo to be refused, and to leave the catalog and the proposal as they were.
+pub fn refused_undo(client: TestClient, proposal: ProposalRef, status: Int, code: Str) -> Reply {
+  (catalog, shown) = (client.get("/families").body, show(client, proposal).body)
+  reply = undo(client, proposal)
+  expect_refused(reply, status, code)
+  expect client.get("/families").body == catalog and show(client, proposal).body == shown
+  reply
+}
