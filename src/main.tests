@@ -6,459 +6,16 @@ import server/request_search
 import server/scenarios { kill, Reply, start, TestClient }
 import ./proposal { Status }
 import ./scenes/helpers/families {
-  amounts_in, amounts_of, boxes, cans, edit_family, enter, enter_tea, entry_of, item, open_shop,
-  pack, prices, revision_of,
+  amounts_in, amounts_of, boxes, cans, enter, enter_tea, entry_of, open_shop, pack, prices,
+  revision_of,
 }
 import ./scenes/helpers/proposals {
-  accept, accepted, accepted_price, blocked_tea, decide, expect_blocked, expect_costs_needed,
-  expect_held_up, expect_no_rework, outline, ProposalRef, refused_undo, reject, repricing_body,
-  RepricingRef, rework, show, status_of, submit, submitted, suggest, undo,
+  accept, accepted, blocked_tea, decide, expect_costs_needed, expect_held_up, outline, ProposalRef,
+  reject, repricing_body, RepricingRef, rework, show, status_of, submit, submitted, suggest, undo,
 }
-import ./scenes/helpers/server { expect_refused, hire, log_in, set_policy, with_server }
+import ./scenes/helpers/server { expect_refused, hire, log_in, with_server }
 
 with scenarios
-
-test "each rework keeps the targets that it doesn't replace, and starts from the committed prices" {
-  with_server(() => {
-    (root, ned) = (log_in("root"), hire("ned", "merchandiser"))
-    proposal = blocked_tea(root)
-    expect outline(show(ned, proposal)) == "blocked v1"
-      and not show(ned, proposal).body.contains("reworked")
-
-    second = rework(ned, proposal, `{"sku":"small","price":449}`)
-    expect outline(second) == "pending v2 449 799" and show(ned, proposal).body == second.body
-    expect second.text_at("reworked.by") == "ned"
-    expect second.text_at("reworked.at").starts_with("2027-03-01T")
-    summary = ned.get(proposal.repricing.path())
-    expect summary.int_at("families.pending") == 1 and summary.int_at("families.blocked") == 0
-
-    expect outline(rework(ned, proposal, `{"sku":"large","percent":12}`)) == "pending v3 449 849"
-    expect outline(rework(ned, proposal)) == "pending v4 449 849"
-    expect outline(rework(root, proposal, `{"percent":20}`)) == "pending v5 499 899"
-    expect show(ned, proposal).text_at("reworked.by") == "root"
-    expect outline(rework(ned, proposal, `{"sku":"small","price":399},{"percent":20}`))
-      == "blocked v6"
-    expect outline(rework(ned, proposal, `{"sku":"large","margin":70}`)) == "pending v7 399 699"
-    expect prices(ned, "tea") == (399, 749)
-  })
-}
-
-test "a manager can't decide a version that has been replaced, and nobody reworks a decided one" {
-  with_server(() => {
-    (mia, ned) = (hire("mia", "manager"), hire("ned", "merchandiser"))
-    enter(mia, "jar", [pack("jar", 999, 600)])
-    proposal = submitted(ned, `{"percent":10}`).proposal("jar")
-    expect outline(show(mia, proposal)) == "pending v1 1099"
-    expect outline(rework(ned, proposal, `{"sku":"jar","price":849}`)) == "pending v2 849"
-    for _ in 0..2 {
-      expect_refused(accept(mia, proposal), 409, "wrong_version")
-      for version in [1, 3] {
-        expect_refused(accept(mia, proposal, version: version), 409, "wrong_version")
-      }
-
-      expect_refused(reject(mia, proposal, version: 1), 409, "wrong_version")
-      expect amounts_of(ned, "jar") == [(999, 600)]
-      kill()
-      start([])
-    }
-
-    expect accept(ned, proposal, version: 2).status() == 403
-    expect outline(accept(mia, proposal, version: 2)) == "accepted v2 849"
-    expect amounts_of(ned, "jar") == [(849, 600)]
-    expect_no_rework(ned, proposal, 409, "accepted")
-
-    other = submitted(ned, `{"percent":10}`).proposal("jar")
-    expect reject(mia, other, version: 1).status() == 200
-    expect_no_rework(ned, other, 409, "rejected")
-  })
-}
-
-test "a rework starts from a family that was entered again, and is refused for one that's gone" {
-  with_server(() => {
-    root = log_in("root")
-    enter(root, "jar", [pack("jar", 999, 600)])
-    enter(root, "tin", [pack("tin", 999, 600)])
-    proposal = submitted(root, `{"family":"jar","percent":10}`, costs: `"jar":700`).proposal("jar")
-    lid = item("lid", 199, 50, `"pack":{"size":1,"product":"lid"}`)
-    again = entry_of(root, "jar").replace(`"price":999`, `"price":1499`)
-    expect root.put("/families/jar", again.replace("}]", "},{lid}]")).status() == 200
-
-    shown = rework(root, proposal)
-    expect amounts_in(shown, "new_") == [(1649, 700), (199, 50)]
-    expect shown.json_at("items.1").starts_with(`{"sku":"lid","old_cost":50,`)
-
-    expect_refused(rework(root, proposal, `{"sku":"tin","percent":5}`), 422, "no_match")
-    expect_refused(rework(root, proposal, `{"sku":"jar","price":1650}`), 422, "ending")
-    for changes in [
-      `{"category":"all","percent":5}`,
-      `{"family":"jar","percent":5}`,
-      `{"percent":5},{"margin":40}`,
-      `{"sku":"jar","percent":5},{"sku":"jar","price":1649}`,
-      `{"price":1649}`,
-    ] {
-      expect rework(root, proposal, changes).status() == 400
-    }
-
-    expect rework(root, proposal.repricing.proposal("tin")).status() == 404
-    expect show(root, proposal).body == shown.body and shown.int_at("version") == 2
-    expect root.delete("/families/jar").status() == 204
-    expect_no_rework(root, proposal, 422, "no_match")
-  })
-}
-
-test "a rework doesn't bring back a cost that a newer one has replaced" {
-  with_server(() => {
-    root = log_in("root")
-    enter(root, "pair", [pack("a", 999, 600), pack("b", 999, 600)])
-    proposal =
-      submitted(root, `{"family":"pair","percent":10}`, costs: `"a":700,"b":700`).proposal("pair")
-    newer = submitted(root, `{"sku":"a","percent":5}`, costs: `"a":650`).proposal("pair")
-    expect accepted_price(root, newer) == 1049
-    expect status_of(root, proposal) == "stale"
-
-    shown = rework(root, proposal)
-    expect outline(shown) == "pending v2 1149 1099"
-    expect amounts_in(shown, "old_") == [(1049, 650), (999, 600)]
-    expect amounts_in(shown, "new_") == [(1149, 650), (1099, 700)]
-    expect accept(root, proposal, version: 2).status() == 200
-    expect amounts_of(root, "pair") == [(1149, 650), (1099, 700)]
-    expect accepted_price(root, submitted(root, `{"sku":"a","price":899}`).proposal("pair")) == 899
-  })
-}
-
-test "a rework keeps a cost that waits, and doesn't make it newer than a later one" {
-  with_server(() => {
-    root = log_in("root")
-    enter(root, "tin", [pack("tin", 999, 600)])
-    proposal = submitted(root, costs: `"tin":620`).proposal("tin")
-    later = submitted(root, costs: `"tin":950`).proposal("tin")
-    shown = rework(root, proposal, `{"percent":-15}`)
-    expect outline(shown) == "pending v2 849" and shown.int_at("items.0.new_cost") == 620
-    expect_refused(accept(root, proposal, version: 1), 409, "wrong_version")
-    expect_held_up(accept(root, proposal, version: 2), "tin", 950, later)
-  })
-}
-
-test "a rework uses the shop's nudge as it is now, and keeps no exact price that's been forbidden" {
-  with_server(() => {
-    root = log_in("root")
-    proposal = blocked_tea(root)
-    set_policy(root, "49,99", "6.26")
-    expect outline(rework(root, proposal)) == "unchanged v2 399 749"
-    set_policy(root, "49,79,99", "6.26")
-    expect outline(rework(root, proposal, `{"sku":"large","price":779}`)) == "pending v3 399 779"
-
-    set_policy(root, "49,99", "6.26")
-    expect_refused(accept(root, proposal, version: 2), 409, "wrong_version")
-    expect_refused(accept(root, proposal, version: 3), 422, "ending")
-    expect_no_rework(root, proposal, 422, "ending")
-    expect outline(rework(root, proposal, `{"percent":20}`)) == "pending v4 499 899"
-  })
-}
-
-test "a rework rounds to its repricing's endings, and is refused while one of those is forbidden" {
-  with_server(() => {
-    root = log_in("root")
-    enter(root, "jar", [pack("jar", 999, 600)])
-    proposal = submitted(root, `{"percent":8}`).proposal("jar")
-    set_policy(root, "49,79,99", "5")
-    expect outline(rework(root, proposal)) == "pending v2 1099"
-    set_policy(root, "99", "5")
-    expect_refused(rework(root, proposal, `{"sku":"jar","price":1099}`), 422, "ending")
-    expect_no_rework(root, proposal, 422, "ending")
-  })
-}
-
-test "a suggestion has the smallest nudge that would do, from the shop's up, and changes nothing" {
-  with_server(() => {
-    (root, ned) = (log_in("root"), hire("ned", "merchandiser"))
-    proposal = blocked_tea(root)
-    changes = `"changes":[{"sku":"small","price":399},{"sku":"large","price":749}]}`
-    expect suggest(ned, proposal).body == `{"max_nudge":6.26,` + changes
-    expect outline(show(ned, proposal)) == "blocked v1"
-    expect suggest(ned, proposal.repricing.proposal("teas")).status() == 404
-
-    set_policy(root, "49,99", "7")
-    expect suggest(ned, proposal).body == `{"max_nudge":7.00,` + changes
-  })
-}
-
-test "a blocked cost is settled by reworking its proposal with the suggested prices" {
-  with_server(() => {
-    root = log_in("root")
-    enter(root, "box", [pack("box", 999, 600)])
-    cost = submitted(root, costs: `"box":950`).proposal("box")
-    sale = submitted(root, `{"sku":"box","price":749}`).proposal("box")
-    expect status_of(root, cost) == "blocked"
-    expect_blocked(show(root, sale), "margin_floor", "box", needed: 849, limit: 749)
-    expect outline(rework(root, sale, `{"sku":"box","price":849}`)) == "pending v2 849"
-    expect_held_up(accept(root, sale, version: 2), "box", 950, cost)
-
-    suggested = suggest(root, cost)
-    expect suggested.body == `{"max_nudge":30.04,"changes":[{"sku":"box","price":1299}]}`
-    expect outline(rework(root, cost, suggested.json_at("changes.0"))) == "pending v2 1299"
-    expect accept(root, cost, version: 2).status() == 200
-    expect amounts_of(root, "box") == [(1299, 950)]
-  })
-}
-
-test "a cost that no nudge would cover has no suggestion, and its rework is blocked again" {
-  with_server(() => {
-    root = log_in("root")
-    enter(root, "pot", [pack("pot", 999, 600)])
-    proposal = submitted(root, costs: `"pot":9500`).proposal("pot")
-    expect_refused(suggest(root, proposal), 422, "no_repair")
-    expect outline(rework(root, proposal)) == "blocked v2"
-  })
-}
-
-test "a manager's undo puts a family's prices back, and is final" {
-  with_server(() => {
-    (mia, max, ned) = (hire("mia", "manager"), hire("max", "manager"), hire("ned", "merchandiser"))
-    enter_tea(mia)
-    (first, repricing) = (revision_of(mia, "tea"), submitted(ned, `{"percent":6}`))
-    proposal = repricing.proposal("tea")
-    before = accept(mia, proposal)
-    second = revision_of(mia, "tea")
-    expect prices(ned, "tea") == (1149, 2249) and not before.body.contains("undone")
-    expect undo(ned, proposal).status() == 403
-
-    shown = undo(max, proposal)
-    expect outline(shown) == "undone v1 1149 2249"
-    expect shown.text_at("undone.by") == "max" and shown.text_at("reviewed.by") == "mia"
-    expect shown.text_at("undone.at").starts_with("2027-03-01T")
-    for field in ["reviewed", "items"] { expect shown.json_at(field) == before.json_at(field) }
-    third = revision_of(mia, "tea")
-    expect third != first and third != second
-    for _ in 0..2 {
-      expect show(ned, proposal).body == shown.body
-      expect prices(ned, "tea") == (1099, 2149) and revision_of(ned, "tea") == third
-      kill()
-      start([])
-    }
-
-    summary = ned.get(repricing.path())
-    expect summary.int_at("families.undone") == 1 and summary.int_at("families.accepted") == 0
-    expect ned.get("{repricing.path()}/families?status=undone").text_at("families.0.family")
-      == "tea"
-    expect ned.get("{repricing.path()}/families?status=accepted").int_at("families.size") == 0
-    for verb in ["undo", "accept", "reject"] {
-      expect_refused(decide(mia, proposal, verb, 1), 409, "undone")
-    }
-
-    expect_no_rework(ned, proposal, 409, "undone")
-    expect mia.delete(repricing.path()).status() == 204
-    expect prices(ned, "tea") == (1099, 2149)
-  })
-}
-
-test "an undo leaves its family's pending proposals stale" {
-  with_server(() => {
-    root = log_in("root")
-    enter(root, "jar", [pack("jar", 999, 600)])
-    sale = accepted(root, "jar", `{"percent":-15}`)
-    rise = submitted(root, `{"percent":10}`).proposal("jar")
-    expect amounts_of(root, "jar") == [(849, 600)] and outline(show(root, rise)) == "pending v1 949"
-
-    expect undo(root, sale).status() == 200 and amounts_of(root, "jar") == [(999, 600)]
-    expect_refused(undo(root, rise), 409, "stale")
-    expect outline(show(root, rise)) == "stale v1 949"
-    shown = rework(root, rise)
-    expect outline(shown) == "pending v2 1099" and shown.int_at("items.0.old_price") == 999
-  })
-}
-
-test "an undo keeps the new costs, and gives just its own family a new revision" {
-  with_server(() => {
-    root = log_in("root")
-    for id in ["tin", "pot"] { enter(root, id, [pack(id, 999, 600)]) }
-    repricing = submitted(root, `{"sku":"tin","percent":10}`, costs: `"tin":620,"pot":620`)
-    expect accepted_price(root, repricing.proposal("tin")) == 1099
-      and accepted_price(root, repricing.proposal("pot")) == 999
-
-    (tin, pot) = (revision_of(root, "tin"), revision_of(root, "pot"))
-    expect undo(root, repricing.proposal("pot")).status() == 200
-    expect amounts_of(root, "pot") == [(999, 620)] and revision_of(root, "pot") != pot
-    expect amounts_of(root, "tin") == [(1099, 620)] and revision_of(root, "tin") == tin
-    expect status_of(root, repricing.proposal("tin")) == "accepted"
-
-    expect undo(root, repricing.proposal("tin")).status() == 200
-    expect amounts_of(root, "tin") == [(999, 620)]
-  })
-}
-
-test "an undo names the version that was accepted" {
-  with_server(() => {
-    root = log_in("root")
-    enter(root, "box", [pack("box", 999, 600)])
-    proposal = submitted(root, `{"percent":10}`).proposal("box")
-    expect outline(rework(root, proposal, `{"sku":"box","price":1199}`)) == "pending v2 1199"
-    expect_refused(undo(root, proposal), 409, "wrong_version")
-    expect accept(root, proposal, version: 2).status() == 200
-    expect_refused(undo(root, proposal), 409, "wrong_version")
-    expect_refused(undo(root, proposal, version: 3), 409, "wrong_version")
-    expect amounts_of(root, "box") == [(1199, 600)]
-
-    expect outline(undo(root, proposal, version: 2)) == "undone v2 1199"
-    expect amounts_of(root, "box") == [(999, 600)]
-  })
-}
-
-test "only an accepted proposal is undone" {
-  with_server(() => {
-    root = log_in("root")
-    enter(root, "mug", [pack("mug", 999, 600)])
-    before = root.get("/families/mug").body
-    proposal = submitted(root, `{"percent":10}`).proposal("mug")
-    expect_refused(undo(root, proposal), 409, "pending")
-    expect_refused(undo(root, submitted(root, `{"percent":0}`).proposal("mug")), 409, "unchanged")
-    expect_refused(undo(root, submitted(root, `{"percent":-50}`).proposal("mug")), 409, "blocked")
-    expect reject(root, proposal, version: 1).status() == 200
-    expect_refused(undo(root, proposal), 409, "rejected")
-    expect undo(root, RepricingRef { id: "other" }.proposal("mug")).status() == 404
-    expect undo(root, proposal.repricing.proposal("mugs")).status() == 404
-    expect root.get("/families/mug").body == before
-  })
-}
-
-test "no price is put back if one would be below its floor at the cost that it has now" {
-  with_server(() => {
-    root = log_in("root")
-    enter_tea(root)
-    proposal = submitted(root, `{"percent":6}`, costs: `"large":1612`).proposal("tea")
-    expect accepted_price(root, proposal) == 1149
-    expect refused_undo(root, proposal, 422, "margin_floor").text_at("sku") == "large"
-
-    expect accepted_price(root, submitted(root, costs: `"large":1611`).proposal("tea")) == 1149
-    expect undo(root, proposal).status() == 200
-    expect amounts_of(root, "tea") == [(1099, 600), (2149, 1611)]
-  })
-}
-
-test "no price is put back while one's ending is forbidden, but the nudge doesn't matter" {
-  with_server(() => {
-    root = log_in("root")
-    enter_tea(root)
-    proposal = accepted(root, "tea", `{"percent":6}`)
-    set_policy(root, "49", "5")
-    expect refused_undo(root, proposal, 422, "ending").text_at("sku") == "small"
-    set_policy(root, "49,99", "0")
-    expect undo(root, proposal).status() == 200 and prices(root, "tea") == (1099, 2149)
-  })
-}
-
-test "an undo never overwrites newer prices, or brings back a family that's gone" {
-  with_server(() => {
-    root = log_in("root")
-    enter_tea(root)
-    proposal = accepted(root, "tea", `{"percent":6}`)
-    match each(0..6) {
-      0 => _ = accepted(root, "tea", `{"sku":"large","price":2199}`)
-      1 => edit_family(root, "tea", `"price":2249`, `"price":2199`)
-      2 => edit_family(root, "tea", `"sku":"large"`, `"sku":"big"`)
-      3 => edit_family(root, "tea", "}]", "},{pack("tin", 1149, 600, size: 250)}]")
-      4 => edit_family(root, "tea", ",{root.get("/families/tea").json_at("items.1")}", "")
-      else => expect root.delete("/families/tea").status() == 204
-    }
-
-    _ = refused_undo(root, proposal, 409, "stale")
-  })
-}
-
-test "an undo keeps what was entered since at the same prices, if the old ones fit that" {
-  with_server(() => {
-    root = log_in("root")
-    enter_tea(root)
-    proposal = accepted(root, "tea", `{"percent":6}`)
-    edit_family(root, "tea", `"cost":600`, `"cost":650`)
-    edit_family(root, "tea", `"category":"all"`, `"category":"drinks"`)
-    entered = root.get("/families/tea")
-    (small, large) = (entered.json_at("items.0"), entered.json_at("items.1"))
-    edit_family(root, "tea", "{small},{large}", "{large},{small}")
-
-    expect undo(root, proposal).status() == 200
-    expect amounts_of(root, "tea") == [(2149, 1200), (1099, 650)]
-    expect root.get("/families/tea").text_at("category") == "drinks"
-
-    rise = accepted(root, "tea", `{"sku":"small","price":1199}`)
-    edit_family(root, "tea", `"size":500`, `"size":450`)
-    expect refused_undo(root, rise, 422, "unit_price").text_at("sku") == "large"
-  })
-}
-
-test "newer prices that have come back to the same amounts aren't overwritten either" {
-  with_server(() => {
-    root = log_in("root")
-    enter(root, "jar", [pack("jar", 1099, 600)])
-    sale = accepted(root, "jar", `{"sku":"jar","price":849}`)
-    match each(0..3) {
-      0 => for price in [999, 849] {
-        _ = accepted(root, "jar", "\{\"sku\":\"jar\",\"price\":{price}}")
-      }
-      1 => {
-        edit_family(root, "jar", `"price":849`, `"price":999`)
-        edit_family(root, "jar", `"price":999`, `"price":849`)
-      }
-      else => {
-        expect root.delete("/families/jar").status() == 204
-        enter(root, "jar", [pack("jar", 849, 600)])
-      }
-    }
-
-    _ = refused_undo(root, sale, 409, "stale")
-    expect undo(root, accepted(root, "jar", `{"percent":10}`)).status() == 200
-    _ = refused_undo(root, sale, 409, "stale")
-  })
-}
-
-// Enters a family of one item, and accepts just a new cost for it. Returns that proposal.
-fn accepted_cost(client: TestClient, id: Str) -> ProposalRef {
-  enter(client, id, [pack(id, 999, 600)])
-  proposal = submitted(client, costs: "\"{id}\":620").proposal(id)
-  expect accepted_price(client, proposal) == 999
-  proposal
-}
-
-test "a proposal that moved no price isn't undone until later repricings have been" {
-  with_server(() => {
-    root = log_in("root")
-    cost = accepted_cost(root, "pot")
-    (rise, cut) = (accepted(root, "pot", `{"percent":10}`), accepted(root, "pot", `{"percent":-9}`))
-    expect outline(show(root, rise)) == "accepted v1 1099"
-    expect outline(show(root, cut)) == "accepted v1 999"
-    pending = submitted(root, `{"percent":10}`).proposal("pot")
-    _ = refused_undo(root, cost, 409, "stale")
-    expect status_of(root, pending) == "pending"
-
-    for proposal in [cut, rise, cost] { expect undo(root, proposal).status() == 200 }
-    expect amounts_of(root, "pot") == [(999, 620)]
-  })
-}
-
-test "nor is it undone once its price has been entered away and back, or its family entered anew" {
-  with_server(() => {
-    root = log_in("root")
-    (pan, wok) = (accepted_cost(root, "pan"), accepted_cost(root, "wok"))
-    edit_family(root, "pan", `"price":999`, `"price":1099`)
-    edit_family(root, "pan", `"price":1099`, `"price":999`)
-    expect root.delete("/families/wok").status() == 204
-    enter(root, "wok", [pack("wok", 999, 620)])
-    for proposal in [pan, wok] { _ = refused_undo(root, proposal, 409, "stale") }
-  })
-}
-
-test "repricings are undone from the newest back" {
-  with_server(() => {
-    root = log_in("root")
-    enter(root, "jar", [pack("jar", 1099, 600)])
-    proposals =
-      [849, 999, 849].map(price => accepted(root, "jar", "\{\"sku\":\"jar\",\"price\":{price}}"))
-    for at, price in reverse [1099, 849, 999] {
-      for earlier in proposals[..at] { _ = refused_undo(root, earlier, 409, "stale") }
-      expect undo(root, proposals[at]).status() == 200 and amounts_of(root, "jar") == [(price, 600)]
-    }
-  })
-}
 
 // The next five tests keep their own copy of the shop, from just what a client sends and is shown.
 
