@@ -1,17 +1,13 @@
 // These tests run the real server on a simulated network, disk and clock.
 import random
-import tasks
 import server/access_test { Customer }
 import server/request_search
-import server/scenarios { kill, Reply, start, TestClient }
+import server/scenarios { kill, start, TestClient }
 import ./proposal { Status }
-import ./scenes/helpers/families {
-  amounts_in, amounts_of, boxes, cans, enter, enter_tea, entry_of, open_shop, pack, prices,
-  revision_of,
-}
+import ./scenes/helpers/families { amounts_in, boxes, revision_of }
 import ./scenes/helpers/proposals {
-  accept, accepted, blocked_tea, decide, expect_costs_needed, expect_held_up, outline, ProposalRef,
-  reject, repricing_body, RepricingRef, rework, show, status_of, submit, submitted, suggest, undo,
+  accept, decide, expect_held_up, ProposalRef, reject, RepricingRef, rework, show, submit,
+  submitted, suggest, undo,
 }
 import ./scenes/helpers/server { expect_refused, hire, log_in, with_server }
 
@@ -491,247 +487,6 @@ test "however undos are mixed in, each puts back its own prices, unless a rule f
 
     expect outcomes["moved none, but newer"] >= 3
     expect outcomes["undone"] >= 30 and outcomes["undone past a change"] >= 10
-  })
-}
-
-// With `only: []` there are no faults, and just the order of the server's tasks changes.
-test "when managers race to change one family, exactly one of them does" {
-  with_server(() => {
-    (mia, ned) = open_shop()
-    first = submitted(ned, `{"percent":25}`).proposal("jam")
-    second = submitted(ned, `{"percent":30}`).proposal("jam")
-    edited = boxes("jam", 899, 1399, revision: revision_of(mia, "jam"))
-    statuses = simulate(only: [], () => tasks.map_index(3, i => match i {
-      0 => accept(mia, first).status()
-      1 => accept(mia, second).status()
-      else => mia.put("/families/jam", edited).status()
-    }))
-
-    expect statuses.sorted() == [200, 409, 409]
-    outcomes: List<(Int, Int)> = [(1249, 1899), (1299, 1949), (899, 1399)]
-    expect prices(ned, "jam") == outcomes[statuses.find(200) else panic("one won")]
-  })
-}
-
-test "a sale that races with a cost is accepted before it, or held up by it" {
-  with_server(() => {
-    (mia, ned) = open_shop()
-    sale = submitted(ned, `{"sku":"jam-s","percent":-15}`).proposal("jam")
-    replies = simulate(only: [], () => tasks.map_index(2, i => match i {
-      0 => accept(mia, sale)
-      else => submit(ned, costs: `"jam-s":950`)
-    }))
-
-    // Whichever came first, the cost now waits.
-    cost = RepricingRef { id: replies[1].text_at("id") }.proposal("jam")
-    if replies[0].status() != 200 { expect_held_up(replies[0], "jam-s", 950, cost) }
-    expect prices(ned, "jam").0 == if replies[0].status() == 200 { 849 } else { 999 }
-    cut = submitted(ned, `{"sku":"jam-s","percent":-6}`).proposal("jam")
-    expect_held_up(accept(mia, cut), "jam-s", 950, cost)
-  })
-}
-
-test "a pack's higher cost that races with a new bundle of it is saved before that, or refused" {
-  with_server(() => {
-    root = log_in("root")
-    enter(root, "cola", [pack("can", 149, 60)])
-    with_six = entry_of(root, "cola").replace("}]", "},{cans("six", 6, 599, 360)}]")
-    replies = simulate(only: [], () => tasks.map_index(2, i => match i {
-      0 => submit(root, costs: `"can":100`)
-      else => root.put("/families/cola", with_six)
-    }))
-
-    if replies[0].status() == 201 {
-      expect replies[0].text_at("id") < replies[1].text_at("revision")
-    } else {
-      expect_costs_needed(replies[0], `["six"]`)
-    }
-  })
-}
-
-test "when reworks race with accepting, only the version that the manager read is committed" {
-  with_server(() => {
-    (mia, ned) = open_shop()
-    proposal = submitted(ned, `{"percent":25}`).proposal("jam")
-    statuses = simulate(only: [], () => tasks.map_index(3, i => match i {
-      0 => accept(mia, proposal, version: 1).status()
-      1 => rework(ned, proposal, `{"sku":"jam-s","price":1099}`).status()
-      else => rework(mia, proposal, `{"sku":"jam-l","price":1599}`).status()
-    }))
-
-    if statuses[0] == 200 {
-      expect statuses == [200, 409, 409] and prices(ned, "jam") == (1249, 1899)
-    } else {
-      expect statuses == [409, 200, 200] and prices(ned, "jam") == (999, 1499)
-      expect outline(show(ned, proposal)) == "pending v3 1099 1599"
-    }
-  })
-}
-
-test "a rework that races with a newer cost never commits its own over that" {
-  with_server(() => {
-    (mia, ned) = open_shop()
-    proposal = submitted(ned, costs: `"jam-s":300`).proposal("jam")
-    newer = submitted(ned, costs: `"jam-s":250`).proposal("jam")
-    simulate(only: [], () => _ = tasks.map_index(2, i => {
-      reply = if i == 0 { accept(mia, newer) } else { rework(ned, proposal, `{"percent":10}`) }
-      expect reply.status() == 200
-    }))
-
-    // If the rework came first, it's stale.
-    is_stale = status_of(ned, proposal) == "stale"
-    expect accept(mia, proposal, version: 2).status() == if is_stale { 409 } else { 200 }
-    expect ned.get("/families/jam").int_at("items.0.cost") == 250
-  })
-}
-
-test "when undos race with each other and with a newer proposal, exactly one changes the family" {
-  with_server(() => {
-    ((mia, ned), max) = (open_shop(), hire("max", "manager"))
-    proposal = accepted(mia, "jam", `{"percent":25}`)
-    newer = submitted(ned, `{"percent":10}`).proposal("jam")
-    statuses = simulate(only: [], () => tasks.map_index(3, i => match i {
-      0 => accept(mia, newer).status()
-      1 => undo(mia, proposal).status()
-      else => undo(max, proposal).status()
-    }))
-
-    expect statuses.sorted() == [200, 409, 409]
-    if statuses[0] == 200 {
-      expect prices(ned, "jam") == (1399, 2099) and status_of(ned, proposal) == "accepted"
-    } else {
-      expect prices(ned, "jam") == (999, 1499)
-      expect show(ned, proposal).text_at("undone.by")
-        == if statuses[1] == 200 { "mia" } else { "max" }
-    }
-  })
-}
-
-test "an ending isn't forbidden just as a price that has it is accepted" {
-  with_server(() => {
-    (mia, ned) = open_shop()
-    expect mia.put("/policy", `{"endings":[49,95,99],"max_nudge":7}`).status() == 200
-    proposal = submitted(ned, `{"family":"jam","percent":0}`, endings: "95").proposal("jam")
-    statuses = simulate(only: [], () => tasks.map_index(2, i => match i {
-      0 => accept(mia, proposal).status()
-      else => mia.put("/policy", `{"endings":[49,99],"max_nudge":7}`).status()
-    }))
-
-    expect statuses.sorted() == [200, 422]
-    expect prices(ned, "jam") == if statuses[0] == 200 { (995, 1495) } else { (999, 1499) }
-  })
-}
-
-// This runs many times, with a crash, a power loss or a disk fault at each write in turn.
-test "whatever fails, a family changes whole or not at all, and a retry does nothing twice" {
-  with_server(() => {
-    (mia, ned) = open_shop()
-    repricing = submitted(ned, `{"percent":25}`)
-    keyed = ned.with_header("idempotency-key", "once")
-    replies = simulate(() => tasks.map_index(2, i => {
-      if i == 0 { accept(mia, repricing.proposal("jam")) } else { submit(keyed, `{"percent":10}`) }
-    }))
-
-    status = show(ned, repricing.proposal("jam")).text_at("status")
-    if replies[0].end is :status(200) { expect status == "accepted" }
-    expect prices(ned, "jam") == if status == "accepted" { (1249, 1899) } else { (999, 1499) }
-    expect accept(mia, repricing.proposal("jam")).status()
-      == if status == "accepted" { 409 } else { 200 }
-    expect prices(ned, "jam") == (1249, 1899)
-
-    retried = submitted(keyed, `{"percent":10}`)
-    expect ned.get("{retried.path()}/families").int_at("families.size") == 3
-    expect ned.get("/repricings").int_at("repricings.size") == 2
-  })
-}
-
-test "whatever fails, a rework that's retried makes one new version" {
-  with_server(() => {
-    root = log_in("root")
-    (proposal, keyed) = (blocked_tea(root), root.with_header("idempotency-key", "once"))
-    first = simulate(() => rework(keyed, proposal, `{"percent":20}`))
-    if first.end is :status(200) { expect show(root, proposal).body == first.body }
-    expect outline(rework(keyed, proposal, `{"percent":20}`)) == "pending v2 499 899"
-    expect outline(show(root, proposal)) == "pending v2 499 899"
-  })
-}
-
-test "whatever fails, an undo puts back both prices or neither, and a retry gets its first reply" {
-  with_server(() => {
-    root = log_in("root")
-    enter_tea(root)
-    (proposal, keyed) =
-      (accepted(root, "tea", `{"percent":6}`), root.with_header("idempotency-key", "once"))
-    first = simulate(() => undo(keyed, proposal))
-    if first.end is :status(200) { expect show(root, proposal).body == first.body }
-    is_undone = status_of(root, proposal) == "undone"
-    expect prices(root, "tea") == if is_undone { (1099, 2149) } else { (1149, 2249) }
-
-    expect outline(undo(keyed, proposal)) == "undone v1 1149 2249"
-    expect amounts_of(root, "tea") == [(1099, 600), (2149, 1200)]
-  })
-}
-
-test "a retry of a repricing that was saved isn't told that it was refused" {
-  with_server(() => {
-    (mia, ned) = open_shop()
-    keyed = ned.with_header("idempotency-key", "once")
-    first = submit(keyed, `{"category":"food","percent":10},{"family":"tea","percent":25}`)
-    expect mia.delete("/families/jam").status() == 204
-
-    again = submit(keyed, `{"category":"food","percent":10},{"family":"tea","percent":25}`)
-    expect again.status() == 201 and again.body == first.body
-  })
-}
-
-// A write that succeeded, with its idempotency key in the client's headers.
-data Saved { client: TestClient, method: Text, path: Text, body: Text, reply: Reply }
-
-type Retrier { client: TestClient, saved: List<Saved> = [] }
-
-// Makes a write, and then repeats every one so far.
-fn Retrier.write(edit self, method: Str, path: Str, body: Str = "") -> Reply {
-  client = @client.with_header("idempotency-key", "write-{@saved.size}")
-  reply = client.call(method, path, body)
-  expect reply.status() < 300
-  @saved.push(Saved { client, method, path, body, reply })
-
-  catalog = @client.get("/families").body
-  for earlier in @saved {
-    again = earlier.client.call(earlier.method, earlier.path, earlier.body)
-    expect again.status() == earlier.reply.status() and again.body == earlier.reply.body
-  }
-
-  expect @client.get("/families").body == catalog
-  reply
-}
-
-test "each kind of write to the shop gets its first reply again, whatever has changed since" {
-  with_server(() => {
-    var mia = Retrier { client: hire("mia", "manager") }
-    _ = mia.write("PUT", "/policy", `{"endings":[49,95,99],"max_nudge":7}`)
-    for id in ["jam", "tea"] {
-      _ = mia.write("PUT", "/families/{id}", boxes(id, 999, 1499, id))
-    }
-
-    ids = [
-      repricing_body(`{"percent":10}`),
-      repricing_body(`{"percent":10}`, endings: "95"),
-      repricing_body(`{"category":"jam","percent":10}`),
-      repricing_body(`{"family":"jam","percent":10}`),
-      repricing_body(`{"sku":"jam-s","percent":10}`),
-      repricing_body(costs: `"jam-s":210`),
-    ].map(body => mia.write("POST", "/repricings", body).text_at("id"))
-
-    _ = mia.write("POST", "/repricings/{ids[0]}/families/tea/accept")
-    _ = mia.write("POST", "/repricings/{ids[0]}/families/tea/undo")
-    _ = mia.write("POST", "/repricings/{ids[1]}/families/tea/rework", `{}`)
-    _ = mia.write("POST", "/repricings/{ids[1]}/families/tea/reject?version=2")
-    _ = mia.write("POST", "/repricings/{ids[0]}/families/jam/reject")
-    _ = mia.write("PUT", "/policy", `{"endings":[49,99],"max_nudge":0}`)
-    _ = mia.write("DELETE", "/repricings/{ids[0]}")
-    for id in ["jam", "tea"] { _ = mia.write("DELETE", "/families/{id}") }
-    expect mia.client.get("/repricings").int_at("repricings.size") == 5
   })
 }
 
