@@ -1,6 +1,6 @@
 // The shop's policy, and the families that a manager enters by hand.
 import server/scenarios { anonymous, kill, start }
-import ./helpers/families { boxes, prices }
+import ./helpers/families { boxes, enter, pack, prices }
 import ./helpers/server { hire, log_in, with_server }
 
 with scenarios
@@ -39,6 +39,21 @@ test "a manager adds, replaces and deletes a family" {
     expect ned.delete("/families/tea").status() == 403
     expect mia.delete("/families/tea").status() == 204
     expect ned.get("/families/tea").status() == 404
+  })
+}
+
+test "families are listed by their ids, in pages of 1 to 200" {
+  with_server(() => {
+    root = log_in("root")
+    for id in ["c", "a", "b"] { enter(root, id, [pack(id, 999, 0)]) }
+    first = root.get("/families?limit=2")
+    expect first.int_at("families.size") == 2
+    expect first.text_at("families.0.id") == "a" and first.text_at("families.1.id") == "b"
+
+    last = root.get("/families?limit=2&from={first.text_at("next")}")
+    expect last.int_at("families.size") == 1 and last.text_at("families.0.id") == "c"
+    expect not last.body.contains(`"next"`)
+    for limit in [0, 201] { expect root.get("/families?limit={limit}").status() == 400 }
   })
 }
 

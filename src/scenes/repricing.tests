@@ -2,7 +2,7 @@
 import server/scenarios { Reply, TestClient }
 import ./helpers/families { boxes, enter, enter_tea, open_shop, pack, prices }
 import ./helpers/proposals {
-  accept, expect_blocked, show, status_of, steps, submit, submitted, suggest,
+  accept, expect_blocked, outline, show, status_of, steps, submit, submitted, suggest,
 }
 import ./helpers/server { expect_refused, log_in, with_server }
 
@@ -36,6 +36,17 @@ test "a repricing shows each adjustment with its cause, and changes no price by 
       `{"cause":"unit_price","sku":"coffee-l","related":["coffee-s"],"needed":649,"limit":651,`
     )
     expect prices(ned, "jam") == (999, 1499)
+  })
+}
+
+test "a target margin is rounded up, and a nudge may then take a price below it" {
+  with_server(() => {
+    root = log_in("root")
+    enter(root, "tea", [pack("small", 1099, 600, size: 250), pack("large", 2149, 1260, size: 500)])
+    shown = show(root, submitted(root, `{"margin":40}`).proposal("tea"))
+    expect outline(shown) == "pending v1 1049 2049"
+    expect steps(shown, 1) == ["request 2100", "ending 2149", "unit_price 2049"]
+    expect shown.json_at("items.1.adjustments.2.related") == `["small"]`
   })
 }
 

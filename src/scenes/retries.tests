@@ -2,12 +2,12 @@
 // times, with a crash, a power loss or a disk fault at each write in turn.
 import tasks
 import server/scenarios { Reply, TestClient }
-import ./helpers/families { amounts_of, boxes, enter_tea, open_shop, prices }
+import ./helpers/families { amounts_of, boxes, enter, enter_tea, open_shop, pack, prices }
 import ./helpers/proposals {
-  accept, accepted, blocked_tea, outline, repricing_body, rework, show, status_of, submit,
-  submitted, undo,
+  accept, accepted, blocked_tea, expect_held_up, outline, repricing_body, rework, show, status_of,
+  submit, submitted, undo,
 }
-import ./helpers/server { hire, log_in, with_server }
+import ./helpers/server { expect_refused, hire, log_in, with_server }
 
 with scenarios
 
@@ -71,6 +71,24 @@ test "a retry of a repricing that was saved isn't told that it was refused" {
 
     again = submit(keyed, `{"category":"food","percent":10},{"family":"tea","percent":25}`)
     expect again.status() == 201 and again.body == first.body
+  })
+}
+
+test "a write that was refused is tried afresh under the same key" {
+  with_server(() => {
+    root = log_in("root")
+    enter(root, "box", [pack("box", 999, 600)])
+    cost = submitted(root, costs: `"box":950`).proposal("box")
+    sale = submitted(root, `{"percent":-15}`).proposal("box")
+    keyed = root.with_header("idempotency-key", "once")
+    expect_held_up(accept(keyed, sale), "box", 950, cost)
+    expect root.delete(cost.repricing.path()).status() == 204
+
+    second = accept(keyed, sale)
+    expect second.status() == 200 and amounts_of(root, "box") == [(849, 600)]
+    third = accept(keyed, sale)
+    expect third.status() == 200 and third.body == second.body
+    expect_refused(accept(root, sale), 409, "accepted")
   })
 }
 

@@ -1,6 +1,6 @@
 // Logging in, and who may add or remove whom.
 import json
-import server/scenarios { anonymous, as_user, start }
+import server/scenarios { anonymous, as_user, kill, start }
 import ../access { Role }
 import ./helpers/server { hire, log_in, with_server }
 
@@ -88,5 +88,17 @@ test "a new password replaces the one that the admin chose" {
     reply = ned.post("/password", `{"old_password":"ned password","new_password":"only I know"}`)
     expect as_user("ned").with_login(reply).get("/policy").status() == 200
     expect anonymous().post("/login", "name=ned&password=ned+password", :form).status() == 401
+  })
+}
+
+test "logging out ends that session for good, and no other" {
+  with_server(() => {
+    (ended, other) = (hire("ned", "merchandiser"), log_in("ned"))
+    expect ended.post("/logout", "").status() == 204
+    for _ in 0..2 {
+      expect ended.get("/policy").status() == 401 and other.get("/policy").status() == 200
+      kill()
+      start([])
+    }
   })
 }
