@@ -5,10 +5,11 @@ import server/http { Request, Response }
 import server/verbs { Verbs }
 import ./access { Manager, Merchandiser }
 import ./family { Family, Fault, Item, Items, Kind, Name, Pack, Parts, Rule }
+import ./history { Listing }
 import ./money { Cost, Margin, Price }
 import ./paging { Paging }
 import ./refusals { refusal }
-import ./state { database, Listing, State }
+import ./state { database, State }
 
 pub fn add_routes(edit router: http.Router<Text>) {
   router.read("GET /families", list)
@@ -104,22 +105,7 @@ fn save(manager: Manager, request: Request, id: Name, sent: FamilyBody) -> Respo
       return refusal(Fault { rule: :duplicate_sku, sku })
     }
 
-    revision = tx.new_id()
-    priced_by = if earlier is some(was) and was.family.has_same_prices(family) {
-      was.priced_by
-    } else {
-      revision
-    }
-
-    var listing = Listing {
-      category: sent.category,
-      revision,
-      family,
-      entered: revision,
-      priced_by,
-    }
-
-    if earlier is some(was) { listing.keep_waits(was) }
+    listing = Listing.after_entry(earlier, sent.category, family, revision: tx.new_id())
     state.edit_by_hand(id, listing)
     http.json_of(if sent.revision is none { 201 } else { 200 }, view(id, listing))
   })

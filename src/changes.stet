@@ -1,10 +1,11 @@
 // The changes that a merchandiser submits, and the proposals that they lead to across the catalog.
 import ./family { Item, lacks_a_cost, Name }
+import ./history { Listing }
 import ./money { Cost }
 import ./policy { Ending, Endings, Policy }
 import ./pricing { Obstacle, Wish }
 import ./proposal { Proposal }
-import ./state { Listing, Proposals, State }
+import ./state { Proposals, State }
 import ./target { Target }
 
 pub type Scope = catalog | category(Name) | family(Name) | sku(Name)

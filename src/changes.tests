@@ -1,6 +1,6 @@
 import ./family { Family }
+import ./history { Listing }
 import ./samples { pack }
-import ./state { Listing }
 
 // Each family has a small pack at 9.99 and a large one at 14.99.
 fn shop() -> State {

@@ -153,14 +153,6 @@ pub spec fn have_same_shape(a: [Item], b: [Item]) -> Bool {
     and every at in 0..a.size { a[at].sku == b[at].sku and identical(a[at].kind, b[at].kind) }
 }
 
-// The two have the same SKUs at the same prices, in any order.
-pub fn Family.has_same_prices(self, other: Family) -> Bool {
-  @items.size == other.items.size
-    and @items.all(
-      item => other.items.any(twin => twin.price == item.price and twin.sku == item.sku)
-    )
-}
-
 pub fn Family.has_at_same_cost(self, item: Item) -> Bool {
   claim result == any own in @items { own.sku == item.sku and own.cost == item.cost }
 

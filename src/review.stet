@@ -1,8 +1,9 @@
 // A manager's decision on one family's proposal.
 import ./family { Family, has_no_worse_deal, Name }
-import ./pricing { can_apply, has_prices_of, is_within_nudge, moves_a_price }
+import ./history { Listing }
+import ./pricing { can_apply, has_prices_of, is_within_nudge }
 import ./proposal { Proposal, Review, Signature, Status }
-import ./state { Listing, State }
+import ./state { State }
 import ./waiting { covers_waiting_costs, first_uncovered }
 
 pub data NoSuchProposal {}
@@ -113,10 +114,7 @@ pub fn accept(
   family = pricing.apply(current.family, lines, state.policy)
   if first_uncovered(family, state.proposals, id, current) is some(waiting) { fail waiting }
 
-  var repriced = Listing { ..current, revision, family }
-  repriced.commit_costs(proposal.costs, repricing)
-  if moves_a_price(lines) { repriced.priced_by = repricing }
-  state.catalog.put(id, repriced)
+  state.catalog.put(id, current.after_accepting(repricing, lines, proposal.costs, family, revision))
   proposal.review = Review { is_accepted: true, signed, priced_before: current.priced_by }
   state.proposals.put((repricing, id), proposal)
 }

@@ -1,12 +1,13 @@
 // Works one family's proposal out again, from the family and the policy as they are now.
 import ./changes { check_endings, is_made_from, proposal_for, Unusable }
 import ./family { Name }
+import ./history { Listing }
 import ./money { Cost }
 import ./policy { Endings }
 import ./pricing { Wish }
 import ./proposal { Proposal, Signature, Status }
 import ./review { NoSuchProposal }
-import ./state { Listing, max_repriced_items, State }
+import ./state { max_repriced_items, State }
 import ./suggestion { smallest_nudge, Suggestion }
 import ./target { Target }
 import ./waiting { cost_from }

@@ -3,67 +3,11 @@ import server/saved_state { Tx }
 import server/store
 import ./access { Role }
 import ./family { Family, Fault, has_no_worse_deal, Item, Name }
-import ./money { Cost }
+import ./history { Listing }
 import ./policy { Ending, first_policy, Policy }
-import ./pricing { Line, moves_a_price }
+import ./pricing { Line }
 import ./proposal { Proposal, Repricing, Review, Status }
 import ./waiting
-
-// A family in the catalog, with its committed prices. Each change gives it a new `revision`, so
-// that whoever worked from the old one can be told.
-pub data Listing {
-  category: Name,
-  revision: Text,
-  family: Family,
-  entered: Text = "",  // Its revision when it was last entered by hand.
-  // By SKU, what set the committed cost, if that entry didn't: a repricing's id, or the revision of
-  // an earlier entry.
-  cost_senders: Map<Name, Text> = Map(),
-  // What last moved one of its prices, and hasn't been undone: a repricing's id, or the revision of
-  // an entry by hand. It's empty if that was under a release that didn't keep track.
-  priced_by: Text = "",
-}
-
-// Whether a price has moved since the proposal with these lines was accepted. Amounts alone can't
-// tell, since later changes may have come back to the same ones.
-pub fn Listing.has_newer_prices(self, repricing: Str, lines: [Line], accepted: Review) -> Bool {
-  if not moves_a_price(lines) { return @priced_by != accepted.priced_before }
-  @priced_by != repricing and @priced_by != ""
-}
-
-// A cost for this SKU waits only if the id of the repricing that sent it sorts after this one.
-pub fn Listing.costs_settled(self, sku: Name) -> Str { @cost_senders.get(sku) else @entered }
-
-pub fn Listing.commit_costs(edit self, costs: [(Name, Cost)], repricing: Str) {
-  claim identical(self, Listing { ..old self, cost_senders: @cost_senders })
-  claim every sku: Name {
-    @costs_settled(sku)
-      == if costs.any(sent => sent.0 == sku) { repricing } else { (old self).costs_settled(sku) }
-  }
-
-  for (sku, _) in costs { @cost_senders[sku] = repricing }
-}
-
-// For an entry that replaces `earlier`. What waited for an item whose cost it keeps still does.
-pub fn Listing.keep_waits(edit self, earlier: Listing) {
-  claim identical(self, Listing { ..old self, cost_senders: @cost_senders })
-  claim every sku: Name {
-    @costs_settled(sku)
-      == if any item in @family.items {
-        item.sku == sku and earlier.family.has_at_same_cost(item)
-      } {
-        earlier.costs_settled(sku)
-      } else {
-        (old self).costs_settled(sku)
-      }
-  }
-
-  for item in @family.items {
-    if earlier.family.has_at_same_cost(item) {
-      @cost_senders[item.sku] = earlier.costs_settled(item.sku)
-    }
-  }
-}
 
 pub data ListingIndexes { sku: store.Index<Text>, category: store.Index<Text> }
 

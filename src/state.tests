@@ -1,7 +1,7 @@
 // These tests break each rule in `State.rules` on purpose. The routes never do, so nothing else
 // would notice if a rule were weakened or removed.
 import ./family { Items }
-import ./money { Price }
+import ./money { Cost, Price }
 import ./proposal { Signature }
 import ./samples { bundle, costing, pack }
 

@@ -1,9 +1,10 @@
 // Puts back the prices that an accepted proposal replaced.
 import ./family { Family, has_no_worse_deal, Item, Name }
+import ./history { Listing }
 import ./pricing { Line }
 import ./proposal { Proposal, Review, Signature, Status }
 import ./review { has_other_version, is_decided, named_version, WrongVersion }
-import ./state { Listing, State }
+import ./state { State }
 import ./waiting { covers_waiting_costs, first_uncovered }
 
 pub type NotUndoable = not_accepted(Status) | newer_prices
@@ -80,7 +81,7 @@ pub fn undo(
   if state.policy.fault_in(family) is some(fault) { fail fault }
   if first_uncovered(family, state.proposals, id, current) is some(waiting) { fail waiting }
 
-  state.catalog.put(id, Listing { ..current, revision, family, priced_by: accepted.priced_before })
+  state.catalog.put(id, current.after_undoing(accepted, family, revision))
   review = Review { ..accepted, undone: signed }
   state.proposals.put((repricing, id), Proposal { ..proposal, review })
 }

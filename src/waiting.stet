@@ -4,8 +4,9 @@
 // deleted. The family's Listing says how far back they've been overtaken. Later ids sort after
 // earlier ones, so nothing has to be removed to end a wait.
 import ./family { Family, has_its_margin, Item, Name }
+import ./history { Listing }
 import ./money { Cost, lowest_price_with_margin }
-import ./state { Listing, Proposals }
+import ./state { Proposals }
 
 // `repricing` is the id of the one that sent it.
 pub data WaitingCost { sku: Name, cost: Cost, repricing: Text }

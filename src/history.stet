@@ -1,0 +1,117 @@
+// A family in the catalog, with as much of its history as two questions need: which costs still
+// wait, and whether it has newer prices than a proposal's. Three things change a family.
+//
+// - An entry by hand ends the wait of each item that it adds or gives another cost. It makes the
+//   prices newer if it moves one, or adds or removes an item.
+// - Accepting a proposal ends the wait of its costs, and of older ones for those items. It makes
+//   the prices newer if it moves one.
+// - Undoing a proposal ends no wait, and leaves the prices as new as they were before it.
+//
+// Deleting a family loses its history, so all of its items are added when it's next entered.
+import ./family { Family, Name }
+import ./money { Cost }
+import ./pricing { Line, moves_a_price }
+import ./proposal { Review }
+
+// Each change gives a family a new `revision`, so that whoever worked from the old one can be told.
+pub data Listing {
+  category: Name,
+  revision: Text,
+  family: Family,
+  entered: Text = "",  // Its revision when it was last entered by hand.
+  // By SKU, what set the committed cost, if that entry didn't: a repricing's id, or the revision of
+  // an earlier entry.
+  cost_senders: Map<Name, Text> = Map(),
+  // What last moved one of its prices, and hasn't been undone: a repricing's id, or the revision of
+  // an entry by hand. It's empty if that was under a release that didn't keep track.
+  priced_by: Text = "",
+}
+
+// A cost for this SKU waits only if the id of the repricing that sent it sorts after this one.
+pub fn Listing.costs_settled(self, sku: Name) -> Str { @cost_senders.get(sku) else @entered }
+
+// Whether a price has moved since the proposal with these lines was accepted. Amounts alone can't
+// tell, since later changes may have come back to the same ones.
+pub fn Listing.has_newer_prices(self, repricing: Str, lines: [Line], accepted: Review) -> Bool {
+  if not moves_a_price(lines) { return @priced_by != accepted.priced_before }
+  @priced_by != repricing and @priced_by != ""
+}
+
+// `earlier` is the one that the entry replaces.
+pub fn Listing.after_entry(
+  earlier: Listing?,
+  category: Name,
+  take family: Family,
+  revision: Str,
+) -> Listing {
+  var listing = Listing { category, revision, family, entered: revision, priced_by: revision }
+  if earlier is some(was) {
+    listing.keep_waits(was)
+    if have_same_prices(was.family, listing.family) { listing.priced_by = was.priced_by }
+  }
+
+  listing
+}
+
+// `family` has the prices and costs of the proposal's `lines`, and `costs` are those that it came
+// with.
+pub fn Listing.after_accepting(
+  self,
+  repricing: Str,
+  lines: [Line],
+  costs: [(Name, Cost)],
+  take family: Family,
+  revision: Str,
+) -> Listing {
+  var listing = Listing { ..self, revision, family }
+  listing.commit_costs(costs, repricing)
+  if moves_a_price(lines) { listing.priced_by = repricing }
+  listing
+}
+
+// `family` has the proposal's old prices.
+pub fn Listing.after_undoing(
+  self,
+  accepted: Review,
+  take family: Family,
+  revision: Str,
+) -> Listing {
+  Listing { ..self, revision, family, priced_by: accepted.priced_before }
+}
+
+pub fn Listing.commit_costs(edit self, costs: [(Name, Cost)], repricing: Str) {
+  claim identical(self, Listing { ..old self, cost_senders: @cost_senders })
+  claim every sku: Name {
+    @costs_settled(sku)
+      == if costs.any(sent => sent.0 == sku) { repricing } else { (old self).costs_settled(sku) }
+  }
+
+  for (sku, _) in costs { @cost_senders[sku] = repricing }
+}
+
+// What waited for an item that has the same cost as in `earlier` still does.
+fn Listing.keep_waits(edit self, earlier: Listing) {
+  claim identical(self, Listing { ..old self, cost_senders: @cost_senders })
+  claim every sku: Name {
+    @costs_settled(sku)
+      == if any item in @family.items {
+        item.sku == sku and earlier.family.has_at_same_cost(item)
+      } {
+        earlier.costs_settled(sku)
+      } else {
+        (old self).costs_settled(sku)
+      }
+  }
+
+  for item in @family.items {
+    if earlier.family.has_at_same_cost(item) {
+      @cost_senders[item.sku] = earlier.costs_settled(item.sku)
+    }
+  }
+}
+
+// The two have the same SKUs at the same prices, in any order.
+fn have_same_prices(a: Family, b: Family) -> Bool {
+  a.items.size == b.items.size
+    and a.items.all(item => b.items.any(twin => twin.price == item.price and twin.sku == item.sku))
+}
