@@ -2,6 +2,7 @@
 import json { Json }
 import server/saved_state { Tx }
 import ./family { Name }
+import ./history { Stamp, unrecorded }
 import ./money { Cost }
 import ./policy { Policy }
 import ./pricing { Line, Obstacle }
@@ -50,7 +51,8 @@ pub fn Proposal.is_rejected(self) -> Bool { @review?.is_accepted == false }
 pub data Review {
   is_accepted: Bool,
   signed: Signature,
-  priced_before: Text = "",  // The family's `priced_by` before it was accepted, for an undo.
+  // The family's `priced_by` before it was accepted, for an undo.
+  priced_before: Stamp = unrecorded,
   undone: Signature? = none,
 }
 

@@ -1,6 +1,6 @@
 // A manager's decision on one family's proposal.
 import ./family { Family, has_no_worse_deal, Name }
-import ./history { Listing }
+import ./history { Listing, Stamp }
 import ./pricing { can_apply, has_prices_of, is_within_nudge }
 import ./proposal { Proposal, Review, Signature, Status }
 import ./state { State }
@@ -49,7 +49,7 @@ pub fn accept(
       and state.catalog.row(id) is some(now)
       and now.priced_by
         == if any line in lines { line.price != line.old_price } {
-          repricing
+          Stamp(repricing)
         } else {
           was.priced_by
         }
@@ -80,11 +80,11 @@ pub fn accept(
       and (old state).catalog.row(id) is some(was)
       and state.catalog.row(id) is some(now)
       and every sku: Name {
-        now.costs_settled(sku)
+        now.cost_set_by(sku)
           == if proposal.costs.any(sent => sent.0 == sku) {
-            repricing
+            Stamp(repricing)
           } else {
-            was.costs_settled(sku)
+            was.cost_set_by(sku)
           }
       }
   }

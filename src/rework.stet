@@ -38,7 +38,7 @@ fn Basis.of(state: State, repricing: Str, id: Name, new: NewTargets) -> Basis {
     if not items.any(item => item.sku == sku) { fail Unusable.not_in_family(sku) }
   }
 
-  costs = earlier.costs.filter(sent => repricing > listing.costs_settled(sent.0))
+  costs = earlier.costs.filter(sent => listing.awaits_cost(sent.0, repricing))
   wishes = items.map(item => Wish {
     target: new.by_sku.get(item.sku)
       else new.for_all

@@ -1,5 +1,6 @@
 import ./changes { Changes, Scope }
 import ./family { Family, Items }
+import ./history { Stamp }
 import ./proposal { Repricing }
 import ./samples { pack }
 
@@ -7,7 +8,12 @@ const signature = Signature { by: "ann", at: Moment.epoch() }
 
 fn enter(edit state: State, items: Items, revision: Str) {
   family = Family(items) catch _ { panic("they're in order") }
-  state.edit_by_hand("tea", Listing { category: "drinks", revision, family, entered: revision })
+  state.edit_by_hand("tea", Listing {
+    category: "drinks",
+    revision,
+    family,
+    entered: Stamp(revision),
+  })
 }
 
 const boxes: Items = [pack("small", 250, 399), pack("large", 500, 749)]

@@ -120,7 +120,7 @@ pub fn revives_no_cost(
   items = listing.family.items
   later.revision == listing.revision
     and (later.costs.all(sent => {
-      earlier.costs.has(sent) and repricing > listing.costs_settled(sent.0)
+      earlier.costs.has(sent) and repricing > Str(listing.cost_set_by(sent.0))
     }))
     and (later.plan is not :priced(lines)
       or (lines.size == items.size and every at, line in lines {
@@ -132,7 +132,7 @@ pub fn revives_no_cost(
 fn keeps_waits(earlier: Listing, later: Listing) -> Bool {
   later.family.items.all(item => {
     not earlier.family.has_at_same_cost(item)
-      or later.costs_settled(item.sku) == earlier.costs_settled(item.sku)
+      or later.cost_set_by(item.sku) == earlier.cost_set_by(item.sku)
   })
 }
 

@@ -1,6 +1,7 @@
 // These tests break each rule in `State.rules` on purpose. The routes never do, so nothing else
 // would notice if a rule were weakened or removed.
 import ./family { Items }
+import ./history { Stamp }
 import ./money { Cost, Price }
 import ./proposal { Signature }
 import ./samples { bundle, costing, pack }
@@ -249,7 +250,7 @@ test "an entry that keeps an item at its cost neither ends a wait nor brings one
   shop.edit_by_hand("tea", Listing { ..listing("tea", 199, "2"), entered: "2" })
   (cost, entered, may) = each((0, "2", true), (0, "4", false), (0, "1", false), (1, "4", true))
   family = Family([costing(pack("tea", 1, 249), Cost(cost))])
-  again = Listing { category: "food", revision: "4", family, entered }
+  again = Listing { category: "food", revision: "4", family, entered: Stamp(entered) }
   expect is_allowed(:manager, shop, state => state.edit_by_hand("tea", again)) == may
 }
 
@@ -390,7 +391,7 @@ test "undoing never replaces a price that its proposal didn't set" {
 
   (priced_by, may) = each(("spring", true), ("summer", false))
   shop = shop_after_accepting()
-  expect shop.catalog.update("tea", tea => tea.priced_by = priced_by)
+  expect shop.catalog.update("tea", tea => tea.priced_by = Stamp(priced_by))
   expect is_allowed(:manager, shop, state => undo_as(edit state, [undone_tea])) == may
 }
 
@@ -399,7 +400,7 @@ test "nor is a proposal that moved no price undone once another has moved one" {
   stock(edit shop, "tea", 249)
   propose(edit shop, "first", true)
   (priced_by, may) = each(("winter", true), ("summer", false), ("", false))
-  expect shop.catalog.update("tea", tea => tea.priced_by = priced_by)
+  expect shop.catalog.update("tea", tea => tea.priced_by = Stamp(priced_by))
   expect shop.proposals.update(("spring", "tea"), proposal => {
     if edit proposal.plan is :priced(lines) { lines[0].old_price = 249 }
     if edit proposal.review is some(review) { review.priced_before = "winter" }

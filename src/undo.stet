@@ -1,6 +1,6 @@
 // Puts back the prices that an accepted proposal replaced.
 import ./family { Family, has_no_worse_deal, Item, Name }
-import ./history { Listing }
+import ./history { Listing, Stamp, unrecorded }
 import ./pricing { Line }
 import ./proposal { Proposal, Review, Signature, Status }
 import ./review { has_other_version, is_decided, named_version, WrongVersion }
@@ -47,7 +47,7 @@ pub fn undo(
     state.catalog.row(id) is some(now)
       and now.family.items.size == was.family.items.size
       and (every at, item in was.family.items { now.family.items[at].cost == item.cost })
-      and every sku: Name { now.costs_settled(sku) == was.costs_settled(sku) }
+      and every sku: Name { now.cost_set_by(sku) == was.cost_set_by(sku) }
   }
 
   // An accepted proposal's undo is refused only if there are newer prices, the old ones would break
@@ -89,7 +89,7 @@ pub fn undo(
 // What last moved a price is what `review.accept` left there, unless its release didn't keep track.
 spec fn is_priced_as_left(now: Listing, repricing: Str, lines: [Line], accepted: Review) -> Bool {
   if any line in lines { line.price != line.old_price } {
-    now.priced_by == repricing or now.priced_by == ""
+    now.priced_by == Stamp(repricing) or now.priced_by == unrecorded
   } else {
     now.priced_by == accepted.priced_before
   }

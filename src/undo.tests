@@ -24,7 +24,7 @@ test "a worse deal that an earlier release saved isn't put back" {
 
 test "a proposal that an earlier release accepted is undone, unless its prices have changed" {
   var state = shop([pack("small", 1, 399), pack("large", 2, 699)])
-  expect state.catalog.update("tea", tea => tea.priced_by = "")
+  expect state.catalog.update("tea", tea => tea.priced_by = unrecorded)
   var changed = copy state
   undo(edit state, "2", "tea", 1, signature, "4")
   undone = state.catalog.get("tea") else panic("it was entered")

@@ -19,7 +19,7 @@ pub spec fn cost_from(
   id: Name,
   listing: Listing,
 ) -> Cost? {
-  if repricing <= listing.costs_settled(sku) { return none }
+  if repricing <= Str(listing.cost_set_by(sku)) { return none }
   proposal = try proposals.row((repricing, id))
   cost_in(proposal.costs, sku)
 }
@@ -172,7 +172,7 @@ fn keep_newer(
   claim every sku: Name {
     was = (old newest).get(sku)
     if cost_in(costs, sku) is some(cost)
-        and repricing > (was?.repricing else listing.costs_settled(sku)) {
+        and repricing > (was?.repricing else Str(listing.cost_set_by(sku))) {
       newest.get(sku) == WaitingCost { sku, cost, repricing }
     } else {
       newest.get(sku) == was
@@ -180,7 +180,7 @@ fn keep_newer(
   }
 
   for (sku, cost) in costs {
-    if repricing > (newest.get(sku)?.repricing else listing.costs_settled(sku)) {
+    if repricing > (newest.get(sku)?.repricing else Str(listing.cost_set_by(sku))) {
       newest[sku] = WaitingCost { sku, cost, repricing }
     }
   }
