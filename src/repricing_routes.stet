@@ -11,6 +11,7 @@ import ./money { Cost, Margin, Price }
 import ./paging { Paging }
 import ./policy { Endings }
 import ./proposal { Repricing, Signature, Status, Title }
+import ./quotas { too_many_repricings }
 import ./review { NoSuchProposal }
 import ./rework { NewTargets, NotReworkable }
 import ./state { database }
@@ -196,7 +197,7 @@ fn not_reworkable(why: NotReworkable) -> error.Error {
   match why {
     :decided(status) => error.conflict("This proposal has been {status}.", code: "{status}")
     :too_old => error.conflict("Its targets weren't kept. Submit a new repricing.", code: "too_old")
-    :no_room => error.conflict("Too many repricings are kept. Have a manager delete some old ones.")
+    :no_room => error.conflict(too_many_repricings)
   }
 }
 

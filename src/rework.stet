@@ -6,8 +6,9 @@ import ./money { Cost }
 import ./policy { Endings }
 import ./pricing { Wish }
 import ./proposal { Proposal, Signature, Status }
+import ./quotas { max_repriced_items }
 import ./review { NoSuchProposal }
-import ./state { max_repriced_items, State }
+import ./state { State }
 import ./suggestion { smallest_nudge, Suggestion }
 import ./target { Target }
 import ./waiting { cost_from }

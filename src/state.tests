@@ -1,9 +1,10 @@
 // These tests break each rule in `State.rules` on purpose. The routes never do, so nothing else
 // would notice if a rule were weakened or removed.
-import ./family { Items }
+import ./family { Family, Item, Items }
 import ./history { Stamp }
 import ./money { Cost, Price }
-import ./proposal { Signature }
+import ./pricing { Line }
+import ./proposal { Review, Signature }
 import ./samples { bundle, costing, pack }
 
 fn is_allowed(role: Role, before: State, make_edit: fn(edit State)) -> Bool {
