@@ -1,11 +1,18 @@
-// The costs that repricings have sent, and that are still waiting to be committed.
+// The costs that repricings have sent for a family, and that haven't been committed. They hold up a
+// cut that would leave a price below its floor. Of an item's costs:
+//
+// - One *waits* if its repricing is newer than whatever set the item's committed cost. It goes on
+//   waiting if its proposal is blocked, stale or rejected.
+// - One that waits also *stands*, unless a newer one overrides it. A rejected cost overrides none,
+//   so those that stand are the newest that wasn't rejected, and the rejected ones after it.
+// - The highest that stands, and the newest of equal ones, is the one that *counts*.
 //
 // A proposal keeps the costs that were sent for its family, so they go when its repricing is
-// deleted. The family's Listing says how far back they've been overtaken. Later ids sort after
-// earlier ones, so nothing has to be removed to end a wait.
+// deleted. Every other wait ends by a stamp in history.stet, with nothing to remove.
 import ./family { Family, has_its_margin, Item, Name }
 import ./history { Listing }
 import ./money { Cost, lowest_price_with_margin }
+import ./proposal { Proposal }
 import ./state { Proposals }
 
 // `repricing` is the id of the one that sent it.
@@ -44,14 +51,16 @@ spec fn WaitingCost.stands(self, proposals: Proposals, id: Name, listing: Listin
 // It's the highest of the costs that stand for its item, and the newest of equal ones.
 spec fn WaitingCost.counts(self, proposals: Proposals, id: Name, listing: Listing) -> Bool {
   @stands(proposals, id, listing) and every other: WaitingCost {
-    if other.sku == @sku and other.stands(proposals, id, listing) {
-      other.cost < @cost or (other.cost == @cost and other.repricing <= @repricing)
-    }
+    if other.sku == @sku and other.stands(proposals, id, listing) { @is_at_least(other) }
   }
 }
 
+spec fn WaitingCost.is_at_least(self, other: WaitingCost) -> Bool {
+  other.cost < @cost or (other.cost == @cost and other.repricing <= @repricing)
+}
+
 // The cost that counts for each item that has one, by SKU.
-fn waiting_costs(proposals: Proposals, id: Name, listing: Listing) -> Map<Name, WaitingCost> {
+fn costs_that_count(proposals: Proposals, id: Name, listing: Listing) -> Map<Name, WaitingCost> {
   claim every sku, waiting in result {
     waiting.sku == sku and waiting.counts(proposals, id, listing)
   }
@@ -60,128 +69,104 @@ fn waiting_costs(proposals: Proposals, id: Name, listing: Listing) -> Map<Name, 
     if waiting.stands(proposals, id, listing) { result.has(waiting.sku) }
   }
 
-  newest = newest_unrejected(proposals, id, listing)
-  var highest = copy newest
-  for row in proposals.all_with_key(it => it.with_costs, id).reversed() {
-    invariant every sku, waiting in highest {
-      waiting.sku == sku and waiting.stands(proposals, id, listing)
-    }
-
-    // All that could still outrank one are the rejected costs that the walk hasn't reached.
-    invariant every other: WaitingCost {
-      if other.stands(proposals, id, listing)
-          and (not was_rejected(other.repricing, proposals, id)
-            or _rest.rows_left().get((other.repricing, id)) is none) {
-        highest.get(other.sku) is some(waiting) and not other.outranks(waiting)
-      }
-    }
-
-    (repricing, _) = row.key()
-    prove row.key().1 == id
-    prove identical(proposals.row((repricing, id)), some(row.value()))
-    if not row.read(proposal => proposal.is_rejected()) { continue }
-    var rejected = Map<Name, WaitingCost>()
-    row.read(proposal => keep_newer(edit rejected, proposal.costs, repricing, listing))
-    keep_higher(edit highest, rejected, newest)
-  }
-
-  highest
-}
-
-fn WaitingCost.outranks(self, other: WaitingCost) -> Bool {
-  @cost > other.cost or (@cost == other.cost and @repricing > other.repricing)
-}
-
-// Adds the `rejected` costs that outrank those in `highest`, unless one in `newest` overrides them.
-fn keep_higher(
-  edit highest: Map<Name, WaitingCost>,
-  rejected: Map<Name, WaitingCost>,
-  newest: Map<Name, WaitingCost>,
-) {
-  claim every sku: Name {
-    was = (old highest).get(sku)
-    if rejected.get(sku) is some(sent)
-        and (newest.get(sku) is not some(later) or later.repricing < sent.repricing)
-        and (was is not some(rival) or sent.outranks(rival)) {
-      highest.get(sku) == sent
-    } else {
-      highest.get(sku) == was
-    }
-  }
-
-  for sku, sent in rejected {
-    if newest.get(sku) is some(later) and later.repricing >= sent.repricing { continue }
-    if highest.get(sku) is not some(rival) or sent.outranks(rival) { highest[sku] = sent }
-  }
-}
-
-// By SKU, the newest waiting cost whose proposal hasn't been rejected.
-fn newest_unrejected(proposals: Proposals, id: Name, listing: Listing) -> Map<Name, WaitingCost> {
-  claim every sku, waiting in result {
-    waiting.sku == sku
-      and cost_from(waiting.repricing, sku, proposals, id, listing) == waiting.cost
-      and not was_rejected(waiting.repricing, proposals, id)
-  }
-
-  claim every sku: Name {
-    every other: Text {
-      if cost_from(other, sku, proposals, id, listing) is not none
-          and not was_rejected(other, proposals, id) {
-        result.get(sku) is some(waiting) and other <= waiting.repricing
-      }
-    }
-  }
-
-  var newest = Map<Name, WaitingCost>()
-  for row in proposals.all_with_key(it => it.with_costs, id).reversed() {
-    invariant every sku, waiting in newest {
+  senders = senders_from_newest(proposals, id)
+  var tally = Tally {}
+  for done, repricing in senders {
+    invariant every sku, waiting in tally.highest {
       waiting.sku == sku
-        and cost_from(waiting.repricing, sku, proposals, id, listing) == waiting.cost
-        and not was_rejected(waiting.repricing, proposals, id)
+        and waiting.stands(proposals, id, listing)
+        and senders[..done].has(waiting.repricing)
     }
 
-    // No repricing that the walk has passed has a newer one.
-    invariant every sku: Name {
-      every other: Text {
-        if cost_from(other, sku, proposals, id, listing) is not none
-            and not was_rejected(other, proposals, id)
-            and _rest.rows_left().get((other, id)) is none {
-          newest.get(sku) is some(waiting) and other <= waiting.repricing
-        }
+    invariant every other: WaitingCost {
+      if other.stands(proposals, id, listing) and senders[..done].has(other.repricing) {
+        tally.highest.get(other.sku) is some(waiting) and waiting.is_at_least(other)
       }
     }
 
-    (repricing, _) = row.key()
-    prove row.key().1 == id
-    prove identical(proposals.row((repricing, id)), some(row.value()))
-    row.read(proposal => {
-      if not proposal.is_rejected() { keep_newer(edit newest, proposal.costs, repricing, listing) }
-    })
+    invariant every sku: Name {
+      tally.overridden.has(sku) == any newer in senders[..done] {
+        cost_from(newer, sku, proposals, id, listing) is not none
+          and not was_rejected(newer, proposals, id)
+      }
+    }
+
+    _ = proposals.read((repricing, id), proposal => tally.add(repricing, proposal, listing))
   }
 
-  newest
+  tally.highest
 }
 
-// Adds those of a repricing's costs that wait, unless `newest` has later ones.
-fn keep_newer(
-  edit newest: Map<Name, WaitingCost>,
+// The repricings that sent costs for the family `id`.
+fn senders_from_newest(proposals: Proposals, id: Name) -> List<Text> {
+  claim every i in 0..result.size {
+    every j in 0..i { result[j] > result[i] }
+  }
+
+  claim every repricing: Text {
+    if proposals.row((repricing, id)) is some(proposal) and not proposal.costs.is_empty() {
+      result.has(repricing)
+    }
+  }
+
+  proposals.all_with_key(it => it.with_costs, id).reversed().keys().map(key => key.0)
+}
+
+// What a walk from the newest proposal has found so far. `highest` is of the costs that stand, and
+// `overridden` has the items whose older costs don't.
+type Tally { highest: Map<Name, WaitingCost> = Map(), overridden: Set<Name> = Set() }
+
+// Takes in the costs of a proposal that's older than all the others so far.
+fn Tally.add(edit self, repricing: Text, proposal: Proposal, listing: Listing) {
+  claim @has_added(old self, proposal.costs, repricing, proposal.is_rejected(), listing)
+
+  // No route lists a SKU twice in `costs`, but its type would allow that, and `cost_in` takes the
+  // first.
+  var seen = Set<Name>()
+  for done, (sku, cost) in proposal.costs {
+    invariant @has_added(
+      old self,
+      proposal.costs[..done],
+      repricing,
+      proposal.is_rejected(),
+      listing,
+    )
+    invariant every each: Name {
+      if listing.awaits_cost(each, repricing) and not (old @overridden).has(each) {
+        seen.has(each) == (cost_in(proposal.costs[..done], each) is not none)
+      }
+    }
+
+    if @overridden.has(sku) or not listing.awaits_cost(sku, repricing) { continue }
+    if not seen.add(sku) { continue }
+    if @highest.get(sku) is not some(rival) or cost > rival.cost {
+      @highest[sku] = WaitingCost { sku, cost, repricing }
+    }
+
+    if not proposal.is_rejected() { @overridden.add(sku) }
+  }
+}
+
+// It's as it `was`, but for those of `costs` that stand.
+spec fn Tally.has_added(
+  self,
+  was: Tally,
   costs: [(Name, Cost)],
   repricing: Text,
+  is_rejected: Bool,
   listing: Listing,
-) {
-  claim every sku: Name {
-    was = (old newest).get(sku)
+) -> Bool {
+  every sku: Name {
+    rival = was.highest.get(sku)
     if cost_in(costs, sku) is some(cost)
-        and repricing > (was?.repricing else Str(listing.cost_set_by(sku))) {
-      newest.get(sku) == WaitingCost { sku, cost, repricing }
+        and listing.awaits_cost(sku, repricing)
+        and not was.overridden.has(sku) {
+      is_higher = rival is not some(newer) or cost > newer.cost
+      @overridden.has(sku) != is_rejected
+        and @highest.get(sku)
+          == if is_higher { some(WaitingCost { sku, cost, repricing }) } else { rival }
     } else {
-      newest.get(sku) == was
-    }
-  }
-
-  for (sku, cost) in costs {
-    if repricing > (newest.get(sku)?.repricing else Str(listing.cost_set_by(sku))) {
-      newest[sku] = WaitingCost { sku, cost, repricing }
+      @overridden.has(sku) == was.overridden.has(sku) and @highest.get(sku) == rival
     }
   }
 }
@@ -219,7 +204,7 @@ pub fn first_uncovered(
     waiting.counts(proposals, id, was) and any item in repriced.items { waiting.forbids(item, was) }
   }
 
-  costs = waiting_costs(proposals, id, was)
+  costs = costs_that_count(proposals, id, was)
   for item in repriced.items {
     waiting = costs.get(item.sku) else continue
     is_cut = was.family.items.any(earlier => earlier.sku == item.sku and earlier.price > item.price)

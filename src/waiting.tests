@@ -1,6 +1,5 @@
 import ./family { Family, Fault }
 import ./pricing { Obstacle }
-import ./proposal { Proposal }
 import ./samples { pack }
 import ./state { State }
 
@@ -30,7 +29,7 @@ test "each item's newest cost counts, if it was sent since the item's cost was e
     ("3", "tea", "small", 300),
     ("5", "jam", "small", 500),
   ])
-  expect waiting_costs(proposals, "tea", tea()).values()
+  expect costs_that_count(proposals, "tea", tea()).values()
     == [WaitingCost { sku: "small", cost: 400, repricing: "4" }]
 }
 
@@ -39,7 +38,7 @@ test "a committed cost ends the wait of its item's older costs, and of no others
     sent([("3", "tea", "small", 300), ("4", "tea", "large", 400), ("6", "tea", "small", 600)])
   var listing = tea()
   listing.commit_costs([("small", 500)], "5")
-  expect waiting_costs(proposals, "tea", listing).values().map(it => Int(it.cost)) == [600, 400]
+  expect costs_that_count(proposals, "tea", listing).values().map(it => Int(it.cost)) == [600, 400]
   listing.commit_costs([("small", 600)], "6")
-  expect waiting_costs(proposals, "tea", listing).values().map(it => Int(it.cost)) == [400]
+  expect costs_that_count(proposals, "tea", listing).values().map(it => Int(it.cost)) == [400]
 }
