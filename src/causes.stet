@@ -2,78 +2,91 @@
 //
 // Several rules may each hold a price where it is, and the tightest may just be with an item that
 // moved along with it. So a nudge has to be *traced*: either its rule was broken before anything
-// was nudged, or it's related to a nudge that's traced. It keeps the repair's own cause if that is.
+// was nudged, or it's related to a nudge that's traced. Its *candidates* are tried in three rounds,
+// and a later round is only for the nudges that are still untraced.
+//
+// 1. One link that the repair used, which is nearly always enough.
+// 2. Every link that it would break by going one step back alone.
+// 3. The bundles whose rule it would break by going one step back with others.
 import ./family { Item }
 import ./links { Link, links_of }
 import ./money { Price }
 import ./pricing { Nudge }
-import ./repair { Repaired, Window }
+import ./repair { Window }
 import ./rounding
 
-// Returns a nudge for each item that the repair has moved.
-pub fn nudges_of(items: [Item], windows: [Window], repaired: [Repaired]) -> List<Nudge?> {
-  moves = Moves {
-    windows,
-    before: windows.map(window => window.preferred),
-    after: repaired.map(each => each.price),
-  }
+// Takes the repair's `links`, `windows` and `prices`, and returns a nudge for each item that it
+// moved.
+pub fn nudges_of(items: [Item], links: [Link], windows: [Window], prices: [Price]) -> List<Nudge?> {
+  moves = Moves { windows, before: windows.map(window => window.preferred), after: prices }
+  if moves.before == prices { return List.filled(items.size, none) }
 
   var trails = Trails {
-    causes: List.filled_by(items.size, item => match repaired[item].cause {
-      some(link) => [moves.cause(item, link)]
-      none => []
-    }),
+    is_nudged: List.filled_by(items.size, item => prices[item] != moves.before[item]),
+    candidates: List.filled(items.size, []),
     traced_by: List.filled(items.size, none),
   }
 
-  trails.follow()
+  neighbors = LinksByItem.new(links, items.size)
+  trails.try_round(item => [moves.first_candidate(item, neighbors)])
   if trails.has_gap() {
     // Where endings differ, the cause may be further along a ladder than the next size.
-    links = links_of(items, all_pairs: true)
-    ends = links_by_item(links, items.size)
-    trails.fill_gaps(item => moves.own_causes(item, links, ends[item]))
-    pulls = List.filled_by(items.size, item => moves.pulled_by(item, trails.causes[item]))
-    trails.fill_gaps(item => moves.shared_causes(item, links, ends[item], pulls))
+    all_links = links_of(items, all_pairs: true)
+    all_pairs = LinksByItem.new(all_links, items.size)
+    trails.try_round(item => moves.own_candidates(item, all_pairs))
+    pulls = List.filled_by(items.size, item => moves.pulled_by(item, trails.candidates[item]))
+    trails.try_round(item => moves.shared_candidates(item, all_pairs, pulls))
   }
 
   // Items with different endings can push each other past where any other rule holds them. Their
-  // nudges aren't traced, and keep their first causes.
-  List.filled_by(items.size, item => trails.causes[item].get(trails.traced_by[item] else 0)?.nudge)
+  // nudges aren't traced, and keep their first candidates.
+  List.filled_by(
+    items.size,
+    item => trails.candidates[item].get(trails.traced_by[item] else 0)?.nudge,
+  )
 }
 
-// For each item, the positions of the links that it's at either end of.
-fn links_by_item(links: [Link], item_count: Size) -> List<List<Size>> {
-  var ends = List.filled(item_count, List<Size>())
+// For each item, `positions` has those of the links that it's at either end of.
+type LinksByItem { links: [Link], positions: List<List<Size>> }
+
+fn LinksByItem.new(links: [Link], item_count: Size) -> LinksByItem {
+  var positions = List.filled(item_count, List<Size>())
   for at, link in links {
-    ends[link.capped].push(at)
-    for support in link.supports { ends[support.item].push(at) }
+    positions[link.capped].push(at)
+    for support in link.supports { positions[support.item].push(at) }
   }
 
-  ends
+  LinksByItem { links, positions }
 }
 
-data Cause { nudge: Nudge, was_broken: Bool }
+// A true cause that a nudge could be shown with, and whether its rule was broken to begin with.
+data Candidate { nudge: Nudge, was_broken: Bool }
 
-// For each item, true causes of its nudge with the best first, and the position of the one that
-// traces it.
-type Trails { causes: List<List<Cause>>, traced_by: List<Size?> }
-
-fn Trails.is_gap(self, item: Size) -> Bool {
-  @traced_by[item] is none and not @causes[item].is_empty()
+fn Candidate.also_naming(self, others: [Size]) -> Candidate {
+  Candidate { ..self, nudge: Nudge { ..@nudge, related: @nudge.related + others } }
 }
+
+// For each item, its candidates with the best first, and the position of the one that traces it.
+type Trails { is_nudged: List<Bool>, candidates: List<List<Candidate>>, traced_by: List<Size?> }
+
+fn Trails.is_gap(self, item: Size) -> Bool { @is_nudged[item] and @traced_by[item] is none }
 
 fn Trails.has_gap(self) -> Bool {
-  any item in 0..@causes.size { @is_gap(item) }
+  any item in 0..@candidates.size { @is_gap(item) }
 }
 
-// Traces every nudge that its causes can.
-fn Trails.follow(edit self) {
+// Gives the untraced nudges more candidates, and then traces every one that it can.
+fn Trails.try_round(edit self, candidates_of: fn(Size) -> List<Candidate>) {
+  for item in 0..@candidates.size {
+    if @is_gap(item) { @candidates[item].append(candidates_of(item)) }
+  }
+
   var has_grown = true
   while replace(edit has_grown, false) {
-    for item in 0..@causes.size {
+    for item in 0..@candidates.size {
       if not @is_gap(item) { continue }
-      @traced_by[item] = @causes[item].find_where(cause => {
-        cause.was_broken or cause.nudge.related.any(other => @traced_by[other] is not none)
+      @traced_by[item] = @candidates[item].find_where(it => {
+        it.was_broken or it.nudge.related.any(other => @traced_by[other] is not none)
       })
 
       if not @is_gap(item) { has_grown = true }
@@ -81,23 +94,15 @@ fn Trails.follow(edit self) {
   }
 }
 
-// Tries more causes for the nudges that aren't traced yet.
-fn Trails.fill_gaps(edit self, causes_of: fn(Size) -> List<Cause>) {
-  for item in 0..@causes.size {
-    if @is_gap(item) { @causes[item].append(causes_of(item)) }
-  }
-
-  @follow()
-}
-
 // The prices before and after the nudges.
-type Moves { windows: [Window], before: List<Price>, after: List<Price> }
+type Moves { windows: [Window], before: List<Price>, after: [Price] }
 
 fn Moves.is_raised(self, item: Size) -> Bool { @after[item] > @before[item] }
+fn Moves.is_lowered(self, item: Size) -> Bool { @after[item] < @before[item] }
 
-fn Moves.cause(self, item: Size, link: Link) -> Cause {
+fn Moves.candidate(self, item: Size, link: Link) -> Candidate {
   nudge = Nudge { rule: link.rule, related: link.others(item) }
-  Cause { nudge, was_broken: not link.holds(@before) }
+  Candidate { nudge, was_broken: not link.holds(@before) }
 }
 
 // The prices if each of these nudged items went one step back.
@@ -115,45 +120,61 @@ fn Moves.stepped_back(self, items: [Size]) -> List<Price> {
   prices
 }
 
-// The links that would break if just this item went one step back. `own` has its links' positions.
-fn Moves.own_causes(self, item: Size, links: [Link], own: [Size]) -> List<Cause> {
+// The lowest ceiling on a lowered price, or the first one that a raised price holds up.
+fn Moves.first_candidate(self, item: Size, by_item: LinksByItem) -> Candidate {
+  (links, own) = (by_item.links, by_item.positions[item])
+  if @is_lowered(item) {
+    at = own.filter(at => links[at].capped == item).min_by(at => links[at].ceiling(@after))
+      else panic("only a ceiling lowers a price")
+    return @candidate(item, links[at])
+  }
+
   prices = @stepped_back([item])
-  own.filter(at => not links[at].holds(prices)).map(at => @cause(item, links[at]))
+  at = own.first_where(at => links[at].capped != item and not links[at].holds(prices))
+    else panic("a price stays raised only to hold up a ceiling")
+  @candidate(item, links[at])
+}
+
+// The links that would break if just this item went one step back.
+fn Moves.own_candidates(self, item: Size, by_item: LinksByItem) -> List<Candidate> {
+  (links, own) = (by_item.links, by_item.positions[item])
+  prices = @stepped_back([item])
+  own.filter(at => not links[at].holds(prices)).map(at => @candidate(item, links[at]))
 }
 
 // The raised items that would have to follow if this raised one went one step back.
-fn Moves.pulled_by(self, item: Size, own_causes: [Cause]) -> List<Size> {
+fn Moves.pulled_by(self, item: Size, own: [Candidate]) -> List<Size> {
   if not @is_raised(item) { return [] }
-  own_causes.map(cause => cause.nudge.related[0]).filter(other => @is_raised(other))
+  own.map(candidate => candidate.nudge.related[0]).filter(other => @is_raised(other))
 }
 
 // A bundle rests on all of its parts. So one may be raised with others that can't move without it,
 // where the bundle needs just one of them to be. Or it may make up for parts that fell, and it then
 // names those too, since the bundle may not have moved.
-fn Moves.shared_causes(
+fn Moves.shared_candidates(
   self,
   item: Size,
-  links: [Link],
-  own: [Size],
+  by_item: LinksByItem,
   pulls: [List<Size>],
-) -> List<Cause> {
+) -> List<Candidate> {
+  (links, own) = (by_item.links, by_item.positions[item])
   bundles = own.filter(at => links[at].rule is :bundle_saving and links[at].capped != item)
   if bundles.is_empty() or not @is_raised(item) { return [] }
 
   prices = @stepped_back(with_followers(item, pulls))
-  var causes = List<Cause>()
+  var candidates = List<Candidate>()
   for at in bundles {
     link = links[at]
     if link.ceiling(prices) >= @after[link.capped] { continue }
-    var cause = @cause(item, link)
-    causes.push(cause)
-    cause.nudge.related.append(
-      link.others(link.capped).filter(part => @after[part] < @before[part])
-    )
-    causes.push(cause)
+    just_the_bundle = @candidate(item, link)
+    fallen = link.others(link.capped).filter(part => @is_lowered(part))
+    with_fallen_parts = just_the_bundle.also_naming(fallen)
+
+    // The order is a preference, so the fallen parts are named only if the trail needs them.
+    candidates.append([just_the_bundle, with_fallen_parts])
   }
 
-  causes
+  candidates
 }
 
 // The item, those that it pulls, and so on from there.

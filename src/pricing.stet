@@ -141,14 +141,14 @@ pub fn propose(family: Family, wishes: [Wish], policy: Policy, endings: Endings)
     }
   }
 
-  repaired = repair.repair(ceilings, windows) catch Conflict(conflict) {
+  prices = repair.repair(ceilings, windows) catch Conflict(conflict) {
     Conflict { link, needed } = conflict
     related = link.others(link.capped).map(at => items[at].sku)
     fault = Fault { rule: link.rule, sku: items[link.capped].sku, related }
     fail Obstacle { fault, needed, limit: windows[link.capped].lowest }
   }
 
-  nudges = causes.nudges_of(items, windows, repaired)
+  nudges = causes.nudges_of(items, ceilings, windows, prices)
   lines = List.filled_by(items.size, at => Line {
     sku: items[at].sku,
     target: wishes[at].target,
@@ -158,7 +158,7 @@ pub fn propose(family: Family, wishes: [Wish], policy: Policy, endings: Endings)
     asked: aims[at].asked,
     rounded: aims[at].rounded,
     lifted: windows[at].preferred,
-    price: repaired[at].price,
+    price: prices[at],
     nudge: nudges[at],
   })
 

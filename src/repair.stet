@@ -5,6 +5,7 @@
 // over a ceiling. That decides whether the family can be repaired. Each price is then brought back
 // down toward its preferred value, as far as the others can follow. The result raises a price only
 // where lowering the others wouldn't do, and lowers none further than it has to.
+// causes.stet then says why each price moved.
 import ./links { are_under, ceiling_rises, Link }
 import ./money { Price }
 import ./rounding { Permitted }
@@ -17,9 +18,6 @@ pub data Window { lowest: Price, preferred: Price, highest: Price, endings: Perm
 // window. That has one of the item's endings, or is 0 if no such price is low enough.
 pub data Conflict { link: Link, needed: Int }
 
-// If `price` isn't the preferred one, `cause` is a link that a step back toward that would break.
-pub data Repaired { price: Price, cause: Link? }
-
 // Each price is permitted and in its window, and every link holds.
 pub spec fn is_repair(prices: [Price], links: [Link], windows: [Window]) -> Bool {
   prices.size == windows.size
@@ -30,7 +28,8 @@ pub spec fn is_repair(prices: [Price], links: [Link], windows: [Window]) -> Bool
     and every link in links { link.allows(prices) }
 }
 
-pub fn repair(take links: List<Link>, take windows: List<Window>) -> List<Repaired> {
+// Returns a price for each window, or fails with a Conflict.
+pub fn repair(links: [Link], windows: [Window]) -> List<Price> {
   claim every other: List<Price> {
     if is_repair(other, links, windows) { succeeds }
   }
@@ -47,15 +46,12 @@ pub fn repair(take links: List<Link>, take windows: List<Window>) -> List<Repair
     problem.bring_down(edit prices, item, max(bound, problem.windows[item].preferred))
   }
 
-  List.filled_by(prices.size, item => Repaired {
-    price: prices[item],
-    cause: problem.cause(prices, item),
-  })
+  prices
 }
 
 type Problem {
-  links: List<Link>,
-  windows: List<Window>,
+  links: [Link],
+  windows: [Window],
   resting_on: List<List<Size>>,  // For each item, the positions of the links that it supports.
 }
 
@@ -146,19 +142,4 @@ fn Problem.bring_down(self, edit prices: List<Price>, item: Size, goal: Price) {
 fn Problem.can_settle(self, edit prices: List<Price>, changed: Size) -> Bool {
   @settle(edit prices, [changed]) catch Conflict(_) { return false }
   true
-}
-
-fn Problem.cause(self, prices: [Price], item: Size) -> Link? {
-  (price, preferred) = (prices[item], @windows[item].preferred)
-  if price == preferred { return none }
-  if price < preferred {
-    ceilings = @links.filter(link => link.capped == item)
-    return ceilings.min_by(link => link.ceiling(prices)) else panic("only a ceiling lowers a price")
-  }
-
-  var stepped_back = copy prices
-  stepped_back[item] = rounding.down(price - 1, @windows[item].endings)
-  at = @resting_on[item].first_where(at => not @links[at].holds(stepped_back))
-    else panic("a price stays raised only to hold up a ceiling")
-  @links[at]
 }

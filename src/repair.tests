@@ -1,3 +1,4 @@
+import ./causes { nudges_of }
 import ./family { Item, Rule }
 import ./links { links_of }
 import ./samples { bundle, pack }
@@ -15,7 +16,10 @@ fn window(item: Item, steps: Int) -> Window {
 fn pinned(item: Item, steps: Int) -> Window { Window { ..window(item, steps), lowest: item.price } }
 
 fn outcome(items: [Item], windows: List<Window>) -> List<(Int, Rule?)> {
-  repair(links_of(items), windows).map(each => (Int(each.price), each.cause?.rule))
+  links = links_of(items)
+  prices = repair(links, windows)
+  nudges = nudges_of(items, links, windows, prices)
+  List.filled_by(items.size, at => (Int(prices[at]), nudges[at]?.rule))
 }
 
 test "the large box comes down, and if it can't, the small one goes up" {
