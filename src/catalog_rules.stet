@@ -1,5 +1,5 @@
 // What `State.rules` asks of a change to the catalog. Each public function is one rule.
-import ./family { has_no_worse_deal }
+import ./family { keeps_later_ladders }
 import ./history { Listing }
 import ./proposal_rules { is_acceptance, is_undo }
 import ./state { State }
@@ -22,9 +22,11 @@ pub fn old_prices_fit(before: State, after: State) -> Bool {
   after.policy == before.policy or after.first_fault_under(after.policy) is none
 }
 
+// Family's claims cover the first ladders. A family that isn't written may go on breaking the
+// later.
 pub fn deals_are_fair(before: State, after: State) -> Bool {
   after.catalog.all_changes(before.catalog, (_, _, now) => {
-    now is not some(listing) or has_no_worse_deal(listing.family.items)
+    now is not some(listing) or keeps_later_ladders(listing.family.items)
   })
 }
 

@@ -1,5 +1,15 @@
 // A product family: the items whose prices have to stay in order with each other. Only this module
 // can make a Family, so its claims hold for every one that's saved.
+//
+// Its ladders come in two generations.
+//
+// - The *first* ladders are sizes within a grade, grades, and a bundle beside its parts. They're
+//   claims of the type, so every Family keeps them.
+// - The *later* ladders are unit prices across grades, and multipacks. Families had been saved
+//   before those were added, and the store wouldn't open one that broke a claim of its type. So
+//   `Family.new` checks them, but the type can't promise them.
+//
+// That's why a claim that means a family that could be made today also says `keeps_later_ladders`.
 import json { Json }
 import server/store
 import ./money { Cost, Margin, Price }
@@ -25,6 +35,7 @@ pub data Item { sku: Name, price: Price, cost: Cost, min_margin: Margin, kind: K
 
 pub type Items = List<Item> where 1 <= it.size <= max_items, "must have 1 to 100 items"
 
+// One that an earlier release saved may break the later ladders.
 pub type Family { pub readonly items: Items }
   claim is_well_formed(@items)
   claim every item in @items { has_its_margin(item) }
@@ -56,6 +67,8 @@ pub spec fn has_its_margin(item: Item) -> Bool {
   (item.price - item.cost) * 10_000 >= item.min_margin.units * item.price
 }
 
+// The first ladders.
+
 // Of two packs of one product and grade, the larger costs no more per unit, and no less in all.
 // The unit prices are cross-multiplied, so nothing is rounded.
 pub spec fn sizes_in_order(a: Item, b: Item) -> Bool {
@@ -77,6 +90,39 @@ pub spec fn grades_in_order(a: Item, b: Item) -> Bool {
   }
 }
 
+// A bundle costs no more than its parts would, and no less than any one of them.
+pub spec fn bundle_in_order(bundle: Item, items: [Item]) -> Bool {
+  if bundle.kind is :bundle(parts) {
+    bundle.price <= items.sum(item => (parts.get(item.sku) else 0) * item.price)
+      and every item in items {
+        if parts.has(item.sku) { item.price <= bundle.price }
+      }
+  }
+}
+
+// The later ladders.
+
+pub fn keeps_later_ladders(items: [Item]) -> Bool {
+  claim if result { multipacks_in_order(items) }
+
+  items.all(
+    a => items.all(b => not is_dearer_per_unit(b, a) and broken_multipack_rule(b, a) is none)
+  )
+}
+
+// Whether `item` is a larger pack of the same product, is no better a grade, and costs more per
+// unit. Within a grade, `sizes_in_order` already rules that out. This covers that case too, so that
+// it's the whole of what a shopper is promised, and the store checks all of it on every write.
+fn is_dearer_per_unit(item: Item, other: Item) -> Bool {
+  claim if result { item.kind is :pack(_) and other.kind is :pack(_) }
+
+  (:pack(large), :pack(small)) = (item.kind, other.kind) else return false
+  large.product == small.product
+    and large.size > small.size
+    and large.grade <= small.grade
+    and item.price * small.size > other.price * large.size
+}
+
 // Bundles that hold just one SKU, the same one, are a ladder too, and their sizes are their counts.
 pub spec fn multipacks_in_order(items: [Item]) -> Bool {
   every a in items {
@@ -94,49 +140,18 @@ spec fn counts_in_order(a: Item, b: Item) -> Bool {
   }
 }
 
-// A bundle costs no more than its parts would, and no less than any one of them.
-pub spec fn bundle_in_order(bundle: Item, items: [Item]) -> Bool {
-  if bundle.kind is :bundle(parts) {
-    bundle.price <= items.sum(item => (parts.get(item.sku) else 0) * item.price)
-      and every item in items {
-        if parts.has(item.sku) { item.price <= bundle.price }
-      }
-  }
-}
-
-spec fn is_sound(items: [Item]) -> Bool {
-  is_well_formed(items) and has_no_worse_deal(items) and every a in items {
-    has_its_margin(a)
-      and bundle_in_order(a, items)
-      and every b in items { sizes_in_order(a, b) and grades_in_order(a, b) }
-  }
-}
-
-// A shopper never pays more per unit for a larger pack of a product, unless it's a better grade,
-// and multipacks are in order. That's true of each new Family, but one that an earlier release
-// saved may break it across grades or among multipacks.
-pub fn has_no_worse_deal(items: [Item]) -> Bool {
-  claim if result { multipacks_in_order(items) }
-
-  items.all(a => items.all(b => not is_worse_deal(b, a)))
-}
-
-fn is_worse_deal(item: Item, other: Item) -> Bool {
-  // It finds no fault with a bundle, except between multipacks that are out of order.
-  claim if result and (item.kind is :bundle(_) or other.kind is :bundle(_)) {
+// If both are multipacks of one SKU, the rule that `item` breaks by costing too much beside
+// `other`.
+fn broken_multipack_rule(item: Item, other: Item) -> Rule? {
+  // It finds no fault except between multipacks that are out of order.
+  claim if result is not none {
     not (counts_in_order(item, other) and counts_in_order(other, item))
   }
 
-  if multipack_counts(item.kind, other.kind) is some((count, other_count)) {
-    return (count > other_count and item.price * other_count > other.price * count)
-      or (count < other_count and item.price > other.price)
-  }
-
-  (:pack(large), :pack(small)) = (item.kind, other.kind) else return false
-  large.product == small.product
-    and large.size > small.size
-    and large.grade <= small.grade
-    and item.price * small.size > other.price * large.size
+  (count, other_count) = try multipack_counts(item.kind, other.kind)
+  if count > other_count and item.price * other_count > other.price * count { return :unit_price }
+  if count < other_count and item.price > other.price { return :pack_price }
+  none
 }
 
 // If both are bundles of just one SKU, the same one, returns how many of it each has.
@@ -146,6 +161,8 @@ pub fn multipack_counts(a: Kind, b: Kind) -> (Count, Count)? {
   for sku, count in first { return (count, try second.get(sku)) }
   none
 }
+
+// Other questions about a family.
 
 // The two have the same packs and bundles, whatever their prices and costs.
 pub spec fn have_same_shape(a: [Item], b: [Item]) -> Bool {
@@ -204,19 +221,31 @@ pub Rule is Json
 // The item `sku` breaks a rule. If it's compared with other items, they're in `related`.
 pub data Fault { rule: Rule, sku: Name, related: List<Name> = [] }
 
+// The items keep every rule of both generations.
+spec fn is_sound(items: [Item]) -> Bool {
+  is_well_formed(items) and keeps_later_ladders(items) and every a in items {
+    has_its_margin(a)
+      and bundle_in_order(a, items)
+      and every b in items { sizes_in_order(a, b) and grades_in_order(a, b) }
+  }
+}
+
 // Fails with the first Fault that it finds.
 pub fn Family.new(take items: Items) -> Family {
   claim succeeds == is_sound(items)
   claim if succeeds { identical(result.items, items) }
   claim if succeeds {
-    has_no_worse_deal(result.items) and multipacks_in_order(result.items)
+    keeps_later_ladders(result.items) and multipacks_in_order(result.items)
   }
 
   check_shape(items)
   for item in items {
     check_margin(item)
     check_bundle(item, items)
-    for other in items { check_packs(item, other) }
+    for other in items {
+      check_packs(item, other)
+      check_multipacks(item, other)
+    }
   }
 
   Family { items }
@@ -248,11 +277,8 @@ fn check_margin(item: Item) {
 }
 
 fn check_packs(a: Item, b: Item) {
-  claim succeeds == (sizes_in_order(a, b) and grades_in_order(a, b) and not is_worse_deal(b, a))
-
-  if multipack_counts(a.kind, b.kind) is some((count, other_count)) and is_worse_deal(b, a) {
-    fail between(if other_count > count { :unit_price } else { :pack_price }, b, a)
-  }
+  claim succeeds
+    == (sizes_in_order(a, b) and grades_in_order(a, b) and not is_dearer_per_unit(b, a))
 
   (:pack(first), :pack(second)) = (a.kind, b.kind) else return
   if first.product != second.product or first.size > second.size { return }
@@ -260,6 +286,12 @@ fn check_packs(a: Item, b: Item) {
   if first.grade < second.grade or first.size == second.size { return }
   if b.price * first.size > a.price * second.size { fail between(:unit_price, b, a) }
   if first.grade == second.grade and a.price > b.price { fail between(:pack_price, a, b) }
+}
+
+fn check_multipacks(a: Item, b: Item) {
+  claim succeeds == (broken_multipack_rule(b, a) is none)
+
+  if broken_multipack_rule(b, a) is some(rule) { fail between(rule, b, a) }
 }
 
 fn check_bundle(bundle: Item, items: Items) {

@@ -1,7 +1,7 @@
 // A family's ladders and bundles, in the one form that the repair needs: each link is a ceiling on
 // one price, which rises and falls with some other prices.
 import ./family {
-  Family, has_no_worse_deal, have_same_shape, Item, multipack_counts, Pack, Parts, prices_of,
+  Family, have_same_shape, Item, keeps_later_ladders, multipack_counts, Pack, Parts, prices_of,
   Quantity, Rule,
 }
 import ./money { Price }
@@ -54,10 +54,11 @@ pub proof fn ceiling_rises(link: Link, low: [Price], high: [Price]) {
   claim link.exact_ceiling(low) <= link.exact_ceiling(high)
 }
 
-// The link asks no more than a family's own rules do.
+// The link asks no more than a family's own rules do. Those include the later ladders, which a
+// Family that an earlier release saved may break, and which the repair has to restore.
 pub spec fn Link.is_needed(self, items: [Item]) -> Bool {
   every family: Family {
-    if have_same_shape(family.items, items) and has_no_worse_deal(family.items) {
+    if have_same_shape(family.items, items) and keeps_later_ladders(family.items) {
       @allows(prices_of(family))
     }
   }
@@ -91,7 +92,7 @@ fn between(items: [Item], at: Size, other_at: Size, next_sizes: List<Quantity?>?
 
   // What a new family's rules say of these two, if they're multipacks.
   prove every family: Family {
-    if have_same_shape(family.items, items) and has_no_worse_deal(family.items) {
+    if have_same_shape(family.items, items) and keeps_later_ladders(family.items) {
       (price, other_price) = (prices_of(family)[at], prices_of(family)[other_at])
       if multipack_counts(item.kind, other.kind) is some((count, other_count)) {
         (count <= other_count or price * other_count <= other_price * count)

@@ -1,7 +1,7 @@
 // Works out new prices for one family: each is rounded, lifted to its floor, and then nudged.
 import ./causes
 import ./family {
-  Family, Fault, has_no_worse_deal, have_same_shape, Item, Items, Name, prices_of, Rule,
+  Family, Fault, have_same_shape, Item, Items, keeps_later_ladders, Name, prices_of, Rule,
 }
 import ./links { links_of }
 import ./money { Cents, Cost, Margin, max_price, Price }
@@ -169,8 +169,9 @@ pub fn propose(family: Family, wishes: [Wish], policy: Policy, endings: Endings)
   lines
 }
 
-// It's the family at the wished costs, with permitted prices that are each within the nudge. Like
-// every new Family, it has its margins and is in order.
+// It's the family at the wished costs, with permitted prices that are each within the nudge. Being
+// a Family gives it its margins and the first ladders, but not the later ones, so it asks for
+// those.
 pub spec fn grants(
   repriced: Family,
   family: Family,
@@ -178,7 +179,7 @@ pub spec fn grants(
   policy: Policy,
   endings: Endings,
 ) -> Bool {
-  has_no_worse_deal(repriced.items)
+  keeps_later_ladders(repriced.items)
     and repriced.items.size == family.items.size == wishes.size
     and every at, item in family.items {
       wished = Item { ..item, cost: wishes[at].cost }
@@ -275,7 +276,7 @@ fn window(
 pub fn apply(family: Family, lines: [Line], policy: Policy) -> Family {
   require lines.size == family.items.size
   claim if succeeds {
-    has_prices_of(result, family, lines) and has_no_worse_deal(result.items)
+    has_prices_of(result, family, lines) and keeps_later_ladders(result.items)
   }
 
   claim if succeeds {
@@ -304,13 +305,14 @@ pub fn apply(family: Family, lines: [Line], policy: Policy) -> Family {
   repriced
 }
 
-// The lines are within the policy, and there's a family that has their prices.
+// The lines are within the policy, and there's a family that has their prices. It has to keep the
+// later ladders too, since `Family.new` checks those, though the type doesn't promise them.
 pub spec fn can_apply(family: Family, lines: [Line], policy: Policy) -> Bool {
   (every line in lines {
     is_within_nudge(line, policy) and policy.endings.has(line.price % 100)
   })
     and any repriced: Family {
-      has_prices_of(repriced, family, lines) and has_no_worse_deal(repriced.items)
+      has_prices_of(repriced, family, lines) and keeps_later_ladders(repriced.items)
     }
 }
 

@@ -1,5 +1,5 @@
 // A manager's decision on one family's proposal.
-import ./family { Family, has_no_worse_deal, Name }
+import ./family { Family, keeps_later_ladders, Name }
 import ./history { Listing, Stamp }
 import ./pricing { can_apply, has_prices_of, is_within_nudge }
 import ./proposal { Proposal, Review, Signature, Status }
@@ -35,7 +35,7 @@ pub fn accept(
       and was.revision == proposal.revision
       and state.catalog.row(id) is some(now)
       and has_prices_of(now.family, was.family, lines)
-      and has_no_worse_deal(now.family.items)
+      and keeps_later_ladders(now.family.items)
       and covers_waiting_costs(now.family, (old state).proposals, id, was)
       and now.category == was.category
       and now.revision == revision

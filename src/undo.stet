@@ -1,5 +1,5 @@
 // Puts back the prices that an accepted proposal replaced.
-import ./family { Family, has_no_worse_deal, Item, Name }
+import ./family { Family, Item, keeps_later_ladders, Name }
 import ./history { Listing, Stamp, unrecorded }
 import ./pricing { Line }
 import ./proposal { Proposal, Review, Signature, Status }
@@ -98,7 +98,7 @@ spec fn is_priced_as_left(now: Listing, repricing: Str, lines: [Line], accepted:
 // Lines are found by SKU, since the family may have been entered again in another order.
 fn with_old_prices(family: Family, lines: [Line]) -> Family {
   claim if succeeds {
-    has_old_prices(result, family, lines) and has_no_worse_deal(result.items)
+    has_old_prices(result, family, lines) and keeps_later_ladders(result.items)
   }
 
   claim if can_restore(family, lines) { succeeds }
@@ -120,9 +120,10 @@ spec fn has_old_prices(restored: Family, family: Family, lines: [Line]) -> Bool 
   }
 }
 
-// There's a family that has the old prices, so they have their margins and are in order.
+// There's a family that has the old prices, so they have their margins and keep the first ladders.
+// An earlier release may have saved them, so they don't always keep the later ones.
 spec fn can_restore(family: Family, lines: [Line]) -> Bool {
   any restored: Family {
-    has_old_prices(restored, family, lines) and has_no_worse_deal(restored.items)
+    has_old_prices(restored, family, lines) and keeps_later_ladders(restored.items)
   }
 }

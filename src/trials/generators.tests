@@ -1,12 +1,12 @@
 // Random families and repricings to try `pricing.propose` on.
 import random
 import ../family { Count, Family, Item }
+import ../money
 import ../policy { Endings, MaxNudge, Policy }
 import ../pricing { Line, propose, Wish }
 import ../rounding
 import ../samples { bundle, costing, pack }
 import ../target { Percent, Target }
-import ../money
 
 // A family, and all that's asked of it. `targets` and `costs` have an entry for each item.
 pub data Trial {

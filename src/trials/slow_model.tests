@@ -2,7 +2,7 @@
 // and leaves it to Family to say what's in order.
 import ../family { Family, Item, Name, Rule }
 import ../money { Price }
-import ../samples { bundle, costing, pack }
+import ../samples { costing }
 import ../target { Target }
 import ./generators { Trial }
 
