@@ -8,7 +8,7 @@ import ./family { Family, Fault, Item, Items, Kind, Name, Pack, Parts, Rule }
 import ./history { Listing }
 import ./money { Cost, Margin, Price }
 import ./paging { Paging }
-import ./refusals { refusal }
+import ./refusals { broken_rule }
 import ./state { database, State }
 
 pub fn add_routes(edit router: http.Router<Text>) {
@@ -91,7 +91,7 @@ fn save(manager: Manager, request: Request, id: Name, sent: FamilyBody) -> Respo
   sent_items = Items.of(sent.items.map(item => item.to_item()))
   items = error.check_field("items", sent_items, "must have 1 to 100 items")
   database.write(request, manager.caller, (state, tx) => {
-    family = Family(items) catch Fault(fault) { return refusal(fault) }
+    family = Family(items) catch Fault(fault) { return broken_rule(fault) }
     earlier = state.catalog.get(id)
     if earlier?.revision != sent.revision {
       fail error.conflict(
@@ -100,9 +100,9 @@ fn save(manager: Manager, request: Request, id: Name, sent: FamilyBody) -> Respo
       )
     }
 
-    if state.policy.fault_in(family) is some(fault) { return refusal(fault) }
+    if state.policy.fault_in(family) is some(fault) { return broken_rule(fault) }
     if sku_of_another_family(state, id, family) is some(sku) {
-      return refusal(Fault { rule: :duplicate_sku, sku })
+      return broken_rule(Fault { rule: :duplicate_sku, sku })
     }
 
     listing = Listing.after_entry(earlier, sent.category, family, revision: tx.new_id())

@@ -3,7 +3,7 @@ import server/http { Request, Response }
 import server/verbs { Verbs }
 import ./access { Manager, Merchandiser }
 import ./policy { Policy }
-import ./refusals { refusal }
+import ./refusals { broken_rule }
 import ./state { database }
 
 pub fn add_routes(edit router: http.Router<Text>) {
@@ -17,7 +17,7 @@ fn show(_: Merchandiser) -> Policy { database.state().policy }
 
 fn save(manager: Manager, request: Request, policy: Policy) -> Response {
   database.write(request, manager.caller, (state, _) => {
-    if state.first_fault_under(policy) is some(fault) { return refusal(fault) }
+    if state.first_fault_under(policy) is some(fault) { return broken_rule(fault) }
     state.policy = policy
     http.json_of(200, policy)
   })

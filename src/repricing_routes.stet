@@ -11,10 +11,9 @@ import ./money { Cost, Margin, Price }
 import ./paging { Paging }
 import ./policy { Endings }
 import ./proposal { Repricing, Signature, Status, Title }
-import ./quotas { too_many_repricings }
-import ./review { NoSuchProposal }
-import ./rework { NewTargets, NotReworkable }
-import ./state { database }
+import ./refusals { costs_needed, no_repair, or_refusal, unusable }
+import ./rework { NewTargets }
+import ./state { database, State }
 import ./target { Percent, Target }
 import ./views { ProposalView, RepricingView }
 
@@ -114,30 +113,6 @@ fn submit(caller: Merchandiser, request: Request, new: NewRepricing) -> Response
   })
 }
 
-data CostsNeeded is Json { error: Text, message: Text, skus: List<Name> }
-
-fn costs_needed(take skus: List<Name>) -> Response {
-  message = "These bundles hold a pack whose cost would rise. Send a cost for each of them too."
-  http.json(422, json.encode(CostsNeeded { error: "bundle_cost", message, skus }))
-}
-
-fn unusable(why: Unusable) -> Response {
-  (code, message) = match why {
-    :empty_scope(:catalog) => ("no_match", "The catalog is empty.")
-    :empty_scope(:category(name)) => ("no_match", "No family is in the category {name}.")
-    :empty_scope(:family(id)) => ("no_match", "There's no family {id}.")
-    :empty_scope(:sku(sku)) => ("no_match", "No item has the SKU {sku}.")
-    :not_in_family(sku) => ("no_match", "No item of this family has the SKU {sku}.")
-    :forbidden_ending(ending) => ("ending", "The shop doesn't permit the ending {ending}.")
-  }
-
-  unprocessable(code, message)
-}
-
-fn unprocessable(code: Str, message: Str) -> Response {
-  http.json(422, json.object().put("error", code).put("message", message).finish())
-}
-
 data NewVersion is Json { changes: List<Change> = [] }
 
 fn NewVersion.to_targets(self) -> NewTargets {
@@ -162,43 +137,23 @@ fn rework_proposal(
   sent: NewVersion,
 ) -> Response {
   new = sent.to_targets()
-  database.write(request, caller, (state, tx) => {
-    rework.rework(edit state, id, family, new, Signature.of(tx)) catch e {
-      match e {
-        NoSuchProposal(_) => fail error.not_found()
-        NotReworkable(why) => fail not_reworkable(why)
-        Unusable(why) => return unusable(why)
-      }
-    }
+  database.write(request, caller, (state, tx) => or_refusal(() => {
+    rework.rework(edit state, id, family, new, Signature.of(tx))
+    saved_proposal(state, id, family)
+  }))
+}
 
-    stored = state.proposals.get((id, family)) else panic("it has just been saved")
-    http.json_of(200, views.proposal(state, family, stored))
-  })
+// The reply to a write that has just changed this proposal.
+pub fn saved_proposal(state: State, id: Str, family: Name) -> Response {
+  stored = state.proposals.get((id, family)) else panic("it has just been saved")
+  http.json_of(200, views.proposal(state, family, stored))
 }
 
 fn suggest(_: Merchandiser, request: Request, id: Str, family: Name) -> Response {
-  database.read(request, state => {
-    found = rework.suggest(state, id, family) catch e {
-      match e {
-        NoSuchProposal(_) => fail error.not_found()
-        NotReworkable(why) => fail not_reworkable(why)
-        Unusable(why) => return unusable(why)
-      }
-    }
-
-    match found {
-      some(repair) => http.json_of(200, views.suggested(repair))
-      none => unprocessable("no_repair", "No nudge would repair this family. Change its targets.")
-    }
-  })
-}
-
-fn not_reworkable(why: NotReworkable) -> error.Error {
-  match why {
-    :decided(status) => error.conflict("This proposal has been {status}.", code: "{status}")
-    :too_old => error.conflict("Its targets weren't kept. Submit a new repricing.", code: "too_old")
-    :no_room => error.conflict(too_many_repricings)
-  }
+  database.read(request, state => or_refusal(() => {
+    found = rework.suggest(state, id, family) else return no_repair()
+    http.json_of(200, views.suggested(found))
+  }))
 }
 
 data RepricingPage is Json { repricings: List<RepricingView>, next: Text? }
