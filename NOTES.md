@@ -33,7 +33,8 @@
   nothing rounds to zero. So a small change may leave a price where it was. A lift or a nudge may
   then move it either way.
 - A target margin is neither a cut nor a rise, and is rounded up to a permitted price so that the
-  margin is met. So with `[99]`, a margin that asks for 10.57 takes 10.79 to 10.99.
+  margin is met. So with `[99]`, a margin that asks for 10.57 takes 10.79 to 10.99. A nudge may then
+  take the price below that margin, but not below its floor.
 - An exact price may be any distance from the old one, since it isn't a nudge. If it's the obstacle,
   `needed` has one of the shop's endings, whatever the repricing's are.
 - An item that no change covers aims to keep its price, but may be nudged with its family. It's then
@@ -43,10 +44,6 @@
   as it can be, so the rise falls on those listed last.
 - Packs of the same size and grade, such as flavors, aren't compared with each other.
 - A family that's entered by hand has to keep every rule already. It's refused, and never repaired.
-- A family that an earlier release saved may have a large pack that costs more per unit than a small
-  one of a better grade, or multipacks that are out of order. It keeps its prices until it's next
-  repriced or entered. To find them all, submit a change of 0%, and look at the families that are
-  pending or blocked.
 - An ending can't be forbidden while a committed price has it. Reprice with `endings` first.
 - A proposal has to meet the policy as it is when it's accepted. If it doesn't, it stays pending.
 - A proposal that the policy and a waiting cost both forbid gets the policy's 422.
@@ -54,8 +51,6 @@
   cost waits too, even if its proposal is `unchanged`, so sending it overrides an older slip.
 - A repricing is as new as the moment that it's saved. So if its family is entered by hand while it's
   being worked out, its proposal is stale, but its costs wait, and rule 10 goes by what was entered.
-- Costs that were sent to a release without waiting costs don't wait. Nor do those whose wait was
-  ended by an entry under an earlier release.
 - Only a pending proposal goes stale. A blocked or unchanged one stays so until it's reworked,
   whatever its family does.
 - A rework that leaves out `changes` is an empty one. It takes no `costs` or `endings`. Its repricing
@@ -70,8 +65,6 @@
   removed an item, even if they've since come back to the same amounts. That goes for undoing a
   proposal that moved no price too. Undoing the later proposal clears the way again. A change to just
   costs, floors, sizes, the category or the items' order makes no price newer.
-- A release without undoing didn't record what moved a price. So if it moved some away and back again,
-  they don't count as newer.
 - A manager may accept their own repricing or rework, and undo what anyone accepted.
 - An owner who leaves keeps full access, unless they hand over their password to be changed.
 - A repricing is refused whole if one of its changes or costs covers nothing, or two have one scope.

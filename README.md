@@ -1,21 +1,34 @@
 # Repricing with price ladders
 
-An HTTP service that reprices one shop's catalog in bulk. A merchandiser submits percentage changes,
-target margins or exact prices. The service rounds the first two to the shop's endings, and nudges
-related prices to keep sizes, grades and bundles in order. A manager sees each adjustment with its
-cause, and accepts one product family at a time, which they can later undo.
+This is an HTTP service that reprices one shop's catalog in bulk. Raising a whole category by six
+percent can leave the large box a worse deal than two small ones, and the service prevents that.
+
+A merchandiser submits percentage changes, target margins or exact prices, which is called a
+*repricing*. The service rounds the new prices to the shop's endings, such as 49 or 99 cents, and then
+*nudges* related prices to keep sizes, grades and bundles in order. Related items make up a *family*,
+and each family gets its own *proposal*. A manager sees each adjustment with its cause, and accepts one
+family at a time, which they can later undo.
+
+This page has two examples, and then [the routes](#routes), [the rules](#how-prices-are-worked-out),
+[the limits](#limits) and [what's proved](#whats-proved-and-whats-only-tested).
 
 ## Run it
+
+Build the server, and start it with a name and a password for its first account:
 
     stet build
     ADMIN_NAME=root ADMIN_PASSWORD='a long password' tmp/main
 
-It listens on `HOST` and `PORT` (127.0.0.1:8080), and keeps its data in `DATA` (data/). Prices and
-costs are whole cents. This example, which needs curl and jq, raises a category by six percent:
+It listens on 127.0.0.1:8080 and keeps its data in data/, unless you set `HOST`, `PORT` or `DATA`.
+
+The examples need a new shop, jq, and curl 7.82 or later. In another terminal, log in:
 
     url=127.0.0.1:8080
     token=$(curl -s $url/login --json '{"name":"root","password":"a long password"}' | jq -r .token)
-    api() { path=$1; shift; curl -s -H "Authorization: Bearer $token" "$url$path" "$@"; }
+    api() { route=$1; shift; curl -s -w '\n' -H "Authorization: Bearer $token" "$url$route" "$@"; }
+
+Prices and costs are whole cents. Set the shop's endings and its largest nudge, enter a family of two
+boxes of tea, and raise their category by six percent:
 
     api /policy -X PUT --json '{"endings":[49,99],"max_nudge":5}'
     api /families/tea -X PUT --json '{"category":"drinks","items":[
@@ -23,18 +36,23 @@ costs are whole cents. This example, which needs curl and jq, raises a category 
       {"sku":"large","price":2149,"cost":1200,"min_margin":25,"pack":{"size":500}}]}'
     id=$(api /repricings --json '{"title":"Spring","changes":[{"category":"drinks","percent":6}]}' | jq -r .id)
     api /repricings/$id/families/tea | jq -c '.items[1].adjustments[] | del(.message)'
-    api /repricings/$id/families/tea/accept -X POST
 
-The small box rounds to 11.49. The large one rounds to 22.99, a cent more than two small ones, so it
-comes down a step:
+The last command shows what would happen to the large box. The small one rounds to 11.49. The large one
+rounds to 22.99, which is a cent more than two small ones, so it comes down a step:
 
     {"cause":"request","from":2149,"to":2278,"related":[]}
     {"cause":"ending","from":2278,"to":2299,"related":[]}
     {"cause":"unit_price","from":2299,"to":2249,"related":["small"]}
 
+Nothing has changed in the catalog yet. Accept the proposal, and it has 11.49 and 22.49:
+
+    api /repricings/$id/families/tea/accept -X POST | jq .status
+    api /families/tea | jq -c '[.items[].price]'
+
 ## Settle a blocked family
 
-Going on from there, six percent blocks this family:
+A family that no allowed nudge would put in order is *blocked*, and keeps its old prices. Going on from
+the first example, six percent blocks this one:
 
     api /families/jam -X PUT --json '{"category":"food","items":[
       {"sku":"jar","price":399,"cost":100,"min_margin":25,"pack":{"size":250}},
@@ -68,19 +86,18 @@ That replaces the proposal:
 
 A manager then accepts the version that they read, and the catalog has 4.49 and 7.99:
 
-    api "$jam/accept?version=2" -X POST
+    api "$jam/accept?version=2" -X POST | jq .status
     api /families/jam | jq -c '[.items[].price]'
 
 If that was a mistake, one call puts back 3.99 and 7.49:
 
-    api "$jam/undo?version=2" -X POST
+    api "$jam/undo?version=2" -X POST | jq .status
 
 ## Routes
 
 The roles are `merchandiser`, `manager`, `admin` and `owner`, and each may do all that the ones before
 it may. The account that `ADMIN_NAME` adds is an owner, and only an owner may remove an admin. No route
-makes or removes an owner. An existing shop gets one by starting with a new `ADMIN_NAME`, which no
-account has had, and an `ADMIN_PASSWORD`. Its first account stays an admin.
+makes or removes an owner.
 
 | Route | Role | What it does |
 |-|-|-|
@@ -100,12 +117,15 @@ account has had, and an `ADMIN_PASSWORD`. Its first account stays an admin.
 | `DELETE /repricings/:id` | manager | Deletes it with its proposals. Accepted prices stay, and its costs stop waiting |
 
 Lists of families and repricings take `?limit=`, and `?from=` with the `next` of the page before. An
-error is `{"error":code,"message":…}`, and a broken pricing rule gets 422. A write to the shop that's
-sent again with the same `Idempotency-Key` header gets its first reply, and isn't done twice.
+error is `{"error":code,"message":…}`, and a broken pricing rule gets 422. If a write to the shop
+succeeded, sending it again within a day with the same `Idempotency-Key` header gets its first reply,
+and doesn't do it twice.
+
+## How prices are worked out
 
 **An item** has either `"pack":{"size":500,"grade":1,"product":"tea"}`, where only the size is
 required and a higher grade is better, or `"bundle":{"small":2,"pot":1}`, which counts packs of the
-same family by SKU. Within a family:
+same family by SKU. These rules hold within a family:
 
 | Cause | Rule |
 |-|-|
@@ -117,8 +137,7 @@ same family by SKU. Within a family:
 | `bundle_saving`, `bundle_part` | A bundle costs no more than its parts together, and no less than any one |
 
 Bundles that hold just one SKU, the same one, are *multipacks*. They're a size ladder by their counts,
-so `unit_price` and `pack_price` apply between them too. Equal counts and mixed bundles aren't
-compared, and a bundle is compared with no pack but its parts.
+so `unit_price` and `pack_price` apply between them too, unless their counts are equal.
 
 **A repricing** has a `title` and `changes`. Each change has a `percent` or a `margin`, for one
 `sku`, `family` or `category`, or for the whole catalog if it names none. The narrowest one wins. It
@@ -128,22 +147,11 @@ may also have `costs`, such as `{"small":650}`, which are committed with the new
 **A bundle's floor** uses just its own cost, and never its parts'. So a repricing that sends a pack a
 cost above its committed one has to send a cost for each bundle that holds that pack, and any cost will
 do. Otherwise it's refused whole with 422 `bundle_cost`, whose `skus` is a sorted list of all the
-bundles that lack one. Any other 400 or 422 comes first. Saved proposals, their reworks and entry by
-hand aren't checked for this.
+bundles that lack one. Any other 400 or 422 comes first.
 
 **An exact price** is a change with a `sku` and a `price`, which needs any of the shop's endings,
 whatever the repricing's are. It's never rounded, lifted or nudged, so sending the old price holds an
 item. Its family is nudged around it, or blocked. If it's the obstacle, `limit` is that price.
-
-**A cost waits** from when it's sent until it or a newer one for that SKU is committed, its repricing
-or its family is deleted, or an entry by hand changes that item's cost, or adds or removes the item.
-It never holds up an entry. A newer cost overrides the older ones, unless its proposal is rejected, and
-then they all wait. So of an item's waiting costs, take the newest that isn't rejected, and the rejected
-ones that are newer than it. The highest of those *counts*, and of equal ones the newest.
-
-Proposals are worked out without waiting costs, but accepting one is refused if that would lower a
-price and leave it below its floor at the cost that counts. The reply is 409 `waiting_cost`, with the
-first such item's `sku`, that `cost` and the `repricing` that sent it. The proposal stays pending.
 
 **A proposal** is `pending`, `accepted`, `undone`, `rejected`, `unchanged`, `stale` (the family has
 changed since) or `blocked`. A blocked one has `blocked_by`, which names the rule, the item, the price
@@ -155,13 +163,26 @@ blocked by `ending` if every price with one of the repricing's endings is above 
 `needed` is the lowest such price, and `limit` is the old price.
 
 **A nudge** names a rule that one step back would break, and in `related` the items on its other side.
-Following `related` leads to a nudge whose rule was broken before anything was nudged. Where that needs
-it, a part that's raised for `bundle_saving` names the parts that fell, after the bundle. And if the part
-can't move without other items, it may be their step back together that would break the bundle's rule.
+Following `related` leads to a nudge whose rule was broken before anything was nudged, with one
+exception that's under Limits. Where that needs it, a part that's raised for `bundle_saving` names the
+parts that fell, after the bundle. And if the part can't move without other items, it may be their step
+back together that would break the bundle's rule.
 
-There's one limit. Items with different endings, as when one that no change covers keeps its own, can
-push each other further than the first rule needed. That rule then no longer holds either of them where
-it is, so they name just each other. Proposals that an earlier release saved keep their causes.
+## Deciding, reworking and undoing
+
+**A version** starts at 1, and rises by one with each rework. `reworked` shows who did the last one,
+and when. Accepting, rejecting and undoing take `?version=`, which is 1 if it's left out. Any but the
+current one gets 409 `wrong_version`, ahead of any other 409 or 422.
+
+**A cost waits** from when it's sent until it or a newer one for that SKU is committed, its repricing
+or its family is deleted, or an entry by hand changes that item's cost, or adds or removes the item.
+It never holds up an entry. A newer cost overrides the older ones, unless its proposal is rejected. So
+of an item's waiting costs, take the newest that isn't rejected, and the rejected ones that are newer
+than it. The highest of those *counts*, and of equal ones the newest.
+
+Proposals are worked out without waiting costs, but accepting one is refused if that would lower a
+price and leave it below its floor at the cost that counts. The reply is 409 `waiting_cost`, with the
+first such item's `sku`, that `cost` and the `repricing` that sent it. The proposal stays pending.
 
 **A rework** works an undecided proposal out again, and returns it with 200, even if it's blocked. Each
 of its `changes`, which may be empty, names one of the family's SKUs, or no scope for all of them.
@@ -174,9 +195,13 @@ changes nothing:
 | Refusal | When |
 |-|-|
 | 409 `accepted`, `rejected`, `undone` | The proposal has been decided |
-| 409 `too_old` | A release without reworking blocked it. Submit a new repricing |
+| 409 `too_old` | Its targets weren't kept. See [Data from earlier releases](#data-from-earlier-releases) |
 | 422 `no_match` | The family has been deleted, or a SKU isn't one of its own |
 | 422 `ending` | The shop now forbids one of the repricing's endings, or that of an exact price |
+
+**A suggestion** has the smallest `max_nudge`, in steps of 0.01 from the shop's up to 100, under which
+an empty rework wouldn't be blocked. Its `changes` have the price that such a rework would give each
+item. If no nudge would do, it gets 422 `no_repair`. It's also refused wherever an empty rework would be.
 
 **An undo** takes each item back to the `old_price` that its accepted proposal shows, with no rounding
 or nudge. Costs stay as they are. The family gets a new revision even if no price moves, so its pending
@@ -190,115 +215,133 @@ and when. A refused undo changes nothing, and the refusals come in this order:
 | 422, with the rule | An old price would be out of order or below its floor at today's cost, or its ending is now forbidden |
 | 409 `waiting_cost` | It would lower a price, and leave it below its floor at a waiting cost |
 
-**A version** starts at 1, and rises by one with each rework. `reworked` shows who did the last one,
-and when. Accepting, rejecting and undoing take `?version=`, which is 1 if it's left out. Any but the
-current one gets 409 `wrong_version`, ahead of any other 409 or 422.
+## Limits
 
-**A suggestion** has the smallest `max_nudge`, in steps of 0.01 from the shop's up to 100, under which
-an empty rework wouldn't be blocked. Its `changes` have the price that such a rework would give each
-item. If no nudge would do, it gets 422 `no_repair`. It's also refused wherever an empty rework would be.
+Some prices aren't compared with each other:
 
-## What's proved, and what isn't
+- Packs are compared only if their `product` is spelled exactly the same. So a large box of `Tea` can
+  become a worse deal than two small boxes of `tea`, with no warning.
+- Mixed bundles aren't compared, even if one has twice as much of everything as the other.
+- A bundle is compared with no pack but its parts. So a bundle of twelve cans can be a worse deal than
+  two packs of six.
 
-Proved of the stored data, for every route, on the assumption that Stet's store works. All but the
-first of these are also checked on every write, as it's saved.
+Some costs don't protect a price as you might expect:
 
-- No stored family has a price below its margin floor, or a size, grade or bundle out of order. Unit
-  prices are compared without rounding. The check refuses no family that keeps those rules, if its
-  SKUs are distinct and its bundles are made of its packs.
-- A family that an earlier release saved is the exception, until it's next entered or repriced. Its
-  multipacks may be out of order, and a larger pack may cost more per unit than a smaller one of a
-  better grade. No entry, acceptance or undo leaves a family like that.
+- A waiting cost holds up only a cut. A rise is accepted even if it leaves the price below that cost.
+- Correcting a cost doesn't withdraw the proposal that had the mistake. If a manager accepts that one,
+  it commits the wrong cost, and the correction goes on waiting. So reject the mistake too.
+- A stale proposal can't be rejected, so a mistaken cost that came with it goes on overriding older ones.
+  Give it an empty rework and reject that version, or delete its repricing.
+- Only a new repricing has to send its bundles' costs. A rework or an entry by hand doesn't. So if a
+  family gains a bundle while a pack's higher cost waits, a rework can commit that cost and leave the
+  bundle's as it was.
+
+An undo doesn't always follow what has been entered since:
+
+- If a pack has been entered again in another size at the same price, an undo puts the old price on the
+  new size.
+- Once an item has been added to a family, an undo gets 409 `stale`, even if no price has moved.
+
+There are three other limits:
+
+- Only a write that succeeded gets its first reply again. One that was refused is tried afresh under the
+  same `Idempotency-Key`, and may then succeed.
+- Items with different endings, as when one that no change covers keeps its own, can push each other
+  further than the first rule needed. That rule then no longer holds either of them where it is, so
+  their nudges name just each other.
+- A repricing that takes more than 120 s gets 503, and saves nothing. An ordinary catalog of 100,000
+  items takes a second or two, but a contrived one has run out of time. It had 1,000 families of 80
+  grades and 20 bundles each, with every ending and a 100% nudge.
+
+## Data from earlier releases
+
+A new shop can skip this section. Older data still opens, with these differences:
+
+- A family may have multipacks that are out of order, or a large pack that costs more per unit than a
+  small one of a better grade. It keeps its prices until it's next repriced or entered. To find them
+  all, submit a change of 0%, and look at the families that are pending or blocked.
+- A saved proposal keeps the prices and the causes that its release gave it, and isn't checked for its
+  bundles' costs.
+- A proposal that was blocked before there were reworks gets 409 `too_old` from a rework or a
+  suggestion, since its targets weren't kept. Submit a new repricing instead.
+- A cost that was sent before costs could wait doesn't wait, so a rework drops it. Nor does a cost wait
+  again if an earlier release ended its wait at an entry by hand.
+- Before there were undos, nothing recorded what moved a price. So an undo can overwrite prices that
+  were then moved away and back to the same amounts.
+- A shop that has no owner gets one by starting with an `ADMIN_PASSWORD` and an `ADMIN_NAME` that no
+  account has had. Its first account stays an admin.
+
+## What's proved, and what's only tested
+
+`stet prove --thorough` checks the proofs, and `stet test --thorough --scripts` runs the tests.
+
+### Proved of the stored data
+
+These hold whichever route is called, on the assumption that Stet's store works.
+
+- No family is saved with a price below its margin floor, or with a size, grade or bundle out of order.
+  Unit prices are compared without rounding.
 - No change to the catalog or the policy leaves a committed price with a forbidden ending.
-- A family changes only by `PUT` or `DELETE /families/:id`, or as its proposal is accepted or undone.
-  So submitting, rejecting or deleting a repricing never changes one. That those two routes change the
-  family in their path, to what was sent, is only tested.
-- Accepting commits exactly the proposed prices and costs.
-- An undo takes every item from the proposal's new price to its old one, and changes no cost.
-- Accepting or undoing never cuts a price to below its floor at a stored cost that waits for that item,
-  unless a newer one waits that wasn't rejected. That a repricing's costs are stored, and that deleting
-  the family or the repricing ends their wait, is only tested.
-- An entry by hand starts or ends no wait for an item whose cost it keeps. That it ends the others' is
-  only tested.
+- A family changes only when it's entered or deleted by hand, or as its proposal is accepted or undone.
+- Accepting commits exactly the proposed prices and costs. An undo takes every item from the proposal's
+  new price to its old one, and changes no cost.
+- Accepting or undoing never cuts a price to below its floor at the stored cost that counts. An entry by
+  hand starts or ends no wait for an item whose cost it keeps, and a rework never brings back a cost that
+  has stopped waiting.
 - No new repricing stores a higher cost for a pack without storing one for each bundle that holds it.
-  That others aren't refused for this, and the list in `skus`, are only tested.
-- No route edits a version of a proposal, or decides or undoes a proposal twice. An undecided one can
-  only be decided, replaced with its next version or deleted. A decided one can only be deleted, or
-  undone if it was accepted. Which proposals go when a repricing is deleted is only tested.
-- A rework is made from the family's current revision. Each of its costs is the committed one, or one
-  that the proposal already had and that still waits.
+- A version of a proposal is never edited, and no proposal is decided twice or undone twice.
 
-Proved of the functions that the routes call, for every input on which they don't panic. How the
-routes join them up, and the JSON that's read and sent, are only tested.
+### Proved of the functions that the routes call
 
-- Accepting, rejecting and undoing work only on the version that they're given, and refuse any other
-  before they look at anything else about the proposal.
-- A refused acceptance, rejection, undo or rework changes nothing.
-- Accepting works only on an undecided, unblocked proposal for the family's current revision. Each
-  price that it commits is within the allowed nudge of its rounded one. It ends the wait of its costs,
-  and of older ones for those items. The family's category, floors and sizes stay as they are, and so
-  do the other families and proposals.
-- Accepting a pending proposal's current version is refused only if its prices would break a rule, or a
-  waiting cost forbids one. Rejecting marks a pending proposal as rejected, and changes nothing else.
-- Undoing leaves the other families and proposals as they are, and starts or ends no cost's wait.
-- Undoing an accepted proposal's current version is refused only if its family has newer prices, has
-  gained or lost an item or is gone, if the old prices would break a rule, or if a waiting cost forbids
-  one.
-- No proposal is undone, even one that moved no price, while its family records newer prices, and
-  accepting a proposal that moves a price records that. That an entry by hand records it too is only
-  tested. A release without undoing recorded nothing, so an undo can overwrite prices that it moved away
-  and back to the same amounts.
-- An exact price is proposed to the cent, unless its family is blocked, and accepting commits it to
-  the cent. Like any price, it's committed only with its floor, a permitted ending and its ladders.
-- Reworking gives each item its new target or else its latest one, and its repricing's cost if that
-  still waits, or else the committed one. No cost starts or stops waiting, or becomes any newer. The
-  catalog, the policy and the other proposals stay as they are. When it's refused, and which nudge and
-  endings it uses, are only tested.
-- Pricing a family gives up only if no prices within the nudge, with the endings that each item may
-  have and with its exact prices, would keep its rules, if one of them rounds to more than
-  1,000,000,000 cents, or if a cut has no price to go to. That a repricing or a rework blocks just
-  those families is only tested.
+These hold for every input on which the function doesn't panic.
+
+- A percentage change goes to the nearest permitted price that doesn't turn a rise into a cut or a cut
+  into a rise. Rounding never falls short of a target margin, and a lift to the margin floor goes no
+  further than it has to.
+- An exact price is proposed and committed to the cent, unless its family is blocked. An item that no
+  change covers keeps its price, unless it's nudged or lifted to its floor.
+- Pricing gives up on a family only if no prices that are within the nudge, with the endings that each
+  item may have, would keep its rules, if one rounds to more than 1,000,000,000 cents, or if a cut has no
+  price to go to.
 - No nudge that's smaller than a suggestion's, from the shop's up, would repair the family. If none is
-  found, no nudge would. That the suggested nudge does repair it, and that its prices are an empty
-  rework's and come back unchanged as exact prices, is only tested.
-- A percentage change is rounded to the cent, and then to the nearest permitted price that doesn't
-  turn a rise into a cut or a cut into a rise, whatever the repricing's endings are. Rounding never
-  falls short of a target margin, but that it goes no higher than it has to is only tested.
-- A lift to the margin floor goes no further than it has to. Lifts and nudges come after rounding, so
-  they can still turn a rise into a cut or a cut into a rise. A nudge can also take a price below its
-  target margin, but not below its floor.
-- An item that no change covers keeps its price, unless it's nudged or lifted to its floor. The limit
-  on that is measured from its old price, whatever the repricing's endings are.
-- A proposal is drafted from its own family, item for item, and names that family's revision.
-- A proposal is shown with every item's SKU, and its old and new price and cost, as they're stored.
-  An item's adjustments lead from its old price to its new one with no gaps, each under the cause
-  that's stored for it, and even those that cancel out are listed.
-- A family's items are entered as they're sent, and shown as they're stored.
+  found, no nudge would.
+- A proposal is made from its own family, and is shown with its stored prices and costs. Each item's
+  adjustments lead from its old price to its new one with no gaps.
+- Accepting, rejecting and undoing work only on the version that they're given. If one of them or a
+  rework is refused, nothing changes.
+- A proposal is accepted only if its family hasn't changed since, and each price is within the allowed
+  nudge. A pending one's current version is refused only if its prices would break a rule, or a waiting
+  cost forbids one.
+- No proposal is undone while its family records newer prices, and accepting one that moves a price
+  records that. Undoing an accepted proposal's current version is refused only if its family has newer
+  prices, has gained or lost an item or is gone, or if a rule or a waiting cost forbids an old price.
+- A rework gives each item its new target or else its latest one, and no cost starts or stops waiting.
 
-Checked on every call, and not proved:
+### Checked on every call
 
-- The repair's answer keeps the rules above. That's checked when it's proposed, and again when it's
-  accepted. That it uses just the repricing's endings is checked when it's proposed.
-- Only a manager changes the catalog or the policy, or decides or undoes a proposal. A changed family
-  gets a new revision, and no two families share a SKU.
+The server tests these as it runs, and saves nothing if one fails.
 
-Only tested:
+- The nudged prices keep their family's rules, and have the endings that they may have.
+- Only a manager changes the catalog or the policy, or decides or undoes a proposal.
+- A changed family gets a new revision, no two families share a SKU, and the shop is within its quotas.
 
-- No nudge is needless, and each names a true cause. So does `blocked_by`, with its `needed` and
-  `limit`. A price is raised only where lowering the others wouldn't do. Those are compared with an
-  exhaustive search, on 85,000 small families that have up to four bundles. The causes are also
-  checked on 1,000 families of up to 33 items, and on 30,000 whose items often have to move together.
-  In all of them, each nudge has to lead back to a rule that was broken, but for the limit above.
-- The routes and their JSON. Through 7,600 random steps, the server's catalog matches a manager's own
-  copy, which is kept from just what they sent and were shown. So does each `waiting_cost` refusal,
-  with the item, cost and repricing that it names. Each rework there matches a new repricing that has
-  its latest targets, and its costs that still wait. Each undo is done or refused as that copy says.
-- Which of a repricing's changes and costs applies to which item, who may add or remove whom, races,
-  retries and crashes.
-- Size. test/full_catalog.py reprices 100,000 items in about a second. The slowest catalog that we
-  could contrive (80 grades and 20 bundles to a family, every ending, and a 100% nudge) took 99 s of
-  the 120 allowed. slow/multipacks_and_costs.py, which is run by hand, tries ladders of 99 multipacks,
-  and accepts a family that has a million waiting costs in about 0.1 s, or 0.3 s if all were rejected.
-  For the slowest families that we found, a rework took 0.2 s, which other writers wait for, and a
-  suggestion 0.7 s. test/largest_families.py settles and undoes some like them.
-  test/bundle_costs_and_causes.py is refused for 50,000 bundles in 2 s, and traces 99,000 nudges in 5 s.
+### Only tested
+
+These have tests, but no proofs.
+
+- **The choice of prices, and the reasons that are given.** No nudge is needless, a price is raised only
+  where lowering the others wouldn't do, and a target margin is rounded no higher than it has to be. Each
+  nudge and each `blocked_by` names a true cause. All of that is compared with an exhaustive search on
+  85,000 small families, and the causes are checked on 31,000 more.
+- **Suggestions.** The suggested nudge does repair the family, and its prices work as exact ones.
+- **The routes and their JSON.** That includes which change or cost applies to which item, that just the
+  families that pricing gives up on are blocked, that a repricing's costs are stored, and that the right
+  family or proposals are entered or deleted. It also includes when a rework is refused, which nudge and
+  endings it uses, and that `bundle_cost` refuses no more than it should.
+- **What entries and deletions do to costs and undos.** Changing a cost by hand ends its item's waits,
+  and deleting a family or a repricing ends theirs. Moving a price by hand makes it newer. Through 7,600
+  random steps, the server has to agree with a manager's own copy of the shop.
+- **Staff, races, retries and crashes.** The tests run the real server on a simulated disk and network.
+- **Size.** The scripts in test/ reprice catalogs of 100,000 items, and rework the slowest families that
+  we found, each in about 0.2 s, which other writers wait for. slow/multipacks_and_costs.py is run by
+  hand, and accepts a family that has a million waiting costs in about 0.1 s.
